@@ -9,7 +9,10 @@ pub const portion = 75 * units_per_ml
 pub type Units = Int where 0 <= it <= portion
 
 // How deep a sauce can stand at a bare edge before it starts to flow, in units.
-pub type Firmness = Int where 90 <= it <= 4000
+pub type Firmness = Int where least_firmness <= it <= 4000
+
+// Melted butter is the runniest thing on the plate.
+pub const least_firmness = 100
 
 // A puree soaks up liquids. A gel does neither, and fat melts.
 pub type Texture = puree | gel | liquid | fat

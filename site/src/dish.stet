@@ -1,0 +1,126 @@
+// All seven sauces together. Each cell holds a mixture of them.
+import ./grid { Cell, cell_count }
+import ./layer { Layer, Tally }
+import ./sauces { Firmness, Sauce, Units, portion, sauce_count }
+
+pub type Depth = Int where 0 <= it <= portion * sauce_count
+
+// How much of a cell's butter has melted, in thousandths.
+pub const fully_melted = 1000
+pub type Melt = Int where 0 <= it <= fully_melted
+
+// Some of a cell's mixture, on its way to another cell.
+pub data Move { from: Cell, to: Cell, units: Depth }
+
+// Every step looks at every cell's depth, so `depths` keeps those sums ready.
+pub type Dish {
+  pub readonly layers: List<Layer>,
+  pub readonly depths: List<Depth>,
+  pub readonly melts: List<Melt>,
+} where layers.size == sauce_count and depths.size == cell_count and melts.size == cell_count
+  claim every cell: Cell { @depths[cell] == @layers.sum(layer => layer.cells[cell]) }
+
+pub fn Dish.new() -> Dish {
+  Dish {
+    layers: List.filled(sauce_count, Layer()),
+    depths: List.filled(cell_count, 0),
+    melts: List.filled(cell_count, 0),
+  }
+}
+
+pub fn Dish.amount(self, sauce: Sauce, cell: Cell) -> Units { @layers[Int(sauce)].cells[cell] }
+
+pub fn Dish.on_spoon(self, sauce: Sauce) -> Units { @layers[Int(sauce)].spoon }
+
+pub fn Dish.tally(self, sauce: Sauce) -> Tally {
+  claim result.plate + result.spoon + result.cloth == portion
+
+  @layers[Int(sauce)].tally()
+}
+
+// ## Stiffness
+
+// A mixture's firmness is the average of its sauces', by volume.
+pub fn Dish.firmness(self, cell: Cell) -> Firmness {
+  claim every sauce: Sauce {
+    if @amount(sauce, cell) == @depths[cell] > 0 { result == firmness_of(sauce, @melts[cell]) }
+  }
+
+  depth = @depths[cell]
+  if depth == 0 { return sauces.least_firmness }
+
+  var total = 0
+  for sauce in Sauce.all {
+    total += @amount(sauce, cell) * firmness_of(sauce, @melts[cell])
+  }
+
+  total / depth
+}
+
+pub fn firmness_of(sauce: Sauce, melt: Melt) -> Firmness {
+  if sauce != :butter { return sauce.firmness }
+  sauce.firmness - (sauce.firmness - sauces.least_firmness) * melt / fully_melted
+}
+
+// ## Moving sauce
+
+// Pours as much of `wanted` as the sauce's spoon still has.
+pub fn Dish.pour(edit self, sauce: Sauce, cell: Cell, wanted: Size) {
+  claim @amount(sauce, cell) == old @amount(sauce, cell) + min(wanted, old @on_spoon(sauce))
+
+  @add(sauce, cell, min(wanted, @on_spoon(sauce)), melt: 0)
+}
+
+// Takes as much of `wanted` as the cell has back to the sauce's spoon.
+pub fn Dish.scoop(edit self, sauce: Sauce, cell: Cell, wanted: Size) {
+  claim @on_spoon(sauce) == old @on_spoon(sauce) + min(wanted, old @amount(sauce, cell))
+
+  units = min(wanted, @amount(sauce, cell))
+  @layers[Int(sauce)].scoop(cell, units)
+  @depths[cell] -= units
+}
+
+// Moves one sauce alone. It passes through its spoon, which ends up as it was.
+pub fn Dish.carry(edit self, sauce: Sauce, from: Cell, to: Cell, wanted: Size) {
+  claim every other: Sauce { @on_spoon(other) == old @on_spoon(other) }
+  claim every other: Sauce, cell: Cell {
+    if other != sauce or (cell != from and cell != to) {
+      @amount(other, cell) == old @amount(other, cell)
+    }
+  }
+
+  claim @amount(sauce, to) >= old @amount(sauce, to)
+
+  units = min(wanted, @amount(sauce, from))
+  @scoop(sauce, from, units)
+  @add(sauce, to, units, melt: @melts[from])
+}
+
+// Moves each of a cell's sauces in proportion, rounding down.
+pub fn Dish.shift(edit self, move: Move) {
+  claim every sauce: Sauce { @on_spoon(sauce) == old @on_spoon(sauce) }
+  claim every sauce: Sauce, cell: Cell {
+    cell == move.from or @amount(sauce, cell) >= old @amount(sauce, cell)
+  }
+
+  depth = @depths[move.from]
+  for sauce in Sauce.all {
+    amount = @amount(sauce, move.from)
+    if amount > 0 {
+      @carry(sauce, move.from, move.to, amount * move.units / depth)
+    }
+  }
+}
+
+fn Dish.add(edit self, sauce: Sauce, cell: Cell, units: Units, melt: Melt = 0) {
+  proved require units <= @on_spoon(sauce)
+
+  if units == 0 { return }
+  if sauce == :butter {
+    before = @amount(sauce, cell)
+    @melts[cell] = (@melts[cell] * before + melt * units) / (before + units)
+  }
+
+  @layers[Int(sauce)].pour(cell, units)
+  @depths[cell] += units
+}

@@ -1,0 +1,25 @@
+test "a spoon gives no more than it holds, and a scoop takes no more than is there" {
+  var dish = Dish()
+  dish.pour(:gravy, 5, portion - 10)
+  dish.pour(:gravy, 6, 500)
+  expect dish.depths[6] == 10 and dish.on_spoon(:gravy) == 0
+  dish.scoop(:gravy, 6, 500)
+  expect dish.depths[6] == 0 and dish.on_spoon(:gravy) == 10
+}
+
+test "a mixture moves in proportion" {
+  var dish = Dish()
+  dish.pour(:carrot, 5, 3000)
+  dish.pour(:gravy, 5, 1000)
+  dish.shift(Move { from: 5, to: 6, units: 400 })
+  expect (dish.amount(:carrot, 6), dish.amount(:gravy, 6)) == (300, 100)
+  expect (dish.depths[5], dish.depths[6]) == (3600, 400)
+}
+
+test "gravy thins a puree by its share of the mixture" {
+  var dish = Dish()
+  dish.pour(:carrot, 5, 3000)
+  expect dish.firmness(5) == 2600
+  dish.pour(:gravy, 5, 1000)
+  expect dish.firmness(5) == (3 * 2600 + 150) / 4
+}
