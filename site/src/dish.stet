@@ -49,12 +49,7 @@ pub fn Dish.firmness(self, cell: Cell) -> Firmness {
   depth = @depths[cell]
   if depth == 0 { return sauces.least_firmness }
 
-  var total = 0
-  for sauce in Sauce.all {
-    total += @amount(sauce, cell) * firmness_of(sauce, @melts[cell])
-  }
-
-  total / depth
+  Sauce.all.sum(sauce => @amount(sauce, cell) * firmness_of(sauce, @melts[cell])) / depth
 }
 
 pub fn firmness_of(sauce: Sauce, melt: Melt) -> Firmness {

@@ -1,0 +1,97 @@
+// How sauce runs downhill. Like any paste, it needs a certain push before it moves at all.
+import ./dish { Depth, Dish, Move }
+import ./grid { Cell, Direction, cell_count, floor_of, is_on_plate, neighbor }
+import ./sauces { Sauce }
+
+// How far the table drops from one cell to the next, in units. So 1000 would be 45 degrees.
+pub const steepest_lean = 400
+pub type Lean = Int where -steepest_lean <= it <= steepest_lean
+
+// Sauce runs to the right if x is positive, and away from the window if y is.
+pub data Tilt { x: Lean = 0, y: Lean = 0 }
+
+pub const level = Tilt {}
+
+// Linen holds on to a spill, where china lets it slide.
+const cloth_grip = 300_000
+
+type Fall = Int where 0 <= it <= 66_000_000
+
+// How far the sauce's surface falls toward a neighbor, or 0 if it doesn't.
+fn fall(dish: Dish, cell: Cell, direction: Direction, tilt: Tilt) -> Fall {
+  next = neighbor(cell, direction) else return 0
+  here = floor_of(cell) + dish.depths[cell]
+  there = floor_of(next) + dish.depths[next] - tilt.x * direction.dx - tilt.y * direction.dy
+  max(here - there, 0)
+}
+
+// The steepest way down, which may lie between two neighbors. That keeps a puddle round.
+fn slope(dish: Dish, cell: Cell, tilt: Tilt) -> Int {
+  across = max(fall(dish, cell, :left, tilt), fall(dish, cell, :right, tilt))
+  along = max(fall(dish, cell, :up, tilt), fall(dish, cell, :down, tilt))
+  (across * across + along * along).isqrt()
+}
+
+fn stiffness(dish: Dish, cell: Cell) -> Int {
+  firmness = dish.firmness(cell)
+  firmness * firmness + (if is_on_plate(cell) { 0 } else { cloth_grip })
+}
+
+// The rule of the whole world: a cell gives way when its depth and slope overcome its stiffness.
+pub fn gives_way(dish: Dish, cell: Cell, tilt: Tilt) -> Bool {
+  dish.depths[cell] * slope(dish, cell, tilt) > stiffness(dish, cell)
+}
+
+pub fn is_stable(dish: Dish, tilt: Tilt) -> Bool {
+  claim result == (every cell: Cell { not gives_way(dish, cell, tilt) })
+
+  for cell in 0..cell_count {
+    if gives_way(dish, cell, tilt) { return false }
+  }
+
+  true
+}
+
+// Lets the sauce run for one moment.
+pub fn flow(edit dish: Dish, tilt: Tilt) {
+  // A cell that holds loses none of any sauce.
+  claim every cell: Cell, sauce: Sauce {
+    gives_way(old dish, cell, tilt) or dish.amount(sauce, cell) >= (old dish).amount(sauce, cell)
+  }
+
+  claim if is_stable(old dish, tilt) { identical(dish, old dish) }
+  claim every sauce: Sauce { dish.on_spoon(sauce) == (old dish).on_spoon(sauce) }
+
+  // All the moves are planned before any is made, so that no direction gets a head start.
+  for move in plan(dish, tilt) { dish.shift(move) }
+}
+
+fn plan(dish: Dish, tilt: Tilt) -> List<Move> {
+  claim every move in result { gives_way(dish, move.from, tilt) }
+
+  // Sauce only runs downhill, and only to the next cell.
+  claim every move in result {
+    any direction: Direction {
+      neighbor(move.from, direction) == move.to and fall(dish, move.from, direction, tilt) > 0
+    }
+  }
+
+  var moves = List<Move>()
+  for from, depth in dish.depths {
+    if depth == 0 { continue }
+    push = depth * slope(dish, from, tilt)
+    excess = push - stiffness(dish, from)
+    if excess <= 0 { continue }
+
+    // A firm mixture creeps where a thin one runs. No neighbor gets more than a fifth of the fall,
+    // or the surface would overshoot and ripple.
+    pace = excess * 1000 / push * 100 / (400 + dish.firmness(from))
+    for direction in Direction.all {
+      to = neighbor(from, direction) else continue
+      units = min(fall(dish, from, direction, tilt), depth) * pace / 1000
+      if units > 0 { moves.push(Move { from, to, units }) }
+    }
+  }
+
+  moves
+}

@@ -1,0 +1,58 @@
+import ./grid { cell_at }
+import ./helpers { center_of, depth_at, lay_disc }
+
+fn run(edit dish: Dish, tilt: Tilt, moments: Int) {
+  for _ in 0..moments { flow(edit dish, tilt) }
+}
+
+// A lone cell falls by its own depth on all sides, so its slope is √2 times that. It gives way once
+// its depth is over its firmness divided by the fourth root of 2, which is 1.189.
+test "each sauce needs its own push before it flows" {
+  sauce = each(Sauce.all)
+  (percent, should_flow) = each((83, false), (90, true))
+  var dish = Dish()
+  lay_disc(edit dish, sauce, 0, 0, 0, sauce.firmness * percent / 100)
+  expect is_stable(dish, level) != should_flow
+  flow(edit dish, level)
+  expect (depth_at(dish, 1, 0) > 0) == should_flow
+}
+
+// A paste's heap comes to rest where depth² = 2 × stiffness × the distance to its edge. For this
+// much cream, that puts the edge just past 12 cells.
+test "a puddle spreads evenly, and comes to rest" {
+  var dish = Dish()
+  lay_disc(edit dish, :cream, 0, 0, 6, 4000)
+  run(edit dish, level, 1500)
+  expect depth_at(dish, 12, 0) > 0 and depth_at(dish, 0, -12) > 0 and depth_at(dish, -8, 8) > 0
+  expect depth_at(dish, 14, 0) == 0 and depth_at(dish, 10, 10) == 0
+
+  rested = dish
+  run(edit dish, level, 10)
+  expect dish == rested
+}
+
+test "on a tilted plate, gravy runs downhill and puree stays" {
+  (x, y) = each((1, 0), (-1, 0), (0, 1), (0, -1))
+  var dish = Dish()
+  lay_disc(edit dish, :gravy, 0, 0, 8, 700)
+  lay_disc(edit dish, :carrot, 25, 25, 6, 2000)
+  run(edit dish, Tilt { x: x * 200, y: y * 200 }, 300)
+  (gravy_x, gravy_y) = center_of(dish, :gravy)
+  expect gravy_x * F64(x) + gravy_y * F64(y) > 5.0
+  expect center_of(dish, :carrot) == (25.0, 25.0)
+}
+
+test "gravy that tops the rim lands on the cloth" {
+  var dish = Dish()
+  lay_disc(edit dish, :gravy, 0, 25, 18, 3000)
+  run(edit dish, Tilt { y: 300 }, 600)
+  tally = dish.tally(:gravy)
+  expect tally.cloth > 100_000 and tally.plate > 100_000
+}
+
+test "a whole spoonful in a corner cell stays on the grid" {
+  var dish = Dish()
+  for sauce in Sauce.all { dish.pour(sauce, 0, 99_000_000) }
+  run(edit dish, Tilt { x: -400, y: -400 }, 20)
+  expect dish.depths.sum() == 7 * 75 * 125_000
+}
