@@ -1,7 +1,7 @@
 // All seven sauces together. Each cell holds a mixture of them.
 import ./grid { Cell, cell_count }
 import ./layer { Layer, Tally }
-import ./sauces { Firmness, Sauce, Units, portion, sauce_count }
+import ./sauces { Firmness, Sauce, Units, least_firmness, portion, sauce_count }
 
 pub type Depth = Int where 0 <= it <= portion * sauce_count
 
@@ -40,22 +40,34 @@ pub fn Dish.tally(self, sauce: Sauce) -> Tally {
 
 // ## Stiffness
 
-// A mixture's firmness is the average of its sauces', by volume.
+// A little liquid thins a lot of paste, so it counts this many times over in a mixture.
+const liquid_weight = 5
+
+// A mixture's firmness is a weighted average of its sauces'.
 pub fn Dish.firmness(self, cell: Cell) -> Firmness {
   claim every sauce: Sauce {
     if @amount(sauce, cell) == @depths[cell] > 0 { result == firmness_of(sauce, @melts[cell]) }
   }
 
-  depth = @depths[cell]
-  if depth == 0 { return sauces.least_firmness }
+  var weights = 0, total = 0
+  for sauce in Sauce.all {
+    weight = @amount(sauce, cell) * (if sauce.texture == :liquid { liquid_weight } else { 1 })
+    weights += weight
+    total += weight * firmness_of(sauce, @melts[cell])
+  }
 
-  Sauce.all.sum(sauce => @amount(sauce, cell) * firmness_of(sauce, @melts[cell])) / depth
+  if weights == 0 { least_firmness } else { total / weights }
 }
 
 pub fn firmness_of(sauce: Sauce, melt: Melt) -> Firmness {
   if sauce != :butter { return sauce.firmness }
-  sauce.firmness - (sauce.firmness - sauces.least_firmness) * melt / fully_melted
+
+  // Butter loses most of its strength well before the last of it has melted.
+  solid = fully_melted - melt
+  least_firmness + (sauce.firmness - least_firmness) * solid * solid / (fully_melted * fully_melted)
 }
+
+pub fn Dish.set_melt(edit self, cell: Cell, melt: Melt) { @melts[cell] = melt }
 
 // ## Moving sauce
 

@@ -16,10 +16,10 @@ test "a mixture moves in proportion" {
   expect (dish.depths[5], dish.depths[6]) == (3600, 400)
 }
 
-test "gravy thins a puree by its share of the mixture" {
+test "gravy thins a puree by five times its share of the mixture" {
   var dish = Dish()
   dish.pour(:carrot, 5, 3000)
   expect dish.firmness(5) == 2600
   dish.pour(:gravy, 5, 1000)
-  expect dish.firmness(5) == (3 * 2600 + 150) / 4
+  expect dish.firmness(5) == (3 * 2600 + 5 * 150) / 8
 }

@@ -1,6 +1,9 @@
 // Small designs and measurements that several files' tests share.
 import ./dish { Dish }
 import ./grid { cell_at, cell_count, x_of, y_of }
+import ./flow { Tilt }
+import ./heat { Warmth }
+import ./physics { pass_tick, ticks_per_second }
 import ./sauces { Sauce }
 
 // Lays a flat disc of sauce.
@@ -29,4 +32,8 @@ pub fn center_of(dish: Dish, sauce: Sauce) -> (F64, F64) {
   }
 
   (F64(x) / F64(total), F64(y) / F64(total))
+}
+
+pub fn let_stand(edit dish: Dish, seconds: Int, tilt: Tilt = Tilt {}, warmth: Warmth = :cold) {
+  for tick in 0..seconds * ticks_per_second { pass_tick(edit dish, tilt, warmth, tick) }
 }

@@ -1,0 +1,70 @@
+import ./grid { cell_at, cell_count, x_of, y_of }
+import ./helpers { depth_at, lay_disc, let_stand }
+
+// A ring of pea puree from 14 to 19 cells out, which is full of gravy.
+fn gravy_well() -> Dish {
+  var dish = Dish()
+  for cell in 0..cell_count {
+    radius = F64(x_of(cell) * x_of(cell) + y_of(cell) * y_of(cell)).sqrt()
+    wall = (1.0 - ((radius - 16.5) / 3.5).powi(2)) * 4000.0
+    if wall > 0.0 { dish.pour(:pea, cell, wall.to_int_clamped(0, 4000)) }
+  }
+
+  lay_disc(edit dish, :gravy, 0, 0, 13, 2400)
+  dish
+}
+
+fn gravy_beyond(dish: Dish, radius: Int) -> Int {
+  var total = 0
+  for cell in 0..cell_count {
+    if x_of(cell) * x_of(cell) + y_of(cell) * y_of(cell) > radius * radius {
+      total += dish.amount(:gravy, cell)
+    }
+  }
+
+  total
+}
+
+test "a ring of puree dams gravy that would otherwise run off" {
+  var dammed = gravy_well(), loose = Dish()
+  lay_disc(edit loose, :gravy, 0, 0, 13, 2400)
+  let_stand(edit dammed, 6, Tilt { y: 170 })
+  let_stand(edit loose, 6, Tilt { y: 170 })
+  expect gravy_beyond(dammed, 22) == 0
+  expect gravy_beyond(loose, 22) > 300_000
+}
+
+test "a dam soaks up its gravy, slumps, and then fails on a lean that it used to hold" {
+  set_time_limit(2m)
+  var dish = gravy_well()
+  crest = cell_at(16, 0) else panic("off the grid")
+  expect dish.firmness(crest) == 1900
+  let_stand(edit dish, 30)
+  expect dish.firmness(crest) < 1200 and depth_at(dish, 16, 0) < 3400
+  expect depth_at(dish, 0, 0) < 2200
+
+  let_stand(edit dish, 6, Tilt { y: 170 })
+  expect gravy_beyond(dish, 22) > 10_000
+}
+
+test "butter keeps its shape on a cold plate, and melts into a pool on a warm one" {
+  var pat = Dish()
+  lay_disc(edit pat, :butter, 0, 0, 5, 3000)
+  var cold = copy pat, warm = copy pat, hot = copy pat
+  let_stand(edit cold, 10, warmth: :cold)
+  let_stand(edit warm, 10, warmth: :warm)
+  let_stand(edit hot, 10, warmth: :hot)
+  expect cold == pat
+  expect depth_at(hot, 0, 0) < depth_at(warm, 0, 0) < 3000
+  expect depth_at(hot, 10, 0) > 0
+}
+
+test "a design that stands on a level plate stays put" {
+  var dish = Dish()
+  lay_disc(edit dish, :carrot, -20, 0, 8, 2000)
+  lay_disc(edit dish, :beet, 0, 0, 4, 1000)
+  lay_disc(edit dish, :gravy, 20, 0, 8, 120)
+  before = dish
+  let_stand(edit dish, 2, warmth: :hot)
+  expect dish == before
+}

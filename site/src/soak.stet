@@ -1,0 +1,78 @@
+// How a puree draws in the liquid beside it. It gets wetter from the outside in, and since a
+// mixture's firmness is an average, it weakens as it does.
+import ./dish { Dish }
+import ./grid { Cell, Direction, cell_count, neighbor }
+import ./sauces { Sauce }
+
+// Wetness is the liquid's share of a cell, in thousandths.
+const soaked_through = 400
+
+// A puree holds on to its liquid unless its neighbor is this much drier.
+const least_difference = 15
+
+// Each soak evens out this fraction of the difference.
+const slowness = 12
+
+// `share` is the thousandths of each liquid in `from` that move.
+data Seep { from: Cell, to: Cell, share: Size }
+
+pub fn liquid_in(dish: Dish, cell: Cell) -> Int {
+  dish.amount(:cream, cell) + dish.amount(:gravy, cell) + dish.amount(:oil, cell)
+}
+
+pub fn puree_in(dish: Dish, cell: Cell) -> Int {
+  dish.amount(:carrot, cell) + dish.amount(:pea, cell)
+}
+
+pub spec fn has_liquid_beside_puree(dish: Dish) -> Bool {
+  any cell: Cell, direction: Direction {
+    neighbor(cell, direction) is some(next)
+      and liquid_in(dish, cell) > 0
+      and puree_in(dish, next) > 0
+  }
+}
+
+pub fn soak(edit dish: Dish) {
+  // Only liquids move, and only into puree.
+  claim every sauce: Sauce, cell: Cell {
+    sauce.texture == :liquid or dish.amount(sauce, cell) == (old dish).amount(sauce, cell)
+  }
+
+  claim every sauce: Sauce, cell: Cell {
+    puree_in(old dish, cell) > 0 or dish.amount(sauce, cell) <= (old dish).amount(sauce, cell)
+  }
+
+  claim has_liquid_beside_puree(old dish) or identical(dish, old dish)
+
+  for seep in plan(dish) {
+    for sauce in Sauce.all {
+      if sauce.texture != :liquid { continue }
+      dish.carry(sauce, seep.from, seep.to, dish.amount(sauce, seep.from) * seep.share / 1000)
+    }
+  }
+}
+
+fn plan(dish: Dish) -> List<Seep> {
+  claim every seep in result { puree_in(dish, seep.to) > 0 }
+  claim has_liquid_beside_puree(dish) or result.is_empty()
+
+  var seeps = List<Seep>()
+  for from, depth in dish.depths {
+    if depth == 0 { continue }
+    liquid = liquid_in(dish, from)
+    if liquid == 0 { continue }
+    for direction in Direction.all {
+      to = neighbor(from, direction) else continue
+      if puree_in(dish, to) == 0 { continue }
+      wetness = liquid_in(dish, to) * 1000 / dish.depths[to]
+      difference = liquid * 1000 / depth - wetness - least_difference
+      if wetness >= soaked_through or difference <= 0 { continue }
+
+      // Liquid can only cross where the two cells touch, which is as high as the shallower one.
+      contact = min(depth, puree_in(dish, to))
+      seeps.push(Seep { from, to, share: contact * difference / slowness / liquid })
+    }
+  }
+
+  seeps
+}
