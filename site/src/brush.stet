@@ -34,7 +34,8 @@ pub fn is_bare(dish: Dish, at: Point) -> Bool {
 // even however fast it's drawn.
 pub fn heap(edit dish: Dish, sauce: Sauce, at: Point, radius: F64) {
   // A paste is heaped almost as high as it can stand. A liquid is heaped higher, and spreads.
-  height = (0.8 * F64(sauce.firmness) * radius.sqrt()).clamp(200.0 * radius, 1100.0 * radius)
+  standing = min(0.8 * F64(sauce.firmness) * radius.sqrt(), 1100.0 * radius)
+  height = max(standing, min(26.0 * radius * radius, 2400.0))
   for cell in cells_near(at, radius) {
     dome = (1.0 - (place_of(cell) - at).length_squared() / (radius * radius)).pow(0.7)
     dish.pour(sauce, cell, units(height * dome - F64(dish.amount(sauce, cell))))

@@ -1,4 +1,3 @@
-import ./grid { cell_at }
 import ./helpers { center_of, depth_at, lay_disc }
 
 fn run(edit dish: Dish, tilt: Tilt, moments: Int) {

@@ -1,0 +1,97 @@
+// These open the real page, on a GPU that's drawn in software, and look at its pixels.
+import test_tabs { BrowserTab, TestColor, css, open_blank_tab, open_tab, wait }
+
+with test_tabs
+
+// Drawing is slow in a test, so it's off except while `look` waits for a frame.
+fn open_page() -> BrowserTab {
+  tab = open_blank_tab()
+  tab.add_gpu()
+  tab.resize(960, 640)
+  tab.visit("/")
+  tab.set_gpu_drawing(false)
+  tab
+}
+
+fn look(tab: BrowserTab) {
+  tab.set_gpu_drawing(true)
+  wait(40ms)
+  tab.set_gpu_drawing(false)
+}
+
+// The place on the page that's x and y cells from the middle of a plate.
+fn place(tab: BrowserTab, x: F64, y: F64, plate: Str = "#plate") -> (F64, F64) {
+  box = tab.bounding_box(css(plate))
+  (box.x + box.width * (0.5 + x / 120.0), box.y + box.height * (0.5 + y / 120.0))
+}
+
+fn color_on_plate(tab: BrowserTab, x: F64, y: F64, plate: Str = "#plate") -> TestColor {
+  (page_x, page_y) = place(tab, x, y, plate)
+  tab.color_at(css("canvas"), page_x, page_y)
+}
+
+fn point_at(tab: BrowserTab, x: F64, y: F64) {
+  (page_x, page_y) = place(tab, x, y)
+  tab.point_at(css("canvas"), page_x, page_y)
+}
+
+fn spoon_out(tab: BrowserTab, sauce: Str, x: F64, y: F64, time: Duration = 100ms) {
+  tab.click(sauce)
+  tab.click("Spoon")
+  point_at(tab, x, y)
+  tab.pointer_down()
+  wait(time)
+  tab.pointer_up()
+}
+
+// Gives a color the name of whatever in the scene has it.
+fn name_of(color: TestColor) -> Str {
+  TestColor { r, g, b, .. } = color
+  if r > 190 and g > 190 and b > 190 and (r - b).abs() < 22 { return "china" }
+  if r > 200 and 90 < g < 170 and b < 80 { return "carrot" }
+  if g > r + 25 and g > b + 70 { return "green" }
+  if r > 100 and g < 50 and b > g + 20 { return "beet" }
+  if r > 215 and g > 200 and 160 < b < r - 21 { return "cream" }
+  if r > 210 and g > 170 and b <= 160 { return "butter" }
+  if 70 < r < 190 and r > g + 30 and g > b + 10 { return "brown" }
+  if b > r + 12 and r > 110 { return "linen" }
+  if b > r + 20 and r < 70 { return "navy" }
+  "something else"
+}
+
+test "the plate lies on the cloth, and each sauce shows where it's spooned" {
+  set_time_limit(2m)
+  tab = open_page()
+  servings = [
+    ("Carrot purée", -30.0, -15.0, "carrot"),
+    ("Pea purée", -10.0, -15.0, "green"),
+    ("Beet gel", 10.0, -15.0, "beet"),
+    ("Butter", 30.0, -15.0, "butter"),
+    ("Cream", -26.0, 15.0, "cream"),
+    ("Gravy", 0.0, 15.0, "brown"),
+    ("Herb oil", 26.0, 15.0, "green"),
+  ]
+
+  for (sauce, x, y, _) in servings { spoon_out(tab, sauce, x, y) }
+  point_at(tab, 60.0, 50.0)
+  look(tab)
+  for (_, x, y, color) in servings { expect name_of(color_on_plate(tab, x, y)) == color }
+  expect name_of(color_on_plate(tab, 0.0, -35.0)) == "china"
+  expect name_of(color_on_plate(tab, 58.05, 0.0)) == "navy"
+  expect name_of(color_on_plate(tab, -55.0, -50.0)) == "linen"
+}
+
+test "gravy that's poured over the rim stains the cloth" {
+  set_time_limit(2m)
+  tab = open_page()
+  spoon_out(tab, "Gravy", -55.0, 0.0, 1s)
+  point_at(tab, 60.0, 50.0)
+  look(tab)
+  expect name_of(color_on_plate(tab, -63.0, 0.0)) == "brown"
+  expect name_of(color_on_plate(tab, 66.0, 0.0)) == "linen"
+}
+
+test "a browser with no GPU is told so" {
+  tab = open_tab("/")
+  expect tab.is_visible("This page needs WebGPU.")
+}

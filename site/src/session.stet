@@ -1,0 +1,63 @@
+// Runs the service while the page is open. Views send it commands, and read its status.
+import browser
+import gpu
+import graphics
+import ./measure
+import ./physics { ticks_per_second }
+import ./sauces { Sauce }
+import ./scene/scene
+import ./service { Command, Service }
+import ./stroke { Tool }
+
+// The little that the views need to know. The dish itself stays inside the task that runs it.
+pub data Status { tool: Tool, sauce: Sauce }
+
+fn Status.of(service: Service) -> Status { Status { tool: service.tool, sauce: service.sauce } }
+
+pub var status = Status.of(Service())
+pub var has_gpu: Bool? = none
+var screen: HTMLCanvasElement? = none
+var commands: List<Command> = []
+
+pub fn show_on(canvas: HTMLCanvasElement) { @screen = canvas }
+
+pub fn tell(command: Command) { @commands.push(command) }
+
+// A browser may take its GPU away, as after a long sleep, and then have none for a while. The dish
+// is kept on the CPU, so it isn't lost.
+task find_gpu {
+  loop {
+    @has_gpu = await gpu.start()
+    if @has_gpu == true {
+      await gpu.lost()
+      @has_gpu = none
+    }
+
+    await sleep(2s)
+  }
+}
+
+// A hidden tab gets no frames, and a slow device can't catch up, so a frame has at most this many.
+const most_ticks_per_frame = 4.25
+
+task serve {
+  var service = Service()
+  var last_frame = await Window.next_frame(), ticks_due = 0.25
+  loop {
+    now = await Window.next_frame()
+    ticks_due =
+      min(ticks_due + (now - last_frame) / 1000.0 * ticks_per_second, most_ticks_per_frame)
+    last_frame = now
+    for command in replace(edit @commands, []) { service.obey(command) }
+    while ticks_due >= 1.0 {
+      service.tick()
+      ticks_due -= 1.0
+    }
+
+    @status = Status.of(service)
+    if @has_gpu == true and @screen is some(canvas) and measure.layout() is some(layout) {
+      graphics.resize_to_display(canvas)
+      scene.draw(canvas, service, layout)
+    }
+  }
+}
