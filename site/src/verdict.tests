@@ -1,0 +1,46 @@
+import ./helpers { lay_disc }
+
+// A disc of radius 10 has 317 cells.
+fn countess_dinner() -> Dish {
+  var dish = Dish()
+  lay_disc(edit dish, :carrot, -20, 0, 10, 6000)
+  lay_disc(edit dish, :gravy, 20, 0, 10, 4000)
+  dish
+}
+
+test "a dish that's as ordered and arrives as it left earns three stars" {
+  verdict = judge(countess_dinner(), countess_dinner(), :cold, order_on(:alpine))
+  expect (verdict.held, verdict.spilled, verdict.stars()) == (100, 0, 3)
+}
+
+test "each sauce counts equally, however much there is of it" {
+  var delivered = Dish()
+  lay_disc(edit delivered, :carrot, -20, 0, 10, 6000)
+  lay_disc(edit delivered, :gravy, 20, 0, 10, 1000)
+  lay_disc(edit delivered, :gravy, 20, 30, 10, 3000)
+  verdict = judge(countess_dinner(), delivered, :cold, order_on(:alpine))
+  expect verdict.outcomes
+    == [Outcome { sauce: :carrot, held: 100 }, Outcome { sauce: :gravy, held: 25 }]
+  expect (verdict.held, verdict.stars()) == (62, 2)
+}
+
+test "one unit on the cloth costs a star" {
+  var delivered = countess_dinner()
+  delivered.pour(:oil, 0, 1)
+  verdict = judge(countess_dinner(), delivered, :cold, order_on(:alpine))
+  expect (verdict.spilled, verdict.stars()) == (1, 2)
+}
+
+test "an order needs every helping, and the Captain's needs a warm plate" {
+  expect not judge(countess_dinner(), countess_dinner(), :warm, order_on(:meadow)).is_as_ordered
+
+  var dish = Dish()
+  lay_disc(edit dish, :pea, -20, 0, 10, 6000)
+  lay_disc(edit dish, :butter, 20, 0, 10, 2000)
+  expect Warmth.all.map(warmth => judge(dish, dish, warmth, order_on(:coast)).is_as_ordered)
+    == [false, true, true]
+}
+
+test "a bare plate earns no stars" {
+  expect judge(Dish(), Dish(), :hot, order_on(each(Line.all))).stars() == 0
+}
