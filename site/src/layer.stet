@@ -42,6 +42,7 @@ pub fn Layer.tally(self) -> Tally {
   for cell, units in @cells {
     invariant plate + cloth == @cells[..cell].sum() and plate >= 0 and cloth >= 0
 
+    if units == 0 { continue }
     if is_on_plate(cell) { plate += units } else { cloth += units }
   }
 

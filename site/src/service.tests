@@ -1,0 +1,56 @@
+import vectors { vec2 }
+
+fn Service.serve(edit self, sauce: Sauce, x: F64, y: F64, ticks: Int) {
+  for command in [:pick_tool(:spoon), :pick_sauce(sauce), Command.point(vec2(x, y)), :press] {
+    @obey(command)
+  }
+
+  for _ in 0..ticks { @tick() }
+  @obey(:lift)
+}
+
+fn Service.ride(edit self, line: Line) -> Verdict {
+  @obey(:pick_line(line))
+  @obey(:send_out)
+  for _ in 0..=line.ticks() { @tick() }
+  :delivered(verdict) = @phase else panic("the dish didn't arrive")
+  verdict
+}
+
+test "a heap of puree survives the wildest line" {
+  set_time_limit(2m)
+  var service = Service()
+  service.serve(:carrot, 0.0, 0.0, 10)
+  verdict = service.ride(:alpine)
+  expect verdict.held > 90 and verdict.spilled == 0
+}
+
+test "on the same line, a loose pool of gravy runs over the rim" {
+  set_time_limit(2m)
+  var service = Service()
+  service.serve(:gravy, 15.0, 15.0, 200)
+  verdict = service.ride(:alpine)
+  expect verdict.held < 40 and verdict.spilled > 0
+}
+
+test "a dish that's taken back is as it left the kitchen" {
+  var service = Service()
+  service.serve(:oil, 0.0, 0.0, 30)
+  plated = service.dish
+  service.obey(:send_out)
+  for _ in 0..300 { service.tick() }
+  expect service.dish != plated
+  service.obey(:take_back)
+  expect service.dish == plated and service.phase == :plating
+}
+
+test "a spoon that's down when the dish leaves stops pouring" {
+  var service = Service()
+  service.serve(:gravy, 0.0, 0.0, 1)
+  service.obey(:press)
+  service.obey(:send_out)
+  left = service.dish.on_spoon(:gravy)
+  service.obey(:press)
+  for _ in 0..30 { service.tick() }
+  expect service.dish.on_spoon(:gravy) == left
+}
