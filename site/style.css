@@ -1,14 +1,56 @@
 @import "stet/look";
 @palette { color: #1f3056; gray: warm }
 
-:root { color-scheme: light; }
-html, body { margin: 0; height: 100%; overflow: hidden; }
+:root {
+  color-scheme: light;
+  --navy: #1a2747;
+  --claret: #9c1c3c;
+  --brass: #c9a351;
+  --paper: #faf4e3;
+  --radius: 4px;
+  --font-heading: "Iowan Old Style", "Palatino Linotype", Palatino, Georgia, serif;
+}
+
+.carrot { --sauce: #f07a10; }
+.pea { --sauce: #74ad28; }
+.beet { --sauce: #8c0a3c; }
+.cream { --sauce: #cdb98a; }
+.gravy { --sauce: #63280b; }
+.oil { --sauce: #3f7406; }
+.butter { --sauce: #efc63c; }
+
+html, body { margin: 0; height: 100%; overflow: hidden; background: #adbfca; }
 canvas { position: fixed; inset: 0; width: 100%; height: 100%; touch-action: none; }
 
-main { display: grid; grid-template: "spoons stage" 1fr "spoons tools" auto / 12rem 1fr; height: 100dvh; }
-main > div { position: relative; }
+/* The pointer goes through to the canvas everywhere but on a control. */
+main {
+  display: grid;
+  height: 100dvh;
+  grid-template:
+    "window window window" clamp(5rem, 20vh, 13rem)
+    "spoons stage ticket" minmax(0, 1fr)
+    "spoons utensils ticket" 4.5rem
+    / clamp(11rem, 18vw, 17rem) minmax(0, 1fr) clamp(15.5rem, 21vw, 19rem);
+  pointer-events: none;
+  user-select: none;
+}
 
-.spoons { grid-area: spoons; display: grid; align-content: center; gap: 0.5rem; padding: 1rem; }
-.tools { grid-area: tools; justify-self: center; margin: 1rem; }
-.stage { grid-area: stage; container-type: size; display: grid; place-items: center; pointer-events: none; }
-#plate { width: 92cqmin; aspect-ratio: 1; }
+main > :not(canvas) { position: relative; }
+canvas, button, select, dialog { pointer-events: auto; }
+
+/* The GPU draws a plate in #plate, and another in #sent. */
+.stage {
+  grid-area: stage;
+  container-type: size;
+  display: flex;
+  align-items: center;
+  justify-content: space-evenly;
+}
+
+.stage figure { margin: 0; }
+.stage .alert { position: absolute; width: auto; }
+#plate, #sent { width: 93cqmin; aspect-ratio: 1; }
+
+.delivered .stage { grid-area: spoons / spoons / utensils / utensils; }
+.delivered :is(#plate, #sent) { width: min(43cqw, 76cqh); }
+figcaption { margin-top: 6cqmin; font: italic 1.25rem var(--font-heading); text-align: center; color: var(--navy); }

@@ -15,7 +15,7 @@ fn open_page() -> BrowserTab {
 
 fn look(tab: BrowserTab) {
   tab.set_gpu_drawing(true)
-  wait(40ms)
+  wait(70ms)
   tab.set_gpu_drawing(false)
 }
 
@@ -94,4 +94,35 @@ test "gravy that's poured over the rim stains the cloth" {
 test "a browser with no GPU is told so" {
   tab = open_tab("/")
   expect tab.is_visible("This page needs WebGPU.")
+}
+
+test "a delivered plate appears beside the one that left the kitchen" {
+  set_time_limit(3m)
+  tab = open_page()
+  tab.set_frame_rate(15)
+  spoon_out(tab, "Carrot purée", -25.0, -25.0, 1s)
+  spoon_out(tab, "Gravy", 5.0, 10.0, 400ms)
+  tab.type("Line", "alpine")
+  wait(100ms)
+  expect tab.texts(css("h2")) == ["The Countess would like"]
+  expect tab.texts(css(".order li")) == ["Carrot purée, 15 ml", "Gravy, 8 ml"]
+
+  tab.click("Send it out")
+  wait(6s)
+  expect tab.texts(css(".stretch")) == ["Devil's Elbow"]
+  expect tab.texts(css(".lean")) == ["Leaning 12° toward the aisle"]
+
+  wait(24s)
+  expect tab.texts(css("figcaption")) == ["As it left the kitchen", "As it reached the table"]
+  expect tab.bounding_box(css("#sent")).x < tab.bounding_box(css("#plate")).x
+  look(tab)
+  expect name_of(color_on_plate(tab, -25.0, -25.0, "#sent")) == "carrot"
+  expect name_of(color_on_plate(tab, -25.0, -25.0)) == "carrot"
+  expect name_of(color_on_plate(tab, 5.0, 10.0, "#sent")) == "brown"
+  expect name_of(color_on_plate(tab, 5.0, 28.0, "#sent")) == "china"
+  expect name_of(color_on_plate(tab, 5.0, 28.0)) != "china"
+  expect tab.texts(css(".outcomes li")) == ["Carrot purée 100%", "Gravy 20%"]
+  expect tab.texts(css(".checks li"))
+    == ["Not as ordered", "60% in place, under 75%", "Nothing spilled"]
+  expect tab.name_of(css(".stars")) == "1 of 3 stars"
 }

@@ -7,7 +7,11 @@ import ./scene/scene { Layout }
 import ./scene/shapes { Area }
 
 pub fn layout() -> Layout? {
-  Layout { size: (try area_of("canvas")).size, plate: try area_of("#plate") }
+  Layout {
+    size: (try area_of("canvas")).size,
+    plate: try area_of("#plate"),
+    sent: area_of("#sent"),
+  }
 }
 
 // Where the pointer is, in cells from the middle of the plate.

@@ -4,15 +4,9 @@ import gpu
 import graphics
 import ./measure
 import ./physics { ticks_per_second }
-import ./sauces { Sauce }
-import ./scene/scene
+import ./scene/scene { Scene }
 import ./service { Command, Service }
-import ./stroke { Tool }
-
-// The little that the views need to know. The dish itself stays inside the task that runs it.
-pub data Status { tool: Tool, sauce: Sauce }
-
-fn Status.of(service: Service) -> Status { Status { tool: service.tool, sauce: service.sauce } }
+import ./status { Status }
 
 pub var status = Status.of(Service())
 pub var has_gpu: Bool? = none
@@ -41,7 +35,7 @@ task find_gpu {
 const most_ticks_per_frame = 4.25
 
 task serve {
-  var service = Service()
+  var service = Service(), scene = Scene()
   var last_frame = await Window.next_frame(), ticks_due = 0.25
   loop {
     now = await Window.next_frame()
@@ -51,6 +45,7 @@ task serve {
     for command in replace(edit @commands, []) { service.obey(command) }
     while ticks_due >= 1.0 {
       service.tick()
+      scene.tick(service)
       ticks_due -= 1.0
     }
 

@@ -22,6 +22,10 @@ pub fn Plate.filling(area: Area) -> Plate {
   Plate { center: area.center, scale: area.size.x / (2 * plate_radius) }
 }
 
+pub fn Plate.toward(self, goal: Plate, share: F32) -> Plate {
+  Plate { center: @center.mix(goal.center, share), scale: shading.mix(@scale, goal.scale, share) }
+}
+
 // From a place on the page to cells from the middle of the plate.
 pub fn Plate.to_cells(self, place: Vec2) -> Vec2 { (place - @center) / @scale }
 

@@ -1,0 +1,44 @@
+.ticket {
+  --map-height: clamp(3.5rem, 15vh, 8rem);
+  grid-area: ticket;
+  align-self: center;
+  display: grid;
+  gap: 0.65rem;
+  max-height: calc(100% - 1rem);
+  margin-right: 1.25rem;
+  padding: 1.1rem;
+  overflow-y: auto;
+  color: var(--navy);
+  background: var(--paper);
+  outline: 1px solid var(--brass);
+  outline-offset: -6px;
+  box-shadow: 3px 6px 14px #10182855;
+  pointer-events: auto;
+}
+
+h2, p, blockquote, ul { margin: 0; padding: 0; border: 0; }
+h2 { font: italic 1.05rem var(--font-heading); }
+ul { display: grid; gap: 0.3rem; list-style: none; }
+
+.checks li { display: flex; align-items: center; gap: 0.45rem; color: #5c6270; }
+.checks li.met { color: #1d5b33; }
+.warmth { display: flex; }
+.warmth button, .choices button { flex: 1; }
+.choices { display: flex; gap: 0.5rem; }
+
+.stretch { font: italic 1.25rem var(--font-heading); text-align: center; }
+.lean { text-align: center; font-variant-numeric: tabular-nums; }
+
+.stars { font-size: 2rem; line-height: 1; letter-spacing: 0.2em; text-align: center; color: #d9d0b8; }
+.earned { color: #c8921a; }
+blockquote { font: italic 1.1rem/1.35 var(--font-heading); text-align: center; color: inherit; }
+cite { font-size: 0.85rem; font-style: normal; }
+cite::before { content: "— "; }
+
+.outcomes li {
+  display: flex;
+  justify-content: space-between;
+  padding-bottom: 6px;
+  font-size: 0.8rem;
+  background: linear-gradient(90deg, var(--sauce) var(--held), #e4dcc6 0) bottom / 100% 5px no-repeat;
+}

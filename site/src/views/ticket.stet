@@ -1,0 +1,106 @@
+// The slip of paper beside the plate. It's the order, then the journey, and then the verdict.
+import icons { Icon }
+import ../heat { Warmth }
+import ../railway { Line }
+import ../session { tell }
+import ../status { ml_text }
+import ../verdict { Verdict, order_on, passing_percent }
+import ./route_map { RouteMap }
+
+pub view Ticket() {
+  <aside class="ticket">
+    match session.status.phase {
+      :plating => <OrderSlip/>
+      :riding(tick) => <Journey tick={tick}/>
+      :delivered(verdict) => <Bill verdict={verdict}/>
+    }
+  </aside>
+}
+
+view OrderSlip() {
+  live line = session.status.line
+  live order = order_on(@line)
+
+  <select aria-label="Line" value={@line} on.change={tell(:pick_line(value))}>
+    for choice in Line.all {
+      <option value={choice.name}>"{choice.label} ({choice.difficulty})"</option>
+    }
+  </select>
+  <RouteMap line={@line}/>
+  <h2>"{@order.passenger} would like"</h2>
+  <ul class="checks order">
+    for helping in @order.helpings key helping.sauce {
+      <Check is_met={helping.is_met(session.status.tally(helping.sauce).plate)}>
+        "{helping.sauce.label}, {helping.ml} ml"
+      </Check>
+    }
+    if @order.needs_warmth {
+      <Check is_met={session.status.warmth != :cold}>"A warmed plate"</Check>
+    }
+  </ul>
+  <div class="segmented warmth" role="group" aria-label="The plate's warmth">
+    for warmth in Warmth.all {
+      <button aria-pressed={session.status.warmth == warmth} on.click={tell(:pick_warmth(warmth))}>
+        {warmth.label}
+      </button>
+    }
+  </div>
+  <button class="primary" on.click={tell(:send_out)}>
+    <Icon name={icons.concierge_bell}/>"Send it out"
+  </button>
+}
+
+view Journey(tick: Int) {
+  live line = session.status.line
+
+  <h2>{@line.label}</h2>
+  <RouteMap line={@line} tick={tick}/>
+  <p class="stretch" role="status">{@line.stretch_at(tick)?.0.name else "Arriving"}</p>
+  <p class="lean">{session.status.lean_text()}</p>
+  <button on.click={tell(:take_back)}>"Take it back"</button>
+}
+
+view Bill(verdict: Verdict) {
+  <div class="stars" role="img" aria-label="{verdict.stars()} of 3 stars">
+    for star in 0..3 { <span class.earned={star < verdict.stars()}>"★"</span> }
+  </div>
+  <blockquote role="status">
+    <p>"“{verdict.remark()}”"</p>
+    <cite>{order_on(session.status.line).passenger}</cite>
+  </blockquote>
+  <ul class="checks">
+    <Check is_met={verdict.is_as_ordered}>
+      if verdict.is_as_ordered { "As ordered" } else { "Not as ordered" }
+    </Check>
+    <Check is_met={verdict.has_held()}>
+      "{verdict.held}% in place"
+      if not verdict.has_held() { ", under {passing_percent}%" }
+    </Check>
+    <Check is_met={verdict.is_spotless()}>
+      if verdict.spilled == 0 { "Nothing spilled" } else { "Spilled {ml_text(verdict.spilled)}" }
+    </Check>
+  </ul>
+  <ul class="outcomes">
+    for outcome in verdict.outcomes {
+      <li class={outcome.sauce.name} style.--held="{outcome.held}%">
+        <span>{outcome.sauce.label}</span>
+        <span>"{outcome.held}%"</span>
+      </li>
+    }
+  </ul>
+  <div class="choices">
+    <button on.click={tell(:take_back)}>"Touch it up"</button>
+    <button class="primary" on.click={tell(:fresh_plate)}>"Next plate"</button>
+  </div>
+}
+
+view Check(is_met: Bool, children: view()) {
+  <li class.met={is_met}>
+    <Icon
+      name={if is_met { icons.circle_check } else { icons.circle }}
+      role="img"
+      aria-label={if is_met { "Met" } else { "Not met" }}
+    />
+    <span>children()</span>
+  </li>
+}
