@@ -38,6 +38,20 @@ main {
 main > :not(canvas) { position: relative; }
 canvas, button, select, dialog { pointer-events: auto; }
 
+/* The title is a brass plaque on the window sill. */
+#wall { grid-area: window; display: flex; align-items: end; justify-content: center; margin: 0; }
+
+h1 {
+  margin: 0;
+  padding: 0.1em 1.2em;
+  font: small-caps 600 clamp(0.8rem, 2.1vh, 1.2rem) var(--font-heading);
+  letter-spacing: 0.09em;
+  color: #2b1608;
+  background: linear-gradient(#f0d48a, var(--brass) 60%, #a47c2e);
+  border-radius: 3px;
+  box-shadow: 0 1px 4px #000a;
+}
+
 /* The GPU draws a plate in #plate, and another in #sent. */
 .stage {
   grid-area: stage;

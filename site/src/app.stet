@@ -25,6 +25,7 @@ view Page() {
       on.pointerup={tell(:lift)}
       on.pointercancel={tell(:lift)}
     ></canvas>
+    <header id="wall"><h1>"Sauce in the Dining Car"</h1></header>
     <div class="stage">
       if @is_delivered {
         <figure><div id="sent"></div><figcaption>"As it left the kitchen"</figcaption></figure>

@@ -91,6 +91,28 @@ test "gravy that's poured over the rim stains the cloth" {
   expect name_of(color_on_plate(tab, 66.0, 0.0)) == "linen"
 }
 
+// y runs from 0 to 1 down the wall, and x is in the wall's heights from its middle.
+fn color_on_wall(tab: BrowserTab, x: F64, y: F64) -> TestColor {
+  wall = tab.bounding_box(css("#wall"))
+  tab.color_at(css("canvas"), wall.width / 2.0 + x * wall.height, y * wall.height)
+}
+
+test "the window shows fields on one line and the sea on another, between red curtains" {
+  set_time_limit(2m)
+  tab = open_page()
+  tab.set_frame_rate(15)
+  look(tab)
+  (field, curtain) = (color_on_wall(tab, 0.6, 0.68), color_on_wall(tab, 1.8, 0.3))
+  expect field.g > field.b + 25
+  expect curtain.r > 60 and curtain.g < 40
+
+  tab.type("Line", "coast")
+  wait(2s)
+  look(tab)
+  sea = color_on_wall(tab, 0.6, 0.68)
+  expect sea.b > sea.r + 30
+}
+
 test "a browser with no GPU is told so" {
   tab = open_tab("/")
   expect tab.is_visible("This page needs WebGPU.")
@@ -112,7 +134,13 @@ test "a delivered plate appears beside the one that left the kitchen" {
   expect tab.texts(css(".stretch")) == ["Devil's Elbow"]
   expect tab.texts(css(".lean")) == ["Leaning 12° toward the aisle"]
 
-  wait(24s)
+  // In the Spiral Tunnel, only the lamp over the plate is lit.
+  wait(4s)
+  look(tab)
+  expect color_on_wall(tab, 0.6, 0.68).g < 80 and color_on_plate(tab, -100.0, 50.0).b < 110
+  expect color_on_plate(tab, 25.0, -25.0).r > 190
+
+  wait(20s)
   expect tab.texts(css("figcaption")) == ["As it left the kitchen", "As it reached the table"]
   expect tab.bounding_box(css("#sent")).x < tab.bounding_box(css("#plate")).x
   look(tab)

@@ -9,6 +9,7 @@ import ./scene/shapes { Area }
 pub fn layout() -> Layout? {
   Layout {
     size: (try area_of("canvas")).size,
+    wall: try area_of("#wall"),
     plate: try area_of("#plate"),
     sent: area_of("#sent"),
   }

@@ -11,7 +11,7 @@ import ./light { shadow_step }
 import ./relief { Relief, sample_smoothly, uv_of }
 import ./shapes { Area, inside, line }
 
-const china = rgb(0.8, 0.82, 0.83)
+const china = rgb(0.87, 0.88, 0.88)
 const navy = rgb(0.012, 0.03, 0.1)
 const gold = rgb(0.72, 0.46, 0.12)
 

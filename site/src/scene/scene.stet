@@ -4,22 +4,24 @@ import graphics as g
 import shading { Camera2d, Vec2, black, smoothstep, vec2 }
 import ../physics { ticks_per_second }
 import ../service { Service }
+import ./carriage { Carriage }
 import ./cloth
 import ./plate { Plate }
 import ./relief { Relief }
 import ./shapes { Area }
 
 // These are in CSS pixels. `sent` is only there once a dish has been delivered.
-pub data Layout { size: Vec2, plate: Area, sent: Area? }
+pub data Layout { size: Vec2, wall: Area, plate: Area, sent: Area? }
 
 // What moves only for show, and has no effect on the dish. `setting_down` runs from 0 to 1 as a
 // delivered plate slides over from where it was `carried`.
-pub type Scene { carried: Plate? = none, setting_down: F32 = 0 }
+pub type Scene { carriage: Carriage = Carriage {}, carried: Plate? = none, setting_down: F32 = 0 }
 
 pub fn Scene.new() -> Scene { Scene {} }
 
 pub fn Scene.tick(edit self, service: Service) {
   seconds: F32 = 1.0 / ticks_per_second
+  @carriage.tick(service, seconds)
   @setting_down = if service.phase is :delivered(_) {
     min(@setting_down + seconds * 1.4, 1)
   } else {
@@ -35,10 +37,17 @@ pub fn Scene.draw(edit self, canvas: HTMLCanvasElement, service: Service, layout
     plates.push((@place_sent(area), Relief.of(edit frame, service.sent)))
   }
 
+  (carriage, wall, lamp) = (@carriage, layout.wall, layout.plate.center)
   frame.render_to_screen(black, (edit pass) => {
     pass.camera = Camera2d { top_left: Vec2.zero(), size: layout.size }
     pass.fill(pixel => cloth.color_at(pixel.position_2d()))
     for (plate, relief) in plates { plate.draw(edit pass, relief, pixel_width) }
+
+    pass.fill_with_alpha(
+      :multiply,
+      pixel => carriage.light_at(pixel.position_2d(), wall, lamp).opaque(),
+    )
+    carriage.draw_wall(edit pass, wall, pixel_width)
   })
 }
 

@@ -9,3 +9,8 @@ pub fn inside(distance: F32, pixel: F32) -> F32 { saturate(0.5 - distance / pixe
 
 // The same for a line along the places where `offset` is 0.
 pub fn line(offset: F32, width: F32, pixel: F32) -> F32 { inside(abs(offset) - width / 2, pixel) }
+
+pub fn rounded_box(at: Vec2, half_size: Vec2, corner: F32) -> F32 {
+  outside = at.abs() - half_size + corner
+  outside.max(Vec2.zero()).length() + min(max(outside.x, outside.y), 0) - corner
+}
