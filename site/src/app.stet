@@ -23,7 +23,8 @@ view Page() {
       }
       on.pointermove={point(event)}
       on.pointerup={tell(:lift)}
-      on.pointercancel={tell(:lift)}
+      on.pointercancel={tell(:leave)}
+      on.pointerleave={tell(:leave)}
     ></canvas>
     <header id="wall"><h1>"Sauce in the Dining Car"</h1></header>
     <div class="stage">

@@ -81,6 +81,50 @@ test "the plate lies on the cloth, and each sauce shows where it's spooned" {
   expect name_of(color_on_plate(tab, -55.0, -50.0)) == "linen"
 }
 
+// A serving spoon's bowl is at the left end of its button. `off` is a share of the button's height.
+fn color_in_spoon(tab: BrowserTab, sauce: Str, off: F64 = 0.0) -> TestColor {
+  box = tab.bounding_box(sauce)
+  tab.color_at(css("canvas"), box.x + box.width * 0.19, box.y + box.height * (0.5 + off))
+}
+
+test "each spoon shows its sauce, and empties as it's used" {
+  set_time_limit(2m)
+  tab = open_page()
+  tab.set_frame_rate(15)
+  look(tab)
+  colors = ["Carrot purée", "Pea purée", "Beet gel", "Cream", "Gravy", "Herb oil", "Butter"].map(
+    sauce => "{name_of(color_in_spoon(tab, sauce, off: 0.15))}"
+  )
+  expect colors == ["carrot", "green", "beet", "cream", "brown", "green", "butter"]
+  expect tab.texts(css(".spoons .carrot small")) == ["stiff, 75.0 ml"]
+
+  tab.click("Spoon")
+  point_at(tab, -40.0, -30.0)
+  tab.pointer_down()
+  for y in [-30.0, -15.0, 0.0, 15.0, 30.0] {
+    point_at(tab, 40.0, y)
+    point_at(tab, -40.0, y + 7.0)
+  }
+
+  tab.pointer_up()
+  look(tab)
+  expect tab.texts(css(".spoons .carrot small")) == ["stiff, 0.0 ml"]
+  expect name_of(color_in_spoon(tab, "Carrot purée", off: 0.15)) != "carrot"
+}
+
+test "the utensil follows the pointer, with its sauce in it" {
+  set_time_limit(2m)
+  tab = open_page()
+  tab.click("Beet gel")
+  tab.click("Spoon")
+  point_at(tab, 20.0, -10.0)
+  look(tab)
+  expect name_of(color_on_plate(tab, 20.0, -10.0)) == "beet"
+  point_at(tab, -20.0, 20.0)
+  look(tab)
+  expect name_of(color_on_plate(tab, 20.0, -10.0)) == "china"
+}
+
 test "gravy that's poured over the rim stains the cloth" {
   set_time_limit(2m)
   tab = open_page()

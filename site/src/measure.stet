@@ -2,6 +2,7 @@
 import page
 import shading { vec2 }
 import ./brush { Point }
+import ./sauces { Sauce }
 import ./scene/plate { Plate }
 import ./scene/scene { Layout }
 import ./scene/shapes { Area }
@@ -12,6 +13,7 @@ pub fn layout() -> Layout? {
     wall: try area_of("#wall"),
     plate: try area_of("#plate"),
     sent: area_of("#sent"),
+    spoons: Sauce.all.filter_map(sauce => (sauce, try area_of(".spoons .{sauce.name}"))),
   }
 }
 

@@ -17,6 +17,7 @@ pub type Command =
   | pick_warmth(Warmth)
   | pick_line(Line)
   | point(Point)
+  | leave
   | press
   | lift
   | send_out
@@ -66,6 +67,7 @@ fn Service.plate(edit self, command: Command) {
     }
     :press => if @hand is some(at) { @stroke = Stroke.begin(edit @dish, @tool, @sauce, at) }
     :lift => @stroke = none
+    :leave => (@stroke, @hand) = (none, none)
     :send_out => (@sent, @phase, @stroke, @hand) = (@dish, :riding(0), none, none)
     :take_back | :fresh_plate => {}
   }

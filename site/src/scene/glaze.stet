@@ -1,5 +1,6 @@
 // How a mixture of sauces looks.
 import shading { Rgb, Rgba, Vec2, exp, ln, noise, rgba, sqrt, srgb, vec2 }
+import ../sauces { Sauce }
 import ./light
 import ./relief { total }
 
@@ -38,6 +39,21 @@ pub fn Glaze.of(pastes: Rgba, liquids: Rgba, at: Vec2) -> Glaze {
   Glaze { absorbs: absorbs / whole, opacity: 1 - exp(-hiding), grain: (p.r + p.g) / whole }
 }
 
+// One sauce by itself, too deep to see through.
+pub fn Glaze.pure(sauce: Sauce) -> Glaze {
+  Glaze { absorbs: pigment(sauce), opacity: 1, grain: if sauce.texture == :puree { 1 } else { 0 } }
+}
+
+table pigment(sauce: Sauce) -> Rgb {
+  :carrot => carrot
+  :pea    => pea
+  :beet   => beet
+  :cream  => cream
+  :gravy  => gravy
+  :oil    => oil
+  :butter => hard_butter
+}
+
 // Its color before any light or shade, where it lies on `under`.
 pub fn Glaze.color_on(self, under: Rgb) -> Rgb {
   (under.map(amount => ln(amount)) * (1 - @opacity) - @absorbs * @opacity).map(exp)
@@ -52,5 +68,8 @@ pub fn Glaze.lit(self, under: Rgb, slope: Vec2, at: Vec2) -> Rgb {
   // Light that goes in on the window's side glows out of the other.
   shade = light.diffuse(normal)
   body = color * shade + color * color * (max(1 - shade, 0) * 0.55)
-  body + light.reflection(normal, 0.06 + @grain * 0.16) * (0.75 - @grain * 0.5)
+
+  // It takes only a little puree to dull a glaze.
+  dullness = min(@grain * 5, 1)
+  body + light.reflection(normal, 0.06 + dullness * 0.16) * (0.7 - dullness * 0.48)
 }

@@ -81,7 +81,10 @@ fn color_at(relief: Relief, at: Vec2, pixel: F32) -> Rgba {
   shore = saturate((spot.cover - 0.45) / 0.55)
   curl = spot.cover_slope * ((1 - shore) / sqrt(shore + 0.08) * 1.1)
   glaze = Glaze.of(sample_smoothly(relief.pastes, at), sample_smoothly(relief.liquids, at), at)
-  sauce = glaze.lit(pattern_at(at, pixel), spot.slope + floor_slope + curl, at) * shade
+
+  // The depth jumps at the lip, where the floor drops to the cloth, but the surface doesn't.
+  slope = (spot.slope + curl) * smoothstep(1, 4, abs(radius - plate_radius - 0.5)) + floor_slope * on_plate
+  sauce = glaze.lit(pattern_at(at, pixel), slope, at) * shade
 
   // Off the plate, only what the linen can't drink up lies on top of it.
   heaped = covered * smoothstep(0.4, 1.6, spot.depth)

@@ -3,15 +3,18 @@ import browser
 import graphics as g
 import shading { Camera2d, Vec2, black, smoothstep, vec2 }
 import ../physics { ticks_per_second }
+import ../sauces { Sauce }
 import ../service { Service }
 import ./carriage { Carriage }
 import ./cloth
 import ./plate { Plate }
 import ./relief { Relief }
 import ./shapes { Area }
+import ./silver
 
-// These are in CSS pixels. `sent` is only there once a dish has been delivered.
-pub data Layout { size: Vec2, wall: Area, plate: Area, sent: Area? }
+// These are in CSS pixels. `sent` is only there once a dish is delivered, and `spoons` while it's
+// plated.
+pub data Layout { size: Vec2, wall: Area, plate: Area, sent: Area?, spoons: List<(Sauce, Area)> }
 
 // What moves only for show, and has no effect on the dish. `setting_down` runs from 0 to 1 as a
 // delivered plate slides over from where it was `carried`.
@@ -37,11 +40,15 @@ pub fn Scene.draw(edit self, canvas: HTMLCanvasElement, service: Service, layout
     plates.push((@place_sent(area), Relief.of(edit frame, service.sent)))
   }
 
+  var pieces = layout.spoons.map(((sauce, area)) => silver.serving_spoon(service.dish, sauce, area))
+  if silver.in_hand(service, plates[0].0) is some(piece) { pieces.push(piece) }
+
   (carriage, wall, lamp) = (@carriage, layout.wall, layout.plate.center)
   frame.render_to_screen(black, (edit pass) => {
     pass.camera = Camera2d { top_left: Vec2.zero(), size: layout.size }
     pass.fill(pixel => cloth.color_at(pixel.position_2d()))
     for (plate, relief) in plates { plate.draw(edit pass, relief, pixel_width) }
+    silver.draw(edit pass, pieces, pixel_width)
 
     pass.fill_with_alpha(
       :multiply,

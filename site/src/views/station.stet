@@ -1,13 +1,31 @@
 // What the chef works with: the spoons of sauce, and the utensils.
 import ../sauces { Sauce }
 import ../session { tell }
+import ../status { ml_text }
 import ../stroke { Tool }
 
+table character(sauce: Sauce) -> Str {
+  :carrot => "stiff"
+  :pea    => "soft"
+  :beet   => "set"
+  :cream  => "thick"
+  :gravy  => "thin"
+  :oil    => "runny"
+  :butter => "melts"
+}
+
+// The GPU draws a spoon behind each button.
 pub view Spoons() {
   <div class="spoons" role="group" aria-label="Sauces">
     for sauce in Sauce.all {
-      <button aria-pressed={session.status.sauce == sauce} on.click={tell(:pick_sauce(sauce))}>
-        {sauce.label}
+      <button
+        class="plain {sauce.name}"
+        aria-label={sauce.label}
+        aria-pressed={session.status.sauce == sauce}
+        on.click={tell(:pick_sauce(sauce))}
+      >
+        <span class="name">{sauce.label}</span>
+        <small>"{character(sauce)}, {ml_text(session.status.tally(sauce).spoon)}"</small>
       </button>
     }
   </div>
