@@ -9,6 +9,10 @@ fn point(event: PointerEvent) {
   if measure.on_plate(event) is some(at) { tell(:point(at)) }
 }
 
+fn press(event: PointerEvent) {
+  if event.button == 0 and measure.on_plate(event) is some(at) { tell(:press(at)) }
+}
+
 view Page() {
   live is_delivered = session.status.phase is :delivered(_)
 
@@ -17,10 +21,7 @@ view Page() {
       role="img"
       aria-label="A plate of sauces on a table in a dining car. Press and drag on the plate to decorate it."
       on.mount={session.show_on(element)}
-      on.pointerdown={
-        point(event)
-        tell(:press)
-      }
+      on.pointerdown={press(event)}
       on.pointermove={point(event)}
       on.pointerup={tell(:lift)}
       on.pointercancel={tell(:leave)}

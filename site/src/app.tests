@@ -4,12 +4,19 @@ import test_tabs { BrowserTab, TestColor, css, open_blank_tab, open_tab, wait }
 with test_tabs
 
 // Drawing is slow in a test, so it's off except while `look` waits for a frame.
-fn open_page() -> BrowserTab {
+fn open_with_chef() -> BrowserTab {
   tab = open_blank_tab()
   tab.add_gpu()
   tab.resize(960, 640)
+  tab.set_frame_rate(15)
   tab.visit("/")
   tab.set_gpu_drawing(false)
+  tab
+}
+
+fn open_page() -> BrowserTab {
+  tab = open_with_chef()
+  tab.click("Fresh plate")
   tab
 }
 
@@ -59,8 +66,30 @@ fn name_of(color: TestColor) -> Str {
   "something else"
 }
 
+test "the page opens on the chef at work, who steps aside when the plate is touched" {
+  set_time_limit(5m)
+  tab = open_with_chef()
+  look(tab)
+  expect tab.texts(css(".hint"))
+    == ["The chef is plating “Two comets”. Touch the plate to take over."]
+  expect name_of(color_on_plate(tab, -20.0, -24.0)) == "carrot"
+  expect name_of(color_on_plate(tab, 20.0, 24.0)) == "green"
+
+  point_at(tab, 0.0, 30.0)
+  tab.pointer_down()
+  wait(70ms)
+  expect tab.texts(css(".hint")) == ["Tap for a dot, hold for a larger one, or drag for a row."]
+
+  tab.pointer_up()
+  tab.click("Specials")
+  tab.click("Sunflower")
+  wait(70ms)
+  expect tab.texts(css("h2")) == ["Captain Reyes would like"]
+  expect tab.attribute("Warm", "aria-pressed") == "true"
+}
+
 test "the plate lies on the cloth, and each sauce shows where it's spooned" {
-  set_time_limit(2m)
+  set_time_limit(5m)
   tab = open_page()
   servings = [
     ("Carrot purée", -30.0, -15.0, "carrot"),
@@ -88,9 +117,8 @@ fn color_in_spoon(tab: BrowserTab, sauce: Str, off: F64 = 0.0) -> TestColor {
 }
 
 test "each spoon shows its sauce, and empties as it's used" {
-  set_time_limit(2m)
+  set_time_limit(5m)
   tab = open_page()
-  tab.set_frame_rate(15)
   look(tab)
   colors = ["Carrot purée", "Pea purée", "Beet gel", "Cream", "Gravy", "Herb oil", "Butter"].map(
     sauce => "{name_of(color_in_spoon(tab, sauce, off: 0.15))}"
@@ -98,6 +126,7 @@ test "each spoon shows its sauce, and empties as it's used" {
   expect colors == ["carrot", "green", "beet", "cream", "brown", "green", "butter"]
   expect tab.texts(css(".spoons .carrot small")) == ["stiff, 75.0 ml"]
 
+  tab.click("Carrot purée")
   tab.click("Spoon")
   point_at(tab, -40.0, -30.0)
   tab.pointer_down()
@@ -113,7 +142,7 @@ test "each spoon shows its sauce, and empties as it's used" {
 }
 
 test "the utensil follows the pointer, with its sauce in it" {
-  set_time_limit(2m)
+  set_time_limit(5m)
   tab = open_page()
   tab.click("Beet gel")
   tab.click("Spoon")
@@ -126,7 +155,7 @@ test "the utensil follows the pointer, with its sauce in it" {
 }
 
 test "gravy that's poured over the rim stains the cloth" {
-  set_time_limit(2m)
+  set_time_limit(5m)
   tab = open_page()
   spoon_out(tab, "Gravy", -55.0, 0.0, 1s)
   point_at(tab, 60.0, 50.0)
@@ -142,9 +171,8 @@ fn color_on_wall(tab: BrowserTab, x: F64, y: F64) -> TestColor {
 }
 
 test "the window shows fields on one line and the sea on another, between red curtains" {
-  set_time_limit(2m)
+  set_time_limit(5m)
   tab = open_page()
-  tab.set_frame_rate(15)
   look(tab)
   (field, curtain) = (color_on_wall(tab, 0.6, 0.68), color_on_wall(tab, 1.8, 0.3))
   expect field.g > field.b + 25
@@ -163,9 +191,8 @@ test "a browser with no GPU is told so" {
 }
 
 test "a delivered plate appears beside the one that left the kitchen" {
-  set_time_limit(3m)
+  set_time_limit(5m)
   tab = open_page()
-  tab.set_frame_rate(15)
   spoon_out(tab, "Carrot purée", -25.0, -25.0, 1s)
   spoon_out(tab, "Gravy", 5.0, 10.0, 400ms)
   tab.type("Line", "alpine")

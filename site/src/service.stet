@@ -18,7 +18,7 @@ pub type Command =
   | pick_line(Line)
   | point(Point)
   | leave
-  | press
+  | press(Point)
   | lift
   | send_out
   | take_back
@@ -65,7 +65,7 @@ fn Service.plate(edit self, command: Command) {
       @hand = at
       if edit @stroke is some(stroke) { stroke.drag(edit @dish, at) }
     }
-    :press => if @hand is some(at) { @stroke = Stroke.begin(edit @dish, @tool, @sauce, at) }
+    :press(at) => (@hand, @stroke) = (at, Stroke.begin(edit @dish, @tool, @sauce, at))
     :lift => @stroke = none
     :leave => (@stroke, @hand) = (none, none)
     :send_out => (@sent, @phase, @stroke, @hand) = (@dish, :riding(0), none, none)

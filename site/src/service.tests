@@ -1,7 +1,7 @@
 import vectors { vec2 }
 
 fn Service.serve(edit self, sauce: Sauce, x: F64, y: F64, ticks: Int) {
-  for command in [:pick_tool(:spoon), :pick_sauce(sauce), Command.point(vec2(x, y)), :press] {
+  for command in [:pick_tool(:spoon), :pick_sauce(sauce), Command.press(vec2(x, y))] {
     @obey(command)
   }
 
@@ -47,10 +47,10 @@ test "a dish that's taken back is as it left the kitchen" {
 test "a spoon that's down when the dish leaves stops pouring" {
   var service = Service()
   service.serve(:gravy, 0.0, 0.0, 1)
-  service.obey(:press)
+  service.obey(:press(vec2(0.0, 0.0)))
   service.obey(:send_out)
   left = service.dish.on_spoon(:gravy)
-  service.obey(:press)
+  service.obey(:press(vec2(0.0, 0.0)))
   for _ in 0..30 { service.tick() }
   expect service.dish.on_spoon(:gravy) == left
 }

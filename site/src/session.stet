@@ -2,20 +2,23 @@
 import browser
 import gpu
 import graphics
+import ./game { Game, Input }
 import ./measure
 import ./physics { ticks_per_second }
 import ./scene/scene { Scene }
 import ./service { Command, Service }
 import ./status { Status }
 
-pub var status = Status.of(Service())
+pub var status = Status.of(Service(), none)
 pub var has_gpu: Bool? = none
 var screen: HTMLCanvasElement? = none
-var commands: List<Command> = []
+var inputs: List<Input> = []
 
 pub fn show_on(canvas: HTMLCanvasElement) { @screen = canvas }
 
-pub fn tell(command: Command) { @commands.push(command) }
+pub fn send(input: Input) { @inputs.push(input) }
+
+pub fn tell(command: Command) { send(:give(command)) }
 
 // A browser may take its GPU away, as after a long sleep, and then have none for a while. The dish
 // is kept on the CPU, so it isn't lost.
@@ -35,24 +38,24 @@ task find_gpu {
 const most_ticks_per_frame = 4.25
 
 task serve {
-  var service = Service(), scene = Scene()
+  var game = Game(), scene = Scene()
   var last_frame = await Window.next_frame(), ticks_due = 0.25
   loop {
     now = await Window.next_frame()
     ticks_due =
       min(ticks_due + (now - last_frame) / 1000.0 * ticks_per_second, most_ticks_per_frame)
     last_frame = now
-    for command in replace(edit @commands, []) { service.obey(command) }
+    for input in replace(edit @inputs, []) { game.handle(input) }
     while ticks_due >= 1.0 {
-      service.tick()
-      scene.tick(service)
+      game.tick()
+      scene.tick(game.service)
       ticks_due -= 1.0
     }
 
-    @status = Status.of(service)
+    @status = Status.of(game.service, game.chef?.recipe)
     if @has_gpu == true and @screen is some(canvas) and measure.layout() is some(layout) {
       graphics.resize_to_display(canvas)
-      scene.draw(canvas, service, layout)
+      scene.draw(canvas, game.service, layout)
     }
   }
 }

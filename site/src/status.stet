@@ -3,6 +3,7 @@ import ./flow { Tilt }
 import ./heat { Warmth }
 import ./layer { Tally }
 import ./railway { Line }
+import ./recipes { Recipe }
 import ./sauces { Sauce, units_per_ml }
 import ./service { Phase, Service }
 import ./stroke { Tool }
@@ -15,9 +16,10 @@ pub data Status {
   sauce: Sauce,
   tilt: Tilt,
   tallies: List<Tally>,
+  special: Recipe?,
 }
 
-pub fn Status.of(service: Service) -> Status {
+pub fn Status.of(service: Service, special: Recipe?) -> Status {
   Status {
     phase: service.phase,
     line: service.line,
@@ -26,6 +28,7 @@ pub fn Status.of(service: Service) -> Status {
     sauce: service.sauce,
     tilt: service.tilt(),
     tallies: Sauce.all.map(sauce => service.dish.tally(sauce)),
+    special,
   }
 }
 

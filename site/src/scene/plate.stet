@@ -83,7 +83,8 @@ fn color_at(relief: Relief, at: Vec2, pixel: F32) -> Rgba {
   glaze = Glaze.of(sample_smoothly(relief.pastes, at), sample_smoothly(relief.liquids, at), at)
 
   // The depth jumps at the lip, where the floor drops to the cloth, but the surface doesn't.
-  slope = (spot.slope + curl) * smoothstep(1, 4, abs(radius - plate_radius - 0.5)) + floor_slope * on_plate
+  slope = (spot.slope + curl) * smoothstep(1, 4, abs(radius - plate_radius - 0.5))
+    + floor_slope * on_plate
   sauce = glaze.lit(pattern_at(at, pixel), slope, at) * shade
 
   // Off the plate, only what the linen can't drink up lies on top of it.

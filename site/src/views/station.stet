@@ -40,6 +40,12 @@ pub view Utensils() {
         </button>
       }
     </div>
-    <p class="hint">{session.status.tool.hint}</p>
+    <p class="hint">
+      if session.status.special is some(recipe) {
+        "The chef is plating “{recipe.label}”. Touch the plate to take over."
+      } else {
+        {session.status.tool.hint}
+      }
+    </p>
   </div>
 }

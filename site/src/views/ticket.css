@@ -23,7 +23,7 @@ ul { display: grid; gap: 0.3rem; list-style: none; }
 .checks li { display: flex; align-items: center; gap: 0.45rem; color: #5c6270; }
 .checks li.met { color: #1d5b33; }
 .warmth { display: flex; }
-.warmth button, .choices button { flex: 1; }
+.warmth button, .choices > :global(button) { flex: 1; }
 .choices { display: flex; gap: 0.5rem; }
 
 .stretch { font: italic 1.25rem var(--font-heading); text-align: center; }

@@ -1,7 +1,9 @@
 // The slip of paper beside the plate. It's the order, then the journey, and then the verdict.
 import icons { Icon }
+import widgets/menus
 import ../heat { Warmth }
 import ../railway { Line }
+import ../recipes { Recipe }
 import ../session { tell }
 import ../status { ml_text }
 import ../verdict { Verdict, order_on, passing_percent }
@@ -48,6 +50,15 @@ view OrderSlip() {
   <button class="primary" on.click={tell(:send_out)}>
     <Icon name={icons.concierge_bell}/>"Send it out"
   </button>
+  <div class="choices">
+    <button on.click={tell(:fresh_plate)}>"Fresh plate"</button>
+    <menus.Menu>
+      view label() { "Specials" }
+      for recipe in Recipe.all {
+        <menus.MenuItem on.click={session.send(:ask_chef(recipe))}>{recipe.label}</menus.MenuItem>
+      }
+    </menus.Menu>
+  </div>
 }
 
 view Journey(tick: Int) {
