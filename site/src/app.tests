@@ -203,7 +203,7 @@ test "a delivered plate appears beside the one that left the kitchen" {
   tab.click("Send it out")
   wait(6s)
   expect tab.texts(css(".stretch")) == ["Devil's Elbow"]
-  expect tab.texts(css(".lean")) == ["Leaning 12° toward the aisle"]
+  expect tab.texts(css(".lean")) == ["Leaning 16° toward the aisle"]
 
   // In the Spiral Tunnel, only the lamp over the plate is lit.
   wait(4s)
@@ -220,8 +220,8 @@ test "a delivered plate appears beside the one that left the kitchen" {
   expect name_of(color_on_plate(tab, 5.0, 10.0, "#sent")) == "brown"
   expect name_of(color_on_plate(tab, 5.0, 28.0, "#sent")) == "china"
   expect name_of(color_on_plate(tab, 5.0, 28.0)) != "china"
-  expect tab.texts(css(".outcomes li")) == ["Carrot purée 100%", "Gravy 20%"]
+  expect tab.texts(css(".outcomes li")) == ["Carrot purée 100%", "Gravy 15%"]
   expect tab.texts(css(".checks li"))
-    == ["Not as ordered", "60% in place, under 75%", "Nothing spilled"]
+    == ["Not as ordered", "57% in place, under 75%", "Nothing spilled"]
   expect tab.name_of(css(".stars")) == "1 of 3 stars"
 }

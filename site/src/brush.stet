@@ -73,8 +73,8 @@ pub fn smear(edit dish: Dish, at: Point, heading: Point, radius: F64) {
 pub fn comb(edit dish: Dish, at: Point, heading: Point) {
   var moves = List<Move>()
   for cell in cells_near(at, 3.5) {
-    share = 0.5 * (-(place_of(cell) - at).length_squared() / 3.0).exp()
-    plan_push(edit moves, cell, heading * 1.5, F64(dish.depths[cell]) * share)
+    share = 0.7 * (-(place_of(cell) - at).length_squared() / 3.0).exp()
+    plan_push(edit moves, cell, heading * 2.0, F64(dish.depths[cell]) * share)
   }
 
   for move in moves { dish.shift(move) }

@@ -52,6 +52,7 @@ pub fn Dish.firmness(self, cell: Cell) -> Firmness {
   var weights = 0, total = 0
   for sauce in Sauce.all {
     weight = @amount(sauce, cell) * (if sauce.texture == :liquid { liquid_weight } else { 1 })
+    if weight == 0 { continue }
     weights += weight
     total += weight * firmness_of(sauce, @melts[cell])
   }
@@ -103,7 +104,8 @@ pub fn Dish.carry(edit self, sauce: Sauce, from: Cell, to: Cell, wanted: Size) {
   @add(sauce, to, units, melt: @melts[from])
 }
 
-// Moves each of a cell's sauces in proportion, rounding down.
+// Moves each of a cell's sauces in proportion. What's left over from one is passed on to the next,
+// starting from a scrambled amount so that the rounding favors none of them.
 pub fn Dish.shift(edit self, move: Move) {
   claim every sauce: Sauce { @on_spoon(sauce) == old @on_spoon(sauce) }
   claim every sauce: Sauce, cell: Cell {
@@ -111,11 +113,15 @@ pub fn Dish.shift(edit self, move: Move) {
   }
 
   depth = @depths[move.from]
+  if depth == 0 { return }
+
+  var left_over: Depth = (move.to * 7919 + 1_000_003) % depth
   for sauce in Sauce.all {
     amount = @amount(sauce, move.from)
-    if amount > 0 {
-      @carry(sauce, move.from, move.to, amount * move.units / depth)
-    }
+    if amount == 0 { continue }
+    due = amount * move.units + left_over
+    left_over = due % depth
+    @carry(sauce, move.from, move.to, due / depth)
   }
 }
 

@@ -19,7 +19,7 @@ test "a mixture moves in proportion" {
 test "gravy thins a puree by five times its share of the mixture" {
   var dish = Dish()
   dish.pour(:carrot, 5, 3000)
-  expect dish.firmness(5) == 2600
+  expect dish.firmness(5) == 2400
   dish.pour(:gravy, 5, 1000)
-  expect dish.firmness(5) == (3 * 2600 + 5 * 150) / 8
+  expect dish.firmness(5) == (3 * 2400 + 5 * 150) / 8
 }

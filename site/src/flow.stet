@@ -1,7 +1,7 @@
 // How sauce runs downhill. Like any paste, it needs a certain push before it moves at all.
 import ./dish { Depth, Dish, Move }
 import ./grid { Cell, Direction, cell_count, floor_of, is_on_plate, neighbor }
-import ./sauces { Sauce }
+import ./sauces { Firmness, Sauce }
 
 // How far the table drops from one cell to the next, in units. So 1000 would be 45 degrees.
 pub const steepest_lean = 400
@@ -32,14 +32,13 @@ fn slope(dish: Dish, cell: Cell, tilt: Tilt) -> Int {
   (across * across + along * along).isqrt()
 }
 
-fn stiffness(dish: Dish, cell: Cell) -> Int {
-  firmness = dish.firmness(cell)
+fn stiffness(firmness: Firmness, cell: Cell) -> Int {
   firmness * firmness + (if is_on_plate(cell) { 0 } else { cloth_grip })
 }
 
 // The rule of the whole world: a cell gives way when its depth and slope overcome its stiffness.
 pub fn gives_way(dish: Dish, cell: Cell, tilt: Tilt) -> Bool {
-  dish.depths[cell] * slope(dish, cell, tilt) > stiffness(dish, cell)
+  dish.depths[cell] * slope(dish, cell, tilt) > stiffness(dish.firmness(cell), cell)
 }
 
 pub fn is_stable(dish: Dish, tilt: Tilt) -> Bool {
@@ -80,18 +79,23 @@ fn plan(dish: Dish, tilt: Tilt) -> List<Move> {
   for from, depth in dish.depths {
     if depth == 0 { continue }
     push = depth * slope(dish, from, tilt)
-    excess = push - stiffness(dish, from)
+    firmness = dish.firmness(from)
+    excess = push - stiffness(firmness, from)
     if excess <= 0 { continue }
 
-    // A firm mixture creeps where a thin one runs. No neighbor gets more than a fifth of the fall,
-    // or the surface would overshoot and ripple.
-    pace = excess * 1000 / push * 100 / (400 + dish.firmness(from))
+    // A firm mixture creeps where a thin one runs. The pace is in thousandths of the fall, and at
+    // most a fifth of it, or the surface would overshoot and ripple.
+    pace = excess * 1000 / push * 100 / (400 + firmness)
     for direction in Direction.all {
       to = neighbor(from, direction) else continue
-      units = min(fall(dish, from, direction, tilt), depth) * pace / 1000
+      units = share_of(min(fall(dish, from, direction, tilt), depth), pace)
       if units > 0 { moves.push(Move { from, to, units }) }
     }
   }
 
   moves
 }
+
+// This rounds up from a quarter of a unit. Always rounding down would make a puddle a diamond, and
+// always rounding up would make it a square.
+fn share_of(fall: Fall, pace: Size) -> Depth { (fall * pace + 750) / 1000 }

@@ -17,13 +17,13 @@ test "each sauce needs its own push before it flows" {
 }
 
 // A paste's heap comes to rest where depth² = 2 × stiffness × the distance to its edge. For this
-// much cream, that puts the edge just past 12 cells.
+// much cream, that puts the edge between 13 and 14 cells out.
 test "a puddle spreads evenly, and comes to rest" {
   var dish = Dish()
   lay_disc(edit dish, :cream, 0, 0, 6, 4000)
   run(edit dish, level, 1500)
-  expect depth_at(dish, 12, 0) > 0 and depth_at(dish, 0, -12) > 0 and depth_at(dish, -8, 8) > 0
-  expect depth_at(dish, 14, 0) == 0 and depth_at(dish, 10, 10) == 0
+  expect depth_at(dish, 13, 0) > 0 and depth_at(dish, 0, -13) > 0 and depth_at(dish, -9, 9) > 0
+  expect depth_at(dish, 15, 0) == 0 and depth_at(dish, 11, 11) == 0
 
   rested = dish
   run(edit dish, level, 10)
@@ -34,7 +34,7 @@ test "on a tilted plate, gravy runs downhill and puree stays" {
   (x, y) = each((1, 0), (-1, 0), (0, 1), (0, -1))
   var dish = Dish()
   lay_disc(edit dish, :gravy, 0, 0, 8, 700)
-  lay_disc(edit dish, :carrot, 25, 25, 6, 2000)
+  lay_disc(edit dish, :carrot, 25, 25, 6, 1800)
   run(edit dish, Tilt { x: x * 200, y: y * 200 }, 300)
   (gravy_x, gravy_y) = center_of(dish, :gravy)
   expect gravy_x * F64(x) + gravy_y * F64(y) > 5.0

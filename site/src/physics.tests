@@ -28,8 +28,8 @@ fn gravy_beyond(dish: Dish, radius: Int) -> Int {
 test "a ring of puree dams gravy that would otherwise run off" {
   var dammed = gravy_well(), loose = Dish()
   lay_disc(edit loose, :gravy, 0, 0, 13, 2400)
-  let_stand(edit dammed, 6, Tilt { y: 170 })
-  let_stand(edit loose, 6, Tilt { y: 170 })
+  let_stand(edit dammed, 6, Tilt { y: 120 })
+  let_stand(edit loose, 6, Tilt { y: 120 })
   expect gravy_beyond(dammed, 22) == 0
   expect gravy_beyond(loose, 22) > 300_000
 }
@@ -38,13 +38,13 @@ test "a dam soaks up its gravy, slumps, and then fails on a lean that it used to
   set_time_limit(2m)
   var dish = gravy_well()
   crest = cell_at(16, 0) else panic("off the grid")
-  expect dish.firmness(crest) == 1900
+  expect dish.firmness(crest) == 1700
   let_stand(edit dish, 30)
   expect dish.firmness(crest) < 1200 and depth_at(dish, 16, 0) < 3400
-  expect depth_at(dish, 0, 0) < 2200
+  expect depth_at(dish, 0, 0) < 2300
 
-  let_stand(edit dish, 6, Tilt { y: 170 })
-  expect gravy_beyond(dish, 22) > 10_000
+  let_stand(edit dish, 6, Tilt { y: 120 })
+  expect gravy_beyond(dish, 22) > 4000
 }
 
 test "butter keeps its shape on a cold plate, and melts into a pool on a warm one" {
@@ -62,7 +62,7 @@ test "butter keeps its shape on a cold plate, and melts into a pool on a warm on
 test "a design that stands on a level plate stays put" {
   var dish = Dish()
   lay_disc(edit dish, :carrot, -20, 0, 8, 2000)
-  lay_disc(edit dish, :beet, 0, 0, 4, 1000)
+  lay_disc(edit dish, :beet, 0, 0, 4, 700)
   lay_disc(edit dish, :gravy, 20, 0, 8, 120)
   before = dish
   let_stand(edit dish, 2, warmth: :hot)

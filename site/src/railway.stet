@@ -17,29 +17,29 @@ pub data Stretch { name: Text, seconds: Seconds, tilt: Tilt = level, is_tunnel: 
 type Seconds = Int where 1 <= it <= 10
 
 const meadow_stretches: List<Stretch> = [
-  Stretch { name: "Pulling away", seconds: 3, tilt: Tilt { x: -30 } },
-  Stretch { name: "Millpond Curve", seconds: 5, tilt: Tilt { y: 70 } },
+  Stretch { name: "Pulling away", seconds: 3, tilt: Tilt { x: -40 } },
+  Stretch { name: "Millpond Curve", seconds: 5, tilt: Tilt { y: 90 } },
   Stretch { name: "The long straight", seconds: 2 },
-  Stretch { name: "Orchard Bend", seconds: 6, tilt: Tilt { y: -85 } },
-  Stretch { name: "Slowing for the halt", seconds: 4, tilt: Tilt { x: 50, y: 30 } },
+  Stretch { name: "Orchard Bend", seconds: 6, tilt: Tilt { y: -110 } },
+  Stretch { name: "Slowing for the halt", seconds: 4, tilt: Tilt { x: 70, y: 40 } },
 ]
 
 const coast_stretches: List<Stretch> = [
-  Stretch { name: "Pulling away", seconds: 3, tilt: Tilt { x: -60 } },
-  Stretch { name: "Gull Point", seconds: 5, tilt: Tilt { y: -130 } },
-  Stretch { name: "Smugglers' Cove", seconds: 5, tilt: Tilt { y: 150 } },
-  Stretch { name: "Headland Tunnel", seconds: 4, tilt: Tilt { x: -70, y: 50 }, is_tunnel: true },
-  Stretch { name: "Lighthouse Bend", seconds: 5, tilt: Tilt { x: 30, y: -150 } },
-  Stretch { name: "Down to the harbor", seconds: 3, tilt: Tilt { x: 110 } },
+  Stretch { name: "Pulling away", seconds: 3, tilt: Tilt { x: -80 } },
+  Stretch { name: "Gull Point", seconds: 5, tilt: Tilt { y: -180 } },
+  Stretch { name: "Smugglers' Cove", seconds: 5, tilt: Tilt { y: 200 } },
+  Stretch { name: "Headland Tunnel", seconds: 4, tilt: Tilt { x: -90, y: 70 }, is_tunnel: true },
+  Stretch { name: "Lighthouse Bend", seconds: 5, tilt: Tilt { x: 40, y: -200 } },
+  Stretch { name: "Down to the harbor", seconds: 3, tilt: Tilt { x: 150 } },
 ]
 
 const alpine_stretches: List<Stretch> = [
-  Stretch { name: "The rack", seconds: 4, tilt: Tilt { x: -150 } },
-  Stretch { name: "Devil's Elbow", seconds: 4, tilt: Tilt { x: -40, y: 210 } },
-  Stretch { name: "Spiral Tunnel", seconds: 8, tilt: Tilt { x: -70, y: -220 }, is_tunnel: true },
+  Stretch { name: "The rack", seconds: 4, tilt: Tilt { x: -200 } },
+  Stretch { name: "Devil's Elbow", seconds: 4, tilt: Tilt { x: -50, y: 280 } },
+  Stretch { name: "Spiral Tunnel", seconds: 8, tilt: Tilt { x: -90, y: -300 }, is_tunnel: true },
   Stretch { name: "The high viaduct", seconds: 3 },
-  Stretch { name: "Glacier Hairpin", seconds: 5, tilt: Tilt { x: 60, y: 240 } },
-  Stretch { name: "A goat on the line!", seconds: 4, tilt: Tilt { x: 270 } },
+  Stretch { name: "Glacier Hairpin", seconds: 5, tilt: Tilt { x: 80, y: 320 } },
+  Stretch { name: "A goat on the line!", seconds: 4, tilt: Tilt { x: 360 } },
 ]
 
 pub fn Line.ticks(self) -> Int {
@@ -92,7 +92,7 @@ pub fn Line.waypoints(self) -> List<Point> {
   var points: List<Point> = [vec2(0.0, 0.0)]
   var at: Point = vec2(0.0, 0.0), heading = 0.0
   for tick in 0..@ticks() by ticks_per_waypoint {
-    heading += F64(@tilt_at(tick).y) * 0.0007
+    heading += F64(@tilt_at(tick).y) * 0.00058
     at += vec2(heading.cos(), heading.sin())
     points.push(at)
   }

@@ -47,24 +47,22 @@ fn plate_comets(edit script: Script) {
   }
 
   script.pick_up(:dot, :oil)
-  for degrees in [205.0, 225.0, 245.0, 25.0, 45.0, 65.0] { script.dab(polar(42.0, degrees), 12) }
-  script.pick_up(:dot, :cream)
-  for degrees in [135.0, 315.0] { script.dab(polar(43.0, degrees + 18.0), 30) }
+  for turn in [0.0, 180.0] {
+    for (degrees, ticks) in [(106.0, 8), (124.0, 16), (144.0, 26)] {
+      script.dab(polar(39.0, degrees + turn), ticks)
+    }
+  }
 }
 
 fn plate_crater(edit script: Script) {
   script.pick_up(:spoon, :carrot)
   script.draw(arc(25.0, -90.0, 275.0))
   script.pick_up(:spoon, :gravy)
-  script.dab(vec2(0.0, 0.0), 150)
-  script.pick_up(:dot, :cream)
-  for k in 0..5 { script.dab(polar(11.0, F64(k) * 72.0), 24) }
-  script.pick_up(:skewer, :cream)
-  script.draw(arc(11.0, -40.0, 340.0))
-  script.pick_up(:dot, :pea)
-  for k in 0..8 { script.dab(polar(38.0, F64(k) * 45.0), 26) }
+  script.dab(vec2(0.0, 0.0), 190)
   script.pick_up(:dot, :beet)
-  for k in 0..8 { script.dab(polar(38.0, F64(k) * 45.0 + 22.5)) }
+  for k in 0..14 { script.dab(polar(39.0, F64(k) * 360.0 / 14.0), 30) }
+  script.pick_up(:skewer, :beet)
+  script.draw(arc(39.0, -12.0, 350.0))
 }
 
 fn plate_sunflower(edit script: Script) {

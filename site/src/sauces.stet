@@ -18,10 +18,10 @@ pub const least_firmness = 100
 pub type Texture = puree | gel | liquid | fat
 
 pub table Sauce | label: Str     | texture: Texture | firmness: Firmness {
-  carrot        | "Carrot purée" | :puree           | 2600
-  pea           | "Pea purée"    | :puree           | 1900
-  beet          | "Beet gel"     | :gel             | 1400
-  cream         | "Cream"        | :liquid          | 380
+  carrot        | "Carrot purée" | :puree           | 2400
+  pea           | "Pea purée"    | :puree           | 1700
+  beet          | "Beet gel"     | :gel             | 950
+  cream         | "Cream"        | :liquid          | 290
   gravy         | "Gravy"        | :liquid          | 150
   oil           | "Herb oil"     | :liquid          | 110
   butter        | "Butter"       | :fat             | 4000

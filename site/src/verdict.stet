@@ -9,8 +9,8 @@ pub data Helping { sauce: Sauce, ml: Int }
 pub data Order { passenger: Text, helpings: List<Helping>, needs_warmth: Bool = false }
 
 pub table order_on(line: Line) -> Order {
-  :meadow => Order { passenger: "Miss Aldous", helpings: [helping(:carrot, 8), helping(:beet, 2), helping(:cream, 1)] }
-  :coast  => Order { passenger: "Captain Reyes", helpings: [helping(:pea, 15), helping(:butter, 3)], needs_warmth: true }
+  :meadow => Order { passenger: "Miss Aldous", helpings: [helping(:carrot, 8), helping(:pea, 5), helping(:beet, 1)] }
+  :coast  => Order { passenger: "Captain Reyes", helpings: [helping(:pea, 12), helping(:butter, 3)], needs_warmth: true }
   :alpine => Order { passenger: "The Countess", helpings: [helping(:carrot, 15), helping(:gravy, 8)] }
 }
 
@@ -79,5 +79,9 @@ pub fn Verdict.remark(self) -> Str {
   if @spilled > 0 { return "Never mind. I was tired of these cuffs." }
   if not @has_held() { return "One can see what the chef meant, before the bends." }
   if not @is_as_ordered { return "Exquisite. It isn't what I ordered, but exquisite." }
+  if @held < 97 {
+    return "A little travel-worn, and all the better for it. Delicious!"
+  }
+
   "Not a drop out of place. My compliments to the chef!"
 }

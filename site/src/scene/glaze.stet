@@ -11,7 +11,7 @@ const beet = absorption(0x8c0a3c)
 const hard_butter = absorption(0xfbe48a)
 const cream = absorption(0xffeec4)
 const gravy = absorption(0x63280b)
-const oil = absorption(0x3f7406)
+const oil = absorption(0x3a6008)
 const melted_butter = absorption(0xf5bd1e)
 
 fn absorption(hex: u32) -> Rgb { srgb(hex).map(amount => -ln(amount)) }
@@ -22,11 +22,11 @@ pub data Glaze { absorbs: Rgb, opacity: F32, grain: F32 }
 // The amounts are as in a Relief, and `at` is in cells.
 pub fn Glaze.of(pastes: Rgba, liquids: Rgba, at: Vec2) -> Glaze {
   // Squaring the shares lets the main sauce show, and the noise marbles two that are nearly equal.
-  swirl = noise(at * 0.45 + noise(at * 0.3) * 2.5) * 0.5 + 0.75
-  paste_shares = pastes * rgba(swirl, 2 - swirl, 1.9, 1)
-  liquid_shares = liquids * rgba(3 * swirl, 1.9 * (2 - swirl), 2.6, 1.4 * swirl)
+  swirl = noise(at * 0.13 + noise(at * 0.11) * 2.5) * 0.26 + 0.87
+  paste_shares = pastes * rgba(swirl, 2 - swirl, 2.8, 1)
+  liquid_shares = liquids * rgba(2.2 * swirl, 1.9 * (2 - swirl), 2.6, 1.4 * swirl)
   (p, l) = (paste_shares * paste_shares, liquid_shares * liquid_shares)
-  whole = total(p) + total(l) + 1e-9
+  whole = total(p) + total(l) + 1e-12
   absorbs = carrot * p.r
     + pea * p.g
     + beet * p.b
@@ -35,7 +35,7 @@ pub fn Glaze.of(pastes: Rgba, liquids: Rgba, at: Vec2) -> Glaze {
     + gravy * l.g
     + oil * l.b
     + melted_butter * l.a
-  hiding = total(pastes * rgba(2.4, 2.4, 1.9, 4)) + total(liquids * rgba(9, 3.4, 4, 2.6))
+  hiding = total(pastes * rgba(2.4, 2.4, 2.8, 4)) + total(liquids * rgba(9, 4.4, 5.5, 3))
   Glaze { absorbs: absorbs / whole, opacity: 1 - exp(-hiding), grain: (p.r + p.g) / whole }
 }
 
@@ -56,7 +56,9 @@ table pigment(sauce: Sauce) -> Rgb {
 
 // Its color before any light or shade, where it lies on `under`.
 pub fn Glaze.color_on(self, under: Rgb) -> Rgb {
-  (under.map(amount => ln(amount)) * (1 - @opacity) - @absorbs * @opacity).map(exp)
+  // A thin film is clearer and brighter, so that gravy goes amber and not gray.
+  film = @absorbs * @absorbs * (1.3 / (max(@absorbs.g, @absorbs.b) + 1e-6))
+  (under.map(ln) * (1 - @opacity) - film.mix(@absorbs, @opacity) * @opacity).map(exp)
 }
 
 // The same once it's lit, where its surface has this slope.
@@ -71,5 +73,7 @@ pub fn Glaze.lit(self, under: Rgb, slope: Vec2, at: Vec2) -> Rgb {
 
   // It takes only a little puree to dull a glaze.
   dullness = min(@grain * 5, 1)
-  body + light.reflection(normal, 0.06 + dullness * 0.16) * (0.7 - dullness * 0.48)
+  body
+    + light.sheen(normal, at) * (1 - dullness)
+    + light.reflection(normal, 0.06 + dullness * 0.16) * (0.7 - dullness * 0.48)
 }
