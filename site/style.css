@@ -52,7 +52,7 @@ h1 {
   box-shadow: 0 1px 4px #000a;
 }
 
-/* The GPU draws a plate in #plate, and another in #sent. */
+/* The GPU draws a plate in #plate, another in #sent, and a glass and a saucer in #setting. */
 .stage {
   grid-area: stage;
   container-type: size;
@@ -61,6 +61,7 @@ h1 {
   justify-content: space-evenly;
 }
 
+#setting { grid-area: spoons; margin-left: 1.5rem; }
 .stage figure { margin: 0; }
 .stage .alert { position: absolute; width: auto; }
 #plate, #sent { width: 93cqmin; aspect-ratio: 1; }

@@ -42,6 +42,7 @@ view Page() {
       <Spoons/>
       <Utensils/>
     }
+    if session.status.phase is :riding(_) { <div id="setting"></div> }
     <Ticket/>
   </main>
 }

@@ -190,6 +190,17 @@ test "a browser with no GPU is told so" {
   expect tab.is_visible("This page needs WebGPU.")
 }
 
+// x and y are in radii of the saucer, from halfway between it and the glass.
+fn color_in_setting(tab: BrowserTab, x: F64, y: F64) -> TestColor {
+  box = tab.bounding_box(css("#setting"))
+  radius = min(box.width * 0.4, box.height * 0.2)
+  tab.color_at(
+    css("canvas"),
+    box.x + box.width / 2.0 + x * radius,
+    box.y + box.height / 2.0 + y * radius,
+  )
+}
+
 test "a delivered plate appears beside the one that left the kitchen" {
   set_time_limit(5m)
   tab = open_page()
@@ -204,6 +215,13 @@ test "a delivered plate appears beside the one that left the kitchen" {
   wait(6s)
   expect tab.texts(css(".stretch")) == ["Devil's Elbow"]
   expect tab.texts(css(".lean")) == ["Leaning 16° toward the aisle"]
+
+  // The wine is red, and the olives have rolled to the aisle's side of their saucer.
+  look(tab)
+  wine = color_in_setting(tab, -0.1, -1.4)
+  expect wine.r > wine.g + 40 and wine.g < 90
+  expect name_of(color_in_setting(tab, 0.1, 0.85)) == "china"
+  expect color_in_setting(tab, 0.05, 1.9).b < 150
 
   // In the Spiral Tunnel, only the lamp over the plate is lit.
   wait(4s)

@@ -13,6 +13,7 @@ pub fn layout() -> Layout? {
     wall: try area_of("#wall"),
     plate: try area_of("#plate"),
     sent: area_of("#sent"),
+    setting: area_of("#setting"),
     spoons: Sauce.all.filter_map(sauce => (sauce, try area_of(".spoons .{sauce.name}"))),
   }
 }

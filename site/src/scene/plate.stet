@@ -11,23 +11,31 @@ import ./light { shadow_step }
 import ./relief { Relief, sample_smoothly, uv_of }
 import ./shapes { Area, inside, line }
 
-const china = rgb(0.87, 0.88, 0.88)
-const navy = rgb(0.012, 0.03, 0.1)
-const gold = rgb(0.72, 0.46, 0.12)
+pub const china = rgb(0.87, 0.88, 0.88)
+pub const navy = rgb(0.012, 0.03, 0.1)
+pub const gold = rgb(0.72, 0.46, 0.12)
 
-// `scale` is the width of a cell, in CSS pixels.
-pub data Plate { center: Vec2, scale: F32 }
+// `scale` is the width of a cell, in CSS pixels, and `lean` is the slope of the table.
+pub data Plate { center: Vec2, scale: F32, lean: Vec2 = Vec2.zero() }
 
 pub fn Plate.filling(area: Area) -> Plate {
   Plate { center: area.center, scale: area.size.x / (2 * plate_radius) }
 }
 
 pub fn Plate.toward(self, goal: Plate, share: F32) -> Plate {
-  Plate { center: @center.mix(goal.center, share), scale: shading.mix(@scale, goal.scale, share) }
+  Plate {
+    ..goal,
+    center: @center.mix(goal.center, share),
+    scale: shading.mix(@scale, goal.scale, share),
+  }
 }
 
-// From a place on the page to cells from the middle of the plate.
-pub fn Plate.to_cells(self, place: Vec2) -> Vec2 { (place - @center) / @scale }
+// From a place on the page to cells from the middle of the plate. A leaning plate slides a little
+// way downhill, and its low side looks smaller because it's farther away.
+pub fn Plate.to_cells(self, place: Vec2) -> Vec2 {
+  seen = (place - @center) / @scale - @lean * 22
+  seen / (1 - seen.dot(@lean) * 0.0035)
+}
 
 // `pixel_width` is in CSS pixels.
 pub fn Plate.draw(self, edit pass: g.RenderPass, relief: Relief, pixel_width: F32) {
@@ -45,12 +53,15 @@ pub fn Plate.draw(self, edit pass: g.RenderPass, relief: Relief, pixel_width: F3
     (pixel, plate) => color_at(
       relief,
       plate.to_cells(pixel.position_2d()),
+      plate.lean,
       pixel_width / plate.scale,
     ),
   )
 }
 
-fn Plate.quad(self) -> Quad { Quad.square(@center, @scale * (middle - 1)) }
+fn Plate.quad(self) -> Quad {
+  Quad.square(@center, @scale * middle * (1 + @lean.length() * 0.3))
+}
 
 // The plate's shadow, and whatever has soaked into the linen.
 fn tint_on_cloth(relief: Relief, at: Vec2) -> Rgb {
@@ -67,10 +78,10 @@ fn tint_on_cloth(relief: Relief, at: Vec2) -> Rgb {
   (-(glaze.absorbs * 0.3 + 0.12) * wet).map(exp) * (1 - shadow)
 }
 
-fn color_at(relief: Relief, at: Vec2, pixel: F32) -> Rgba {
+fn color_at(relief: Relief, at: Vec2, lean: Vec2, pixel: F32) -> Rgba {
   radius = at.length()
   on_plate = inside(radius - plate_radius - 0.5, pixel)
-  floor_slope = at.normalize_or_zero() * china_slope(radius)
+  floor_slope = at.normalize_or_zero() * china_slope(radius) - lean * 0.4
   spot = relief.spot(at)
   shade = shadow_on(relief, at, spot.depth)
   bare = lit_china(at, floor_slope, pixel) * shade
