@@ -69,12 +69,12 @@ pub fn smear(edit dish: Dish, at: Point, heading: Point, radius: F64) {
   for move in moves { dish.shift(move) }
 }
 
-// A skewer drags a thread of whatever it passes through, which pulls a dot into a heart.
+// A skewer drags a thread of whatever it passes through, which strings dots together.
 pub fn comb(edit dish: Dish, at: Point, heading: Point) {
   var moves = List<Move>()
-  for cell in cells_near(at, 3.5) {
-    share = 0.7 * (-(place_of(cell) - at).length_squared() / 3.0).exp()
-    plan_push(edit moves, cell, heading * 2.0, F64(dish.depths[cell]) * share)
+  for cell in cells_near(at, 2.6) {
+    share = 0.6 * (-(place_of(cell) - at).length_squared() / 1.5).exp()
+    plan_push(edit moves, cell, heading * 2.5, F64(dish.depths[cell]) * share)
   }
 
   for move in moves { dish.shift(move) }

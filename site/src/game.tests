@@ -42,3 +42,11 @@ test "the chef lifts the utensil on being interrupted" {
   game.handle(:give(:pick_sauce(:oil)))
   expect game.chef is none and game.service.stroke is none
 }
+
+test "the millpond's soft dam gives way on the line that the crater's survives" {
+  set_time_limit(5m)
+  var game = Game()
+  game.plate_special(:millpond)
+  pea = game.ride().outcomes.first_where(outcome => outcome.sauce == :pea) else panic("no pea")
+  expect pea.held < 60
+}

@@ -92,7 +92,7 @@ pub fn Line.waypoints(self) -> List<Point> {
   var points: List<Point> = [vec2(0.0, 0.0)]
   var at: Point = vec2(0.0, 0.0), heading = 0.0
   for tick in 0..@ticks() by ticks_per_waypoint {
-    heading += F64(@tilt_at(tick).y) * 0.00058
+    heading += F64(@tilt_at(tick).y) * 0.00043
     at += vec2(heading.cos(), heading.sin())
     points.push(at)
   }

@@ -9,8 +9,9 @@ pub table Recipe | label: Str      | line: Line | warmth: Warmth {
   comets         | "Two comets"    | :meadow    | :cold
   crater         | "Crater lake"   | :alpine    | :cold
   sunflower      | "Sunflower"     | :coast     | :warm
-  engine         | "Full steam"    | :coast     | :cold
-  folly          | "Tempting fate" | :alpine    | :hot
+  millpond       | "The millpond"  | :alpine    | :cold
+  engine         | "Full steam"    | :alpine    | :cold
+  folly          | "Tempting fate" | :coast     | :hot
 }
 
 pub fn Recipe.script(self) -> Script {
@@ -22,6 +23,7 @@ pub fn Recipe.script(self) -> Script {
     :comets => plate_comets(edit script)
     :crater => plate_crater(edit script)
     :sunflower => plate_sunflower(edit script)
+    :millpond => plate_millpond(edit script)
     :engine => plate_engine(edit script)
     :folly => plate_folly(edit script)
   }
@@ -60,7 +62,7 @@ fn plate_crater(edit script: Script) {
   script.pick_up(:spoon, :gravy)
   script.dab(vec2(0.0, 0.0), 190)
   script.pick_up(:dot, :beet)
-  for k in 0..14 { script.dab(polar(39.0, F64(k) * 360.0 / 14.0), 30) }
+  for k in 0..12 { script.dab(polar(39.0, F64(k) * 30.0), 36) }
   script.pick_up(:skewer, :beet)
   script.draw(arc(39.0, -12.0, 350.0))
 }
@@ -77,6 +79,18 @@ fn plate_sunflower(edit script: Script) {
   script.dab(vec2(0.0, 0.0), 18)
   script.pick_up(:dot, :beet)
   for k in 0..6 { script.dab(polar(14.0, F64(k) * 60.0 + 30.0)) }
+}
+
+// This dam is softer than the crater's, and it's filled to the brim.
+fn plate_millpond(edit script: Script) {
+  script.pick_up(:spoon, :pea)
+  script.draw(arc(23.0, 90.0, 455.0))
+  script.pick_up(:spoon, :gravy)
+  script.dab(vec2(0.0, 0.0), 330)
+  script.pick_up(:dot, :cream)
+  for k in 0..9 { script.dab(polar(38.0, F64(k) * 40.0), 22) }
+  script.pick_up(:dot, :carrot)
+  for k in 0..9 { script.dab(polar(38.0, F64(k) * 40.0 + 20.0)) }
 }
 
 fn plate_engine(edit script: Script) {

@@ -14,7 +14,7 @@ pub table Tool | label: Str | hint: Str {
 // These are in cells.
 const wall_radius = 4.6
 const dollop_radius = 10.5
-const dot_radius = 3.0
+const dot_radius = 3.3
 const dot_spacing = 10.0
 const scoop_radius = 6.5
 

@@ -1,5 +1,5 @@
 // How a mixture of sauces looks.
-import shading { Rgb, Rgba, Vec2, exp, ln, noise, rgba, sqrt, srgb, vec2 }
+import shading { Rgb, Rgba, Vec2, exp, ln, noise, rgb, rgba, sqrt, srgb, vec2 }
 import ../sauces { Sauce }
 import ./light
 import ./relief { total }
@@ -10,7 +10,7 @@ const pea = absorption(0x74ad28)
 const beet = absorption(0x8c0a3c)
 const hard_butter = absorption(0xfbe48a)
 const cream = absorption(0xffeec4)
-const gravy = absorption(0x63280b)
+const gravy = absorption(0x5c2a08)
 const oil = absorption(0x3a6008)
 const melted_butter = absorption(0xf5bd1e)
 
@@ -74,6 +74,6 @@ pub fn Glaze.lit(self, under: Rgb, slope: Vec2, at: Vec2) -> Rgb {
   // It takes only a little puree to dull a glaze.
   dullness = min(@grain * 5, 1)
   body
-    + light.sheen(normal, at) * (1 - dullness)
+    + rgb(1, 0.85, 0.6) * (light.sheen(normal, at) * (1 - dullness))
     + light.reflection(normal, 0.06 + dullness * 0.16) * (0.7 - dullness * 0.48)
 }

@@ -95,7 +95,7 @@ fn color_at(relief: Relief, at: Vec2, lean: Vec2, pixel: F32) -> Rgba {
 
   // The depth jumps at the lip, where the floor drops to the cloth, but the surface doesn't.
   slope = (spot.slope + curl) * smoothstep(1, 4, abs(radius - plate_radius - 0.5))
-    + floor_slope * on_plate
+    + floor_slope * (on_plate * 0.6)
   sauce = glaze.lit(pattern_at(at, pixel), slope, at) * (shade * (0.8 + 0.2 * sqrt(shore)))
 
   // Off the plate, only what the linen can't drink up lies on top of it.

@@ -133,7 +133,8 @@ fn glass_at(at: Vec2, wine: Vec2, pixel: F32) -> Rgba {
   from_wine = (at - wine).length() / 0.7
   depth = sqrt(max(1 - from_wine * from_wine, 0)) * (1 - radius * 0.6)
   claret = (rgb(0.5, 3.4, 2.6) * -(1 + depth * 0.9) - depth * 1.5).map(exp)
-  surface = claret + light.reflection(light.normal_of((wine - at) * from_wine.powi(3) * 0.9), 0.08) * 0.3
+  surface =
+    claret + light.reflection(light.normal_of((wine - at) * from_wine.powi(3) * 0.9), 0.08) * 0.3
   color = glass.mix(surface.opaque(), inside((from_wine - 1) * 0.7, pixel) * (1 - rim))
   color.rgb().with_alpha(color.a * inside(radius - 1, pixel))
 }
