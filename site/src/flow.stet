@@ -12,6 +12,8 @@ pub data Tilt { x: Lean = 0, y: Lean = 0 }
 
 pub const level = Tilt {}
 
+pub fn lean(amount: F64) -> Lean { amount.round().to_int_clamped(-steepest_lean, steepest_lean) }
+
 // Linen holds on to a spill, where china lets it slide.
 const cloth_grip = 300_000
 

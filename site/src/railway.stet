@@ -1,7 +1,7 @@
 // The three lines that the train can take, and how the table leans along each.
 import vectors { vec2 }
 import ./brush { Point }
-import ./flow { Lean, Tilt, level, steepest_lean }
+import ./flow { Tilt, lean, level }
 import ./physics { ticks_per_second }
 
 pub table Line | label: Str      | difficulty: Str | stretches: List<Stretch> {
@@ -75,8 +75,6 @@ fn ease(progress: F64) -> F64 {
   t = progress.clamp(0.0, 1.0)
   t * t * (3.0 - 2.0 * t)
 }
-
-pub fn lean(amount: F64) -> Lean { amount.round().to_int_clamped(-steepest_lean, steepest_lean) }
 
 pub fn degrees(tilt: Tilt) -> Int {
   slope = vec2(F64(tilt.x), F64(tilt.y)).length() / 1000.0

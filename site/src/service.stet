@@ -74,7 +74,7 @@ fn Service.plate(edit self, command: Command) {
 }
 
 pub fn Service.tilt(self) -> Tilt {
-  if @phase is :riding(tick) { @line.tilt_at(tick) } else { level }
+  if @phase is :riding(tick) { @line.tilt_at(tick) } else { @stroke?.tilt() else level }
 }
 
 pub fn Service.tick(edit self) {

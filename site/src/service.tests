@@ -1,4 +1,5 @@
 import vectors { vec2 }
+import ./helpers { center_of }
 
 fn Service.serve(edit self, sauce: Sauce, x: F64, y: F64, ticks: Int) {
   for command in [:pick_tool(:spoon), :pick_sauce(sauce), Command.press(vec2(x, y))] {
@@ -53,4 +54,16 @@ test "a spoon that's down when the dish leaves stops pouring" {
   service.obey(:press(vec2(0.0, 0.0)))
   for _ in 0..30 { service.tick() }
   expect service.dish.on_spoon(:gravy) == left
+}
+
+test "tipping the plate runs the oil toward the hand, until it's let go" {
+  var service = Service()
+  service.serve(:oil, 0.0, 0.0, 30)
+  service.obey(:pick_tool(:tip))
+  service.obey(:press(vec2(-500.0, 0.0)))
+  expect service.tilt() == Tilt { x: -330 }
+  for _ in 0..60 { service.tick() }
+  expect center_of(service.dish, :oil).0 < -5.0
+  service.obey(:lift)
+  expect service.tilt() == level
 }

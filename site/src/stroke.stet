@@ -1,6 +1,8 @@
 // One use of a utensil, from when it touches the plate until it lifts.
 import ./brush { Point }
 import ./dish { Dish }
+import ./flow { Tilt, lean, level }
+import ./grid { plate_radius }
 import ./sauces { Sauce }
 
 pub table Tool | label: Str | hint: Str {
@@ -9,6 +11,7 @@ pub table Tool | label: Str | hint: Str {
   dot          | "Dot"      | "Tap for a dot, hold for a larger one, or drag for a row."
   skewer       | "Skewer"   | "Draw it through dots and pools to feather them."
   scoop        | "Scoop"    | "Take sauce off the plate and back to its spoon."
+  tip          | "Tip"      | "Press near an edge to tip the plate, and try your design."
 }
 
 // These are in cells.
@@ -66,7 +69,15 @@ fn Stroke.touch(self, edit dish: Dish, heading: Point) {
     :dot => if @length % dot_spacing == 0.0 { brush.heap(edit dish, @sauce, @at, dot_radius) }
     :skewer => brush.comb(edit dish, @at, heading)
     :scoop => brush.scoop(edit dish, @at, scoop_radius)
+    :tip => {}
   }
+}
+
+// Tipping the plate by its rim is about as steep as the wildest bend.
+pub fn Stroke.tilt(self) -> Tilt {
+  if @tool != :tip { return level }
+  downhill = @at * (5.5 * plate_radius / max(@at.length(), plate_radius))
+  Tilt { x: lean(downhill.x), y: lean(downhill.y) }
 }
 
 // The wrist turns as it sweeps, until only the spoon's tip is touching.

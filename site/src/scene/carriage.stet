@@ -4,6 +4,7 @@ import graphics as g
 import shading {
   Quad, Rgb, Vec2, abs, direction, exp, fract, noise, rgb, sin, smoothstep, vec2, white,
 }
+import ../flow { Tilt }
 import ../service { Service }
 import ./landscape { Country }
 import ./shapes { Area, inside, line, rounded_box }
@@ -24,8 +25,12 @@ const full_speed = 4
 const whole_distance = 4000
 
 pub fn Carriage.tick(edit self, service: Service, seconds: F32) {
-  tilt = service.tilt()
-  @lean = @lean.mix(vec2(F32(tilt.x), F32(tilt.y)) / 1000, seconds * 12)
+  @lean = if service.phase is :riding(_) {
+    slope_of(service.tilt())
+  } else {
+    @lean * (1 - seconds * 8)
+  }
+
   @country += (Country.of(service.line) - @country) * (seconds * 3)
 
   // The brakes are on whenever the table leans forward.
@@ -42,6 +47,8 @@ pub fn Carriage.tick(edit self, service: Service, seconds: F32) {
     service.phase is :riding(tick) and service.line.stretch_at(tick)?.0.is_tunnel == true
   @dark = shading.saturate(@dark + (if is_in_tunnel { seconds } else { -seconds }) * 3)
 }
+
+pub fn slope_of(tilt: Tilt) -> Vec2 { vec2(F32(tilt.x), F32(tilt.y)) / 1000 }
 
 // ## The light on the table
 

@@ -5,7 +5,7 @@ import shading { Camera2d, Vec2, black, saturate, smoothstep, vec2 }
 import ../physics { ticks_per_second }
 import ../sauces { Sauce }
 import ../service { Service }
-import ./carriage { Carriage }
+import ./carriage { Carriage, slope_of }
 import ./cloth
 import ./plate { Plate }
 import ./relief { Relief }
@@ -29,6 +29,7 @@ pub data Layout {
 pub type Scene {
   carriage: Carriage = Carriage {},
   setting: Setting = Setting(),
+  plate_lean: Vec2 = Vec2.zero(),
   carried: Plate? = none,
   setting_down: F32 = 0,
 }
@@ -38,6 +39,7 @@ pub fn Scene.new() -> Scene { Scene {} }
 pub fn Scene.tick(edit self, service: Service) {
   seconds: F32 = 1.0 / ticks_per_second
   @carriage.tick(service, seconds)
+  @plate_lean = @plate_lean.mix(slope_of(service.tilt()), seconds * 12)
   @setting.tick(@carriage.lean, seconds)
   @setting_down = if service.phase is :delivered(_) {
     saturate(@setting_down + seconds * 1.4)
@@ -74,7 +76,7 @@ pub fn Scene.draw(edit self, canvas: HTMLCanvasElement, service: Service, layout
 }
 
 fn Scene.place_plate(edit self, layout: Layout) -> Plate {
-  goal = Plate { ..Plate.filling(layout.plate), lean: @carriage.lean }
+  goal = Plate { ..Plate.filling(layout.plate), lean: @plate_lean }
   if layout.sent is none { @carried = goal }
   (@carried else goal).toward(goal, smoothstep(0, 1, @setting_down))
 }

@@ -55,6 +55,7 @@ pub fn in_hand(service: Service, plate: Plate) -> Piece? {
     :dot => (:cone, if has_sauce { 1 } else { 0 })
     :skewer => (:skewer, 0)
     :scoop => (:spoon, 0)
+    :tip => return none
   }
 
   Piece {
