@@ -1,5 +1,6 @@
 // The page: a canvas that fills the window, with the controls laid over it.
 import browser
+import widgets/tooltips
 import ./measure
 import ./session { tell }
 import ./views/station { Spoons, Utensils }
@@ -44,5 +45,6 @@ view Page() {
     }
     if session.status.phase is :riding(_) { <div id="setting"></div> }
     <Ticket/>
+    <tooltips.Tooltips/>
   </main>
 }

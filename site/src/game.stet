@@ -1,19 +1,32 @@
 // A service, and who's in charge of it: the chef or the player.
+import extra/undo { History }
 import ./chef { Chef }
+import ./dish { Dish }
 import ./recipes { Recipe }
 import ./service { Command, Service }
 
-pub type Input = give(Command) | ask_chef(Recipe)
+pub type Input = give(Command) | ask_chef(Recipe) | undo | redo
 
-pub type Game { pub readonly service: Service, pub readonly chef: Chef? }
+pub type Game {
+  pub readonly service: Service,
+  pub readonly chef: Chef?,
+  pub readonly history: History<Dish>,
+}
+
+// Each step is a copy of the whole dish, which is about a megabyte.
+const most_undo_steps = 30
 
 // The page opens on a plate that's well under way.
 const head_start = 215
 
 pub fn Game.new() -> Game {
-  var service = Service(), chef = Chef(:comets, works_on: true)
-  for _ in 0..head_start { chef.work(edit service) }
-  Game { service, chef }
+  Game { service: Service(), chef: none, history: History<Dish>.new(most_undo_steps) }
+}
+
+pub fn Game.with_chef_at_work() -> Game {
+  var game = Game(), chef = Chef(:comets, works_on: true)
+  for _ in 0..head_start { chef.work(edit game.service) }
+  Game { ..game, chef }
 }
 
 pub fn Game.handle(edit self, input: Input) {
@@ -22,10 +35,29 @@ pub fn Game.handle(edit self, input: Input) {
     :give(:point(_) | :leave | :lift) if @chef is not none => {}
     :give(command) => {
       @dismiss_chef()
+      if command is :fresh_plate or (command is :press(_) and @service.phase is :plating) {
+        @remember()
+      }
+
       @service.obey(command)
     }
-    :ask_chef(recipe) => @chef = Chef(recipe)
+    :ask_chef(recipe) => {
+      @remember()
+      @chef = Chef(recipe)
+    }
+    :undo | :redo => {
+      @dismiss_chef()
+      if @service.phase is not :plating { return }
+      var dish = copy @service.dish
+      if input is :undo { @history.undo(edit dish) } else { @history.redo(edit dish) }
+      @service.start_from(dish)
+    }
   }
+}
+
+// Undo brings back a design as it was plated, and not what a ride made of it.
+fn Game.remember(edit self) {
+  @history.record(if @service.phase is :plating { @service.dish } else { @service.sent })
 }
 
 fn Game.dismiss_chef(edit self) {

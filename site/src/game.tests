@@ -1,4 +1,6 @@
 import vectors { vec2 }
+import ./sauces { Sauce }
+import ./stroke { Tool }
 import ./verdict { Verdict }
 
 fn Game.plate_special(edit self, recipe: Recipe) {
@@ -24,7 +26,7 @@ test "each passenger's order can earn three stars" {
 
 test "left alone, the chef sends a dish out and then starts the next" {
   set_time_limit(5m)
-  var game = Game(), has_delivered = false
+  var game = Game.with_chef_at_work(), has_delivered = false
   for _ in 0..45 * 60 {
     game.handle(:give(:point(vec2(0.0, 0.0))))
     game.tick()
@@ -49,4 +51,62 @@ test "the millpond's soft dam gives way on the line that the crater's survives" 
   game.plate_special(:millpond)
   pea = game.ride().outcomes.first_where(outcome => outcome.sauce == :pea) else panic("no pea")
   expect pea.held < 60
+}
+
+fn Game.dab(edit self, x: F64) {
+  for command in [:pick_tool(:dot), Command.press(vec2(x, 0.0)), :lift] { @handle(:give(command)) }
+}
+
+test "undo takes back a stroke at a time, and redo puts it back" {
+  var game = Game()
+  game.dab(0.0)
+  one_dot = game.service.dish
+  game.dab(20.0)
+  two_dots = game.service.dish
+  expect two_dots != one_dot
+  game.handle(:undo)
+  expect game.service.dish == one_dot
+  game.handle(:redo)
+  expect game.service.dish == two_dots
+}
+
+test "a design that's cleared away after a ride can be had back as it was plated" {
+  var game = Game()
+  game.handle(:give(:pick_sauce(:oil)))
+  game.dab(0.0)
+  plated = game.service.dish
+  game.handle(:give(:send_out))
+  for _ in 0..30 { game.tick() }
+  game.handle(:undo)
+  expect game.service.phase is :riding(_) and game.service.dish != plated
+  game.handle(:give(:fresh_plate))
+  game.handle(:undo)
+  expect game.service.dish == plated
+}
+
+// Whatever the player does, wherever the pointer goes, nothing panics and nothing is lost.
+type Coordinate = Int where -100 <= it <= 100
+
+type Move =
+  | stroke(Tool, Sauce, Coordinate, Coordinate, Coordinate, Coordinate)
+  | other(Input)
+  | wait
+
+test "any play keeps every unit of every sauce" (moves: [Move; 8]) {
+  set_time_limit(5m)
+  var game = Game()
+  for move in moves {
+    match move {
+      :stroke(tool, sauce, x, y, to_x, to_y) => {
+        (from, to) = (vec2(F64(x), F64(y)), vec2(F64(to_x), F64(to_y)))
+        for command in [Command.pick_tool(tool), :pick_sauce(sauce), :press(from), :point(to)] {
+          game.handle(:give(command))
+        }
+      }
+      :other(input) => game.handle(input)
+      :wait => for _ in 0..6 { game.tick() }
+    }
+  }
+
+  for layer in game.service.dish.layers { expect layer.cells.sum() + layer.spoon == 75 * 125_000 }
 }

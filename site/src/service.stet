@@ -49,10 +49,14 @@ pub fn Service.obey(edit self, command: Command) {
   claim if old @phase is not :plating and @phase is not :plating { identical(self, old self) }
 
   match command {
-    :take_back if @phase is not :plating => (@dish, @phase) = (@sent, :plating)
-    :fresh_plate => (@dish, @phase, @stroke) = (Dish(), :plating, none)
+    :take_back if @phase is not :plating => @start_from(@sent)
+    :fresh_plate => @start_from(Dish())
     else => if @phase is :plating { @plate(command) }
   }
+}
+
+pub fn Service.start_from(edit self, take dish: Dish) {
+  (@dish, @phase, @stroke) = (dish, :plating, none)
 }
 
 fn Service.plate(edit self, command: Command) {

@@ -6,10 +6,10 @@ import ./game { Game, Input }
 import ./measure
 import ./physics { ticks_per_second }
 import ./scene/scene { Scene }
-import ./service { Command, Service }
+import ./service { Command }
 import ./status { Status }
 
-pub var status = Status.of(Service(), none)
+pub var status = Status.of(Game())
 pub var has_gpu: Bool? = none
 var screen: HTMLCanvasElement? = none
 var inputs: List<Input> = []
@@ -38,7 +38,7 @@ task find_gpu {
 const most_ticks_per_frame = 4.25
 
 task serve {
-  var game = Game(), scene = Scene()
+  var game = Game.with_chef_at_work(), scene = Scene()
   var last_frame = await Window.next_frame(), ticks_due = 0.25
   loop {
     now = await Window.next_frame()
@@ -52,7 +52,7 @@ task serve {
       ticks_due -= 1.0
     }
 
-    @status = Status.of(game.service, game.chef?.recipe)
+    @status = Status.of(game)
     if @has_gpu == true and @screen is some(canvas) and measure.layout() is some(layout) {
       graphics.resize_to_display(canvas)
       scene.draw(canvas, game.service, layout)

@@ -1,11 +1,12 @@
 // The little that the views need to know about a service. It's worked out again on each frame.
 import ./flow { Tilt }
+import ./game { Game }
 import ./heat { Warmth }
 import ./layer { Tally }
 import ./railway { Line }
 import ./recipes { Recipe }
 import ./sauces { Sauce, units_per_ml }
-import ./service { Phase, Service }
+import ./service { Phase }
 import ./stroke { Tool }
 
 pub data Status {
@@ -17,9 +18,12 @@ pub data Status {
   tilt: Tilt,
   tallies: List<Tally>,
   special: Recipe?,
+  can_undo: Bool,
+  can_redo: Bool,
 }
 
-pub fn Status.of(service: Service, special: Recipe?) -> Status {
+pub fn Status.of(game: Game) -> Status {
+  service = game.service
   Status {
     phase: service.phase,
     line: service.line,
@@ -28,7 +32,9 @@ pub fn Status.of(service: Service, special: Recipe?) -> Status {
     sauce: service.sauce,
     tilt: service.tilt(),
     tallies: Sauce.all.map(sauce => service.dish.tally(sauce)),
-    special,
+    special: game.chef?.recipe,
+    can_undo: game.history.can_undo(),
+    can_redo: game.history.can_redo(),
   }
 }
 

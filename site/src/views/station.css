@@ -28,6 +28,14 @@
 small { color: inherit; font-size: 0.75rem; font-variant-numeric: tabular-nums; }
 
 
-.utensils { grid-area: utensils; display: grid; justify-items: center; gap: 0.2rem; padding-bottom: 0.5rem; }
+.utensils {
+  grid-area: utensils;
+  display: flex;
+  flex-wrap: wrap;
+  align-content: start;
+  justify-content: center;
+  gap: 0.2rem 0.5rem;
+}
+
 .segmented { background: var(--paper); box-shadow: 2px 4px 10px #10182844; }
-.hint { margin: 0; font: italic 0.95rem var(--font-heading); color: var(--navy); }
+.hint { width: 100%; margin: 0; text-align: center; font: italic 0.95rem var(--font-heading); color: var(--navy); }

@@ -1,4 +1,5 @@
 // What the chef works with: the spoons of sauce, and the utensils.
+import icons { Icon }
 import ../sauces { Sauce }
 import ../session { tell }
 import ../status { ml_text }
@@ -33,6 +34,26 @@ pub view Spoons() {
 
 pub view Utensils() {
   <div class="utensils">
+    <div class="segmented" role="group" aria-label="History">
+      <button
+        class="icon"
+        aria-label="Undo"
+        data-tip="Undo"
+        disabled={not session.status.can_undo}
+        on.click={session.send(:undo)}
+      >
+        <Icon name={icons.undo_2}/>
+      </button>
+      <button
+        class="icon"
+        aria-label="Redo"
+        data-tip="Redo"
+        disabled={not session.status.can_redo}
+        on.click={session.send(:redo)}
+      >
+        <Icon name={icons.redo_2}/>
+      </button>
+    </div>
     <div class="segmented" role="group" aria-label="Utensils">
       for tool in Tool.all {
         <button aria-pressed={session.status.tool == tool} on.click={tell(:pick_tool(tool))}>
