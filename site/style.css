@@ -35,21 +35,26 @@ main {
   user-select: none;
 }
 
-main > :not(canvas) { position: relative; }
+main > :is(div, header, aside) { position: relative; }
 canvas, button, select, dialog { pointer-events: auto; }
 
 /* The title is a brass plaque on the window sill. */
-#wall { grid-area: window; display: flex; align-items: end; justify-content: center; margin: 0; }
+#wall { grid-area: window; display: flex; align-items: end; justify-content: center; gap: 0.5rem; margin: 0; }
 
-h1 {
+#wall > * {
   margin: 0;
-  padding: 0.1em 1.2em;
-  font: small-caps 600 clamp(0.8rem, 2.1vh, 1.2rem) var(--font-heading);
-  letter-spacing: 0.09em;
   color: #2b1608;
   background: linear-gradient(#f0d48a, var(--brass) 60%, #a47c2e);
   border-radius: 3px;
   box-shadow: 0 1px 4px #000a;
+}
+
+#wall button { width: 2rem; height: 1.7rem; min-height: 0; }
+
+h1 {
+  padding: 0 1.2em;
+  font: small-caps 600 clamp(0.85rem, 2.1vh, 1.2rem) / 1.7rem var(--font-heading);
+  letter-spacing: 0.09em;
 }
 
 /* The GPU draws a plate in #plate, another in #sent, and a glass and a saucer in #setting. */
@@ -69,3 +74,17 @@ h1 {
 .delivered .stage { grid-area: spoons / spoons / utensils / utensils; }
 .delivered :is(#plate, #sent) { width: min(43cqw, 76cqh); }
 figcaption { margin-top: 6cqmin; font: italic 1.25rem var(--font-heading); text-align: center; color: var(--navy); }
+
+dialog {
+  --background: var(--paper);
+  --card: var(--paper);
+  --row-background: var(--paper);
+  width: min(38rem, 94vw);
+  max-width: none;
+  color: var(--navy);
+  background: var(--paper);
+}
+
+dialog h2 { font: italic 600 1.3rem var(--font-heading); }
+dialog dl.shortcuts { display: block; columns: 10rem; column-gap: 1.5rem; }
+dialog dl.shortcuts > * { break-inside: avoid; }

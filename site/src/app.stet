@@ -1,8 +1,12 @@
 // The page: a canvas that fills the window, with the controls laid over it.
 import browser
+import icons { Icon }
+import widgets/shortcuts
 import widgets/tooltips
 import ./measure
 import ./session { tell }
+import ./views/help { Help }
+import ./views/ledger { Ledger }
 import ./views/station { Spoons, Utensils }
 import ./views/ticket { Ticket }
 
@@ -14,10 +18,17 @@ fn press(event: PointerEvent) {
   if event.button == 0 and measure.on_plate(event) is some(at) { tell(:press(at)) }
 }
 
+type Sheet = ledger | help
+
 view Page() {
+  var sheet: Sheet? = none
+  var listener = shortcuts.Listener()
   live is_delivered = session.status.phase is :delivered(_)
 
-  <main class.delivered={@is_delivered}>
+  <main
+    class.delivered={@is_delivered}
+    on.keydown={if @listener.press(event, help.keys()) is some(input) { session.send(input) }}
+  >
     <canvas
       role="img"
       aria-label="A plate of sauces on a table in a dining car. Press and drag on the plate to decorate it."
@@ -28,7 +39,25 @@ view Page() {
       on.pointercancel={tell(:leave)}
       on.pointerleave={tell(:leave)}
     ></canvas>
-    <header id="wall"><h1>"Sauce in the Dining Car"</h1></header>
+    <header id="wall">
+      <button
+        class="icon"
+        aria-label="Ledger"
+        data-tip="Where the sauce is"
+        on.click={@sheet = :ledger}
+      >
+        <Icon name={icons.scale}/>
+      </button>
+      <h1>"Sauce in the Dining Car"</h1>
+      <button
+        class="icon"
+        aria-label="How to play"
+        data-tip="How to play"
+        on.click={@sheet = :help}
+      >
+        <Icon name={icons.circle_question_mark}/>
+      </button>
+    </header>
     <div class="stage">
       if @is_delivered {
         <figure><div id="sent"></div><figcaption>"As it left the kitchen"</figcaption></figure>
@@ -46,5 +75,7 @@ view Page() {
     if session.status.phase is :riding(_) { <div id="setting"></div> }
     <Ticket/>
     <tooltips.Tooltips/>
+    if @sheet == :ledger { <Ledger on.close={@sheet = none}/> }
+    if @sheet == :help { <Help on.close={@sheet = none}/> }
   </main>
 }

@@ -243,3 +243,28 @@ test "a delivered plate appears beside the one that left the kitchen" {
     == ["Not as ordered", "57% in place, under 75%", "Nothing spilled"]
   expect tab.name_of(css(".stars")) == "1 of 3 stars"
 }
+
+test "the ledger accounts for all of each sauce" {
+  tab = open_page()
+  tab.press("2")
+  tab.press("w")
+  point_at(tab, 0.0, 0.0)
+  tab.pointer_down()
+  tab.pointer_up()
+  tab.click("Ledger")
+  wait(70ms)
+  expect tab.texts(css("tbody tr"))[..2]
+    == ["Carrot purée 0.0 ml 75.0 ml 0.0 ml 75.0 ml", "Pea purée 7.2 ml 67.8 ml 0.0 ml 75.0 ml"]
+
+  tab.click("Close")
+  tab.press("ctrl+z")
+  wait(70ms)
+  expect tab.texts(css(".spoons .pea small")) == ["soft, 75.0 ml"]
+}
+
+test "the help explains the stars, and lists the keys" {
+  tab = open_tab("/")
+  tab.click("How to play")
+  expect tab.has_text(css("dialog"), "one for a clean tablecloth")
+    and tab.has_text(css("dialog dl"), "Skewer")
+}

@@ -54,8 +54,8 @@ pub fn Status.lean_text(self) -> Text {
 
 // A trace is never shown as nothing.
 pub fn ml_text(units: Int) -> Text {
-  tenths = units * 10 / units_per_ml
+  tenths = (units * 10 + units_per_ml / 2) / units_per_ml
   if units > 0 and tenths == 0 { "a drop" } else { "{tenths / 10}.{tenths % 10} ml" }
 }
 
-expect [0, 1, 12_500, 1_562_499].map(ml_text) == ["0.0 ml", "a drop", "0.1 ml", "12.4 ml"]
+expect [0, 1, 12_500, 1_562_499].map(ml_text) == ["0.0 ml", "a drop", "0.1 ml", "12.5 ml"]

@@ -63,7 +63,7 @@ pub fn Carriage.light_at(self, place: Vec2, wall: Area, lamp: Vec2) -> Rgb {
   foliage = noise(vec2(along * 0.55 + @traveled * 0.5, from_sill.y * 0.3)) * 0.75
     + noise(vec2(along * 2.4 + @traveled * 2.2, from_sill.y * 1.6)) * 0.25
   sun = patch * smoothstep(0.25, 0.45, foliage + @country.sea * 0.25)
-  day = rgb(0.86, 0.86, 0.88).mix(rgb(1, 0.99, 0.97), sun) * (1 - exp(-from_sill.y * 9) * 0.55)
+  day = rgb(0.89, 0.89, 0.9).mix(rgb(1, 0.99, 0.97), sun) * (1 - exp(-from_sill.y * 9) * 0.55)
 
   pool = exp(-((place - lamp) / (wall.size.y * 2.5)).length_squared())
   day.mix(rgb(0.035, 0.035, 0.07) + rgb(0.96, 0.76, 0.5) * pool, @dark)

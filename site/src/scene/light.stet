@@ -25,5 +25,6 @@ pub fn reflection(normal: Vec3, blur: F32) -> Rgb {
 // Even a flat pool mirrors the pale ceiling, which shows that it's wet. `at` is in cells.
 pub fn sheen(normal: Vec3, at: Vec2) -> F32 {
   across = (normal.xy() * 2.6 + at * 0.006).dot(vec2(0.5, 0.86))
-  smoothstep(0.06, 0.02, abs(across + 0.11)) * 0.03 + smoothstep(0.1, -0.5, across) * 0.02
+  band = smoothstep(0.06, 0.02, abs(across + 0.11)) * smoothstep(0.985, 0.998, normal.z)
+  band * 0.03 + smoothstep(0.1, -0.5, across) * 0.02
 }

@@ -1,0 +1,43 @@
+// Where all of each sauce is just now.
+import extra/data_table
+import fields
+import widgets/dialog
+import ../sauces { Sauce }
+import ../session
+import ../status { ml_text }
+
+data Entry { sauce: Text, plate: Text, spoon: Text, cloth: Text, total: Text }
+Entry is fields.Fields
+
+fn entry_for(sauce: Sauce) -> Entry {
+  tally = session.status.tally(sauce)
+  Entry {
+    sauce: sauce.label,
+    plate: ml_text(tally.plate),
+    spoon: ml_text(tally.spoon),
+    cloth: ml_text(tally.cloth),
+    total: ml_text(tally.plate + tally.spoon + tally.cloth),
+  }
+}
+
+fn amount_column(field: Str, label: Str) -> data_table.Column {
+  data_table.column(field, label, sortable: false, numeric: true)
+}
+
+pub view Ledger(on.close) {
+  live columns = [
+    data_table.column("sauce", "Sauce", sortable: false),
+    amount_column("plate", "Plate"),
+    amount_column("spoon", "Spoon"),
+    amount_column("cloth", "Tablecloth"),
+    amount_column("total", "In all"),
+  ]
+  live table = data_table.table(Sauce.all.map(entry_for), entry => entry.sauce, @columns)
+
+  <dialog.Dialog aria-label="The steward's ledger" on.close={on.close()}>
+    <h2>"The steward's ledger"</h2>
+    <p>"Every drop is on the plate, the spoon or the tablecloth."</p>
+    <data_table.Table table={@table} label="Where each sauce is" cards={false}/>
+    <footer><button on.click={on.close()}>"Close"</button></footer>
+  </dialog.Dialog>
+}
