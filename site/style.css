@@ -88,3 +88,20 @@ dialog {
 dialog h2 { font: italic 600 1.3rem var(--font-heading); }
 dialog dl.shortcuts { display: block; columns: 10rem; column-gap: 1.5rem; }
 dialog dl.shortcuts > * { break-inside: avoid; }
+
+/* On a phone that's held upright, everything goes in one column. */
+@media (max-aspect-ratio: 1) {
+  main {
+    grid-template:
+      "window" clamp(4.5rem, 12vh, 10rem)
+      "stage" minmax(0, 1fr)
+      "spoons" auto
+      "utensils" auto
+      "ticket" auto
+      / minmax(0, 1fr);
+  }
+
+  #setting { display: none; }
+  .delivered .stage { grid-area: stage; }
+  figcaption { font-size: 1rem; }
+}

@@ -4,18 +4,33 @@ import icons { Icon }
 import widgets/shortcuts
 import widgets/tooltips
 import ./measure
+import ./service { Command }
 import ./session { tell }
 import ./views/help { Help }
 import ./views/ledger { Ledger }
 import ./views/station { Spoons, Utensils }
 import ./views/ticket { Ticket }
 
-fn point(event: PointerEvent) {
-  if measure.on_plate(event) is some(at) { tell(:point(at)) }
-}
+// There's one utensil, so while a finger is down, the others are ignored.
+var pressing: Int? = none
+
+fn is_holding_utensil(event: PointerEvent) -> Bool { (@pressing else event.id) == event.id }
 
 fn press(event: PointerEvent) {
-  if event.button == 0 and measure.on_plate(event) is some(at) { tell(:press(at)) }
+  if event.button == 0 and is_holding_utensil(event) and measure.on_plate(event) is some(at) {
+    @pressing = event.id
+    tell(:press(at))
+  }
+}
+
+fn point(event: PointerEvent) {
+  if is_holding_utensil(event) and measure.on_plate(event) is some(at) { tell(:point(at)) }
+}
+
+fn let_go(event: PointerEvent, command: Command) {
+  if not is_holding_utensil(event) { return }
+  @pressing = none
+  tell(command)
 }
 
 type Sheet = ledger | help
@@ -35,9 +50,9 @@ view Page() {
       on.mount={session.show_on(element)}
       on.pointerdown={press(event)}
       on.pointermove={point(event)}
-      on.pointerup={tell(:lift)}
-      on.pointercancel={tell(:leave)}
-      on.pointerleave={tell(:leave)}
+      on.pointerup={let_go(event, :lift)}
+      on.pointercancel={let_go(event, :leave)}
+      on.pointerleave={let_go(event, :leave)}
     ></canvas>
     <header id="wall">
       <button

@@ -268,3 +268,39 @@ test "the help explains the stars, and lists the keys" {
   expect tab.has_text(css("dialog"), "one for a clean tablecloth")
     and tab.has_text(css("dialog dl"), "Skewer")
 }
+
+test "on a phone, the controls fit and a finger plates" {
+  set_time_limit(5m)
+  tab = open_page()
+  tab.resize(390, 760)
+  for target in ["Butter", "Tip", "Send it out", "Specials", css("#plate")] {
+    box = tab.bounding_box(target)
+    expect box.x >= 0.0 and box.x + box.width <= 390.0 and box.y + box.height <= 760.0
+  }
+
+  tab.tap("Pea purée")
+  tab.tap("Spoon")
+  (from, to) = (place(tab, -30.0, 0.0), place(tab, 30.0, 0.0))
+  tab.finger_down(css("canvas"), from.0, from.1)
+
+  // A second finger that brushes the plate meanwhile does nothing.
+  stray = place(tab, 0.0, 30.0)
+  tab.finger_down(css("canvas"), stray.0, stray.1, finger: 2)
+  tab.finger_up(finger: 2)
+  tab.finger_move(css("canvas"), to.0, to.1)
+  tab.finger_up()
+  look(tab)
+  expect name_of(color_on_plate(tab, 0.0, 1.0)) == "green"
+  expect name_of(color_on_plate(tab, 0.0, 30.0)) == "china"
+}
+
+test "the dish is still there after the browser takes the GPU away" {
+  set_time_limit(5m)
+  tab = open_page()
+  spoon_out(tab, "Beet gel", 0.0, 0.0)
+  point_at(tab, 60.0, 50.0)
+  tab.lose_gpu(missing_for: 1s)
+  wait(3s)
+  look(tab)
+  expect name_of(color_on_plate(tab, 0.0, 0.0)) == "beet"
+}

@@ -39,3 +39,20 @@ small { color: inherit; font-size: 0.75rem; font-variant-numeric: tabular-nums; 
 
 .segmented { background: var(--paper); box-shadow: 2px 4px 10px #10182844; }
 .hint { width: 100%; margin: 0; text-align: center; font: italic 0.95rem var(--font-heading); color: var(--navy); }
+
+@media (max-height: 600px) {
+  .spoons small, .hint { display: none; }
+  .spoons button { align-content: start; }
+  .name, .segmented button { font-size: 0.8rem; }
+  .segmented button { padding-inline: 0.4rem; }
+}
+
+/* The spoons stand upright in a row, with their names across the ends of their handles. */
+@media (max-aspect-ratio: 1) {
+  .spoons { grid-template: 5.6rem / repeat(7, minmax(0, 4.5rem)); justify-content: center; padding: 0 0.25rem 0.4rem; }
+  .spoons button { align-content: end; justify-content: center; padding: 0 0 0.2rem; white-space: normal; border-radius: 0.8rem; }
+  .spoons small { display: none; }
+  .name { padding: 0.1rem 0.2rem; font-size: 0.7rem; text-align: center; background: var(--paper); border-radius: 3px; }
+  .segmented button { padding-inline: 0.4rem; font-size: 0.8rem; }
+  .hint { font-size: 0.8rem; }
+}

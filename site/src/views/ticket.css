@@ -42,3 +42,28 @@ cite::before { content: "— "; }
   font-size: 0.8rem;
   background: linear-gradient(90deg, var(--sauce) var(--held), #e4dcc6 0) bottom / 100% 5px no-repeat;
 }
+
+@media (max-height: 520px) {
+  .ticket { gap: 0.4rem; padding: 0.8rem; }
+  .ticket:has(.order) :global(.map), .outcomes { display: none; }
+}
+
+@media (max-aspect-ratio: 1) {
+  .ticket {
+    --map-height: 4.5rem;
+    grid-template-columns: 1fr 1fr;
+    grid-auto-flow: dense;
+    align-items: center;
+    gap: 0.4rem 0.6rem;
+    max-height: none;
+    margin: 0.4rem;
+    padding: 0.8rem;
+    font-size: 0.8rem;
+  }
+
+  .ticket :global(:is(button, select)) { padding-inline: 0.4rem; font-size: 0.8rem; }
+  .ticket:has(.order) :is(h2, :global(.map)) { display: none; }
+  .lean + button { grid-column: 1 / -1; }
+  .order { grid-area: 1 / 1 / 3; }
+  .ticket:has(.stars) :is(.stars, blockquote, .choices) { grid-column: 1 / -1; }
+}
