@@ -45,12 +45,15 @@ const liquid_weight = 5
 
 // A mixture's firmness is a weighted average of its sauces'.
 pub fn Dish.firmness(self, cell: Cell) -> Firmness {
-  claim every sauce: Sauce {
-    if @amount(sauce, cell) == @depths[cell] > 0 { result == firmness_of(sauce, @melts[cell]) }
-  }
+  spec present = Sauce.all.filter(sauce => @amount(sauce, cell) > 0)
+  spec thinnest = present.map(sauce => firmness_of(sauce, @melts[cell])).min() else least_firmness
+  spec firmest = present.map(sauce => firmness_of(sauce, @melts[cell])).max() else least_firmness
+  claim thinnest <= result <= firmest
 
   var weights = 0, total = 0
   for sauce in Sauce.all {
+    invariant weights >= 0 and thinnest * weights <= total <= firmest * weights
+
     weight = @amount(sauce, cell) * (if sauce.texture == :liquid { liquid_weight } else { 1 })
     if weight == 0 { continue }
     weights += weight
@@ -61,6 +64,9 @@ pub fn Dish.firmness(self, cell: Cell) -> Firmness {
 }
 
 pub fn firmness_of(sauce: Sauce, melt: Melt) -> Firmness {
+  claim if sauce != :butter or melt == 0 { result == sauce.firmness }
+  claim if sauce == :butter and melt == fully_melted { result == least_firmness }
+
   if sauce != :butter { return sauce.firmness }
 
   // Butter loses most of its strength well before the last of it has melted.

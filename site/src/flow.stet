@@ -19,8 +19,18 @@ const cloth_grip = 300_000
 
 type Fall = Int where 0 <= it <= 66_000_000
 
+// The height of the sauce's surface, measured from a true level.
+spec fn surface(dish: Dish, cell: Cell, tilt: Tilt) -> Int {
+  floor_of(cell) + dish.depths[cell] - tilt.x * grid.x_of(cell) - tilt.y * grid.y_of(cell)
+}
+
 // How far the sauce's surface falls toward a neighbor, or 0 if it doesn't.
 fn fall(dish: Dish, cell: Cell, direction: Direction, tilt: Tilt) -> Fall {
+  claim match neighbor(cell, direction) {
+    some(next) => result == max(surface(dish, cell, tilt) - surface(dish, next, tilt), 0)
+    none => result == 0
+  }
+
   next = neighbor(cell, direction) else return 0
   here = floor_of(cell) + dish.depths[cell]
   there = floor_of(next) + dish.depths[next] - tilt.x * direction.dx - tilt.y * direction.dy
@@ -29,6 +39,9 @@ fn fall(dish: Dish, cell: Cell, direction: Direction, tilt: Tilt) -> Fall {
 
 // The steepest way down, which may lie between two neighbors. That keeps a puddle round.
 fn slope(dish: Dish, cell: Cell, tilt: Tilt) -> Int {
+  claim every direction: Direction { result >= fall(dish, cell, direction, tilt) }
+  claim any direction: Direction { 2 * result <= 3 * fall(dish, cell, direction, tilt) }
+
   across = max(fall(dish, cell, :left, tilt), fall(dish, cell, :right, tilt))
   along = max(fall(dish, cell, :up, tilt), fall(dish, cell, :down, tilt))
   (across * across + along * along).isqrt()
@@ -72,9 +85,8 @@ fn plan(dish: Dish, tilt: Tilt) -> List<Move> {
 
   // Sauce only runs downhill, and only to the next cell.
   claim every move in result {
-    any direction: Direction {
-      neighbor(move.from, direction) == move.to and fall(dish, move.from, direction, tilt) > 0
-    }
+    surface(dish, move.to, tilt) < surface(dish, move.from, tilt)
+      and (any direction: Direction { neighbor(move.from, direction) == move.to })
   }
 
   var moves = List<Move>()

@@ -37,6 +37,13 @@ pub fn percent_held(sent: Dish, delivered: Dish, sauce: Sauce) -> Percent? {
 
   var plated = 0, held = 0
   for cell in 0..cell_count {
+    invariant 0 <= held <= plated
+    invariant (plated > 0)
+      == (any done in 0..cell { is_on_plate(done) and sent.amount(sauce, done) > 0 })
+    invariant (held < plated) == (any done in 0..cell {
+      is_on_plate(done) and delivered.amount(sauce, done) < sent.amount(sauce, done)
+    })
+
     if not is_on_plate(cell) { continue }
     plated += sent.amount(sauce, cell)
     held += min(sent.amount(sauce, cell), delivered.amount(sauce, cell))

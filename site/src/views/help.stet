@@ -23,12 +23,12 @@ fn key(keys: Str, label: Str, id: Input) -> shortcuts.Command<Input> {
 }
 
 table letter_for(tool: Tool) -> Str {
-  :spoon => "s"
+  :spoon  => "s"
   :swoosh => "w"
-  :dot => "d"
+  :dot    => "d"
   :skewer => "k"
-  :scoop => "c"
-  :tip => "t"
+  :scoop  => "c"
+  :tip    => "t"
 }
 
 pub view Help(on.close) {

@@ -1,6 +1,6 @@
 // Where all of each sauce is just now.
-import extra/data_table
 import fields
+import extra/data_table
 import widgets/dialog
 import ../sauces { Sauce }
 import ../session
