@@ -17,7 +17,9 @@ pub fn lean(amount: F64) -> Lean { amount.round().to_int_clamped(-steepest_lean,
 // Linen holds on to a spill, where china lets it slide.
 const cloth_grip = 300_000
 
+// These are as steep as they could be with all seven spoonfuls on one cell.
 type Fall = Int where 0 <= it <= 66_000_000
+type Slope = Int where 0 <= it <= 99_000_000
 
 // The height of the sauce's surface, measured from a true level.
 spec fn surface(dish: Dish, cell: Cell, tilt: Tilt) -> Int {
@@ -38,7 +40,7 @@ fn fall(dish: Dish, cell: Cell, direction: Direction, tilt: Tilt) -> Fall {
 }
 
 // The steepest way down, which may lie between two neighbors. That keeps a puddle round.
-fn slope(dish: Dish, cell: Cell, tilt: Tilt) -> Int {
+fn slope(dish: Dish, cell: Cell, tilt: Tilt) -> Slope {
   claim every direction: Direction { result >= fall(dish, cell, direction, tilt) }
   claim any direction: Direction { 2 * result <= 3 * fall(dish, cell, direction, tilt) }
 

@@ -13,8 +13,9 @@ const least_difference = 15
 // Each soak evens out this fraction of the difference.
 const slowness = 12
 
-// `share` is the thousandths of each liquid in `from` that move.
-data Seep { from: Cell, to: Cell, share: Size }
+// `share` is how much of each liquid in `from` moves.
+data Seep { from: Cell, to: Cell, share: Thousandths }
+type Thousandths = Int where 0 <= it <= 1000
 
 pub fn liquid_in(dish: Dish, cell: Cell) -> Int {
   dish.amount(:cream, cell) + dish.amount(:gravy, cell) + dish.amount(:oil, cell)
@@ -43,6 +44,7 @@ pub fn soak(edit dish: Dish) {
   }
 
   claim has_liquid_beside_puree(old dish) or identical(dish, old dish)
+  claim every sauce: Sauce { dish.on_spoon(sauce) == (old dish).on_spoon(sauce) }
 
   for seep in plan(dish) {
     for sauce in Sauce.all {
