@@ -154,6 +154,34 @@ test "the utensil follows the pointer, with its sauce in it" {
   expect name_of(color_on_plate(tab, 20.0, -10.0)) == "china"
 }
 
+test "on a hot plate, butter melts into a golden pool that runs when the plate is tipped" {
+  set_time_limit(5m)
+  tab = open_page()
+  spoon_out(tab, "Butter", 0.0, 0.0, 500ms)
+  point_at(tab, 60.0, 50.0)
+  look(tab)
+  expect name_of(color_on_plate(tab, 13.0, 0.0)) == "china"
+
+  tab.click("Hot")
+  wait(8s)
+  look(tab)
+  pool = color_on_plate(tab, 13.0, 0.0)
+  expect name_of(pool) == "butter" and pool.b < 110
+  expect name_of(color_on_plate(tab, 34.0, 0.0)) == "china"
+
+  // The plate slides toward the hand, which leaves bare cloth where its far rim was.
+  tab.click("Tip")
+  point_at(tab, 58.0, 0.0)
+  tab.pointer_down()
+  wait(1500ms)
+  look(tab)
+  expect name_of(color_on_plate(tab, -59.3, 0.0)) == "linen"
+  tab.pointer_up()
+  wait(1s)
+  look(tab)
+  expect name_of(color_on_plate(tab, 34.0, 0.0)) == "butter"
+}
+
 test "gravy that's poured over the rim stains the cloth" {
   set_time_limit(5m)
   tab = open_page()
@@ -211,9 +239,11 @@ test "a delivered plate appears beside the one that left the kitchen" {
   expect tab.texts(css("h2")) == ["The Countess would like"]
   expect tab.texts(css(".order li")) == ["Carrot purée, 15 ml", "Gravy, 8 ml"]
 
+  start = tab.bounding_box(css(".train"))
   tab.click("Send it out")
   wait(6s)
   expect tab.texts(css(".stretch")) == ["Devil's Elbow"]
+  expect tab.bounding_box(css(".train")).x > start.x + 30.0
   expect tab.texts(css(".lean")) == ["Leaning 16° toward the aisle"]
 
   // The wine is red, and the olives have rolled to the aisle's side of their saucer.
