@@ -56,9 +56,9 @@ table pigment(sauce: Sauce) -> Rgb {
 
 // Its color before any light or shade, where it lies on `under`.
 pub fn Glaze.color_on(self, under: Rgb) -> Rgb {
-  // A thin film is clearer and brighter, so that gravy goes amber and not gray.
+  // A film of liquid is clearer and brighter, so that gravy goes amber and not gray.
   film = @absorbs * @absorbs * (1.3 / (max(@absorbs.g, @absorbs.b) + 1e-6))
-  (under.map(ln) * (1 - @opacity) - film.mix(@absorbs, @opacity) * @opacity).map(exp)
+  (under.map(ln) * (1 - @opacity) - film.mix(@absorbs, max(@opacity, @grain)) * @opacity).map(exp)
 }
 
 // The same once it's lit, where its surface has this slope.

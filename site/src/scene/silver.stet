@@ -28,7 +28,7 @@ pub data Piece {
   load: F32,
 }
 
-// A serving spoon lies along the bottom of its button.
+// A serving spoon lies along its button, or stands up in a tall one.
 pub fn serving_spoon(dish: Dish, sauce: Sauce, area: Area) -> Piece {
   is_upright = area.size.y > area.size.x
   (length, width) = if is_upright { (area.size.y, area.size.x) } else { (area.size.x, area.size.y) }
