@@ -30,7 +30,7 @@ Sauce is counted in whole units on a grid of 160 by 160 cells, on the CPU. For e
 - Each step of warming melts more of the butter on a warm or hot plate, until it has all melted. It melts none on a cold plate or the cloth (heat.stet).
 - Flowing, soaking and melting never panic, and never change what's on a spoon (physics.stet).
 - The plate that's kept for comparison is the dish as it was sent out, and no command changes a dish on its ride, other than by ending the ride (service.stet).
-- A sauce scores 100% exactly when none of the plate's cells has less of it than it was sent with (verdict.stet).
+- A sauce that was plated scores 100% exactly when none of the plate's cells has less of it than it was sent with (verdict.stet).
 
 ## What's only tested
 

@@ -246,9 +246,11 @@ test "a delivered plate appears beside the one that left the kitchen" {
   expect tab.bounding_box(css(".train")).x > start.x + 30.0
   expect tab.texts(css(".lean")) == ["Leaning 16° toward the aisle"]
 
-  // The wine is red, and the olives have rolled to the aisle's side of their saucer.
+  // The wine and the olives have gone to the aisle's side, and the horizon has sunk in the window.
   look(tab)
-  wine = color_in_setting(tab, -0.1, -1.4)
+  horizon = color_on_wall(tab, 0.6, 0.42)
+  expect horizon.b > horizon.g - 10
+  wine = color_in_setting(tab, -0.15, -0.8)
   expect wine.r > wine.g + 40 and wine.g < 90
   expect name_of(color_in_setting(tab, 0.1, 0.85)) == "china"
   expect color_in_setting(tab, 0.05, 1.9).b < 150
