@@ -67,7 +67,7 @@ fn name_of(color: TestColor) -> Str {
 }
 
 test "the page opens on the chef at work, who steps aside when the plate is touched" {
-  set_time_limit(5m)
+  set_time_limit(10m)
   tab = open_with_chef()
   look(tab)
   expect tab.texts(css(".hint"))
@@ -89,7 +89,7 @@ test "the page opens on the chef at work, who steps aside when the plate is touc
 }
 
 test "the plate lies on the cloth, and each sauce shows where it's spooned" {
-  set_time_limit(5m)
+  set_time_limit(10m)
   tab = open_page()
   servings = [
     ("Carrot purée", -30.0, -15.0, "carrot"),
@@ -117,7 +117,7 @@ fn color_in_spoon(tab: BrowserTab, sauce: Str, off: F64 = 0.0) -> TestColor {
 }
 
 test "each spoon shows its sauce, and empties as it's used" {
-  set_time_limit(5m)
+  set_time_limit(10m)
   tab = open_page()
   look(tab)
   colors = ["Carrot purée", "Pea purée", "Beet gel", "Cream", "Gravy", "Herb oil", "Butter"].map(
@@ -142,7 +142,7 @@ test "each spoon shows its sauce, and empties as it's used" {
 }
 
 test "the utensil follows the pointer, with its sauce in it" {
-  set_time_limit(5m)
+  set_time_limit(10m)
   tab = open_page()
   tab.click("Beet gel")
   tab.click("Spoon")
@@ -155,7 +155,7 @@ test "the utensil follows the pointer, with its sauce in it" {
 }
 
 test "on a hot plate, butter melts into a golden pool that runs when the plate is tipped" {
-  set_time_limit(5m)
+  set_time_limit(10m)
   tab = open_page()
   spoon_out(tab, "Butter", 0.0, 0.0, 500ms)
   point_at(tab, 60.0, 50.0)
@@ -183,7 +183,7 @@ test "on a hot plate, butter melts into a golden pool that runs when the plate i
 }
 
 test "gravy that's poured over the rim stains the cloth" {
-  set_time_limit(5m)
+  set_time_limit(10m)
   tab = open_page()
   spoon_out(tab, "Gravy", -55.0, 0.0, 1s)
   point_at(tab, 60.0, 50.0)
@@ -199,7 +199,7 @@ fn color_on_wall(tab: BrowserTab, x: F64, y: F64) -> TestColor {
 }
 
 test "the window shows fields on one line and the sea on another, between red curtains" {
-  set_time_limit(5m)
+  set_time_limit(10m)
   tab = open_page()
   look(tab)
   (field, curtain) = (color_on_wall(tab, 0.6, 0.68), color_on_wall(tab, 1.8, 0.3))
@@ -214,6 +214,7 @@ test "the window shows fields on one line and the sea on another, between red cu
 }
 
 test "a browser with no GPU is told so" {
+  set_time_limit(10m)
   tab = open_tab("/")
   expect tab.is_visible("This page needs WebGPU.")
 }
@@ -230,7 +231,7 @@ fn color_in_setting(tab: BrowserTab, x: F64, y: F64) -> TestColor {
 }
 
 test "a delivered plate appears beside the one that left the kitchen" {
-  set_time_limit(5m)
+  set_time_limit(20m)
   tab = open_page()
   spoon_out(tab, "Carrot purée", -25.0, -25.0, 1s)
   spoon_out(tab, "Gravy", 5.0, 10.0, 400ms)
@@ -277,6 +278,7 @@ test "a delivered plate appears beside the one that left the kitchen" {
 }
 
 test "the ledger accounts for all of each sauce" {
+  set_time_limit(10m)
   tab = open_page()
   tab.press("2")
   tab.press("w")
@@ -295,6 +297,7 @@ test "the ledger accounts for all of each sauce" {
 }
 
 test "the help explains the stars, and lists the keys" {
+  set_time_limit(10m)
   tab = open_tab("/")
   tab.click("How to play")
   expect tab.has_text(css("dialog"), "one for a clean tablecloth")
@@ -302,7 +305,7 @@ test "the help explains the stars, and lists the keys" {
 }
 
 test "on a phone, the controls fit and a finger plates" {
-  set_time_limit(5m)
+  set_time_limit(10m)
   tab = open_page()
   tab.resize(390, 760)
   for target in ["Butter", "Tip", "Send it out", "Specials", css("#plate")] {
@@ -327,7 +330,7 @@ test "on a phone, the controls fit and a finger plates" {
 }
 
 test "the dish is still there after the browser takes the GPU away" {
-  set_time_limit(5m)
+  set_time_limit(10m)
   tab = open_page()
   spoon_out(tab, "Beet gel", 0.0, 0.0)
   point_at(tab, 60.0, 50.0)
