@@ -1,7 +1,7 @@
 // All seven sauces together. Each cell holds a mixture of them.
 import ./grid { Cell, cell_count }
 import ./layer { Layer, Tally }
-import ./sauces { Firmness, Sauce, Units, least_firmness, portion, sauce_count }
+import ./sauces { Firmness, Sauce, Texture, Units, least_firmness, portion, sauce_count }
 
 pub type Depth = Int where 0 <= it <= portion * sauce_count
 
@@ -31,6 +31,10 @@ pub fn Dish.new() -> Dish {
 pub fn Dish.amount(self, sauce: Sauce, cell: Cell) -> Units { @layers[Int(sauce)].cells[cell] }
 
 pub fn Dish.on_spoon(self, sauce: Sauce) -> Units { @layers[Int(sauce)].spoon }
+
+pub spec fn Dish.has(self, texture: Texture, cell: Cell) -> Bool {
+  any sauce: Sauce { sauce.texture == texture and @amount(sauce, cell) > 0 }
+}
 
 pub fn Dish.tally(self, sauce: Sauce) -> Tally {
   claim result.plate + result.spoon + result.cloth == portion

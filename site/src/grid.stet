@@ -36,10 +36,18 @@ pub fn x_of(cell: Cell) -> Int { cell % side - middle }
 
 pub fn y_of(cell: Cell) -> Int { cell / side - middle }
 
+// How many steps it takes to get from one cell to another, with none on a diagonal.
+pub spec fn distance(a: Cell, b: Cell) -> Int {
+  (x_of(a) - x_of(b)).abs() + (y_of(a) - y_of(b)).abs()
+}
+
 pub fn neighbor(cell: Cell, direction: Direction) -> Cell? {
-  claim if result is some(next) {
-    x_of(next) == x_of(cell) + direction.dx and y_of(next) == y_of(cell) + direction.dy
+  claim every next: Cell {
+    (result == next)
+      == (x_of(next) == x_of(cell) + direction.dx and y_of(next) == y_of(cell) + direction.dy)
   }
+
+  claim if result is some(next) { distance(cell, next) == 1 }
 
   cell_at(x_of(cell) + direction.dx, y_of(cell) + direction.dy)
 }

@@ -1,6 +1,6 @@
 // Small designs and measurements that several files' tests share.
 import ./dish { Dish }
-import ./grid { cell_at, cell_count, x_of, y_of }
+import ./grid { Cell, cell_at, cell_count, x_of, y_of }
 import ./flow { Tilt }
 import ./heat { Warmth }
 import ./physics { pass_tick, ticks_per_second }
@@ -17,9 +17,9 @@ pub fn lay_disc(edit dish: Dish, sauce: Sauce, x: Int, y: Int, radius: Int, dept
   }
 }
 
-pub fn depth_at(dish: Dish, x: Int, y: Int) -> Int {
-  dish.depths[cell_at(x, y) else panic("off the grid")]
-}
+pub fn spot(x: Int, y: Int) -> Cell { cell_at(x, y) else panic("off the grid") }
+
+pub fn depth_at(dish: Dish, x: Int, y: Int) -> Int { dish.depths[spot(x, y)] }
 
 // The middle of all that's been served of a sauce, in cells from the middle of the plate.
 pub fn center_of(dish: Dish, sauce: Sauce) -> (F64, F64) {

@@ -1,8 +1,8 @@
 // How a puree draws in the liquid beside it. It gets wetter from the outside in, and since a
 // mixture's firmness is an average, it weakens as it does.
 import ./dish { Dish }
-import ./grid { Cell, Direction, cell_count, neighbor }
-import ./sauces { Sauce }
+import ./grid { Cell, Direction, cell_count, distance, neighbor }
+import ./sauces { Sauce, Texture }
 
 // Wetness is the liquid's share of a cell, in thousandths.
 const soaked_through = 400
@@ -17,32 +17,51 @@ const slowness = 12
 data Seep { from: Cell, to: Cell, share: Thousandths }
 type Thousandths = Int where 0 <= it <= 1000
 
-pub fn liquid_in(dish: Dish, cell: Cell) -> Int {
+fn liquid_in(dish: Dish, cell: Cell) -> Int {
+  claim result == amount_of(dish, :liquid, cell)
+  claim (result > 0) == dish.has(:liquid, cell)
+
   dish.amount(:cream, cell) + dish.amount(:gravy, cell) + dish.amount(:oil, cell)
 }
 
-pub fn puree_in(dish: Dish, cell: Cell) -> Int {
+fn puree_in(dish: Dish, cell: Cell) -> Int {
+  claim result == amount_of(dish, :puree, cell)
+  claim (result > 0) == dish.has(:puree, cell)
+
   dish.amount(:carrot, cell) + dish.amount(:pea, cell)
 }
 
+// The claims go by the table of sauces, so they notice if a helper above leaves one out.
+spec fn amount_of(dish: Dish, texture: Texture, cell: Cell) -> Int {
+  Sauce.all.sum(sauce => if sauce.texture == texture { dish.amount(sauce, cell) } else { 0 })
+}
+
+// One cell has liquid, and the one beside it has puree.
+pub spec fn can_seep(dish: Dish, from: Cell, to: Cell) -> Bool {
+  distance(from, to) == 1 and dish.has(:liquid, from) and dish.has(:puree, to)
+}
+
 pub spec fn has_liquid_beside_puree(dish: Dish) -> Bool {
-  any cell: Cell, direction: Direction {
-    neighbor(cell, direction) is some(next)
-      and liquid_in(dish, cell) > 0
-      and puree_in(dish, next) > 0
-  }
+  any from: Cell, to: Cell { can_seep(dish, from, to) }
 }
 
 pub fn soak(edit dish: Dish) {
-  // Only liquids move, and only into puree.
+  // Only liquids move, and only into the puree beside them.
   claim every sauce: Sauce, cell: Cell {
     sauce.texture == :liquid or dish.amount(sauce, cell) == (old dish).amount(sauce, cell)
   }
 
   claim every sauce: Sauce, cell: Cell {
-    puree_in(old dish, cell) > 0 or dish.amount(sauce, cell) <= (old dish).amount(sauce, cell)
+    dish.amount(sauce, cell) <= (old dish).amount(sauce, cell)
+      or (any from: Cell { can_seep(old dish, from, cell) })
   }
 
+  claim every sauce: Sauce, cell: Cell {
+    dish.amount(sauce, cell) >= (old dish).amount(sauce, cell)
+      or (any to: Cell { can_seep(old dish, cell, to) })
+  }
+
+  claim dish.melts == (old dish).melts
   claim has_liquid_beside_puree(old dish) or identical(dish, old dish)
   claim every sauce: Sauce { dish.on_spoon(sauce) == (old dish).on_spoon(sauce) }
 
@@ -55,7 +74,7 @@ pub fn soak(edit dish: Dish) {
 }
 
 fn plan(dish: Dish) -> List<Seep> {
-  claim every seep in result { puree_in(dish, seep.to) > 0 }
+  claim every seep in result { can_seep(dish, seep.from, seep.to) }
   claim has_liquid_beside_puree(dish) or result.is_empty()
 
   var seeps = List<Seep>()
