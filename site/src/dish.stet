@@ -47,8 +47,21 @@ pub fn Dish.tally(self, sauce: Sauce) -> Tally {
 // A little liquid thins a lot of paste, so it counts this many times over in a mixture.
 const liquid_weight = 5
 
+// The claims' own account of a mixture, which shares no weight with the code.
+spec fn Dish.average_firmness(self, cell: Cell) -> Int {
+  weights = Sauce.all.sum(sauce => @weight_of(sauce, cell))
+  total = Sauce.all.sum(sauce => @weight_of(sauce, cell) * firmness_of(sauce, @melts[cell]))
+  if weights == 0 { least_firmness } else { total / weights }
+}
+
+spec fn Dish.weight_of(self, sauce: Sauce, cell: Cell) -> Int {
+  if sauce.texture == :liquid { 5 * @amount(sauce, cell) } else { @amount(sauce, cell) }
+}
+
 // A mixture's firmness is a weighted average of its sauces'.
 pub fn Dish.firmness(self, cell: Cell) -> Firmness {
+  claim result == @average_firmness(cell)
+
   spec present = Sauce.all.filter(sauce => @amount(sauce, cell) > 0)
   spec thinnest = present.map(sauce => firmness_of(sauce, @melts[cell])).min() else least_firmness
   spec firmest = present.map(sauce => firmness_of(sauce, @melts[cell])).max() else least_firmness
@@ -70,6 +83,7 @@ pub fn Dish.firmness(self, cell: Cell) -> Firmness {
 pub fn firmness_of(sauce: Sauce, melt: Melt) -> Firmness {
   claim if sauce != :butter or melt == 0 { result == sauce.firmness }
   claim if sauce == :butter and melt == fully_melted { result == least_firmness }
+  claim if sauce == :butter and melt > 0 { result < sauce.firmness }
 
   if sauce != :butter { return sauce.firmness }
 
@@ -108,6 +122,7 @@ pub fn Dish.carry(edit self, sauce: Sauce, from: Cell, to: Cell, wanted: Size) {
   }
 
   claim @amount(sauce, to) >= old @amount(sauce, to)
+  claim @amount(sauce, from) <= old @amount(sauce, from)
 
   units = min(wanted, @amount(sauce, from))
   @scoop(sauce, from, units)
@@ -120,6 +135,10 @@ pub fn Dish.shift(edit self, move: Move) {
   claim every sauce: Sauce { @on_spoon(sauce) == old @on_spoon(sauce) }
   claim every sauce: Sauce, cell: Cell {
     cell == move.from or @amount(sauce, cell) >= old @amount(sauce, cell)
+  }
+
+  claim every sauce: Sauce, cell: Cell {
+    cell == move.to or @amount(sauce, cell) <= old @amount(sauce, cell)
   }
 
   depth = @depths[move.from]

@@ -23,3 +23,18 @@ test "gravy thins a puree by five times its share of the mixture" {
   dish.pour(:gravy, 5, 1000)
   expect dish.firmness(5) == (3 * 2400 + 5 * 150) / 8
 }
+
+test "each liquid counts five times in a mixture, and each other sauce once" {
+  (sauce, firmness) = each(
+    (Sauce.pea, (2400 + 1700) / 2),
+    (:beet, (2400 + 950) / 2),
+    (:butter, (2400 + 4000) / 2),
+    (:cream, (2400 + 5 * 290) / 6),
+    (:gravy, (2400 + 5 * 150) / 6),
+    (:oil, (2400 + 5 * 110) / 6),
+  )
+  var dish = Dish()
+  dish.pour(:carrot, 5, 1000)
+  dish.pour(sauce, 5, 1000)
+  expect dish.firmness(5) == firmness
+}

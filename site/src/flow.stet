@@ -1,6 +1,6 @@
 // How sauce runs downhill. Like any paste, it needs a certain push before it moves at all.
 import ./dish { Depth, Dish, Move }
-import ./grid { Cell, Direction, cell_count, floor_of, is_on_plate, neighbor }
+import ./grid { Cell, Direction, cell_count, distance, floor_of, is_on_plate, neighbor }
 import ./sauces { Firmness, Sauce }
 
 // How far the table drops from one cell to the next, in units. So 1000 would be 45 degrees.
@@ -26,12 +26,28 @@ spec fn surface(dish: Dish, cell: Cell, tilt: Tilt) -> Int {
   floor_of(cell) + dish.depths[cell] - tilt.x * grid.x_of(cell) - tilt.y * grid.y_of(cell)
 }
 
+spec fn is_just_below(dish: Dish, low: Cell, high: Cell, tilt: Tilt) -> Bool {
+  distance(low, high) == 1 and surface(dish, low, tilt) < surface(dish, high, tilt)
+}
+
+spec fn drop(dish: Dish, cell: Cell, direction: Direction, tilt: Tilt) -> Int {
+  next = neighbor(cell, direction) else return 0
+  max(surface(dish, cell, tilt) - surface(dish, next, tilt), 0)
+}
+
+// The rule as README.md gives it. It calls none of the functions below, and has its own figure for
+// the cloth's grip, so that a slip in them can't change it too.
+spec fn is_overcome(dish: Dish, cell: Cell, tilt: Tilt) -> Bool {
+  across = max(drop(dish, cell, :left, tilt), drop(dish, cell, :right, tilt))
+  along = max(drop(dish, cell, :up, tilt), drop(dish, cell, :down, tilt))
+  push = dish.depths[cell] * (across * across + along * along).isqrt()
+  strength = dish.firmness(cell) * dish.firmness(cell)
+  if is_on_plate(cell) { push > strength } else { push > strength + 300_000 }
+}
+
 // How far the sauce's surface falls toward a neighbor, or 0 if it doesn't.
 fn fall(dish: Dish, cell: Cell, direction: Direction, tilt: Tilt) -> Fall {
-  claim match neighbor(cell, direction) {
-    some(next) => result == max(surface(dish, cell, tilt) - surface(dish, next, tilt), 0)
-    none => result == 0
-  }
+  claim result == drop(dish, cell, direction, tilt)
 
   next = neighbor(cell, direction) else return 0
   here = floor_of(cell) + dish.depths[cell]
@@ -55,6 +71,13 @@ fn stiffness(firmness: Firmness, cell: Cell) -> Int {
 
 // The rule of the whole world: a cell gives way when its depth and slope overcome its stiffness.
 pub fn gives_way(dish: Dish, cell: Cell, tilt: Tilt) -> Bool {
+  claim result == is_overcome(dish, cell, tilt)
+
+  // However the rule is tuned, a bare cell never gives way, and nor does one in a hollow.
+  claim if result {
+    dish.depths[cell] > 0 and (any next: Cell { is_just_below(dish, next, cell, tilt) })
+  }
+
   dish.depths[cell] * slope(dish, cell, tilt) > stiffness(dish.firmness(cell), cell)
 }
 
@@ -73,6 +96,14 @@ pub fn flow(edit dish: Dish, tilt: Tilt) {
   // A cell that holds loses none of any sauce.
   claim every cell: Cell, sauce: Sauce {
     gives_way(old dish, cell, tilt) or dish.amount(sauce, cell) >= (old dish).amount(sauce, cell)
+  }
+
+  // A cell only gains from a neighbor that's higher, and that gives way.
+  claim every cell: Cell, sauce: Sauce {
+    dish.amount(sauce, cell) <= (old dish).amount(sauce, cell)
+      or (any from: Cell {
+        gives_way(old dish, from, tilt) and is_just_below(old dish, cell, from, tilt)
+      })
   }
 
   claim if is_stable(old dish, tilt) { identical(dish, old dish) }

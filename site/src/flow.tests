@@ -1,4 +1,4 @@
-import ./helpers { center_of, depth_at, lay_disc }
+import ./helpers { center_of, depth_at, lay_disc, spot }
 
 fn run(edit dish: Dish, tilt: Tilt, moments: Int) {
   for _ in 0..moments { flow(edit dish, tilt) }
@@ -14,6 +14,34 @@ test "each sauce needs its own push before it flows" {
   expect is_stable(dish, level) != should_flow
   flow(edit dish, level)
   expect (depth_at(dish, 1, 0) > 0) == should_flow
+}
+
+// In a pool on the level well, the slope is the tilt. So 225 units of gravy, whose firmness is 150,
+// are just held at a slope of 100, whichever way it runs.
+test "a cell holds when depth times slope equals its stiffness, and gives way just past that" {
+  (x, y) = each((100, 0), (0, -100), (60, 80), (-80, 60))
+  depth = each(225, 226)
+  var dish = Dish()
+  lay_disc(edit dish, :gravy, 0, 0, 2, depth)
+  expect gives_way(dish, spot(0, 0), Tilt { x, y }) == (depth == 226)
+}
+
+// The cloth is level in its corners. A lone cell of gravy needs a push of 150² on china, and of
+// 150² + 300,000 there, which take depths of 127 and 478.
+test "the cloth holds a drop that would run on china" {
+  (x, y, most_held) = each((0, 0, 126), (75, 75, 477))
+  extra = each(0, 1)
+  var dish = Dish()
+  dish.pour(:gravy, spot(x, y), most_held + extra)
+  expect is_stable(dish, level) == (extra == 0)
+}
+
+test "a drop of oil that spreads on the plate stays a drop on the cloth" {
+  var dish = Dish()
+  dish.pour(:oil, spot(0, 0), 400)
+  dish.pour(:oil, spot(75, 75), 400)
+  run(edit dish, level, 20)
+  expect depth_at(dish, 0, 0) < 200 and depth_at(dish, 75, 75) == 400
 }
 
 // A paste's heap comes to rest where depth² = 2 × stiffness × the distance to its edge. For this

@@ -80,3 +80,10 @@ test "the well is level, the rim is above it and the cloth is below it" {
   floor_at = [0, 44, 52, 60, 61].filter_map(x => cell_at(x, 0)).map(floor_of)
   expect floor_at == [0, 0, 1800, 1800, -3990]
 }
+
+test "the plate is a disc of 60 cells' radius" {
+  on_rim = [(60, 0), (-60, 0), (0, 60), (0, -60), (36, 48), (-48, -36)]
+  past_rim = [(61, 0), (-61, 0), (0, 61), (0, -61), (37, 48), (-48, -37), (60, 1)]
+  expect on_rim.all(((x, y)) => cell_at(x, y).map(is_on_plate) == true)
+  expect past_rim.all(((x, y)) => cell_at(x, y).map(is_on_plate) == false)
+}
