@@ -38,3 +38,20 @@ test "each liquid counts five times in a mixture, and each other sauce once" {
   dish.pour(sauce, 5, 1000)
   expect dish.firmness(5) == firmness
 }
+
+test "butter that's half melted has a quarter of its strength left" {
+  expect [0, 500, 1000].map(melt => firmness_of(:butter, melt)) == [4000, 100 + 3900 / 4, 100]
+}
+
+test "butter is as melted where it arrives as where it left, and is solid from the spoon" {
+  var dish = Dish()
+  dish.pour(:butter, 5, 1000)
+  dish.set_melt(5, 800)
+  dish.shift(Move { from: 5, to: 6, units: 300 })
+  expect (dish.melts[5], dish.melts[6]) == (800, 800)
+  dish.pour(:butter, 6, 100)
+  expect dish.melts[6] == 600
+  dish.scoop(:butter, 5, 700)
+  dish.pour(:butter, 5, 700)
+  expect dish.melts[5] == 0
+}

@@ -1,5 +1,5 @@
 import ./grid { cell_at, cell_count, x_of, y_of }
-import ./helpers { depth_at, lay_disc, let_stand }
+import ./helpers { depth_at, lay_disc, let_stand, spot }
 
 // A ring of pea puree from 14 to 19 cells out, which is full of gravy.
 fn gravy_well() -> Dish {
@@ -57,6 +57,18 @@ test "butter keeps its shape on a cold plate, and melts into a pool on a warm on
   expect cold == pat
   expect depth_at(hot, 0, 0) < depth_at(warm, 0, 0) < 3000
   expect depth_at(hot, 10, 0) > 0
+}
+
+test "melted butter sets again in 25 seconds, and then holds on a lean that it would have run on" {
+  set_time_limit(2m)
+  var dish = Dish()
+  lay_disc(edit dish, :butter, 0, 0, 5, 1000)
+  let_stand(edit dish, 3, warmth: :hot)
+  expect dish.firmness(spot(0, 0)) == 100 and not is_stable(dish, Tilt { x: 300 })
+  let_stand(edit dish, 24, warmth: :cold)
+  expect dish.firmness(spot(0, 0)) < 4000
+  let_stand(edit dish, 1, warmth: :cold)
+  expect dish.firmness(spot(0, 0)) == 4000 and is_stable(dish, Tilt { x: 300 })
 }
 
 test "a design that stands on a level plate stays put" {
