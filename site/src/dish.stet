@@ -36,6 +36,12 @@ pub spec fn Dish.has(self, texture: Texture, cell: Cell) -> Bool {
   any sauce: Sauce { sauce.texture == texture and @amount(sauce, cell) > 0 }
 }
 
+// Two dishes have just the same mixture in a cell.
+pub spec fn Dish.matches(self, other: Dish, cell: Cell) -> Bool {
+  (every sauce: Sauce { @amount(sauce, cell) == other.amount(sauce, cell) })
+    and @melts[cell] == other.melts[cell]
+}
+
 pub fn Dish.tally(self, sauce: Sauce) -> Tally {
   claim result.plate + result.spoon + result.cloth == portion
 
@@ -78,6 +84,14 @@ pub fn Dish.firmness(self, cell: Cell) -> Firmness {
   }
 
   if weights == 0 { least_firmness } else { total / weights }
+}
+
+pub proof fn same_mixture(a: Dish, b: Dish, cell: Cell) {
+  require a.matches(b, cell)
+  claim a.depths[cell] == b.depths[cell] and a.firmness(cell) == b.firmness(cell)
+
+  prove every sauce: Sauce { a.weight_of(sauce, cell) == b.weight_of(sauce, cell) }
+  prove a.average_firmness(cell) == b.average_firmness(cell)
 }
 
 pub fn firmness_of(sauce: Sauce, melt: Melt) -> Firmness {
@@ -123,6 +137,9 @@ pub fn Dish.carry(edit self, sauce: Sauce, from: Cell, to: Cell, wanted: Size) {
 
   claim @amount(sauce, to) >= old @amount(sauce, to)
   claim @amount(sauce, from) <= old @amount(sauce, from)
+  claim every cell: Cell {
+    (cell == to and sauce == :butter) or @melts[cell] == old @melts[cell]
+  }
 
   units = min(wanted, @amount(sauce, from))
   @scoop(sauce, from, units)
@@ -140,6 +157,8 @@ pub fn Dish.shift(edit self, move: Move) {
   claim every sauce: Sauce, cell: Cell {
     cell == move.to or @amount(sauce, cell) <= old @amount(sauce, cell)
   }
+
+  claim every cell: Cell { cell == move.to or @melts[cell] == old @melts[cell] }
 
   depth = @depths[move.from]
   if depth == 0 { return }

@@ -1,5 +1,5 @@
 // How sauce runs downhill. Like any paste, it needs a certain push before it moves at all.
-import ./dish { Depth, Dish, Move }
+import ./dish { Depth, Dish, Move, same_mixture }
 import ./grid { Cell, Direction, cell_count, distance, floor_of, is_on_plate, neighbor }
 import ./sauces { Firmness, Sauce }
 
@@ -91,6 +91,37 @@ pub fn is_stable(dish: Dish, tilt: Tilt) -> Bool {
   true
 }
 
+// No cell within `reach` steps of `center` gives way.
+pub spec fn holds_around(dish: Dish, center: Cell, reach: Int, tilt: Tilt) -> Bool {
+  every cell: Cell {
+    if distance(cell, center) <= reach { not gives_way(dish, cell, tilt) }
+  }
+}
+
+pub spec fn matches_around(a: Dish, b: Dish, center: Cell, reach: Int) -> Bool {
+  every cell: Cell {
+    if distance(cell, center) <= reach { a.matches(b, cell) }
+  }
+}
+
+// Whether a cell gives way depends on that cell and its four neighbors alone.
+pub proof fn giving_way_is_local(a: Dish, b: Dish, cell: Cell, tilt: Tilt) {
+  require matches_around(a, b, cell, 1)
+  claim gives_way(a, cell, tilt) == gives_way(b, cell, tilt)
+
+  prove every near: Cell {
+    if distance(near, cell) <= 1 {
+      a.depths[near] == b.depths[near] and a.firmness(near) == b.firmness(near)
+    }
+  } by {
+    same_mixture(a, b, near)
+  }
+
+  prove every direction: Direction {
+    drop(a, cell, direction, tilt) == drop(b, cell, direction, tilt)
+  }
+}
+
 // Lets the sauce run for one moment.
 pub fn flow(edit dish: Dish, tilt: Tilt) {
   // A cell that holds loses none of any sauce.
@@ -104,6 +135,10 @@ pub fn flow(edit dish: Dish, tilt: Tilt) {
       or (any from: Cell {
         gives_way(old dish, from, tilt) and is_just_below(old dish, cell, from, tilt)
       })
+  }
+
+  claim every cell: Cell {
+    if holds_around(old dish, cell, 1, tilt) { dish.matches(old dish, cell) }
   }
 
   claim if is_stable(old dish, tilt) { identical(dish, old dish) }

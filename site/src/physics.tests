@@ -80,3 +80,27 @@ test "a design that stands on a level plate stays put" {
   let_stand(edit dish, 2, warmth: :hot)
   expect dish == before
 }
+
+test "firm heaps stay exactly as they are while gravy runs off the other side of the plate" {
+  set_time_limit(2m)
+  var dish = Dish()
+  lay_disc(edit dish, :carrot, -25, -15, 6, 1800)
+  lay_disc(edit dish, :beet, -25, 0, 4, 600)
+  lay_disc(edit dish, :butter, -25, 15, 5, 3000)
+  lay_disc(edit dish, :gravy, 25, 0, 14, 3000)
+  before = dish
+  let_stand(edit dish, 4, Tilt { x: 300 })
+  expect dish.tally(:gravy).cloth > 0
+  for sauce in [Sauce.carrot, :beet, :butter] {
+    expect dish.layers[Int(sauce)] == before.layers[Int(sauce)]
+  }
+}
+
+test "a flood runs four cells in a tick, so it can reach a heap that held at the start" {
+  var dish = Dish()
+  dish.pour(:carrot, spot(0, 0), 1000)
+  dish.pour(:gravy, spot(4, 0), 5_000_000)
+  expect not gives_way(dish, spot(0, 0), Tilt {})
+  pass_tick(edit dish, Tilt {}, :cold, 1)
+  expect dish.amount(:gravy, spot(0, 0)) > 0 and depth_at(dish, -1, 0) == 0
+}
