@@ -2,6 +2,8 @@
 import extra/undo { History }
 import ./chef { Chef }
 import ./dish { Dish }
+import ./flow { level }
+import ./physics { is_at_rest }
 import ./recipes { Recipe }
 import ./service { Command, Service }
 
@@ -30,6 +32,11 @@ pub fn Game.with_chef_at_work() -> Game {
 }
 
 pub fn Game.handle(edit self, input: Input) {
+  // Not even undo reaches a dish that has left the kitchen.
+  claim if old @service.phase is not :plating and input is not :give(:take_back | :fresh_plate) {
+    identical(@service, old @service)
+  }
+
   match input {
     // A pointer that's only passing over doesn't interrupt the chef.
     :give(:point(_) | :leave | :lift) if @chef is not none => {}
@@ -65,6 +72,13 @@ fn Game.dismiss_chef(edit self) {
 }
 
 pub fn Game.tick(edit self) {
+  claim if old @chef is none
+      and old @service.phase is :plating
+      and old @service.stroke is none
+      and is_at_rest(old @service.dish, level, old @service.warmth) {
+    identical(@service.dish, old @service.dish)
+  }
+
   if edit @chef is some(chef) { chef.work(edit @service) }
   if @chef?.is_done() == true { @chef = none }
   @service.tick()

@@ -58,9 +58,14 @@ spec fn after_flows(dish: Dish, tilt: Tilt, steps: Int) -> Dish {
   if steps <= 0 { dish } else { after_flow(after_flows(dish, tilt, steps - 1), tilt) }
 }
 
-// A claim can't make a call that edits, so it calls this.
+// A claim can't make a call that edits, so it calls these two.
 fn after_flow(take dish: Dish, tilt: Tilt) -> Dish {
   flow(edit dish, tilt)
+  dish
+}
+
+pub fn after_tick(take dish: Dish, tilt: Tilt, warmth: Warmth, tick: Int) -> Dish {
+  pass_tick(edit dish, tilt, warmth, tick)
   dish
 }
 

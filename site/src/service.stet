@@ -2,10 +2,11 @@
 import ./brush { Point }
 import ./dish { Dish }
 import ./flow { Tilt, level }
+import ./grid { Cell }
 import ./heat { Warmth }
-import ./physics { is_at_rest, pass_tick }
+import ./physics { after_tick, is_at_rest, pass_tick, spares_what_holds, warms_what_holds }
 import ./railway { Line }
-import ./sauces { Sauce }
+import ./sauces { Sauce, portion }
 import ./stroke { Stroke, Tool }
 import ./verdict { Verdict, judge, order_on }
 
@@ -37,6 +38,13 @@ pub type Service {
   pub readonly stroke: Stroke? = none,
   pub readonly ticks: Int = 0,
 }
+  // No utensil goes along on the ride.
+  claim @phase is :plating or @stroke is none
+
+  // The verdict is always that on the two plates that are shown, for this line's passenger.
+  claim if @phase is :delivered(verdict) {
+    verdict == judge(@sent, @dish, @warmth, order_on(@line))
+  }
 
 pub fn Service.new() -> Service { Service {} }
 
@@ -47,6 +55,26 @@ pub fn Service.obey(edit self, command: Command) {
   }
 
   claim if old @phase is not :plating and @phase is not :plating { identical(self, old self) }
+  claim (old @phase is :plating and command is :send_out) or identical(@sent, old @sent)
+
+  // It rides on the line and at the warmth that were last picked.
+  claim @line
+    == if old @phase is :plating and command is :pick_line(line) { line } else { old @line }
+  claim @warmth
+    == if old @phase is :plating and command is :pick_warmth(warmth) { warmth } else { old @warmth }
+
+  // Only these change the dish. A hand that's just passing over doesn't.
+  claim match command {
+    :press(_) => old @phase is :plating or identical(@dish, old @dish)
+    :point(_) => old @stroke is not none or identical(@dish, old @dish)
+    :take_back => @phase is :plating
+      and identical(@dish, if old @phase is :plating { old @dish } else { old @sent })
+    :fresh_plate => @phase is :plating
+      and (every sauce: Sauce, cell: Cell {
+        @dish.on_spoon(sauce) == portion and @dish.amount(sauce, cell) == 0
+      })
+    else => identical(@dish, old @dish)
+  }
 
   match command {
     :take_back if @phase is not :plating => @start_from(@sent)
@@ -60,6 +88,8 @@ pub fn Service.start_from(edit self, take dish: Dish) {
 }
 
 fn Service.plate(edit self, command: Command) {
+  proved require @phase is :plating
+
   match command {
     :pick_tool(tool) => @tool = tool
     :pick_sauce(sauce) => @sauce = sauce
@@ -82,7 +112,33 @@ pub fn Service.tilt(self) -> Tilt {
 }
 
 pub fn Service.tick(edit self) {
-  claim identical(@sent, old @sent)
+  claim identical(@sent, old @sent) and @line == old @line and @warmth == old @warmth
+  claim @ticks == old @ticks + 1
+
+  // In the kitchen and on the ride alike, time passes at the plate's own warmth.
+  spec tilt_now = match old @phase {
+    :riding(tick) => (old @line).tilt_at(tick)
+    else => (old @stroke)?.tilt() else level
+  }
+
+  claim identical(@dish, match old @phase {
+    :plating => after_tick(after_dwelling(old @dish, old @stroke), tilt_now, @warmth, @ticks)
+    :riding(_) => after_tick(old @dish, tilt_now, @warmth, @ticks)
+    :delivered(_) => old @dish
+  })
+
+  claim if old @phase is not :delivered(_) and old @stroke is none {
+    spares_what_holds(old @dish, @dish, tilt_now)
+      and (@ticks % 6 != 0 or warms_what_holds(old @dish, @dish, tilt_now, @warmth))
+  }
+
+  // A ride goes through every tick of its line, and then ends.
+  claim match old @phase {
+    :riding(tick) if tick < @line.ticks() => @phase == :riding(tick + 1)
+    :riding(_) => @phase is :delivered(_)
+    else => @phase == old @phase
+  }
+
   claim if old @phase is :plating
       and old @stroke is none
       and is_at_rest(old @dish, level, @warmth) {
@@ -102,3 +158,9 @@ pub fn Service.tick(edit self) {
 }
 
 fn Service.judge(self) -> Verdict { judge(@sent, @dish, @warmth, order_on(@line)) }
+
+// A claim can't make a call that edits, so it calls this.
+fn after_dwelling(take dish: Dish, take stroke: Stroke?) -> Dish {
+  if edit stroke is some(held) { held.dwell(edit dish) }
+  dish
+}

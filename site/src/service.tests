@@ -34,6 +34,21 @@ test "on the same line, a loose pool of gravy runs over the rim" {
   expect verdict.held < 40 and verdict.spilled > 0
 }
 
+test "a warm plate melts butter on the ride, and a cold one doesn't" {
+  set_time_limit(2m)
+  warmth = each(Warmth.all)
+  var service = Service()
+  service.serve(:butter, 0.0, 0.0, 10)
+  service.obey(:pick_warmth(warmth))
+  verdict = service.ride(:meadow)
+  expect service.sent.melts.sum() == 0
+  if warmth == :cold {
+    expect service.dish == service.sent and verdict.held == 100
+  } else {
+    expect service.dish.melts.max() == 1000 and verdict.held < 50
+  }
+}
+
 test "a dish that's taken back is as it left the kitchen" {
   var service = Service()
   service.serve(:oil, 0.0, 0.0, 30)
