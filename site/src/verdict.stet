@@ -3,9 +3,12 @@ import ./dish { Dish }
 import ./grid { Cell, cell_count, is_on_plate }
 import ./heat { Warmth }
 import ./railway { Line }
-import ./sauces { Sauce, units_per_ml }
+import ./sauces { Sauce, Units, units_per_ml }
 
-pub data Helping { sauce: Sauce, ml: Int }
+// Nobody orders more than a spoon holds.
+pub type Milliliters = Int where 1 <= it <= 75
+
+pub data Helping { sauce: Sauce, ml: Milliliters }
 pub data Order { passenger: Text, helpings: List<Helping>, needs_warmth: Bool = false }
 
 pub table order_on(line: Line) -> Order {
@@ -14,7 +17,7 @@ pub table order_on(line: Line) -> Order {
   :alpine => Order { passenger: "The Countess", helpings: [helping(:carrot, 15), helping(:gravy, 8)] }
 }
 
-fn helping(sauce: Sauce, ml: Int) -> Helping { Helping { sauce, ml } }
+fn helping(sauce: Sauce, ml: Milliliters) -> Helping { Helping { sauce, ml } }
 
 pub fn Helping.is_met(self, on_plate: Int) -> Bool { on_plate >= @ml * units_per_ml }
 
@@ -25,19 +28,36 @@ fn Order.is_filled(self, dish: Dish, warmth: Warmth) -> Bool {
 
 pub type Percent = Int where 0 <= it <= 100
 
-// How much of a sauce is still just where it was plated, rounded down.
-pub fn percent_held(sent: Dish, delivered: Dish, sauce: Sauce) -> Percent? {
-  spec was_plated = any cell: Cell { is_on_plate(cell) and sent.amount(sauce, cell) > 0 }
-  spec has_moved = any cell: Cell {
-    is_on_plate(cell) and delivered.amount(sauce, cell) < sent.amount(sauce, cell)
-  }
+// How many units of a sauce were on the plate when it was sent, in the grid's first `cells`.
+spec fn units_plated(sent: Dish, sauce: Sauce, cells: Int) -> Int {
+  range_list(0, cells).sum(cell => if is_on_plate(cell) { sent.amount(sauce, cell) } else { 0 })
+}
 
-  claim (result is not none) == was_plated
-  claim (result == 100) == (was_plated and not has_moved)
+// How many of those are still in the cells where they were plated.
+spec fn units_held(sent: Dish, delivered: Dish, sauce: Sauce, cells: Int) -> Int {
+  range_list(0, cells).sum(cell => if is_on_plate(cell) {
+    min(sent.amount(sauce, cell), delivered.amount(sauce, cell))
+  } else {
+    0
+  })
+}
+
+data Share { held: Units, plated: Units } where held <= plated and plated > 0
+
+fn share_held(sent: Dish, delivered: Dish, sauce: Sauce) -> Share? {
+  claim (result is not none) == was_plated(sent, sauce)
+  claim (result is none) == (units_plated(sent, sauce, cell_count) == 0)
+  claim if result is some(share) {
+    share.plated == units_plated(sent, sauce, cell_count)
+      and share.held == units_held(sent, delivered, sauce, cell_count)
+      and (share.held < share.plated) == has_moved(sent, delivered, sauce)
+  }
 
   var plated = 0, held = 0
   for cell in 0..cell_count {
-    invariant 0 <= held <= plated
+    invariant 0 <= held <= plated <= sent.layers[Int(sauce)].cells[..cell].sum()
+    invariant plated == units_plated(sent, sauce, cell)
+      and held == units_held(sent, delivered, sauce, cell)
     invariant (plated > 0)
       == (any done in 0..cell { is_on_plate(done) and sent.amount(sauce, done) > 0 })
     invariant (held < plated) == (any done in 0..cell {
@@ -49,7 +69,61 @@ pub fn percent_held(sent: Dish, delivered: Dish, sauce: Sauce) -> Percent? {
     held += min(sent.amount(sauce, cell), delivered.amount(sauce, cell))
   }
 
-  if plated == 0 { none } else { held * 100 / plated }
+  if plated == 0 { none } else { Share { held, plated } }
+}
+
+spec fn was_plated(sent: Dish, sauce: Sauce) -> Bool {
+  any cell: Cell { is_on_plate(cell) and sent.amount(sauce, cell) > 0 }
+}
+
+spec fn has_moved(sent: Dish, delivered: Dish, sauce: Sauce) -> Bool {
+  any cell: Cell {
+    is_on_plate(cell) and delivered.amount(sauce, cell) < sent.amount(sauce, cell)
+  }
+}
+
+// How much of a sauce is still just where it was plated, rounded down.
+pub fn percent_held(sent: Dish, delivered: Dish, sauce: Sauce) -> Percent? {
+  claim (result is not none) == was_plated(sent, sauce)
+  claim (result == 100) == (was_plated(sent, sauce) and not has_moved(sent, delivered, sauce))
+  claim if result is some(percent) {
+    percent
+      == units_held(sent, delivered, sauce, cell_count) * 100
+        / units_plated(sent, sauce, cell_count)
+  }
+
+  share = try share_held(sent, delivered, sauce)
+  share.held * 100 / share.plated
+}
+
+spec fn score(sent: Dish, delivered: Dish) -> Int {
+  used = Sauce.all.count(sauce => units_plated(sent, sauce, cell_count) > 0)
+  Sauce.all.sum(sauce => billionths_held(sent, delivered, sauce)) / max(used, 1) / 10_000_000
+}
+
+spec fn billionths_held(sent: Dish, delivered: Dish, sauce: Sauce) -> Int {
+  plated = units_plated(sent, sauce, cell_count)
+  if plated <= 0 { return 0 }
+  (units_held(sent, delivered, sauce, cell_count) * 1_000_000_000 + plated - 1) / plated
+}
+
+// The shares are averaged before they're rounded to a percent, so that two thirds and five sixths
+// make 75%. They're counted in billionths, rounded up, which is far finer than one unit of sauce.
+fn average_held(sent: Dish, delivered: Dish) -> Percent {
+  claim result == score(sent, delivered)
+
+  var total = 0, sauces_used = 0
+  for at, sauce in Sauce.all {
+    invariant total == Sauce.all[..at].sum(done => billionths_held(sent, delivered, done))
+    invariant sauces_used == Sauce.all[..at].count(done => units_plated(sent, done, cell_count) > 0)
+    invariant 0 <= total <= sauces_used * 1_000_000_000
+
+    share = share_held(sent, delivered, sauce) else continue
+    total += (share.held * 1_000_000_000).ceil_div(share.plated)
+    sauces_used += 1
+  }
+
+  total / max(sauces_used, 1) / 10_000_000
 }
 
 pub const passing_percent = 75
@@ -60,17 +134,24 @@ pub data Outcome { key sauce: Sauce, held: Percent }
 pub data Verdict { outcomes: List<Outcome>, held: Int, spilled: Int, is_as_ordered: Bool }
 
 pub fn judge(sent: Dish, delivered: Dish, warmth: Warmth, order: Order) -> Verdict {
+  claim result.held == score(sent, delivered)
+  claim never panics
+
   outcomes =
     Sauce.all.filter_map(sauce => Outcome { sauce, held: try percent_held(sent, delivered, sauce) })
   Verdict {
     outcomes,
-    held: outcomes.sum(outcome => outcome.held) / max(outcomes.size, 1),
+    held: average_held(sent, delivered),
     spilled: Sauce.all.sum(sauce => delivered.tally(sauce).cloth),
     is_as_ordered: order.is_filled(delivered, warmth),
   }
 }
 
-pub fn Verdict.has_held(self) -> Bool { @held >= passing_percent }
+pub fn Verdict.has_held(self) -> Bool {
+  claim result == (@held >= 75)
+
+  @held >= passing_percent
+}
 
 // A bare plate earns nothing for keeping the cloth clean.
 pub fn Verdict.is_spotless(self) -> Bool { @spilled == 0 and not @outcomes.is_empty() }

@@ -1,4 +1,4 @@
-import ./helpers { lay_disc }
+import ./helpers { lay_disc, spot }
 
 // A disc of radius 10 has 317 cells.
 fn countess_dinner() -> Dish {
@@ -43,4 +43,34 @@ test "an order needs every helping, and the Captain's needs a warm plate" {
 
 test "a bare plate earns no stars" {
   expect judge(Dish(), Dish(), :hot, order_on(each(Line.all))).stars() == 0
+}
+
+// Each sauce is plated as 3000 units in one cell. This many stay, and the rest move one cell over.
+fn verdict_when_held(units_held: [Size]) -> Verdict {
+  var sent = Dish(), delivered = Dish()
+  for index, held in units_held {
+    sent.pour(Sauce.all[index], spot(0, index), 3000)
+    delivered.pour(Sauce.all[index], spot(0, index), held)
+    delivered.pour(Sauce.all[index], spot(1, index), 3000 - held)
+  }
+
+  judge(sent, delivered, :cold, order_on(:meadow))
+}
+
+fn score_when_held(units_held: [Size]) -> (Int, Int) {
+  verdict = verdict_when_held(units_held)
+  (verdict.held, verdict.stars())
+}
+
+// None of these fills the order, and none spills.
+test score_when_held {
+  [2250]                                     => (75, 2)
+  [2249]                                     => (74, 1)
+  [1500, 3000]                               => (75, 2)
+  [2000, 2500]                               => (75, 2)
+  [2000, 2499]                               => (74, 1)
+  [2247, 2277]                               => (75, 2)
+  [1000, 2750, 3000]                         => (75, 2)
+  [2999, 3000, 3000, 3000, 3000, 3000, 3000] => (99, 2)
+  [0]                                        => (0, 1)
 }
