@@ -34,13 +34,22 @@ pub fn Layer.scoop(edit self, cell: Cell, units: Units) {
 
 pub data Tally { plate: Int, spoon: Int, cloth: Int }
 
+// All that the grid's first `count` cells have on the plate.
+pub spec fn Layer.on_plate(self, count: Int) -> Int {
+  range_list(0, count).sum(cell => if is_on_plate(cell) { @cells[cell] } else { 0 })
+}
+
 pub fn Layer.tally(self) -> Tally {
+  claim result.plate == @on_plate(cell_count)
+  claim (result.cloth == 0) == (every cell: Cell { is_on_plate(cell) or @cells[cell] == 0 })
   claim result.plate + result.spoon + result.cloth == portion
   claim result.spoon == @spoon and result.plate >= 0 and result.cloth >= 0
 
   var plate = 0, cloth = 0
   for cell, units in @cells {
     invariant plate + cloth == @cells[..cell].sum() and plate >= 0 and cloth >= 0
+    invariant plate == @on_plate(cell)
+    invariant (cloth == 0) == (every done in 0..cell { is_on_plate(done) or @cells[done] == 0 })
 
     if units == 0 { continue }
     if is_on_plate(cell) { plate += units } else { cloth += units }

@@ -3,7 +3,7 @@ import ./dish { Dish }
 import ./grid { Cell, cell_count, is_on_plate }
 import ./heat { Warmth }
 import ./railway { Line }
-import ./sauces { Sauce, Units, units_per_ml }
+import ./sauces { Sauce, Units, portion, units_per_ml }
 
 // Nobody orders more than a spoon holds.
 pub type Milliliters = Int where 1 <= it <= 75
@@ -135,6 +135,27 @@ pub data Verdict { outcomes: List<Outcome>, held: Int, spilled: Int, is_as_order
 
 pub fn judge(sent: Dish, delivered: Dish, warmth: Warmth, order: Order) -> Verdict {
   claim result.held == score(sent, delivered)
+
+  // Each sauce that was plated is listed, with its own figure.
+  claim every sauce: Sauce {
+    was_plated(sent, sauce) == result.outcomes.any(outcome => outcome.sauce == sauce)
+  }
+
+  claim every outcome in result.outcomes {
+    percent_held(sent, delivered, outcome.sauce) == outcome.held
+  }
+
+  // The order and the cloth are judged by what arrives, and not by what was sent.
+  claim result.is_as_ordered
+    == ((every wanted in order.helpings {
+      units_plated(delivered, wanted.sauce, cell_count) >= wanted.ml * 125_000
+    }) and (if order.needs_warmth { warmth is (:warm | :hot) }))
+
+  claim result.spilled == Sauce.all.sum(
+    sauce => portion - delivered.on_spoon(sauce) - units_plated(delivered, sauce, cell_count)
+  )
+  claim (result.spilled == 0)
+    == (every sauce: Sauce, cell: Cell { is_on_plate(cell) or delivered.amount(sauce, cell) == 0 })
   claim never panics
 
   outcomes =
@@ -157,6 +178,11 @@ pub fn Verdict.has_held(self) -> Bool {
 pub fn Verdict.is_spotless(self) -> Bool { @spilled == 0 and not @outcomes.is_empty() }
 
 pub fn Verdict.stars(self) -> Int {
+  claim result
+    == (if @is_as_ordered { 1 } else { 0 })
+      + (if @held >= 75 { 1 } else { 0 })
+      + (if @spilled == 0 and @outcomes.size > 0 { 1 } else { 0 })
+
   [@is_as_ordered, @has_held(), @is_spotless()].count(star => star)
 }
 

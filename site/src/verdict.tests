@@ -74,3 +74,44 @@ test score_when_held {
   [2999, 3000, 3000, 3000, 3000, 3000, 3000] => (99, 2)
   [0]                                        => (0, 1)
 }
+
+test "an order is judged on the plate that arrives" {
+  var short = countess_dinner()
+  for x in 10..=30 {
+    for y in -10..0 { short.carry(:gravy, spot(x, y), spot(70, 0), 4000) }
+  }
+
+  expect not judge(countess_dinner(), short, :cold, order_on(:alpine)).is_as_ordered
+  expect judge(short, countess_dinner(), :cold, order_on(:alpine)).is_as_ordered
+}
+
+test "each order is met by exactly its helpings, and not if any of them is a unit short" {
+  (line, helpings) = each(
+    (Line.meadow, [(Sauce.carrot, 8), (:pea, 5), (:beet, 1)].list()),
+    (Line.coast, [(Sauce.pea, 12), (:butter, 3)].list()),
+    (Line.alpine, [(Sauce.carrot, 15), (:gravy, 8)].list()),
+  )
+  var dish = Dish()
+  for (sauce, ml) in helpings { dish.pour(sauce, spot(60, 0), ml * 125_000) }
+  expect judge(dish, dish, :warm, order_on(line)).is_as_ordered
+  expect judge(dish, dish, :cold, order_on(line)).is_as_ordered == (line != :coast)
+  for (sauce, _) in helpings {
+    var short = copy dish
+    short.carry(sauce, spot(60, 0), spot(61, 0), 1)
+    expect not judge(dish, short, :warm, order_on(line)).is_as_ordered
+  }
+}
+
+test "the passenger remarks on the worst thing about the dish" {
+  (held, spilled, is_as_ordered, opening) = each(
+    (10, 375_001, false, "I see that"),
+    (44, 375_000, false, "How modern"),
+    (45, 1, false, "Never mind"),
+    (74, 0, false, "One can see"),
+    (75, 0, false, "Exquisite"),
+    (75, 0, true, "A little travel-worn"),
+    (97, 0, true, "Not a drop"),
+  )
+  outcomes: List<Outcome> = [Outcome { sauce: :pea, held }]
+  expect Verdict { outcomes, held, spilled, is_as_ordered }.remark().starts_with(opening)
+}
