@@ -13,7 +13,8 @@ The scales on the window sill show where all the sauce is, and the question mark
 
 ## Choices where the brief is silent
 
-- Each sauce has its own spoon, which starts with 75 ml. A fresh plate refills the spoons and changes the cloth. No utensil reaches the cloth.
+- Each sauce has its own spoon, which starts with 75 ml. A fresh plate refills the spoons and changes the cloth.
+- No utensil serves sauce onto the cloth or takes any off it, but a swoosh or a skewer can push sauce over the rim. A spill follows the same rules as any sauce, so purée at the rim draws some of its liquid back up, and a spill that's heaped higher than the rim can run back.
 - A cell gives way when depth × slope is more than the square of its firmness. A mixture's firmness is the average of its sauces', in which a liquid counts five times. The cloth adds some grip.
 - Soaking isn't flowing: purée draws in the liquid beside it even on a level plate. So a design is *at rest* only if no cell gives way, no liquid is next to purée, and no butter is melting or setting.
 - "In place" is the share of a sauce that's still in the cells where it was plated, averaged over the sauces that were used.

@@ -9,8 +9,24 @@ pub type Point = vectors.Vec2<F64>
 
 pub fn place_of(cell: Cell) -> Point { vec2(F64(x_of(cell)), F64(y_of(cell))) }
 
-// No utensil touches the cloth, so what's spilled stays spilled.
+// The cloth has just what it had.
+pub spec fn leaves_cloth_alone(before: Dish, after: Dish) -> Bool {
+  every sauce: Sauce, cell: Cell {
+    is_on_plate(cell) or after.amount(sauce, cell) == before.amount(sauce, cell)
+  }
+}
+
+// The cloth has all that it had, and perhaps more.
+pub spec fn takes_nothing_from_cloth(before: Dish, after: Dish) -> Bool {
+  every sauce: Sauce, cell: Cell {
+    is_on_plate(cell) or after.amount(sauce, cell) >= before.amount(sauce, cell)
+  }
+}
+
+// A utensil only touches sauce that's on the plate, though it may push that over the rim.
 fn cells_near(at: Point, radius: F64) -> List<Cell> {
+  claim every cell in result { is_on_plate(cell) }
+
   var cells = List<Cell>()
   for y in whole(at.y - radius)..=whole(at.y + radius) {
     for x in whole(at.x - radius)..=whole(at.x + radius) {
@@ -33,6 +49,8 @@ pub fn is_bare(dish: Dish, at: Point) -> Bool {
 // Tops a sauce up to a dome. Going over the same place twice adds nothing, so a line comes out
 // even however fast it's drawn.
 pub fn heap(edit dish: Dish, sauce: Sauce, at: Point, radius: F64) {
+  claim leaves_cloth_alone(old dish, dish)
+
   // A paste is heaped almost as high as it can stand. A liquid is heaped higher, and spreads.
   standing = min(0.8 * F64(sauce.firmness) * radius.sqrt(), 1100.0 * radius)
   height = max(standing, min(26.0 * radius * radius, 2400.0))
@@ -44,6 +62,8 @@ pub fn heap(edit dish: Dish, sauce: Sauce, at: Point, radius: F64) {
 
 // Takes sauce back to the spoons, all of it in the middle and less toward the edge.
 pub fn scoop(edit dish: Dish, at: Point, radius: F64) {
+  claim leaves_cloth_alone(old dish, dish)
+
   for cell in cells_near(at, radius) {
     share = min((radius - (place_of(cell) - at).length()) / 1.5, 1.0)
     for sauce in Sauce.all {
@@ -55,9 +75,14 @@ pub fn scoop(edit dish: Dish, at: Point, radius: F64) {
 // The back of a spoon rides on a thin film, and rolls whatever is higher ahead of it. It clears
 // less toward its edges, which leaves a hollow between two ridges.
 pub fn smear(edit dish: Dish, at: Point, heading: Point, radius: F64) {
+  claim takes_nothing_from_cloth(old dish, dish)
+  claim every sauce: Sauce { dish.on_spoon(sauce) == (old dish).on_spoon(sauce) }
+
   across = heading.perpendicular()
   var moves = List<Move>()
   for cell in cells_near(at, radius + 1.5) {
+    invariant every move in moves { is_on_plate(move.from) }
+
     offset = (place_of(cell) - at) / radius
     clearance = 700.0 + offset.length_squared().pow(1.5) * 420.0 * radius
     excess = F64(dish.depths[cell]) - clearance
@@ -71,8 +96,13 @@ pub fn smear(edit dish: Dish, at: Point, heading: Point, radius: F64) {
 
 // A skewer drags a thread of whatever it passes through, which strings dots together.
 pub fn comb(edit dish: Dish, at: Point, heading: Point) {
+  claim takes_nothing_from_cloth(old dish, dish)
+  claim every sauce: Sauce { dish.on_spoon(sauce) == (old dish).on_spoon(sauce) }
+
   var moves = List<Move>()
   for cell in cells_near(at, 2.6) {
+    invariant every move in moves { is_on_plate(move.from) }
+
     share = 0.6 * (-(place_of(cell) - at).length_squared() / 1.5).exp()
     plan_push(edit moves, cell, heading * 2.5, F64(dish.depths[cell]) * share)
   }
@@ -82,6 +112,8 @@ pub fn comb(edit dish: Dish, at: Point, heading: Point) {
 
 // A push seldom ends in the middle of a cell, so it's shared among the four nearest.
 fn plan_push(edit moves: List<Move>, from: Cell, by: Point, amount: F64) {
+  claim every move in moves { move.from == from or (old moves).has(move) }
+
   if amount < 1.0 { return }
   goal = place_of(from) + by
   for y in whole(goal.y)..=whole(goal.y) + 1 {

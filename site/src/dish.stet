@@ -110,9 +110,17 @@ pub fn Dish.set_melt(edit self, cell: Cell, melt: Melt) { @melts[cell] = melt }
 
 // ## Moving sauce
 
+spec fn Dish.differs_only_in(self, before: Dish, sauce: Sauce, cell: Cell) -> Bool {
+  every other: Sauce, elsewhere: Cell {
+    (other == sauce and elsewhere == cell)
+      or @amount(other, elsewhere) == before.amount(other, elsewhere)
+  }
+}
+
 // Pours as much of `wanted` as the sauce's spoon still has.
 pub fn Dish.pour(edit self, sauce: Sauce, cell: Cell, wanted: Size) {
   claim @amount(sauce, cell) == old @amount(sauce, cell) + min(wanted, old @on_spoon(sauce))
+  claim @differs_only_in(old self, sauce, cell)
 
   @add(sauce, cell, min(wanted, @on_spoon(sauce)), melt: 0)
 }
@@ -120,6 +128,7 @@ pub fn Dish.pour(edit self, sauce: Sauce, cell: Cell, wanted: Size) {
 // Takes as much of `wanted` as the cell has back to the sauce's spoon.
 pub fn Dish.scoop(edit self, sauce: Sauce, cell: Cell, wanted: Size) {
   claim @on_spoon(sauce) == old @on_spoon(sauce) + min(wanted, old @amount(sauce, cell))
+  claim @differs_only_in(old self, sauce, cell)
 
   units = min(wanted, @amount(sauce, cell))
   @layers[Int(sauce)].scoop(cell, units)

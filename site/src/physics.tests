@@ -104,3 +104,23 @@ test "a flood runs four cells in a tick, so it can reach a heap that held at the
   pass_tick(edit dish, Tilt {}, :cold, 1)
   expect dish.amount(:gravy, spot(0, 0)) > 0 and depth_at(dish, -1, 0) == 0
 }
+
+// The plate ends at 60. This spill is too shallow to flow, so only soaking can move it.
+test "puree at the rim draws some of a spill back up, and nothing else there does" {
+  at_rim = each(Sauce.carrot, :pea, :beet, :butter)
+  var dish = Dish()
+  dish.pour(at_rim, spot(60, 0), 30)
+  dish.pour(:gravy, spot(61, 0), 400)
+  let_stand(edit dish, 2)
+  tally = dish.tally(:gravy)
+  expect if at_rim is (:carrot | :pea) { 0 < tally.plate < 400 } else { tally.cloth == 400 }
+}
+
+// The rim stands 5790 units above the cloth beside it.
+test "a spill only runs back onto the plate if it's heaped higher than the rim" {
+  depth = each(5790, 9000)
+  var dish = Dish()
+  dish.pour(:gravy, spot(61, 0), depth)
+  let_stand(edit dish, 1)
+  expect (dish.tally(:gravy).plate > 0) == (depth == 9000)
+}

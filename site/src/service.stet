@@ -1,5 +1,5 @@
 // One dinner service: a dish is plated, rides to the table and is judged.
-import ./brush { Point }
+import ./brush { Point, takes_nothing_from_cloth }
 import ./dish { Dish }
 import ./flow { Tilt, level }
 import ./grid { Cell }
@@ -62,6 +62,9 @@ pub fn Service.obey(edit self, command: Command) {
     == if old @phase is :plating and command is :pick_line(line) { line } else { old @line }
   claim @warmth
     == if old @phase is :plating and command is :pick_warmth(warmth) { warmth } else { old @warmth }
+
+  // Short of starting again, nothing that the player does cleans the cloth.
+  claim command is (:take_back | :fresh_plate) or takes_nothing_from_cloth(old @dish, @dish)
 
   // Only these change the dish. A hand that's just passing over doesn't.
   claim match command {

@@ -62,3 +62,24 @@ test "a scoop takes sauce back from the plate, but not from the cloth" {
   expect spilled > 0
   expect dish.tally(:gravy) == layer.Tally { plate: 0, spoon: portion - spilled, cloth: spilled }
 }
+
+test "a swoosh or a skewer pushes sauce over the rim, and no other utensil does" {
+  tool = each(Tool.all)
+  var dish = Dish()
+  lay_disc(edit dish, :pea, 55, 0, 5, 2000)
+  expect dish.tally(:pea).cloth == 0
+  draw(edit dish, tool, :pea, vec2(52.0, 0.0), vec2(72.0, 0.0))
+  expect (dish.tally(:pea).cloth > 0) == (tool is (:swoosh | :skewer))
+}
+
+test "no utensil moves a spill, or serves any sauce onto the cloth" {
+  tool = each(Tool.all)
+  var dish = Dish()
+  lay_disc(edit dish, :gravy, 66, 0, 5, 2000)
+  spill = dish.layers[Int(Sauce.gravy)]
+  var stroke = Stroke.begin(edit dish, tool, :beet, vec2(70.0, 0.0))
+  for _ in 0..60 { stroke.dwell(edit dish) }
+  stroke.drag(edit dish, vec2(40.0, 0.0))
+  expect dish.layers[Int(Sauce.gravy)] == spill
+  expect dish.tally(:beet).cloth == 0
+}
