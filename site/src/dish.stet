@@ -144,6 +144,8 @@ pub fn Dish.carry(edit self, sauce: Sauce, from: Cell, to: Cell, wanted: Size) {
     }
   }
 
+  claim from == to
+    or @amount(sauce, to) == old @amount(sauce, to) + min(wanted, old @amount(sauce, from))
   claim @amount(sauce, to) >= old @amount(sauce, to)
   claim @amount(sauce, from) <= old @amount(sauce, from)
   claim every cell: Cell {
@@ -169,17 +171,40 @@ pub fn Dish.shift(edit self, move: Move) {
 
   claim every cell: Cell { cell == move.to or @melts[cell] == old @melts[cell] }
 
+  // Each sauce's part of the move is its share of the cell, to within a unit.
+  claim if move.from != move.to and 0 < move.units <= old @depths[move.from] {
+    every sauce: Sauce { is_fair_share(old self, self, move, sauce) }
+  }
+
   depth = @depths[move.from]
   if depth == 0 { return }
 
   var left_over: Depth = (move.to * 7919 + 1_000_003) % depth
-  for sauce in Sauce.all {
+  for at, sauce in Sauce.all {
+    invariant left_over < depth
+    invariant if move.from != move.to and 0 < move.units <= depth {
+      every each_sauce: Sauce {
+        if Int(each_sauce) < at {
+          is_fair_share(old self, self, move, each_sauce)
+        } else {
+          @amount(each_sauce, move.from) == old @amount(each_sauce, move.from)
+            and @amount(each_sauce, move.to) == old @amount(each_sauce, move.to)
+        }
+      }
+    }
+
     amount = @amount(sauce, move.from)
     if amount == 0 { continue }
     due = amount * move.units + left_over
     left_over = due % depth
     @carry(sauce, move.from, move.to, due / depth)
   }
+}
+
+spec fn is_fair_share(before: Dish, after: Dish, move: Move, sauce: Sauce) -> Bool {
+  depth = before.depths[move.from]
+  moved = after.amount(sauce, move.to) - before.amount(sauce, move.to)
+  -depth < moved * depth - before.amount(sauce, move.from) * move.units < depth
 }
 
 fn Dish.add(edit self, sauce: Sauce, cell: Cell, units: Units, melt: Melt = 0) {

@@ -37,6 +37,8 @@ pub fn Game.handle(edit self, input: Input) {
     identical(@service, old @service)
   }
 
+  claim never panics
+
   match input {
     // A pointer that's only passing over doesn't interrupt the chef.
     :give(:point(_) | :leave | :lift) if @chef is not none => {}
@@ -78,6 +80,9 @@ pub fn Game.tick(edit self) {
       and is_at_rest(old @service.dish, level, old @service.warmth) {
     identical(@service.dish, old @service.dish)
   }
+
+  // That leaves out the count of ticks, which would take billions of years to overflow.
+  claim never panics except [Service.tick]
 
   if edit @chef is some(chef) { chef.work(edit @service) }
   if @chef?.is_done() == true { @chef = none }

@@ -115,3 +115,12 @@ test "the passenger remarks on the worst thing about the dish" {
   outcomes: List<Outcome> = [Outcome { sauce: :pea, held }]
   expect Verdict { outcomes, held, spilled, is_as_ordered }.remark().starts_with(opening)
 }
+
+test "with every spoon emptied onto the plate, one unit out of place still shows" {
+  var sent = Dish()
+  for sauce in Sauce.all { sent.pour(sauce, spot(0, 0), portion) }
+  var delivered = copy sent
+  expect judge(sent, delivered, :cold, order_on(:meadow)).held == 100
+  delivered.carry(:oil, spot(0, 0), spot(1, 0), 1)
+  expect judge(sent, delivered, :cold, order_on(:meadow)).held == 99
+}
