@@ -1,4 +1,5 @@
 import vectors { vec2 }
+import ./helpers { depth_at }
 import ./sauces { Sauce }
 import ./stroke { Tool }
 import ./verdict { Verdict }
@@ -35,6 +36,30 @@ test "left alone, the chef sends a dish out and then starts the next" {
 
   expect has_delivered and game.service.phase == :plating
   expect game.chef?.recipe == Recipe.crater
+}
+
+// The service's clock is left still, since only the chef's commands matter here.
+test "left alone, the chef sends out all six specials in turn, and then starts again" {
+  set_time_limit(2m)
+  var service = Service(), chef = Chef(:comets, works_on: true)
+  for recipe in [Recipe.comets, :crater, :sunflower, :millpond, :engine, :folly, :comets] {
+    expect chef.recipe == recipe
+    while chef.recipe == recipe { chef.work(edit service) }
+    expect service.phase is :riding(_)
+    expect (service.line, service.warmth) == (recipe.line, recipe.warmth)
+    expect Sauce.all.count(sauce => service.sent.tally(sauce).plate > 0) >= 3
+  }
+}
+
+test "a special that's asked for waits in the kitchen, and undo brings back what it replaced" {
+  set_time_limit(2m)
+  var game = Game()
+  game.dab(0.0)
+  own_design = game.service.dish
+  game.plate_special(:folly)
+  expect game.service.phase == :plating and game.service.dish != own_design
+  game.handle(:undo)
+  expect game.service.dish == own_design
 }
 
 test "the chef lifts the utensil on being interrupted" {
@@ -82,6 +107,54 @@ test "a design that's cleared away after a ride can be had back as it was plated
   game.handle(:give(:fresh_plate))
   game.handle(:undo)
   expect game.service.dish == plated
+}
+
+test "undo reaches back thirty strokes, and no further" {
+  var game = Game()
+  game.dab(-45.0)
+  first_dot = game.service.dish
+  for k in 1..=30 { game.dab(-45.0 + F64(k) * 3.0) }
+  for _ in 0..31 { game.handle(:undo) }
+  expect game.service.dish == first_dot and not game.history.can_undo()
+}
+
+// No time passes here, so a design is just the places that have a dot.
+type Place = west | center | east
+type Step = dot(Place) | undo | redo | send_out | take_back | fresh_plate
+
+fn x_at(place: Place) -> Int { Int(place) * 20 - 20 }
+
+test "undo and redo agree with a plain list of designs" (steps: [Step; 24]) {
+  set_time_limit(2m)
+  var game = Game()
+  var designs: List<List<Place>> = [[]], at = 0, is_out = false
+  for step in steps {
+    match step {
+      :dot(place) => game.dab(F64(x_at(place)))
+      :undo => game.handle(:undo)
+      :redo => game.handle(:redo)
+      :send_out => game.handle(:give(:send_out))
+      :take_back => game.handle(:give(:take_back))
+      :fresh_plate => game.handle(:give(:fresh_plate))
+    }
+
+    match step {
+      :dot(place) if not is_out =>
+        (designs, at) = (designs[..=at] + [designs[at] + [place]], at + 1)
+      :fresh_plate => (designs, at, is_out) = (designs[..=at] + [List<Place>()], at + 1, false)
+      :undo if not is_out and at > 0 => at -= 1
+      :redo if not is_out and at + 1 < designs.size => at += 1
+      :send_out => is_out = true
+      :take_back => is_out = false
+      else => {}
+    }
+
+    expect (game.service.phase is :plating) != is_out
+    expect (game.history.can_undo(), game.history.can_redo()) == (at > 0, at + 1 < designs.size)
+    for place in Place.all {
+      expect (depth_at(game.service.dish, x_at(place), 0) > 0) == designs[at].has(place)
+    }
+  }
 }
 
 // Whatever the player does, wherever the pointer goes, nothing panics and nothing is lost.
