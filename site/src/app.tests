@@ -1,5 +1,5 @@
 // These open the real page, on a GPU that's drawn in software, and look at its pixels.
-import test_tabs { BrowserTab, TestColor, css, open_blank_tab, open_tab, wait }
+import test_tabs { BrowserTab, TestColor, becomes_true, css, open_blank_tab, open_tab, wait }
 
 with test_tabs
 
@@ -294,6 +294,68 @@ test "the ledger accounts for all of each sauce" {
   tab.press("ctrl+z")
   wait(70ms)
   expect tab.texts(css(".spoons .pea small")) == ["soft, 75.0 ml"]
+}
+
+// These tests only read the page's words, so they do without a GPU.
+fn open_with_special(special: Str) -> BrowserTab {
+  tab = open_blank_tab()
+  tab.resize(960, 640)
+  tab.set_frame_rate(15)
+  tab.visit("/")
+  tab.click("Specials")
+  tab.click(special)
+  wait(70ms)
+  tab
+}
+
+fn wait_for_chef(tab: BrowserTab) {
+  expect becomes_true(40s, () => not tab.has_text(css(".hint"), "The chef is plating"))
+}
+
+test "the order is ticked off as it's filled, and a dish that holds earns three stars" {
+  set_time_limit(10m)
+  tab = open_with_special("Sunflower")
+  expect tab.texts(css(".order li")) == ["Pea purée, 12 ml", "Butter, 3 ml", "A warmed plate"]
+  expect tab.texts(css(".order .met")) == ["A warmed plate"]
+  wait_for_chef(tab)
+  expect tab.count(css(".order .met")) == 3
+  tab.click("Cold")
+  wait(70ms)
+  expect tab.texts(css(".order .met")) == ["Pea purée, 12 ml", "Butter, 3 ml"]
+
+  tab.click("Warm")
+  tab.click("Send it out")
+  wait(26s)
+  expect tab.texts(css(".checks .met")) == ["As ordered", "82% in place", "Nothing spilled"]
+  expect tab.name_of(css(".stars")) == "3 of 3 stars" and tab.count(css(".stars .earned")) == 3
+
+  tab.click("Touch it up")
+  wait(70ms)
+  expect tab.count(css(".order .met")) == 3
+}
+
+test "the bill and the ledger show a spill, and the next plate has none" {
+  set_time_limit(10m)
+  tab = open_with_special("Tempting fate")
+  wait_for_chef(tab)
+  tab.press("o")
+  wait(26s)
+  expect tab.texts(css(".checks li"))
+    == ["Not as ordered", "28% in place, under 75%", "Spilled 1.6 ml"]
+  expect tab.count(css(".checks .met")) == 0 and tab.count(css(".stars .earned")) == 0
+  tab.click("Ledger")
+  expect tab.texts(css("tbody tr"))[3..6] == [
+    "Cream 5.6 ml 69.4 ml a drop 75.0 ml",
+    "Gravy 5.7 ml 68.1 ml 1.1 ml 75.0 ml",
+    "Herb oil 6.9 ml 67.7 ml 0.4 ml 75.0 ml",
+  ]
+
+  tab.click("Close")
+  tab.click("Next plate")
+  tab.click("Ledger")
+  wait(70ms)
+  expect tab.texts(css("tbody tr")).count(row => row.ends_with(" 0.0 ml 75.0 ml 0.0 ml 75.0 ml"))
+    == 7
 }
 
 test "the help explains the stars, and lists the keys" {
