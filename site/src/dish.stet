@@ -74,7 +74,11 @@ pub fn Dish.firmness(self, cell: Cell) -> Firmness {
   claim thinnest <= result <= firmest
 
   var weights = 0, total = 0
-  for sauce in Sauce.all {
+  for at, sauce in Sauce.all {
+    // These two are the average's own sums so far, which keeps its proof quick.
+    invariant weights == Sauce.all[..at].sum(done => @weight_of(done, cell))
+    invariant total
+      == Sauce.all[..at].sum(done => @weight_of(done, cell) * firmness_of(done, @melts[cell]))
     invariant weights >= 0 and thinnest * weights <= total <= firmest * weights
 
     weight = @amount(sauce, cell) * (if sauce.texture == :liquid { liquid_weight } else { 1 })

@@ -105,6 +105,16 @@ pub fn pass_tick(edit dish: Dish, tilt: Tilt, warmth: Warmth, tick: Int) {
     flow(edit dish, tilt)
   }
 
+  // So soaking finds such a cell, and those beside it, as they were.
+  prove every cell: Cell, other: Cell {
+    if holds_around(old dish, cell, reach_of_a_tick, tilt) {
+      dish.matches(old dish, cell)
+        and (if can_seep(dish, cell, other) or can_seep(dish, other, cell) {
+          is_soaking(old dish, cell)
+        })
+    }
+  }
+
   if tick % ticks_per_soak == 0 {
     soak(edit dish)
     warm(edit dish, warmth)

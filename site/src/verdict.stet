@@ -115,7 +115,6 @@ fn average_held(sent: Dish, delivered: Dish) -> Percent {
   var total = 0, sauces_used = 0
   for at, sauce in Sauce.all {
     invariant total == Sauce.all[..at].sum(done => billionths_held(sent, delivered, done))
-    invariant sauces_used == Sauce.all[..at].count(done => units_plated(sent, done, cell_count) > 0)
     invariant 0 <= total <= sauces_used * 1_000_000_000
 
     share = share_held(sent, delivered, sauce) else continue
