@@ -20,3 +20,18 @@ test "the table leans into a bend, and the map turns the same way" {
   expect 75 < Line.meadow.tilt_at(330).y < 105
   expect Line.meadow.waypoints()[40].y > 5.0
 }
+
+test "half way through each stretch, the table has that stretch's lean, give or take its rocking" {
+  line = each(Line.all)
+  var start = 0
+  for stretch in line.stretches {
+    tilt = line.tilt_at(start + stretch.seconds * 30)
+    expect tilt.x == stretch.tilt.x and (tilt.y - stretch.tilt.y).abs() <= 14
+    start += stretch.seconds * 60
+  }
+}
+
+test "pulling away sends sauce to the left, and the brakes send it to the right" {
+  line = each(Line.all)
+  expect line.tilt_at(90).x < 0 and line.tilt_at(line.ticks() - 90).x > 0
+}

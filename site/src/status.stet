@@ -59,3 +59,14 @@ pub fn ml_text(units: Int) -> Text {
 }
 
 expect [0, 1, 12_500, 1_562_499].map(ml_text) == ["0.0 ml", "a drop", "0.1 ml", "12.5 ml"]
+
+test "a lean is named by the way that it mostly goes" {
+  (tilt, text) = each(
+    (Tilt { x: 8 }, "Level"),
+    (Tilt { x: 360 }, "Leaning 20° forward"),
+    (Tilt { x: -80, y: 60 }, "Leaning 6° back"),
+    (Tilt { x: -60, y: 80 }, "Leaning 6° toward the aisle"),
+    (Tilt { y: -300 }, "Leaning 17° toward the window"),
+  )
+  expect Status { ..Status.of(Game()), tilt }.lean_text() == text
+}

@@ -83,3 +83,26 @@ test "no utensil moves a spill, or serves any sauce onto the cloth" {
   expect dish.layers[Int(Sauce.gravy)] == spill
   expect dish.tally(:beet).cloth == 0
 }
+
+test "a scoop that's only pressed down takes back every sauce under it" {
+  var dish = Dish()
+  for sauce in Sauce.all { lay_disc(edit dish, sauce, 0, 0, 4, 500) }
+  _ = Stroke.begin(edit dish, :scoop, :carrot, vec2(0.0, 0.0))
+  for sauce in Sauce.all { expect dish.on_spoon(sauce) == portion }
+}
+
+test "only the tip tilts the plate, down toward the hand, and it touches no sauce" {
+  (x, y, tilt) = each(
+    (40.0, 0.0, Tilt { x: 220 }),
+    (0.0, 40.0, Tilt { y: 220 }),
+    (-300.0, -400.0, Tilt { x: -198, y: -264 }),
+  )
+  tool = each(Tool.all)
+  var dish = Dish()
+  lay_disc(edit dish, :pea, 0, 0, 50, 1000)
+  before = dish
+  var stroke = Stroke.begin(edit dish, tool, :pea, vec2(x, y))
+  expect stroke.tilt() == if tool == :tip { tilt } else { level }
+  stroke.drag(edit dish, vec2(0.0, 0.0))
+  expect (dish == before) == (tool == :tip)
+}
