@@ -15,27 +15,44 @@ The scales on the window sill show where all the sauce is, and the question mark
 
 - Each sauce has its own spoon, which starts with 75 ml. A fresh plate refills the spoons and changes the cloth.
 - No utensil serves sauce onto the cloth or takes any off it, but a swoosh or a skewer can push sauce over the rim. A spill follows the same rules as any sauce, so purée at the rim draws some of its liquid back up, and a spill that's heaped higher than the rim can run back.
-- A cell gives way when depth × slope is more than the square of its firmness. A mixture's firmness is the average of its sauces', in which a liquid counts five times. The cloth adds some grip.
+- A cell gives way when depth × slope is more than the square of its firmness, plus 300,000 on the cloth, which grips. The slope is the steepest way down its surface. A mixture's firmness is the average of its sauces', in which a liquid counts five times.
+- Butter melts on a warm or hot plate, in the kitchen and on the ride. It sets again on a cold plate or the cloth.
 - Soaking isn't flowing: purée draws in the liquid beside it even on a level plate. So a design is *at rest* only if no cell gives way, no liquid is next to purée, and no butter is melting or setting.
-- "In place" is the share of a sauce that's still in the cells where it was plated, averaged over the sauces that were used.
+- "In place" is the share of a sauce that's still in the cells where it was plated, averaged over the sauces that were used. The average is taken before any rounding to a percent, and exactly 75% earns the star.
+- The order and the cloth are judged as they arrive. A bare plate earns no star for a clean cloth.
 
 ## What's proved
 
-Sauce is counted in whole units on a grid of 160 by 160 cells, on the CPU. For every dish and every tilt:
+Sauce is counted in whole units on a grid of 160 by 160 cells, on the CPU. A tick is a sixtieth of a second. It has four steps of flow, and every sixth also has a step of soaking and one of warming. For every dish and every tilt:
 
-- **Every unit of each sauce is on the plate, the spoon or the tablecloth,** whatever the utensils, the chef or the train do (layer.stet).
-- **A cell flows only when its depth and slope overcome its stiffness.** In a step of flow, a cell that holds loses none of any sauce, and each move is planned downhill to a neighbor (flow.stet).
-- **A design that's at rest stays exactly as it is,** on a level plate that nobody is touching (physics.stet, service.stet).
-- A mixture is no thinner than its thinnest sauce, and no firmer than its firmest (dish.stet).
-- Soaking moves only liquids, and only into cells that have purée (soak.stet).
-- Each step of warming melts more of the butter on a warm or hot plate, until it has all melted. It melts none on a cold plate or the cloth (heat.stet).
-- Flowing, soaking and melting never panic, and never change what's on a spoon (physics.stet).
-- The plate that's kept for comparison is the dish as it was sent out, and no command changes a dish on its ride, other than by ending the ride (service.stet).
+- **Every unit of each sauce is on the plate, the spoon or the tablecloth,** whatever the utensils, the chef or the train do. Its tally puts each unit in the right one of the three (layer.stet).
+- **A cell flows only when its depth and slope overcome its stiffness,** by the rule and the figures above. In a step of flow, a cell that holds loses none of any sauce, and a cell only gains from a higher neighbor that gives way (flow.stet).
+- **What holds is spared for a whole tick, whatever runs elsewhere.** If nothing within eight cells of a cell gives way, it keeps exactly the sauce that it had, apart from liquid that soaks in or out. Nearer than that, a cell that holds at each of the four steps loses only liquid, and only if there's purée beside it (physics.stet).
+- **A design that's at rest stays exactly as it is,** on a level plate that neither the player nor the chef is touching (physics.stet, service.stet, game.stet).
+
+And of the sauces:
+
+- A mixture's firmness is the average that's given above, so it's no thinner than its thinnest sauce, and no firmer than its firmest. When some of it moves, each sauce goes in proportion, to within a unit (dish.stet).
+- Soaking moves only liquids, and only into the purée beside them. It counts every liquid and every purée in the table of sauces (soak.stet).
+- Each step of warming melts more of the butter on a warm or hot plate, until it has all melted. On a cold plate or the cloth it sets more, until it has all set (heat.stet).
+- Flowing, soaking and melting never change what's on a spoon (physics.stet).
+- No utensil takes sauce off the cloth, and only a swoosh or a skewer can put any there (stroke.stet).
+
+And of the game:
+
+- A tick on the ride is the same as one in the kitchen, at the warmth that was picked and the line's tilt, with no utensil. A ride that's left alone goes through every tick of its line (service.stet).
+- The plate that's kept for comparison is the dish as it was sent out. No command changes a dish on its ride, other than by ending the ride, and nor does undo. Taking it back gives the dish that was sent, and a fresh plate gives full spoons and a clean cloth (service.stet, game.stet).
+- The verdict is always that on the two plates that are shown. Its three stars go by the rules above, with each share rounded up to a billionth before the average is taken (service.stet, verdict.stet).
 - A sauce that was plated scores 100% exactly when none of the plate's cells has less of it than it was sent with (verdict.stet).
+- No input to the game and no tick of it panics, wherever the pointer goes, short of the count of ticks overflowing (game.stet).
 
 ## What's only tested
 
-The proofs say when sauce may not move. That it does move is tested: each sauce starts to flow at its own depth, a puddle comes to rest at the size that theory gives, a dam holds and later fails, butter pools, and gravy spills. The utensils, the lines, the stars, undo and the chef are only tested too, and so is the fact that each order can earn three stars.
+The proofs say when sauce may not move, and would still hold if it never flowed or soaked. That it does is tested: each sauce starts to flow at its own depth, a puddle comes to rest at the size that theory gives, each liquid soaks into each purée, a dam holds and later fails, butter pools, gravy spills, and purée draws a spill back over the rim.
+
+The proofs take these as given, so they're only tested too: the plate's shape, each sauce's firmness and texture, how firm half-melted butter is, how fast it melts and sets, each line's tilts, and what each passenger orders. So are what a utensil does on the plate, what undo brings back, the chef, the passenger's remarks, and the fact that each order can earn three stars.
+
+The page's own code isn't proved, and an index or a range there is checked at run time. Its tests read back the order, the bill and the ledger.
 
 Nothing about the picture is proved. site/src/app.tests opens the page on a software GPU, and looks for each sauce, the spoons, a stain, the scenery, the tunnel, the wine and olives, and both plates. It hasn't been run on a real GPU or a real phone.
 

@@ -117,7 +117,7 @@ test "puree at the rim draws some of a spill back up, and nothing else there doe
 }
 
 // The rim stands 5790 units above the cloth beside it.
-test "a spill only runs back onto the plate if it's heaped higher than the rim" {
+test "on a level table, a spill only runs back onto the plate if it's heaped higher than the rim" {
   depth = each(5790, 9000)
   var dish = Dish()
   dish.pour(:gravy, spot(61, 0), depth)
