@@ -32,7 +32,7 @@ Sauce is counted in whole units on a grid of 160 by 160 cells, on the CPU. A tic
 
 And of the sauces:
 
-- A mixture's firmness is the average that's given above, so it's no thinner than its thinnest sauce, and no firmer than its firmest. When some of it moves, each sauce goes in proportion, to within a unit (dish.stet).
+- A mixture's firmness is the average that's given above, so it's no thinner than its thinnest sauce, and no firmer than its firmest. When some of it flows or is pushed, each sauce goes in proportion, to within a unit (dish.stet).
 - Soaking moves only liquids, and only into the purée beside them. It counts every liquid and every purée in the table of sauces (soak.stet).
 - Each step of warming melts more of the butter on a warm or hot plate, until it has all melted. On a cold plate or the cloth it sets more, until it has all set (heat.stet).
 - Flowing, soaking and melting never change what's on a spoon (physics.stet).

@@ -156,6 +156,7 @@ pub fn judge(sent: Dish, delivered: Dish, warmth: Warmth, order: Order) -> Verdi
   claim (result.spilled == 0)
     == (every sauce: Sauce, cell: Cell { is_on_plate(cell) or delivered.amount(sauce, cell) == 0 })
   claim never panics
+  claim terminates
 
   outcomes =
     Sauce.all.filter_map(sauce => Outcome { sauce, held: try percent_held(sent, delivered, sauce) })
