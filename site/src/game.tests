@@ -118,6 +118,26 @@ test "undo reaches back thirty strokes, and no further" {
   expect game.service.dish == first_dot and not game.history.can_undo()
 }
 
+test "a stray click on the cloth leaves a design that was undone within redo's reach" {
+  var game = Game()
+  game.dab(0.0)
+  design = game.service.dish
+  game.handle(:undo)
+  game.dab(90.0)
+  game.handle(:redo)
+  expect game.service.dish == design
+}
+
+// A key that's held down repeats some thirty times a second.
+test "however often a bare plate is changed, one undo brings back the last design" {
+  var game = Game()
+  game.dab(0.0)
+  design = game.service.dish
+  for _ in 0..40 { game.handle(:give(:fresh_plate)) }
+  game.handle(:undo)
+  expect game.service.dish == design
+}
+
 // No time passes here, so a design is just the places that have a dot.
 type Place = west | center | east
 type Step = dot(Place) | undo | redo | send_out | take_back | fresh_plate
