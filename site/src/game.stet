@@ -37,6 +37,11 @@ pub fn Game.handle(edit self, input: Input) {
     identical(@service, old @service)
   }
 
+  // A command that leaves the design as it was pushes none out of reach of undo or redo.
+  claim if input is :give(_) and @design() == (old self).design() {
+    identical(@history, old @history)
+  }
+
   claim never panics
 
   match input {
@@ -65,9 +70,11 @@ pub fn Game.handle(edit self, input: Input) {
 }
 
 // Undo brings back a design as it was plated, and not what a ride made of it.
-fn Game.remember(edit self) {
-  @history.record(if @service.phase is :plating { @service.dish } else { @service.sent })
+fn Game.design(self) -> Dish {
+  if @service.phase is :plating { @service.dish } else { @service.sent }
 }
+
+fn Game.remember(edit self) { @history.record(@design()) }
 
 fn Game.dismiss_chef(edit self) {
   if @chef.take() is not none { @service.obey(:leave) }

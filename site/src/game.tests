@@ -1,4 +1,5 @@
 import vectors { vec2 }
+import ./brush { Point }
 import ./helpers { depth_at }
 import ./sauces { Sauce }
 import ./stroke { Tool }
@@ -138,9 +139,55 @@ test "however often a bare plate is changed, one undo brings back the last desig
   expect game.service.dish == design
 }
 
+fn Game.use(edit self, tool: Tool, from: Point, to: Point, ticks: Int = 0) {
+  for command in [Command.pick_tool(tool), :press(from), :point(to)] { @handle(:give(command)) }
+  for _ in 0..ticks { @tick() }
+  @handle(:give(:lift))
+}
+
+// Gravy soaks into this dish's puree the whole time, so it changes whatever the hand does.
+fn soaking_game() -> Game {
+  var game = Game()
+  game.use(:swoosh, from: vec2(0.0, 0.0), to: vec2(0.0, 0.0))
+  game.handle(:give(:pick_sauce(:gravy)))
+  game.dab(11.0)
+  for _ in 0..30 { game.tick() }
+  game.history.clear()
+  game
+}
+
+// A stroke may do nothing until it's dragged, until its heap has grown to the rim, or until the
+// plate has been tipped for a tick.
+test "a stroke is one step if it makes a difference, however late, and otherwise none" {
+  set_time_limit(2m)
+  (tool, from, to, is_step) = each(
+    (Tool.spoon, 90.0, 30.0, true),
+    (Tool.spoon, 66.0, 66.0, true),
+    (Tool.spoon, 90.0, 80.0, false),
+    (Tool.swoosh, -5.0, 30.0, true),
+    (Tool.swoosh, 90.0, 30.0, false),
+    (Tool.dot, 90.0, 30.0, true),
+    (Tool.dot, 90.0, 80.0, false),
+    (Tool.skewer, -30.0, 30.0, true),
+    (Tool.skewer, -50.0, -30.0, false),
+    (Tool.scoop, -30.0, 30.0, true),
+    (Tool.scoop, -50.0, -30.0, false),
+    (Tool.tip, 0.0, 60.0, true),
+    (Tool.tip, 0.0, 0.0, false),
+  )
+  var game = soaking_game()
+  before = game.service.dish
+  game.use(tool, from: vec2(from, 0.0), to: vec2(to, 0.0), ticks: 40)
+  expect game.service.dish != before and game.history.can_undo() == is_step
+
+  game.handle(:undo)
+  expect not game.history.can_undo()
+  for sauce in Sauce.all { expect game.service.dish.tally(sauce) == before.tally(sauce) }
+}
+
 // No time passes here, so a design is just the places that have a dot.
 type Place = west | center | east
-type Step = dot(Place) | undo | redo | send_out | take_back | fresh_plate
+type Step = dot(Place) | miss(Tool) | undo | redo | send_out | take_back | fresh_plate
 
 fn x_at(place: Place) -> Int { Int(place) * 20 - 20 }
 
@@ -151,6 +198,7 @@ test "undo and redo agree with a plain list of designs" (steps: [Step; 24]) {
   for step in steps {
     match step {
       :dot(place) => game.dab(F64(x_at(place)))
+      :miss(tool) => game.use(tool, from: vec2(90.0, 0.0), to: vec2(90.0, 30.0))
       :undo => game.handle(:undo)
       :redo => game.handle(:redo)
       :send_out => game.handle(:give(:send_out))
@@ -159,13 +207,14 @@ test "undo and redo agree with a plain list of designs" (steps: [Step; 24]) {
     }
 
     match step {
-      :dot(place) if not is_out =>
+      :dot(place) if not is_out and not designs[at].has(place) =>
         (designs, at) = (designs[..=at] + [designs[at] + [place]], at + 1)
-      :fresh_plate => (designs, at, is_out) = (designs[..=at] + [List<Place>()], at + 1, false)
+      :fresh_plate if not designs[at].is_empty() =>
+        (designs, at, is_out) = (designs[..=at] + [List<Place>()], at + 1, false)
       :undo if not is_out and at > 0 => at -= 1
       :redo if not is_out and at + 1 < designs.size => at += 1
       :send_out => is_out = true
-      :take_back => is_out = false
+      :take_back | :fresh_plate => is_out = false
       else => {}
     }
 
