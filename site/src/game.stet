@@ -3,16 +3,18 @@ import extra/undo { History }
 import ./chef { Chef }
 import ./dish { Dish }
 import ./flow { level }
-import ./physics { is_at_rest }
+import ./physics { after_tick, is_at_rest }
 import ./recipes { Recipe }
 import ./service { Command, Service }
 
 pub type Input = give(Command) | ask_chef(Recipe) | undo | redo
 
+// A stroke becomes an undo step when it first makes a difference, and from then on it `has_step`.
 pub type Game {
   pub readonly service: Service,
   pub readonly chef: Chef?,
   pub readonly history: History<Dish>,
+  has_step: Bool = false,
 }
 
 // Each step is a copy of the whole dish, which is about a megabyte.
@@ -49,14 +51,10 @@ pub fn Game.handle(edit self, input: Input) {
     :give(:point(_) | :leave | :lift) if @chef is not none => {}
     :give(command) => {
       @dismiss_chef()
-      if command is :fresh_plate or (command is :press(_) and @service.phase is :plating) {
-        @remember()
-      }
-
-      @service.obey(command)
+      @obey_player(command)
     }
     :ask_chef(recipe) => {
-      @remember()
+      @remember(@design())
       @chef = Chef(recipe)
     }
     :undo | :redo => {
@@ -69,12 +67,33 @@ pub fn Game.handle(edit self, input: Input) {
   }
 }
 
+fn Game.obey_player(edit self, command: Command) {
+  // The pointer moves on most frames, so this spares a copy of the dish wherever it can.
+  if command is :point(_) and not @is_stroke_idle() {
+    @service.obey(command)
+    return
+  }
+
+  if command is :press(_) { @has_step = false }
+  before = @design()
+  @service.obey(command)
+  if @design() != before { @remember(before) }
+}
+
+// The player has a utensil down, which has made no difference so far.
+fn Game.is_stroke_idle(self) -> Bool {
+  @chef is none and @service.stroke is not none and not @has_step
+}
+
 // Undo brings back a design as it was plated, and not what a ride made of it.
 fn Game.design(self) -> Dish {
   if @service.phase is :plating { @service.dish } else { @service.sent }
 }
 
-fn Game.remember(edit self) { @history.record(@design()) }
+fn Game.remember(edit self, take before: Dish) {
+  @history.record(before)
+  @has_step = true
+}
 
 fn Game.dismiss_chef(edit self) {
   if @chef.take() is not none { @service.obey(:leave) }
@@ -88,10 +107,23 @@ pub fn Game.tick(edit self) {
     identical(@service.dish, old @service.dish)
   }
 
+  // Time alone takes no undo step.
+  claim if old @chef is none and old @service.stroke is none { identical(@history, old @history) }
+
   // That leaves out the count of ticks, which would take billions of years to overflow.
   claim never panics except [Service.tick]
 
   if edit @chef is some(chef) { chef.work(edit @service) }
   if @chef?.is_done() == true { @chef = none }
+  if not @is_stroke_idle() {
+    @service.tick()
+    return
+  }
+
+  // Sauce also runs and soaks by itself, so compare with what it would have done if left alone.
+  before = @design()
   @service.tick()
+  if @service.dish != after_tick(before, level, @service.warmth, @service.ticks) {
+    @remember(before)
+  }
 }
