@@ -63,6 +63,18 @@ test "a special that's asked for waits in the kitchen, and undo brings back what
   expect game.service.dish == own_design
 }
 
+test "butter that's brought back from under a hot special doesn't melt" {
+  var game = Game()
+  game.handle(:give(:pick_sauce(:butter)))
+  game.dab(0.0)
+  own_design = game.service.dish
+  game.handle(:ask_chef(:folly))
+  game.tick()
+  game.handle(:undo)
+  for _ in 0..60 { game.tick() }
+  expect game.service.dish == own_design
+}
+
 test "the chef lifts the utensil on being interrupted" {
   var game = Game()
   game.handle(:ask_chef(:crater))
