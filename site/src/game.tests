@@ -1,5 +1,6 @@
 import vectors { vec2 }
 import ./brush { Point }
+import ./heat { Warmth }
 import ./helpers { depth_at }
 import ./sauces { Sauce }
 import ./stroke { Tool }
@@ -197,43 +198,75 @@ test "a stroke is one step if it makes a difference, however late, and otherwise
   for sauce in Sauce.all { expect game.service.dish.tally(sauce) == before.tally(sauce) }
 }
 
-// No time passes here, so a design is just the places that have a dot.
+// Dots of carrot stay put, so a design is just the places that have one, and the plate's warmth.
 type Place = west | center | east
-type Step = dot(Place) | miss(Tool) | undo | redo | send_out | take_back | fresh_plate
+data Sketch { dots: List<Place> = [], warmth: Warmth = :cold }
+
+// The chef is stopped after a tick, with the plate cleared and warmed but still bare.
+type Step =
+  | dot(Place)
+  | miss(Tool)
+  | warm(Warmth)
+  | special(Recipe)
+  | undo
+  | redo
+  | send_out
+  | take_back
+  | fresh_plate
 
 fn x_at(place: Place) -> Int { Int(place) * 20 - 20 }
+
+fn Game.take_step(edit self, step: Step) {
+  match step {
+    :dot(place) => @dab(F64(x_at(place)))
+    :miss(tool) => @use(tool, from: vec2(90.0, 0.0), to: vec2(90.0, 30.0))
+    :warm(warmth) => @handle(:give(:pick_warmth(warmth)))
+    :special(recipe) => {
+      @handle(:ask_chef(recipe))
+      @tick()
+      @handle(:give(:pick_sauce(:carrot)))
+    }
+    :undo => @handle(:undo)
+    :redo => @handle(:redo)
+    :send_out => @handle(:give(:send_out))
+    :take_back => @handle(:give(:take_back))
+    :fresh_plate => @handle(:give(:fresh_plate))
+  }
+}
 
 test "undo and redo agree with a plain list of designs" (steps: [Step; 24]) {
   set_time_limit(2m)
   var game = Game()
-  var designs: List<List<Place>> = [[]], at = 0, is_out = false
+  var designs: List<Sketch> = [Sketch {}], at = 0, is_out = false
   for step in steps {
-    match step {
-      :dot(place) => game.dab(F64(x_at(place)))
-      :miss(tool) => game.use(tool, from: vec2(90.0, 0.0), to: vec2(90.0, 30.0))
-      :undo => game.handle(:undo)
-      :redo => game.handle(:redo)
-      :send_out => game.handle(:give(:send_out))
-      :take_back => game.handle(:give(:take_back))
-      :fresh_plate => game.handle(:give(:fresh_plate))
+    game.take_step(step)
+
+    now = designs[at]
+    next: Sketch? = match step {
+      :dot(place) if not is_out and not now.dots.has(place) => Sketch {
+        ..now,
+        dots: now.dots + [place],
+      }
+      :warm(warmth) if not is_out and warmth != now.warmth => Sketch { ..now, warmth }
+      :special(recipe) => Sketch { warmth: recipe.warmth }
+      :fresh_plate if not now.dots.is_empty() => Sketch { warmth: now.warmth }
+      else => none
     }
 
+    if next is some(design) { (designs, at) = (designs[..=at] + [design], at + 1) }
     match step {
-      :dot(place) if not is_out and not designs[at].has(place) =>
-        (designs, at) = (designs[..=at] + [designs[at] + [place]], at + 1)
-      :fresh_plate if not designs[at].is_empty() =>
-        (designs, at, is_out) = (designs[..=at] + [List<Place>()], at + 1, false)
       :undo if not is_out and at > 0 => at -= 1
       :redo if not is_out and at + 1 < designs.size => at += 1
       :send_out => is_out = true
-      :take_back | :fresh_plate => is_out = false
+      :take_back | :fresh_plate | :special(_) => is_out = false
       else => {}
     }
 
     expect (game.service.phase is :plating) != is_out
+    expect game.service.warmth == designs[at].warmth
     expect (game.history.can_undo(), game.history.can_redo()) == (at > 0, at + 1 < designs.size)
     for place in Place.all {
-      expect (depth_at(game.service.dish, x_at(place), 0) > 0) == designs[at].has(place)
+      expect (depth_at(game.service.dish, x_at(place), 0) > 0) == designs[at].dots.has(place)
     }
   }
 }
