@@ -3,17 +3,21 @@ import extra/undo { History }
 import ./chef { Chef }
 import ./dish { Dish }
 import ./flow { level }
+import ./heat { Warmth }
 import ./physics { after_tick, is_at_rest }
 import ./recipes { Recipe }
 import ./service { Command, Service }
 
 pub type Input = give(Command) | ask_chef(Recipe) | undo | redo
 
+// What undo brings back. Butter would be lost all over again if it came back to a hotter plate.
+pub data Design { dish: Dish, warmth: Warmth }
+
 // A stroke becomes an undo step when it first makes a difference, and from then on it `has_step`.
 pub type Game {
   pub readonly service: Service,
   pub readonly chef: Chef?,
-  pub readonly history: History<Dish>,
+  pub readonly history: History<Design>,
   has_step: Bool = false,
 }
 
@@ -24,7 +28,7 @@ const most_undo_steps = 30
 const head_start = 215
 
 pub fn Game.new() -> Game {
-  Game { service: Service(), chef: none, history: History<Dish>.new(most_undo_steps) }
+  Game { service: Service(), chef: none, history: History<Design>.new(most_undo_steps) }
 }
 
 pub fn Game.with_chef_at_work() -> Game {
@@ -44,6 +48,15 @@ pub fn Game.handle(edit self, input: Input) {
     identical(@history, old @history)
   }
 
+  // Whatever replaces or changes it saves it first, unless that's more of a stroke that's under
+  // way.
+  claim if input is :ask_chef(_)
+      or (input is :give(command)
+        and command is not :point(_)
+        and @design() != (old self).design()) {
+    identical(@history, after_recording(old @history, (old self).design()))
+  }
+
   claim never panics
 
   match input {
@@ -60,9 +73,10 @@ pub fn Game.handle(edit self, input: Input) {
     :undo | :redo => {
       @dismiss_chef()
       if @service.phase is not :plating { return }
-      var dish = copy @service.dish
-      if input is :undo { @history.undo(edit dish) } else { @history.redo(edit dish) }
-      @service.start_from(dish)
+      var design = @design()
+      if input is :undo { @history.undo(edit design) } else { @history.redo(edit design) }
+      @service.start_from(design.dish)
+      @service.obey(:pick_warmth(design.warmth))
     }
   }
 }
@@ -86,11 +100,14 @@ fn Game.is_stroke_idle(self) -> Bool {
 }
 
 // Undo brings back a design as it was plated, and not what a ride made of it.
-fn Game.design(self) -> Dish {
-  if @service.phase is :plating { @service.dish } else { @service.sent }
+fn Game.design(self) -> Design {
+  Design {
+    dish: if @service.phase is :plating { @service.dish } else { @service.sent },
+    warmth: @service.warmth,
+  }
 }
 
-fn Game.remember(edit self, take before: Dish) {
+fn Game.remember(edit self, take before: Design) {
   @history.record(before)
   @has_step = true
 }
@@ -123,7 +140,13 @@ pub fn Game.tick(edit self) {
   // Sauce also runs and soaks by itself, so compare with what it would have done if left alone.
   before = @design()
   @service.tick()
-  if @service.dish != after_tick(before, level, @service.warmth, @service.ticks) {
+  if @service.dish != after_tick(before.dish, level, before.warmth, @service.ticks) {
     @remember(before)
   }
+}
+
+// A claim can't make a call that edits, so it calls this.
+fn after_recording(take history: History<Design>, take before: Design) -> History<Design> {
+  history.record(before)
+  history
 }
