@@ -358,6 +358,28 @@ test "the bill and the ledger show a spill, and the next plate has none" {
     == 7
 }
 
+// A row's plate, spoon, cloth and total, in tenths of a milliliter.
+fn figures_in(row: Str) -> List<Int> {
+  row.replace("a drop", "0.0").replace(".", "").words().list().filter_map(word => word.to_int())
+}
+
+test "each row of the ledger adds up, all through a ride that spills" {
+  set_time_limit(10m)
+  tab = open_with_special("Tempting fate")
+  wait_for_chef(tab)
+  tab.press("o")
+  tab.click("Ledger")
+  for _ in 0..26 {
+    wait(1s)
+    rows = tab.texts(css("tbody tr"))
+    expect rows.size == 7
+    for row in rows {
+      [plate, spoon, cloth, total] = figures_in(row) else panic("not four figures: {row}")
+      expect (row, plate + spoon + cloth, total) == (row, 750, 750)
+    }
+  }
+}
+
 test "the help explains the stars, and lists the keys" {
   set_time_limit(10m)
   tab = open_tab("/")
