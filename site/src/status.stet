@@ -5,7 +5,7 @@ import ./heat { Warmth }
 import ./layer { Tally }
 import ./railway { Line }
 import ./recipes { Recipe }
-import ./sauces { Sauce, units_per_ml }
+import ./sauces { Sauce, portion, units_per_ml }
 import ./service { Phase }
 import ./stroke { Tool }
 
@@ -52,9 +52,50 @@ pub fn Status.lean_text(self) -> Text {
   "Leaning {degrees}° {way}"
 }
 
+const units_per_tenth = units_per_ml / 10
+
+// Where a sauce is, as the page words it.
+pub data Reading { plate: Text, spoon: Text, cloth: Text, total: Text }
+
+pub fn Status.reading(self, sauce: Sauce) -> Reading {
+  tally = @tally(sauce)
+  tenths = in_tenths(tally)
+  Reading {
+    plate: tenths_text(tenths.plate, tally.plate),
+    spoon: tenths_text(tenths.spoon, tally.spoon),
+    cloth: tenths_text(tenths.cloth, tally.cloth),
+    total: ml_text(tally.plate + tally.spoon + tally.cloth),
+  }
+}
+
+fn in_tenths(tally: Tally) -> Tally {
+  require tally.plate >= 0 and tally.spoon >= 0 and tally.cloth >= 0
+  require tally.plate + tally.spoon + tally.cloth == portion
+
+  // No sauce seems to be made or lost, and an empty place is shown as empty.
+  claim result.plate + result.spoon + result.cloth == 750
+  claim is_near(result.plate, tally.plate)
+    and is_near(result.spoon, tally.spoon)
+    and is_near(result.cloth, tally.cloth)
+
+  // The plate only seems to have a helping if it has.
+  claim every ml in 1..=75 { (result.plate >= ml * 10) == (tally.plate >= ml * 125_000) }
+
+  Tally {
+    plate: nearest_tenth(tally.plate),
+    spoon: nearest_tenth(tally.spoon),
+    cloth: nearest_tenth(tally.cloth),
+  }
+}
+
+spec fn is_near(tenths: Int, units: Int) -> Bool { (tenths * 12_500 - units).abs() < 12_500 }
+
+fn nearest_tenth(units: Int) -> Int { (units + units_per_tenth / 2) / units_per_tenth }
+
+pub fn ml_text(units: Int) -> Text { tenths_text(nearest_tenth(units), units) }
+
 // A trace is never shown as nothing.
-pub fn ml_text(units: Int) -> Text {
-  tenths = (units * 10 + units_per_ml / 2) / units_per_ml
+fn tenths_text(tenths: Int, units: Int) -> Text {
   if units > 0 and tenths == 0 { "a drop" } else { "{tenths / 10}.{tenths % 10} ml" }
 }
 

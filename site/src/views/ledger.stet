@@ -4,20 +4,14 @@ import extra/data_table
 import widgets/dialog
 import ../sauces { Sauce }
 import ../session
-import ../status { ml_text }
+import ../status { Reading }
 
 data Entry { sauce: Text, plate: Text, spoon: Text, cloth: Text, total: Text }
 Entry is fields.Fields
 
 fn entry_for(sauce: Sauce) -> Entry {
-  tally = session.status.tally(sauce)
-  Entry {
-    sauce: sauce.label,
-    plate: ml_text(tally.plate),
-    spoon: ml_text(tally.spoon),
-    cloth: ml_text(tally.cloth),
-    total: ml_text(tally.plate + tally.spoon + tally.cloth),
-  }
+  Reading { plate, spoon, cloth, total } = session.status.reading(sauce)
+  Entry { sauce: sauce.label, plate, spoon, cloth, total }
 }
 
 fn amount_column(field: Str, label: Str) -> data_table.Column {

@@ -2,7 +2,6 @@
 import icons { Icon }
 import ../sauces { Sauce }
 import ../session { tell }
-import ../status { ml_text }
 import ../stroke { Tool }
 
 table character(sauce: Sauce) -> Str {
@@ -26,7 +25,7 @@ pub view Spoons() {
         on.click={tell(:pick_sauce(sauce))}
       >
         <span class="name">{sauce.label}</span>
-        <small>"{character(sauce)}, {ml_text(session.status.tally(sauce).spoon)}"</small>
+        <small>"{character(sauce)}, {session.status.reading(sauce).spoon}"</small>
       </button>
     }
   </div>
