@@ -288,7 +288,7 @@ test "the ledger accounts for all of each sauce" {
   tab.click("Ledger")
   wait(70ms)
   expect tab.texts(css("tbody tr"))[..2]
-    == ["Carrot purée 0.0 ml 75.0 ml 0.0 ml 75.0 ml", "Pea purée 7.2 ml 67.8 ml 0.0 ml 75.0 ml"]
+    == ["Carrot purée 0.0 ml 75.0 ml 0.0 ml 75.0 ml", "Pea purée 7.1 ml 67.9 ml 0.0 ml 75.0 ml"]
 
   tab.click("Close")
   tab.press("ctrl+z")
@@ -345,9 +345,9 @@ test "the bill and the ledger show a spill, and the next plate has none" {
   expect tab.count(css(".checks .met")) == 0 and tab.count(css(".stars .earned")) == 0
   tab.click("Ledger")
   expect tab.texts(css("tbody tr"))[3..6] == [
-    "Cream 5.6 ml 69.4 ml a drop 75.0 ml",
-    "Gravy 5.7 ml 68.1 ml 1.1 ml 75.0 ml",
-    "Herb oil 6.9 ml 67.7 ml 0.4 ml 75.0 ml",
+    "Cream 5.5 ml 69.5 ml a drop 75.0 ml",
+    "Gravy 5.7 ml 68.2 ml 1.1 ml 75.0 ml",
+    "Herb oil 6.8 ml 67.7 ml 0.5 ml 75.0 ml",
   ]
 
   tab.click("Close")

@@ -68,6 +68,7 @@ pub fn Status.reading(self, sauce: Sauce) -> Reading {
   }
 }
 
+// Figures that are each rounded by themselves needn't add up, so this rounds down running totals.
 fn in_tenths(tally: Tally) -> Tally {
   require tally.plate >= 0 and tally.spoon >= 0 and tally.cloth >= 0
   require tally.plate + tally.spoon + tally.cloth == portion
@@ -81,18 +82,16 @@ fn in_tenths(tally: Tally) -> Tally {
   // The plate only seems to have a helping if it has.
   claim every ml in 1..=75 { (result.plate >= ml * 10) == (tally.plate >= ml * 125_000) }
 
-  Tally {
-    plate: nearest_tenth(tally.plate),
-    spoon: nearest_tenth(tally.spoon),
-    cloth: nearest_tenth(tally.cloth),
-  }
+  plate = tally.plate / units_per_tenth
+  served = (tally.plate + tally.cloth) / units_per_tenth
+  Tally { plate, spoon: portion / units_per_tenth - served, cloth: served - plate }
 }
 
 spec fn is_near(tenths: Int, units: Int) -> Bool { (tenths * 12_500 - units).abs() < 12_500 }
 
-fn nearest_tenth(units: Int) -> Int { (units + units_per_tenth / 2) / units_per_tenth }
-
-pub fn ml_text(units: Int) -> Text { tenths_text(nearest_tenth(units), units) }
+pub fn ml_text(units: Int) -> Text {
+  tenths_text((units + units_per_tenth / 2) / units_per_tenth, units)
+}
 
 // A trace is never shown as nothing.
 fn tenths_text(tenths: Int, units: Int) -> Text {
@@ -100,6 +99,12 @@ fn tenths_text(tenths: Int, units: Int) -> Text {
 }
 
 expect [0, 1, 12_500, 1_562_499].map(ml_text) == ["0.0 ml", "a drop", "0.1 ml", "12.5 ml"]
+
+test "a plate that's a unit short of 8 ml doesn't read as 8" {
+  tallies: List<Tally> = [Tally { plate: 999_999, spoon: 8_375_001, cloth: 0 }]
+  expect Status { ..Status.of(Game()), tallies }.reading(:carrot)
+    == Reading { plate: "7.9 ml", spoon: "67.1 ml", cloth: "0.0 ml", total: "75.0 ml" }
+}
 
 test "a lean is named by the way that it mostly goes" {
   (tilt, text) = each(
