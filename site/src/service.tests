@@ -71,6 +71,17 @@ test "a spoon that's down when the dish leaves stops pouring" {
   expect service.dish.on_spoon(:gravy) == left
 }
 
+test "once beet is picked, a spoon that was down pours no more carrot" {
+  var service = Service()
+  for command in [:pick_tool(:spoon), Command.press(vec2(0.0, 0.0)), :pick_sauce(:beet)] {
+    service.obey(command)
+  }
+
+  left = service.dish.on_spoon(:carrot)
+  service.obey(:point(vec2(30.0, 0.0)))
+  expect service.dish.on_spoon(:carrot) == left
+}
+
 test "tipping the plate runs the oil toward the hand, until it's let go" {
   var service = Service()
   service.serve(:oil, 0.0, 0.0, 30)
