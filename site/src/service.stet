@@ -41,6 +41,9 @@ pub type Service {
   // No utensil goes along on the ride.
   claim @phase is :plating or @stroke is none
 
+  // The utensil and the sauce that are shown as picked are the ones at work.
+  claim if @stroke is some(stroke) { stroke.tool == @tool and stroke.sauce == @sauce }
+
   // The verdict is always that on the two plates that are shown, for this line's passenger.
   claim if @phase is :delivered(verdict) {
     verdict == judge(@sent, @dish, @warmth, order_on(@line))
