@@ -97,8 +97,8 @@ fn Service.plate(edit self, command: Command) {
   proved require @phase is :plating
 
   match command {
-    :pick_tool(tool) => @tool = tool
-    :pick_sauce(sauce) => @sauce = sauce
+    :pick_tool(tool) => if tool != @tool { (@tool, @stroke) = (tool, none) }
+    :pick_sauce(sauce) => if sauce != @sauce { (@sauce, @stroke) = (sauce, none) }
     :pick_warmth(warmth) => @warmth = warmth
     :pick_line(line) => @line = line
     :point(at) => {
