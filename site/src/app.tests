@@ -380,6 +380,35 @@ test "each row of the ledger adds up, all through a ride that spills" {
   }
 }
 
+fn hold(tab: BrowserTab, key: Str, time: Duration) {
+  tab.key_down(key)
+  wait(time)
+  tab.key_up(key)
+}
+
+// The plate is the first thing that Tab reaches.
+fn open_with_keyboard() -> BrowserTab {
+  tab = open_tab("/")
+  tab.set_frame_rate(15)
+  tab.press("f")
+  tab.press("tab")
+  tab
+}
+
+test "an order can be filled with the keyboard alone" {
+  set_time_limit(10m)
+  tab = open_with_keyboard()
+  tab.press("s")
+  for (sauce, arrow) in [("1", "left"), ("2", "right"), ("3", "down")] {
+    tab.press(sauce)
+    hold(tab, arrow, 800ms)
+    hold(tab, "space", 2s)
+  }
+
+  expect tab.texts(css(".order .met"))
+    == ["Carrot purée, 8 ml", "Pea purée, 5 ml", "Beet gel, 1 ml"]
+}
+
 test "the help explains the stars, and lists the keys" {
   set_time_limit(10m)
   tab = open_tab("/")
