@@ -1,5 +1,7 @@
 // These open the real page, on a GPU that's drawn in software, and look at its pixels.
 import test_tabs { BrowserTab, TestColor, becomes_true, css, open_blank_tab, open_tab, wait }
+import ./stroke { Tool }
+import ./views/help
 
 with test_tabs
 
@@ -407,6 +409,32 @@ test "an order can be filled with the keyboard alone" {
 
   expect tab.texts(css(".order .met"))
     == ["Carrot purée, 8 ml", "Pea purée, 5 ml", "Beet gel, 1 ml"]
+}
+
+// Only a stroke that makes a difference to the dish leaves nothing to redo.
+test "every utensil works from the keyboard, in every direction" {
+  set_time_limit(10m)
+  tab = open_with_keyboard()
+  tab.press("s")
+  tab.press("5")
+  hold(tab, "space", 1s)
+  tab.press("1")
+  for tool in Tool.all {
+    tab.press(help.letter_for(tool))
+    for (arrow, back) in [("left", "right"), ("right", "left"), ("up", "down"), ("down", "up")] {
+      tab.press("f")
+      tab.press("ctrl+z")
+      wait(70ms)
+      expect tab.is_enabled("Redo")
+
+      tab.key_down("space")
+      hold(tab, arrow, 400ms)
+      tab.key_up("space")
+      hold(tab, back, 400ms)
+      expect (tool, arrow, tab.is_disabled("Redo")) == (tool, arrow, true)
+      tab.press("ctrl+z")
+    }
+  }
 }
 
 test "the help explains the stars, and lists the keys" {

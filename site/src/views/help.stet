@@ -22,7 +22,7 @@ fn key(keys: Str, label: Str, id: Input) -> shortcuts.Command<Input> {
   shortcuts.Command { id, label, keys }
 }
 
-table letter_for(tool: Tool) -> Str {
+pub table letter_for(tool: Tool) -> Str {
   :spoon  => "s"
   :swoosh => "w"
   :dot    => "d"
