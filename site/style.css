@@ -20,7 +20,7 @@
 .butter { --sauce: #efc63c; }
 
 html, body { margin: 0; height: 100%; overflow: hidden; background: #adbfca; }
-canvas { position: fixed; inset: 0; width: 100%; height: 100%; touch-action: none; }
+canvas { position: fixed; inset: 0; width: 100%; height: 100%; touch-action: none; -webkit-tap-highlight-color: transparent; }
 
 /* The pointer goes through to the canvas everywhere but on a control. */
 main {
@@ -70,6 +70,12 @@ h1 {
 .stage figure { margin: 0; }
 .stage .alert { position: absolute; width: auto; }
 #plate, #sent { width: 93cqmin; aspect-ratio: 1; }
+
+/* The canvas fills the window, so its focus is shown on the plate. */
+canvas:focus-visible { outline: none; }
+canvas:focus-visible ~ .stage #plate { border-radius: 50%; outline: 3px solid var(--navy); outline-offset: 3px; }
+canvas:not(:focus-visible) ~ .stage .keys { display: none; }
+.keys { position: absolute; bottom: 0; margin: 0; padding: 0 0.6rem; font-size: 0.8rem; color: var(--paper); background: var(--navy); border-radius: 1rem; }
 
 .delivered .stage { grid-area: spoons / spoons / utensils / utensils; }
 .delivered :is(#plate, #sent) { width: min(43cqw, 76cqh); }

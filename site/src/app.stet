@@ -3,35 +3,12 @@ import browser
 import icons { Icon }
 import widgets/shortcuts
 import widgets/tooltips
-import ./measure
-import ./service { Command }
-import ./session { tell }
+import ./hand
+import ./session
 import ./views/help { Help }
 import ./views/ledger { Ledger }
 import ./views/station { Spoons, Utensils }
 import ./views/ticket { Ticket }
-
-// There's one utensil, so while a finger is down, the others are ignored.
-var pressing: Int? = none
-
-fn is_holding_utensil(event: PointerEvent) -> Bool { (@pressing else event.id) == event.id }
-
-fn press(event: PointerEvent) {
-  if event.button == 0 and is_holding_utensil(event) and measure.on_plate(event) is some(at) {
-    @pressing = event.id
-    tell(:press(at))
-  }
-}
-
-fn point(event: PointerEvent) {
-  if is_holding_utensil(event) and measure.on_plate(event) is some(at) { tell(:point(at)) }
-}
-
-fn let_go(event: PointerEvent, command: Command) {
-  if not is_holding_utensil(event) { return }
-  @pressing = none
-  tell(command)
-}
 
 type Sheet = ledger | help
 
@@ -45,14 +22,18 @@ view Page() {
     on.keydown={if @listener.press(event, help.keys()) is some(input) { session.send(input) }}
   >
     <canvas
-      role="img"
-      aria-label="A plate of sauces on a table in a dining car. Press and drag on the plate to decorate it."
+      role="application"
+      tabindex="0"
+      aria-label="A plate of sauces on a table in a dining car. Press and drag on the plate to decorate it, or use the arrow keys and hold Space."
       on.mount={session.show_on(element)}
-      on.pointerdown={press(event)}
-      on.pointermove={point(event)}
-      on.pointerup={let_go(event, :lift)}
-      on.pointercancel={let_go(event, :leave)}
-      on.pointerleave={let_go(event, :leave)}
+      on.pointerdown={hand.pointer_down(event)}
+      on.pointermove={hand.pointer_move(event)}
+      on.pointerup={hand.pointer_up(event)}
+      on.pointercancel={hand.pointer_gone(event)}
+      on.pointerleave={hand.pointer_gone(event)}
+      on.keydown={hand.key_down(event)}
+      on.keyup={hand.key_up(event)}
+      on.blur={hand.focus_gone()}
     ></canvas>
     <header id="wall">
       <button
@@ -81,6 +62,7 @@ view Page() {
         <div id="plate"></div>
         if @is_delivered { <figcaption>"As it reached the table"</figcaption> }
       </figure>
+      if session.status.phase is :plating { <p class="keys">"Arrows move, and Space presses"</p> }
       if session.has_gpu == false { <p class="alert warning">"This page needs WebGPU."</p> }
     </div>
     if session.status.phase is :plating {

@@ -392,8 +392,7 @@ fn hold(tab: BrowserTab, key: Str, time: Duration) {
 fn open_with_keyboard() -> BrowserTab {
   tab = open_tab("/")
   tab.set_frame_rate(15)
-  tab.press("f")
-  tab.press("tab")
+  for key in ["f", "1", "tab"] { tab.press(key) }
   tab
 }
 
@@ -435,6 +434,56 @@ test "every utensil works from the keyboard, in every direction" {
       tab.press("ctrl+z")
     }
   }
+}
+
+test "the arrows take over from the chef, and draw the way that they point" {
+  set_time_limit(10m)
+  tab = open_with_chef()
+  tab.press("tab")
+  expect tab.has_text(css(".hint"), "The chef is plating") and tab.is_visible(css(".keys"))
+  hold(tab, "up", 660ms)
+  expect not tab.has_text(css(".hint"), "The chef is plating")
+
+  for key in ["f", "s", "3"] { tab.press(key) }
+  tab.key_down("space")
+  hold(tab, "left", 1s)
+  tab.key_up("space")
+  hold(tab, "down", 1s)
+  look(tab)
+  colors = [(-15.0, -20.0), (15.0, -20.0), (-30.0, -5.0)].map(
+    ((x, y)) => "{name_of(color_on_plate(tab, x, y))}"
+  )
+  expect colors == ["beet", "china", "china"]
+}
+
+test "keys that are still down when the focus leaves the plate stop pouring" {
+  set_time_limit(10m)
+  tab = open_with_keyboard()
+  tab.press("s")
+  tab.key_down("space")
+  tab.key_down("right")
+  wait(300ms)
+  tab.press("tab")
+  wait(70ms)
+  left = tab.texts(css(".spoons .carrot small"))
+  wait(1s)
+  expect left != ["stiff, 75.0 ml"] and tab.texts(css(".spoons .carrot small")) == left
+}
+
+test "a mouse that's jogged doesn't drag the keyboard's stroke, or end it" {
+  set_time_limit(10m)
+  tab = open_with_keyboard()
+  tab.press("s")
+  hold(tab, "space", 1s)
+  undisturbed = tab.texts(css(".spoons .carrot small"))
+  tab.press("f")
+  tab.key_down("space")
+  point_at(tab, 40.0, 0.0)
+  tab.hover("Send it out")
+  wait(1s)
+  tab.key_up("space")
+  expect tab.texts(css(".spoons .carrot small")) == undisturbed
+    and undisturbed != ["stiff, 75.0 ml"]
 }
 
 test "the help explains the stars, and lists the keys" {

@@ -8,7 +8,7 @@ import ./physics { after_tick, is_at_rest }
 import ./recipes { Recipe }
 import ./service { Command, Service }
 
-pub type Input = give(Command) | ask_chef(Recipe) | undo | redo
+pub type Input = give(Command) | ask_chef(Recipe) | take_over | undo | redo
 
 // What undo brings back. Butter would be lost all over again if it came back to a hotter plate.
 pub data Design { dish: Dish, warmth: Warmth }
@@ -70,6 +70,7 @@ pub fn Game.handle(edit self, input: Input) {
       @remember(@design())
       @chef = Chef(recipe)
     }
+    :take_over => @dismiss_chef()
     :undo | :redo => {
       @dismiss_chef()
       if @service.phase is not :plating { return }
