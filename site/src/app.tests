@@ -519,6 +519,13 @@ test "on a phone, the controls fit and a finger plates" {
   expect name_of(color_on_plate(tab, 0.0, 30.0)) == "china"
 }
 
+test "on a phone that's held sideways, the slip doesn't cover Tip" {
+  set_time_limit(10m)
+  tab = open_tab("/")
+  tab.resize(667, 375)
+  expect not tab.bounding_box("Tip").overlaps(tab.bounding_box(css(".ticket")))
+}
+
 test "the dish is still there after the browser takes the GPU away" {
   set_time_limit(10m)
   tab = open_page()
