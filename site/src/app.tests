@@ -1,5 +1,7 @@
 // These open the real page, on a GPU that's drawn in software, and look at its pixels.
-import test_tabs { BrowserTab, TestColor, becomes_true, css, open_blank_tab, open_tab, wait }
+import test_tabs {
+  BoundingBox, BrowserTab, TestColor, becomes_true, css, open_blank_tab, open_tab, wait,
+}
 import ./stroke { Tool }
 import ./views/help
 
@@ -524,6 +526,49 @@ test "on a phone that's held sideways, the slip doesn't cover Tip" {
   tab = open_tab("/")
   tab.resize(667, 375)
   expect not tab.bounding_box("Tip").overlaps(tab.bounding_box(css(".ticket")))
+}
+
+// Buttons in a row touch, so this leaves out a pixel all round.
+fn inside_of(box: BoundingBox) -> BoundingBox {
+  BoundingBox { x: box.x + 1.0, y: box.y + 1.0, width: box.width - 2.0, height: box.height - 2.0 }
+}
+
+// The slip scrolls if it's too tall, so it counts as one part.
+fn fits(tab: BrowserTab, width: Int, height: Int) -> Bool {
+  tab.resize(width, height)
+  parts = css("#wall > *, .spoons button, .utensils button, .hint, .stage figure, .ticket")
+  boxes = tab.bounding_boxes(parts).map(inside_of)
+  for i, box in boxes {
+    if box.x < 0.0 or box.x + box.width > F64(width) { return false }
+    if box.y < 0.0 or box.y + box.height > F64(height) { return false }
+    if boxes[..i].any(other => other.overlaps(box)) { return false }
+  }
+
+  tab.bounding_box(css("#plate")).width >= 100.0
+}
+
+fn windows_that_dont_fit(tab: BrowserTab) -> List<(Int, Int)> {
+  var misfits = List<(Int, Int)>()
+  for long in [568, 620, 667, 740, 800, 844, 881, 1024, 1440] {
+    for short in [320, 375, 430, 521, 601, 768] {
+      for (width, height) in [(long, short), (short, long)] {
+        if not fits(tab, width, height) { misfits.push((width, height)) }
+      }
+    }
+  }
+
+  misfits
+}
+
+test "in any window from a small phone's up, nothing is covered or cut off" {
+  set_time_limit(10m)
+  tab = open_with_special("Tempting fate")
+  expect windows_that_dont_fit(tab) == []
+  tab.press("o")
+  wait(70ms)
+  expect tab.is_visible("Take it back") and windows_that_dont_fit(tab) == []
+  wait(26s)
+  expect tab.is_visible("Touch it up") and windows_that_dont_fit(tab) == []
 }
 
 test "the dish is still there after the browser takes the GPU away" {
