@@ -95,6 +95,15 @@ dialog h2 { font: italic 600 1.3rem var(--font-heading); }
 dialog dl.shortcuts { display: block; columns: 10rem; column-gap: 1.5rem; }
 dialog dl.shortcuts > * { break-inside: avoid; }
 
+/* In a narrow window, the utensils need the room under the spoons too. */
+@media (max-width: 880px) and (orientation: landscape) {
+  main {
+    padding-bottom: 0.4rem;
+    grid-template-areas: "window window window" "spoons stage ticket" "utensils utensils ticket";
+    grid-template-rows: clamp(5rem, 20vh, 13rem) minmax(0, 1fr) auto;
+  }
+}
+
 /* On a phone that's held upright, everything goes in one column. */
 @media (max-aspect-ratio: 1) {
   main {
