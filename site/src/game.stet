@@ -4,7 +4,7 @@ import ./chef { Chef }
 import ./dish { Dish }
 import ./flow { level }
 import ./heat { Warmth }
-import ./physics { after_tick, is_at_rest }
+import ./physics { after_tick, has_settled, is_at_rest }
 import ./recipes { Recipe }
 import ./service { Command, Service }
 
@@ -121,7 +121,8 @@ pub fn Game.tick(edit self) {
   claim if old @chef is none
       and old @service.phase is :plating
       and old @service.stroke is none
-      and is_at_rest(old @service.dish, level, old @service.warmth) {
+      and (is_at_rest(old @service.dish, level, old @service.warmth)
+        or has_settled(old @service.dish, level, old @service.warmth)) {
     identical(@service.dish, old @service.dish)
   }
 

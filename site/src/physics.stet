@@ -23,6 +23,14 @@ pub spec fn is_at_rest(dish: Dish, tilt: Tilt, warmth: Warmth) -> Bool {
     and (every cell: Cell { next_melt(dish, cell, warmth) == dish.melts[cell] })
 }
 
+// A puddle stops spreading once its moves round down to nothing, which is just before its cells
+// hold. So it's never at rest, but it does settle.
+pub fn has_settled(dish: Dish, tilt: Tilt, warmth: Warmth) -> Bool {
+  after_flow(dish, tilt) == dish
+    and after_soak(dish) == dish
+    and after_warming(dish, warmth) == dish
+}
+
 // A step of flow can reach a cell's neighbor, which may then set off its own. So in the four steps
 // of a tick, nothing that's further than this can disturb a cell or those beside it.
 const reach_of_a_tick = 8
@@ -58,9 +66,19 @@ spec fn after_flows(dish: Dish, tilt: Tilt, steps: Int) -> Dish {
   if steps <= 0 { dish } else { after_flow(after_flows(dish, tilt, steps - 1), tilt) }
 }
 
-// A claim can't make a call that edits, so it calls these two.
+// A claim can't make a call that edits, so it calls these.
 fn after_flow(take dish: Dish, tilt: Tilt) -> Dish {
   flow(edit dish, tilt)
+  dish
+}
+
+fn after_soak(take dish: Dish) -> Dish {
+  soak(edit dish)
+  dish
+}
+
+fn after_warming(take dish: Dish, warmth: Warmth) -> Dish {
+  warm(edit dish, warmth)
   dish
 }
 
@@ -85,8 +103,9 @@ pub fn pass_tick(edit dish: Dish, tilt: Tilt, warmth: Warmth, tick: Int) {
 
   claim if tick % 6 == 0 { warms_what_holds(old dish, dish, tilt, warmth) }
 
-  // The dish is then still at rest, so it stays put for good.
+  // The dish is then still at rest, or still settled, so it stays put for good.
   claim if is_at_rest(old dish, tilt, warmth) { identical(dish, old dish) }
+  claim if has_settled(old dish, tilt, warmth) { identical(dish, old dish) }
 
   // Time alone never tops the plate up from a spoon, or hides a spill on one.
   claim every sauce: Sauce { dish.on_spoon(sauce) == (old dish).on_spoon(sauce) }

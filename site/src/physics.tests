@@ -81,6 +81,27 @@ test "a design that stands on a level plate stays put" {
   expect dish == before
 }
 
+test "a puddle of anything runny settles on a level plate" {
+  set_time_limit(2m)
+  var dish = Dish()
+  lay_disc(edit dish, each(Sauce.cream, :gravy, :oil, :butter), 0, 0, 4, 2000)
+  expect not has_settled(dish, Tilt {}, :hot)
+  let_stand(edit dish, 10, warmth: :hot)
+  expect has_settled(dish, Tilt {}, :hot)
+}
+
+// It may never settle, since a unit or two can go on soaking in and running out again.
+test "puree that has drunk its fill of a puddle wears down no further" {
+  set_time_limit(2m)
+  var dish = Dish()
+  lay_disc(edit dish, each(Sauce.cream, :gravy, :oil), 0, 0, 4, 2000)
+  lay_disc(edit dish, :carrot, 7, 0, 2, 1500)
+  let_stand(edit dish, 90)
+  soaked = dish
+  let_stand(edit dish, 1)
+  expect dish == soaked
+}
+
 test "firm heaps stay exactly as they are while gravy runs off the other side of the plate" {
   set_time_limit(2m)
   var dish = Dish()
@@ -123,4 +144,26 @@ test "on a level table, a spill only runs back onto the plate if it's heaped hig
   dish.pour(:gravy, spot(61, 0), depth)
   let_stand(edit dish, 1)
   expect (dish.tally(:gravy).plate > 0) == (depth == 9000)
+}
+
+// Some of a spill can come back, but never so much that it earns the star for a clean cloth.
+type Spill = Int where 1 <= it <= 20_000
+type Heap = Int where 0 <= it <= 20_000
+
+test "a spill always leaves a stain, whatever is at the rim and however the table leans" (
+  sauce: Sauce,
+  spill: Spill,
+  at_rim: Sauce,
+  heap: Heap,
+  tilt: Tilt,
+  warmth: Warmth,
+) {
+  set_time_limit(2m)
+  var dish = Dish()
+  dish.pour(sauce, spot(61, 0), spill)
+  dish.pour(at_rim, spot(60, 0), heap)
+  for tick in 0..30 {
+    pass_tick(edit dish, tilt, warmth, tick * 6)
+    expect dish.tally(sauce).cloth > 0
+  }
 }

@@ -4,7 +4,9 @@ import ./dish { Dish }
 import ./flow { Tilt, level }
 import ./grid { Cell }
 import ./heat { Warmth }
-import ./physics { after_tick, is_at_rest, pass_tick, spares_what_holds, warms_what_holds }
+import ./physics {
+  after_tick, has_settled, is_at_rest, pass_tick, spares_what_holds, warms_what_holds,
+}
 import ./railway { Line }
 import ./sauces { Sauce, portion }
 import ./stroke { Stroke, Tool }
@@ -147,7 +149,7 @@ pub fn Service.tick(edit self) {
 
   claim if old @phase is :plating
       and old @stroke is none
-      and is_at_rest(old @dish, level, @warmth) {
+      and (is_at_rest(old @dish, level, @warmth) or has_settled(old @dish, level, @warmth)) {
     identical(@dish, old @dish)
   }
 
