@@ -23,6 +23,11 @@ pub spec fn takes_nothing_from_cloth(before: Dish, after: Dish) -> Bool {
   }
 }
 
+// No spoon has given up any sauce, unless it's this one's.
+pub spec fn serves_only(sauce: Sauce, before: Dish, after: Dish) -> Bool {
+  every other: Sauce { other == sauce or after.on_spoon(other) >= before.on_spoon(other) }
+}
+
 // A utensil only touches sauce that's on the plate, though it may push that over the rim.
 fn cells_near(at: Point, radius: F64) -> List<Cell> {
   claim every cell in result { is_on_plate(cell) }
@@ -49,7 +54,7 @@ pub fn is_bare(dish: Dish, at: Point) -> Bool {
 // Tops a sauce up to a dome. Going over the same place twice adds nothing, so a line comes out
 // even however fast it's drawn.
 pub fn heap(edit dish: Dish, sauce: Sauce, at: Point, radius: F64) {
-  claim leaves_cloth_alone(old dish, dish)
+  claim leaves_cloth_alone(old dish, dish) and serves_only(sauce, old dish, dish)
 
   // A paste is heaped almost as high as it can stand. A liquid is heaped higher, and spreads.
   standing = min(0.8 * F64(sauce.firmness) * radius.sqrt(), 1100.0 * radius)
@@ -63,6 +68,7 @@ pub fn heap(edit dish: Dish, sauce: Sauce, at: Point, radius: F64) {
 // Takes sauce back to the spoons, all of it in the middle and less toward the edge.
 pub fn scoop(edit dish: Dish, at: Point, radius: F64) {
   claim leaves_cloth_alone(old dish, dish)
+  claim every sauce: Sauce { dish.on_spoon(sauce) >= (old dish).on_spoon(sauce) }
 
   for cell in cells_near(at, radius) {
     share = min((radius - (place_of(cell) - at).length()) / 1.5, 1.0)

@@ -69,6 +69,20 @@ test "on a tilted plate, gravy runs downhill and puree stays" {
   expect center_of(dish, :carrot) == (25.0, 25.0)
 }
 
+// A quarter of what arrives is the first sauce, to within a unit.
+test "any mixture runs as one, and leaves no sauce behind" {
+  (first, second) = (each(Sauce.all), each(Sauce.all))
+  if first == second { return }
+  var dish = Dish()
+  dish.pour(first, spot(0, 0), 10_000)
+  dish.pour(second, spot(0, 0), 30_000)
+  flow(edit dish, level)
+  for (x, y) in [(1, 0), (-1, 0), (0, 1), (0, -1)] {
+    expect depth_at(dish, x, y) > 100
+    expect (dish.amount(first, spot(x, y)) * 4 - depth_at(dish, x, y)).abs() <= 4
+  }
+}
+
 test "gravy that tops the rim lands on the cloth" {
   var dish = Dish()
   lay_disc(edit dish, :gravy, 0, 25, 18, 3000)

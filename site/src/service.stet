@@ -1,5 +1,5 @@
 // One dinner service: a dish is plated, rides to the table and is judged.
-import ./brush { Point, takes_nothing_from_cloth }
+import ./brush { Point, serves_only, takes_nothing_from_cloth }
 import ./dish { Dish }
 import ./flow { Tilt, level }
 import ./grid { Cell }
@@ -71,6 +71,10 @@ pub fn Service.obey(edit self, command: Command) {
   // Short of starting again, nothing that the player does cleans the cloth.
   claim command is (:take_back | :fresh_plate) or takes_nothing_from_cloth(old @dish, @dish)
 
+  // Only the sauce that's picked leaves its spoon, and a utensil that's let go does no more.
+  claim command is :take_back or serves_only(old @sauce, old @dish, @dish)
+  claim if command is (:lift | :leave) { @stroke is none }
+
   // Only these change the dish. A hand that's just passing over doesn't.
   claim match command {
     :press(_) => old @phase is :plating or identical(@dish, old @dish)
@@ -122,6 +126,7 @@ pub fn Service.tilt(self) -> Tilt {
 pub fn Service.tick(edit self) {
   claim identical(@sent, old @sent) and @line == old @line and @warmth == old @warmth
   claim @ticks == old @ticks + 1
+  claim serves_only(old @sauce, old @dish, @dish)
 
   // In the kitchen and on the ride alike, time passes at the plate's own warmth.
   spec tilt_now = match old @phase {

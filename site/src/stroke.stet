@@ -1,5 +1,5 @@
 // One use of a utensil, from when it touches the plate until it lifts.
-import ./brush { Point, leaves_cloth_alone, takes_nothing_from_cloth }
+import ./brush { Point, leaves_cloth_alone, serves_only, takes_nothing_from_cloth }
 import ./dish { Dish }
 import ./flow { Tilt, lean, level }
 import ./grid { plate_radius }
@@ -32,7 +32,7 @@ pub type Stroke {
 }
 
 pub fn Stroke.begin(edit dish: Dish, tool: Tool, sauce: Sauce, at: Point) -> Stroke {
-  claim leaves_cloth_alone(old dish, dish)
+  claim leaves_cloth_alone(old dish, dish) and serves_only(sauce, old dish, dish)
 
   if tool == :swoosh and brush.is_bare(dish, at) { brush.heap(edit dish, sauce, at, dollop_radius) }
 
@@ -43,7 +43,7 @@ pub fn Stroke.begin(edit dish: Dish, tool: Tool, sauce: Sauce, at: Point) -> Str
 
 // Call this on each tick. A heap grows for as long as the utensil stands over it.
 pub fn Stroke.dwell(edit self, edit dish: Dish) {
-  claim leaves_cloth_alone(old dish, dish)
+  claim leaves_cloth_alone(old dish, dish) and serves_only(old @sauce, old dish, dish)
 
   growth = 1.0 - (-max(@rest - 6.0, 0.0) / 45.0).exp()
   @rest += 1.0
@@ -60,6 +60,7 @@ pub fn Stroke.drag(edit self, edit dish: Dish, to: Point) {
   // A swoosh or a skewer can push sauce over the rim, but nothing can fetch it back.
   claim takes_nothing_from_cloth(old dish, dish)
   claim old @tool is (:swoosh | :skewer) or leaves_cloth_alone(old dish, dish)
+  claim serves_only(old @sauce, old dish, dish)
 
   heading = (to - @at).normalize() else return
   for _ in 0..(to - @at).length().to_int_clamped(0, 1000) {
