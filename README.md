@@ -9,7 +9,13 @@ Plate a design in purées and sauces, send it out, and see what's left of it onc
 - **Send it out** on one of three lines. The delivered plate appears beside the one that left the kitchen, and the passenger gives a star each for a filled order, for 75% of the sauce in place, and for a clean tablecloth.
 - **Or watch.** The chef plates and serves six specials until you touch something, and will plate any of them again on request.
 
-The scales on the window sill show where all the sauce is, and the question mark lists the keys.
+The scales on the window sill show where all the sauce is, and the question mark lists the keys. To plate by keyboard, Tab to the plate: the arrows move the utensil, and Space holds it down.
+
+## Open questions
+
+- **Should a design outlast a reload?** Nothing is saved, so closing or reloading the page loses the design and its undo steps, with no warning. The page could keep the last design in the browser, and open on that in place of the chef.
+- **Should a spill be able to come back onto the plate?** Purée on the rim draws liquid up from the cloth, though that's a centimeter below, and a spill that's heaped higher than the rim runs back. A player can shrink a spill that way, though a stain always remains. Sauce could be made to cross the rim only outward.
+- **Should the bill's total be the average of the figures under it?** Each sauce's figure is rounded down, and the total is worked out before that, so it can be a point above their average. Averaging the rounded figures would cost some dishes of exactly 75% their star.
 
 ## Choices where the brief is silent
 
@@ -18,8 +24,12 @@ The scales on the window sill show where all the sauce is, and the question mark
 - A cell gives way when depth × slope is more than the square of its firmness, plus 300,000 on the cloth, which grips. The slope is the steepest way down its surface. A mixture's firmness is the average of its sauces', in which a liquid counts five times.
 - Butter melts on a warm or hot plate, in the kitchen and on the ride. It sets again on a cold plate or the cloth.
 - Soaking isn't flowing: purée draws in the liquid beside it even on a level plate. So a design is *at rest* only if no cell gives way, no liquid is next to purée, and no butter is melting or setting.
+- A puddle stops spreading once its moves round down to nothing, which is just before its cells hold. So it's never at rest, but it has *settled*: a step of flow, of soaking or of warming changes nothing. Where liquid touches purée, a unit or two may go on soaking in and running out for good.
 - "In place" is the share of a sauce that's still in the cells where it was plated, averaged over the sauces that were used. The average is taken before any rounding to a percent, and exactly 75% earns the star.
 - The order and the cloth are judged as they arrive. A bare plate earns no star for a clean cloth.
+- Undo reaches back thirty steps, and brings back the sauce and the plate's warmth, but not the line. A special is a step, and so is a stroke, a fresh plate or a change of warmth, if it makes a difference.
+- Picking another sauce or utensil in the middle of a stroke ends the stroke.
+- The ledger rounds the plate's figure down to a tenth of a milliliter, and the cloth's and the spoon's take up the difference.
 
 ## What's proved
 
@@ -28,31 +38,34 @@ Sauce is counted in whole units on a grid of 160 by 160 cells, on the CPU. A tic
 - **Every unit of each sauce is on the plate, the spoon or the tablecloth,** whatever the utensils, the chef or the train do. Its tally puts each unit in the right one of the three (layer.stet).
 - **A cell flows only when its depth and slope overcome its stiffness,** by the rule and the figures above. In a step of flow, a cell that holds loses none of any sauce, and a cell only gains from a higher neighbor that gives way (flow.stet).
 - **What holds is spared for a whole tick, whatever runs elsewhere.** If nothing within eight cells of a cell gives way, it keeps exactly the sauce that it had, apart from liquid that soaks in or out. Nearer than that, a cell that holds at each of the four steps loses only liquid, and only if there's purée beside it (physics.stet).
-- **A design that's at rest stays exactly as it is,** on a level plate that neither the player nor the chef is touching (physics.stet, service.stet, game.stet).
+- **A design that's at rest or has settled stays exactly as it is,** on a level plate that neither the player nor the chef is touching (physics.stet, service.stet, game.stet).
 
 And of the sauces:
 
-- A mixture's firmness is the average that's given above, so it's no thinner than its thinnest sauce, and no firmer than its firmest. When some of it flows or is pushed, each sauce goes in proportion, to within a unit (dish.stet).
+- A mixture's firmness is the average that's given above, so it's no thinner than its thinnest sauce, and no firmer than its firmest. A move of some of it takes each sauce in proportion, to within a unit (dish.stet). That flow goes by such moves alone is only tested.
 - Soaking moves only liquids, and only into the purée beside them. It counts every liquid and every purée in the table of sauces (soak.stet).
 - Each step of warming melts more of the butter on a warm or hot plate, until it has all melted. On a cold plate or the cloth it sets more, until it has all set (heat.stet).
 - Flowing, soaking and melting never change what's on a spoon (physics.stet).
 - No utensil takes sauce off the cloth, and only a swoosh or a skewer can put any there (stroke.stet).
+- A stroke serves no sauce but the one that's picked, and ends when the utensil is let go (stroke.stet, service.stet).
 
 And of the game:
 
 - A tick on the ride is the same as one in the kitchen, at the warmth that was picked and the line's tilt, with no utensil. A ride that's left alone goes through every tick of its line (service.stet).
 - The plate that's kept for comparison is the dish as it was sent out. No command changes a dish on its ride, other than by ending the ride, and nor does undo. Taking it back gives the dish that was sent, and a fresh plate gives full spoons and a clean cloth (service.stet, game.stet).
+- A command that leaves the design as it was leaves undo and redo alone. A special, or a command other than a drag that changes the design, saves it first (game.stet). Saving a stroke that only makes a difference after its press is only tested.
+- A sauce's three figures in the ledger add up to 75 ml, and each is less than a tenth from the truth. The plate's reaches a whole number of milliliters only when the sauce does (status.stet). Putting them into words is only tested.
 - The verdict is always that on the two plates that are shown. Its three stars go by the rules above, with each share rounded up to a billionth before the average is taken (service.stet, verdict.stet).
 - A sauce that was plated scores 100% exactly when none of the plate's cells has less of it than it was sent with (verdict.stet).
 - No input to the game and no tick of it panics, wherever the pointer goes, short of the count of ticks overflowing (game.stet).
 
 ## What's only tested
 
-The proofs say when sauce may not move, and would still hold if it never flowed or soaked. That it does is tested: each sauce starts to flow at its own depth, a puddle comes to rest at the size that theory gives, each liquid soaks into each purée, a dam holds and later fails, butter pools, gravy spills, and purée draws a spill back over the rim.
+The proofs say when sauce may not move, and would still hold if it never flowed or soaked. That it does is tested: each sauce starts to flow at its own depth, a puddle settles at the size that theory gives, each liquid soaks into each purée, a dam holds and later fails, butter pools, gravy spills, and purée draws some of a spill back over the rim, but never all.
 
 The proofs take these as given, so they're only tested too: the plate's shape, each sauce's firmness and texture, how firm half-melted butter is, how fast it melts and sets, each line's tilts, and what each passenger orders. So are what a utensil does on the plate, what undo brings back, the chef, the passenger's remarks, and the fact that each order can earn three stars.
 
-The page's own code isn't proved, and an index or a range there is checked at run time. Its tests read back the order, the bill and the ledger.
+The page's own code isn't proved, and an index or a range there is checked at run time. Its tests read back the order, the bill and the ledger, use every utensil from the keyboard, and check that nothing is covered or cut off in windows from 568 by 320 up, either way round.
 
 Nothing about the picture is proved. site/src/app.tests opens the page on a software GPU, and looks for each sauce, the spoons, a stain, the scenery, the tunnel, the wine and olives, and both plates. It hasn't been run on a real GPU or a real phone.
 
@@ -66,7 +79,7 @@ It's all in site/src, and reads best in this order.
 | What it does by itself | flow, soak, heat, physics |
 | What a hand does to it | brush, stroke |
 | The game | railway, verdict, service, game, and the chef's script, recipes and chef |
-| The page | app, session, status and views/. CSS lays it out, and measure finds where the GPU should draw |
+| The page | app, hand, session, status and views/. CSS lays it out, and measure finds where the GPU should draw |
 | The picture | scene/, starting with scene.stet. Shaders draw everything, with no images |
 
 The page uses Stet's look, icons, dialogs, menus, tooltips, shortcuts, data table and undo. It has no toasts, since the slip beside the plate already carries every message.
