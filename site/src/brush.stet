@@ -25,7 +25,9 @@ pub spec fn takes_nothing_from_cloth(before: Dish, after: Dish) -> Bool {
 
 // No spoon has given up any sauce, unless it's this one's.
 pub spec fn serves_only(sauce: Sauce, before: Dish, after: Dish) -> Bool {
-  every other: Sauce { other == sauce or after.on_spoon(other) >= before.on_spoon(other) }
+  every other: Sauce {
+    other == sauce or after.on_spoon(other) >= before.on_spoon(other)
+  }
 }
 
 // A utensil only touches sauce that's on the plate, though it may push that over the rim.

@@ -43,7 +43,9 @@ pub view Help(on.close) {
       "of purée will dam gravy, but it drinks it in and softens, so don't dawdle. Butter is as firm "
       "as anything, until the plate is warm."
     </p>
-    <p>"To plate by keyboard, Tab to the plate. The arrows move the utensil, and Space holds it down."</p>
+    <p>
+      "To plate by keyboard, Tab to the plate. The arrows move the utensil, and Space holds it down."
+    </p>
     <shortcuts.Sheet commands={keys()}/>
     <footer><button on.click={on.close()}>"Close"</button></footer>
   </dialog.Dialog>
