@@ -14,18 +14,16 @@ The scales on the window sill show where all the sauce is, and the question mark
 ## Open questions
 
 - **Should a design outlast a reload?** Nothing is saved, so closing or reloading the page loses the design and its undo steps, with no warning. The page could keep the last design in the browser, and open on that in place of the chef.
-- **Should a spill be able to come back onto the plate?** Purée on the rim draws liquid up from the cloth, though that's a centimeter below, and a spill that's heaped higher than the rim runs back. A player can shrink a spill that way, though a stain always remains. Sauce could be made to cross the rim only outward.
-- **Should the bill's total be the average of the figures under it?** Each sauce's figure is rounded down, and the total is worked out before that, so it can be a point above their average. Averaging the rounded figures would cost some dishes of exactly 75% their star.
 
 ## Choices where the brief is silent
 
 - Each sauce has its own spoon, which starts with 75 ml. A fresh plate refills the spoons and changes the cloth.
-- No utensil serves sauce onto the cloth or takes any off it, but a swoosh or a skewer can push sauce over the rim. A spill follows the same rules as any sauce, so purée at the rim draws some of its liquid back up, and a spill that's heaped higher than the rim can run back.
+- No utensil serves sauce onto the cloth or takes any off it, but a swoosh or a skewer can push sauce over the rim. A spill may wick or run back over the rim, since it follows the same rules as any sauce: purée at the rim draws some of its liquid back up, and a spill that's heaped higher than the rim can run back. A stain always remains.
 - A cell gives way when depth × slope is more than the square of its firmness, plus 300,000 on the cloth, which grips. The slope is the steepest way down its surface. A mixture's firmness is the average of its sauces', in which a liquid counts five times.
 - Butter melts on a warm or hot plate, in the kitchen and on the ride. It sets again on a cold plate or the cloth.
 - Soaking isn't flowing: purée draws in the liquid beside it even on a level plate. So a design is *at rest* only if no cell gives way, no liquid is next to purée, and no butter is melting or setting.
 - A puddle stops spreading once its moves round down to nothing, which is just before its cells hold. So it's never at rest, but it has *settled*: a step of flow, of soaking or of warming changes nothing. Where liquid touches purée, a unit or two may go on soaking in and running out for good.
-- "In place" is the share of a sauce that's still in the cells where it was plated, averaged over the sauces that were used. The average is taken before any rounding to a percent, and exactly 75% earns the star.
+- "In place" is the share of a sauce that's still in the cells where it was plated, averaged over the sauces that were used. The average is taken before any rounding to a percent, and exactly 75% earns the star. Each sauce's own figure is rounded down, so the bill's total may be a point above the average of the figures under it.
 - The order and the cloth are judged as they arrive. A bare plate earns no star for a clean cloth.
 - Undo reaches back thirty steps, and brings back the sauce and the plate's warmth, but not the line. A special is a step, and so is a stroke, a fresh plate or a change of warmth, if it makes a difference.
 - Picking another sauce or utensil in the middle of a stroke ends the stroke.
