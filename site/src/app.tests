@@ -581,3 +581,44 @@ test "the dish is still there after the browser takes the GPU away" {
   look(tab)
   expect name_of(color_on_plate(tab, 0.0, 0.0)) == "beet"
 }
+
+// ## Keeping the design
+
+fn open_without_gpu() -> BrowserTab {
+  tab = open_blank_tab()
+  tab.resize(960, 640)
+  tab.set_frame_rate(15)
+  tab.visit("/")
+  tab
+}
+
+fn ledger_of(tab: BrowserTab) -> List<Text> {
+  tab.click("Ledger")
+  wait(70ms)
+  rows = tab.texts(css("tbody tr"))
+  tab.click("Close")
+  rows
+}
+
+fn is_chef_plating(tab: BrowserTab) -> Bool { tab.has_text(css(".hint"), "The chef is plating") }
+
+test "a reload brings back the heap, the warmth and the line, and so does a second" {
+  set_time_limit(10m)
+  tab = open_page()
+  spoon_out(tab, "Carrot purée", -20.0, 10.0, 1s)
+  tab.click("Warm")
+  tab.type("Line", "alpine")
+  ledger = ledger_of(tab)
+  expect not ledger[0].starts_with("Carrot purée 0.0 ml")
+  for _ in 0..2 {
+    tab.reload()
+    tab.set_gpu_drawing(false)
+    expect ledger_of(tab) == ledger and not is_chef_plating(tab)
+    expect tab.attribute("Warm", "aria-pressed") == "true"
+    expect tab.texts(css("h2")) == ["The Countess would like"]
+    expect tab.is_disabled("Undo") and tab.is_disabled("Redo")
+    look(tab)
+    expect name_of(color_on_plate(tab, -20.0, 10.0)) == "carrot"
+    expect name_of(color_on_plate(tab, 10.0, -20.0)) == "china"
+  }
+}
