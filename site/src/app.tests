@@ -622,3 +622,67 @@ test "a reload brings back the heap, the warmth and the line, and so does a seco
     expect name_of(color_on_plate(tab, 10.0, -20.0)) == "china"
   }
 }
+
+// All that the page says of a design.
+fn design_shown(tab: BrowserTab) -> List<Text> {
+  ledger_of(tab) + tab.texts(css(`.warmth [aria-pressed="true"]`)) + [tab.value("Line")]
+}
+
+type Change =
+  | stroke_let_go
+  | stroke_left
+  | stroke_ended_by_key
+  | undo
+  | redo
+  | fresh_plate_undone
+  | warmth
+  | line
+  | special_finished
+  | special_interrupted
+
+fn make_change(tab: BrowserTab, change: Change) {
+  match change {
+    :stroke_let_go => spoon_out(tab, "Carrot purée", -30.0, 0.0)
+    :stroke_left | :stroke_ended_by_key => {
+      for key in [if change == :stroke_left { "2" } else { "3" }, "s"] { tab.press(key) }
+      tab.focus(css("canvas"))
+      tab.key_down("space")
+      wait(200ms)
+      tab.press(if change == :stroke_left { "tab" } else { "d" })
+      tab.key_up("space")
+    }
+    :undo | :redo => {
+      spoon_out(tab, "Butter", if change == :undo { 30.0 } else { 0.0 }, 30.0)
+      spoon_out(tab, "Butter", if change == :undo { 30.0 } else { 0.0 }, -30.0)
+      tab.press("ctrl+z")
+      if change == :redo { tab.press("ctrl+shift+z") }
+    }
+    :fresh_plate_undone => {
+      spoon_out(tab, "Carrot purée", -30.0, 20.0)
+      for key in ["f", "ctrl+z"] { tab.press(key) }
+    }
+    :warmth => tab.click("Warm")
+    :line => tab.type("Line", "coast")
+    :special_finished | :special_interrupted => {
+      tab.click("Specials")
+      tab.click(if change == :special_finished { "Two comets" } else { "Crater lake" })
+      wait(1s)
+      if change == :special_finished { wait_for_chef(tab) } else { tab.press("t") }
+    }
+  }
+}
+
+test "whatever the player did last, a reload shows the design as they left it" {
+  set_time_limit(10m)
+  tab = open_without_gpu()
+  tab.click("Fresh plate")
+  var last = design_shown(tab)
+  for change in Change.all {
+    make_change(tab, change)
+    design = design_shown(tab)
+    expect (change, design) != (change, last)
+    tab.reload()
+    expect (change, design_shown(tab), is_chef_plating(tab)) == (change, design, false)
+    last = design
+  }
+}
