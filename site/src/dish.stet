@@ -28,6 +28,15 @@ pub fn Dish.new() -> Dish {
   }
 }
 
+pub fn Dish.of(take layers: List<Layer>, take melts: List<Melt>) -> Dish? {
+  claim (result is none) == (layers.size != sauce_count or melts.size != cell_count)
+  claim if result is some(dish) { dish.layers == layers and dish.melts == melts }
+
+  if layers.size != sauce_count or melts.size != cell_count { return none }
+  depths: List<Depth> = List.filled_by(cell_count, cell => layers.sum(layer => layer.cells[cell]))
+  Dish { layers, depths, melts }
+}
+
 pub fn Dish.amount(self, sauce: Sauce, cell: Cell) -> Units { @layers[Int(sauce)].cells[cell] }
 
 pub fn Dish.on_spoon(self, sauce: Sauce) -> Units { @layers[Int(sauce)].spoon }

@@ -14,6 +14,15 @@ pub fn Layer.new() -> Layer {
   Layer { cells: List.filled(cell_count, 0), spoon: portion }
 }
 
+// A layer from outside the game has to account for every unit too.
+pub fn Layer.of(take cells: List<Units>, spoon: Units) -> Layer? {
+  claim (result is none) == (cells.size != cell_count or cells.sum() + spoon != portion)
+  claim if result is some(layer) { layer.cells == cells and layer.spoon == spoon }
+
+  if cells.size != cell_count or cells.sum() + spoon != portion { return none }
+  Layer { cells, spoon }
+}
+
 // From the spoon to a cell.
 pub fn Layer.pour(edit self, cell: Cell, units: Units) {
   proved require units <= @spoon

@@ -1,0 +1,150 @@
+// The design that outlasts a reload, and the text that it's kept as.
+import crc
+import json { Json }
+import ./dish { Dish, Melt, fully_melted }
+import ./grid { Cell, cell_count }
+import ./heat { Warmth }
+import ./layer { Layer }
+import ./railway { Line }
+import ./sauces { Units, portion }
+
+pub data Kept { dish: Dish, warmth: Warmth, line: Line }
+
+// The layers are in the order of the table of sauces. Each has its spoon as well as its cells, so
+// that a unit too many or too few shows.
+data Record { line: Line, warmth: Warmth, layers: List<PackedLayer>, melts: List<Packed> }
+data PackedLayer { spoon: Units, cells: List<Packed> }
+Record is Json { is_saved = true }
+
+pub fn Kept.write(self) -> Text {
+  claim Kept.read(result) == self
+
+  seal(json.encode(Record.of(self)))
+}
+
+// The text may be anything at all.
+pub fn Kept.read(text: Str) -> Kept? {
+  claim never panics
+
+  (try json.try_decode<Record>(try unseal(text))).unpack()
+}
+
+spec fn Record.holds(self, kept: Kept) -> Bool {
+  (@line, @warmth, @layers.size) == (kept.line, kept.warmth, kept.dish.layers.size)
+    and unpacked(@melts) == kept.dish.melts
+    and (every at, layer in kept.dish.layers {
+      @layers[at].spoon == layer.spoon and unpacked(@layers[at].cells) == layer.cells
+    })
+}
+
+fn Record.of(kept: Kept) -> Record {
+  claim result.holds(kept)
+
+  Kept { dish, warmth, line } = kept
+  layers = dish.layers.map(layer => PackedLayer { spoon: layer.spoon, cells: pack(layer.cells) })
+  Record { line, warmth, layers, melts: pack(dish.melts.map(melt => Units(melt))) }
+}
+
+fn Record.unpack(self) -> Kept? {
+  claim if result is some(kept) { @holds(kept) }
+  claim every kept: Kept {
+    if @holds(kept) { result == kept }
+  }
+
+  var layers = List<Layer>()
+  for at, layer in @layers {
+    invariant layers.size == at
+      and (every i, done in layers {
+        @layers[i].spoon == done.spoon and unpacked(@layers[i].cells) == done.cells
+      })
+
+    layers.push(try Layer.of(try unpack(layer.cells), layer.spoon))
+  }
+
+  melts = try unpack(@melts)
+  prove every kept: Kept, cell: Cell {
+    if @holds(kept) {
+      melts[cell] == kept.dish.melts[cell] and melts[cell] <= fully_melted
+    }
+  }
+
+  if melts.any(melt => melt > fully_melted) { return none }
+  Kept { dish: try Dish.of(layers, melts.map(melt => Melt(melt))), warmth: @warmth, line: @line }
+}
+
+// The text starts with a checksum, since damage may leave every sauce at 75 ml.
+fn seal(body: Str) -> Text {
+  claim unseal(result) == body
+
+  "{crc.crc32(0, body)} {body}"
+}
+
+fn unseal(text: Str) -> Str? {
+  (checksum, some(body)) = text.cut(' ') else return none
+  if checksum.to_int() == Int(crc.crc32(0, body)) { body } else { none }
+}
+
+// ## Packing
+
+// Most cells have none of a sauce, and writing them all out would hold up a frame. So -n stands for
+// n zeros in a row.
+type Packed = Int where -cell_count <= it <= portion
+
+spec fn unpacked(packed: [Packed]) -> [Int] {
+  last = packed.last() else return []
+  unpacked(packed[..packed.size - 1]) + (if last < 0 { zeros(-last) } else { [last] })
+}
+
+spec fn zeros(count: Int) -> [Int] {
+  claim result.size == max(count, 0) and (every item in result { item == 0 })
+
+  if count <= 0 { [] } else { zeros(count - 1) + [0] }
+}
+
+fn pack(cells: [Units]) -> List<Packed> {
+  proved require cells.size == cell_count
+  claim unpacked(result) == cells
+
+  var packed = List<Packed>(), gap = 0
+  for at, units in cells {
+    invariant 0 <= gap <= at and unpacked(packed) + zeros(gap) == cells[..at]
+
+    if units == 0 {
+      gap += 1
+      continue
+    }
+
+    if gap > 0 { packed.push(-gap) }
+    packed.push(units)
+    gap = 0
+  }
+
+  if gap > 0 { packed.push(-gap) }
+  packed
+}
+
+// This stops at a grid's worth, since a few damaged bytes could ask for any amount.
+fn unpack(packed: [Packed]) -> List<Units>? {
+  claim if result is some(cells) { cells == unpacked(packed) }
+  claim (result is none) == (unpacked(packed).size > cell_count)
+
+  var cells = List<Units>()
+  for at, item in packed {
+    invariant cells == unpacked(packed[..at]) and cells.size <= cell_count
+
+    if item < 0 { cells.grow_by(-item, 0) } else { cells.push(item) }
+    if cells.size > cell_count {
+      proof only_grows(packed, at + 1)
+      return none
+    }
+  }
+
+  cells
+}
+
+proof fn only_grows(packed: [Packed], count: Int) {
+  require 0 <= count <= packed.size
+  claim unpacked(packed[..count]).size <= unpacked(packed).size
+
+  if count < packed.size { only_grows(packed[..packed.size - 1], count) }
+}

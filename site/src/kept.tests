@@ -1,0 +1,88 @@
+import ./sauces { Sauce }
+
+test "any design reads back as it was written" (
+  pours: [(Sauce, Cell, Units)],
+  melts: [(Cell, Melt)],
+  warmth: Warmth,
+  line: Line,
+) {
+  set_time_limit(2m)
+  var dish = Dish()
+  for (sauce, cell, units) in pours { dish.pour(sauce, cell, units) }
+  for (cell, melt) in melts { dish.set_melt(cell, melt) }
+  kept = Kept { dish, warmth, line }
+  expect Kept.read(kept.write()) == kept
+}
+
+// A browser has room for about five million characters.
+test "the fullest design reads back, and takes under a megabyte" {
+  set_time_limit(2m)
+  var dish = Dish()
+  for cell in 0..cell_count {
+    for sauce in Sauce.all {
+      dish.pour(sauce, cell, if cell % 4 == 0 { 1100 } else { 100 })
+    }
+
+    dish.set_melt(cell, 1000)
+  }
+
+  kept = Kept { dish, warmth: :hot, line: :alpine }
+  expect kept.write().size < 1_000_000 and Kept.read(kept.write()) == kept
+}
+
+fn sample() -> Kept {
+  var dish = Dish()
+  for sauce in Sauce.all { dish.pour(sauce, 100 * Int(sauce), 10 + Int(sauce)) }
+  dish.pour(:butter, 601, 5)
+  dish.set_melt(601, 400)
+  Kept { dish, warmth: :warm, line: :coast }
+}
+
+const sample_body = `{"line":"coast","warmth":"warm","layers":[`
+  + `{"spoon":9374990,"cells":[10,-25599]},`
+  + `{"spoon":9374989,"cells":[-100,11,-25499]},`
+  + `{"spoon":9374988,"cells":[-200,12,-25399]},`
+  + `{"spoon":9374987,"cells":[-300,13,-25299]},`
+  + `{"spoon":9374986,"cells":[-400,14,-25199]},`
+  + `{"spoon":9374985,"cells":[-500,15,-25099]},`
+  + `{"spoon":9374979,"cells":[-600,16,5,-24998]}`
+  + `],"melts":[-601,400,-24998]}`
+
+test "a design that's already in a player's browser still reads" {
+  expect Kept.read("2994094855 {sample_body}") == sample()
+}
+
+test "text that's cut short, or that has any one character changed, isn't read" {
+  text = sample().write()
+  for at in 0..text.size {
+    expect Kept.read(text.first_bytes(at)) is none
+    for other in ["0", "7", "-", " ", "é"] {
+      damaged = "{text.first_bytes(at)}{other}{text[at + 1..].utf8_lossy()}"
+      expect damaged == text or Kept.read(damaged) is none
+    }
+  }
+}
+
+test "a unit that has moved to the next cell is noticed, though the sauce still comes to 75 ml" {
+  text = sample().write()
+  expect text.contains("16,5") and Kept.read(text.replace("16,5", "15,6")) is none
+}
+
+test "even under a good checksum, only a whole dish with 75 ml of each sauce is read" {
+  (right, wrong) = each(
+    ("-400,14", "-400,15"),
+    ("-400,14", "-400,13"),
+    ("9374990", "9374991"),
+    ("16,5", "22,-1"),
+    ("[10,-25599]", "[10,-25598]"),
+    ("[10,-25599]", "[10,-25600]"),
+    ("[10,-25599]", "[10,-99999999999]"),
+    (`{"spoon":9374990,"cells":[10,-25599]},`, ""),
+    (`"layers":[`, `"layers":[{"spoon":9375000,"cells":[-25600]},`),
+    ("-601,400", "-601,1001"),
+    ("-601,400", "-600,400"),
+    ("coast", "moon"),
+  )
+  expect Kept.read(seal(sample_body)) == sample()
+  expect Kept.read(seal(sample_body.replace(right, wrong))) is none
+}
