@@ -5,7 +5,12 @@ import ./recipes { Recipe }
 import ./script { Cue }
 import ./service { Service }
 
-pub type Chef { pub readonly recipe: Recipe, cues: List<Cue>, next: Size = 0, works_on: Bool }
+pub type Chef {
+  pub readonly recipe: Recipe,
+  cues: List<Cue>,
+  next: Size = 0,
+  pub readonly works_on: Bool,
+}
 
 // How long a dish is left to be looked at, before it's sent and after it arrives.
 const admiring_ticks = 2 * ticks_per_second
@@ -23,6 +28,9 @@ pub fn Chef.new(recipe: Recipe, works_on: Bool = false) -> Chef {
 }
 
 pub fn Chef.is_done(self) -> Bool { @next >= @cues.size }
+
+// What's on the plate is a special that the player asked for, or the start of one.
+pub fn Chef.has_begun_request(self) -> Bool { not @works_on and @next > 0 }
 
 // Gives the commands for one tick.
 pub fn Chef.work(edit self, edit service: Service) {

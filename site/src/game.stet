@@ -4,6 +4,7 @@ import ./chef { Chef }
 import ./dish { Dish }
 import ./flow { level }
 import ./heat { Warmth }
+import ./kept { Kept }
 import ./physics { after_tick, has_settled, is_at_rest }
 import ./recipes { Recipe }
 import ./service { Command, Service }
@@ -14,11 +15,13 @@ pub type Input = give(Command) | ask_chef(Recipe) | take_over | undo | redo
 pub data Design { dish: Dish, warmth: Warmth }
 
 // A stroke becomes an undo step when it first makes a difference, and from then on it `has_step`.
+// `to_keep` is the design after the player's latest change, until the page takes it to store.
 pub type Game {
   pub readonly service: Service,
   pub readonly chef: Chef?,
   pub readonly history: History<Design>,
   has_step: Bool = false,
+  to_keep: Kept? = none,
 }
 
 // Each step is a copy of the whole dish, which is about a megabyte.
@@ -57,6 +60,33 @@ pub fn Game.handle(edit self, input: Input) {
     identical(@history, after_recording(old @history, (old self).design()))
   }
 
+  // The design is kept when the player changes it, or sends it out. A stroke counts at its end.
+  claim if input is :give(:fresh_plate)
+      or (input is :give(:send_out) and old @service.phase is :plating)
+      or (input is (:undo | :redo) and @design() != (old self).design())
+      or @service.warmth != old @service.warmth
+      or @service.line != old @service.line
+      or ((old self).has_stroke_to_keep() and @service.stroke is none) {
+    @to_keep == @as_it_stands()
+  }
+
+  claim if (old self).has_special_to_keep() and @chef is none { @to_keep is not none }
+
+  // Someone who's only looking, or picking up a utensil, never loses the design that's kept.
+  claim if not (old self).has_stroke_to_keep()
+      and not (old self).has_special_to_keep()
+      and match input {
+        :give(:fresh_plate) => false
+        :give(:send_out) => old @service.phase is not :plating
+        :give(:pick_warmth(_)) => @service.warmth == old @service.warmth
+        :give(:pick_line(_)) => @service.line == old @service.line
+        :undo => not old @history.can_undo()
+        :redo => not old @history.can_redo()
+        else => true
+      } {
+    identical(@to_keep, old @to_keep)
+  }
+
   claim never panics
 
   match input {
@@ -67,6 +97,7 @@ pub fn Game.handle(edit self, input: Input) {
       @obey_player(command)
     }
     :ask_chef(recipe) => {
+      if @has_stroke_to_keep() or @has_special_to_keep() { @keep() }
       @remember(@design())
       @chef = Chef(recipe)
     }
@@ -75,9 +106,16 @@ pub fn Game.handle(edit self, input: Input) {
       @dismiss_chef()
       if @service.phase is not :plating { return }
       var design = @design()
-      if input is :undo { @history.undo(edit design) } else { @history.redo(edit design) }
+      ends_stroke = @has_stroke_to_keep()
+      has_moved = if input is :undo {
+        @history.undo(edit design)
+      } else {
+        @history.redo(edit design)
+      }
+
       @service.start_from(design.dish)
       @service.obey(:pick_warmth(design.warmth))
+      if has_moved or ends_stroke { @keep() }
     }
   }
 }
@@ -89,16 +127,41 @@ fn Game.obey_player(edit self, command: Command) {
     return
   }
 
-  if command is :press(_) { @has_step = false }
+  had_stroke = @has_stroke_to_keep()
+  if command is :press(_) {
+    if had_stroke { @keep() }
+    @has_step = false
+  }
+
+  is_kept = @is_kept_after(command)
   before = @design()
   @service.obey(command)
   if @design() != before { @remember(before) }
+  if is_kept or (had_stroke and @service.stroke is none) { @keep() }
+}
+
+fn Game.is_kept_after(self, command: Command) -> Bool {
+  is_plating = @service.phase is :plating
+  match command {
+    :fresh_plate => true
+    :send_out => is_plating
+    :pick_warmth(warmth) => is_plating and warmth != @service.warmth
+    :pick_line(line) => is_plating and line != @service.line
+    else => false
+  }
 }
 
 // The player has a utensil down, which has made no difference so far.
 fn Game.is_stroke_idle(self) -> Bool {
   @chef is none and @service.stroke is not none and not @has_step
 }
+
+// The player has a utensil down, which has changed the design.
+fn Game.has_stroke_to_keep(self) -> Bool {
+  @chef is none and @service.stroke is not none and @has_step
+}
+
+fn Game.has_special_to_keep(self) -> Bool { @chef?.has_begun_request() == true }
 
 // Undo brings back a design as it was plated, and not what a ride made of it.
 fn Game.design(self) -> Design {
@@ -113,7 +176,17 @@ fn Game.remember(edit self, take before: Design) {
   @has_step = true
 }
 
+fn Game.as_it_stands(self) -> Kept {
+  Design { dish, warmth } = @design()
+  Kept { dish, warmth, line: @service.line }
+}
+
+fn Game.keep(edit self) { @to_keep = @as_it_stands() }
+
+pub fn Game.take_design_to_keep(edit self) -> Kept? { @to_keep.take() }
+
 fn Game.dismiss_chef(edit self) {
+  if @has_special_to_keep() { @keep() }
   if @chef.take() is not none { @service.obey(:leave) }
 }
 
@@ -129,11 +202,15 @@ pub fn Game.tick(edit self) {
   // Time alone takes no undo step.
   claim if old @chef is none and old @service.stroke is none { identical(@history, old @history) }
 
+  // Nor does it keep anything, but for a special that was asked for, as the chef finishes it.
+  claim identical(@to_keep, old @to_keep) or (old @chef?.works_on == false and @chef is none)
+  claim if old @chef?.works_on == false and @chef is none { @to_keep is not none }
+
   // That leaves out the count of ticks, which would take billions of years to overflow.
   claim never panics except [Service.tick]
 
   if edit @chef is some(chef) { chef.work(edit @service) }
-  if @chef?.is_done() == true { @chef = none }
+  if @chef?.is_done() == true { @dismiss_chef() }
   if not @is_stroke_idle() {
     @service.tick()
     return

@@ -2,6 +2,7 @@ import vectors { vec2 }
 import ./brush { Point }
 import ./heat { Warmth }
 import ./helpers { depth_at }
+import ./railway { Line }
 import ./sauces { Sauce }
 import ./stroke { Tool }
 import ./verdict { Verdict }
@@ -37,7 +38,7 @@ test "left alone, the chef sends a dish out and then starts the next" {
   }
 
   expect has_delivered and game.service.phase == :plating
-  expect game.chef?.recipe == Recipe.crater
+  expect game.chef?.recipe == Recipe.crater and game.take_design_to_keep() is none
 }
 
 // The service's clock is left still, since only the chef's commands matter here.
@@ -166,6 +167,7 @@ fn soaking_game() -> Game {
   game.dab(11.0)
   for _ in 0..30 { game.tick() }
   game.history.clear()
+  _ = game.take_design_to_keep()
   game
 }
 
@@ -192,6 +194,7 @@ test "a stroke is one step if it makes a difference, however late, and otherwise
   before = game.service.dish
   game.use(tool, from: vec2(from, 0.0), to: vec2(to, 0.0), ticks: 40)
   expect game.service.dish != before and game.history.can_undo() == is_step
+  expect game.take_design_to_keep()?.dish == if is_step { game.service.dish } else { none }
 
   game.handle(:undo)
   expect not game.history.can_undo()
@@ -207,6 +210,7 @@ type Step =
   | dot(Place)
   | miss(Tool)
   | warm(Warmth)
+  | line(Line)
   | special(Recipe)
   | undo
   | redo
@@ -221,6 +225,7 @@ fn Game.take_step(edit self, step: Step) {
     :dot(place) => @dab(F64(x_at(place)))
     :miss(tool) => @use(tool, from: vec2(90.0, 0.0), to: vec2(90.0, 30.0))
     :warm(warmth) => @handle(:give(:pick_warmth(warmth)))
+    :line(line) => @handle(:give(:pick_line(line)))
     :special(recipe) => {
       @handle(:ask_chef(recipe))
       @tick()
@@ -234,10 +239,10 @@ fn Game.take_step(edit self, step: Step) {
   }
 }
 
-test "undo and redo agree with a plain list of designs" (steps: [Step; 24]) {
+test "undo, redo and what's kept agree with a plain list of designs" (steps: [Step; 24]) {
   set_time_limit(2m)
   var game = Game()
-  var designs: List<Sketch> = [Sketch {}], at = 0, is_out = false
+  var designs: List<Sketch> = [Sketch {}], at = 0, is_out = false, line = Line.meadow
   for step in steps {
     game.take_step(step)
 
@@ -253,6 +258,17 @@ test "undo and redo agree with a plain list of designs" (steps: [Step; 24]) {
       else => none
     }
 
+    is_kept = next is not none or match step {
+      :undo => not is_out and at > 0
+      :redo => not is_out and at + 1 < designs.size
+      :line(picked) => not is_out and picked != line
+      :send_out => not is_out
+      :fresh_plate => true
+      else => false
+    }
+
+    if step is :line(picked) and not is_out { line = picked }
+    if step is :special(recipe) { line = recipe.line }
     if next is some(design) { (designs, at) = (designs[..=at] + [design], at + 1) }
     match step {
       :undo if not is_out and at > 0 => at -= 1
@@ -268,7 +284,85 @@ test "undo and redo agree with a plain list of designs" (steps: [Step; 24]) {
     for place in Place.all {
       expect (depth_at(game.service.dish, x_at(place), 0) > 0) == designs[at].dots.has(place)
     }
+
+    shown = Kept { dish: game.service.dish, warmth: designs[at].warmth, line }
+    expect game.take_design_to_keep() == if is_kept { shown } else { none }
   }
+}
+
+test "a stroke is kept when it ends, however it ends, and not before" {
+  ending: Input = each(
+    Input.give(:lift),
+    :give(:leave),
+    :give(:pick_tool(:tip)),
+    :give(:pick_sauce(:oil)),
+    :give(:press(vec2(30.0, 0.0))),
+    :give(:send_out),
+    :ask_chef(:crater),
+    :redo,
+  )
+  var game = Game()
+  for command in [:pick_tool(:spoon), Command.press(vec2(0.0, 0.0)), :point(vec2(9.0, 0.0))] {
+    game.handle(:give(command))
+    game.tick()
+  }
+
+  expect game.take_design_to_keep() is none
+  plated = game.service.dish
+  game.handle(ending)
+  game.tick()
+  expect game.take_design_to_keep()?.dish == plated
+}
+
+test "a special that's asked for is kept as the chef finishes it, and time keeps no more" {
+  set_time_limit(2m)
+  var game = Game()
+  game.handle(:ask_chef(:folly))
+  while game.chef is not none {
+    expect game.take_design_to_keep() is none
+    game.tick()
+  }
+
+  kept = game.take_design_to_keep() else panic("it wasn't kept")
+  expect (kept.warmth, kept.line) == (:hot, :coast)
+  for sauce in Sauce.all {
+    expect kept.dish.on_spoon(sauce) == game.service.dish.on_spoon(sauce)
+  }
+
+  for _ in 0..60 { game.tick() }
+  expect game.service.dish != kept.dish and game.take_design_to_keep() is none
+}
+
+test "a special that's interrupted is kept as far as the chef had got" {
+  interruption: Input = each(
+    Input.take_over,
+    :give(:pick_tool(:tip)),
+    :give(:press(vec2(0.0, 0.0))),
+    :ask_chef(:folly),
+    :redo,
+  )
+  var game = Game()
+  game.handle(:ask_chef(:crater))
+  for _ in 0..60 { game.tick() }
+  so_far = game.service.dish
+  game.handle(interruption)
+  expect so_far != Dish()
+  expect game.take_design_to_keep() == Kept { dish: so_far, warmth: :cold, line: :alpine }
+}
+
+test "the chef's own plate isn't kept when the player takes over and changes nothing" {
+  inputs: List<Input> = each(
+    [Input.take_over].list(),
+    [:undo, :redo],
+    [:give(:pick_sauce(:oil)), :give(:pick_tool(:tip))],
+    [:give(:pick_warmth(:cold)), :give(:pick_line(:meadow)), :give(:take_back)],
+    [:give(:press(vec2(90.0, 0.0))), :give(:lift)],
+    [:ask_chef(:crater), :take_over],
+  )
+  var game = Game.with_chef_at_work()
+  for input in inputs { game.handle(input) }
+  game.tick()
+  expect game.chef is none and game.take_design_to_keep() is none
 }
 
 // Whatever the player does, wherever the pointer goes, nothing panics and nothing is lost.
