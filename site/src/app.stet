@@ -10,6 +10,9 @@ import ./views/ledger { Ledger }
 import ./views/station { Spoons, Utensils }
 import ./views/ticket { Ticket }
 
+// No other code can replace or erase the design that's kept.
+claim never uses Storage.set except [session.store]
+
 type Sheet = ledger | help
 
 view Page() {

@@ -2,6 +2,10 @@
 import test_tabs {
   BoundingBox, BrowserTab, TestColor, becomes_true, css, open_blank_tab, open_tab, wait,
 }
+import ./dish { Dish }
+import ./helpers { lay_disc }
+import ./kept { Kept }
+import ./sauces { Sauce }
 import ./stroke { Tool }
 import ./views/help
 
@@ -685,4 +689,112 @@ test "whatever the player did last, a reload shows the design as they left it" {
     expect (change, design_shown(tab), is_chef_plating(tab)) == (change, design, false)
     last = design
   }
+}
+
+test "a dish that was riding or delivered comes back as it left the kitchen" {
+  set_time_limit(10m)
+  tab = open_with_special("Crater lake")
+  wait_for_chef(tab)
+  tab.click("Send it out")
+  first_sent = tab.stored(:local, "design")
+  wait(10s)
+  expect tab.texts(css(".stretch")) == ["Spiral Tunnel"]
+  tab.reload()
+  expect tab.is_visible("Send it out") and tab.stored(:local, "design") == first_sent
+  ledger = ledger_of(tab)
+  expect ledger.all(row => row.ends_with(" 0.0 ml 75.0 ml")) and tab.count(css(".order .met")) == 2
+
+  tab.click("Send it out")
+  second_sent = tab.stored(:local, "design")
+  wait(30s)
+  expect tab.name_of(css(".stars")) == "3 of 3 stars"
+  tab.reload()
+  expect tab.stored(:local, "design") == second_sent and second_sent != first_sent
+  expect ledger_of(tab) == ledger and not is_chef_plating(tab)
+}
+
+test "a stain is kept too, and a fresh plate opens on the chef" {
+  set_time_limit(10m)
+  tab = open_without_gpu()
+  for key in ["f", "1", "w"] { tab.press(key) }
+  point_at(tab, 45.0, 0.0)
+  tab.pointer_down()
+  point_at(tab, 70.0, 0.0)
+  tab.pointer_up()
+  wait(2s)
+  ledger = ledger_of(tab)
+  expect figures_in(ledger[0])[2] > 0
+  tab.reload()
+  wait(2s)
+  expect ledger_of(tab) == ledger
+
+  for key in ["f", "ctrl+z"] { tab.press(key) }
+  tab.reload()
+  expect ledger_of(tab) == ledger
+
+  tab.click("Fresh plate")
+  tab.reload()
+  expect tab.has_text(css(".hint"), "The chef is plating “Two comets”")
+}
+
+fn dot_beet(tab: BrowserTab, x: F64) {
+  for key in ["3", "d"] { tab.press(key) }
+  point_at(tab, x, 0.0)
+  tab.pointer_down()
+  tab.pointer_up()
+}
+
+// The ledger's figure for each sauce on the plate, in tenths of a milliliter.
+fn plated_in(tab: BrowserTab) -> List<Int> { ledger_of(tab).map(row => figures_in(row)[0]) }
+
+test "the chef's plates in one tab don't replace the player's from another" {
+  set_time_limit(10m)
+  (first, second) = (open_without_gpu(), open_without_gpu())
+  second.click("Fresh plate")
+  dot_beet(second, 0.0)
+  wait(45s)
+  expect first.has_text(css(".hint"), "The chef is plating “Crater lake”")
+  first.reload()
+  expect plated_in(first) == [0, 0, 2, 0, 0, 0, 0] and not is_chef_plating(first)
+}
+
+test "of two tabs' designs the later is kept, and neither plate changes" {
+  set_time_limit(10m)
+  (first, second) = (open_without_gpu(), open_without_gpu())
+  for tab in [first, second] { tab.click("Fresh plate") }
+
+  // This tab is hidden before its next frame, and comes back after the other has plated.
+  dot_beet(first, 0.0)
+  first.hide()
+  for x in [-20.0, 20.0] { dot_beet(second, x) }
+  wait(1s)
+  first.show()
+  wait(1s)
+  expect (plated_in(first)[2], plated_in(second)[2]) == (2, 4)
+  first.reload()
+  expect plated_in(first)[2] == 4
+}
+
+// Emptying the spoons by hand takes minutes in a test, so the page starts with them just emptied.
+// A dish that's sent before the page's first frame is kept again exactly as it opened.
+test "a plate with all seven spoons on it comes back cell for cell" {
+  set_time_limit(10m)
+  var emptied = Dish()
+  for at, sauce in Sauce.all { lay_disc(edit emptied, sauce, at * 6 - 18, 0, 47, 1400) }
+  tab = open_blank_tab()
+  tab.store(:local, "design", Kept { dish: emptied, warmth: :hot, line: :coast }.write())
+  tab.visit("/")
+  wait(500ms)
+  tab.press("o")
+  text = tab.stored(:local, "design") else panic("nothing is stored")
+  sent = Kept.read(text)?.dish else panic("it can't be read")
+  expect Sauce.all.all(sauce => sent.on_spoon(sauce) == 0) and sent.layers != emptied.layers
+  expect Sauce.all.any(sauce => sent.tally(sauce).cloth > 0)
+  expect sent.melts.any(melt => 0 < melt < 1000)
+
+  wait(200ms)
+  tab.reload()
+  tab.press("o")
+  wait(20ms)
+  expect tab.is_visible("Take it back") and tab.stored(:local, "design") == text
 }

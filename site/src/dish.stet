@@ -41,6 +41,9 @@ pub fn Dish.amount(self, sauce: Sauce, cell: Cell) -> Units { @layers[Int(sauce)
 
 pub fn Dish.on_spoon(self, sauce: Sauce) -> Units { @layers[Int(sauce)].spoon }
 
+// There's no sauce on the plate or the cloth.
+pub fn Dish.is_bare(self) -> Bool { @layers.all(layer => layer.spoon == portion) }
+
 pub spec fn Dish.has(self, texture: Texture, cell: Cell) -> Bool {
   any sauce: Sauce { sauce.texture == texture and @amount(sauce, cell) > 0 }
 }

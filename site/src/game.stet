@@ -7,6 +7,7 @@ import ./heat { Warmth }
 import ./kept { Kept }
 import ./physics { after_tick, has_settled, is_at_rest }
 import ./recipes { Recipe }
+import ./sauces { Sauce, portion }
 import ./service { Command, Service }
 
 pub type Input = give(Command) | ask_chef(Recipe) | take_over | undo | redo
@@ -38,6 +39,22 @@ pub fn Game.with_chef_at_work() -> Game {
   var game = Game(), chef = Chef(:comets, works_on: true)
   for _ in 0..head_start { chef.work(edit game.service) }
   Game { ..game, chef }
+}
+
+// The game that the page opens on.
+pub fn Game.opening(take kept: Kept?) -> Game {
+  claim if kept is some(design) and (any sauce: Sauce { design.dish.on_spoon(sauce) < portion }) {
+    result.as_it_stands() == design and result.service.phase is :plating and result.chef is none
+  } else {
+    result.chef?.works_on == true
+  }
+
+  claim result.to_keep is none
+
+  match take kept {
+    some(design) if not design.dish.is_bare() => Game { ..Game(), service: Service.resume(design) }
+    else => Game.with_chef_at_work()
+  }
 }
 
 pub fn Game.handle(edit self, input: Input) {

@@ -3,7 +3,6 @@ import ./brush { Point }
 import ./heat { Warmth }
 import ./helpers { depth_at }
 import ./railway { Line }
-import ./sauces { Sauce }
 import ./stroke { Tool }
 import ./verdict { Verdict }
 
@@ -390,4 +389,21 @@ test "any play keeps every unit of every sauce" (moves: [Move; 8]) {
   }
 
   for layer in game.service.dish.layers { expect layer.cells.sum() + layer.spoon == 75 * 125_000 }
+}
+
+test "the game opens on a kept design with no time passed, and on the chef if it's bare" {
+  var game = soaking_game()
+  for command in [Command.pick_line(:alpine), :pick_warmth(:hot), :send_out] {
+    game.handle(:give(command))
+  }
+
+  sent = game.service.sent
+  for _ in 0..30 { game.tick() }
+  opened = Game.opening(game.take_design_to_keep())
+  expect opened.service.dish == sent and opened.service.phase == :plating and opened.chef is none
+  expect (opened.service.line, opened.service.warmth) == (:alpine, :hot)
+  expect not opened.history.can_undo() and not opened.history.can_redo()
+
+  game.handle(:give(:fresh_plate))
+  expect Game.opening(game.take_design_to_keep()).service == Game.with_chef_at_work().service
 }

@@ -4,6 +4,7 @@ import ./dish { Dish }
 import ./flow { Tilt, level }
 import ./grid { Cell }
 import ./heat { Warmth }
+import ./kept { Kept }
 import ./physics {
   after_tick, has_settled, is_at_rest, pass_tick, spares_what_holds, warms_what_holds,
 }
@@ -52,6 +53,11 @@ pub type Service {
   }
 
 pub fn Service.new() -> Service { Service {} }
+
+pub fn Service.resume(take kept: Kept) -> Service {
+  Kept { dish, warmth, line } = take kept
+  Service { dish, warmth, line }
+}
 
 pub fn Service.obey(edit self, command: Command) {
   // What's shown as having left the kitchen really did, and nobody can touch it up on the way.

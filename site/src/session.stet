@@ -3,6 +3,7 @@ import browser
 import gpu
 import graphics
 import ./game { Game, Input }
+import ./kept { Kept }
 import ./measure
 import ./physics { ticks_per_second }
 import ./scene/scene { Scene }
@@ -34,28 +35,51 @@ task find_gpu {
   }
 }
 
+// This is read only as the page opens, so another tab's design never changes this one's plate.
+const storage_key = "design"
+
+fn bring_back() -> Kept? { Kept.read(try Storage.get(:local, storage_key)) }
+
+fn store(kept: Kept) { _ = Storage.set(:local, storage_key, kept.write()) }
+
 // A hidden tab gets no frames, and a slow device can't catch up, so a frame has at most this many.
 const most_ticks_per_frame = 4.25
 
+// An input doesn't wait for a frame, since the page may be hidden or reloaded before there is one.
+fn next_frame_or_input() -> F64? {
+  await race(
+    () => some(await Window.next_frame()),
+    () => {
+      await until not @inputs.is_empty()
+      none
+    },
+  )
+}
+
 task serve {
-  var game = Game.with_chef_at_work(), scene = Scene()
+  var game = Game.opening(bring_back()), scene = Scene()
+  @status = Status.of(game)
   var last_frame = await Window.next_frame(), ticks_due = 0.25
   loop {
-    now = await Window.next_frame()
-    ticks_due =
-      min(ticks_due + (now - last_frame) / 1000.0 * ticks_per_second, most_ticks_per_frame)
-    last_frame = now
+    frame = await next_frame_or_input()
     for input in replace(edit @inputs, []) { game.handle(input) }
-    while ticks_due >= 1.0 {
-      game.tick()
-      scene.tick(game.service)
-      ticks_due -= 1.0
+    if frame is some(now) {
+      ticks_due =
+        min(ticks_due + (now - last_frame) / 1000.0 * ticks_per_second, most_ticks_per_frame)
+      last_frame = now
+      while ticks_due >= 1.0 {
+        game.tick()
+        scene.tick(game.service)
+        ticks_due -= 1.0
+      }
+
+      @status = Status.of(game)
+      if @has_gpu == true and @screen is some(canvas) and measure.layout() is some(layout) {
+        graphics.resize_to_display(canvas)
+        scene.draw(canvas, game.service, layout)
+      }
     }
 
-    @status = Status.of(game)
-    if @has_gpu == true and @screen is some(canvas) and measure.layout() is some(layout) {
-      graphics.resize_to_display(canvas)
-      scene.draw(canvas, game.service, layout)
-    }
+    if game.take_design_to_keep() is some(kept) { store(kept) }
   }
 }
