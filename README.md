@@ -11,9 +11,17 @@ Plate a design in purées and sauces, send it out, and see what's left of it onc
 
 The scales on the window sill show where all the sauce is, and the question mark lists the keys. To plate by keyboard, Tab to the plate: the arrows move the utensil, and Space holds it down.
 
-## Open questions
+## Keeping the design
 
-- **Should a design outlast a reload?** Nothing is saved, so closing or reloading the page loses the design and its undo steps, with no warning. The page could keep the last design in the browser, and open on that in place of the chef.
+The browser keeps one design: every unit of each sauce, in its cell or on its spoon, how far the butter has melted, the plate's warmth and the line. It comes back exactly as it was kept, or not at all, and nothing but the player's own doing replaces it.
+
+- It's kept as it stands when the player ends a stroke that changed it, undoes, redoes, takes a fresh plate, changes the warmth or the line, or sends it out. A special that the player asked for is kept once the chef finishes it or is interrupted. A reload in the middle of a stroke or a special brings back what was kept before.
+- Time alone keeps nothing, and nor do the plates that the chef makes unasked. Nor does an undo or a redo with no step to take, or picking the warmth or the line that's already picked. With two tabs open, the later change is the one that's kept, and neither tab's plate changes because of the other.
+- The page opens on the kept design, in the kitchen, with the chef standing aside and nothing to undo or redo. No time has passed for the sauce. A dish that was riding or delivered comes back as it left the kitchen. The utensil and the sauce that were picked aren't kept.
+- If nothing is kept, or the kept design has no sauce on the plate or the cloth, the page opens on the chef.
+- If what's kept can't be read, fails its checksum, or has a sauce that doesn't come to exactly 75 ml, none of it is used. The page opens on the chef, and says that the last design couldn't be brought back.
+- If the browser won't store a design, play goes on, and the page says that it won't outlast a reload. What was kept before stays.
+- Either notice lies over the scenery, clear of the plate and the controls, and goes once a design is kept.
 
 ## Choices where the brief is silent
 

@@ -57,6 +57,19 @@ h1 {
   letter-spacing: 0.09em;
 }
 
+/* A notice lies over the scenery, where it covers nothing else and moves nothing. */
+.notice {
+  grid-area: window;
+  place-self: start center;
+  position: relative;
+  width: auto;
+  margin: 0.25rem;
+  padding: 0.15rem 0.6rem;
+  font-size: 0.8rem;
+  line-height: 1.2;
+  box-shadow: 0 1px 4px #000a;
+}
+
 /* The GPU draws a plate in #plate, another in #sent, and a glass and a saucer in #setting. */
 .stage {
   grid-area: stage;

@@ -57,6 +57,9 @@ view Page() {
         <Icon name={icons.circle_question_mark}/>
       </button>
     </header>
+    if session.notice is some(notice) {
+      <p class="notice alert warning" role="alert">{notice.text}</p>
+    }
     <div class="stage">
       if @is_delivered {
         <figure><div id="sent"></div><figcaption>"As it left the kitchen"</figcaption></figure>

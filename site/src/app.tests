@@ -540,7 +540,7 @@ fn inside_of(box: BoundingBox) -> BoundingBox {
 // The slip scrolls if it's too tall, so it counts as one part.
 fn fits(tab: BrowserTab, width: Int, height: Int) -> Bool {
   tab.resize(width, height)
-  parts = css("#wall > *, .spoons button, .utensils button, .hint, .stage figure, .ticket")
+  parts = css("#wall > *, .notice, .spoons button, .utensils button, .hint, .stage figure, .ticket")
   boxes = tab.bounding_boxes(parts).map(inside_of)
   for i, box in boxes {
     if box.x < 0.0 or box.x + box.width > F64(width) { return false }
@@ -797,4 +797,71 @@ test "a plate with all seven spoons on it comes back cell for cell" {
   tab.press("o")
   wait(20ms)
   expect tab.is_visible("Take it back") and tab.stored(:local, "design") == text
+}
+
+const unreadable = "The last design couldn't be brought back."
+const unstored = "This design won't outlast a reload, since the browser won't store it."
+
+type Damage = cut_off | other_text | one_more_gravy
+
+fn damaged(text: Str, damage: Damage) -> Text {
+  match damage {
+    :cut_off => text.first_bytes(text.size / 2)
+    :other_text => "Leaves on the line"
+    :one_more_gravy => {
+      // Gravy is the fifth sauce, and none is on this plate.
+      var parts = text.split_text(`"cells":`).map(part => "{part}")
+      parts[5] = parts[5].replace("[-25600]", "[-12880,1,-12719]")
+      parts.join(`"cells":`)
+    }
+  }
+}
+
+test "a damaged design isn't used, the page says so, and the next is kept as usual" {
+  set_time_limit(10m)
+  tab = open_without_gpu()
+  tab.click("Fresh plate")
+  dot_beet(tab, 0.0)
+  for damage in Damage.all {
+    text = damaged(tab.stored(:local, "design") else panic("nothing is stored"), damage)
+    tab.store(:local, "design", text)
+    tab.reload()
+    wait(1s)
+    expect is_chef_plating(tab) and tab.texts(css(".notice")) == [unreadable]
+    expect tab.stored(:local, "design") == text
+
+    tab.click("Fresh plate")
+    dot_beet(tab, 0.0)
+    expect tab.count(css(".notice")) == 0
+    tab.reload()
+    expect plated_in(tab) == [0, 0, 2, 0, 0, 0, 0] and tab.count(css(".notice")) == 0
+  }
+}
+
+test "while the browser's storage is full, play goes on and the page says so" {
+  set_time_limit(10m)
+  tab = open_without_gpu()
+  expect tab.count(css(".notice")) == 0
+  tab.set_storage_full(true)
+  tab.click("Fresh plate")
+  dot_beet(tab, -20.0)
+  expect plated_in(tab)[2] == 2 and tab.texts(css(".notice")) == [unstored]
+
+  tab.set_storage_full(false)
+  dot_beet(tab, 20.0)
+  expect tab.count(css(".notice")) == 0
+  tab.reload()
+  expect plated_in(tab)[2] == 4
+}
+
+test "in any window, neither notice covers the plate or a control" {
+  set_time_limit(10m)
+  tab = open_blank_tab()
+  tab.set_frame_rate(15)
+  tab.store(:local, "design", "")
+  tab.visit("/")
+  expect tab.is_visible(unreadable) and windows_that_dont_fit(tab) == []
+  tab.set_storage_full(true)
+  tab.press("f")
+  expect tab.is_visible(unstored) and windows_that_dont_fit(tab) == []
 }

@@ -10,8 +10,14 @@ import ./scene/scene { Scene }
 import ./service { Command }
 import ./status { Status }
 
+pub table Notice | text: Str {
+  unreadable     | "The last design couldn't be brought back."
+  unstored       | "This design won't outlast a reload, since the browser won't store it."
+}
+
 pub var status = Status.of(Game())
 pub var has_gpu: Bool? = none
+pub var notice: Notice? = none
 var screen: HTMLCanvasElement? = none
 var inputs: List<Input> = []
 
@@ -38,9 +44,15 @@ task find_gpu {
 // This is read only as the page opens, so another tab's design never changes this one's plate.
 const storage_key = "design"
 
-fn bring_back() -> Kept? { Kept.read(try Storage.get(:local, storage_key)) }
+fn bring_back() -> Kept? {
+  kept = Kept.read(try Storage.get(:local, storage_key))
+  if kept is none { @notice = :unreadable }
+  kept
+}
 
-fn store(kept: Kept) { _ = Storage.set(:local, storage_key, kept.write()) }
+fn store(kept: Kept) {
+  @notice = if Storage.set(:local, storage_key, kept.write()) { none } else { :unstored }
+}
 
 // A hidden tab gets no frames, and a slow device can't catch up, so a frame has at most this many.
 const most_ticks_per_frame = 4.25
