@@ -462,6 +462,17 @@ test "the arrows take over from the chef, and draw the way that they point" {
   expect colors == ["beet", "china", "china"]
 }
 
+test "Tip marks where the hand is, and the plate stays level until it's pressed" {
+  set_time_limit(10m)
+  tab = open_with_chef()
+  for key in ["f", "t", "tab"] { tab.press(key) }
+  hold(tab, "right", 1s)
+  look(tab)
+  expect name_of(color_on_plate(tab, 31.0, 0.0)) != "china"
+  expect name_of(color_on_plate(tab, -31.0, 0.0)) == "china"
+  for x in [-58.05, 58.05] { expect name_of(color_on_plate(tab, x, 0.0)) == "navy" }
+}
+
 test "keys that are still down when the focus leaves the plate stop pouring" {
   set_time_limit(10m)
   tab = open_with_keyboard()
