@@ -162,6 +162,36 @@ test "the utensil follows the pointer, with its sauce in it" {
   expect name_of(color_on_plate(tab, 20.0, -10.0)) == "china"
 }
 
+// A skewer is only a pixel or two wide, so this takes a patch of them.
+fn colors_around(tab: BrowserTab, x: F64, y: F64) -> List<TestColor> {
+  (page_x, page_y) = place(tab, x, y)
+  List.filled_by(16, k => {
+    tab.color_at(css("canvas"), page_x + F64(k % 4) * 2.0, page_y + F64(k / 4) * 2.0)
+  })
+}
+
+fn contrast(a: TestColor, b: TestColor) -> Int {
+  max((a.r - b.r).abs(), max((a.g - b.g).abs(), (a.b - b.b).abs()))
+}
+
+test "every utensil shows where the hand is before it's pressed, on china and on the dark rim" {
+  set_time_limit(20m)
+  tab = open_page()
+  places = [(20.0, -10.0), (-40.0, -41.0)]
+  look(tab)
+  bare = places.map(((x, y)) => colors_around(tab, x, y))
+  for tool in Tool.all {
+    tab.press(help.letter_for(tool))
+    for at, (x, y) in places {
+      point_at(tab, x, y)
+      look(tab)
+      colors = colors_around(tab, x, y)
+      shows = List.filled_by(16, k => contrast(colors[k], bare[at][k])).any(step => step > 40)
+      expect (tool, x, shows) == (tool, x, true)
+    }
+  }
+}
+
 test "on a hot plate, butter melts into a golden pool that runs when the plate is tipped" {
   set_time_limit(10m)
   tab = open_page()
