@@ -11,10 +11,10 @@ import ../sauces { Sauce, portion }
 import ../service { Service }
 import ./glaze { Glaze }
 import ./light { shadow_step }
-import ./plate { Plate }
+import ./plate { Plate, gold, navy }
 import ./shapes { Area, inside, line, rounded_box }
 
-type Shape = spoon | spoon_back | cone | skewer
+type Shape = spoon | spoon_back | cone | skewer | mark
 
 // `at` is the middle of its bowl or its tip, in CSS pixels. `size` is half the length of a spoon's
 // bowl, and `lift` is how far it is above the table, in sizes. `load` is how full of sauce it is.
@@ -55,7 +55,7 @@ pub fn in_hand(service: Service, plate: Plate) -> Piece? {
     :dot => (:cone, if has_sauce { 1 } else { 0 })
     :skewer => (:skewer, 0)
     :scoop => (:spoon, 0)
-    :tip => return none
+    :tip => (:mark, 0)
   }
 
   Piece {
@@ -106,6 +106,7 @@ fn Piece.outline(self, at: Vec2) -> F32 {
     :spoon | :spoon_back => min((in_bowl(at).length() - 1) * 0.7, handle(at))
     :cone => max(abs(at.y) - cone_width(at.x), (at - vec2(2.1, 0)).length() - 2.1)
     :skewer => max(abs(at.y) - min(at.x * 0.06, 0.055), abs(at.x - 2.7) - 2.7)
+    :mark => min(abs(at.length() - 0.7) - 0.13, at.length() - 0.3)
   }
 }
 
@@ -127,6 +128,7 @@ fn Piece.color_at(self, at: Vec2, pixel: F32) -> Rgba {
     :spoon | :spoon_back => @spoon_at(at, pixel)
     :cone => @cone_at(at, pixel)
     :skewer => rgb(0.62, 0.4, 0.17) * (1 - at.y * 7)
+    :mark => @mark_at(at, pixel)
   }
 
   color.with_alpha(inside(@outline(at), pixel))
@@ -165,6 +167,11 @@ fn Piece.cone_at(self, at: Vec2, pixel: F32) -> Rgb {
   seam = line(at.x + at.y * 2 - 2.2, 0.05, pixel * 2)
   rgb(0.86, 0.8, 0.66).mix(@sauce.color_on(gray(0.8)), showing)
     * (light.diffuse(normal) - seam * 0.2)
+}
+
+// Tip has no utensil, so a ring and a pip stand in. Gold with a navy edge shows on light and dark.
+fn Piece.mark_at(self, at: Vec2, pixel: F32) -> Rgb {
+  navy.mix(gold * 1.3, inside(@outline(at) + 0.06, pixel))
 }
 
 // Polished metal has no color of its own. It mirrors the bright window and the dark paneling.
