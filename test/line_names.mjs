@@ -8,7 +8,11 @@ import http from "node:http";
 import os from "node:os";
 import path from "node:path";
 
-const windows = [[320, 568]];
+// These go in small steps where room is short, and each is tried either way round.
+const shortSides = Array.from({ length: 16 }, (_, step) => 320 + step * 10).concat(521, 601, 768);
+const windows = [568, 667, 881, 1440].flatMap(long =>
+  shortSides.flatMap(short => [[long, short], [short, long]])
+);
 
 // This runs in the page. The arrow is drawn within 22 pixels of the menu's right edge.
 async function namesThatDontFit() {
