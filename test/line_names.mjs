@@ -38,13 +38,13 @@ const server = http.createServer((request, response) => {
   if (!fs.existsSync(file)) return response.writeHead(404).end();
   response.setHeader("content-type", file.endsWith(".js") ? "text/javascript" : "text/html");
   response.end(fs.readFileSync(file));
-}).listen(process.env.PORT, "127.0.0.1");
+}).listen(0, "127.0.0.1");
 await once(server, "listening");
 
-// Chromium won't start its sandbox as root.
+// Chromium keeps its sandbox, unless the page tests have been told to do without it too.
 const profile = fs.mkdtempSync(path.join(os.tmpdir(), "line-names-"));
 const flags = ["--headless", "--remote-debugging-pipe", `--user-data-dir=${profile}`];
-if (process.getuid() == 0) flags.push("--no-sandbox");
+if (process.env.STET_NO_BROWSER_SANDBOX == "1") flags.push("--no-sandbox");
 const chromium = spawn(process.env.CHROME_PATH ?? "chromium", flags, {
   stdio: ["ignore", "ignore", "ignore", "pipe", "pipe"],
   timeout: 300_000,
@@ -76,7 +76,7 @@ chromium.on("exit", () => {
   process.exit(hasPassed ? 0 : 1);
 });
 
-const { targetId } = await send("Target.createTarget", { url: `http://127.0.0.1:${process.env.PORT}/` });
+const { targetId } = await send("Target.createTarget", { url: `http://127.0.0.1:${server.address().port}/` });
 ({ sessionId } = await send("Target.attachToTarget", { targetId, flatten: true }));
 while (!(await evaluate(`document.querySelector("select") != null`))) {}
 
