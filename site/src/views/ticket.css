@@ -61,7 +61,10 @@ cite::before { content: "— "; }
     font-size: 0.8rem;
   }
 
-  .ticket :global(:is(button, select)) { padding-inline: 0.4rem; font-size: 0.8rem; }
+  .ticket :global(button) { padding-inline: 0.4rem; font-size: 0.8rem; }
+
+  /* The padding at its other end is the arrow's place. */
+  select { padding-inline-start: 0.4rem; font-size: 0.8rem; }
   .ticket:has(.order) :is(h2, :global(.map)) { display: none; }
   .lean + button { grid-column: 1 / -1; }
   .order { grid-area: 1 / 1 / 3; }

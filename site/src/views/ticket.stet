@@ -1,5 +1,6 @@
 // The slip of paper beside the plate. It's the order, then the journey, and then the verdict.
 import icons { Icon }
+import viewport
 import widgets/menus
 import ../heat { Warmth }
 import ../railway { Line }
@@ -19,13 +20,19 @@ pub view Ticket() {
   </aside>
 }
 
+// In a window that's narrower than this, the menu of lines only has room for their names.
+const width_for_difficulty = 420
+
 view OrderSlip() {
   live line = session.status.line
   live order = order_on(@line)
 
   <select aria-label="Line" value={@line} on.change={tell(:pick_line(value))}>
     for choice in Line.all {
-      <option value={choice.name}>"{choice.label} ({choice.difficulty})"</option>
+      <option value={choice.name}>
+        {choice.label}
+        if viewport.width >= width_for_difficulty { " ({choice.difficulty})" }
+      </option>
     }
   </select>
   <RouteMap line={@line}/>
