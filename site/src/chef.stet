@@ -11,6 +11,8 @@ pub type Chef {
   next: Size = 0,
   pub readonly works_on: Bool,
 }
+  // So a chef who's done has always begun.
+  claim @cues.size > 0
 
 // How long a dish is left to be looked at, before it's sent and after it arrives.
 const admiring_ticks = 2 * ticks_per_second
