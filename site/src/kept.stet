@@ -133,18 +133,8 @@ fn unpack(packed: [Packed]) -> List<Units>? {
     invariant cells == unpacked(packed[..at]) and cells.size <= cell_count
 
     if item < 0 { cells.grow_by(-item, 0) } else { cells.push(item) }
-    if cells.size > cell_count {
-      proof only_grows(packed, at + 1)
-      return none
-    }
+    if cells.size > cell_count { return none }
   }
 
   cells
-}
-
-proof fn only_grows(packed: [Packed], count: Int) {
-  require 0 <= count <= packed.size
-  claim unpacked(packed[..count]).size <= unpacked(packed).size
-
-  if count < packed.size { only_grows(packed[..packed.size - 1], count) }
 }
