@@ -9,7 +9,7 @@ Plate a design in purées and sauces, send it out, and see what's left of it onc
 - **Send it out** on one of three lines. The delivered plate appears beside the one that left the kitchen, and the passenger gives a star each for a filled order, for 75% of the sauce in place, and for a clean tablecloth.
 - **Or watch.** The chef plates and serves six specials until you touch something, and will plate any of them again on request.
 
-The scales on the window sill show where all the sauce is, and the question mark lists the keys. To plate by keyboard, Tab to the plate: the arrows move the utensil, and Space holds it down.
+The scales on the window sill show where all the sauce is, and the question mark lists the keys. To plate by keyboard, Tab to the plate: the arrows move the utensil, and Space holds it down. Tip has no utensil, so a gold ring marks the hand's place.
 
 ## Keeping the design
 
@@ -35,6 +35,7 @@ The browser keeps one design: every unit of each sauce, in its cell or on its sp
 - The order and the cloth are judged as they arrive. A bare plate earns no star for a clean cloth.
 - Undo reaches back thirty steps, and brings back the sauce and the plate's warmth, but not the line. A special is a step, and so is a stroke, a fresh plate or a change of warmth, if it makes a difference.
 - Picking another sauce or utensil in the middle of a stroke ends the stroke.
+- In a window under 420 pixels wide, the menu of lines leaves out the word in brackets, so that each name is clear of its arrow.
 - The ledger rounds the plate's figure down to a tenth of a milliliter, and the cloth's and the spoon's take up the difference.
 
 ## What's proved
@@ -65,15 +66,23 @@ And of the game:
 - A sauce that was plated scores 100% exactly when none of the plate's cells has less of it than it was sent with (verdict.stet).
 - No input to the game and no tick of it panics, wherever the pointer goes, short of the count of ticks overflowing (game.stet).
 
+And of keeping the design:
+
+- Any design that's written out reads back exactly, to the unit, with its melt, warmth and line. Whatever the text is, reading it doesn't panic, and gives either no design or one with exactly 75 ml of each sauce (kept.stet, layer.stet). That the checksum catches other damage is only tested.
+- A game that opens on a kept design has just that dish, warmth and line, in the kitchen and with no chef. With no design, or with every spoon full, it opens on the chef. Opening keeps nothing (game.stet).
+- The game sets the design aside to be kept, as it then stands, at a fresh plate, at sending out, at a change of warmth or line, at an undo or a redo that changes it, and when the utensil is lifted from a stroke that counts as a change (game.stet).
+- Time sets nothing aside, except as the chef finishes a special that was asked for. Nor does any input but those, an undo or a redo that has a step to take, or one that comes during such a stroke or special (game.stet). Which strokes count as a change, and just what's kept of a special, are only tested.
+- Only one function writes to the browser's storage (app.stet). That it stores what the game set aside, and that the page opens on it, is only tested.
+
 ## What's only tested
 
 The proofs say when sauce may not move, and would still hold if it never flowed or soaked. That it does is tested: each sauce starts to flow at its own depth, a puddle settles at the size that theory gives, each liquid soaks into each purée, a dam holds and later fails, butter pools, gravy spills, and purée draws some of a spill back over the rim, but never all.
 
 The proofs take these as given, so they're only tested too: the plate's shape, each sauce's firmness and texture, how firm half-melted butter is, how fast it melts and sets, each line's tilts, and what each passenger orders. So are what a utensil does on the plate, what undo brings back, the chef, the passenger's remarks, and the fact that each order can earn three stars.
 
-The page's own code isn't proved, and an index or a range there is checked at run time. Its tests read back the order, the bill and the ledger, use every utensil from the keyboard, and check that nothing is covered or cut off in windows from 568 by 320 up, either way round.
+The page's own code isn't proved, and an index or a range there is checked at run time. Its tests read back the order, the bill and the ledger, use every utensil from the keyboard, and reload after each kind of change, with two tabs, with damaged text and with full storage. They check that nothing is covered or cut off in windows from 568 by 320 up, either way round, and test/line_names.mjs checks in Chromium that each line's name fits its menu in those. `stet test --scripts` runs that too.
 
-Nothing about the picture is proved. site/src/app.tests opens the page on a software GPU, and looks for each sauce, the spoons, a stain, the scenery, the tunnel, the wine and olives, and both plates. It hasn't been run on a real GPU or a real phone.
+Nothing about the picture is proved. site/src/app.tests opens the page on a software GPU, and looks for each sauce, the spoons, each utensil, a stain, the scenery, the tunnel, the wine and olives, and both plates. It hasn't been run on a real GPU or a real phone.
 
 ## The code
 
@@ -85,7 +94,8 @@ It's all in site/src, and reads best in this order.
 | What it does by itself | flow, soak, heat, physics |
 | What a hand does to it | brush, stroke |
 | The game | railway, verdict, service, game, and the chef's script, recipes and chef |
+| What outlasts a reload | kept. The game says when to keep it, and session stores it |
 | The page | app, hand, session, status and views/. CSS lays it out, and measure finds where the GPU should draw |
 | The picture | scene/, starting with scene.stet. Shaders draw everything, with no images |
 
-The page uses Stet's look, icons, dialogs, menus, tooltips, shortcuts, data table and undo. It has no toasts, since the slip beside the plate already carries every message.
+The page uses Stet's look, icons, dialogs, menus, tooltips, shortcuts, data table and undo. It has no toasts: they float over the corner where the slip's buttons are, and go by time or by a click, where a notice has to stay until a design is kept. It uses `Storage` and not `storage.slot`, which would read every other tab's save and keep spare copies of damaged text.
