@@ -6,7 +6,7 @@ import ./grid { Cell, cell_count }
 import ./heat { Warmth }
 import ./layer { Layer }
 import ./railway { Line }
-import ./sauces { Units, portion }
+import ./sauces { Units, portion, sauce_count }
 
 pub data Kept { dish: Dish, warmth: Warmth, line: Line }
 
@@ -51,6 +51,8 @@ fn Record.unpack(self) -> Kept? {
     if @holds(kept) { result == kept }
   }
 
+  // Count them first, since a few bytes of text make a whole grid of cells.
+  if @layers.size != sauce_count { return none }
   var layers = List<Layer>()
   for at, layer in @layers {
     invariant layers.size == at

@@ -86,3 +86,9 @@ test "even under a good checksum, only a whole dish with 75 ml of each sauce is 
   expect Kept.read(seal(sample_body)) == sample()
   expect Kept.read(seal(sample_body.replace(right, wrong))) is none
 }
+
+test "text that would fill the memory with layers is refused" {
+  set_time_limit(2m)
+  layers = `{"spoon":9375000,"cells":[-25600]},`.repeat(100_000)
+  expect Kept.read(seal(sample_body.replace(`"layers":[`, `"layers":[` + layers))) is none
+}
