@@ -6,19 +6,52 @@ Plate a design in purées and sauces, send it out, and see what's left of it onc
     stet test
 
 - **Plate** with seven sauces, from a stiff carrot purée to a runny herb oil. Spoon, swoosh, dot, skewer and scoop them, or tip the plate to try a design. Purée dams gravy but soaks it up and slumps, and a warm plate melts butter.
-- **Send it out** on one of three lines. The delivered plate appears beside the one that left the kitchen, and the passenger gives a star each for a filled order, for 75% of the sauce in place, and for a clean tablecloth.
+- **Send it out** to one of nine tables, on three lines. The delivered plate appears beside the one that left the kitchen, and the passenger gives a star each for a filled order, for 75% of the sauce in place, and for a clean tablecloth.
+- **Fill the guest book,** which keeps your best plate for each table. There are 27 stars to earn.
 - **Or watch.** The chef plates and serves six specials until you touch something, and will plate any of them again on request.
 
 The scales on the window sill show where all the sauce is, and the question mark lists the keys. To plate by keyboard, Tab to the plate: the arrows move the utensil, and Space holds it down. Tip has no utensil, so a gold ring marks the hand's place.
 
+## The nine tables
+
+|Table|Line|Passenger|Order (ml)|Wishes|
+|-|-|-|-|-|
+|1|Meadow|Miss Aldous|carrot 8, pea 5, beet 1||
+|2|Meadow|Canon Whitlock|cream 3, oil 2|apart|
+|3|Meadow|Mrs. Okafor|beet 5, gravy 6|warmed, no purée|
+|4|Coast|Captain Reyes|pea 12, butter 3|warmed|
+|5|Coast|Madame Lenoir|pea 8, cream 6|light|
+|6|Coast|Doctor Banerjee|carrot 10, oil 12|hot, clean rim|
+|7|Alpine|The Countess|carrot 15, gravy 8||
+|8|Alpine|Professor Lindqvist|butter 10, gravy 6|no purée|
+|9|Alpine|Maestro Bellini|carrot 20, cream 3, gravy 3, oil 3|warmed, apart, clean rim|
+
+- The order's star takes every helping and every wish. *Warmed* is warm or hot. *Apart*: no cell holds two of cream, gravy and oil. *Light*: at most 20 ml in all. *Clean rim*: no sauce over 44 cells from the middle. *No purée*: no carrot or pea. Wishes look only at the plate, as helpings do, since the cloth has a star of its own.
+- The slip shows each helping's amount so far, and ticks each wish while it's met. The bill names whatever was short or unmet on arrival.
+- "In place" is the lower of two averages: that over all the sauces that were plated, and that over just the ordered ones, if any of those were. The bill says so when the second is a lower whole percentage.
+- Changing the line picks its first table, and a special is for its own line's first table.
+- After three stars for the player's own dish, "Next plate" moves to the next table that lacks three in the book, if any, going round from 9 to 1. "Fresh plate" and its key never change the table.
+
+## The guest book
+
+**A table's entry never gets worse, and is always the player's own dish, with what it really earned at that table.**
+
+- A dish is entered when it arrives with at least one star and beats any entry there: more stars, or as many and a higher whole percentage. The bill says whether it was.
+- A dish that the chef began is never entered, however it's touched up, and even if it's scooped bare. That stays with the dish through undo, redo and reloads, until a fresh plate. The chef has begun once a utensil is down, so a plate that the chef only cleared is the player's.
+- "Take the order" picks a table and its line, and leaves the plate alone. "Plate it again" also brings back the entry's dish and warmth, as one undo step if that makes a difference. Both first take back a dish that has left the kitchen, and close the book. Undo changes neither the table nor the book.
+- The book outlasts a reload. Each tab takes in the others' entries as they're made, and neither loses nor worsens them.
+- A damaged entry is left out, with a notice, and costs no other entry, nor the design. The notice goes at the player's next change. The table's row says so, and the damaged text stays, until the table has a new entry.
+- If the browser won't store an entry, the page says so, and the entry lasts until a reload. What was stored before stays. The page tries again whenever a dish is offered to the book.
+
 ## Keeping the design
 
-The browser keeps one design: every unit of each sauce, in its cell or on its spoon, how far the butter has melted, the plate's warmth and the line. It comes back exactly as it was kept, or not at all, and nothing but the player's own doing replaces it.
+The browser keeps one design: every unit of each sauce, in its cell or on its spoon, how far the butter has melted, the plate's warmth, the table, and whether the chef began it. It comes back exactly as it was kept, or not at all, and nothing but the player's own doing replaces it.
 
-- It's kept as it stands when the player ends a stroke that changed it, undoes, redoes, takes a fresh plate, changes the warmth or the line, or sends it out. A special that the player asked for is kept once the chef finishes it or is interrupted. A reload in the middle of a stroke or a special brings back what was kept before.
+- It's kept as it stands when the player ends a stroke that changed it, undoes, redoes, takes a fresh plate, changes the warmth or the line, or sends it out, and when either of the book's buttons changes something. A special that the player asked for is kept once the chef finishes it or is interrupted. A reload in the middle of a stroke or a special brings back what was kept before.
 - Time alone keeps nothing, and nor do the plates that the chef makes unasked. Nor does an undo or a redo with no step to take, or picking the warmth or the line that's already picked. With two tabs open, the later change is the one that's kept, and neither tab's plate changes because of the other.
 - The page opens on the kept design, in the kitchen, with the chef standing aside and nothing to undo or redo. No time has passed for the sauce. A dish that was riding or delivered comes back as it left the kitchen. The utensil and the sauce that were picked aren't kept.
-- If nothing is kept, or the kept design has no sauce on the plate or the cloth, the page opens on the chef.
+- A design that was stored before there were tables opens as the player's, at its line's first table.
+- If nothing is kept, or the kept design has no sauce on the plate or the cloth, the page opens on the chef, at table 1.
 - If what's kept can't be read, fails its checksum, or has a sauce that doesn't come to exactly 75 ml, none of it is used. The page opens on the chef, and says that the last design couldn't be brought back.
 - If the browser won't store a design, play goes on, and the page says that it won't outlast a reload. What was kept before stays.
 - Either notice lies over the scenery, clear of the plate and the controls, and goes once a design is kept.
@@ -31,9 +64,9 @@ The browser keeps one design: every unit of each sauce, in its cell or on its sp
 - Butter melts on a warm or hot plate, in the kitchen and on the ride. It sets again on a cold plate or the cloth.
 - Soaking isn't flowing: purée draws in the liquid beside it even on a level plate. So a design is *at rest* only if no cell gives way, no liquid is next to purée, and no butter is melting or setting.
 - A puddle stops spreading once its moves round down to nothing, which is just before its cells hold. So it's never at rest, but it has *settled*: a step of flow, of soaking or of warming changes nothing. Where liquid touches purée, a unit or two may go on soaking in and running out for good.
-- "In place" is the share of a sauce that's still in the cells where it was plated, averaged over the sauces that were used. The average is taken before any rounding to a percent, and exactly 75% earns the star. Each sauce's own figure is rounded down, so the bill's total may be a point above the average of the figures under it.
+- "In place" is the share of a sauce that's still in the cells where it was plated, averaged as above. An average is taken before any rounding to a percent, and exactly 75% earns the star. Each sauce's own figure is rounded down, so the bill's total may be a point above the average of the figures under it.
 - The order and the cloth are judged as they arrive. A bare plate earns no star for a clean cloth.
-- Undo reaches back thirty steps, and brings back the sauce and the plate's warmth, but not the line. A special is a step, and so is a stroke, a fresh plate or a change of warmth, if it makes a difference.
+- Undo reaches back thirty steps, and brings back the sauce and the plate's warmth, but not the table. A special is a step, and so is a stroke, a fresh plate or a change of warmth, if it makes a difference.
 - Picking another sauce or utensil in the middle of a stroke ends the stroke.
 - In a window under 420 pixels wide, the menu of lines leaves out the word in brackets, so that each name is clear of its arrow.
 - The ledger rounds the plate's figure down to a tenth of a milliliter, and the cloth's and the spoon's take up the difference.
