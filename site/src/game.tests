@@ -24,7 +24,7 @@ test "each passenger's order can earn three stars" {
   var game = Game()
   game.plate_special(each(Recipe.comets, Recipe.crater, Recipe.sunflower))
   verdict = game.ride()
-  expect (verdict.is_as_ordered, verdict.has_held(), verdict.spilled) == (true, true, 0)
+  expect (verdict.is_as_ordered(), verdict.has_held(), verdict.spilled) == (true, true, 0)
 }
 
 test "left alone, the chef sends a dish out and then starts the next" {

@@ -5,13 +5,14 @@ import ./flow { Tilt, level }
 import ./grid { Cell }
 import ./heat { Warmth }
 import ./kept { Kept }
+import ./orders { first_table, order_at }
 import ./physics {
   after_tick, has_settled, is_at_rest, pass_tick, spares_what_holds, warms_what_holds,
 }
 import ./railway { Line }
 import ./sauces { Sauce, portion }
 import ./stroke { Stroke, Tool }
-import ./verdict { Verdict, judge, order_on }
+import ./verdict { Verdict, judge }
 
 pub type Phase = plating | riding(tick: Int) | delivered(Verdict)
 
@@ -49,7 +50,7 @@ pub type Service {
 
   // The verdict is always that on the two plates that are shown, for this line's passenger.
   claim if @phase is :delivered(verdict) {
-    verdict == judge(@sent, @dish, @warmth, order_on(@line))
+    verdict == judge(@sent, @dish, @warmth, order_at(first_table(@line)))
   }
 
 pub fn Service.new() -> Service { Service {} }
@@ -176,7 +177,7 @@ pub fn Service.tick(edit self) {
   }
 }
 
-fn Service.judge(self) -> Verdict { judge(@sent, @dish, @warmth, order_on(@line)) }
+fn Service.judge(self) -> Verdict { judge(@sent, @dish, @warmth, order_at(first_table(@line))) }
 
 // A claim can't make a call that edits, so it calls this.
 fn after_dwelling(take dish: Dish, take stroke: Stroke?) -> Dish {

@@ -3,6 +3,7 @@ import ./flow { Tilt }
 import ./game { Game }
 import ./heat { Warmth }
 import ./layer { Tally }
+import ./orders { Wish, first_table, order_at }
 import ./railway { Line }
 import ./recipes { Recipe }
 import ./sauces { Sauce, portion, units_per_ml }
@@ -17,6 +18,7 @@ pub data Status {
   sauce: Sauce,
   tilt: Tilt,
   tallies: List<Tally>,
+  wishes_met: List<Wish>,
   special: Recipe?,
   can_undo: Bool,
   can_redo: Bool,
@@ -24,6 +26,7 @@ pub data Status {
 
 pub fn Status.of(game: Game) -> Status {
   service = game.service
+  wishes = order_at(first_table(service.line)).wishes
   Status {
     phase: service.phase,
     line: service.line,
@@ -32,6 +35,7 @@ pub fn Status.of(game: Game) -> Status {
     sauce: service.sauce,
     tilt: service.tilt(),
     tallies: Sauce.all.map(sauce => service.dish.tally(sauce)),
+    wishes_met: wishes.filter(wish => wish.is_met(service.dish, service.warmth)),
     special: game.chef?.recipe,
     can_undo: game.history.can_undo(),
     can_redo: game.history.can_redo(),

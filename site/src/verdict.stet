@@ -1,30 +1,9 @@
-// What the passenger ordered, and what they make of the plate that arrives.
+// What the passenger makes of the plate that arrives.
 import ./dish { Dish }
 import ./grid { Cell, cell_count, is_on_plate }
 import ./heat { Warmth }
-import ./railway { Line }
+import ./orders { Order, Wish }
 import ./sauces { Sauce, Units, portion, units_per_ml }
-
-// Nobody orders more than a spoon holds.
-pub type Milliliters = Int where 1 <= it <= 75
-
-pub data Helping { sauce: Sauce, ml: Milliliters }
-pub data Order { passenger: Text, helpings: List<Helping>, needs_warmth: Bool = false }
-
-pub table order_on(line: Line) -> Order {
-  :meadow => Order { passenger: "Miss Aldous", helpings: [helping(:carrot, 8), helping(:pea, 5), helping(:beet, 1)] }
-  :coast  => Order { passenger: "Captain Reyes", helpings: [helping(:pea, 12), helping(:butter, 3)], needs_warmth: true }
-  :alpine => Order { passenger: "The Countess", helpings: [helping(:carrot, 15), helping(:gravy, 8)] }
-}
-
-fn helping(sauce: Sauce, ml: Milliliters) -> Helping { Helping { sauce, ml } }
-
-pub fn Helping.is_met(self, on_plate: Int) -> Bool { on_plate >= @ml * units_per_ml }
-
-fn Order.is_filled(self, dish: Dish, warmth: Warmth) -> Bool {
-  @helpings.all(wanted => wanted.is_met(dish.tally(wanted.sauce).plate))
-    and (warmth != :cold or not @needs_warmth)
-}
 
 pub type Percent = Int where 0 <= it <= 100
 
@@ -130,7 +109,13 @@ pub const passing_percent = 75
 pub data Outcome { key sauce: Sauce, held: Percent }
 
 // `held` is the average over the sauces, so a few dots of oil count as much as a heap of puree.
-pub data Verdict { outcomes: List<Outcome>, held: Int, spilled: Int, is_as_ordered: Bool }
+pub data Verdict {
+  outcomes: List<Outcome>,
+  held: Int,
+  spilled: Int,
+  short: List<Sauce>,
+  unmet: List<Wish>,
+}
 
 pub fn judge(sent: Dish, delivered: Dish, warmth: Warmth, order: Order) -> Verdict {
   claim result.held == score(sent, delivered)
@@ -145,10 +130,21 @@ pub fn judge(sent: Dish, delivered: Dish, warmth: Warmth, order: Order) -> Verdi
   }
 
   // The order and the cloth are judged by what arrives, and not by what was sent.
-  claim result.is_as_ordered
+  claim result.is_as_ordered()
     == ((every wanted in order.helpings {
       units_plated(delivered, wanted.sauce, cell_count) >= wanted.ml * 125_000
-    }) and (if order.needs_warmth { warmth is (:warm | :hot) }))
+    }) and (every wish in order.wishes { wish.is_granted(delivered, warmth) }))
+
+  // It names just what was short or unmet.
+  claim every sauce: Sauce {
+    result.short.has(sauce) == (any wanted in order.helpings {
+      wanted.sauce == sauce and units_plated(delivered, sauce, cell_count) < wanted.ml * 125_000
+    })
+  }
+
+  claim every wish: Wish {
+    result.unmet.has(wish) == (order.wishes.has(wish) and not wish.is_granted(delivered, warmth))
+  }
 
   claim result.spilled == Sauce.all.sum(
     sauce => portion - delivered.on_spoon(sauce) - units_plated(delivered, sauce, cell_count)
@@ -160,13 +156,17 @@ pub fn judge(sent: Dish, delivered: Dish, warmth: Warmth, order: Order) -> Verdi
 
   outcomes =
     Sauce.all.filter_map(sauce => Outcome { sauce, held: try percent_held(sent, delivered, sauce) })
+  short = order.helpings.filter(wanted => not wanted.is_met(delivered.tally(wanted.sauce).plate))
   Verdict {
     outcomes,
     held: average_held(sent, delivered),
     spilled: Sauce.all.sum(sauce => delivered.tally(sauce).cloth),
-    is_as_ordered: order.is_filled(delivered, warmth),
+    short: short.map(wanted => wanted.sauce),
+    unmet: order.wishes.filter(wish => not wish.is_met(delivered, warmth)),
   }
 }
+
+pub fn Verdict.is_as_ordered(self) -> Bool { @short.is_empty() and @unmet.is_empty() }
 
 pub fn Verdict.has_held(self) -> Bool {
   claim result == (@held >= 75)
@@ -179,11 +179,11 @@ pub fn Verdict.is_spotless(self) -> Bool { @spilled == 0 and not @outcomes.is_em
 
 pub fn Verdict.stars(self) -> Int {
   claim result
-    == (if @is_as_ordered { 1 } else { 0 })
+    == (if @short.size == 0 and @unmet.size == 0 { 1 } else { 0 })
       + (if @held >= 75 { 1 } else { 0 })
       + (if @spilled == 0 and @outcomes.size > 0 { 1 } else { 0 })
 
-  [@is_as_ordered, @has_held(), @is_spotless()].count(star => star)
+  [@is_as_ordered(), @has_held(), @is_spotless()].count(star => star)
 }
 
 pub fn Verdict.remark(self) -> Str {
@@ -192,7 +192,7 @@ pub fn Verdict.remark(self) -> Str {
   if @held < 45 { return "How modern. Was it a picture of something?" }
   if @spilled > 0 { return "Never mind. I was tired of these cuffs." }
   if not @has_held() { return "One can see what the chef meant, before the bends." }
-  if not @is_as_ordered { return "Exquisite. It isn't what I ordered, but exquisite." }
+  if not @is_as_ordered() { return "Exquisite. It isn't what I ordered, but exquisite." }
   if @held < 97 {
     return "A little travel-worn, and all the better for it. Delicious!"
   }

@@ -3,11 +3,12 @@ import icons { Icon }
 import viewport
 import widgets/menus
 import ../heat { Warmth }
+import ../orders { first_table, order_at }
 import ../railway { Line }
 import ../recipes { Recipe }
 import ../session { tell }
 import ../status { ml_text }
-import ../verdict { Verdict, order_on, passing_percent }
+import ../verdict { Verdict, passing_percent }
 import ./route_map { RouteMap }
 
 pub view Ticket() {
@@ -25,7 +26,7 @@ const width_for_difficulty = 420
 
 view OrderSlip() {
   live line = session.status.line
-  live order = order_on(@line)
+  live order = order_at(first_table(@line))
 
   <select aria-label="Line" value={@line} on.change={tell(:pick_line(value))}>
     for choice in Line.all {
@@ -43,8 +44,8 @@ view OrderSlip() {
         "{helping.sauce.label}, {helping.ml} ml"
       </Check>
     }
-    if @order.needs_warmth {
-      <Check is_met={session.status.warmth != :cold}>"A warmed plate"</Check>
+    for wish in @order.wishes {
+      <Check is_met={session.status.wishes_met.has(wish)}>{wish.label}</Check>
     }
   </ul>
   <div class="segmented warmth" role="group" aria-label="The plate's warmth">
@@ -84,11 +85,11 @@ view Bill(verdict: Verdict) {
   </div>
   <blockquote role="status">
     <p>"“{verdict.remark()}”"</p>
-    <cite>{order_on(session.status.line).passenger}</cite>
+    <cite>{order_at(first_table(session.status.line)).passenger}</cite>
   </blockquote>
   <ul class="checks">
-    <Check is_met={verdict.is_as_ordered}>
-      if verdict.is_as_ordered { "As ordered" } else { "Not as ordered" }
+    <Check is_met={verdict.is_as_ordered()}>
+      if verdict.is_as_ordered() { "As ordered" } else { "Not as ordered" }
     </Check>
     <Check is_met={verdict.has_held()}>
       "{verdict.held}% in place"

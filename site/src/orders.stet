@@ -1,0 +1,113 @@
+// The dining car's nine tables, and what the passenger at each one would like.
+import ./dish { Dish }
+import ./grid { Cell, cell_count, is_on_plate, well_radius, x_of, y_of }
+import ./heat { Warmth }
+import ./railway { Line }
+import ./sauces { Sauce, units_per_ml }
+
+pub const table_count = 9
+pub type Table = Int where 1 <= it <= table_count
+
+pub table line_of(table: Table) -> Line {
+  1..=3 => :meadow
+  4..=6 => :coast
+  else  => :alpine
+}
+
+pub table first_table(line: Line) -> Table {
+  :meadow => 1
+  :coast  => 4
+  :alpine => 7
+}
+
+claim every line: Line, table: Table {
+  line_of(first_table(line)) == line and (line_of(table) != line or first_table(line) <= table)
+}
+
+// Nobody orders more than a spoon holds.
+pub type Milliliters = Int where 1 <= it <= 75
+
+pub data Helping { sauce: Sauce, ml: Milliliters }
+pub data Order { passenger: Text, helpings: List<Helping>, wishes: List<Wish> }
+
+pub table order_at(table: Table) -> Order {
+  1    => order("Miss Aldous", [(:carrot, 8), (:pea, 5), (:beet, 1)], [])
+  2    => order("Canon Whitlock", [(:cream, 3), (:oil, 2)], [:apart])
+  3    => order("Mrs. Okafor", [(:beet, 5), (:gravy, 6)], [:warmed, :no_puree])
+  4    => order("Captain Reyes", [(:pea, 12), (:butter, 3)], [:warmed])
+  5    => order("Madame Lenoir", [(:pea, 8), (:cream, 6)], [:light])
+  6    => order("Doctor Banerjee", [(:carrot, 10), (:oil, 12)], [:hot, :clean_rim])
+  7    => order("The Countess", [(:carrot, 15), (:gravy, 8)], [])
+  8    => order("Professor Lindqvist", [(:butter, 10), (:gravy, 6)], [:no_puree])
+  else => order("Maestro Bellini", [(:carrot, 20), (:cream, 3), (:gravy, 3), (:oil, 3)], [:warmed, :apart, :clean_rim])
+}
+
+fn order(passenger: Str, helpings: [(Sauce, Milliliters)], wishes: [Wish]) -> Order {
+  Order { passenger, helpings: helpings.map(((sauce, ml)) => Helping { sauce, ml }), wishes }
+}
+
+pub fn Helping.is_met(self, on_plate: Int) -> Bool { on_plate >= @ml * units_per_ml }
+
+// ## Wishes
+
+const light_ml = 20
+
+pub table Wish | label: Str {
+  warmed       | "A warmed plate"
+  hot          | "A hot plate"
+  apart        | "Cream, gravy and oil kept apart"
+  no_puree     | "No purée"
+  light        | "At most 20 ml in all"
+  clean_rim    | "A clean rim"
+}
+
+// The wishes as README.md gives them, with their own figures and their own lists of sauces.
+pub spec fn Wish.is_granted(self, dish: Dish, warmth: Warmth) -> Bool {
+  match self {
+    :warmed => warmth is (:warm | :hot)
+    :hot => warmth is :hot
+    :apart => every cell: Cell {
+      not is_on_plate(cell)
+        or [Sauce.cream, :gravy, :oil].count(sauce => dish.amount(sauce, cell) > 0) < 2
+    }
+    :no_puree => every cell: Cell {
+      not is_on_plate(cell) or dish.amount(:carrot, cell) + dish.amount(:pea, cell) == 0
+    }
+    :light => dish.layers.sum(layer => layer.on_plate(cell_count)) <= 20 * 125_000
+    :clean_rim => every cell: Cell, sauce: Sauce {
+      not is_on_plate(cell)
+        or dish.amount(sauce, cell) == 0
+        or x_of(cell) * x_of(cell) + y_of(cell) * y_of(cell) <= 44 * 44
+    }
+  }
+}
+
+pub fn Wish.is_met(self, dish: Dish, warmth: Warmth) -> Bool {
+  claim result == @is_granted(dish, warmth)
+
+  match self {
+    :warmed => warmth != :cold
+    :hot => warmth == :hot
+    :apart => not has_sauce_where(dish, cell => count_in(dish, :liquid, cell) > 1)
+    :no_puree => not has_sauce_where(dish, cell => count_in(dish, :puree, cell) > 0)
+    :light => dish.layers.sum(layer => layer.tally().plate) <= light_ml * units_per_ml
+    :clean_rim => not has_sauce_where(dish, is_past_well)
+  }
+}
+
+// The slip asks on every frame, so this passes quickly over bare cells.
+fn has_sauce_where(dish: Dish, is_so: fn(Cell) -> Bool) -> Bool {
+  for cell, depth in dish.depths {
+    if depth > 0 and is_on_plate(cell) and is_so(cell) { return true }
+  }
+
+  false
+}
+
+fn count_in(dish: Dish, texture: sauces.Texture, cell: Cell) -> Int {
+  Sauce.all.count(sauce => sauce.texture == texture and dish.amount(sauce, cell) > 0)
+}
+
+fn is_past_well(cell: Cell) -> Bool {
+  x_of(cell) * x_of(cell) + y_of(cell) * y_of(cell) > well_radius * well_radius
+}
