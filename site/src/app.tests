@@ -823,7 +823,7 @@ test "a plate with all seven spoons on it comes back cell for cell" {
   var emptied = Dish()
   for at, sauce in Sauce.all { lay_disc(edit emptied, sauce, at * 6 - 18, 0, 47, 1400) }
   tab = open_blank_tab()
-  tab.store(:local, "design", Kept { dish: emptied, warmth: :hot, line: :coast }.write())
+  tab.store(:local, "design", Kept { dish: emptied, warmth: :hot, table: 4 }.write())
   tab.visit("/")
   wait(500ms)
   tab.press("o")

@@ -59,7 +59,8 @@ pub fn Game.opening(take kept: Kept?) -> Game {
 
 pub fn Game.handle(edit self, input: Input) {
   // Not even undo reaches a dish that has left the kitchen.
-  claim if old @service.phase is not :plating and input is not :give(:take_back | :fresh_plate) {
+  claim if old @service.phase is not :plating
+      and input is not :give(:take_order(_) | :take_back | :fresh_plate) {
     identical(@service, old @service)
   }
 
@@ -82,7 +83,8 @@ pub fn Game.handle(edit self, input: Input) {
       or (input is :give(:send_out) and old @service.phase is :plating)
       or (input is (:undo | :redo) and @design() != (old self).design())
       or @service.warmth != old @service.warmth
-      or @service.line != old @service.line
+      or @service.table != old @service.table
+      or (input is :give(:take_order(_)) and old @service.phase is not :plating)
       or ((old self).has_stroke_to_keep() and @service.stroke is none) {
     @to_keep == @as_it_stands()
   }
@@ -96,7 +98,8 @@ pub fn Game.handle(edit self, input: Input) {
         :give(:fresh_plate) => false
         :give(:send_out) => old @service.phase is not :plating
         :give(:pick_warmth(_)) => @service.warmth == old @service.warmth
-        :give(:pick_line(_)) => @service.line == old @service.line
+        :give(:pick_line(_)) => @service.table == old @service.table
+        :give(:take_order(table)) => old @service.phase is :plating and table == old @service.table
         :undo => not old @history.can_undo()
         :redo => not old @history.can_redo()
         else => true
@@ -163,7 +166,8 @@ fn Game.is_kept_after(self, command: Command) -> Bool {
     :fresh_plate => true
     :send_out => is_plating
     :pick_warmth(warmth) => is_plating and warmth != @service.warmth
-    :pick_line(line) => is_plating and line != @service.line
+    :pick_line(line) => is_plating and line != @service.line()
+    :take_order(table) => not is_plating or table != @service.table
     else => false
   }
 }
@@ -195,7 +199,7 @@ fn Game.remember(edit self, take before: Design) {
 
 fn Game.as_it_stands(self) -> Kept {
   Design { dish, warmth } = @design()
-  Kept { dish, warmth, line: @service.line }
+  Kept { dish, warmth, table: @service.table }
 }
 
 fn Game.keep(edit self) { @to_keep = @as_it_stands() }

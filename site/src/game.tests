@@ -2,6 +2,7 @@ import vectors { vec2 }
 import ./brush { Point }
 import ./heat { Warmth }
 import ./helpers { depth_at }
+import ./orders { Table }
 import ./railway { Line }
 import ./stroke { Tool }
 import ./verdict { Verdict }
@@ -48,7 +49,7 @@ test "left alone, the chef sends out all six specials in turn, and then starts a
     expect chef.recipe == recipe
     while chef.recipe == recipe { chef.work(edit service) }
     expect service.phase is :riding(_)
-    expect (service.line, service.warmth) == (recipe.line, recipe.warmth)
+    expect (service.table, service.warmth) == (Int(recipe.line) * 3 + 1, recipe.warmth)
     expect Sauce.all.count(sauce => service.sent.tally(sauce).plate > 0) >= 3
   }
 }
@@ -210,6 +211,7 @@ type Step =
   | miss(Tool)
   | warm(Warmth)
   | line(Line)
+  | order(Table)
   | special(Recipe)
   | undo
   | redo
@@ -225,6 +227,7 @@ fn Game.take_step(edit self, step: Step) {
     :miss(tool) => @use(tool, from: vec2(90.0, 0.0), to: vec2(90.0, 30.0))
     :warm(warmth) => @handle(:give(:pick_warmth(warmth)))
     :line(line) => @handle(:give(:pick_line(line)))
+    :order(table) => @handle(:give(:take_order(table)))
     :special(recipe) => {
       @handle(:ask_chef(recipe))
       @tick()
@@ -241,7 +244,7 @@ fn Game.take_step(edit self, step: Step) {
 test "undo, redo and what's kept agree with a plain list of designs" (steps: [Step; 24]) {
   set_time_limit(2m)
   var game = Game()
-  var designs: List<Sketch> = [Sketch {}], at = 0, is_out = false, line = Line.meadow
+  var designs: List<Sketch> = [Sketch {}], at = 0, is_out = false, table = Table(1)
   for step in steps {
     game.take_step(step)
 
@@ -257,34 +260,37 @@ test "undo, redo and what's kept agree with a plain list of designs" (steps: [St
       else => none
     }
 
+    changes_line = step is :line(picked) and not is_out and Int(picked) != (table - 1) / 3
     is_kept = next is not none or match step {
       :undo => not is_out and at > 0
       :redo => not is_out and at + 1 < designs.size
-      :line(picked) => not is_out and picked != line
+      :line(_) => changes_line
+      :order(picked) => is_out or picked != table
       :send_out => not is_out
       :fresh_plate => true
       else => false
     }
 
-    if step is :line(picked) and not is_out { line = picked }
-    if step is :special(recipe) { line = recipe.line }
+    if step is :line(picked) and changes_line { table = Int(picked) * 3 + 1 }
+    if step is :order(picked) { table = picked }
+    if step is :special(recipe) { table = Int(recipe.line) * 3 + 1 }
     if next is some(design) { (designs, at) = (designs[..=at] + [design], at + 1) }
     match step {
       :undo if not is_out and at > 0 => at -= 1
       :redo if not is_out and at + 1 < designs.size => at += 1
       :send_out => is_out = true
-      :take_back | :fresh_plate | :special(_) => is_out = false
+      :take_back | :fresh_plate | :special(_) | :order(_) => is_out = false
       else => {}
     }
 
     expect (game.service.phase is :plating) != is_out
-    expect game.service.warmth == designs[at].warmth
+    expect (game.service.warmth, game.service.table) == (designs[at].warmth, table)
     expect (game.history.can_undo(), game.history.can_redo()) == (at > 0, at + 1 < designs.size)
     for place in Place.all {
       expect (depth_at(game.service.dish, x_at(place), 0) > 0) == designs[at].dots.has(place)
     }
 
-    shown = Kept { dish: game.service.dish, warmth: designs[at].warmth, line }
+    shown = Kept { dish: game.service.dish, warmth: designs[at].warmth, table }
     expect game.take_design_to_keep() == if is_kept { shown } else { none }
   }
 }
@@ -323,7 +329,7 @@ test "a special that's asked for is kept as the chef finishes it, and time keeps
   }
 
   kept = game.take_design_to_keep() else panic("it wasn't kept")
-  expect (kept.warmth, kept.line) == (:hot, :coast)
+  expect (kept.warmth, kept.table) == (:hot, 4)
   for sauce in Sauce.all {
     expect kept.dish.on_spoon(sauce) == game.service.dish.on_spoon(sauce)
   }
@@ -346,7 +352,7 @@ test "a special that's interrupted is kept as far as the chef had got" {
   so_far = game.service.dish
   game.handle(interruption)
   expect so_far != Dish()
-  expect game.take_design_to_keep() == Kept { dish: so_far, warmth: :cold, line: :alpine }
+  expect game.take_design_to_keep() == Kept { dish: so_far, warmth: :cold, table: 7 }
 }
 
 test "the chef's own plate isn't kept when the player takes over and changes nothing" {
@@ -355,6 +361,7 @@ test "the chef's own plate isn't kept when the player takes over and changes not
     [:undo, :redo],
     [:give(:pick_sauce(:oil)), :give(:pick_tool(:tip))],
     [:give(:pick_warmth(:cold)), :give(:pick_line(:meadow)), :give(:take_back)],
+    [:give(:take_order(1))],
     [:give(:press(vec2(90.0, 0.0))), :give(:lift)],
     [:ask_chef(:crater), :take_over],
   )
@@ -393,7 +400,7 @@ test "any play keeps every unit of every sauce" (moves: [Move; 8]) {
 
 test "the game opens on a kept design with no time passed, and on the chef if it's bare" {
   var game = soaking_game()
-  for command in [Command.pick_line(:alpine), :pick_warmth(:hot), :send_out] {
+  for command in [Command.take_order(8), :pick_warmth(:hot), :send_out] {
     game.handle(:give(command))
   }
 
@@ -401,7 +408,7 @@ test "the game opens on a kept design with no time passed, and on the chef if it
   for _ in 0..30 { game.tick() }
   opened = Game.opening(game.take_design_to_keep())
   expect opened.service.dish == sent and opened.service.phase == :plating and opened.chef is none
-  expect (opened.service.line, opened.service.warmth) == (:alpine, :hot)
+  expect (opened.service.table, opened.service.warmth) == (8, :hot)
   expect not opened.history.can_undo() and not opened.history.can_redo()
 
   game.handle(:give(:fresh_plate))

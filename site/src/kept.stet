@@ -5,14 +5,22 @@ import ./dish { Dish, Melt, fully_melted }
 import ./grid { Cell, cell_count }
 import ./heat { Warmth }
 import ./layer { Layer }
+import ./orders { Table, first_table, line_of }
 import ./railway { Line }
 import ./sauces { Units, portion, sauce_count }
 
-pub data Kept { dish: Dish, warmth: Warmth, line: Line }
+pub data Kept { dish: Dish, warmth: Warmth, table: Table }
 
 // The layers are in the order of the table of sauces. Each has its spoon as well as its cells, so
-// that a unit too many or too few shows.
-data Record { line: Line, warmth: Warmth, layers: List<PackedLayer>, melts: List<Packed> }
+// that a unit too many or too few shows. A design from before there were tables has only a line.
+data Record {
+  line: Line,
+  table: Table? = none,
+  warmth: Warmth,
+  layers: List<PackedLayer>,
+  melts: List<Packed>,
+}
+
 data PackedLayer { spoon: Units, cells: List<Packed> }
 Record is Json { is_saved = true }
 
@@ -30,7 +38,8 @@ pub fn Kept.read(text: Str) -> Kept? {
 }
 
 spec fn Record.holds(self, kept: Kept) -> Bool {
-  (@line, @warmth, @layers.size) == (kept.line, kept.warmth, kept.dish.layers.size)
+  (@line, @warmth, @layers.size) == (line_of(kept.table), kept.warmth, kept.dish.layers.size)
+    and (@table else first_table(@line)) == kept.table
     and unpacked(@melts) == kept.dish.melts
     and (every at, layer in kept.dish.layers {
       @layers[at].spoon == layer.spoon and unpacked(@layers[at].cells) == layer.cells
@@ -40,9 +49,10 @@ spec fn Record.holds(self, kept: Kept) -> Bool {
 fn Record.of(kept: Kept) -> Record {
   claim result.holds(kept)
 
-  Kept { dish, warmth, line } = kept
+  Kept { dish, warmth, table } = kept
   layers = dish.layers.map(layer => PackedLayer { spoon: layer.spoon, cells: pack(layer.cells) })
-  Record { line, warmth, layers, melts: pack(dish.melts.map(melt => Units(melt))) }
+  melts = pack(dish.melts.map(melt => Units(melt)))
+  Record { line: line_of(table), table, warmth, layers, melts }
 }
 
 fn Record.unpack(self) -> Kept? {
@@ -50,6 +60,9 @@ fn Record.unpack(self) -> Kept? {
   claim every kept: Kept {
     if @holds(kept) { result == kept }
   }
+
+  table = @table else first_table(@line)
+  if line_of(table) != @line { return none }
 
   // Count them first, since a few bytes of text make a whole grid of cells.
   if @layers.size != sauce_count { return none }
@@ -71,7 +84,7 @@ fn Record.unpack(self) -> Kept? {
   }
 
   if melts.any(melt => melt > fully_melted) { return none }
-  Kept { dish: try Dish.of(layers, melts.map(melt => Melt(melt))), warmth: @warmth, line: @line }
+  Kept { dish: try Dish.of(layers, melts.map(melt => Melt(melt))), warmth: @warmth, table }
 }
 
 // The text starts with a checksum, since damage may leave every sauce at 75 ml.

@@ -4,13 +4,13 @@ test "any design reads back as it was written" (
   pours: [(Sauce, Cell, Units)],
   melts: [(Cell, Melt)],
   warmth: Warmth,
-  line: Line,
+  table: Table,
 ) {
   set_time_limit(2m)
   var dish = Dish()
   for (sauce, cell, units) in pours { dish.pour(sauce, cell, units) }
   for (cell, melt) in melts { dish.set_melt(cell, melt) }
-  kept = Kept { dish, warmth, line }
+  kept = Kept { dish, warmth, table }
   expect Kept.read(kept.write()) == kept
 }
 
@@ -26,7 +26,7 @@ test "the fullest design reads back, and takes under a megabyte" {
     dish.set_melt(cell, 1000)
   }
 
-  kept = Kept { dish, warmth: :hot, line: :alpine }
+  kept = Kept { dish, warmth: :hot, table: 9 }
   expect kept.write().size < 1_000_000 and Kept.read(kept.write()) == kept
 }
 
@@ -35,7 +35,7 @@ fn sample() -> Kept {
   for sauce in Sauce.all { dish.pour(sauce, 100 * Int(sauce), 10 + Int(sauce)) }
   dish.pour(:butter, 601, 5)
   dish.set_melt(601, 400)
-  Kept { dish, warmth: :warm, line: :coast }
+  Kept { dish, warmth: :warm, table: 4 }
 }
 
 const sample_body = `{"line":"coast","warmth":"warm","layers":[`
@@ -48,7 +48,7 @@ const sample_body = `{"line":"coast","warmth":"warm","layers":[`
   + `{"spoon":9374979,"cells":[-600,16,5,-24998]}`
   + `],"melts":[-601,400,-24998]}`
 
-test "a design that's already in a player's browser still reads" {
+test "a design from before there were tables still reads, at its line's first table" {
   expect Kept.read("2994094855 {sample_body}") == sample()
 }
 
@@ -82,6 +82,8 @@ test "even under a good checksum, only a whole dish with 75 ml of each sauce is 
     ("-601,400", "-601,1001"),
     ("-601,400", "-600,400"),
     ("coast", "moon"),
+    (`"coast"`, `"coast","table":3`),
+    (`"coast"`, `"alpine","table":10`),
   )
   expect Kept.read(seal(sample_body)) == sample()
   expect Kept.read(seal(sample_body.replace(right, wrong))) is none

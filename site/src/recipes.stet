@@ -1,6 +1,7 @@
 // The chef's specials. The first three each fill one passenger's order, and the rest are for show.
 import vectors { vec2 }
 import ./heat { Warmth }
+import ./orders { first_table }
 import ./railway { Line }
 import ./sauces { Sauce }
 import ./script { Script, arc, polar }
@@ -17,7 +18,7 @@ pub table Recipe | label: Str      | line: Line | warmth: Warmth {
 pub fn Recipe.script(self) -> Script {
   var script = Script()
   script.give(:fresh_plate)
-  script.give(:pick_line(@line))
+  script.give(:take_order(first_table(@line)))
   script.give(:pick_warmth(@warmth))
   match self {
     :comets => plate_comets(edit script)

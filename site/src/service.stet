@@ -5,7 +5,7 @@ import ./flow { Tilt, level }
 import ./grid { Cell }
 import ./heat { Warmth }
 import ./kept { Kept }
-import ./orders { first_table, order_at }
+import ./orders { Table, first_table, line_of, order_at }
 import ./physics {
   after_tick, has_settled, is_at_rest, pass_tick, spares_what_holds, warms_what_holds,
 }
@@ -21,6 +21,7 @@ pub type Command =
   | pick_sauce(Sauce)
   | pick_warmth(Warmth)
   | pick_line(Line)
+  | take_order(Table)
   | point(Point)
   | leave
   | press(Point)
@@ -34,7 +35,7 @@ pub type Service {
   pub readonly dish: Dish = Dish(),
   pub readonly sent: Dish = Dish(),
   pub readonly phase: Phase = :plating,
-  pub readonly line: Line = :meadow,
+  pub readonly table: Table = 1,
   pub readonly warmth: Warmth = :cold,
   pub readonly tool: Tool = :swoosh,
   pub readonly sauce: Sauce = :carrot,
@@ -48,17 +49,19 @@ pub type Service {
   // The utensil and the sauce that are shown as picked are the ones at work.
   claim if @stroke is some(stroke) { stroke.tool == @tool and stroke.sauce == @sauce }
 
-  // The verdict is always that on the two plates that are shown, for this line's passenger.
+  // The verdict is always that on the two plates that are shown, for this table's passenger.
   claim if @phase is :delivered(verdict) {
-    verdict == judge(@sent, @dish, @warmth, order_at(first_table(@line)))
+    verdict == judge(@sent, @dish, @warmth, order_at(@table))
   }
 
 pub fn Service.new() -> Service { Service {} }
 
 pub fn Service.resume(take kept: Kept) -> Service {
-  Kept { dish, warmth, line } = take kept
-  Service { dish, warmth, line }
+  Kept { dish, warmth, table } = take kept
+  Service { dish, warmth, table }
 }
+
+pub fn Service.line(self) -> Line { line_of(@table) }
 
 pub fn Service.obey(edit self, command: Command) {
   // What's shown as having left the kitchen really did, and nobody can touch it up on the way.
@@ -69,24 +72,32 @@ pub fn Service.obey(edit self, command: Command) {
   claim if old @phase is not :plating and @phase is not :plating { identical(self, old self) }
   claim (old @phase is :plating and command is :send_out) or identical(@sent, old @sent)
 
-  // It rides on the line and at the warmth that were last picked.
-  claim @line
-    == if old @phase is :plating and command is :pick_line(line) { line } else { old @line }
+  // It rides to the table and at the warmth that were last picked.
+  claim @table == match command {
+    :take_order(table) => table
+    :pick_line(line) if old @phase is :plating and line != line_of(old @table) => first_table(line)
+    else => old @table
+  }
+
   claim @warmth
     == if old @phase is :plating and command is :pick_warmth(warmth) { warmth } else { old @warmth }
 
   // Short of starting again, nothing that the player does cleans the cloth.
-  claim command is (:take_back | :fresh_plate) or takes_nothing_from_cloth(old @dish, @dish)
+  claim command is (:take_back | :fresh_plate)
+    or (command is :take_order(_) and old @phase is not :plating)
+    or takes_nothing_from_cloth(old @dish, @dish)
 
   // Only the sauce that's picked leaves its spoon, and a utensil that's let go does no more.
-  claim command is :take_back or serves_only(old @sauce, old @dish, @dish)
+  claim command is :take_back
+    or (command is :take_order(_) and old @phase is not :plating)
+    or serves_only(old @sauce, old @dish, @dish)
   claim if command is (:lift | :leave) { @stroke is none }
 
   // Only these change the dish. A hand that's just passing over doesn't.
   claim match command {
     :press(_) => old @phase is :plating or identical(@dish, old @dish)
     :point(_) => old @stroke is not none or identical(@dish, old @dish)
-    :take_back => @phase is :plating
+    :take_back | :take_order(_) => @phase is :plating
       and identical(@dish, if old @phase is :plating { old @dish } else { old @sent })
     :fresh_plate => @phase is :plating
       and (every sauce: Sauce, cell: Cell {
@@ -96,10 +107,18 @@ pub fn Service.obey(edit self, command: Command) {
   }
 
   match command {
-    :take_back if @phase is not :plating => @start_from(@sent)
+    :take_back => @take_back()
+    :take_order(table) => {
+      @take_back()
+      @table = table
+    }
     :fresh_plate => @start_from(Dish())
     else => if @phase is :plating { @plate(command) }
   }
+}
+
+fn Service.take_back(edit self) {
+  if @phase is not :plating { @start_from(@sent) }
 }
 
 pub fn Service.start_from(edit self, take dish: Dish) {
@@ -113,7 +132,7 @@ fn Service.plate(edit self, command: Command) {
     :pick_tool(tool) => if tool != @tool { (@tool, @stroke) = (tool, none) }
     :pick_sauce(sauce) => if sauce != @sauce { (@sauce, @stroke) = (sauce, none) }
     :pick_warmth(warmth) => @warmth = warmth
-    :pick_line(line) => @line = line
+    :pick_line(line) => if line != @line() { @table = first_table(line) }
     :point(at) => {
       @hand = at
       if edit @stroke is some(stroke) { stroke.drag(edit @dish, at) }
@@ -122,22 +141,22 @@ fn Service.plate(edit self, command: Command) {
     :lift => @stroke = none
     :leave => (@stroke, @hand) = (none, none)
     :send_out => (@sent, @phase, @stroke, @hand) = (@dish, :riding(0), none, none)
-    :take_back | :fresh_plate => {}
+    :take_order(_) | :take_back | :fresh_plate => {}
   }
 }
 
 pub fn Service.tilt(self) -> Tilt {
-  if @phase is :riding(tick) { @line.tilt_at(tick) } else { @stroke?.tilt() else level }
+  if @phase is :riding(tick) { @line().tilt_at(tick) } else { @stroke?.tilt() else level }
 }
 
 pub fn Service.tick(edit self) {
-  claim identical(@sent, old @sent) and @line == old @line and @warmth == old @warmth
+  claim identical(@sent, old @sent) and @table == old @table and @warmth == old @warmth
   claim @ticks == old @ticks + 1
   claim serves_only(old @sauce, old @dish, @dish)
 
   // In the kitchen and on the ride alike, time passes at the plate's own warmth.
   spec tilt_now = match old @phase {
-    :riding(tick) => (old @line).tilt_at(tick)
+    :riding(tick) => line_of(old @table).tilt_at(tick)
     else => (old @stroke)?.tilt() else level
   }
 
@@ -154,7 +173,7 @@ pub fn Service.tick(edit self) {
 
   // A ride goes through every tick of its line, and then ends.
   claim match old @phase {
-    :riding(tick) if tick < @line.ticks() => @phase == :riding(tick + 1)
+    :riding(tick) if tick < @line().ticks() => @phase == :riding(tick + 1)
     :riding(_) => @phase is :delivered(_)
     else => @phase == old @phase
   }
@@ -173,11 +192,11 @@ pub fn Service.tick(edit self) {
   tilt = @tilt()
   pass_tick(edit @dish, tilt, @warmth, @ticks)
   if @phase is :riding(tick) {
-    @phase = if tick < @line.ticks() { :riding(tick + 1) } else { :delivered(@judge()) }
+    @phase = if tick < @line().ticks() { :riding(tick + 1) } else { :delivered(@judge()) }
   }
 }
 
-fn Service.judge(self) -> Verdict { judge(@sent, @dish, @warmth, order_at(first_table(@line))) }
+fn Service.judge(self) -> Verdict { judge(@sent, @dish, @warmth, order_at(@table)) }
 
 // A claim can't make a call that edits, so it calls this.
 fn after_dwelling(take dish: Dish, take stroke: Stroke?) -> Dish {

@@ -93,3 +93,22 @@ test "tipping the plate runs the oil toward the hand, until it's let go" {
   service.obey(:lift)
   expect service.tilt() == level
 }
+
+test "changing the line picks its first table, and picking the same line doesn't" {
+  var service = Service()
+  service.obey(:take_order(6))
+  service.obey(:pick_line(:coast))
+  expect (service.table, service.line()) == (6, :coast)
+  service.obey(:pick_line(:alpine))
+  expect (service.table, service.line()) == (7, :alpine)
+}
+
+test "taking an order in mid-ride first takes the dish back" {
+  var service = Service()
+  service.serve(:oil, 0.0, 0.0, 30)
+  plated = service.dish
+  service.obey(:send_out)
+  for _ in 0..300 { service.tick() }
+  service.obey(:take_order(9))
+  expect service.dish == plated and (service.phase, service.table) == (:plating, 9)
+}

@@ -3,7 +3,7 @@ import ./flow { Tilt }
 import ./game { Game }
 import ./heat { Warmth }
 import ./layer { Tally }
-import ./orders { Wish, first_table, order_at }
+import ./orders { Table, Wish, order_at }
 import ./railway { Line }
 import ./recipes { Recipe }
 import ./sauces { Sauce, portion, units_per_ml }
@@ -12,6 +12,7 @@ import ./stroke { Tool }
 
 pub data Status {
   phase: Phase,
+  table: Table,
   line: Line,
   warmth: Warmth,
   tool: Tool,
@@ -26,10 +27,11 @@ pub data Status {
 
 pub fn Status.of(game: Game) -> Status {
   service = game.service
-  wishes = order_at(first_table(service.line)).wishes
+  wishes = order_at(service.table).wishes
   Status {
     phase: service.phase,
-    line: service.line,
+    table: service.table,
+    line: service.line(),
     warmth: service.warmth,
     tool: service.tool,
     sauce: service.sauce,

@@ -31,7 +31,7 @@ pub fn Carriage.tick(edit self, service: Service, seconds: F32) {
     @lean * (1 - seconds * 8)
   }
 
-  @country += (Country.of(service.line) - @country) * (seconds * 3)
+  @country += (Country.of(service.line()) - @country) * (seconds * 3)
 
   // The brakes are on whenever the table leans forward.
   pace: F32 = if service.phase is :riding(_) {
@@ -44,7 +44,7 @@ pub fn Carriage.tick(edit self, service: Service, seconds: F32) {
   @traveled = shading.modulo(@traveled + @speed * seconds, whole_distance)
 
   is_in_tunnel =
-    service.phase is :riding(tick) and service.line.stretch_at(tick)?.0.is_tunnel == true
+    service.phase is :riding(tick) and service.line().stretch_at(tick)?.0.is_tunnel == true
   @dark = shading.saturate(@dark + (if is_in_tunnel { seconds } else { -seconds }) * 3)
 }
 

@@ -3,7 +3,7 @@ import icons { Icon }
 import viewport
 import widgets/menus
 import ../heat { Warmth }
-import ../orders { first_table, order_at }
+import ../orders { order_at }
 import ../railway { Line }
 import ../recipes { Recipe }
 import ../session { tell }
@@ -26,7 +26,7 @@ const width_for_difficulty = 420
 
 view OrderSlip() {
   live line = session.status.line
-  live order = order_at(first_table(@line))
+  live order = order_at(session.status.table)
 
   <select aria-label="Line" value={@line} on.change={tell(:pick_line(value))}>
     for choice in Line.all {
@@ -85,7 +85,7 @@ view Bill(verdict: Verdict) {
   </div>
   <blockquote role="status">
     <p>"“{verdict.remark()}”"</p>
-    <cite>{order_at(first_table(session.status.line)).passenger}</cite>
+    <cite>{order_at(session.status.table).passenger}</cite>
   </blockquote>
   <ul class="checks">
     <Check is_met={verdict.is_as_ordered()}>
