@@ -36,10 +36,13 @@ pub fn Chef.has_begun_request(self) -> Bool { not @works_on and @next > 0 }
 
 // Gives the commands for one tick.
 pub fn Chef.work(edit self, edit service: Service) {
+  // Whatever the chef has had a hand in is marked as the chef's.
+  claim identical(service, old service) or service.is_chefs or service.is_untouched()
+
   while @cues.get(@next) is some(cue) {
     @next += 1
     :give(command) = cue else break
-    service.obey(command)
+    service.obey_chef(command)
   }
 
   if @is_done() and @works_on {

@@ -13,7 +13,7 @@ import ./service { Command, Service }
 pub type Input = give(Command) | ask_chef(Recipe) | take_over | undo | redo
 
 // What undo brings back. Butter would be lost all over again if it came back to a hotter plate.
-pub data Design { dish: Dish, warmth: Warmth }
+pub data Design { dish: Dish, warmth: Warmth, is_chefs: Bool }
 
 // A stroke becomes an undo step when it first makes a difference, and from then on it `has_step`.
 // `to_keep` is the design after the player's latest change, until the page takes it to store.
@@ -133,7 +133,7 @@ pub fn Game.handle(edit self, input: Input) {
         @history.redo(edit design)
       }
 
-      @service.start_from(design.dish)
+      @service.start_from(design.dish, design.is_chefs)
       @service.obey(:pick_warmth(design.warmth))
       if has_moved or ends_stroke { @keep() }
     }
@@ -189,6 +189,7 @@ fn Game.design(self) -> Design {
   Design {
     dish: if @service.phase is :plating { @service.dish } else { @service.sent },
     warmth: @service.warmth,
+    is_chefs: @service.is_chefs,
   }
 }
 
@@ -198,8 +199,8 @@ fn Game.remember(edit self, take before: Design) {
 }
 
 fn Game.as_it_stands(self) -> Kept {
-  Design { dish, warmth } = @design()
-  Kept { dish, warmth, table: @service.table }
+  Design { dish, warmth, is_chefs } = @design()
+  Kept { dish, warmth, table: @service.table, is_chefs }
 }
 
 fn Game.keep(edit self) { @to_keep = @as_it_stands() }

@@ -77,6 +77,29 @@ test "butter that's brought back from under a hot special doesn't melt" {
   expect game.service.dish == own_design
 }
 
+test "a dish that the chef began is still the chef's when it's scooped bare, and after a reload" {
+  var game = Game()
+  game.handle(:ask_chef(:crater))
+  while game.service.stroke is none { game.tick() }
+  game.use(:scoop, from: vec2(-9.0, -25.0), to: vec2(9.0, -25.0))
+  expect game.service.dish.is_bare()
+  game.dab(0.0)
+  expect game.service.is_chefs and Game.opening(game.take_design_to_keep()).service.is_chefs
+}
+
+test "the plate that the page opens on is the chef's" {
+  var game = Game.with_chef_at_work()
+  game.dab(0.0)
+  expect game.service.is_chefs
+}
+
+test "a dish stays the player's if the chef is sent away before starting" {
+  var game = Game()
+  game.dab(0.0)
+  for input in [Input.ask_chef(:crater), :take_over] { game.handle(input) }
+  expect not game.service.dish.is_bare() and not game.service.is_chefs
+}
+
 test "the chef lifts the utensil on being interrupted" {
   var game = Game()
   game.handle(:ask_chef(:crater))
@@ -203,9 +226,10 @@ test "a stroke is one step if it makes a difference, however late, and otherwise
 
 // Dots of carrot stay put, so a design is just the places that have one, and the plate's warmth.
 type Place = west | center | east
-data Sketch { dots: List<Place> = [], warmth: Warmth = :cold }
+data Sketch { dots: List<Place> = [], warmth: Warmth = :cold, is_chefs: Bool = false }
 
-// The chef is stopped after a tick, with the plate cleared and warmed but still bare.
+// A special is stopped after a tick, with the plate cleared and warmed but still bare. A chef's
+// plate is stopped at its first heap, which is well away from the dots.
 type Step =
   | dot(Place)
   | miss(Tool)
@@ -213,6 +237,7 @@ type Step =
   | line(Line)
   | order(Table)
   | special(Recipe)
+  | chefs_plate
   | undo
   | redo
   | send_out
@@ -232,6 +257,11 @@ fn Game.take_step(edit self, step: Step) {
       @handle(:ask_chef(recipe))
       @tick()
       @handle(:give(:pick_sauce(:carrot)))
+    }
+    :chefs_plate => {
+      @handle(:ask_chef(:crater))
+      while @service.stroke is none { @tick() }
+      @handle(:take_over)
     }
     :undo => @handle(:undo)
     :redo => @handle(:redo)
@@ -256,7 +286,8 @@ test "undo, redo and what's kept agree with a plain list of designs" (steps: [St
       }
       :warm(warmth) if not is_out and warmth != now.warmth => Sketch { ..now, warmth }
       :special(recipe) => Sketch { warmth: recipe.warmth }
-      :fresh_plate if not now.dots.is_empty() => Sketch { warmth: now.warmth }
+      :chefs_plate => Sketch { is_chefs: true }
+      :fresh_plate if not now.dots.is_empty() or now.is_chefs => Sketch { warmth: now.warmth }
       else => none
     }
 
@@ -274,23 +305,26 @@ test "undo, redo and what's kept agree with a plain list of designs" (steps: [St
     if step is :line(picked) and changes_line { table = Int(picked) * 3 + 1 }
     if step is :order(picked) { table = picked }
     if step is :special(recipe) { table = Int(recipe.line) * 3 + 1 }
+    if step is :chefs_plate { table = 7 }
     if next is some(design) { (designs, at) = (designs[..=at] + [design], at + 1) }
     match step {
       :undo if not is_out and at > 0 => at -= 1
       :redo if not is_out and at + 1 < designs.size => at += 1
       :send_out => is_out = true
-      :take_back | :fresh_plate | :special(_) | :order(_) => is_out = false
+      :take_back | :fresh_plate | :special(_) | :chefs_plate | :order(_) => is_out = false
       else => {}
     }
 
     expect (game.service.phase is :plating) != is_out
     expect (game.service.warmth, game.service.table) == (designs[at].warmth, table)
+    expect game.service.is_chefs == designs[at].is_chefs
     expect (game.history.can_undo(), game.history.can_redo()) == (at > 0, at + 1 < designs.size)
     for place in Place.all {
       expect (depth_at(game.service.dish, x_at(place), 0) > 0) == designs[at].dots.has(place)
     }
 
-    shown = Kept { dish: game.service.dish, warmth: designs[at].warmth, table }
+    Sketch { warmth, is_chefs, .. } = designs[at]
+    shown = Kept { dish: game.service.dish, warmth, table, is_chefs }
     expect game.take_design_to_keep() == if is_kept { shown } else { none }
   }
 }
@@ -352,7 +386,8 @@ test "a special that's interrupted is kept as far as the chef had got" {
   so_far = game.service.dish
   game.handle(interruption)
   expect so_far != Dish()
-  expect game.take_design_to_keep() == Kept { dish: so_far, warmth: :cold, table: 7 }
+  expect game.take_design_to_keep()
+    == Kept { dish: so_far, warmth: :cold, table: 7, is_chefs: true }
 }
 
 test "the chef's own plate isn't kept when the player takes over and changes nothing" {

@@ -9,13 +9,15 @@ import ./orders { Table, first_table, line_of }
 import ./railway { Line }
 import ./sauces { Units, portion, sauce_count }
 
-pub data Kept { dish: Dish, warmth: Warmth, table: Table }
+pub data Kept { dish: Dish, warmth: Warmth, table: Table, is_chefs: Bool = false }
 
 // The layers are in the order of the table of sauces. Each has its spoon as well as its cells, so
-// that a unit too many or too few shows. A design from before there were tables has only a line.
+// that a unit too many or too few shows. A design from before there were tables has only a line,
+// and counts as the player's.
 data Record {
   line: Line,
   table: Table? = none,
+  is_chefs: Bool = false,
   warmth: Warmth,
   layers: List<PackedLayer>,
   melts: List<Packed>,
@@ -40,6 +42,7 @@ pub fn Kept.read(text: Str) -> Kept? {
 spec fn Record.holds(self, kept: Kept) -> Bool {
   (@line, @warmth, @layers.size) == (line_of(kept.table), kept.warmth, kept.dish.layers.size)
     and (@table else first_table(@line)) == kept.table
+    and @is_chefs == kept.is_chefs
     and unpacked(@melts) == kept.dish.melts
     and (every at, layer in kept.dish.layers {
       @layers[at].spoon == layer.spoon and unpacked(@layers[at].cells) == layer.cells
@@ -49,10 +52,10 @@ spec fn Record.holds(self, kept: Kept) -> Bool {
 fn Record.of(kept: Kept) -> Record {
   claim result.holds(kept)
 
-  Kept { dish, warmth, table } = kept
+  Kept { dish, warmth, table, is_chefs } = kept
   layers = dish.layers.map(layer => PackedLayer { spoon: layer.spoon, cells: pack(layer.cells) })
   melts = pack(dish.melts.map(melt => Units(melt)))
-  Record { line: line_of(table), table, warmth, layers, melts }
+  Record { line: line_of(table), table, is_chefs, warmth, layers, melts }
 }
 
 fn Record.unpack(self) -> Kept? {
@@ -84,7 +87,8 @@ fn Record.unpack(self) -> Kept? {
   }
 
   if melts.any(melt => melt > fully_melted) { return none }
-  Kept { dish: try Dish.of(layers, melts.map(melt => Melt(melt))), warmth: @warmth, table }
+  dish = try Dish.of(layers, melts.map(melt => Melt(melt)))
+  Kept { dish, warmth: @warmth, table, is_chefs: @is_chefs }
 }
 
 // The text starts with a checksum, since damage may leave every sauce at 75 ml.

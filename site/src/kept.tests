@@ -5,12 +5,13 @@ test "any design reads back as it was written" (
   melts: [(Cell, Melt)],
   warmth: Warmth,
   table: Table,
+  is_chefs: Bool,
 ) {
   set_time_limit(2m)
   var dish = Dish()
   for (sauce, cell, units) in pours { dish.pour(sauce, cell, units) }
   for (cell, melt) in melts { dish.set_melt(cell, melt) }
-  kept = Kept { dish, warmth, table }
+  kept = Kept { dish, warmth, table, is_chefs }
   expect Kept.read(kept.write()) == kept
 }
 
@@ -35,7 +36,7 @@ fn sample() -> Kept {
   for sauce in Sauce.all { dish.pour(sauce, 100 * Int(sauce), 10 + Int(sauce)) }
   dish.pour(:butter, 601, 5)
   dish.set_melt(601, 400)
-  Kept { dish, warmth: :warm, table: 4 }
+  Kept { dish, warmth: :warm, table: 4, is_chefs: false }
 }
 
 const sample_body = `{"line":"coast","warmth":"warm","layers":[`
@@ -48,7 +49,7 @@ const sample_body = `{"line":"coast","warmth":"warm","layers":[`
   + `{"spoon":9374979,"cells":[-600,16,5,-24998]}`
   + `],"melts":[-601,400,-24998]}`
 
-test "a design from before there were tables still reads, at its line's first table" {
+test "a design from before there were tables still reads, as the player's at its line's first table" {
   expect Kept.read("2994094855 {sample_body}") == sample()
 }
 

@@ -30,10 +30,11 @@ pub type Command =
   | take_back
   | fresh_plate
 
-// `sent` is the dish as it last left the kitchen.
+// `sent` is the dish as it last left the kitchen, and `is_chefs` says that the chef began it.
 pub type Service {
   pub readonly dish: Dish = Dish(),
   pub readonly sent: Dish = Dish(),
+  pub readonly is_chefs: Bool = false,
   pub readonly phase: Phase = :plating,
   pub readonly table: Table = 1,
   pub readonly warmth: Warmth = :cold,
@@ -57,8 +58,8 @@ pub type Service {
 pub fn Service.new() -> Service { Service {} }
 
 pub fn Service.resume(take kept: Kept) -> Service {
-  Kept { dish, warmth, table } = take kept
-  Service { dish, warmth, table }
+  Kept { dish, warmth, table, is_chefs } = take kept
+  Service { dish, warmth, table, is_chefs }
 }
 
 pub fn Service.line(self) -> Line { line_of(@table) }
@@ -81,6 +82,9 @@ pub fn Service.obey(edit self, command: Command) {
 
   claim @warmth
     == if old @phase is :plating and command is :pick_warmth(warmth) { warmth } else { old @warmth }
+
+  // However the chef's dish is touched up, only a fresh plate makes it the player's.
+  claim @is_chefs == (old @is_chefs and command is not :fresh_plate)
 
   // Short of starting again, nothing that the player does cleans the cloth.
   claim command is (:take_back | :fresh_plate)
@@ -112,17 +116,27 @@ pub fn Service.obey(edit self, command: Command) {
       @take_back()
       @table = table
     }
-    :fresh_plate => @start_from(Dish())
+    :fresh_plate => @start_from(Dish(), false)
     else => if @phase is :plating { @plate(command) }
   }
 }
 
-fn Service.take_back(edit self) {
-  if @phase is not :plating { @start_from(@sent) }
+// A plate that the chef has only cleared is still anyone's.
+pub fn Service.obey_chef(edit self, command: Command) {
+  claim @is_chefs or @is_untouched()
+
+  @obey(command)
+  if not @is_untouched() { @is_chefs = true }
 }
 
-pub fn Service.start_from(edit self, take dish: Dish) {
-  (@dish, @phase, @stroke) = (dish, :plating, none)
+pub fn Service.is_untouched(self) -> Bool { @stroke is none and @dish.is_bare() }
+
+fn Service.take_back(edit self) {
+  if @phase is not :plating { @start_from(@sent, @is_chefs) }
+}
+
+pub fn Service.start_from(edit self, take dish: Dish, is_chefs: Bool) {
+  (@dish, @is_chefs, @phase, @stroke) = (dish, is_chefs, :plating, none)
 }
 
 fn Service.plate(edit self, command: Command) {
@@ -151,7 +165,7 @@ pub fn Service.tilt(self) -> Tilt {
 
 pub fn Service.tick(edit self) {
   claim identical(@sent, old @sent) and @table == old @table and @warmth == old @warmth
-  claim @ticks == old @ticks + 1
+  claim @is_chefs == old @is_chefs and @ticks == old @ticks + 1
   claim serves_only(old @sauce, old @dish, @dish)
 
   // In the kitchen and on the ride alike, time passes at the plate's own warmth.
