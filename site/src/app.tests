@@ -364,7 +364,7 @@ test "the order is ticked off as it's filled, and a dish that holds earns three 
   tab.click("Warm")
   tab.click("Send it out")
   wait(26s)
-  expect tab.texts(css(".checks .met")) == ["As ordered", "82% in place", "Nothing spilled"]
+  expect tab.texts(css(".checks .met")) == ["As ordered", "88% in place", "Nothing spilled"]
   expect tab.name_of(css(".stars")) == "3 of 3 stars" and tab.count(css(".stars .earned")) == 3
 
   tab.click("Touch it up")
@@ -539,6 +539,7 @@ test "the help explains the stars, and lists the keys" {
   tab.click("How to play")
   expect tab.has_text(css("dialog"), "one for a clean tablecloth")
     and tab.has_text(css("dialog dl"), "Skewer")
+  expect tab.has_text(css("dialog"), "Letting liquids settle")
 }
 
 test "on a phone, the controls fit and a finger plates" {

@@ -20,10 +20,12 @@ fn Game.ride(edit self) -> Verdict {
   }
 }
 
-test "each passenger's order can earn three stars" {
+// The chef admires a plate for two seconds, and a player needn't.
+test "the first three specials earn three stars at their tables" {
   set_time_limit(5m)
   var game = Game()
   game.plate_special(each(Recipe.comets, Recipe.crater, Recipe.sunflower))
+  for _ in 0..each(0, 120) { game.tick() }
   verdict = game.ride()
   expect (verdict.is_as_ordered(), verdict.has_held(), verdict.spilled) == (true, true, 0)
 }
@@ -81,7 +83,7 @@ test "a dish that the chef began is still the chef's when it's scooped bare, and
   var game = Game()
   game.handle(:ask_chef(:crater))
   while game.service.stroke is none { game.tick() }
-  game.use(:scoop, from: vec2(-9.0, -25.0), to: vec2(9.0, -25.0))
+  game.use(:scoop, from: vec2(-9.0, -22.0), to: vec2(9.0, -22.0))
   expect game.service.dish.is_bare()
   game.dab(0.0)
   expect game.service.is_chefs and Game.opening(game.take_design_to_keep()).service.is_chefs

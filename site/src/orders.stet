@@ -46,6 +46,8 @@ fn order(passenger: Str, helpings: [(Sauce, Milliliters)], wishes: [Wish]) -> Or
   Order { passenger, helpings: helpings.map(((sauce, ml)) => Helping { sauce, ml }), wishes }
 }
 
+pub fn Order.asks_for(self, sauce: Sauce) -> Bool { @helpings.any(wanted => wanted.sauce == sauce) }
+
 pub fn Helping.is_met(self, on_plate: Int) -> Bool { on_plate >= @ml * units_per_ml }
 
 // ## Wishes

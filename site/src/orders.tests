@@ -1,4 +1,8 @@
-import ./helpers { spot }
+import vectors { vec2 }
+import ./helpers { deliver, lay_ring, pour, service_at, spot }
+import ./script { polar }
+import ./service { Command }
+import ./verdict { Verdict }
 
 test "each table has its line, and a passenger of its own" {
   tables = List.filled_by(table_count, at => Table(at + 1))
@@ -74,4 +78,86 @@ test "what's on the cloth counts against no wish" {
   var dish = Dish()
   for sauce in Sauce.all { dish.pour(sauce, spot(61, 0), 21 * 125_000) }
   expect Wish.all.all(wish => wish.is_met(dish, :hot))
+}
+
+// ## Whole dinners
+
+fn cream_and_oil(apart_by: F64, has_rings: Bool = false) -> Verdict {
+  var service = service_at(2)
+  (left, right) = (vec2(-apart_by, 0.0), vec2(apart_by, 0.0))
+  if has_rings {
+    for at in [left, right] { lay_ring(edit service, :beet, 15.0, around: at) }
+  }
+
+  pour(edit service, :cream, 3.1, at: left)
+  pour(edit service, :oil, 2.1, at: right)
+  deliver(edit service)
+}
+
+test "at table 2, loose pools earn two stars, and one if they run together" {
+  set_time_limit(5m)
+  (apart, together) = (cream_and_oil(20.0), cream_and_oil(5.0))
+  expect apart.stars() == 2 and apart.is_as_ordered() and 51 <= apart.held <= 57
+  expect together.stars() == 1 and together.unmet == [:apart] and together.short == []
+}
+
+test "at table 2, pools in rings of beet earn three stars, on the average of cream and oil" {
+  set_time_limit(5m)
+  verdict = cream_and_oil(20.0, has_rings: true)
+  liquids = verdict.outcomes.filter(outcome => outcome.sauce != :beet).sum(outcome => outcome.held)
+  expect verdict.stars() == 3 and 81 <= verdict.held <= 87
+  expect verdict.is_set_by_order and verdict.held - liquids / 2 is (0 | 1)
+}
+
+test "a ring with a pool in it earns three stars at tables 3 to 8" {
+  set_time_limit(10m)
+  (table, warmth, wall, radius, liquid, ml, seconds) = each(
+    (Table(3), Warmth.warm, Sauce.beet, 22.0, Sauce.gravy, 6.1, 2),
+    (4, :warm, :pea, 14.0, :butter, 3.1, 20),
+    (5, :cold, :pea, 13.5, :cream, 6.1, 2),
+    (6, :hot, :carrot, 24.0, :oil, 12.1, 2),
+    (7, :cold, :carrot, 21.0, :gravy, 8.1, 30),
+    (8, :cold, :butter, 15.0, :gravy, 6.1, 2),
+  )
+  var service = service_at(table, warmth)
+  lay_ring(edit service, wall, radius)
+  pour(edit service, liquid, ml)
+  expect deliver(edit service, after_seconds: seconds).stars() == 3
+}
+
+test "three rings with a liquid in each earn three stars at table 9" {
+  set_time_limit(5m)
+  var service = service_at(9, :warm)
+  middles = [-90.0, 30.0, 150.0].map(degrees => polar(22.0, degrees))
+  for at in middles { lay_ring(edit service, :carrot, 11.0, around: at) }
+  for k, sauce in [Sauce.cream, :gravy, :oil] { pour(edit service, sauce, 3.1, at: middles[k]) }
+  expect deliver(edit service, after_seconds: 20).stars() == 3
+}
+
+test "at table 5, a ring of 17 holds, but is too much to be light" {
+  set_time_limit(5m)
+  var service = service_at(5)
+  lay_ring(edit service, :pea, 17.0)
+  pour(edit service, :cream, 6.1)
+  verdict = deliver(edit service)
+  expect verdict.stars() == 2 and verdict.unmet == [:light]
+}
+
+test "three dots of garnish don't lift a wrecked plate" {
+  set_time_limit(5m)
+  var service = service_at(7)
+  for y in [-13.0, 13.0] { pour(edit service, :carrot, 7.6, at: vec2(-20.0, y)) }
+  pour(edit service, :gravy, 8.1, at: vec2(10.0, 0.0))
+  var garnished = copy service
+  for k, sauce in [Sauce.pea, :beet, :butter] {
+    at = polar(56.0, 150.0 + F64(k) * 30.0)
+    for command in [:pick_tool(:dot), :pick_sauce(sauce), Command.press(at), :lift] {
+      garnished.obey(command)
+    }
+  }
+
+  (plain, verdict) = (deliver(edit service), deliver(edit garnished))
+  expect verdict.outcomes.sum(outcome => outcome.held) / 5 >= 75
+  expect verdict.held == plain.held and 45 <= verdict.held <= 51 and not verdict.has_held()
+  expect verdict.is_set_by_order and not plain.is_set_by_order
 }

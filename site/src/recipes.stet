@@ -57,29 +57,34 @@ fn plate_comets(edit script: Script) {
   }
 }
 
+// The lake is small, and has time to settle, so that it moves little on the ride.
 fn plate_crater(edit script: Script) {
   script.pick_up(:spoon, :carrot)
-  script.draw(arc(25.0, -90.0, 275.0))
+  script.draw(arc(22.0, -90.0, 275.0))
   script.pick_up(:spoon, :gravy)
-  script.dab(vec2(0.0, 0.0), 190)
+  script.dab(vec2(0.0, 0.0), 130)
   script.pick_up(:dot, :beet)
   for k in 0..12 { script.dab(polar(39.0, F64(k) * 30.0), 36) }
   script.pick_up(:skewer, :beet)
   script.draw(arc(39.0, -12.0, 350.0))
+  script.wait(180)
 }
 
+// The butter is melted on a hot plate, so that it has found its level before it leaves.
 fn plate_sunflower(edit script: Script) {
   script.pick_up(:spoon, :pea)
   script.draw(arc(14.0, 0.0, 365.0))
+  script.pick_up(:spoon, :butter)
+  script.dab(vec2(0.0, 0.0), 18)
+  script.give(:pick_warmth(:hot))
   script.pick_up(:swoosh, :carrot)
   for k in 0..6 {
     script.draw(arc(31.0, F64(k) * 60.0, F64(k) * 60.0 + 48.0, end_radius: 46.0), hold: 6)
   }
 
-  script.pick_up(:spoon, :butter)
-  script.dab(vec2(0.0, 0.0), 18)
   script.pick_up(:dot, :beet)
   for k in 0..6 { script.dab(polar(14.0, F64(k) * 60.0 + 30.0)) }
+  script.give(:pick_warmth(:warm))
 }
 
 // This dam is softer than the crater's, and it's filled to the brim.

@@ -3,7 +3,7 @@ import ./dish { Dish }
 import ./grid { Cell, cell_count, is_on_plate }
 import ./heat { Warmth }
 import ./orders { Order, Wish }
-import ./sauces { Sauce, Units, portion, units_per_ml }
+import ./sauces { Sauce, Units, portion, sauce_count, units_per_ml }
 
 pub type Percent = Int where 0 <= it <= 100
 
@@ -75,9 +75,10 @@ pub fn percent_held(sent: Dish, delivered: Dish, sauce: Sauce) -> Percent? {
   share.held * 100 / share.plated
 }
 
-spec fn score(sent: Dish, delivered: Dish) -> Int {
-  used = Sauce.all.count(sauce => units_plated(sent, sauce, cell_count) > 0)
-  Sauce.all.sum(sauce => billionths_held(sent, delivered, sauce)) / max(used, 1) / 10_000_000
+// The average over those of these sauces that were plated.
+spec fn score(sent: Dish, delivered: Dish, counted: [Sauce]) -> Int {
+  used = counted.count(sauce => units_plated(sent, sauce, cell_count) > 0)
+  counted.sum(sauce => billionths_held(sent, delivered, sauce)) / max(used, 1) / 10_000_000
 }
 
 spec fn billionths_held(sent: Dish, delivered: Dish, sauce: Sauce) -> Int {
@@ -88,12 +89,14 @@ spec fn billionths_held(sent: Dish, delivered: Dish, sauce: Sauce) -> Int {
 
 // The shares are averaged before they're rounded to a percent, so that two thirds and five sixths
 // make 75%. They're counted in billionths, rounded up, which is far finer than one unit of sauce.
-fn average_held(sent: Dish, delivered: Dish) -> Percent {
-  claim result == score(sent, delivered)
+fn average_held(sent: Dish, delivered: Dish, counted: [Sauce]) -> Percent? {
+  proved require counted.size <= sauce_count
+  claim (result else 0) == score(sent, delivered, counted)
+  claim (result is not none) == (any sauce in counted { was_plated(sent, sauce) })
 
   var total = 0, sauces_used = 0
-  for at, sauce in Sauce.all {
-    invariant total == Sauce.all[..at].sum(done => billionths_held(sent, delivered, done))
+  for at, sauce in counted {
+    invariant total == counted[..at].sum(done => billionths_held(sent, delivered, done))
     invariant 0 <= total <= sauces_used * 1_000_000_000
 
     share = share_held(sent, delivered, sauce) else continue
@@ -101,24 +104,31 @@ fn average_held(sent: Dish, delivered: Dish) -> Percent {
     sauces_used += 1
   }
 
-  total / max(sauces_used, 1) / 10_000_000
+  if sauces_used == 0 { none } else { total / sauces_used / 10_000_000 }
 }
 
 pub const passing_percent = 75
 
 pub data Outcome { key sauce: Sauce, held: Percent }
 
-// `held` is the average over the sauces, so a few dots of oil count as much as a heap of puree.
+// `held` is an average over sauces, so a few dots of oil count as much as a heap of puree. Garnish
+// could then lift a wrecked plate, so the ordered sauces set the figure if they did worse.
 pub data Verdict {
   outcomes: List<Outcome>,
-  held: Int,
+  held: Percent,
+  is_set_by_order: Bool,
   spilled: Int,
   short: List<Sauce>,
   unmet: List<Wish>,
 }
 
 pub fn judge(sent: Dish, delivered: Dish, warmth: Warmth, order: Order) -> Verdict {
-  claim result.held == score(sent, delivered)
+  spec asked_for = Sauce.all.filter(sauce => order.helpings.any(wanted => wanted.sauce == sauce))
+  spec of_all = score(sent, delivered, Sauce.all)
+  spec of_order = score(sent, delivered, asked_for)
+  claim result.is_set_by_order
+    == ((any sauce in asked_for { was_plated(sent, sauce) }) and of_order < of_all)
+  claim result.held == if result.is_set_by_order { of_order } else { of_all }
 
   // Each sauce that was plated is listed, with its own figure.
   claim every sauce: Sauce {
@@ -157,9 +167,13 @@ pub fn judge(sent: Dish, delivered: Dish, warmth: Warmth, order: Order) -> Verdi
   outcomes =
     Sauce.all.filter_map(sauce => Outcome { sauce, held: try percent_held(sent, delivered, sauce) })
   short = order.helpings.filter(wanted => not wanted.is_met(delivered.tally(wanted.sauce).plate))
+  overall = average_held(sent, delivered, Sauce.all) else 0
+  ordered =
+    average_held(sent, delivered, Sauce.all.filter(sauce => order.asks_for(sauce))) else overall
   Verdict {
     outcomes,
-    held: average_held(sent, delivered),
+    held: min(overall, ordered),
+    is_set_by_order: ordered < overall,
     spilled: Sauce.all.sum(sauce => delivered.tally(sauce).cloth),
     short: short.map(wanted => wanted.sauce),
     unmet: order.wishes.filter(wish => not wish.is_met(delivered, warmth)),

@@ -68,7 +68,7 @@ test "a bare plate earns no stars" {
 }
 
 // Each sauce is plated as 3000 units in one cell. This many stay, and the rest move one cell over.
-fn verdict_when_held(units_held: [Size]) -> Verdict {
+fn verdict_when_held(units_held: [Size], table: Table = 1) -> Verdict {
   var sent = Dish(), delivered = Dish()
   for index, held in units_held {
     sent.pour(Sauce.all[index], spot(0, index), 3000)
@@ -76,7 +76,7 @@ fn verdict_when_held(units_held: [Size]) -> Verdict {
     delivered.pour(Sauce.all[index], spot(1, index), 3000 - held)
   }
 
-  judge(sent, delivered, :cold, order_at(1))
+  judge(sent, delivered, :cold, order_at(table))
 }
 
 fn score_when_held(units_held: [Size]) -> (Int, Int) {
@@ -95,6 +95,34 @@ test score_when_held {
   [1000, 2750, 3000]                         => (75, 2)
   [2999, 3000, 3000, 3000, 3000, 3000, 3000] => (99, 2)
   [0]                                        => (0, 1)
+}
+
+fn figure_at(table: Table, units_held: [Size]) -> (Int, Bool) {
+  verdict = verdict_when_held(units_held, table)
+  (verdict.held, verdict.is_set_by_order)
+}
+
+// The sauces are carrot, pea, beet, cream and gravy, of which table 7 orders the first and the
+// last.
+test figure_at {
+  7, [2520, 3000, 3000, 3000, 360] => (48, true)
+  7, [3000, 0, 0, 0, 3000]         => (40, false)
+  7, [1500, 3000]                  => (50, true)
+  7, [1500, 1500]                  => (50, false)
+  7, [1500, 1529]                  => (50, false)
+  7, [1499, 1501]                  => (49, true)
+  7, [0, 3000]                     => (0, true)
+  2, [1500, 3000]                  => (75, false)
+}
+
+test "a plate with none of the order gets its own figure, and is short of it all" {
+  var sent = Dish()
+  sent.pour(:beet, spot(0, 0), 1000)
+  var delivered = copy sent
+  delivered.carry(:beet, spot(0, 0), spot(1, 0), 100)
+  verdict = judge(sent, delivered, :cold, order_at(7))
+  expect (verdict.held, verdict.is_set_by_order) == (90, false)
+    and verdict.short == [:carrot, :gravy]
 }
 
 test "an order is judged on the plate that arrives" {
@@ -148,7 +176,8 @@ test "the passenger remarks on the worst thing about the dish" {
   )
   outcomes: List<Outcome> = [Outcome { sauce: :pea, held }]
   short: List<Sauce> = if is_as_ordered { [] } else { [:pea] }
-  expect Verdict { outcomes, held, spilled, short, unmet: [] }.remark().starts_with(opening)
+  verdict = Verdict { outcomes, held, is_set_by_order: false, spilled, short, unmet: [] }
+  expect verdict.remark().starts_with(opening)
 }
 
 test "with every spoon emptied onto the plate, one unit out of place still shows" {

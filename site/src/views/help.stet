@@ -40,8 +40,8 @@ pub view Help(on.close) {
     </p>
     <p>
       "Sauce only runs where it's deep and steep enough, so small dots hold where pools don't. A wall "
-      "of purée will dam gravy, but it drinks it in and softens, so don't dawdle. Butter is as firm "
-      "as anything, until the plate is warm."
+      "of purée will dam gravy, though it drinks it in and softens. Letting liquids settle before "
+      "you send them out helps. Butter is as firm as anything, until the plate is warm."
     </p>
     <p>
       "To plate by keyboard, Tab to the plate. The arrows move the utensil, and Space holds it down."
