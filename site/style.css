@@ -122,14 +122,15 @@ dialog dl.shortcuts > * { break-inside: avoid; }
   main {
     grid-template:
       "window" clamp(4.5rem, 12vh, 10rem)
-      "stage" minmax(0, 1fr)
+      "stage" minmax(var(--least-stage, 7rem), 1fr)
       "spoons" auto
       "utensils" auto
-      "ticket" auto
+      "ticket" minmax(0, auto)
       / minmax(0, 1fr);
   }
 
   #setting { display: none; }
+  .delivered { --least-stage: 10rem; }
   .delivered .stage { grid-area: stage; }
   figcaption { font-size: 1rem; }
 }

@@ -3,8 +3,10 @@ import test_tabs {
   BoundingBox, BrowserTab, TestColor, becomes_true, css, open_blank_tab, open_tab, wait,
 }
 import ./dish { Dish }
-import ./helpers { lay_disc }
+import ./heat { Warmth }
+import ./helpers { lay_disc, spot }
 import ./kept { Kept }
+import ./orders { Table }
 import ./sauces { Sauce }
 import ./stroke { Tool }
 import ./views/help
@@ -92,7 +94,7 @@ test "the page opens on the chef at work, who steps aside when the plate is touc
   tab.click("Specials")
   tab.click("Sunflower")
   wait(70ms)
-  expect tab.texts(css("h2")) == ["Captain Reyes would like"]
+  expect tab.texts(css("h2")) == ["Table 4: Captain Reyes would like"]
   expect tab.attribute("Warm", "aria-pressed") == "true"
 }
 
@@ -275,8 +277,8 @@ test "a delivered plate appears beside the one that left the kitchen" {
   spoon_out(tab, "Gravy", 5.0, 10.0, 400ms)
   tab.type("Line", "alpine")
   wait(100ms)
-  expect tab.texts(css("h2")) == ["The Countess would like"]
-  expect tab.texts(css(".order li")) == ["Carrot purée, 15 ml", "Gravy, 8 ml"]
+  expect tab.texts(css("h2")) == ["Table 7: The Countess would like"]
+  expect tab.texts(css(".order li")) == ["Carrot purée, 7.7 of 15 ml", "Gravy, 0.9 of 8 ml"]
 
   start = tab.bounding_box(css(".train"))
   tab.click("Send it out")
@@ -311,7 +313,7 @@ test "a delivered plate appears beside the one that left the kitchen" {
   expect name_of(color_on_plate(tab, 5.0, 28.0)) != "china"
   expect tab.texts(css(".outcomes li")) == ["Carrot purée 100%", "Gravy 15%"]
   expect tab.texts(css(".checks li"))
-    == ["Not as ordered", "57% in place, under 75%", "Nothing spilled"]
+    == ["Not as ordered Short: carrot purée, gravy", "57% in place, under 75%", "Nothing spilled"]
   expect tab.name_of(css(".stars")) == "1 of 3 stars"
 }
 
@@ -353,18 +355,20 @@ fn wait_for_chef(tab: BrowserTab) {
 test "the order is ticked off as it's filled, and a dish that holds earns three stars" {
   set_time_limit(10m)
   tab = open_with_special("Sunflower")
-  expect tab.texts(css(".order li")) == ["Pea purée, 12 ml", "Butter, 3 ml", "A warmed plate"]
+  expect tab.texts(css(".order li"))
+    == ["Pea purée, 0.0 of 12 ml", "Butter, 0.0 of 3 ml", "A warmed plate"]
   expect tab.texts(css(".order .met")) == ["A warmed plate"]
   wait_for_chef(tab)
   expect tab.count(css(".order .met")) == 3
   tab.click("Cold")
   wait(70ms)
-  expect tab.texts(css(".order .met")) == ["Pea purée, 12 ml", "Butter, 3 ml"]
+  expect tab.texts(css(".order .met")) == ["Pea purée, 13.7 of 12 ml", "Butter, 3.9 of 3 ml"]
 
   tab.click("Warm")
   tab.click("Send it out")
   wait(26s)
-  expect tab.texts(css(".checks .met")) == ["As ordered", "88% in place", "Nothing spilled"]
+  expect tab.texts(css(".checks .met"))
+    == ["As ordered", "88% in place The ordered sauces set this figure.", "Nothing spilled"]
   expect tab.name_of(css(".stars")) == "3 of 3 stars" and tab.count(css(".stars .earned")) == 3
 
   tab.click("Touch it up")
@@ -378,8 +382,11 @@ test "the bill and the ledger show a spill, and the next plate has none" {
   wait_for_chef(tab)
   tab.press("o")
   wait(26s)
-  expect tab.texts(css(".checks li"))
-    == ["Not as ordered", "28% in place, under 75%", "Spilled 1.6 ml"]
+  expect tab.texts(css(".checks li")) == [
+    "Not as ordered Short: pea purée",
+    "4% in place, under 75% The ordered sauces set this figure.",
+    "Spilled 1.6 ml",
+  ]
   expect tab.count(css(".checks .met")) == 0 and tab.count(css(".stars .earned")) == 0
   tab.click("Ledger")
   expect tab.texts(css("tbody tr"))[3..6] == [
@@ -443,7 +450,7 @@ test "an order can be filled with the keyboard alone" {
   }
 
   expect tab.texts(css(".order .met"))
-    == ["Carrot purée, 8 ml", "Pea purée, 5 ml", "Beet gel, 1 ml"]
+    == ["Carrot purée, 11.3 of 8 ml", "Pea purée, 8.0 of 5 ml", "Beet gel, 4.5 of 1 ml"]
 }
 
 // Only a stroke that makes a difference to the dish leaves nothing to redo.
@@ -661,7 +668,7 @@ test "a reload brings back the heap, the warmth and the line, and so does a seco
     tab.set_gpu_drawing(false)
     expect ledger_of(tab) == ledger and not is_chef_plating(tab)
     expect tab.attribute("Warm", "aria-pressed") == "true"
-    expect tab.texts(css("h2")) == ["The Countess would like"]
+    expect tab.texts(css("h2")) == ["Table 7: The Countess would like"]
     expect tab.is_disabled("Undo") and tab.is_disabled("Redo")
     look(tab)
     expect name_of(color_on_plate(tab, -20.0, 10.0)) == "carrot"
@@ -906,4 +913,78 @@ test "in any window, neither notice covers the plate or a control" {
   tab.set_storage_full(true)
   tab.press("f")
   expect tab.is_visible(unstored) and windows_that_dont_fit(tab) == []
+}
+
+// ## The nine tables
+
+// Pouring an exact amount by pointer is slow in a test, so these start from a stored plate.
+fn open_at(table: Table, dish: Dish, warmth: Warmth = :cold) -> BrowserTab {
+  tab = open_blank_tab()
+  tab.resize(960, 640)
+  tab.set_frame_rate(15)
+  tab.store(:local, "design", Kept { dish, warmth, table }.write())
+  tab.visit("/")
+  tab
+}
+
+fn send_out(tab: BrowserTab) {
+  tab.click("Send it out")
+  expect becomes_true(30s, () => tab.is_visible("Touch it up"))
+}
+
+// It has a dot of every sauce on the rim, with the three liquids in one cell.
+fn worst_dish() -> Dish {
+  var dish = Dish()
+  for at, sauce in Sauce.all { lay_disc(edit dish, sauce, at * 6 - 18, 52, 2, 100) }
+  for sauce in [Sauce.cream, :gravy, :oil] { dish.pour(sauce, spot(0, 0), 5) }
+  lay_disc(edit dish, :gravy, 0, -20, 8, 1000)
+  dish
+}
+
+test "the slip shows each amount and wish, and the bill names all that was short or unmet" {
+  set_time_limit(10m)
+  tab = open_at(9, worst_dish())
+  expect tab.texts(css("h2")) == ["Table 9: Maestro Bellini would like"]
+  expect tab.value("Line") == "alpine"
+  expect tab.texts(css(".order li")) == [
+    "Carrot purée, <0.1 of 20 ml",
+    "Cream, <0.1 of 3 ml",
+    "Gravy, 1.5 of 3 ml",
+    "Herb oil, <0.1 of 3 ml",
+    "A warmed plate",
+    "Cream, gravy and oil kept apart",
+    "A clean rim",
+  ]
+  expect tab.count(css(".order .met")) == 0
+
+  // No slip is longer than this one, and no bill.
+  expect windows_that_dont_fit(tab) == []
+  send_out(tab)
+  expect tab.texts(css(".checks small")) == [
+    "Short: carrot purée, cream, gravy, herb oil",
+    "Unmet: a warmed plate; cream, gravy and oil kept apart; a clean rim",
+    "The ordered sauces set this figure.",
+  ]
+  expect windows_that_dont_fit(tab) == []
+
+  tab.click("Next plate")
+  wait(70ms)
+  expect tab.texts(css(".order .met")) == ["Cream, gravy and oil kept apart", "A clean rim"]
+}
+
+test "on a phone, the plate stays where it is as the slip's figures grow" {
+  set_time_limit(10m)
+  var heap = Dish()
+  lay_disc(edit heap, :carrot, 0, 0, 20, 1500)
+  tab = open_at(9, heap)
+  widths = List.filled_by(12, k => 320 + k * 10)
+  plate_at = widths.map(width => plate_in_window(tab, width))
+  tab.press("f")
+  wait(70ms)
+  expect widths.map(width => plate_in_window(tab, width)) == plate_at
+}
+
+fn plate_in_window(tab: BrowserTab, width: Int) -> BoundingBox {
+  tab.resize(width, 700)
+  tab.bounding_box(css("#plate"))
 }

@@ -3,7 +3,7 @@ import ./flow { Tilt }
 import ./game { Game }
 import ./heat { Warmth }
 import ./layer { Tally }
-import ./orders { Table, Wish, order_at }
+import ./orders { Helping, Table, Wish, order_at }
 import ./railway { Line }
 import ./recipes { Recipe }
 import ./sauces { Sauce, portion, units_per_ml }
@@ -74,6 +74,12 @@ pub fn Status.reading(self, sauce: Sauce) -> Reading {
   }
 }
 
+// How much of a helping is on the plate, as in "3.1 of 8 ml". "A drop" would be too wide.
+pub fn Status.amount_against(self, helping: Helping) -> Text {
+  plate = @reading(helping.sauce).plate
+  "{plate.strip_suffix(" ml") else "<0.1"} of {helping.ml} ml"
+}
+
 // Figures that are each rounded by themselves needn't add up, so this rounds down running totals.
 fn in_tenths(tally: Tally) -> Tally {
   require tally.plate >= 0 and tally.spoon >= 0 and tally.cloth >= 0
@@ -108,7 +114,9 @@ expect [0, 1, 12_500, 1_562_499].map(ml_text) == ["0.0 ml", "a drop", "0.1 ml", 
 
 test "a plate that's a unit short of 8 ml doesn't read as 8" {
   tallies: List<Tally> = [Tally { plate: 999_999, spoon: 8_375_001, cloth: 0 }]
-  expect Status { ..Status.of(Game()), tallies }.reading(:carrot)
+  status = Status { ..Status.of(Game()), tallies }
+  expect status.amount_against(Helping { sauce: :carrot, ml: 8 }) == "7.9 of 8 ml"
+  expect status.reading(:carrot)
     == Reading { plate: "7.9 ml", spoon: "67.1 ml", cloth: "0.0 ml", total: "75.0 ml" }
 }
 

@@ -22,6 +22,11 @@ ul { display: grid; gap: 0.3rem; list-style: none; }
 
 .checks li { display: flex; align-items: center; gap: 0.45rem; color: #5c6270; }
 .checks li.met { color: #1d5b33; }
+.checks small { display: block; font-size: 0.85em; line-height: 1.25; color: inherit; }
+
+/* A figure that grew onto a new line would move the plate on a phone, in the middle of a stroke. */
+.amount { display: inline-block; width: 6em; white-space: nowrap; font-variant-numeric: tabular-nums; }
+
 .warmth { display: flex; }
 .warmth button, .choices > :global(button) { flex: 1; }
 .choices { display: flex; gap: 0.5rem; }
@@ -55,7 +60,7 @@ cite::before { content: "— "; }
     grid-auto-flow: dense;
     align-items: center;
     gap: 0.4rem 0.6rem;
-    max-height: none;
+    max-height: calc(100% - 0.8rem);
     margin: 0.4rem;
     padding: 0.8rem;
     font-size: 0.8rem;
@@ -65,8 +70,13 @@ cite::before { content: "— "; }
 
   /* The padding at its other end is the arrow's place. */
   select { padding-inline-start: 0.4rem; font-size: 0.8rem; }
-  .ticket:has(.order) :is(h2, :global(.map)) { display: none; }
+  .ticket:has(.order) :global(.map) { display: none; }
+  .ticket:has(.order) h2 { grid-area: 1 / 1; font-size: 0.85rem; }
   .lean + button { grid-column: 1 / -1; }
-  .order { grid-area: 1 / 1 / 3; }
+  .order { grid-area: 2 / 1; gap: 0.15rem; font-size: 0.7rem; line-height: 1.15; }
+  .order li { gap: 0.25rem; }
+  .order:has(li:nth-child(5)) { grid-row-end: 5; }
+  .stars { font-size: 1.5rem; }
+  blockquote { font-size: 0.95rem; }
   .ticket:has(.stars) :is(.stars, blockquote, .choices) { grid-column: 1 / -1; }
 }

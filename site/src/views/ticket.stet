@@ -37,11 +37,12 @@ view OrderSlip() {
     }
   </select>
   <RouteMap line={@line}/>
-  <h2>"{@order.passenger} would like"</h2>
+  <h2>"Table {session.status.table}: {@order.passenger} would like"</h2>
   <ul class="checks order">
     for helping in @order.helpings key helping.sauce {
       <Check is_met={helping.is_met(session.status.tally(helping.sauce).plate)}>
-        "{helping.sauce.label}, {helping.ml} ml"
+        "{helping.sauce.label}, "
+        <span class="amount">{session.status.amount_against(helping)}</span>
       </Check>
     }
     for wish in @order.wishes {
@@ -90,10 +91,17 @@ view Bill(verdict: Verdict) {
   <ul class="checks">
     <Check is_met={verdict.is_as_ordered()}>
       if verdict.is_as_ordered() { "As ordered" } else { "Not as ordered" }
+      if not verdict.short.is_empty() {
+        <small>"Short: {verdict.short.map(sauce => sauce.label.lower_ascii()).join(", ")}"</small>
+      }
+      if not verdict.unmet.is_empty() {
+        <small>"Unmet: {verdict.unmet.map(wish => wish.label.lower_ascii()).join("; ")}"</small>
+      }
     </Check>
     <Check is_met={verdict.has_held()}>
       "{verdict.held}% in place"
       if not verdict.has_held() { ", under {passing_percent}%" }
+      if verdict.is_set_by_order { <small>"The ordered sauces set this figure."</small> }
     </Check>
     <Check is_met={verdict.is_spotless()}>
       if verdict.spilled == 0 { "Nothing spilled" } else { "Spilled {ml_text(verdict.spilled)}" }
