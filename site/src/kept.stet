@@ -14,7 +14,7 @@ pub data Kept { dish: Dish, warmth: Warmth, table: Table, is_chefs: Bool = false
 // The layers are in the order of the table of sauces. Each has its spoon as well as its cells, so
 // that a unit too many or too few shows. A design from before there were tables has only a line,
 // and counts as the player's.
-data Record {
+pub data Record {
   line: Line,
   table: Table? = none,
   is_chefs: Bool = false,
@@ -23,7 +23,7 @@ data Record {
   melts: List<Packed>,
 }
 
-data PackedLayer { spoon: Units, cells: List<Packed> }
+pub data PackedLayer { spoon: Units, cells: List<Packed> }
 Record is Json { is_saved = true }
 
 pub fn Kept.write(self) -> Text {
@@ -49,7 +49,7 @@ spec fn Record.holds(self, kept: Kept) -> Bool {
     })
 }
 
-fn Record.of(kept: Kept) -> Record {
+pub fn Record.of(kept: Kept) -> Record {
   claim result.holds(kept)
 
   Kept { dish, warmth, table, is_chefs } = kept
@@ -58,7 +58,7 @@ fn Record.of(kept: Kept) -> Record {
   Record { line: line_of(table), table, is_chefs, warmth, layers, melts }
 }
 
-fn Record.unpack(self) -> Kept? {
+pub fn Record.unpack(self) -> Kept? {
   claim if result is some(kept) { @holds(kept) }
   claim every kept: Kept {
     if @holds(kept) { result == kept }
@@ -92,13 +92,13 @@ fn Record.unpack(self) -> Kept? {
 }
 
 // The text starts with a checksum, since damage may leave every sauce at 75 ml.
-fn seal(body: Str) -> Text {
+pub fn seal(body: Str) -> Text {
   claim unseal(result) == body
 
   "{crc.crc32(0, body)} {body}"
 }
 
-fn unseal(text: Str) -> Str? {
+pub fn unseal(text: Str) -> Str? {
   (checksum, some(body)) = text.cut(' ') else return none
   if checksum.to_int() == Int(crc.crc32(0, body)) { body } else { none }
 }
@@ -107,7 +107,7 @@ fn unseal(text: Str) -> Str? {
 
 // Most cells have none of a sauce, and writing them all out would hold up a frame. So -n stands for
 // n zeros in a row.
-type Packed = Int where -cell_count <= it <= portion
+pub type Packed = Int where -cell_count <= it <= portion
 
 spec fn unpacked(packed: [Packed]) -> [Int] {
   last = packed.last() else return []

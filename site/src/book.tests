@@ -1,0 +1,103 @@
+import vectors
+import ./dish { Dish }
+import ./helpers { deliver, pour, service_at, spot }
+
+// An entry that no ride has earned. Its plate has `mark` units of beet, to tell it by.
+pub fn entry_of(table: Table, stars: Stars, held: Percent, mark: Size = 1) -> Entry {
+  var dish = Dish()
+  dish.pour(:beet, spot(0, 0), mark)
+  Entry { design: Kept { dish, warmth: :cold, table }, stars, held }
+}
+
+test "a dish that arrives is an entry as it was sent, with what it earned" {
+  set_time_limit(2m)
+  var service = service_at(2, :warm)
+  pour(edit service, :oil, 2.1)
+  sent = service.dish
+  expect Entry.earned_by(service) is none
+  verdict = deliver(edit service, after_seconds: 0)
+  expect service.dish != sent and verdict.stars() == 1
+  expect Entry.earned_by(service)
+    == Entry { design: Kept { dish: sent, warmth: :warm, table: 2 }, stars: 1, held: verdict.held }
+}
+
+test "a dish with no stars is no entry, and nor is one that the chef began" {
+  set_time_limit(2m)
+  var bare = Service(), chefs = Service()
+  chefs.obey_chef(:press(vectors.vec2(0.0, 0.0)))
+  expect (deliver(edit bare).stars(), deliver(edit chefs).stars()) == (0, 2)
+  expect Entry.earned_by(bare) is none and Entry.earned_by(chefs) is none
+}
+
+fn replaces_two_stars_at_54(stars: Stars, held: Percent) -> Bool {
+  var book = Book()
+  (first, second) = (entry_of(2, 2, 54), entry_of(2, stars, held, mark: 2))
+  expect book.enter(first)
+  is_entered = book.enter(second)
+  expect book.at(2) == some(if is_entered { second } else { first })
+  is_entered
+}
+
+test replaces_two_stars_at_54 {
+  3, 0   => true
+  2, 55  => true
+  2, 54  => false
+  2, 53  => false
+  1, 100 => false
+}
+
+test "the book adds up each table's best stars" {
+  var book = Book()
+  expect book.stars() == 0
+  for entry in [entry_of(1, 3, 80), entry_of(9, 1, 20), entry_of(9, 2, 10), entry_of(1, 1, 99)] {
+    _ = book.enter(entry)
+  }
+
+  expect book.stars() == 5 and book.at(5) is none
+}
+
+test "an entry reads back at its own table, and at no other" (
+  table: Table,
+  stars: Stars,
+  held: Percent,
+) {
+  entry = entry_of(table, stars, held)
+  expect Entry.read(entry.write(), table) == entry
+  expect Entry.read(entry.write(), table % 9 + 1) is none
+}
+
+const bare_layer = `{"spoon":9375000,"cells":[-25600]}`
+
+const sample_body = `{"stars":2,"held":54,"design":`
+  + `{"line":"meadow","table":2,"is_chefs":false,"warmth":"cold","layers":[`
+  + "{bare_layer},{bare_layer},"
+  + `{"spoon":9374999,"cells":[-12880,1,-12719]}`
+  + ",{bare_layer}".repeat(4)
+  + `],"melts":[-25600]}}`
+
+test "an entry with any one character changed isn't read" {
+  text = seal(sample_body)
+  expect entry_of(2, 2, 54).write() == text
+  for at in 0..text.size {
+    for other in ["0", "3", " "] {
+      damaged = "{text.first_bytes(at)}{other}{text[at + 1..].utf8_lossy()}"
+      expect damaged == text or Entry.read(damaged, 2) is none
+    }
+  }
+}
+
+test "even under a good checksum, only the player's whole dish with a real score is read" {
+  (right, wrong) = each(
+    (",1,", ",2,"),
+    ("false", "true"),
+    (`"stars":2`, `"stars":0`),
+    (`"stars":2`, `"stars":4`),
+    (`"held":54`, `"held":101`),
+  )
+  expect Entry.read(seal(sample_body), 2) == entry_of(2, 2, 54)
+  expect Entry.read(seal(sample_body.replace(right, wrong)), 2) is none
+}
+
+test "a kept design isn't an entry" {
+  expect Entry.read(entry_of(2, 2, 54).design.write(), 2) is none
+}
