@@ -3,6 +3,7 @@ import browser
 import icons { Icon }
 import widgets/shortcuts
 import widgets/tooltips
+import ./guest_book
 import ./hand
 import ./session
 import ./views/help { Help }
@@ -10,8 +11,8 @@ import ./views/ledger { Ledger }
 import ./views/station { Spoons, Utensils }
 import ./views/ticket { Ticket }
 
-// No other code can replace or erase the design that's kept.
-claim never uses Storage.set except [session.store]
+// No other code can replace or erase the design that's kept, or an entry in the guest book.
+claim never uses Storage.set except [session.store, guest_book.write]
 
 type Sheet = ledger | help
 
@@ -58,7 +59,7 @@ view Page() {
       </button>
     </header>
     if session.notice is some(notice) {
-      <p class="notice alert warning" role="alert">{notice.text}</p>
+      <p class="notice alert warning" role="alert">{notice}</p>
     }
     <div class="stage">
       if @is_delivered {

@@ -2,6 +2,7 @@
 import test_tabs {
   BoundingBox, BrowserTab, TestColor, becomes_true, css, open_blank_tab, open_tab, wait,
 }
+import ./book { Entry, entry_of }
 import ./dish { Dish }
 import ./heat { Warmth }
 import ./helpers { lay_disc, spot }
@@ -987,4 +988,101 @@ test "on a phone, the plate stays where it is as the slip's figures grow" {
 fn plate_in_window(tab: BrowserTab, width: Int) -> BoundingBox {
   tab.resize(width, 700)
   tab.bounding_box(css("#plate"))
+}
+
+// ## The guest book
+
+const entered = "Entered in the guest book."
+const outdone = "The guest book keeps this table's earlier entry."
+const entry_unreadable = "A guest book entry couldn't be brought back."
+
+const entry_unstored =
+  "A guest book entry won't outlast a reload, since the browser won't store it."
+
+fn reception_in(tab: BrowserTab) -> Text { tab.texts(css(".reception")).join("") }
+
+fn stored_entry(tab: BrowserTab, table: Table) -> Entry? {
+  Entry.read(try tab.stored(:local, "book/{table}"), table)
+}
+
+fn store_entry(tab: BrowserTab, entry: Entry, is_heard: Bool = true) {
+  tab.store(:local, "book/{entry.table()}", entry.write(), is_heard: is_heard)
+}
+
+// Nothing here moves, so it earns two stars and 100% at any table.
+fn dot_of_beet() -> Dish {
+  var dish = Dish()
+  lay_disc(edit dish, :beet, 0, 0, 2, 500)
+  dish
+}
+
+test "a dish is stored as it arrives, if it beats the entry that's there" {
+  set_time_limit(10m)
+  tab = open_at(2, dot_of_beet(), :warm)
+  store_entry(tab, entry_of(2, 2, 99))
+  send_out(tab)
+  entry = stored_entry(tab, 2) else panic("it wasn't stored")
+  expect reception_in(tab) == entered and (entry.stars, entry.held) == (2, 100)
+  expect entry.design == Kept { dish: dot_of_beet(), warmth: :warm, table: 2 }
+
+  tab.reload()
+  tab.click("Cold")
+  send_out(tab)
+  expect reception_in(tab) == outdone and stored_entry(tab, 2) == entry
+
+  tab.click("Next plate")
+  send_out(tab)
+  expect reception_in(tab) == "It takes a star to get into the guest book."
+}
+
+test "a tab that never heard of another's better entry doesn't replace it" {
+  set_time_limit(10m)
+  tab = open_at(2, dot_of_beet())
+  store_entry(tab, entry_of(2, 3, 80), is_heard: false)
+  send_out(tab)
+  expect reception_in(tab) == outdone and stored_entry(tab, 2) == entry_of(2, 3, 80)
+}
+
+test "an entry that another tab overwrites with a worse one at the same moment is put back" {
+  set_time_limit(10m)
+  tab = open_at(2, dot_of_beet())
+  for entry in [entry_of(2, 3, 80), entry_of(2, 2, 99)] {
+    store_entry(tab, entry)
+    wait(200ms)
+  }
+
+  expect stored_entry(tab, 2) == entry_of(2, 3, 80)
+}
+
+test "an entry that storage had no room for is stored along with the next" {
+  set_time_limit(10m)
+  tab = open_at(2, dot_of_beet())
+  tab.set_storage_full(true)
+  send_out(tab)
+  expect reception_in(tab) == entered and stored_entry(tab, 2) is none
+  expect tab.texts(css(".notice"))
+    == ["This design and a guest book entry won't outlast a reload. The browser won't store them."]
+  expect windows_that_dont_fit(tab) == []
+
+  tab.set_storage_full(false)
+  tab.click("Touch it up")
+  tab.type("Line", "coast")
+  wait(70ms)
+  expect tab.texts(css(".notice")) == [entry_unstored]
+  send_out(tab)
+  expect tab.count(css(".notice")) == 0
+  expect stored_entry(tab, 2)?.stars == 2 and stored_entry(tab, 4)?.stars == 2
+}
+
+test "one notice tells of a damaged design and a damaged entry, until the player's next change" {
+  set_time_limit(10m)
+  tab = open_blank_tab()
+  for key in ["design", "book/9"] { tab.store(:local, key, "") }
+  tab.visit("/")
+  expect tab.texts(css(".notice"))
+    == ["The last design and a guest book entry couldn't be brought back."]
+  tab.press("f")
+  expect tab.count(css(".notice")) == 0
+  tab.reload()
+  expect tab.texts(css(".notice")) == [entry_unreadable]
 }

@@ -8,6 +8,8 @@ import ./sauces { Sauce, units_per_ml }
 pub const table_count = 9
 pub type Table = Int where 1 <= it <= table_count
 
+pub const tables: List<Table> = List.filled_by(table_count, at => at + 1)
+
 pub table line_of(table: Table) -> Line {
   1..=3 => :meadow
   4..=6 => :coast

@@ -5,7 +5,6 @@ import ./service { Command }
 import ./verdict { Verdict }
 
 test "each table has its line, and a passenger of its own" {
-  tables = List.filled_by(table_count, at => Table(at + 1))
   expect tables.map(table => line_of(table).name).join(" ")
     == "meadow meadow meadow coast coast coast alpine alpine alpine"
   expect Set.of(tables.map(table => order_at(table).passenger)).size == 9

@@ -3,6 +3,7 @@ import browser
 import gpu
 import graphics
 import ./game { Game, Input }
+import ./guest_book
 import ./kept { Kept }
 import ./measure
 import ./physics { ticks_per_second }
@@ -10,16 +11,30 @@ import ./scene/scene { Scene }
 import ./service { Command }
 import ./status { Status }
 
-pub table Notice | text: Str {
-  unreadable     | "The last design couldn't be brought back."
-  unstored       | "This design won't outlast a reload, since the browser won't store it."
+// A notice is about the design, the guest book, or both. There's room for one at a time.
+table unreadable(design: Bool, entry: Bool) -> Str? {
+  true  | false => "The last design couldn't be brought back."
+  false | true  => "A guest book entry couldn't be brought back."
+  true  | true  => "The last design and a guest book entry couldn't be brought back."
+  false | false => none
+}
+
+table unstored(design: Bool, entry: Bool) -> Str? {
+  true  | false => "This design won't outlast a reload, since the browser won't store it."
+  false | true  => "A guest book entry won't outlast a reload, since the browser won't store it."
+  true  | true  => "This design and a guest book entry won't outlast a reload. The browser won't store them."
+  false | false => none
 }
 
 pub var status = Status.of(Game())
 pub var has_gpu: Bool? = none
-pub var notice: Notice? = none
+var opening_notice: Text? = none
+var is_design_unstored = false
 var screen: HTMLCanvasElement? = none
 var inputs: List<Input> = []
+
+pub live notice: Text? =
+  unstored(@is_design_unstored, not guest_book.unstored.is_empty()) else @opening_notice
 
 pub fn show_on(canvas: HTMLCanvasElement) { @screen = canvas }
 
@@ -45,13 +60,18 @@ task find_gpu {
 const storage_key = "design"
 
 fn bring_back() -> Kept? {
-  kept = Kept.read(try Storage.get(:local, storage_key))
-  if kept is none { @notice = :unreadable }
+  guest_book.bring_back()
+  text = Storage.get(:local, storage_key)
+  kept = if text is some(found) { Kept.read(found) } else { none }
+  @opening_notice = unreadable(text is not none and kept is none, not guest_book.damaged.is_empty())
   kept
 }
 
 fn store(kept: Kept) {
-  @notice = if Storage.set(:local, storage_key, kept.write()) { none } else { :unstored }
+  claim before Storage.set(_, key, _) { key == "design" }
+
+  @is_design_unstored = not Storage.set(:local, storage_key, kept.write())
+  @opening_notice = none
 }
 
 // A hidden tab gets no frames, and a slow device can't catch up, so a frame has at most this many.
@@ -80,7 +100,9 @@ task serve {
         min(ticks_due + (now - last_frame) / 1000.0 * ticks_per_second, most_ticks_per_frame)
       last_frame = now
       while ticks_due >= 1.0 {
+        was_riding = game.service.phase is :riding(_)
         game.tick()
+        if was_riding and game.service.phase is :delivered(_) { guest_book.offer(game.service) }
         scene.tick(game.service)
         ticks_due -= 1.0
       }

@@ -39,6 +39,8 @@ ul { display: grid; gap: 0.3rem; list-style: none; }
 blockquote { font: italic 1.1rem/1.35 var(--font-heading); text-align: center; color: inherit; }
 cite { font-size: 0.85rem; font-style: normal; }
 cite::before { content: "— "; }
+.reception { font-size: 0.8rem; line-height: 1.25; text-align: center; color: #5c6270; }
+.entered { font-weight: 600; color: #1d5b33; }
 
 .outcomes li {
   display: flex;
@@ -78,5 +80,5 @@ cite::before { content: "— "; }
   .order:has(li:nth-child(5)) { grid-row-end: 5; }
   .stars { font-size: 1.5rem; }
   blockquote { font-size: 0.95rem; }
-  .ticket:has(.stars) :is(.stars, blockquote, .choices) { grid-column: 1 / -1; }
+  .ticket:has(.stars) :is(.stars, blockquote, .reception, .choices) { grid-column: 1 / -1; }
 }

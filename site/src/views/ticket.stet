@@ -2,6 +2,7 @@
 import icons { Icon }
 import viewport
 import widgets/menus
+import ../guest_book
 import ../heat { Warmth }
 import ../orders { order_at }
 import ../railway { Line }
@@ -88,6 +89,9 @@ view Bill(verdict: Verdict) {
     <p>"“{verdict.remark()}”"</p>
     <cite>{order_at(session.status.table).passenger}</cite>
   </blockquote>
+  <p class="reception" class.entered={guest_book.reception == :entered} role="status">
+    {guest_book.reception.text}
+  </p>
   <ul class="checks">
     <Check is_met={verdict.is_as_ordered()}>
       if verdict.is_as_ordered() { "As ordered" } else { "Not as ordered" }
