@@ -6,7 +6,11 @@ import ./helpers { deliver, pour, service_at, spot }
 pub fn entry_of(table: Table, stars: Stars, held: Percent, mark: Size = 1) -> Entry {
   var dish = Dish()
   dish.pour(:beet, spot(0, 0), mark)
-  Entry { design: Kept { dish, warmth: :cold, table }, stars, held }
+  entry_for(Kept { dish, warmth: :cold, table }, stars: stars, held: held)
+}
+
+pub fn entry_for(design: Kept, stars: Stars = 3, held: Percent = 80) -> Entry {
+  Entry { design, stars, held }
 }
 
 test "a dish that arrives is an entry as it was sent, with what it earned" {

@@ -1,5 +1,6 @@
 // A service, and who's in charge of it: the chef or the player.
 import extra/undo { History }
+import ./book { Entry }
 import ./chef { Chef }
 import ./dish { Dish }
 import ./flow { level }
@@ -10,7 +11,7 @@ import ./recipes { Recipe }
 import ./sauces { Sauce, portion }
 import ./service { Command, Service }
 
-pub type Input = give(Command) | ask_chef(Recipe) | take_over | undo | redo
+pub type Input = give(Command) | ask_chef(Recipe) | plate_again(Entry) | take_over | undo | redo
 
 // What undo brings back. Butter would be lost all over again if it came back to a hotter plate.
 pub data Design { dish: Dish, warmth: Warmth, is_chefs: Bool }
@@ -60,31 +61,40 @@ pub fn Game.opening(take kept: Kept?) -> Game {
 pub fn Game.handle(edit self, input: Input) {
   // Not even undo reaches a dish that has left the kitchen.
   claim if old @service.phase is not :plating
-      and input is not :give(:take_order(_) | :take_back | :fresh_plate) {
+      and input is not :give(:take_order(_) | :take_back | :fresh_plate)
+      and input is not :plate_again(_) {
     identical(@service, old @service)
   }
 
   // A command that leaves the design as it was pushes none out of reach of undo or redo.
-  claim if input is :give(_) and @design() == (old self).design() {
+  claim if input is (:give(_) | :plate_again(_)) and @design() == (old self).design() {
     identical(@history, old @history)
   }
 
   // Whatever replaces or changes it saves it first, unless that's more of a stroke that's under
   // way.
   claim if input is :ask_chef(_)
+      or (input is :plate_again(_) and @design() != (old self).design())
       or (input is :give(command)
         and command is not :point(_)
         and @design() != (old self).design()) {
     identical(@history, after_recording(old @history, (old self).design()))
   }
 
+  // A dish from the book comes back to the kitchen exactly, and undo never changes the table.
+  claim if input is :plate_again(entry) {
+    @as_it_stands() == entry.design and @service.phase is :plating and @chef is none
+  }
+
+  claim if input is (:undo | :redo) { @service.table == old @service.table }
+
   // The design is kept when the player changes it, or sends it out. A stroke counts at its end.
   claim if input is :give(:fresh_plate)
       or (input is :give(:send_out) and old @service.phase is :plating)
-      or (input is (:undo | :redo) and @design() != (old self).design())
+      or (input is (:undo | :redo | :plate_again(_)) and @design() != (old self).design())
       or @service.warmth != old @service.warmth
       or @service.table != old @service.table
-      or (input is :give(:take_order(_)) and old @service.phase is not :plating)
+      or (input is (:give(:take_order(_)) | :plate_again(_)) and old @service.phase is not :plating)
       or ((old self).has_stroke_to_keep() and @service.stroke is none) {
     @to_keep == @as_it_stands()
   }
@@ -100,6 +110,8 @@ pub fn Game.handle(edit self, input: Input) {
         :give(:pick_warmth(_)) => @service.warmth == old @service.warmth
         :give(:pick_line(_)) => @service.table == old @service.table
         :give(:take_order(table)) => old @service.phase is :plating and table == old @service.table
+        :plate_again(entry) =>
+          old @service.phase is :plating and entry.design == (old self).as_it_stands()
         :undo => not old @history.can_undo()
         :redo => not old @history.can_redo()
         else => true
@@ -121,6 +133,10 @@ pub fn Game.handle(edit self, input: Input) {
       @remember(@design())
       @chef = Chef(recipe)
     }
+    :plate_again(entry) => {
+      @dismiss_chef()
+      @plate_again(entry.design)
+    }
     :take_over => @dismiss_chef()
     :undo | :redo => {
       @dismiss_chef()
@@ -133,11 +149,25 @@ pub fn Game.handle(edit self, input: Input) {
         @history.redo(edit design)
       }
 
-      @service.start_from(design.dish, design.is_chefs)
-      @service.obey(:pick_warmth(design.warmth))
+      @restore(design)
       if has_moved or ends_stroke { @keep() }
     }
   }
+}
+
+fn Game.plate_again(edit self, wanted: Kept) {
+  is_kept = @is_kept_after(:take_order(wanted.table)) or @has_stroke_to_keep()
+  before = @design()
+  @service.obey(:take_order(wanted.table))
+  @restore(Design { dish: wanted.dish, warmth: wanted.warmth, is_chefs: wanted.is_chefs })
+  is_step = @design() != before
+  if is_step { @remember(before) }
+  if is_step or is_kept { @keep() }
+}
+
+fn Game.restore(edit self, take design: Design) {
+  @service.start_from(design.dish, design.is_chefs)
+  @service.obey(:pick_warmth(design.warmth))
 }
 
 fn Game.obey_player(edit self, command: Command) {

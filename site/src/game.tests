@@ -1,4 +1,5 @@
 import vectors { vec2 }
+import ./book { entry_for, entry_of }
 import ./brush { Point }
 import ./heat { Warmth }
 import ./helpers { depth_at }
@@ -240,6 +241,7 @@ type Step =
   | order(Table)
   | special(Recipe)
   | chefs_plate
+  | plate_again(Table, Warmth)
   | undo
   | redo
   | send_out
@@ -265,6 +267,11 @@ fn Game.take_step(edit self, step: Step) {
       while @service.stroke is none { @tick() }
       @handle(:take_over)
     }
+    :plate_again(table, warmth) => {
+      var earlier = Game()
+      earlier.dab(F64(x_at(:east)))
+      @handle(:plate_again(entry_for(Kept { dish: earlier.service.dish, warmth, table })))
+    }
     :undo => @handle(:undo)
     :redo => @handle(:redo)
     :send_out => @handle(:give(:send_out))
@@ -289,6 +296,10 @@ test "undo, redo and what's kept agree with a plain list of designs" (steps: [St
       :warm(warmth) if not is_out and warmth != now.warmth => Sketch { ..now, warmth }
       :special(recipe) => Sketch { warmth: recipe.warmth }
       :chefs_plate => Sketch { is_chefs: true }
+      :plate_again(_, warmth) if now != Sketch { dots: [:east], warmth } => Sketch {
+        dots: [:east],
+        warmth,
+      }
       :fresh_plate if not now.dots.is_empty() or now.is_chefs => Sketch { warmth: now.warmth }
       else => none
     }
@@ -298,14 +309,14 @@ test "undo, redo and what's kept agree with a plain list of designs" (steps: [St
       :undo => not is_out and at > 0
       :redo => not is_out and at + 1 < designs.size
       :line(_) => changes_line
-      :order(picked) => is_out or picked != table
+      :order(picked) | :plate_again(picked, _) => is_out or picked != table
       :send_out => not is_out
       :fresh_plate => true
       else => false
     }
 
     if step is :line(picked) and changes_line { table = Int(picked) * 3 + 1 }
-    if step is :order(picked) { table = picked }
+    if step is (:order(picked) | :plate_again(picked, _)) { table = picked }
     if step is :special(recipe) { table = Int(recipe.line) * 3 + 1 }
     if step is :chefs_plate { table = 7 }
     if next is some(design) { (designs, at) = (designs[..=at] + [design], at + 1) }
@@ -313,7 +324,8 @@ test "undo, redo and what's kept agree with a plain list of designs" (steps: [St
       :undo if not is_out and at > 0 => at -= 1
       :redo if not is_out and at + 1 < designs.size => at += 1
       :send_out => is_out = true
-      :take_back | :fresh_plate | :special(_) | :chefs_plate | :order(_) => is_out = false
+      :take_back | :fresh_plate | :special(_) | :chefs_plate | :order(_) | :plate_again(_, _) =>
+        is_out = false
       else => {}
     }
 
@@ -329,6 +341,24 @@ test "undo, redo and what's kept agree with a plain list of designs" (steps: [St
     shown = Kept { dish: game.service.dish, warmth, table, is_chefs }
     expect game.take_design_to_keep() == if is_kept { shown } else { none }
   }
+}
+
+test "plating an entry again is one step, which undo takes back without leaving its table" {
+  sent = soaking_game().service.dish
+  var game = Game()
+  game.dab(0.0)
+  one_dot = game.service.dish
+  game.handle(:plate_again(entry_for(Kept { dish: sent, warmth: :hot, table: 6 })))
+  expect game.take_design_to_keep() == Kept { dish: sent, warmth: :hot, table: 6 }
+  expect game.service.dish == sent and (game.service.warmth, game.service.line()) == (:hot, :coast)
+
+  game.handle(:undo)
+  expect game.service.dish == one_dot and (game.service.warmth, game.service.table) == (:cold, 6)
+  for input in [Input.redo, :give(:send_out)] { game.handle(input) }
+  for _ in 0..60 { game.tick() }
+  game.handle(:give(:take_order(9)))
+  expect game.service.dish == sent and game.service.phase == :plating
+  expect game.take_design_to_keep() == Kept { dish: sent, warmth: :hot, table: 9 }
 }
 
 test "a stroke is kept when it ends, however it ends, and not before" {
@@ -414,6 +444,7 @@ type Coordinate = Int where -100 <= it <= 100
 type Move =
   | stroke(Tool, Sauce, Coordinate, Coordinate, Coordinate, Coordinate)
   | other(Input)
+  | plate_again(Table)
   | wait
 
 test "any play keeps every unit of every sauce" (moves: [Move; 8]) {
@@ -428,6 +459,7 @@ test "any play keeps every unit of every sauce" (moves: [Move; 8]) {
         }
       }
       :other(input) => game.handle(input)
+      :plate_again(table) => game.handle(:plate_again(entry_of(table, 1, 0, mark: 900_000)))
       :wait => for _ in 0..6 { game.tick() }
     }
   }
