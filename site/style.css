@@ -20,7 +20,7 @@
 .butter { --sauce: #efc63c; }
 
 html, body { margin: 0; height: 100%; overflow: hidden; background: #adbfca; }
-canvas { position: fixed; inset: 0; width: 100%; height: 100%; touch-action: none; -webkit-tap-highlight-color: transparent; }
+main > canvas { position: fixed; inset: 0; width: 100%; height: 100%; touch-action: none; -webkit-tap-highlight-color: transparent; }
 
 /* The pointer goes through to the canvas everywhere but on a control. */
 main {
@@ -49,7 +49,7 @@ canvas, button, select, dialog { pointer-events: auto; }
   box-shadow: 0 1px 4px #000a;
 }
 
-#wall button { width: 2rem; height: 1.7rem; min-height: 0; }
+#wall button { flex: none; width: 2rem; height: 1.7rem; min-height: 0; }
 
 h1 {
   padding: 0 1.2em;
@@ -115,6 +115,12 @@ dialog dl.shortcuts > * { break-inside: avoid; }
     grid-template-areas: "window window window" "spoons stage ticket" "utensils utensils ticket";
     grid-template-rows: clamp(5rem, 20vh, 13rem) minmax(0, 1fr) auto;
   }
+}
+
+/* The sill has three buttons and the title to hold. */
+@media (max-width: 380px) {
+  #wall { gap: 0.3rem; }
+  h1 { padding: 0 0.5em; letter-spacing: 0.04em; white-space: nowrap; }
 }
 
 /* On a phone that's held upright, everything goes in one column. */

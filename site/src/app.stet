@@ -6,6 +6,7 @@ import widgets/tooltips
 import ./guest_book
 import ./hand
 import ./session
+import ./views/book_pages { BookPages }
 import ./views/help { Help }
 import ./views/ledger { Ledger }
 import ./views/station { Spoons, Utensils }
@@ -14,7 +15,7 @@ import ./views/ticket { Ticket }
 // No other code can replace or erase the design that's kept, or an entry in the guest book.
 claim never uses Storage.set except [session.store, guest_book.write]
 
-type Sheet = ledger | help
+type Sheet = ledger | book | help
 
 view Page() {
   var sheet: Sheet? = none
@@ -48,6 +49,14 @@ view Page() {
       >
         <Icon name={icons.scale}/>
       </button>
+      <button
+        class="icon"
+        aria-label="Guest book"
+        data-tip="The guest book"
+        on.click={@sheet = :book}
+      >
+        <Icon name={icons.book_open}/>
+      </button>
       <h1>"Sauce in the Dining Car"</h1>
       <button
         class="icon"
@@ -80,6 +89,7 @@ view Page() {
     <Ticket/>
     <tooltips.Tooltips/>
     if @sheet == :ledger { <Ledger on.close={@sheet = none}/> }
+    if @sheet == :book { <BookPages on.close={@sheet = none}/> }
     if @sheet == :help { <Help on.close={@sheet = none}/> }
   </main>
 }

@@ -1,8 +1,8 @@
 // These open the real page, on a GPU that's drawn in software, and look at its pixels.
 import test_tabs {
-  BoundingBox, BrowserTab, TestColor, becomes_true, css, open_blank_tab, open_tab, wait,
+  BoundingBox, BrowserTab, TestColor, becomes_true, css, open_blank_tab, open_tab, role, wait,
 }
-import ./book { Entry, entry_of }
+import ./book { Entry, entry_for, entry_of }
 import ./dish { Dish }
 import ./heat { Warmth }
 import ./helpers { lay_disc, spot }
@@ -1085,4 +1085,152 @@ test "one notice tells of a damaged design and a damaged entry, until the player
   expect tab.count(css(".notice")) == 0
   tab.reload()
   expect tab.texts(css(".notice")) == [entry_unreadable]
+}
+
+// The total, and then each table's entry.
+fn book_in(tab: BrowserTab) -> List<Text> {
+  tab.click("Guest book")
+  var stars = tab.texts(css(".book .total"))
+  for table in 1..=9 {
+    row = ".book tbody tr:nth-child({table})"
+    if tab.count(css("{row} .stars")) == 0 { continue }
+    words = tab.texts(css("{row} .best")).join("").replace("★", "")
+    stars.push("{table}: {tab.name_of(css("{row} .stars"))}, {words.trim()}")
+  }
+
+  tab.click("Close")
+  stars
+}
+
+fn choose_in_book(tab: BrowserTab, button: Str) {
+  tab.click("Guest book")
+  tab.click(button)
+}
+
+fn stored_design(tab: BrowserTab) -> Kept? { Kept.read(try tab.stored(:local, "design")) }
+
+test "an empty book lists the nine orders, and any of them can be taken" {
+  set_time_limit(10m)
+  tab = open_at(1, dot_of_beet())
+  expect book_in(tab) == ["0 of 27 stars"]
+  tab.click("Guest book")
+  rows = tab.texts(css(".book tbody tr"))
+  expect rows.size == 9 and tab.count(css(".book tbody button")) == 9
+  expect rows[0]
+    == "1. Miss Aldous Meadow Local Serving now Carrot purée 8 ml, Pea purée 5 ml, Beet gel 1 ml No entry yet Take the order"
+  expect rows[5]
+    == "6. Doctor Banerjee Coast Express Carrot purée 10 ml, Herb oil 12 ml A hot plate · A clean rim No entry yet Take the order"
+
+  tab.click("Take the order at table 5")
+  expect stored_design(tab) == Kept { dish: dot_of_beet(), warmth: :cold, table: 5 }
+  tab.reload()
+  expect tab.texts(css("h2")) == ["Table 5: Madame Lenoir would like"]
+  expect tab.value("Line") == "coast"
+}
+
+fn disc_of(sauce: Sauce, x: Int) -> Dish {
+  var dish = Dish()
+  lay_disc(edit dish, sauce, x, 0, 20, 1500)
+  dish
+}
+
+// The picture shows the whole grid, which is 160 cells across.
+fn name_in_picture(tab: BrowserTab, table: Table, x: F64) -> Text {
+  picture = "The plate that was sent to table {table}"
+  width = tab.bounding_box(role(:img, picture)).width
+  name_of(tab.color_at(role(:img, picture), width * (0.5 + x / 160.0), width / 2.0))
+}
+
+test "the book shows each entry's own plate, after a better one comes and the GPU is lost" {
+  set_time_limit(10m)
+  tab = open_with_chef()
+  store_entry(tab, entry_for(Kept { dish: disc_of(:carrot, -22), warmth: :cold, table: 1 }))
+  store_entry(tab, entry_for(Kept { dish: disc_of(:pea, 22), warmth: :cold, table: 2 }))
+  tab.set_gpu_drawing(true)
+  tab.click("Guest book")
+  expect [-22.0, 22.0].map(x => name_in_picture(tab, 1, x)) == ["carrot", "china"]
+  expect [-22.0, 22.0].map(x => name_in_picture(tab, 2, x)) == ["china", "green"]
+
+  store_entry(
+    tab,
+    entry_for(Kept { dish: disc_of(:carrot, 22), warmth: :cold, table: 1 }, held: 81),
+  )
+  wait(70ms)
+  expect [-22.0, 22.0].map(x => name_in_picture(tab, 1, x)) == ["china", "carrot"]
+
+  tab.lose_gpu(missing_for: 1s)
+  wait(2200ms)
+  expect [-22.0, 22.0].map(x => name_in_picture(tab, 2, x)) == ["china", "green"]
+}
+
+fn tab_to(tab: BrowserTab, target: Str) {
+  for _ in 0..40 {
+    if tab.is_focused(target) { return }
+    tab.press("tab")
+  }
+
+  panic("Tab never reaches {target}")
+}
+
+fn choose_by_keyboard(tab: BrowserTab, button: Str) {
+  for target in ["Guest book", button] {
+    tab_to(tab, target)
+    tab.press("enter")
+  }
+}
+
+test "by keyboard, an entry is plated again, undone, sent out and taken back for another table" {
+  set_time_limit(10m)
+  sent = Kept { dish: disc_of(:carrot, 0), warmth: :hot, table: 6 }
+  tab = open_at(1, dot_of_beet())
+  store_entry(tab, entry_for(sent, stars: 1))
+  choose_by_keyboard(tab, "Plate it again for table 6")
+  wait(70ms)
+  expect stored_design(tab) == sent and tab.count(css("dialog")) == 0
+  expect tab.value("Line") == "coast" and tab.attribute("Hot", "aria-pressed") == "true"
+
+  tab.press("ctrl+z")
+  expect stored_design(tab) == Kept { dish: dot_of_beet(), warmth: :cold, table: 6 }
+  for key in ["ctrl+shift+z", "o"] { tab.press(key) }
+  wait(5s)
+  expect tab.is_visible("Take it back")
+  choose_by_keyboard(tab, "Take the order at table 9")
+  wait(30s)
+  for _ in 0..2 {
+    expect stored_design(tab) == Kept { ..sent, table: 9 }
+    expect tab.texts(css("h2")) == ["Table 9: Maestro Bellini would like"]
+    expect book_in(tab) == ["1 of 27 stars", "6: 1 of 3 stars, 80% in place"]
+    tab.reload()
+  }
+}
+
+test "in any window, the book is on the screen and none of it is cut off at the side" {
+  set_time_limit(10m)
+  tab = open_blank_tab()
+  tab.add_gpu()
+  tab.set_frame_rate(15)
+  for table in [3, 9] { store_entry(tab, entry_of(table, 3, 100)) }
+  tab.store(:local, "book/8", "")
+  tab.visit("/")
+  tab.set_gpu_drawing(false)
+  tab.click("Guest book")
+  for long in [568, 620, 667, 740, 800, 844, 881, 1024, 1440] {
+    for short in [320, 375, 430, 521, 601, 768] {
+      for (width, height) in [(long, short), (short, long)] {
+        tab.resize(width, height)
+        book = tab.bounding_box(css(".book"))
+        parts = tab.bounding_boxes(css(".book :is(hgroup, button, .passenger, .wanted, .best > *)"))
+        is_on_screen = book.x >= 0.0
+          and book.y >= 0.0
+          and book.x + book.width <= F64(width)
+          and book.y + book.height <= F64(height)
+        is_whole = parts.all(box => box.x >= book.x and box.x + box.width <= book.x + book.width)
+        is_clear = List
+          .filled_by(parts.size, i => parts[..i].all(box => not box.overlaps(inside_of(parts[i]))))
+          .all(clear => clear)
+        expect (width, height, is_on_screen, is_whole, is_clear)
+          == (width, height, true, true, true)
+      }
+    }
+  }
 }

@@ -1,7 +1,7 @@
 // The tablecloth: pale blue linen, with a woven check and the creases that ironing left.
 import shading { Rgb, Vec2, abs, exp, fract, noise, rgb, smoothstep, vec2 }
 
-const linen = rgb(0.4, 0.54, 0.7)
+pub const linen = rgb(0.4, 0.54, 0.7)
 
 // `at` is in CSS pixels.
 pub fn color_at(at: Vec2) -> Rgb {

@@ -2,6 +2,8 @@
 import browser
 import graphics as g
 import shading { Camera2d, Vec2, black, saturate, smoothstep, vec2 }
+import ../dish { Dish }
+import ../grid { side }
 import ../physics { ticks_per_second }
 import ../sauces { Sauce }
 import ../service { Service }
@@ -72,6 +74,18 @@ pub fn Scene.draw(edit self, canvas: HTMLCanvasElement, service: Service, layout
       pixel => carriage.light_at(pixel.position_2d(), wall, plate.center).opaque(),
     )
     carriage.draw_wall(edit pass, wall, pixel_width)
+  })
+}
+
+// A plate by itself on a square canvas, with all of the cloth that it could have stained.
+pub fn draw_picture(canvas: HTMLCanvasElement, dish: Dish) {
+  g.resize_to_display(canvas)
+  var frame = g.Frame.new(canvas)
+  relief = Relief.of(edit frame, dish)
+  (size, pixel_width) = (vec2(F32(side), F32(side)), F32(side) / F32(frame.width))
+  frame.render_to_screen(cloth.linen, (edit pass) => {
+    pass.camera = Camera2d { top_left: Vec2.zero(), size }
+    Plate { center: size / 2, scale: 1 }.draw(edit pass, relief, pixel_width)
   })
 }
 

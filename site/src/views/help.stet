@@ -39,6 +39,10 @@ pub view Help(on.close) {
       "sauces in place, and one for a clean tablecloth."
     </p>
     <p>
+      "There are nine tables. The guest book on the window sill keeps your best plate for each, and "
+      "lets you take any of their orders."
+    </p>
+    <p>
       "Sauce only runs where it's deep and steep enough, so small dots hold where pools don't. A wall "
       "of purée will dam gravy, though it drinks it in and softens. Letting liquids settle before "
       "you send them out helps. Butter is as firm as anything, until the plate is warm."

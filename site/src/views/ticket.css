@@ -34,8 +34,7 @@ ul { display: grid; gap: 0.3rem; list-style: none; }
 .stretch { font: italic 1.25rem var(--font-heading); text-align: center; }
 .lean { text-align: center; font-variant-numeric: tabular-nums; }
 
-.stars { font-size: 2rem; line-height: 1; letter-spacing: 0.2em; text-align: center; color: #d9d0b8; }
-.earned { color: #c8921a; }
+.score { font-size: 2rem; text-align: center; }
 blockquote { font: italic 1.1rem/1.35 var(--font-heading); text-align: center; color: inherit; }
 cite { font-size: 0.85rem; font-style: normal; }
 cite::before { content: "— "; }
@@ -78,7 +77,7 @@ cite::before { content: "— "; }
   .order { grid-area: 2 / 1; gap: 0.15rem; font-size: 0.7rem; line-height: 1.15; }
   .order li { gap: 0.25rem; }
   .order:has(li:nth-child(5)) { grid-row-end: 5; }
-  .stars { font-size: 1.5rem; }
+  .score { font-size: 1.5rem; }
   blockquote { font-size: 0.95rem; }
-  .ticket:has(.stars) :is(.stars, blockquote, .reception, .choices) { grid-column: 1 / -1; }
+  .ticket:has(.score) :is(.score, blockquote, .reception, .choices) { grid-column: 1 / -1; }
 }

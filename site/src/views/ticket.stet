@@ -11,6 +11,7 @@ import ../session { tell }
 import ../status { ml_text }
 import ../verdict { Verdict, passing_percent }
 import ./route_map { RouteMap }
+import ./stars { Stars }
 
 pub view Ticket() {
   <aside class="ticket">
@@ -82,9 +83,7 @@ view Journey(tick: Int) {
 }
 
 view Bill(verdict: Verdict) {
-  <div class="stars" role="img" aria-label="{verdict.stars()} of 3 stars">
-    for star in 0..3 { <span class.earned={star < verdict.stars()}>"★"</span> }
-  </div>
+  <div class="score"><Stars count={verdict.stars()}/></div>
   <blockquote role="status">
     <p>"“{verdict.remark()}”"</p>
     <cite>{order_at(session.status.table).passenger}</cite>
