@@ -7,7 +7,7 @@ import ./dish { Dish }
 import ./heat { Warmth }
 import ./helpers { lay_disc, spot }
 import ./kept { Kept }
-import ./orders { Table }
+import ./orders { Table, cream_and_oil }
 import ./sauces { Sauce }
 import ./stroke { Tool }
 import ./views/help
@@ -1233,4 +1233,76 @@ test "in any window, the book is on the screen and none of it is cut off at the 
       }
     }
   }
+}
+
+fn reopen_on(tab: BrowserTab, table: Table, dish: Dish) {
+  tab.store(:local, "design", Kept { dish, warmth: :cold, table }.write())
+  tab.reload()
+}
+
+fn table_in(tab: BrowserTab) -> Text {
+  wait(70ms)
+  tab.texts(css("h2")).join("").cut(':').0
+}
+
+test "table 2's entry stays for a worse dish and goes for a better, and the next plate is table 3's" {
+  set_time_limit(10m)
+  tab = open_at(2, cream_and_oil(20.0).dish)
+  expect tab.texts(css(".order .met"))
+    == ["Cream, 3.1 of 3 ml", "Herb oil, 2.1 of 2 ml", "Cream, gravy and oil kept apart"]
+  wait(2s)
+  send_out(tab)
+  first_book = ["2 of 27 stars", "2: 2 of 3 stars, 54% in place"].map(line => "{line}")
+  expect reception_in(tab) == entered and book_in(tab) == first_book
+  tab.click("Next plate")
+  expect table_in(tab) == "Table 2"
+
+  reopen_on(tab, 2, cream_and_oil(5.0).dish)
+  send_out(tab)
+  expect tab.name_of(css(".stars")) == "1 of 3 stars"
+  expect tab.texts(css(".checks small")) == ["Unmet: cream, gravy and oil kept apart"]
+  expect reception_in(tab) == outdone and book_in(tab) == first_book
+
+  reopen_on(tab, 2, cream_and_oil(20.0, has_rings: true).dish)
+  wait(2s)
+  send_out(tab)
+  expect reception_in(tab) == entered
+  expect book_in(tab) == ["3 of 27 stars", "2: 3 of 3 stars, 84% in place"]
+  tab.click("Next plate")
+  expect table_in(tab) == "Table 3" and plated_in(tab).sum() == 0
+}
+
+test "the chef's plate is never entered, touched up, reloaded or undone, and the player's is" {
+  set_time_limit(20m)
+  tab = open_at(9, dot_of_beet())
+  tab.click("Specials")
+  tab.click("Two comets")
+  expect table_in(tab) == "Table 1"
+  wait_for_chef(tab)
+  dot_beet(tab, 48.0)
+  for round in 0..3 {
+    if round > 0 {
+      tab.click(if round == 1 { "Touch it up" } else { "Next plate" })
+    }
+
+    if round == 1 { tab.reload() }
+    if round == 2 { tab.press("ctrl+z") }
+    expect table_in(tab) == "Table 1"
+    send_out(tab)
+    expect tab.name_of(css(".stars")) == "3 of 3 stars" and book_in(tab) == ["0 of 27 stars"]
+    expect reception_in(tab)
+      == "The chef began this one, and the chef's plates aren't entered in the guest book."
+  }
+
+  tab.press("f")
+  for (sauce, x) in [("Carrot purée", -26.0), ("Pea purée", 0.0), ("Beet gel", 26.0)] {
+    spoon_out(tab, sauce, x, 0.0, 1500ms)
+  }
+
+  send_out(tab)
+  expect reception_in(tab) == entered and book_in(tab)[0] == "3 of 27 stars"
+
+  // Only "Next plate" moves on.
+  tab.press("f")
+  expect table_in(tab) == "Table 1"
 }

@@ -74,6 +74,29 @@ pub fn Book.enter(edit self, entry: Entry) -> Bool {
   true
 }
 
+// How many tables on from one another is, going round from 9 to 1.
+spec fn steps(from: Table, to: Table) -> Int { (to - from + 9) % 9 }
+
+// Where "Next plate" goes, once a dish has earned this many stars at a table.
+pub fn Book.next_table(self, table: Table, stars: Int, is_chefs: Bool) -> Table {
+  claim (result != table)
+    == (stars == 3
+      and not is_chefs
+      and (any other: Table { other != table and @stars_at(other) < 3 }))
+  claim result == table or @stars_at(result) < 3
+  claim every passed: Table {
+    if 0 < steps(table, passed) < steps(table, result) { @stars_at(passed) == 3 }
+  }
+
+  if stars != most_stars or is_chefs { return table }
+  for step in 1..table_count {
+    next = (table - 1 + step) % table_count + 1
+    if @stars_at(next) < most_stars { return next }
+  }
+
+  table
+}
+
 // ## As text
 
 data Record { stars: Stars, held: Percent, design: kept.Record }

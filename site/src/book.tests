@@ -60,6 +60,24 @@ test "the book adds up each table's best stars" {
   expect book.stars() == 5 and book.at(5) is none
 }
 
+fn next_after(table: Table, stars: Int, is_chefs: Bool, done: [Table]) -> Table {
+  var book = Book()
+  _ = book.enter(entry_of(4, 2, 100))
+  for full in done { _ = book.enter(entry_of(full, 3, 75)) }
+  book.next_table(table, stars, is_chefs)
+}
+
+test next_after {
+  2, 3, false, [2]                         => 3
+  2, 3, false, [2, 3]                      => 4
+  8, 3, false, [8, 9, 1]                   => 2
+  9, 3, false, [9]                         => 1
+  2, 3, false, [2, 3, 4, 5, 6, 7, 8, 9]    => 1
+  2, 3, false, [1, 2, 3, 4, 5, 6, 7, 8, 9] => 2
+  2, 2, false, [2]                         => 2
+  1, 3, true, [1]                          => 1
+}
+
 test "an entry reads back at its own table, and at no other" (
   table: Table,
   stars: Stars,

@@ -1,7 +1,7 @@
 import vectors { vec2 }
 import ./helpers { deliver, lay_ring, pour, service_at, spot }
 import ./script { polar }
-import ./service { Command }
+import ./service { Command, Service }
 import ./verdict { Verdict }
 
 test "each table has its line, and a passenger of its own" {
@@ -81,7 +81,7 @@ test "what's on the cloth counts against no wish" {
 
 // ## Whole dinners
 
-fn cream_and_oil(apart_by: F64, has_rings: Bool = false) -> Verdict {
+pub fn cream_and_oil(apart_by: F64, has_rings: Bool = false) -> Service {
   var service = service_at(2)
   (left, right) = (vec2(-apart_by, 0.0), vec2(apart_by, 0.0))
   if has_rings {
@@ -90,19 +90,21 @@ fn cream_and_oil(apart_by: F64, has_rings: Bool = false) -> Verdict {
 
   pour(edit service, :cream, 3.1, at: left)
   pour(edit service, :oil, 2.1, at: right)
-  deliver(edit service)
+  service
 }
+
+fn verdict_on(take service: Service) -> Verdict { deliver(edit service) }
 
 test "at table 2, loose pools earn two stars, and one if they run together" {
   set_time_limit(5m)
-  (apart, together) = (cream_and_oil(20.0), cream_and_oil(5.0))
+  (apart, together) = (verdict_on(cream_and_oil(20.0)), verdict_on(cream_and_oil(5.0)))
   expect apart.stars() == 2 and apart.is_as_ordered() and 51 <= apart.held <= 57
   expect together.stars() == 1 and together.unmet == [:apart] and together.short == []
 }
 
 test "at table 2, pools in rings of beet earn three stars, on the average of cream and oil" {
   set_time_limit(5m)
-  verdict = cream_and_oil(20.0, has_rings: true)
+  verdict = verdict_on(cream_and_oil(20.0, has_rings: true))
   liquids = verdict.outcomes.filter(outcome => outcome.sauce != :beet).sum(outcome => outcome.held)
   expect verdict.stars() == 3 and 81 <= verdict.held <= 87
   expect verdict.is_set_by_order and verdict.held - liquids / 2 is (0 | 1)

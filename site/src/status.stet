@@ -15,6 +15,7 @@ pub data Status {
   table: Table,
   line: Line,
   warmth: Warmth,
+  is_chefs: Bool,
   tool: Tool,
   sauce: Sauce,
   tilt: Tilt,
@@ -33,6 +34,7 @@ pub fn Status.of(game: Game) -> Status {
     table: service.table,
     line: service.line(),
     warmth: service.warmth,
+    is_chefs: service.is_chefs,
     tool: service.tool,
     sauce: service.sauce,
     tilt: service.tilt(),

@@ -82,6 +82,12 @@ view Journey(tick: Int) {
   <button on.click={tell(:take_back)}>"Take it back"</button>
 }
 
+fn next_plate(verdict: Verdict) {
+  table = guest_book.book.next_table(session.status.table, verdict.stars(), session.status.is_chefs)
+  tell(:fresh_plate)
+  tell(:take_order(table))
+}
+
 view Bill(verdict: Verdict) {
   <div class="score"><Stars count={verdict.stars()}/></div>
   <blockquote role="status">
@@ -120,7 +126,7 @@ view Bill(verdict: Verdict) {
   </ul>
   <div class="choices">
     <button on.click={tell(:take_back)}>"Touch it up"</button>
-    <button class="primary" on.click={tell(:fresh_plate)}>"Next plate"</button>
+    <button class="primary" on.click={next_plate(verdict)}>"Next plate"</button>
   </div>
 }
 
