@@ -6,7 +6,7 @@ import ./book { Entry, entry_for, entry_of }
 import ./dish { Dish }
 import ./heat { Warmth }
 import ./helpers { lay_disc, spot }
-import ./kept { Kept }
+import ./kept { Kept, sample, sample_before_tables }
 import ./orders { Table, cream_and_oil }
 import ./sauces { Sauce }
 import ./stroke { Tool }
@@ -1272,6 +1272,13 @@ test "table 2's entry stays for a worse dish and goes for a better, and the next
   expect table_in(tab) == "Table 3" and plated_in(tab).sum() == 0
 }
 
+fn plate_three_heaps(tab: BrowserTab) {
+  tab.press("f")
+  for (sauce, x) in [("Carrot purée", -26.0), ("Pea purée", 0.0), ("Beet gel", 26.0)] {
+    spoon_out(tab, sauce, x, 0.0, 1500ms)
+  }
+}
+
 test "the chef's plate is never entered, touched up, reloaded or undone, and the player's is" {
   set_time_limit(20m)
   tab = open_at(9, dot_of_beet())
@@ -1294,15 +1301,78 @@ test "the chef's plate is never entered, touched up, reloaded or undone, and the
       == "The chef began this one, and the chef's plates aren't entered in the guest book."
   }
 
-  tab.press("f")
-  for (sauce, x) in [("Carrot purée", -26.0), ("Pea purée", 0.0), ("Beet gel", 26.0)] {
-    spoon_out(tab, sauce, x, 0.0, 1500ms)
-  }
-
+  plate_three_heaps(tab)
   send_out(tab)
   expect reception_in(tab) == entered and book_in(tab)[0] == "3 of 27 stars"
 
   // Only "Next plate" moves on.
   tab.press("f")
   expect table_in(tab) == "Table 1"
+}
+
+test "two tabs fill one book, and neither worsens the other's entry" {
+  set_time_limit(20m)
+  first = open_at(2, cream_and_oil(20.0, has_rings: true).dish)
+  second = open_at(2, dot_of_beet())
+  send_out(first)
+  expect book_in(second)[0] == "3 of 27 stars"
+  send_out(second)
+  expect second.name_of(css(".stars")) == "2 of 3 stars" and reception_in(second) == outdone
+
+  choose_in_book(second, "Take the order at table 1")
+  plate_three_heaps(second)
+  send_out(second)
+  second.click("Next plate")
+  expect table_in(second) == "Table 3"
+  for tab in [first, second] {
+    tab.reload()
+    expect book_in(tab).map(line => "{line.cut(',').0}")
+      == ["6 of 27 stars", "1: 3 of 3 stars", "2: 3 of 3 stars"]
+  }
+}
+
+test "two tabs whose dishes arrive together leave the better one in the book" {
+  set_time_limit(20m)
+  tabs = [open_at(2, dot_of_beet()), open_at(2, cream_and_oil(20.0, has_rings: true).dish)]
+  for tab in (if each(false, true) { tabs.list() } else { tabs.reversed() }) { tab.press("o") }
+  wait(21s)
+  expect stored_entry(tabs[0], 2)?.stars == 3
+  for tab in tabs { expect book_in(tab)[0] == "3 of 27 stars" }
+}
+
+test "a damaged entry costs nothing else, and nor does one that storage has no room for" {
+  set_time_limit(10m)
+  tab = open_at(3, dot_of_beet())
+  for table in [1, 2] { store_entry(tab, entry_of(table, 3, 80)) }
+  tab.store(:local, "book/2", entry_of(2, 3, 80).write().replace("-12880,1,", "-12880,2,"))
+  tab.reload()
+  first_book = ["3 of 27 stars", "1: 3 of 3 stars, 80% in place"].map(line => "{line}")
+  expect tab.texts(css(".notice")) == [entry_unreadable] and book_in(tab) == first_book
+  expect table_in(tab) == "Table 3" and not is_chef_plating(tab)
+  tab.click("Guest book")
+  expect tab.texts(css(".best"))[1] == "This entry couldn't be brought back."
+  tab.click("Close")
+
+  tab.set_storage_full(true)
+  send_out(tab)
+  expect book_in(tab)[1..] == [
+    "1: 3 of 3 stars, 80% in place",
+    "3: 2 of 3 stars, 100% in place It won't outlast a reload.",
+  ]
+  expect tab.has_text(css(".notice"), "guest book entry won't outlast a reload")
+  expect stored_entry(tab, 1) == entry_of(1, 3, 80)
+  tab.reload()
+  expect book_in(tab) == first_book
+}
+
+// A dish that's sent before the page's first frame is kept again exactly as it opened.
+test "a design from before there were tables opens as the player's, at table 4, with no notice" {
+  set_time_limit(10m)
+  tab = open_blank_tab()
+  tab.store(:local, "design", sample_before_tables)
+  tab.visit("/")
+  expect tab.texts(css("h2")) == ["Table 4: Captain Reyes would like"]
+  expect tab.count(css(".notice")) == 0
+  tab.press("o")
+  expect stored_design(tab) == sample() and tab.stored(:local, "design") != sample_before_tables
 }

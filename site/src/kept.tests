@@ -31,7 +31,7 @@ test "the fullest design reads back, and takes under a megabyte" {
   expect kept.write().size < 1_000_000 and Kept.read(kept.write()) == kept
 }
 
-fn sample() -> Kept {
+pub fn sample() -> Kept {
   var dish = Dish()
   for sauce in Sauce.all { dish.pour(sauce, 100 * Int(sauce), 10 + Int(sauce)) }
   dish.pour(:butter, 601, 5)
@@ -49,8 +49,11 @@ const sample_body = `{"line":"coast","warmth":"warm","layers":[`
   + `{"spoon":9374979,"cells":[-600,16,5,-24998]}`
   + `],"melts":[-601,400,-24998]}`
 
+// This is just as the page stored it then.
+pub const sample_before_tables = "2994094855 {sample_body}"
+
 test "a design from before there were tables still reads, as the player's at its line's first table" {
-  expect Kept.read("2994094855 {sample_body}") == sample()
+  expect Kept.read(sample_before_tables) == sample()
 }
 
 test "text that's cut short, or that has any one character changed, isn't read" {
