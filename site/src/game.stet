@@ -88,6 +88,12 @@ pub fn Game.handle(edit self, input: Input) {
 
   claim if input is (:undo | :redo) { @service.table == old @service.table }
 
+  // The chef's dish stays the chef's, until it's swapped for another.
+  claim if old @service.is_chefs
+      and input is not (:give(:fresh_plate) | :plate_again(_) | :undo | :redo) {
+    @service.is_chefs
+  }
+
   // The design is kept when the player changes it, or sends it out. A stroke counts at its end.
   claim if input is :give(:fresh_plate)
       or (input is :give(:send_out) and old @service.phase is :plating)

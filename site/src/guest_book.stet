@@ -31,6 +31,10 @@ fn stored_at(table: Table) -> Entry? { Entry.read(try Storage.get(:local, key_of
 // Returns whether storage now has this entry, or one that's as good.
 pub fn write(entry: Entry) -> Bool {
   claim before Storage.set(_, key, _) { key == key_of(entry.table()) and key != "design" }
+  claim before Storage.set(_, _, _) {
+    last stored_at(entry.table()) returned there
+      and (if there is some(other) { entry.beats(other) })
+  }
 
   if stored_at(entry.table()) is some(there) and not entry.beats(there) { return true }
   Storage.set(:local, key_of(entry.table()), entry.write())

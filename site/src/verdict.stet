@@ -2,7 +2,7 @@
 import ./dish { Dish }
 import ./grid { Cell, cell_count, is_on_plate }
 import ./heat { Warmth }
-import ./orders { Order, Wish }
+import ./orders { Helping, Order, Wish }
 import ./sauces { Sauce, Units, portion, sauce_count, units_per_ml }
 
 pub type Percent = Int where 0 <= it <= 100
@@ -166,7 +166,6 @@ pub fn judge(sent: Dish, delivered: Dish, warmth: Warmth, order: Order) -> Verdi
 
   outcomes =
     Sauce.all.filter_map(sauce => Outcome { sauce, held: try percent_held(sent, delivered, sauce) })
-  short = order.helpings.filter(wanted => not wanted.is_met(delivered.tally(wanted.sauce).plate))
   overall = average_held(sent, delivered, Sauce.all) else 0
   ordered =
     average_held(sent, delivered, Sauce.all.filter(sauce => order.asks_for(sauce))) else overall
@@ -174,10 +173,45 @@ pub fn judge(sent: Dish, delivered: Dish, warmth: Warmth, order: Order) -> Verdi
     outcomes,
     held: min(overall, ordered),
     is_set_by_order: ordered < overall,
-    spilled: Sauce.all.sum(sauce => delivered.tally(sauce).cloth),
-    short: short.map(wanted => wanted.sauce),
-    unmet: order.wishes.filter(wish => not wish.is_met(delivered, warmth)),
+    spilled: spilled_from(delivered),
+    short: short_of(order, delivered),
+    unmet: unmet_of(order, delivered, warmth),
   }
+}
+
+fn spilled_from(dish: Dish) -> Int {
+  claim result == Sauce.all.sum(
+    sauce => portion - dish.on_spoon(sauce) - units_plated(dish, sauce, cell_count)
+  )
+  claim (result == 0)
+    == (every sauce: Sauce, cell: Cell { is_on_plate(cell) or dish.amount(sauce, cell) == 0 })
+
+  Sauce.all.sum(sauce => dish.tally(sauce).cloth)
+}
+
+fn short_of(order: Order, dish: Dish) -> List<Sauce> {
+  claim result.is_empty() == (every wanted in order.helpings { has_helping(dish, wanted) })
+  claim every sauce: Sauce {
+    result.has(sauce)
+      == (any wanted in order.helpings { wanted.sauce == sauce and not has_helping(dish, wanted) })
+  }
+
+  order.helpings.filter(wanted => not has_helping(dish, wanted)).map(wanted => wanted.sauce)
+}
+
+fn has_helping(dish: Dish, wanted: Helping) -> Bool {
+  claim result == (units_plated(dish, wanted.sauce, cell_count) >= wanted.ml * 125_000)
+
+  wanted.is_met(dish.tally(wanted.sauce).plate)
+}
+
+fn unmet_of(order: Order, dish: Dish, warmth: Warmth) -> List<Wish> {
+  claim result.is_empty() == (every wish in order.wishes { wish.is_granted(dish, warmth) })
+  claim every wish: Wish {
+    result.has(wish) == (order.wishes.has(wish) and not wish.is_granted(dish, warmth))
+  }
+
+  order.wishes.filter(wish => not wish.is_met(dish, warmth))
 }
 
 pub fn Verdict.is_as_ordered(self) -> Bool { @short.is_empty() and @unmet.is_empty() }
