@@ -10,7 +10,7 @@ Plate a design in purées and sauces, send it out, and see what's left of it onc
 - **Fill the guest book,** which keeps your best plate for each table. There are 27 stars to earn.
 - **Or watch.** The chef plates and serves six specials until you touch something, and will plate any of them again on request.
 
-The scales on the window sill show where all the sauce is, and the question mark lists the keys. To plate by keyboard, Tab to the plate: the arrows move the utensil, and Space holds it down. Tip has no utensil, so a gold ring marks the hand's place.
+On the window sill, the scales show where all the sauce is, the book opens the guest book, and the question mark lists the keys. To plate by keyboard, Tab to the plate: the arrows move the utensil, and Space holds it down. Tip has no utensil, so a gold ring marks the hand's place.
 
 ## The nine tables
 
@@ -27,7 +27,7 @@ The scales on the window sill show where all the sauce is, and the question mark
 |9|Alpine|Maestro Bellini|carrot 20, cream 3, gravy 3, oil 3|warmed, apart, clean rim|
 
 - The order's star takes every helping and every wish. *Warmed* is warm or hot. *Apart*: no cell holds two of cream, gravy and oil. *Light*: at most 20 ml in all. *Clean rim*: no sauce over 44 cells from the middle. *No purée*: no carrot or pea. Wishes look only at the plate, as helpings do, since the cloth has a star of its own.
-- The slip shows each helping's amount so far, and ticks each wish while it's met. The bill names whatever was short or unmet on arrival.
+- The slip shows each helping's amount so far, rounded down to a tenth, and ticks each wish while it's met. The bill names whatever was short or unmet on arrival.
 - "In place" is the lower of two averages: that over all the sauces that were plated, and that over just the ordered ones, if any of those were. The bill says so when the second is a lower whole percentage.
 - Changing the line picks its first table, and a special is for its own line's first table.
 - After three stars for the player's own dish, "Next plate" moves to the next table that lacks three in the book, if any, going round from 9 to 1. "Fresh plate" and its key never change the table.
@@ -38,10 +38,11 @@ The scales on the window sill show where all the sauce is, and the question mark
 
 - A dish is entered when it arrives with at least one star and beats any entry there: more stars, or as many and a higher whole percentage. The bill says whether it was.
 - A dish that the chef began is never entered, however it's touched up, and even if it's scooped bare. That stays with the dish through undo, redo and reloads, until a fresh plate. The chef has begun once a utensil is down, so a plate that the chef only cleared is the player's.
+- The pictures are drawn by the GPU, so a browser that has none shows an entry's stars and percentage alone.
 - "Take the order" picks a table and its line, and leaves the plate alone. "Plate it again" also brings back the entry's dish and warmth, as one undo step if that makes a difference. Both first take back a dish that has left the kitchen, and close the book. Undo changes neither the table nor the book.
 - The book outlasts a reload. Each tab takes in the others' entries as they're made, and neither loses nor worsens them.
 - A damaged entry is left out, with a notice, and costs no other entry, nor the design. The notice goes at the player's next change. The table's row says so, and the damaged text stays, until the table has a new entry.
-- If the browser won't store an entry, the page says so, and the entry lasts until a reload. What was stored before stays. The page tries again whenever a dish is offered to the book.
+- If the browser won't store an entry, the page says so, and the entry lasts until a reload. What was stored before stays. The page tries again when the player next earns a star, and the notice stays until that works.
 
 ## Keeping the design
 
@@ -54,7 +55,7 @@ The browser keeps one design: every unit of each sauce, in its cell or on its sp
 - If nothing is kept, or the kept design has no sauce on the plate or the cloth, the page opens on the chef, at table 1.
 - If what's kept can't be read, fails its checksum, or has a sauce that doesn't come to exactly 75 ml, none of it is used. The page opens on the chef, and says that the last design couldn't be brought back.
 - If the browser won't store a design, play goes on, and the page says that it won't outlast a reload. What was kept before stays.
-- Either notice lies over the scenery, clear of the plate and the controls, and goes once a design is kept.
+- Either notice lies over the scenery, clear of the plate and the controls, and goes once a design is kept. Where the guest book has the same trouble, one notice tells of both.
 
 ## Choices where the brief is silent
 
@@ -92,30 +93,41 @@ And of the sauces:
 And of the game:
 
 - A tick on the ride is the same as one in the kitchen, at the warmth that was picked and the line's tilt, with no utensil. A ride that's left alone goes through every tick of its line (service.stet).
-- The plate that's kept for comparison is the dish as it was sent out. No command changes a dish on its ride, other than by ending the ride, and nor does undo. Taking it back gives the dish that was sent, and a fresh plate gives full spoons and a clean cloth (service.stet, game.stet).
+- The plate that's kept for comparison is the dish as it was sent out. No command changes a dish on its ride, other than by ending the ride, and nor does undo. Taking it back or taking an order gives the dish that was sent, and a fresh plate gives full spoons and a clean cloth (service.stet, game.stet).
 - A command that leaves the design as it was leaves undo and redo alone. A special, or a command other than a drag that changes the design, saves it first (game.stet). Saving a stroke that only makes a difference after its press is only tested.
 - A sauce's three figures in the ledger add up to 75 ml, and each is less than a tenth from the truth. The plate's reaches a whole number of milliliters only when the sauce does (status.stet). Putting them into words is only tested.
-- The verdict is always that on the two plates that are shown. Its three stars go by the rules above, with each share rounded up to a billionth before the average is taken (service.stet, verdict.stet).
+- The verdict is always that on the two plates that are shown, for the table that was picked. Its three stars go by the rules above, with each wish as it's defined there and the lower of the two averages. Each share is rounded up to a billionth before an average is taken. It lists exactly what was short or unmet (service.stet, verdict.stet, orders.stet).
+- Of the player's commands, only taking an order and changing the line change the table, and the second picks that line's first. Undo and redo never do (service.stet, game.stet, orders.stet).
 - A sauce that was plated scores 100% exactly when none of the plate's cells has less of it than it was sent with (verdict.stet).
 - No input to the game and no tick of it panics, wherever the pointer goes, short of the count of ticks overflowing (game.stet).
 
+And of the guest book:
+
+- **A table's entry never gets worse.** An entry goes in exactly when it beats the one that's there, if any, and changes no other table's (book.stet).
+- **An entry is the player's own dish, with what it really earned.** A dish makes one exactly when it has arrived with a star and isn't marked as the chef's. It has the dish as it was sent, the warmth and the table, and the verdict's stars and percentage (book.stet). A stored entry's score is trusted if its checksum is right.
+- Once the chef has done anything, the dish is marked as the chef's, unless it's bare with no utensil down. No input takes the mark off but a fresh plate, "Plate it again", undo or redo (chef.stet, service.stet, game.stet). That undo and redo bring back each design's own mark is only tested.
+- "Plate it again" leaves just the entry's dish, warmth and table in the kitchen, and saves any other design as one undo step (game.stet).
+- An entry that's written out reads back exactly. Whatever the text is, reading it doesn't panic, and gives either no entry or one for that table, with exactly 75 ml of each sauce and no chef's mark (book.stet, layer.stet).
+- The page writes an entry only under its own table's key, and only if it beats the entry that it has just read there, if any (guest_book.stet). That it offers each dish as it arrives, hears other tabs, and puts right a write that crossed with its own, is only tested.
+- The table for "Next plate" is the one that the rule above gives (book.stet). That the button goes there is only tested.
+
 And of keeping the design:
 
-- Any design that's written out reads back exactly, to the unit, with its melt, warmth and line. Whatever the text is, reading it doesn't panic, and gives either no design or one with exactly 75 ml of each sauce (kept.stet, layer.stet). That the checksum catches other damage is only tested.
-- A game that opens on a kept design has just that dish, warmth and line, in the kitchen and with no chef. With no design, or with every spoon full, it opens on the chef. Opening keeps nothing (game.stet).
-- The game sets the design aside to be kept, as it then stands, at a fresh plate, at sending out, at a change of warmth or line, at an undo or a redo that changes it, and when the utensil is lifted from a stroke that counts as a change (game.stet).
+- Any design that's written out reads back exactly, to the unit, with its melt, warmth, table and any chef's mark. Whatever the text is, reading it doesn't panic, and gives either no design or one with exactly 75 ml of each sauce (kept.stet, layer.stet). That the checksum catches other damage is only tested.
+- A game that opens on a kept design has just that dish, warmth, table and mark, in the kitchen and with no chef. With no design, or with every spoon full, it opens on the chef. Opening keeps nothing (game.stet).
+- The game sets the design aside to be kept, as it then stands, at a fresh plate, at sending out, at a change of warmth or table, at an undo, a redo or a "Plate it again" that changes it, when either of the book's buttons takes a dish back, and when the utensil is lifted from a stroke that counts as a change (game.stet).
 - Time sets nothing aside, except as the chef finishes a special that was asked for. Nor does any input but those, an undo or a redo that has a step to take, or one that comes during such a stroke or special (game.stet). Which strokes count as a change, and just what's kept of a special, are only tested.
-- Only one function writes to the browser's storage (app.stet). That it stores what the game set aside, and that the page opens on it, is only tested.
+- Only two functions write to the browser's storage, and the book's never writes under the design's key (app.stet, session.stet, guest_book.stet). That the other stores what the game set aside, and that the page opens on it, is only tested.
 
 ## What's only tested
 
 The proofs say when sauce may not move, and would still hold if it never flowed or soaked. That it does is tested: each sauce starts to flow at its own depth, a puddle settles at the size that theory gives, each liquid soaks into each purée, a dam holds and later fails, butter pools, gravy spills, and purée draws some of a spill back over the rim, but never all.
 
-The proofs take these as given, so they're only tested too: the plate's shape, each sauce's firmness and texture, how firm half-melted butter is, how fast it melts and sets, each line's tilts, and what each passenger orders. So are what a utensil does on the plate, what undo brings back, the chef, the passenger's remarks, and the fact that each order can earn three stars.
+The proofs take these as given, so they're only tested too: the plate's shape, each sauce's firmness and texture, how firm half-melted butter is, how fast it melts and sets, each line's tilts, and each table's line, helpings and wishes. So are what a utensil does on the plate, what undo brings back, the chef, the passenger's remarks, and the fact that every table, and each of the first three specials, can earn three stars.
 
-The page's own code isn't proved, and an index or a range there is checked at run time. Its tests read back the order, the bill and the ledger, use every utensil from the keyboard, and reload after each kind of change, with two tabs, with damaged text and with full storage. They check that nothing is covered or cut off in windows from 568 by 320 up, either way round, and test/line_names.mjs checks in Chromium that each line's name fits its menu in those. `stet test --scripts` runs that too.
+The page's own code isn't proved, and an index or a range there is checked at run time. Its tests read back the order, the bill, the guest book and the ledger, use every utensil and both of the book's buttons from the keyboard, and reload after each kind of change, with two tabs, with damaged text and with full storage. They check that nothing is covered or cut off in windows from 568 by 320 up, either way round, where the slip and the book scroll if they're too tall, and test/line_names.mjs checks in Chromium that each line's name fits its menu in those. `stet test --scripts` runs that too.
 
-Nothing about the picture is proved. site/src/app.tests opens the page on a software GPU, and looks for each sauce, the spoons, each utensil, a stain, the scenery, the tunnel, the wine and olives, and both plates. It hasn't been run on a real GPU or a real phone.
+Nothing about the picture is proved. site/src/app.tests opens the page on a software GPU, and looks for each sauce, the spoons, each utensil, a stain, the scenery, the tunnel, the wine and olives, both plates, and the book's pictures. It hasn't been run on a real GPU or a real phone.
 
 ## The code
 
@@ -126,9 +138,10 @@ It's all in site/src, and reads best in this order.
 | The sauce | sauces, grid, layer, dish |
 | What it does by itself | flow, soak, heat, physics |
 | What a hand does to it | brush, stroke |
-| The game | railway, verdict, service, game, and the chef's script, recipes and chef |
+| The game | railway, orders, verdict, service, game, and the chef's script, recipes and chef |
 | What outlasts a reload | kept. The game says when to keep it, and session stores it |
+| The guest book | book has its rules, and guest_book keeps it in step with storage |
 | The page | app, hand, session, status and views/. CSS lays it out, and measure finds where the GPU should draw |
 | The picture | scene/, starting with scene.stet. Shaders draw everything, with no images |
 
-The page uses Stet's look, icons, dialogs, menus, tooltips, shortcuts, data table and undo. It has no toasts: they float over the corner where the slip's buttons are, and go by time or by a click, where a notice has to stay until a design is kept. It uses `Storage` and not `storage.slot`, which would read every other tab's save and keep spare copies of damaged text.
+The page uses Stet's look, icons, dialogs, menus, tooltips, shortcuts, data table and undo. It has no toasts: they float over the corner where the slip's buttons are, and go by time or by a click, where a notice has to stay until a design is kept. It uses `Storage` and not `storage.slot`, which would read every other tab's save and keep spare copies of damaged text. Nor does the book use `storage.records`, in which the later of two tabs' saves wins even if it's the worse.
