@@ -53,7 +53,7 @@ canvas, button, select, dialog { pointer-events: auto; }
 
 h1 {
   padding: 0 1.2em;
-  font: small-caps 600 clamp(0.85rem, 2.1vh, 1.2rem) / 1.7rem var(--font-heading);
+  font: small-caps 600 clamp(0.85rem, min(2.1vh, 4vw), 1.2rem) / 1.7rem var(--font-heading);
   letter-spacing: 0.09em;
 }
 
