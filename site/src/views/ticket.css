@@ -8,6 +8,7 @@
   margin-right: 1.25rem;
   padding: 1.1rem;
   overflow-y: auto;
+  scrollbar-width: thin;
   color: var(--navy);
   background: var(--paper);
   outline: 1px solid var(--brass);
@@ -19,6 +20,9 @@
 h2, p, blockquote, ul { margin: 0; padding: 0; border: 0; }
 h2 { font: italic 1.05rem var(--font-heading); }
 ul { display: grid; gap: 0.3rem; list-style: none; }
+
+/* The padding at its other end is the arrow's place. */
+select { padding-inline-start: 0.4rem; }
 
 .checks li { display: flex; align-items: center; gap: 0.45rem; color: #5c6270; }
 .checks li.met { color: #1d5b33; }
@@ -68,9 +72,7 @@ cite::before { content: "— "; }
   }
 
   .ticket :global(button) { padding-inline: 0.4rem; font-size: 0.8rem; }
-
-  /* The padding at its other end is the arrow's place. */
-  select { padding-inline-start: 0.4rem; font-size: 0.8rem; }
+  select { font-size: 0.8rem; }
   .ticket:has(.order) :global(.map) { display: none; }
   .ticket:has(.order) h2 { grid-area: 1 / 1; font-size: 0.85rem; }
   .lean + button { grid-column: 1 / -1; }
