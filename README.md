@@ -6,11 +6,21 @@ Plate a design in purées and sauces, send it out, and see what's left of it onc
     stet test
 
 - **Plate** with seven sauces, from a stiff carrot purée to a runny herb oil. Spoon, swoosh, dot, skewer and scoop them, or tip the plate to try a design. Purée dams gravy but soaks it up and slumps, and a warm plate melts butter.
+- **Mirror** the plate, and its right half is done to match the left.
 - **Send it out** to one of nine tables, on three lines. The delivered plate appears beside the one that left the kitchen, and the passenger gives a star each for a filled order, for 75% of the sauce in place, and for a clean tablecloth.
 - **Fill the guest book,** which keeps your best plate for each table. There are 27 stars to earn.
 - **Or watch.** The chef plates and serves six specials until you touch something, and will plate any of them again on request.
 
 On the window sill, the scales show where all the sauce is, the book opens the guest book, and the question mark lists the keys. To plate by keyboard, Tab to the plate: the arrows move the utensil, and Space holds it down. Tip has no utensil, so a gold ring marks the hand's place.
+
+## The mirror
+
+**Mirroring never changes the plate's left half, its middle column or the tablecloth, and one undo brings back exactly the design that it replaced.**
+
+- The button beside Undo and Redo, or M, gives each cell of the plate that's right of the middle just what the cell as far to the left has: the same amount of each sauce, with its butter as melted. What was there goes back to the spoons, and the new half comes from them.
+- **A mirror never makes sauce.** If the mirrored plate and the cloth would together hold more than a sauce's 75 ml, none of it is done. A notice names the first such sauce, in place of any other notice, until the player next does more than move or lift the hand. The ticket doesn't cover this, and every unit has to stay on the plate, the spoon or the cloth.
+- A mirror that makes a difference is one undo step, and is kept. One that makes none, or is refused, is no step and keeps nothing. A cell that has no butter isn't melted or unmelted, so that's no difference. Holding M down mirrors once.
+- Either way it ends a stroke and sends the chef away, as picking another utensil does, and that stroke or special is kept as usual. It does nothing to a dish that has left the kitchen. The utensil, the sauce, the warmth, the table and any chef's mark stay.
 
 ## The nine tables
 
@@ -28,6 +38,7 @@ On the window sill, the scales show where all the sauce is, the book opens the g
 
 - The order's star takes every helping and every wish. *Warmed* is warm or hot. *Apart*: no cell holds two of cream, gravy and oil. *Light*: at most 20 ml in all. *Clean rim*: no sauce over 44 cells from the middle. *No purée*: no carrot or pea. Wishes look only at the plate, as helpings do, since the cloth has a star of its own.
 - The slip shows each helping's amount so far, rounded down to a tenth, and ticks each wish while it's met. The bill names whatever was short or unmet on arrival.
+- Where the slip is too tall for the window, it scrolls, and "Send it out" stays in view.
 - "In place" is the lower of two averages: that over all the sauces that were plated, and that over just the ordered ones, if any of those were. The bill says so when the second is a lower whole percentage.
 - Changing the line picks its first table, and a special is for its own line's first table.
 - After three stars for the player's own dish, "Next plate" moves to the next table that lacks three in the book, if any, going round from 9 to 1. "Fresh plate" and its key never change the table.
@@ -48,11 +59,11 @@ On the window sill, the scales show where all the sauce is, the book opens the g
 
 The browser keeps one design: every unit of each sauce, in its cell or on its spoon, how far the butter has melted, the plate's warmth, the table, and whether the chef began it. It comes back exactly as it was kept, or not at all, and nothing but the player's own doing replaces it.
 
-- It's kept as it stands when the player ends a stroke that changed it, undoes, redoes, takes a fresh plate, changes the warmth or the line, or sends it out, and when either of the book's buttons changes something. A special that the player asked for is kept once the chef finishes it or is interrupted. A reload in the middle of a stroke or a special brings back what was kept before.
+- It's kept as it stands when the player ends a stroke that changed it, undoes, redoes, changes it by a mirror, takes a fresh plate, changes the warmth or the line, or sends it out, and when either of the book's buttons changes something. A special that the player asked for is kept once the chef finishes it or is interrupted. A reload in the middle of a stroke or a special brings back what was kept before.
 - Time alone keeps nothing, and nor do the plates that the chef makes unasked. Nor does an undo or a redo with no step to take, or picking the warmth or the line that's already picked. With two tabs open, the later change is the one that's kept, and neither tab's plate changes because of the other.
 - The page opens on the kept design, in the kitchen, with the chef standing aside and nothing to undo or redo. No time has passed for the sauce. A dish that was riding or delivered comes back as it left the kitchen. The utensil and the sauce that were picked aren't kept.
 - A design that was stored before there were tables opens as the player's, at its line's first table.
-- If nothing is kept, or the kept design has no sauce on the plate or the cloth, the page opens on the chef, at table 1.
+- If nothing is kept, or the kept design is at table 1 and has no sauce on the plate or the cloth, the page opens on the chef, at table 1. A bare design at any other table opens as it was kept.
 - If what's kept can't be read, fails its checksum, or has a sauce that doesn't come to exactly 75 ml, none of it is used. The page opens on the chef, and says that the last design couldn't be brought back.
 - If the browser won't store a design, play goes on, and the page says that it won't outlast a reload. What was kept before stays.
 - Either notice lies over the scenery, clear of the plate and the controls, and goes once a design is kept. Where the guest book has the same trouble, one notice tells of both.
@@ -67,7 +78,7 @@ The browser keeps one design: every unit of each sauce, in its cell or on its sp
 - A puddle stops spreading once its moves round down to nothing, which is just before its cells hold. So it's never at rest, but it has *settled*: a step of flow, of soaking or of warming changes nothing. Where liquid touches purée, a unit or two may go on soaking in and running out for good.
 - "In place" is the share of a sauce that's still in the cells where it was plated, averaged as above. An average is taken before any rounding to a percent, and exactly 75% earns the star. Each sauce's own figure is rounded down, so the bill's total may be a point above the average of the figures under it.
 - The order and the cloth are judged as they arrive. A bare plate earns no star for a clean cloth.
-- Undo reaches back thirty steps, and brings back the sauce and the plate's warmth, but not the table. A special is a step, and so is a stroke, a fresh plate or a change of warmth, if it makes a difference.
+- Undo reaches back thirty steps, and brings back the sauce and the plate's warmth, but not the table. A special is a step, and so is a stroke, a mirror, a fresh plate or a change of warmth, if it makes a difference.
 - Picking another sauce or utensil in the middle of a stroke ends the stroke.
 - In a window under 420 pixels wide, the menu of lines leaves out the word in brackets, so that each name is clear of its arrow.
 - The ledger rounds the plate's figure down to a tenth of a milliliter, and the cloth's and the spoon's take up the difference.
