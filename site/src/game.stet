@@ -97,7 +97,8 @@ pub fn Game.handle(edit self, input: Input) {
   // The design is kept when the player changes it, or sends it out. A stroke counts at its end.
   claim if input is :give(:fresh_plate)
       or (input is :give(:send_out) and old @service.phase is :plating)
-      or (input is (:undo | :redo | :plate_again(_)) and @design() != (old self).design())
+      or (input is (:undo | :redo | :plate_again(_) | :give(:mirror))
+        and @design() != (old self).design())
       or @service.warmth != old @service.warmth
       or @service.table != old @service.table
       or (input is (:give(:take_order(_)) | :plate_again(_)) and old @service.phase is not :plating)
@@ -113,6 +114,7 @@ pub fn Game.handle(edit self, input: Input) {
       and match input {
         :give(:fresh_plate) => false
         :give(:send_out) => old @service.phase is not :plating
+        :give(:mirror) => @design() == (old self).design()
         :give(:pick_warmth(_)) => @service.warmth == old @service.warmth
         :give(:pick_line(_)) => @service.table == old @service.table
         :give(:take_order(table)) => old @service.phase is :plating and table == old @service.table
@@ -192,8 +194,11 @@ fn Game.obey_player(edit self, command: Command) {
   is_kept = @is_kept_after(command)
   before = @design()
   @service.obey(command)
-  if @design() != before { @remember(before) }
-  if is_kept or (had_stroke and @service.stroke is none) { @keep() }
+  is_step = @design() != before
+  if is_step { @remember(before) }
+  if is_kept or (is_step and command is :mirror) or (had_stroke and @service.stroke is none) {
+    @keep()
+  }
 }
 
 fn Game.is_kept_after(self, command: Command) -> Bool {

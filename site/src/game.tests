@@ -1,8 +1,9 @@
 import vectors { vec2 }
 import ./book { entry_for, entry_of }
 import ./brush { Point }
+import ./grid
 import ./heat { Warmth }
-import ./helpers { depth_at }
+import ./helpers { depth_at, lay_disc, spot }
 import ./orders { Table }
 import ./railway { Line }
 import ./stroke { Tool }
@@ -229,10 +230,26 @@ test "a stroke is one step if it makes a difference, however late, and otherwise
 
 // Dots of carrot stay put, so a design is just the places that have one, and the plate's warmth.
 type Place = west | center | east
-data Sketch { dots: List<Place> = [], warmth: Warmth = :cold, is_chefs: Bool = false }
+
+data Sketch {
+  dots: List<Place> = [],
+  warmth: Warmth = :cold,
+  is_chefs: Bool = false,
+  has_lopsided_heap: Bool = false,
+}
+
+fn Sketch.mirrored(self) -> Sketch {
+  var dots = @dots.filter(place => place != :east)
+  if dots.has(:west) { dots.push(:east) }
+  Sketch { ..self, dots, has_lopsided_heap: false }
+}
+
+fn Sketch.is_symmetrical(self) -> Bool {
+  @dots.has(:west) == @dots.has(:east) and not @has_lopsided_heap
+}
 
 // A special is stopped after a tick, with the plate cleared and warmed but still bare. A chef's
-// plate is stopped at its first heap, which is well away from the dots.
+// plate is stopped at its first heap, which is well away from the dots and a little off the middle.
 type Step =
   | dot(Place)
   | miss(Tool)
@@ -242,6 +259,7 @@ type Step =
   | special(Recipe)
   | chefs_plate
   | plate_again(Table, Warmth)
+  | mirror
   | undo
   | redo
   | send_out
@@ -272,6 +290,7 @@ fn Game.take_step(edit self, step: Step) {
       earlier.dab(F64(x_at(:east)))
       @handle(:plate_again(entry_for(Kept { dish: earlier.service.dish, warmth, table })))
     }
+    :mirror => @handle(:give(:mirror))
     :undo => @handle(:undo)
     :redo => @handle(:redo)
     :send_out => @handle(:give(:send_out))
@@ -295,7 +314,8 @@ test "undo, redo and what's kept agree with a plain list of designs" (steps: [St
       }
       :warm(warmth) if not is_out and warmth != now.warmth => Sketch { ..now, warmth }
       :special(recipe) => Sketch { warmth: recipe.warmth }
-      :chefs_plate => Sketch { is_chefs: true }
+      :chefs_plate => Sketch { is_chefs: true, has_lopsided_heap: true }
+      :mirror if not is_out and not now.is_symmetrical() => now.mirrored()
       :plate_again(_, warmth) if now != Sketch { dots: [:east], warmth } => Sketch {
         dots: [:east],
         warmth,
@@ -482,4 +502,132 @@ test "the game opens on a kept design with no time passed, and on the chef if it
 
   game.handle(:give(:fresh_plate))
   expect Game.opening(game.take_design_to_keep()).service == Game.with_chef_at_work().service
+}
+
+// ## The mirror
+
+fn Game.tap(edit self, sauce: Sauce, x: F64, y: F64) {
+  @handle(:give(:pick_sauce(sauce)))
+  @use(:dot, from: vec2(x, y), to: vec2(x, y))
+}
+
+test "a mirror replaces the right half, as one step that's kept" {
+  var game = Game()
+  game.tap(:beet, -20.0, -10.0)
+  game.tap(:pea, 25.0, 5.0)
+  before = game.service.dish
+  game.handle(:give(:mirror))
+  after = game.service.dish
+  expect [before, after].map(dish => dish.tally(:beet).plate) == [28_224, 56_448]
+  expect after.on_spoon(:pea) == portion and depth_at(after, 20, -10) == depth_at(before, -20, -10)
+  expect game.take_design_to_keep()?.dish == after
+  expect (game.service.tool, game.service.sauce) == (:dot, :pea)
+
+  game.handle(:undo)
+  expect game.service.dish == before
+  game.handle(:redo)
+  expect game.service.dish == after
+}
+
+test "a dot just right of the middle is left with its middle column, and its left edge twice" {
+  var game = Game()
+  game.tap(:carrot, 2.0, 0.0)
+  game.handle(:give(:mirror))
+  row = List.filled_by(160, k => depth_at(game.service.dish, k - 80, 0))
+  expect row[79..=81] == [1023, 2531, 1023] and row.count(units => units > 0) == 3
+}
+
+// Its left half has 40 ml of carrot, which is more than half of all there is.
+pub fn too_much_to_mirror() -> Dish {
+  var dish = Dish()
+  lay_disc(edit dish, :carrot, -22, 0, 21, 3700)
+  lay_disc(edit dish, :beet, 20, 0, 2, 500)
+  dish
+}
+
+test "a mirror that makes no difference, or is refused, keeps nothing and leaves redo alone" {
+  var game = Game()
+  if each(false, true) {
+    game = Game.opening(Kept { dish: too_much_to_mirror(), warmth: :cold, table: 1 })
+  } else {
+    game.dab(0.0)
+  }
+
+  before = game.service.dish
+  game.dab(30.0)
+  with_dot = game.service.dish
+  game.handle(:undo)
+  _ = game.take_design_to_keep()
+  game.handle(:give(:mirror))
+  expect game.service.dish == before and game.take_design_to_keep() is none
+  game.handle(:redo)
+  expect game.service.dish == with_dot
+}
+
+test "mirrored butter is just as melted as the butter opposite" {
+  var game = Game()
+  game.handle(:give(:pick_warmth(:warm)))
+  game.tap(:butter, -20.0, 0.0)
+  for _ in 0..180 { game.tick() }
+  game.handle(:give(:mirror))
+  dish = game.service.dish
+  expect dish.melts.any(melt => 0 < melt < 1000) and game.service.warmth == :warm
+  for y in -10..=10 {
+    for x in 10..=30 {
+      expect dish.amount(:butter, spot(x, y)) == dish.amount(:butter, spot(-x, y))
+      expect dish.melts[spot(x, y)] == dish.melts[spot(-x, y)]
+    }
+  }
+}
+
+test "a mirror leaves a spill over either rim just as it is" {
+  var game = Game()
+  for (sauce, side) in [(Sauce.carrot, -1.0), (:pea, 1.0)] {
+    game.handle(:give(:pick_sauce(sauce)))
+    game.use(:spoon, from: vec2(45.0 * side, 0.0), to: vec2(45.0 * side, 0.0), ticks: 12)
+    game.use(:swoosh, from: vec2(45.0 * side, 0.0), to: vec2(70.0 * side, 0.0))
+  }
+
+  before = game.service.dish
+  expect [Sauce.carrot, :pea].all(sauce => before.tally(sauce).cloth > 0)
+  game.handle(:give(:mirror))
+  after = game.service.dish
+  expect before.tally(:carrot).plate > 0 and before.tally(:pea).plate > 0
+  expect after.tally(:carrot).plate == 2 * before.tally(:carrot).plate
+  expect after.tally(:pea).plate == 0
+  for cell in 0..grid.cell_count {
+    if grid.is_on_plate(cell) { continue }
+    expect Sauce.all.all(sauce => after.amount(sauce, cell) == before.amount(sauce, cell))
+  }
+}
+
+test "a mirror ends a stroke, which stays a step of its own" {
+  var game = Game()
+  for command in [:pick_tool(:spoon), Command.press(vec2(-20.0, 0.0))] {
+    game.handle(:give(command))
+  }
+
+  for _ in 0..20 { game.tick() }
+  one_heap = game.service.dish
+  game.handle(:give(:mirror))
+  expect game.take_design_to_keep()?.dish == game.service.dish
+  game.handle(:give(:point(vec2(-30.0, 0.0))))
+  for _ in 0..60 { game.tick() }
+  expect game.service.dish.tally(:carrot).plate == 2 * one_heap.tally(:carrot).plate
+
+  game.handle(:undo)
+  expect game.service.dish == one_heap
+  game.handle(:undo)
+  expect game.service.dish == Dish()
+}
+
+test "a mirror sends the chef away, and the dish is still the chef's" {
+  var game = Game.with_chef_at_work()
+  before = game.service.dish
+  game.handle(:give(:mirror))
+  expect game.chef is none and game.service.stroke is none and game.service.dish != before
+  expect game.take_design_to_keep()
+    == Kept { dish: game.service.dish, warmth: :cold, table: 1, is_chefs: true }
+  game.handle(:undo)
+  expect game.service.dish == before
 }

@@ -59,10 +59,13 @@ fn press_spoon(edit service: Service, sauce: Sauce, at: Point) {
 }
 
 pub fn lay_ring(edit service: Service, sauce: Sauce, radius: F64, around: Point = vec2(0.0, 0.0)) {
-  path = arc(radius, 0.0, 365.0)
-  press_spoon(edit service, sauce, around + path[0])
+  lay_wall(edit service, sauce, arc(radius, 0.0, 365.0).map(point => around + point))
+}
+
+pub fn lay_wall(edit service: Service, sauce: Sauce, path: [Point]) {
+  press_spoon(edit service, sauce, path[0])
   for point in path {
-    service.obey(:point(around + point))
+    service.obey(:point(point))
     service.tick()
   }
 

@@ -1,6 +1,6 @@
 import vectors { vec2 }
-import ./helpers { deliver, lay_ring, pour, service_at, spot }
-import ./script { polar }
+import ./helpers { deliver, lay_ring, lay_wall, pour, service_at, spot }
+import ./script { arc, polar }
 import ./service { Command, Service }
 import ./verdict { Verdict }
 
@@ -124,6 +124,18 @@ test "a ring with a pool in it earns three stars at tables 3 to 8" {
   lay_ring(edit service, wall, radius)
   pour(edit service, liquid, ml)
   expect deliver(edit service, after_seconds: seconds).stars() == 3
+}
+
+test "at table 3, half a ring of beet earns two stars, and three if it's mirrored" {
+  set_time_limit(5m)
+  (is_mirrored, ml, stars, held) = each((false, 6.5, 2, 72), (true, 12.0, 3, 87))
+  var service = service_at(3, :warm)
+  lay_wall(edit service, :beet, arc(22.0, 90.0, 270.0))
+  if is_mirrored { service.obey(:mirror) }
+  expect (F64(service.dish.tally(:beet).plate) / 125_000.0 - ml).abs() < 0.5
+  pour(edit service, :gravy, 6.1)
+  verdict = deliver(edit service)
+  expect verdict.stars() == stars and (verdict.held - held).abs() <= 3
 }
 
 test "three rings with a liquid in each earn three stars at table 9" {

@@ -5,6 +5,7 @@ import ./flow { Tilt, level }
 import ./grid { Cell }
 import ./heat { Warmth }
 import ./kept { Kept }
+import ./mirror { mirrored }
 import ./orders { Table, first_table, line_of, order_at }
 import ./physics {
   after_tick, has_settled, is_at_rest, pass_tick, spares_what_holds, warms_what_holds,
@@ -26,6 +27,7 @@ pub type Command =
   | leave
   | press(Point)
   | lift
+  | mirror
   | send_out
   | take_back
   | fresh_plate
@@ -91,16 +93,17 @@ pub fn Service.obey(edit self, command: Command) {
     or (command is :take_order(_) and old @phase is not :plating)
     or takes_nothing_from_cloth(old @dish, @dish)
 
-  // Only the sauce that's picked leaves its spoon, and a utensil that's let go does no more.
-  claim command is :take_back
+  // A utensil serves only the sauce that's picked, and one that's let go does no more.
+  claim command is (:take_back | :mirror)
     or (command is :take_order(_) and old @phase is not :plating)
     or serves_only(old @sauce, old @dish, @dish)
-  claim if command is (:lift | :leave) { @stroke is none }
+  claim if command is (:lift | :leave | :mirror) { @stroke is none }
 
   // Only these change the dish. A hand that's just passing over doesn't.
   claim match command {
     :press(_) => old @phase is :plating or identical(@dish, old @dish)
     :point(_) => old @stroke is not none or identical(@dish, old @dish)
+    :mirror if old @phase is :plating => @dish == (mirrored(old @dish) else old @dish)
     :take_back | :take_order(_) => @phase is :plating
       and identical(@dish, if old @phase is :plating { old @dish } else { old @sent })
     :fresh_plate => @phase is :plating
@@ -154,6 +157,10 @@ fn Service.plate(edit self, command: Command) {
     :press(at) => (@hand, @stroke) = (at, Stroke.begin(edit @dish, @tool, @sauce, at))
     :lift => @stroke = none
     :leave => (@stroke, @hand) = (none, none)
+    :mirror => {
+      @stroke = none
+      if mirrored(@dish) is some(dish) { @dish = dish }
+    }
     :send_out => (@sent, @phase, @stroke, @hand) = (@dish, :riding(0), none, none)
     :take_order(_) | :take_back | :fresh_plate => {}
   }
