@@ -22,10 +22,14 @@ view Page() {
   var listener = shortcuts.Listener()
   live is_delivered = session.status.phase is :delivered(_)
 
-  <main
-    class.delivered={@is_delivered}
-    on.keydown={if @listener.press(event, help.keys()) is some(input) { session.send(input) }}
-  >
+  fn press_key(key: KeyEvent) {
+    input = @listener.press(key, help.keys()) else return
+
+    // Running sauce never stays quite symmetrical, so each repeat of M would be another undo step.
+    if not (key.repeat and input is :give(:mirror)) { session.send(input) }
+  }
+
+  <main class.delivered={@is_delivered} on.keydown={press_key(event)}>
     <canvas
       role="application"
       tabindex="0"

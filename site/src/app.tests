@@ -547,6 +547,7 @@ test "the help explains the stars, and lists the keys" {
   tab.click("How to play")
   expect tab.has_text(css("dialog"), "one for a clean tablecloth")
     and tab.has_text(css("dialog dl"), "Skewer")
+  expect tab.texts(css("dialog dl")).join("").contains(" Mirror M ")
   expect tab.has_text(css("dialog"), "Letting liquids settle")
 }
 
@@ -554,7 +555,7 @@ test "on a phone, the controls fit and a finger plates" {
   set_time_limit(10m)
   tab = open_page()
   tab.resize(390, 760)
-  for target in ["Butter", "Tip", "Send it out", "Specials", css("#plate")] {
+  for target in ["Butter", "Mirror", "Tip", "Send it out", "Specials", css("#plate")] {
     box = tab.bounding_box(target)
     expect box.x >= 0.0 and box.x + box.width <= 390.0 and box.y + box.height <= 760.0
   }
@@ -1375,4 +1376,90 @@ test "a design from before there were tables opens as the player's, at table 4, 
   expect tab.count(css(".notice")) == 0
   tab.press("o")
   expect stored_design(tab) == sample() and tab.stored(:local, "design") != sample_before_tables
+}
+
+// ## The mirror
+
+fn tap_dot(tab: BrowserTab, sauce: Str, x: F64, y: F64) {
+  for button in [sauce, "Dot"] { tab.click(button) }
+  point_at(tab, x, y)
+  tab.pointer_down()
+  tab.pointer_up()
+}
+
+// What shows where the dot of beet is tapped, opposite that, and where the dot of pea is.
+fn dots_shown(tab: BrowserTab) -> List<Text> {
+  point_at(tab, 60.0, 50.0)
+  look(tab)
+  [(-20.0, -10.0), (20.0, -10.0), (25.0, 5.0)].map(
+    ((x, y)) => "{name_of(color_on_plate(tab, x, y))}"
+  )
+}
+
+test "Mirror draws the right half to match, and that's undone, redone and reloaded" {
+  set_time_limit(10m)
+  tab = open_page()
+  tap_dot(tab, "Beet gel", -20.0, -10.0)
+  tap_dot(tab, "Pea purée", 25.0, 5.0)
+  tab.click("Mirror")
+  expect dots_shown(tab) == ["beet", "beet", "china"] and plated_in(tab) == [0, 0, 4, 0, 0, 0, 0]
+  tab.click("Undo")
+  expect dots_shown(tab) == ["beet", "china", "green"]
+  tab.click("Redo")
+  tab.reload()
+  tab.set_gpu_drawing(false)
+  expect dots_shown(tab) == ["beet", "beet", "china"] and plated_in(tab) == [0, 0, 4, 0, 0, 0, 0]
+}
+
+test "M ends a stroke, and does nothing on the ride or once the bill has come" {
+  set_time_limit(10m)
+  tab = open_without_gpu()
+  for key in ["f", "1", "s"] { tab.press(key) }
+  point_at(tab, -20.0, 0.0)
+  tab.pointer_down()
+  wait(500ms)
+  tab.press("m")
+  wait(1s)
+  tab.pointer_up()
+  both = stored_design(tab)?.dish else panic("it wasn't kept")
+  tab.press("ctrl+z")
+  heap = stored_design(tab)?.dish else panic("it wasn't kept")
+  expect both.tally(:carrot).plate == 2 * heap.tally(:carrot).plate and not heap.is_bare()
+  tab.press("ctrl+z")
+  expect plated_in(tab).sum() == 0
+
+  for key in ["ctrl+shift+z", "o"] { tab.press(key) }
+  ledger = ledger_of(tab)
+  for shown in ["Take it back", "Touch it up"] {
+    expect becomes_true(30s, () => tab.is_visible(shown))
+    tab.press("m")
+    expect ledger_of(tab) == ledger and tab.is_visible(shown) and stored_design(tab)?.dish == heap
+  }
+}
+
+test "however long M is held over running gravy, one undo brings back the design" {
+  set_time_limit(10m)
+  var dish = disc_of(:gravy, -5)
+  lay_disc(edit dish, :pea, 40, 0, 3, 1000)
+  tab = open_at(1, dish)
+  tab.key_down("m")
+  for _ in 0..5 {
+    wait(70ms)
+    tab.key_repeat("m")
+  }
+
+  tab.key_up("m")
+  expect plated_in(tab)[1] == 0
+  tab.press("ctrl+z")
+  expect plated_in(tab)[1] == 2 and tab.is_disabled("Undo")
+}
+
+test "the utensils share a row with Mirror wherever they did with Undo and Redo alone" {
+  set_time_limit(10m)
+  tab = open_without_gpu()
+  for (width, height) in [(375, 667), (390, 760), (412, 800), (620, 320), (640, 360), (881, 601)] {
+    tab.resize(width, height)
+    is_one_row = (tab.bounding_box("Mirror").y - tab.bounding_box("Tip").y).abs() < 4.0
+    expect (width, is_one_row) == (width, true)
+  }
 }

@@ -13,6 +13,7 @@ pub fn keys() -> List<shortcuts.Command<Input>> {
     key("o", "Send it out", :give(:send_out)),
     key("b", "Take it back", :give(:take_back)),
     key("f", "Fresh plate", :give(:fresh_plate)),
+    key("m", "Mirror", :give(:mirror)),
     key("mod+z", "Undo", :undo),
     key("mod+shift+z", "Redo", :redo),
   ]
@@ -47,6 +48,7 @@ pub view Help(on.close) {
       "of purée will dam gravy, though it drinks it in and softens. Letting liquids settle before "
       "you send them out helps. Butter is as firm as anything, until the plate is warm."
     </p>
+    <p>"For a symmetrical plate, draw the left half, and Mirror does the right half to match."</p>
     <p>
       "To plate by keyboard, Tab to the plate. The arrows move the utensil, and Space holds it down."
     </p>

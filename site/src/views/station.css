@@ -30,6 +30,7 @@ small { color: inherit; font-size: 0.75rem; font-variant-numeric: tabular-nums; 
 
 .utensils {
   grid-area: utensils;
+  container-type: inline-size;
   display: flex;
   flex-wrap: wrap;
   align-content: start;
@@ -55,4 +56,13 @@ small { color: inherit; font-size: 0.75rem; font-variant-numeric: tabular-nums; 
   .name { padding: 0.1rem 0.2rem; font-size: 0.7rem; text-align: center; background: var(--paper); border-radius: 3px; }
   .segmented button { padding-inline: 0.4rem; font-size: 0.8rem; }
   .hint { font-size: 0.8rem; }
+}
+
+/* The utensils close up before they wrap, since a second row takes room from the plate. */
+@container (width < 500px) {
+  .segmented button { padding-inline: 0.4rem; }
+}
+
+@container (365px <= width < 400px) {
+  .segmented button { padding-inline: 0.2rem; }
 }

@@ -33,7 +33,7 @@ pub view Spoons() {
 
 pub view Utensils() {
   <div class="utensils">
-    <div class="segmented" role="group" aria-label="History">
+    <div class="segmented" role="group" aria-label="Edit">
       <button
         class="icon"
         aria-label="Undo"
@@ -51,6 +51,14 @@ pub view Utensils() {
         on.click={session.send(:redo)}
       >
         <Icon name={icons.redo_2}/>
+      </button>
+      <button
+        class="icon"
+        aria-label="Mirror"
+        data-tip="Mirror the left half onto the right"
+        on.click={tell(:mirror)}
+      >
+        <Icon name={icons.flip_horizontal_2}/>
       </button>
     </div>
     <div class="segmented" role="group" aria-label="Utensils">
