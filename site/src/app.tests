@@ -4,6 +4,7 @@ import test_tabs {
 }
 import ./book { Entry, entry_for, entry_of }
 import ./dish { Dish }
+import ./game { too_much_to_mirror }
 import ./heat { Warmth }
 import ./helpers { lay_disc, spot }
 import ./kept { Kept, sample, sample_before_tables }
@@ -1452,6 +1453,27 @@ test "however long M is held over running gravy, one undo brings back the design
   expect plated_in(tab)[1] == 0
   tab.press("ctrl+z")
   expect plated_in(tab)[1] == 2 and tab.is_disabled("Undo")
+}
+
+test "a mirror that needs more sauce than there is says so, and works once some is scooped up" {
+  set_time_limit(10m)
+  refusal = "There isn't enough carrot purée left to mirror the plate."
+  tab = open_at(1, too_much_to_mirror())
+  (ledger, stored) = (ledger_of(tab), tab.stored(:local, "design"))
+  tab.click("Mirror")
+  point_at(tab, -22.0, 0.0)
+  expect ledger_of(tab) == ledger and tab.stored(:local, "design") == stored
+  expect tab.is_disabled("Undo") and tab.texts(css(".notice")) == [refusal]
+  for (width, height) in [(568, 320), (320, 568), (960, 640)] { expect fits(tab, width, height) }
+
+  tab.click("Scoop")
+  expect tab.count(css(".notice")) == 0
+  point_at(tab, -22.0, -20.0)
+  tab.pointer_down()
+  point_at(tab, -22.0, 20.0)
+  tab.pointer_up()
+  tab.click("Mirror")
+  expect plated_in(tab)[0] > 450 and plated_in(tab)[2] == 0 and tab.count(css(".notice")) == 0
 }
 
 test "the utensils share a row with Mirror wherever they did with Undo and Redo alone" {

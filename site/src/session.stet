@@ -6,7 +6,9 @@ import ./game { Game, Input }
 import ./guest_book
 import ./kept { Kept }
 import ./measure
+import ./mirror
 import ./physics { ticks_per_second }
+import ./sauces { Sauce }
 import ./scene/scene { Scene }
 import ./service { Command }
 import ./status { Status }
@@ -26,15 +28,22 @@ table unstored(design: Bool, entry: Bool) -> Str? {
   false | false => none
 }
 
+fn unmirrored(sauce: Sauce) -> Text {
+  "There isn't enough {sauce.label.lower_ascii()} left to mirror the plate."
+}
+
 pub var status = Status.of(Game())
 pub var has_gpu: Bool? = none
 var opening_notice: Text? = none
 var is_design_unstored = false
+var too_scarce: Sauce? = none
 var screen: HTMLCanvasElement? = none
 var inputs: List<Input> = []
 
-pub live notice: Text? =
+live storage_notice: Text? =
   unstored(@is_design_unstored, not guest_book.unstored.is_empty()) else @opening_notice
+
+pub live notice: Text? = @too_scarce.map(unmirrored) else @storage_notice
 
 pub fn show_on(canvas: HTMLCanvasElement) { @screen = canvas }
 
@@ -74,6 +83,16 @@ fn store(kept: Kept) {
   @opening_notice = none
 }
 
+// A mirror that's refused says why, until the player does more than move or lift the hand.
+fn handle(edit game: Game, input: Input) {
+  game.handle(input)
+  @too_scarce = match input {
+    :give(:mirror) if game.service.phase is :plating => mirror.too_scarce(game.service.dish)
+    :give(:point(_) | :lift | :leave) => @too_scarce
+    else => none
+  }
+}
+
 // A hidden tab gets no frames, and a slow device can't catch up, so a frame has at most this many.
 const most_ticks_per_frame = 4.25
 
@@ -94,7 +113,7 @@ task serve {
   var last_frame = await Window.next_frame(), ticks_due = 0.25
   loop {
     frame = await next_frame_or_input()
-    for input in replace(edit @inputs, []) { game.handle(input) }
+    for input in replace(edit @inputs, []) { handle(edit game, input) }
     if frame is some(now) {
       ticks_due =
         min(ticks_due + (now - last_frame) / 1000.0 * ticks_per_second, most_ticks_per_frame)
