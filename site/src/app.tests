@@ -765,7 +765,7 @@ test "a dish that was riding or delivered comes back as it left the kitchen" {
   expect ledger_of(tab) == ledger and not is_chef_plating(tab)
 }
 
-test "a stain is kept too, and a fresh plate opens on the chef" {
+test "a stain is kept too, and a fresh plate at table 1 opens on the chef" {
   set_time_limit(10m)
   tab = open_without_gpu()
   for key in ["f", "1", "w"] { tab.press(key) }
@@ -1272,6 +1272,21 @@ test "table 2's entry stays for a worse dish and goes for a better, and the next
   expect book_in(tab) == ["3 of 27 stars", "2: 3 of 3 stars, 84% in place"]
   tab.click("Next plate")
   expect table_in(tab) == "Table 3" and plated_in(tab).sum() == 0
+}
+
+test "a reload just after 'Next plate' keeps the table and the warmth, except at table 1" {
+  set_time_limit(10m)
+  tab = open_at(2, cream_and_oil(20.0, has_rings: true).dish)
+  wait(2s)
+  send_out(tab)
+  for button in ["Next plate", "Warm"] { tab.click(button) }
+  tab.reload()
+  expect table_in(tab) == "Table 3" and tab.attribute("Warm", "aria-pressed") == "true"
+  expect plated_in(tab).sum() == 0 and not is_chef_plating(tab) and tab.count(css(".notice")) == 0
+
+  choose_in_book(tab, "Take the order at table 1")
+  tab.reload()
+  expect is_chef_plating(tab)
 }
 
 fn plate_three_heaps(tab: BrowserTab) {

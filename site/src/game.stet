@@ -44,7 +44,8 @@ pub fn Game.with_chef_at_work() -> Game {
 
 // The game that the page opens on.
 pub fn Game.opening(take kept: Kept?) -> Game {
-  claim if kept is some(design) and (any sauce: Sauce { design.dish.on_spoon(sauce) < portion }) {
+  claim if kept is some(design)
+      and (design.table != 1 or (any sauce: Sauce { design.dish.on_spoon(sauce) < portion })) {
     result.as_it_stands() == design and result.service.phase is :plating and result.chef is none
   } else {
     result.chef?.works_on == true
@@ -53,7 +54,10 @@ pub fn Game.opening(take kept: Kept?) -> Game {
   claim result.to_keep is none
 
   match take kept {
-    some(design) if not design.dish.is_bare() => Game { ..Game(), service: Service.resume(design) }
+    some(design) if design.table != 1 or not design.dish.is_bare() => Game {
+      ..Game(),
+      service: Service.resume(design),
+    }
     else => Game.with_chef_at_work()
   }
 }

@@ -487,7 +487,7 @@ test "any play keeps every unit of every sauce" (moves: [Move; 8]) {
   for layer in game.service.dish.layers { expect layer.cells.sum() + layer.spoon == 75 * 125_000 }
 }
 
-test "the game opens on a kept design with no time passed, and on the chef if it's bare" {
+test "the game opens on a kept design with no time passed, and on the chef if it's bare at table 1" {
   var game = soaking_game()
   for command in [Command.take_order(8), :pick_warmth(:hot), :send_out] {
     game.handle(:give(command))
@@ -500,8 +500,14 @@ test "the game opens on a kept design with no time passed, and on the chef if it
   expect (opened.service.table, opened.service.warmth) == (8, :hot)
   expect not opened.history.can_undo() and not opened.history.can_redo()
 
-  game.handle(:give(:fresh_plate))
+  for command in [:fresh_plate, Command.take_order(1)] { game.handle(:give(command)) }
   expect Game.opening(game.take_design_to_keep()).service == Game.with_chef_at_work().service
+}
+
+test "a bare design at any other table opens as it was kept, with no chef" {
+  kept = Kept { dish: Dish(), warmth: :hot, table: Table(each(2..10)), is_chefs: each(false, true) }
+  opened = Game.opening(kept)
+  expect opened.as_it_stands() == kept and opened.chef is none
 }
 
 // ## The mirror
