@@ -975,6 +975,46 @@ test "the slip shows each amount and wish, and the bill names all that was short
   expect tab.texts(css(".order .met")) == ["Cream, gravy and oil kept apart", "A clean rim"]
 }
 
+// All of it is within the slip, and "Send it out" doesn't lie over it.
+fn is_in_view(tab: BrowserTab, target: Str) -> Bool {
+  (box, slip) = (tab.bounding_box(target), tab.bounding_box(css(".ticket")))
+  box.y >= slip.y
+    and box.y + box.height <= slip.y + slip.height
+    and (target == "Send it out" or not inside_of(box).overlaps(tab.bounding_box("Send it out")))
+}
+
+test "'Send it out' is in view at every table, without scrolling" {
+  set_time_limit(10m)
+  tab = open_at(1, worst_dish())
+  for table in 1..=9 {
+    choose_in_book(tab, "Take the order at table {table}")
+    expect table_in(tab) == "Table {table}"
+    for (width, height) in [(667, 375), (844, 390), (568, 320), (320, 568), (1024, 601)] {
+      expect fits(tab, width, height)
+      expect (table, width, is_in_view(tab, "Send it out")) == (table, width, true)
+    }
+  }
+}
+
+test "on a phone that's held sideways, the rest of table 9's slip is reached by scrolling or Tab" {
+  set_time_limit(10m)
+  tab = open_at(9, worst_dish())
+  (width, height) = each((667, 375), (844, 390), (568, 320))
+  tab.resize(width, height)
+  expect not is_in_view(tab, "Fresh plate")
+  tab.scroll_by(css(".ticket"), 0.0, 1000.0)
+  for target in [css(".order li:last-child"), "Hot", "Send it out", "Fresh plate", "Specials"] {
+    expect (target, is_in_view(tab, target)) == (target, true)
+  }
+
+  tab.scroll_by(css(".ticket"), 0.0, -1000.0)
+  tab.focus("Line")
+  for target in ["Cold", "Warm", "Hot", "Send it out", "Fresh plate", "Specials"] {
+    tab.press("tab")
+    expect (target, tab.is_focused(target), is_in_view(tab, target)) == (target, true, true)
+  }
+}
+
 test "on a phone, the plate stays where it is as the slip's figures grow" {
   set_time_limit(10m)
   var heap = Dish()

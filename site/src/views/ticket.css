@@ -58,6 +58,13 @@ cite::before { content: "— "; }
   .ticket:has(.order) :global(.map), .outcomes { display: none; }
 }
 
+/* A long order scrolls under "Send it out". In a grid, the button couldn't leave its own row. */
+@media (orientation: landscape) {
+  .ticket:has(.order) { display: flex; flex-direction: column; scroll-padding-bottom: 3.5rem; }
+  .ticket:has(.order) > :global(*) { flex: none; }
+  .send { position: sticky; bottom: 0; z-index: 1; }
+}
+
 @media (max-aspect-ratio: 1) {
   .ticket {
     --map-height: 4.5rem;

@@ -58,7 +58,7 @@ view OrderSlip() {
       </button>
     }
   </div>
-  <button class="primary" on.click={tell(:send_out)}>
+  <button class="primary send" on.click={tell(:send_out)}>
     <Icon name={icons.concierge_bell}/>"Send it out"
   </button>
   <div class="choices">
