@@ -58,7 +58,7 @@ pub view Utensils() {
         data-tip="Mirror the left half onto the right"
         on.click={tell(:mirror)}
       >
-        <Icon name={icons.flip_horizontal_2}/>
+        <Icon name={icons.flip_vertical_2}/>
       </button>
     </div>
     <div class="segmented" role="group" aria-label="Utensils">
