@@ -6,6 +6,7 @@ import ./dish { Dish }
 import ./flow { level }
 import ./heat { Warmth }
 import ./kept { Kept }
+import ./mirror { changes_only_right_half, mirrored }
 import ./physics { after_tick, has_settled, is_at_rest }
 import ./recipes { Recipe }
 import ./sauces { Sauce, portion }
@@ -25,6 +26,7 @@ pub type Game {
   has_step: Bool = false,
   to_keep: Kept? = none,
 }
+  claim @history.max_steps == most_undo_steps
 
 // Each step is a copy of the whole dish, which is about a megabyte.
 const most_undo_steps = 30
@@ -91,6 +93,24 @@ pub fn Game.handle(edit self, input: Input) {
   }
 
   claim if input is (:undo | :redo) { @service.table == old @service.table }
+
+  claim if input is :undo and old @service.phase is :plating {
+    @design() == after_undoing(old @history, (old self).design())
+  }
+
+  // A mirror ends a stroke and sends the chef away, and changes only the plate's right half.
+  claim if input is :give(:mirror) {
+    changes_only_right_half(old @service.dish, @service.dish)
+      and @service.stroke is none
+      and @chef is none
+      and (@service.tool, @service.sauce) == (old @service.tool, old @service.sauce)
+      and (@service.warmth, @service.table) == (old @service.warmth, old @service.table)
+  }
+
+  claim if input is :give(:mirror) and old @service.phase is :plating {
+    @service.phase is :plating
+      and @service.dish == (mirrored(old @service.dish) else old @service.dish)
+  }
 
   // The chef's dish stays the chef's, until it's swapped for another.
   claim if old @service.is_chefs
@@ -291,8 +311,24 @@ pub fn Game.tick(edit self) {
   }
 }
 
-// A claim can't make a call that edits, so it calls this.
+// One undo brings back exactly the design that a mirror replaced.
+pub proof fn undo_takes_back_mirror(game: Game) {
+  spec after = after_input(game, :give(:mirror))
+  claim after.design() == game.design() or after_input(after, :undo).design() == game.design()
+}
+
+// A claim can't make a call that edits, so it calls these.
+fn after_input(take game: Game, input: Input) -> Game {
+  game.handle(input)
+  game
+}
+
 fn after_recording(take history: History<Design>, take before: Design) -> History<Design> {
   history.record(before)
   history
+}
+
+fn after_undoing(take history: History<Design>, take design: Design) -> Design {
+  history.undo(edit design)
+  design
 }
