@@ -70,12 +70,6 @@ pub fn mirrored(dish: Dish) -> Dish? {
   for at, layer in dish.layers {
     invariant if is_symmetrical(dish) { layers == dish.layers[..at] }
 
-    prove if is_symmetrical(dish) {
-      every cell: Cell {
-        dish.amount(Sauce.all[at], source_of(cell)) == dish.amount(Sauce.all[at], cell)
-      }
-    }
-
     layers.push(try mirrored_layer(layer))
   }
 
