@@ -80,6 +80,7 @@ The browser keeps one design: every unit of each sauce, in its cell or on its sp
 - The order and the cloth are judged as they arrive. A bare plate earns no star for a clean cloth.
 - Undo reaches back thirty steps, and brings back the sauce and the plate's warmth, but not the table. A special is a step, and so is a stroke, a mirror, a fresh plate or a change of warmth, if it makes a difference.
 - Picking another sauce or utensil in the middle of a stroke ends the stroke.
+- While the menu of lines has the focus, a letter picks a line, as in any such menu. So there M is the Meadow Local, and not the mirror.
 - In a window under 420 pixels wide, the menu of lines leaves out the word in brackets, so that each name is clear of its arrow.
 - The ledger rounds the plate's figure down to a tenth of a milliliter, and the cloth's and the spoon's take up the difference.
 
@@ -112,6 +113,13 @@ And of the game:
 - A sauce that was plated scores 100% exactly when none of the plate's cells has less of it than it was sent with (verdict.stet).
 - No input to the game and no tick of it panics, wherever the pointer goes, short of the count of ticks overflowing (game.stet).
 
+And of the mirror:
+
+- **Only the plate's right half changes.** The left half, the middle column and the cloth keep every unit and their melt, and each cell on the right ends up with just what its opposite has (mirror.stet, game.stet).
+- It's refused exactly when the mirrored plate and the cloth would hold more than 75 ml of some sauce, and then the dish stays as it was. So does a plate that's already symmetrical, and a dish that has left the kitchen (mirror.stet, game.stet). That the page tells of a refusal, and that a held M mirrors once, are only tested.
+- **If it changed the design, an undo that comes next brings back exactly the one that it replaced** (game.stet). That this still works after time has passed is only tested.
+- It ends a stroke and sends the chef away, and leaves the utensil, the sauce, the warmth and the table as they were (game.stet).
+
 And of the guest book:
 
 - **A table's entry never gets worse.** An entry goes in exactly when it beats the one that's there, if any, and changes no other table's (book.stet).
@@ -125,8 +133,8 @@ And of the guest book:
 And of keeping the design:
 
 - Any design that's written out reads back exactly, to the unit, with its melt, warmth, table and any chef's mark. Whatever the text is, reading it doesn't panic, and gives either no design or one with exactly 75 ml of each sauce (kept.stet, layer.stet). That the checksum catches other damage is only tested.
-- A game that opens on a kept design has just that dish, warmth, table and mark, in the kitchen and with no chef. With no design, or with every spoon full, it opens on the chef. Opening keeps nothing (game.stet).
-- The game sets the design aside to be kept, as it then stands, at a fresh plate, at sending out, at a change of warmth or table, at an undo, a redo or a "Plate it again" that changes it, when either of the book's buttons takes a dish back, and when the utensil is lifted from a stroke that counts as a change (game.stet).
+- A game that opens on a kept design has just that dish, warmth, table and mark, in the kitchen and with no chef. With no design, or with every spoon full at table 1, it opens on the chef. Opening keeps nothing (game.stet).
+- The game sets the design aside to be kept, as it then stands, at a fresh plate, at sending out, at a change of warmth or table, at an undo, a redo, a mirror or a "Plate it again" that changes it, when either of the book's buttons takes a dish back, and when the utensil is lifted from a stroke that counts as a change (game.stet).
 - Time sets nothing aside, except as the chef finishes a special that was asked for. Nor does any input but those, an undo or a redo that has a step to take, or one that comes during such a stroke or special (game.stet). Which strokes count as a change, and just what's kept of a special, are only tested.
 - Only two functions write to the browser's storage, and the book's never writes under the design's key (app.stet, session.stet, guest_book.stet). That the other stores what the game set aside, and that the page opens on it, is only tested.
 
@@ -134,9 +142,9 @@ And of keeping the design:
 
 The proofs say when sauce may not move, and would still hold if it never flowed or soaked. That it does is tested: each sauce starts to flow at its own depth, a puddle settles at the size that theory gives, each liquid soaks into each purée, a dam holds and later fails, butter pools, gravy spills, and purée draws some of a spill back over the rim, but never all.
 
-The proofs take these as given, so they're only tested too: the plate's shape, each sauce's firmness and texture, how firm half-melted butter is, how fast it melts and sets, each line's tilts, and each table's line, helpings and wishes. So are what a utensil does on the plate, what undo brings back, the chef, the passenger's remarks, and the fact that every table, and each of the first three specials, can earn three stars.
+The proofs take these as given, so they're only tested too: the plate's shape, each sauce's firmness and texture, how firm half-melted butter is, how fast it melts and sets, each line's tilts, and each table's line, helpings and wishes. So are what a utensil does on the plate, what undo brings back other than after a mirror, the chef, the passenger's remarks, and the fact that every table, and each of the first three specials, can earn three stars.
 
-The page's own code isn't proved, and an index or a range there is checked at run time. Its tests read back the order, the bill, the guest book and the ledger, use every utensil and both of the book's buttons from the keyboard, and reload after each kind of change, with two tabs, with damaged text and with full storage. They check that nothing is covered or cut off in windows from 568 by 320 up, either way round, where the slip and the book scroll if they're too tall, and test/line_names.mjs checks in Chromium that each line's name fits its menu in those. `stet test --scripts` runs that too.
+The page's own code isn't proved, and an index or a range there is checked at run time. Its tests read back the order, the bill, the guest book and the ledger, use every utensil, the mirror and both of the book's buttons from the keyboard, and reload after each kind of change, with two tabs, with damaged text and with full storage. They check that nothing is covered or cut off in windows from 568 by 320 up, either way round, where the slip and the book scroll if they're too tall, and test/line_names.mjs checks in Chromium that each line's name fits its menu in those. `stet test --scripts` runs that too. That "Send it out" stays in view is checked at every table in five windows, three of them phones held sideways.
 
 Nothing about the picture is proved. site/src/app.tests opens the page on a software GPU, and looks for each sauce, the spoons, each utensil, a stain, the scenery, the tunnel, the wine and olives, both plates, and the book's pictures. It hasn't been run on a real GPU or a real phone.
 
@@ -148,11 +156,11 @@ It's all in site/src, and reads best in this order.
 |-|-|
 | The sauce | sauces, grid, layer, dish |
 | What it does by itself | flow, soak, heat, physics |
-| What a hand does to it | brush, stroke |
+| What a hand does to it | brush, stroke, mirror |
 | The game | railway, orders, verdict, service, game, and the chef's script, recipes and chef |
 | What outlasts a reload | kept. The game says when to keep it, and session stores it |
 | The guest book | book has its rules, and guest_book keeps it in step with storage |
 | The page | app, hand, session, status and views/. CSS lays it out, and measure finds where the GPU should draw |
 | The picture | scene/, starting with scene.stet. Shaders draw everything, with no images |
 
-The page uses Stet's look, icons, dialogs, menus, tooltips, shortcuts, data table and undo. It has no toasts: they float over the corner where the slip's buttons are, and go by time or by a click, where a notice has to stay until a design is kept. It uses `Storage` and not `storage.slot`, which would read every other tab's save and keep spare copies of damaged text. Nor does the book use `storage.records`, in which the later of two tabs' saves wins even if it's the worse.
+The page uses Stet's look, icons, dialogs, menus, tooltips, shortcuts, data table and undo. It has no toasts: they float over the corner where the slip's buttons are, and go by time or by a click, where a notice has to stay until a design is kept. A refused mirror uses the same notice, since toasts would pile up with each try. It uses `Storage` and not `storage.slot`, which would read every other tab's save and keep spare copies of damaged text. Nor does the book use `storage.records`, in which the later of two tabs' saves wins even if it's the worse.
