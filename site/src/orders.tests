@@ -1,4 +1,5 @@
 import vectors { vec2 }
+import ./book { Book, Entry }
 import ./helpers { deliver, lay_ring, lay_wall, pour, service_at, spot }
 import ./script { arc, polar }
 import ./service { Command, Service }
@@ -126,16 +127,20 @@ test "a ring with a pool in it earns three stars at tables 3 to 8" {
   expect deliver(edit service, after_seconds: seconds).stars() == 3
 }
 
-test "at table 3, half a ring of beet earns two stars, and three if it's mirrored" {
+test "at table 3, half a ring of beet earns two stars, and mirrored it replaces that entry" {
   set_time_limit(5m)
-  (is_mirrored, ml, stars, held) = each((false, 6.5, 2, 72), (true, 12.0, 3, 87))
-  var service = service_at(3, :warm)
-  lay_wall(edit service, :beet, arc(22.0, 90.0, 270.0))
-  if is_mirrored { service.obey(:mirror) }
-  expect (F64(service.dish.tally(:beet).plate) / 125_000.0 - ml).abs() < 0.5
-  pour(edit service, :gravy, 6.1)
-  verdict = deliver(edit service)
-  expect verdict.stars() == stars and (verdict.held - held).abs() <= 3
+  var book = Book()
+  for (is_mirrored, ml, stars, held) in [(false, 6.5, 2, 72), (true, 12.0, 3, 87)] {
+    var service = service_at(3, :warm)
+    lay_wall(edit service, :beet, arc(22.0, 90.0, 270.0))
+    if is_mirrored { service.obey(:mirror) }
+    expect (F64(service.dish.tally(:beet).plate) / 125_000.0 - ml).abs() < 0.5
+    pour(edit service, :gravy, 6.1)
+    verdict = deliver(edit service)
+    expect verdict.stars() == stars and (verdict.held - held).abs() <= 3
+    is_entered = book.enter(Entry.earned_by(service) else panic("it earned no entry"))
+    expect is_entered and book.stars_at(3) == stars
+  }
 }
 
 test "three rings with a liquid in each earn three stars at table 9" {
