@@ -86,17 +86,19 @@ The browser keeps one design: every unit of each sauce, in its cell or on its sp
 
 ## What's proved
 
-Sauce is counted in whole units on a grid of 160 by 160 cells, on the CPU. A tick is a sixtieth of a second. It has four steps of flow, and every sixth also has a step of soaking and one of warming. For every dish and every tilt:
+The proofs are about the game's rules. An *action* is one thing that the player tells the game to do, such as to press a utensil down, to mirror or to undo. **That a click, a touch or a key sets off the right action, and no other, is only tested.** So is what the page shows.
 
-- **Every unit of each sauce is on the plate, the spoon or the tablecloth,** whatever the utensils, the chef or the train do. Its tally puts each unit in the right one of the three (layer.stet).
+Sauce is counted in whole units on a grid of 160 by 160 cells, on the CPU. A tick is a sixtieth of a second. It has four steps of flow, and every sixth tick also has a step of soaking and one of warming. For every dish and every tilt:
+
+- **Every unit of each sauce is on the plate, the spoon or the tablecloth,** whatever the utensils, the chef or the train do. Each unit is counted in the right one of the three (layer.stet).
 - **A cell flows only when its depth and slope overcome its stiffness,** by the rule and the figures above. In a step of flow, a cell that holds loses none of any sauce, and a cell only gains from a higher neighbor that gives way (flow.stet).
-- **What holds is spared for a whole tick, whatever runs elsewhere.** If nothing within eight cells of a cell gives way, it keeps exactly the sauce that it had, apart from liquid that soaks in or out. Nearer than that, a cell that holds at each of the four steps loses only liquid, and only if there's purée beside it (physics.stet).
+- **Sauce that holds isn't disturbed by sauce that runs elsewhere.** If nothing within eight cells of a cell gives way, it keeps exactly its sauce for that tick, apart from liquid that soaks in or out. Even beside running sauce, a cell that holds all through a tick loses only liquid, and only if there's purée beside it (physics.stet).
 - **A design that's at rest or has settled stays exactly as it is,** on a level plate that neither the player nor the chef is touching (physics.stet, service.stet, game.stet).
 
 And of the sauces:
 
-- A mixture's firmness is the average that's given above, so it's no thinner than its thinnest sauce, and no firmer than its firmest. A move of some of it takes each sauce in proportion, to within a unit (dish.stet). That flow goes by such moves alone is only tested.
-- Soaking moves only liquids, and only into the purée beside them. It counts every liquid and every purée in the table of sauces (soak.stet).
+- A mixture's firmness is the average that's given above, so it's no thinner than its thinnest sauce, and no firmer than its firmest. When part of a mixture is moved, each sauce goes in proportion, to within a unit (dish.stet). That flow always moves sauce in that way is only tested.
+- Soaking moves only liquids, and only into the purée beside them (soak.stet).
 - Each step of warming melts more of the butter on a warm or hot plate, until it has all melted. On a cold plate or the cloth it sets more, until it has all set (heat.stet).
 - Flowing, soaking and melting never change what's on a spoon (physics.stet).
 - No utensil takes sauce off the cloth, and only a swoosh or a skewer can put any there (stroke.stet).
@@ -104,39 +106,43 @@ And of the sauces:
 
 And of the game:
 
-- A tick on the ride is the same as one in the kitchen, at the warmth that was picked and the line's tilt, with no utensil. A ride that's left alone goes through every tick of its line (service.stet).
-- The plate that's kept for comparison is the dish as it was sent out. No command changes a dish on its ride, other than by ending the ride, and nor does undo. Taking it back or taking an order gives the dish that was sent, and a fresh plate gives full spoons and a clean cloth (service.stet, game.stet).
-- A command that leaves the design as it was leaves undo and redo alone. A special, or a command other than a drag that changes the design, saves it first (game.stet). Saving a stroke that only makes a difference after its press is only tested.
-- A sauce's three figures in the ledger add up to 75 ml, and each is less than a tenth from the truth. The plate's reaches a whole number of milliliters only when the sauce does (status.stet). Putting them into words is only tested.
-- The verdict is always that on the two plates that are shown, for the table that was picked. Its three stars go by the rules above, with each wish as it's defined there and the lower of the two averages. Each share is rounded up to a billionth before an average is taken. It lists exactly what was short or unmet (service.stet, verdict.stet, orders.stet).
-- Of the player's commands, only taking an order and changing the line change the table, and the second picks that line's first. Undo and redo never do (service.stet, game.stet, orders.stet).
+- Sauce follows the same rules on the ride as in the kitchen, at the warmth that was picked and the line's tilt, with no utensil. A ride that's left alone goes through every tick of its line (service.stet).
+- The plate that's kept for comparison is the dish as it was sent out. No action changes a dish on its ride, other than by ending the ride. Taking it back or taking an order gives the dish that was sent, and a fresh plate gives full spoons and a clean cloth (service.stet, game.stet).
+- An action that changes the design saves it first, as an undo step, and asking for a special always does. Any other plating or serving action leaves undo and redo alone (game.stet). If a stroke makes its first difference only as it's dragged or held, its undo step is only tested.
+- A sauce's three figures in the ledger add up to 75 ml, and each is less than a tenth from the truth. The plate's figure reaches a whole number of milliliters only when the sauce does (status.stet).
+- The verdict compares the dish that was sent with the one that arrived, for the table that was picked. Its stars, its wishes and its percentage go by the rules above, with each sauce's share rounded up to a billionth before an average is taken. It lists exactly what was short or unmet (service.stet, verdict.stet, orders.stet).
 - A sauce that was plated scores 100% exactly when none of the plate's cells has less of it than it was sent with (verdict.stet).
-- No input to the game and no tick of it panics, wherever the pointer goes, short of the count of ticks overflowing (game.stet).
+- Taking an order picks its table, and changing the line picks that line's first. Plating, mirroring, warming, sending out, taking back, a fresh plate, undo and redo never change the table (service.stet, game.stet, orders.stet). "Plate it again" and "Next plate" can, as below. So can a special, and which table it picks is only tested.
+- No action and no tick makes the game's rules panic, wherever the pointer goes, short of the count of ticks overflowing (game.stet).
 
 And of the mirror:
 
-- **Only the plate's right half changes.** The left half, the middle column and the cloth keep every unit and their melt, and each cell on the right ends up with just what its opposite has (mirror.stet, game.stet).
-- It's refused exactly when the mirrored plate and the cloth would hold more than 75 ml of some sauce, and then the dish stays as it was. So does a plate that's already symmetrical, and a dish that has left the kitchen (mirror.stet, game.stet). That the page tells of a refusal, and that a held M mirrors once, are only tested.
+- **Only the plate's right half changes.** The left half, the middle column and the cloth keep every unit and their melt. Unless the mirror is refused, each cell on the right ends up with just what its opposite has (mirror.stet, game.stet).
+- It's refused exactly when the mirrored plate and the cloth would hold more than 75 ml of some sauce. It changes nothing if it's refused, if the plate is already symmetrical, or if the dish has left the kitchen (mirror.stet, game.stet).
 - **If it changed the design, an undo that comes next brings back exactly the one that it replaced** (game.stet). That this still works after time has passed is only tested.
 - It ends a stroke and sends the chef away, and leaves the utensil, the sauce, the warmth and the table as they were (game.stet).
 
 And of the guest book:
 
-- **A table's entry never gets worse.** An entry goes in exactly when it beats the one that's there, if any, and changes no other table's (book.stet).
-- **An entry is the player's own dish, with what it really earned.** A dish makes one exactly when it has arrived with a star and isn't marked as the chef's. It has the dish as it was sent, the warmth and the table, and the verdict's stars and percentage (book.stet). A stored entry's score is trusted if its checksum is right.
-- Once the chef has done anything, the dish is marked as the chef's, unless it's bare with no utensil down. No input takes the mark off but a fresh plate, "Plate it again", undo or redo (chef.stet, service.stet, game.stet). That undo and redo bring back each design's own mark is only tested.
-- "Plate it again" leaves just the entry's dish, warmth and table in the kitchen, and saves any other design as one undo step (game.stet).
-- An entry that's written out reads back exactly. Whatever the text is, reading it doesn't panic, and gives either no entry or one for that table, with exactly 75 ml of each sauce and no chef's mark (book.stet, layer.stet).
-- The page writes an entry only under its own table's key, and only if it beats the entry that it has just read there, if any (guest_book.stet). That it offers each dish as it arrives, hears other tabs, and puts right a write that crossed with its own, is only tested.
-- The table for "Next plate" is the one that the rule above gives (book.stet). That the button goes there is only tested.
+- **While the page is open, a table's entry never gets worse.** An entry goes in exactly when it beats the one that's there, if any, and changes no other table's (book.stet).
+- **An entry is the player's own dish, with what it really earned.** A dish can be entered exactly when it has arrived with a star and isn't marked as the chef's. The entry has the dish as it was sent, the warmth and the table, and the verdict's stars and percentage (book.stet). A stored entry's score is trusted if its checksum is right.
+- Once the chef has done anything, the dish is marked as the chef's, unless it's bare with no utensil down. No action takes the mark off but a fresh plate, "Plate it again", undo or redo (chef.stet, service.stet, game.stet). That undo and redo bring back each design's own mark is only tested.
+- "Plate it again" leaves just the entry's dish, warmth and table in the kitchen. If that replaces a different design, it's one undo step (game.stet).
+- An entry that's turned into text reads back exactly. Any other text, however damaged, is read without a panic. It gives either no entry or one for that table, with exactly 75 ml of each sauce and no chef's mark (book.stet, layer.stet).
+- The page replaces what's stored for a table only when it has an entry that beats the one that it has just read there, or can't read one (guest_book.stet). **That the book outlasts a reload is only tested:** that each dish is offered as it arrives, that the entry is what gets stored, that it's read back, and that two tabs end up with the better one.
+- The table for "Next plate" is the one that the rule above gives (book.stet).
 
 And of keeping the design:
 
-- Any design that's written out reads back exactly, to the unit, with its melt, warmth, table and any chef's mark. Whatever the text is, reading it doesn't panic, and gives either no design or one with exactly 75 ml of each sauce (kept.stet, layer.stet). That the checksum catches other damage is only tested.
-- A game that opens on a kept design has just that dish, warmth, table and mark, in the kitchen and with no chef. With no design, or with every spoon full at table 1, it opens on the chef. Opening keeps nothing (game.stet).
-- The game sets the design aside to be kept, as it then stands, at a fresh plate, at sending out, at a change of warmth or table, at an undo, a redo, a mirror or a "Plate it again" that changes it, when either of the book's buttons takes a dish back, and when the utensil is lifted from a stroke that counts as a change (game.stet).
-- Time sets nothing aside, except as the chef finishes a special that was asked for. Nor does any input but those, an undo or a redo that has a step to take, or one that comes during such a stroke or special (game.stet). Which strokes count as a change, and just what's kept of a special, are only tested.
-- Only two functions write to the browser's storage, and the book's never writes under the design's key (app.stet, session.stet, guest_book.stet). That the other stores what the game set aside, and that the page opens on it, is only tested.
+- Any design that's turned into text reads back exactly, to the unit, with its melt, warmth, table and any chef's mark. Any other text is read without a panic, and gives either no design or one with exactly 75 ml of each sauce (kept.stet, layer.stet). That the checksum catches other damage is only tested.
+- A game that opens on a kept design has just that dish, warmth, table and mark, in the kitchen and with no chef. With no design, or a bare one at table 1, it opens on the chef. Opening keeps nothing (game.stet).
+- The game asks for the design to be kept, as it then stands, at each of these (game.stet):
+  - a fresh plate, sending it out, or the player's change of warmth or table
+  - an undo, a redo, a mirror or a "Plate it again" that changes it
+  - taking a dish back by either of the book's buttons
+  - the end of a stroke that counts as a change. Which strokes count is only tested.
+- It also asks when a special that the player asked for is finished or interrupted, though just what's kept then is only tested. It never asks because time has passed, or because the player only looks or picks up a utensil between strokes and specials (game.stet).
+- Nothing writes to the browser's storage but the code that keeps the design and the code that keeps the book, and the book's never writes over the design (app.stet, session.stet, guest_book.stet). **That the design outlasts a reload is only tested:** that the page stores what the game asks it to, and opens on that.
 
 ## What's only tested
 
@@ -144,7 +150,7 @@ The proofs say when sauce may not move, and would still hold if it never flowed 
 
 The proofs take these as given, so they're only tested too: the plate's shape, each sauce's firmness and texture, how firm half-melted butter is, how fast it melts and sets, each line's tilts, and each table's line, helpings and wishes. So are what a utensil does on the plate, what undo brings back other than after a mirror, the chef, the passenger's remarks, and the fact that every table, and each of the first three specials, can earn three stars.
 
-The page's own code isn't proved, and an index or a range there is checked at run time. Its tests read back the order, the bill, the guest book and the ledger, use every utensil, the mirror and both of the book's buttons from the keyboard, and reload after each kind of change, with two tabs, with damaged text and with full storage. They check that nothing is covered or cut off in windows from 568 by 320 up, either way round, where the slip and the book scroll if they're too tall, and test/line_names.mjs checks in Chromium that each line's name fits its menu in those. `stet test --scripts` runs that too. That "Send it out" stays in view is checked at every table in five windows, three of them phones held sideways.
+The page's own code isn't proved, and an index or a range there is checked at run time. Its tests read back the order, the bill, the guest book and the ledger, use every utensil, the mirror and both of the book's buttons from the keyboard, and reload after each kind of change, with two tabs, with damaged text and with full storage. They check that nothing is covered or cut off in windows from 568 by 320 up, either way round, where the slip and the book scroll if they're too tall, and test/line_names.mjs checks in Chromium that each line's name fits its menu in those. `stet test --scripts` runs that too. That "Send it out" stays in view is checked at every table in five windows, three of them phones held sideways. None of these checks of the layout uses a touch screen. On one, the controls are larger, and in some windows they're cut off (REVIEWS.md).
 
 Nothing about the picture is proved. site/src/app.tests opens the page on a software GPU, and looks for each sauce, the spoons, each utensil, a stain, the scenery, the tunnel, the wine and olives, both plates, and the book's pictures. It hasn't been run on a real GPU or a real phone.
 
