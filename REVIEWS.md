@@ -46,3 +46,53 @@ I saw each of these. README.md allows the first two, and is silent on the rest.
 - **A book that's erased under an open tab isn't stored again.** Earn an entry, clear the site's storage from another tab, and send the same dish again. The bill says "The guest book keeps this table's earlier entry", with no notice, though storage has the design and no entry.
 - **On an upright phone, the ledger's last two columns need a sideways scroll.** At 320 by 568, "Tablecloth" and "In all" are out of sight, with little to show that they're there.
 - **The fullest plate rides slowly.** With nearly all 75 ml of each of the seven sauces mixed on it, the Alpine Spiral's 28 seconds took 72 to work out here, with nothing drawn. A whole spoon of oil took 22.
+
+## 2027-01-09, a second look, at bc01d46
+
+The code is the same as above, so bugs 1 to 3 still stand. I looked at what that review left: the picture, the utensils, undo, the chef, the dialogs and the browser's settings. I drove the built page in Chromium, with a software GPU and emulated touch. It wasn't a real GPU or phone.
+
+These held:
+
+- 520 random strokes, undos, redos, mirrors, rides that were cut short, and reloads, against a separate model of undo. With the clock stopped, so that no sauce could slump, every kept design matched cell for cell. Undo and redo also went exactly thirty steps.
+- The first three specials earned three stars when sent at once, and 2 or 10 seconds later. Nearly six minutes of the unasked chef stored nothing.
+- The picture on a ride, with a large spill, in the book, after the GPU's process was killed, and on a screen 8,600 pixels wide.
+- Coming back by the Back button after another tab's entry, a cancelled touch, turning a phone in the middle of a stroke, and moving the mouse all through a ride.
+- The keys with nothing in focus, and a click outside a dialog or the menu of specials, which put no sauce on the plate.
+
+### Bugs
+
+Places are in cells from the middle of the plate.
+
+**4. The scoop leaves a trace that can't be seen, and it costs a star.**
+
+- Input: at table 3, on a fresh, cold plate, tap a dot of butter in the middle. Hold the scoop 3 to the right for five seconds. The plate looks bare, and the butter's spoon reads 75.0 ml. Pick Warm, spoon a whole ring of beet of radius 22, pour 6 ml of gravy in the middle, and send it out two seconds later.
+- Right answer: three stars at about 87%, as the same dish earns without the dot. The player took the mistake off the plate, and neither the picture, the spoon nor the slip shows any of it.
+- What it did: two stars, with "62% in place, under 75%" and "Butter 12%". Beet and gravy scored 96% and 79% both times. The scoop had left 16 of the dot's 74,234 units, about a ten-thousandth of a milliliter, and they counted as much as all the gravy.
+- Good aim doesn't prevent it. A dot that's held for a second, and scooped dead center, leaves 20 units, and the dish scored 61%. A scoop at another spot can clear a trace, but only the ledger's "a drop" says that there is one, and nothing says where.
+- With carrot in place of butter, "No purée" stays unmet on a plate that looks bare. Sent out alone at table 1, that plate earned two stars at 100%, was called "Exquisite", and was entered in the book. README.md says that a bare plate earns no star for a clean cloth.
+
+**5. "How to play" opens at its very end, so a phone shows only the list of keys.**
+
+- Input: tap the question mark in a window of 390 by 664, 320 by 568 or 844 by 390.
+- Right answer: it opens at its heading and the rules. It's the one place that explains the stars and the dams, and a phone has no keys.
+- What it did: it opened scrolled to the bottom, by 720 pixels at 390 by 664. The heading and all five paragraphs were out of sight, and the first line in view was "Gravy 5". The player has to think of scrolling up.
+- It does the same with a mouse, wherever the help is taller than the window. At 1366 by 650 it opened 62 pixels down.
+
+**6. In high contrast, every dish shows three stars.**
+
+- Input: turn on forced colors, as Windows does for a contrast theme. I emulated `forced-colors: active`. Tap one dot of beet on a fresh plate, and send it out.
+- Right answer: two stars that look earned, and one that doesn't.
+- What it did: the bill and the guest book each showed three solid stars of one color. So did the bill for a bare plate, which earns none. Only the label for screen readers had the true count.
+
+**7. An arrow key takes away the notice of a refused mirror.** This one is small.
+
+- Input: spoon 50 ml of carrot onto the left half, and press M. With the focus on the plate, tap the left arrow.
+- Right answer: the notice stays. README.md says that it does "until the player next does more than move or lift the hand", and it does when the mouse moves the hand.
+- What it did: "There isn't enough carrot purée left to mirror the plate" went at once.
+
+### For the owner to decide
+
+- **A thumb that rests on the tablecloth stops all plating.** At 1024 by 768, touch the screen's left edge, far from the plate, and keep it there. Another finger's stroke on the plate does nothing, with no sign of why. That's an easy way to hold a tablet.
+- **Opening the menu of specials doesn't stop the chef.** README.md says that the chef goes on "until you touch something". On a first visit, the open menu vanished after about ten seconds, as the chef sent the dish out.
+- **On a phone held sideways, the bill's buttons are out of sight.** At 568 by 320 and 667 by 375, none of "Next plate" shows until the slip is scrolled. The last ticket mended that for "Send it out" alone.
+- **The spoon pours on after the left button is let go, if the right one is down.** It gave 8 ml more gravy in two seconds, and stopped when both were up. This browser had no context menu, which may change that.
