@@ -1540,3 +1540,38 @@ test "the utensils share a row with Mirror wherever they did with Undo and Redo 
     expect (width, is_one_row) == (width, true)
   }
 }
+
+// ## Traces
+
+fn specks(carrot: Size, pea: Size) -> Dish {
+  var dish = Dish()
+  dish.pour(:carrot, spot(0, 0), carrot)
+  dish.pour(:pea, spot(10, 0), pea)
+  dish
+}
+
+test "a plate of traces earns what a bare one does, though the ledger shows them" {
+  set_time_limit(10m)
+  tab = open_at(1, specks(1249, 1249))
+  send_out(tab)
+  expect tab.name_of(css(".stars")) == "0 of 3 stars" and tab.count(css(".outcomes li")) == 0
+  expect tab.has_text(css("blockquote"), "Very minimal.") and stored_entry(tab, 1) is none
+  expect ledger_of(tab)[..2]
+    == ["Carrot purée a drop 75.0 ml 0.0 ml 75.0 ml", "Pea purée a drop 75.0 ml 0.0 ml 75.0 ml"]
+
+  reopen_on(tab, 1, specks(1250, 1249))
+  send_out(tab)
+  expect tab.texts(css(".outcomes li")) == ["Carrot purée 100%"]
+  expect book_in(tab) == ["2 of 27 stars", "1: 2 of 3 stars, 100% in place"]
+}
+
+test "the slip overlooks a trace, and an entry that a trace once earned stays in the book" {
+  set_time_limit(10m)
+  tab = open_at(3, specks(1249, 1249))
+  expect tab.texts(css(".order .met")) == ["No purée"]
+  design = Kept { dish: specks(12, 0), warmth: :cold, table: 1 }
+  store_entry(tab, entry_for(design, stars: 2, held: 100))
+  reopen_on(tab, 3, specks(1249, 1250))
+  expect tab.count(css(".order .met")) == 0
+  expect book_in(tab) == ["2 of 27 stars", "1: 2 of 3 stars, 100% in place"]
+}

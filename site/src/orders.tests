@@ -1,9 +1,9 @@
 import vectors { vec2 }
 import ./book { Book, Entry }
-import ./helpers { deliver, lay_ring, lay_wall, pour, service_at, spot }
+import ./helpers { deliver, lay_disc, lay_ring, lay_wall, pour, service_at, spot }
 import ./script { arc, polar }
 import ./service { Command, Service }
-import ./verdict { Verdict }
+import ./verdict { Verdict, judge }
 
 test "each table has its line, and a passenger of its own" {
   expect tables.map(table => line_of(table).name).join(" ")
@@ -78,6 +78,66 @@ test "what's on the cloth counts against no wish" {
   var dish = Dish()
   for sauce in Sauce.all { dish.pour(sauce, spot(61, 0), 21 * 125_000) }
   expect Wish.all.all(wish => wish.is_met(dish, :hot))
+}
+
+// ## Traces
+
+test "a trace of each purée is no purée, and a unit more of either is" {
+  var dish = Dish()
+  for sauce in [Sauce.carrot, :pea] { dish.pour(sauce, spot(0, 0), 1249) }
+  expect Wish.no_puree.is_met(dish, :cold)
+  dish.pour(each(Sauce.carrot, :pea), spot(9, 0), 1)
+  expect not Wish.no_puree.is_met(dish, :cold)
+}
+
+test "a trace of each sauce leaves the rim clean, and a unit more of any doesn't" {
+  var dish = Dish()
+  dish.pour(:carrot, spot(0, 0), 10 * 125_000)
+  for sauce in Sauce.all { dish.pour(sauce, spot(50, 0), 1249) }
+  expect Wish.clean_rim.is_met(dish, :cold)
+  dish.pour(each(Sauce.all), spot(0, -50), 1)
+  expect not Wish.clean_rim.is_met(dish, :cold)
+}
+
+test "a trace of oil in the cream leaves them apart, and a unit more doesn't" {
+  var dish = Dish()
+  lay_disc(edit dish, :cream, -20, 0, 10, 1500)
+  lay_disc(edit dish, :oil, 20, 0, 10, 1500)
+  dish.pour(:oil, spot(-20, 0), 1249)
+  expect Wish.apart.is_met(dish, :cold)
+  dish.pour(:oil, spot(-25, 0), 1)
+  expect not Wish.apart.is_met(dish, :cold)
+}
+
+fn tap_dot(edit service: Service, sauce: Sauce) {
+  for command in [:pick_tool(:dot), :pick_sauce(sauce), Command.press(vec2(0.0, 0.0)), :lift] {
+    service.obey(command)
+  }
+}
+
+test "at table 3, what the scoop leaves of a stray dot costs no star" {
+  set_time_limit(5m)
+  stray = each(Sauce.butter, :carrot)
+  var service = service_at(3)
+  tap_dot(edit service, stray)
+  for command in [Command.pick_tool(:scoop), :press(vec2(3.0, 0.0))] { service.obey(command) }
+  for _ in 0..5 * 60 { service.tick() }
+  expect 0 < service.dish.tally(stray).plate < 100
+
+  service.obey(:pick_warmth(:warm))
+  lay_ring(edit service, :beet, 22.0)
+  pour(edit service, :gravy, 6.1)
+  verdict = deliver(edit service)
+  expect verdict.outcomes.map(outcome => outcome.sauce) == [:beet, :gravy]
+  expect verdict.stars() == 3 and 84 <= verdict.held <= 90
+}
+
+test "one tapped dot of any sauce is more than a trace" {
+  sauce = each(Sauce.all)
+  var service = Service()
+  tap_dot(edit service, sauce)
+  verdict = judge(service.dish, service.dish, :cold, order_at(1))
+  expect verdict.outcomes.map(outcome => outcome.sauce) == [sauce]
 }
 
 // ## Whole dinners
