@@ -70,20 +70,35 @@ pub spec fn Wish.is_granted(self, dish: Dish, warmth: Warmth) -> Bool {
   match self {
     :warmed => warmth is (:warm | :hot)
     :hot => warmth is :hot
-    :apart => every cell: Cell {
-      not is_on_plate(cell)
-        or [Sauce.cream, :gravy, :oil].count(sauce => dish.amount(sauce, cell) > 0) < 2
-    }
-    :no_puree => every cell: Cell {
-      not is_on_plate(cell) or dish.amount(:carrot, cell) + dish.amount(:pea, cell) == 0
-    }
+    :apart => not are_mixed(dish, :cream, :gravy)
+      and not are_mixed(dish, :cream, :oil)
+      and not are_mixed(dish, :gravy, :oil)
+    :no_puree => units_on_plate(dish, :carrot) < 1250 and units_on_plate(dish, :pea) < 1250
     :light => dish.layers.sum(layer => layer.on_plate(cell_count)) <= 20 * 125_000
-    :clean_rim => every cell: Cell, sauce: Sauce {
-      not is_on_plate(cell)
-        or dish.amount(sauce, cell) == 0
-        or x_of(cell) * x_of(cell) + y_of(cell) * y_of(cell) <= 44 * 44
-    }
+    :clean_rim => every sauce: Sauce { units_on_rim(dish, sauce) < 1250 }
   }
+}
+
+spec fn units_on_plate(dish: Dish, sauce: Sauce) -> Int {
+  dish.layers[Int(sauce)].on_plate(cell_count)
+}
+
+spec fn units_on_rim(dish: Dish, sauce: Sauce) -> Int {
+  range_list(0, cell_count).sum(cell => {
+    is_past = x_of(cell) * x_of(cell) + y_of(cell) * y_of(cell) > 44 * 44
+    if is_on_plate(cell) and is_past { dish.amount(sauce, cell) } else { 0 }
+  })
+}
+
+// How much of a sauce is in those of the plate's cells that have some of another.
+spec fn units_among(dish: Dish, sauce: Sauce, other: Sauce) -> Int {
+  range_list(0, cell_count).sum(cell => {
+    if is_on_plate(cell) and dish.amount(other, cell) > 0 { dish.amount(sauce, cell) } else { 0 }
+  })
+}
+
+spec fn are_mixed(dish: Dish, a: Sauce, b: Sauce) -> Bool {
+  units_among(dish, a, b) >= 1250 and units_among(dish, b, a) >= 1250
 }
 
 pub fn Wish.is_met(self, dish: Dish, warmth: Warmth) -> Bool {
@@ -114,4 +129,15 @@ fn count_in(dish: Dish, texture: sauces.Texture, cell: Cell) -> Int {
 
 fn is_past_well(cell: Cell) -> Bool {
   x_of(cell) * x_of(cell) + y_of(cell) * y_of(cell) > well_radius * well_radius
+}
+
+// Sauce that can't be seen never breaks a wish. If two dishes differ only in a sauce that each has
+// just a trace of, they meet the same wishes, other than "Light", which counts every unit.
+pub proof fn trace_breaks_no_wish(a: Dish, b: Dish, trace: Sauce, wish: Wish, warmth: Warmth) {
+  require units_on_plate(a, trace) < 1250 and units_on_plate(b, trace) < 1250
+  require every sauce: Sauce, cell: Cell {
+    sauce == trace or a.amount(sauce, cell) == b.amount(sauce, cell)
+  }
+
+  claim wish == :light or wish.is_met(a, warmth) == wish.is_met(b, warmth)
 }

@@ -25,7 +25,6 @@ data Share { held: Units, plated: Units } where held <= plated and plated > 0
 
 fn share_held(sent: Dish, delivered: Dish, sauce: Sauce) -> Share? {
   claim (result is not none) == was_plated(sent, sauce)
-  claim (result is none) == (units_plated(sent, sauce, cell_count) == 0)
   claim if result is some(share) {
     share.plated == units_plated(sent, sauce, cell_count)
       and share.held == units_held(sent, delivered, sauce, cell_count)
@@ -51,8 +50,9 @@ fn share_held(sent: Dish, delivered: Dish, sauce: Sauce) -> Share? {
   if plated == 0 { none } else { Share { held, plated } }
 }
 
+// A trace doesn't count.
 spec fn was_plated(sent: Dish, sauce: Sauce) -> Bool {
-  any cell: Cell { is_on_plate(cell) and sent.amount(sauce, cell) > 0 }
+  units_plated(sent, sauce, cell_count) >= 1250
 }
 
 spec fn has_moved(sent: Dish, delivered: Dish, sauce: Sauce) -> Bool {
@@ -77,13 +77,13 @@ pub fn percent_held(sent: Dish, delivered: Dish, sauce: Sauce) -> Percent? {
 
 // The average over those of these sauces that were plated.
 spec fn score(sent: Dish, delivered: Dish, counted: [Sauce]) -> Int {
-  used = counted.count(sauce => units_plated(sent, sauce, cell_count) > 0)
+  used = counted.count(sauce => was_plated(sent, sauce))
   counted.sum(sauce => billionths_held(sent, delivered, sauce)) / max(used, 1) / 10_000_000
 }
 
 spec fn billionths_held(sent: Dish, delivered: Dish, sauce: Sauce) -> Int {
+  if not was_plated(sent, sauce) { return 0 }
   plated = units_plated(sent, sauce, cell_count)
-  if plated <= 0 { return 0 }
   (units_held(sent, delivered, sauce, cell_count) * 1_000_000_000 + plated - 1) / plated
 }
 
@@ -137,6 +137,11 @@ pub fn judge(sent: Dish, delivered: Dish, warmth: Warmth, order: Order) -> Verdi
 
   claim every outcome in result.outcomes {
     percent_held(sent, delivered, outcome.sauce) == outcome.held
+  }
+
+  // A plate that looks bare earns no star, but for an order that's somehow filled on the way.
+  claim if (every sauce: Sauce { units_plated(sent, sauce, cell_count) < 1250 }) {
+    not result.has_held() and not result.is_spotless()
   }
 
   // The order and the cloth are judged by what arrives, and not by what was sent.
