@@ -36,7 +36,9 @@ On the window sill, the scales show where all the sauce is, the book opens the g
 |8|Alpine|Professor Lindqvist|butter 10, gravy 6|no purée|
 |9|Alpine|Maestro Bellini|carrot 20, cream 3, gravy 3, oil 3|warmed, apart, clean rim|
 
-- The order's star takes every helping and every wish. *Warmed* is warm or hot. *Apart*: no cell holds two of cream, gravy and oil. *Light*: at most 20 ml in all. *Clean rim*: no sauce over 44 cells from the middle. *No purée*: no carrot or pea. Wishes look only at the plate, as helpings do, since the cloth has a star of its own.
+- The order's star takes every helping and every wish. *Warmed* is warm or hot. *Apart*: no two of cream, gravy and oil each have more than a trace in the cells that those two share. *Light*: at most 20 ml in all. *Clean rim*: no sauce has more than a trace over 44 cells from the middle. *No purée*: at most a trace of carrot, and of pea. Wishes look only at the plate, as helpings do, since the cloth has a star of its own.
+- **The passenger overlooks a *trace*, which is under 1,250 units of one sauce, or a hundredth of a milliliter.** A sauce that's sent with only a trace on the plate counts as not plated. It's in neither average, the bill doesn't list it, and a plate with nothing more earns what a bare one does.
+- A trace is still sauce: the ledger, helpings, *Light* and the tablecloth count every unit. An entry that's already in the book keeps its score, even if a trace earned it.
 - The slip shows each helping's amount so far, rounded down to a tenth, and ticks each wish while it's met. The bill names whatever was short or unmet on arrival.
 - Where the slip is too tall for the window, it scrolls, and "Send it out" stays in view.
 - "In place" is the lower of two averages: that over all the sauces that were plated, and that over just the ordered ones, if any of those were. The bill says so when the second is a lower whole percentage.
@@ -111,6 +113,7 @@ And of the game:
 - An action that changes the design saves it first, as an undo step, and asking for a special always does. Any other plating or serving action leaves undo and redo alone (game.stet). If a stroke makes its first difference only as it's dragged or held, its undo step is only tested.
 - A sauce's three figures in the ledger add up to 75 ml, and each is less than a tenth from the truth. The plate's figure reaches a whole number of milliliters only when the sauce does (status.stet).
 - The verdict compares the dish that was sent with the one that arrived, for the table that was picked. Its stars, its wishes and its percentage go by the rules above, with each sauce's share rounded up to a billionth before an average is taken. It lists exactly what was short or unmet (service.stet, verdict.stet, orders.stet).
+- **A sauce that has only a trace on the plate is never scored, and never breaks "No purée", "Clean rim" or "Apart".** A plate that's sent with nothing more earns no star for being in place or for a clean cloth (verdict.stet, orders.stet).
 - A sauce that was plated scores 100% exactly when none of the plate's cells has less of it than it was sent with (verdict.stet).
 - Taking an order picks its table, and changing the line picks that line's first. Plating, mirroring, warming, sending out, taking back, a fresh plate, undo and redo never change the table (service.stet, game.stet, orders.stet). "Plate it again" and "Next plate" can, as below. So can a special, and which table it picks is only tested.
 - No action and no tick makes the game's rules panic, wherever the pointer goes, short of the count of ticks overflowing (game.stet).

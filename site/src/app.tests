@@ -939,7 +939,7 @@ fn send_out(tab: BrowserTab) {
 fn worst_dish() -> Dish {
   var dish = Dish()
   for at, sauce in Sauce.all { lay_disc(edit dish, sauce, at * 6 - 18, 52, 2, 100) }
-  for sauce in [Sauce.cream, :gravy, :oil] { dish.pour(sauce, spot(0, 0), 5) }
+  for sauce in [Sauce.cream, :gravy, :oil] { dish.pour(sauce, spot(0, 0), 1250) }
   lay_disc(edit dish, :gravy, 0, -20, 8, 1000)
   dish
 }

@@ -3,7 +3,7 @@ import ./dish { Dish }
 import ./grid { Cell, cell_count, is_on_plate, well_radius, x_of, y_of }
 import ./heat { Warmth }
 import ./railway { Line }
-import ./sauces { Sauce, units_per_ml }
+import ./sauces { Sauce, is_trace, units_per_ml }
 
 pub const table_count = 9
 pub type Table = Int where 1 <= it <= table_count
@@ -84,6 +84,8 @@ spec fn units_on_plate(dish: Dish, sauce: Sauce) -> Int {
 }
 
 spec fn units_on_rim(dish: Dish, sauce: Sauce) -> Int {
+  claim result <= units_on_plate(dish, sauce)
+
   range_list(0, cell_count).sum(cell => {
     is_past = x_of(cell) * x_of(cell) + y_of(cell) * y_of(cell) > 44 * 44
     if is_on_plate(cell) and is_past { dish.amount(sauce, cell) } else { 0 }
@@ -92,6 +94,8 @@ spec fn units_on_rim(dish: Dish, sauce: Sauce) -> Int {
 
 // How much of a sauce is in those of the plate's cells that have some of another.
 spec fn units_among(dish: Dish, sauce: Sauce, other: Sauce) -> Int {
+  claim result <= units_on_plate(dish, sauce)
+
   range_list(0, cell_count).sum(cell => {
     if is_on_plate(cell) and dish.amount(other, cell) > 0 { dish.amount(sauce, cell) } else { 0 }
   })
@@ -107,24 +111,41 @@ pub fn Wish.is_met(self, dish: Dish, warmth: Warmth) -> Bool {
   match self {
     :warmed => warmth != :cold
     :hot => warmth == :hot
-    :apart => not has_sauce_where(dish, cell => count_in(dish, :liquid, cell) > 1)
-    :no_puree => not has_sauce_where(dish, cell => count_in(dish, :puree, cell) > 0)
+    :apart => are_apart(dish, :cream, :gravy)
+      and are_apart(dish, :cream, :oil)
+      and are_apart(dish, :gravy, :oil)
+    :no_puree =>
+      Sauce.all.all(sauce => sauce.texture != :puree or is_trace(dish.tally(sauce).plate))
     :light => dish.layers.sum(layer => layer.tally().plate) <= light_ml * units_per_ml
-    :clean_rim => not has_sauce_where(dish, is_past_well)
+    :clean_rim => Sauce.all.all(sauce => is_trace(units_where(dish, sauce, is_past_well)))
   }
 }
 
-// The slip asks on every frame, so this passes quickly over bare cells.
-fn has_sauce_where(dish: Dish, is_so: fn(Cell) -> Bool) -> Bool {
-  for cell, depth in dish.depths {
-    if depth > 0 and is_on_plate(cell) and is_so(cell) { return true }
-  }
+fn are_apart(dish: Dish, a: Sauce, b: Sauce) -> Bool {
+  claim result != are_mixed(dish, a, b)
 
-  false
+  is_trace(units_where(dish, a, cell => dish.amount(b, cell) > 0))
+    or is_trace(units_where(dish, b, cell => dish.amount(a, cell) > 0))
 }
 
-fn count_in(dish: Dish, texture: sauces.Texture, cell: Cell) -> Int {
-  Sauce.all.count(sauce => sauce.texture == texture and dish.amount(sauce, cell) > 0)
+// How much of a sauce is in some of the plate's cells. The slip asks on every frame, so this passes
+// quickly over those that have none.
+fn units_where(dish: Dish, sauce: Sauce, is_counted: fn(Cell) -> Bool) -> Int {
+  claim result == range_list(0, cell_count)
+    .sum(cell => if is_on_plate(cell) and is_counted(cell) { dish.amount(sauce, cell) } else { 0 })
+
+  var total = 0
+  for cell, units in dish.layers[Int(sauce)].cells {
+    invariant total == range_list(0, cell).sum(done => if is_on_plate(done) and is_counted(done) {
+      dish.amount(sauce, done)
+    } else {
+      0
+    })
+
+    if units > 0 and is_on_plate(cell) and is_counted(cell) { total += units }
+  }
+
+  total
 }
 
 fn is_past_well(cell: Cell) -> Bool {
@@ -140,4 +161,16 @@ pub proof fn trace_breaks_no_wish(a: Dish, b: Dish, trace: Sauce, wish: Wish, wa
   }
 
   claim wish == :light or wish.is_met(a, warmth) == wish.is_met(b, warmth)
+
+  prove every sauce: Sauce {
+    sauce == trace or units_on_plate(a, sauce) == units_on_plate(b, sauce)
+  }
+
+  prove every sauce: Sauce {
+    sauce == trace or units_on_rim(a, sauce) == units_on_rim(b, sauce)
+  }
+
+  prove every sauce: Sauce, other: Sauce {
+    sauce == trace or other == trace or units_among(a, sauce, other) == units_among(b, sauce, other)
+  }
 }

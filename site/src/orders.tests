@@ -31,20 +31,20 @@ expect Warmth.all.map(warmth => Wish.hot.is_met(Dish(), warmth)) == [false, fals
 test "two liquids are apart in neighboring cells, and not in one" {
   (first, second) = (each(Sauce.all), each(Sauce.all))
   var dish = Dish()
-  dish.pour(first, spot(0, 0), 1)
-  dish.pour(second, spot(1, 0), 1)
+  dish.pour(first, spot(0, 0), 1250)
+  dish.pour(second, spot(1, 0), 1250)
   expect Wish.apart.is_met(dish, :cold)
 
-  dish.pour(second, spot(0, 0), 1)
+  dish.pour(second, spot(0, 0), 1250)
   liquids = [Sauce.cream, :gravy, :oil]
   is_mixed = first != second and liquids.has(first) and liquids.has(second)
   expect Wish.apart.is_met(dish, :cold) != is_mixed
 }
 
-test "one unit of carrot or pea is purée, and nothing else is" {
+test "carrot or pea on the very rim is purée, and nothing else is" {
   sauce = each(Sauce.all)
   var dish = Dish()
-  dish.pour(sauce, spot(0, 60), 1)
+  dish.pour(sauce, spot(0, 60), 1250)
   expect Wish.no_puree.is_met(dish, :cold) == (sauce != :carrot and sauce != :pea)
 }
 
@@ -59,7 +59,7 @@ test "exactly 20 ml is light, and one unit more of anything isn't" {
 
 fn leaves_rim_clean(x: Int, y: Int) -> Bool {
   var dish = Dish()
-  dish.pour(:oil, spot(x, y), 1)
+  dish.pour(:oil, spot(x, y), 1250)
   Wish.clean_rim.is_met(dish, :cold)
 }
 
@@ -106,6 +106,16 @@ test "a trace of oil in the cream leaves them apart, and a unit more doesn't" {
   dish.pour(:oil, spot(-20, 0), 1249)
   expect Wish.apart.is_met(dish, :cold)
   dish.pour(:oil, spot(-25, 0), 1)
+  expect not Wish.apart.is_met(dish, :cold)
+}
+
+test "only two liquids that share cells with each other are mixed" {
+  var dish = Dish()
+  for x in [-20, 20] { dish.pour(:gravy, spot(x, 0), 700) }
+  dish.pour(:cream, spot(-20, 0), 5000)
+  dish.pour(:oil, spot(20, 0), 5000)
+  expect Wish.apart.is_met(dish, :cold)
+  dish.pour(:cream, spot(20, 0), 1)
   expect not Wish.apart.is_met(dish, :cold)
 }
 

@@ -8,6 +8,9 @@ pub const portion = 75 * units_per_ml
 
 pub type Units = Int where 0 <= it <= portion
 
+// Under a hundredth of a milliliter of one sauce is too little to see, so a passenger overlooks it.
+pub fn is_trace(units: Int) -> Bool { units < units_per_ml / 100 }
+
 // How deep a sauce can stand at a bare edge before it starts to flow, in units.
 pub type Firmness = Int where least_firmness <= it <= 4000
 

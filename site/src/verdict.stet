@@ -3,7 +3,7 @@ import ./dish { Dish }
 import ./grid { Cell, cell_count, is_on_plate }
 import ./heat { Warmth }
 import ./orders { Helping, Order, Wish }
-import ./sauces { Sauce, Units, portion, sauce_count, units_per_ml }
+import ./sauces { Sauce, Units, is_trace, portion, sauce_count, units_per_ml }
 
 pub type Percent = Int where 0 <= it <= 100
 
@@ -36,8 +36,6 @@ fn share_held(sent: Dish, delivered: Dish, sauce: Sauce) -> Share? {
     invariant 0 <= held <= plated <= sent.layers[Int(sauce)].cells[..cell].sum()
     invariant plated == units_plated(sent, sauce, cell)
       and held == units_held(sent, delivered, sauce, cell)
-    invariant (plated > 0)
-      == (any done in 0..cell { is_on_plate(done) and sent.amount(sauce, done) > 0 })
     invariant (held < plated) == (any done in 0..cell {
       is_on_plate(done) and delivered.amount(sauce, done) < sent.amount(sauce, done)
     })
@@ -47,7 +45,7 @@ fn share_held(sent: Dish, delivered: Dish, sauce: Sauce) -> Share? {
     held += min(sent.amount(sauce, cell), delivered.amount(sauce, cell))
   }
 
-  if plated == 0 { none } else { Share { held, plated } }
+  if is_trace(plated) { none } else { Share { held, plated } }
 }
 
 // A trace doesn't count.

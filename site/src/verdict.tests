@@ -57,7 +57,7 @@ test "a wish is judged on the plate that arrives" {
   clean.pour(:carrot, spot(0, 0), 10 * 125_000)
   clean.pour(:oil, spot(44, 0), 12 * 125_000)
   var smeared = copy clean
-  smeared.carry(:oil, spot(44, 0), spot(45, 0), 1)
+  smeared.carry(:oil, spot(44, 0), spot(45, 0), 1250)
   expect judge(clean, smeared, :hot, order_at(6)).unmet == [:clean_rim]
   expect judge(smeared, clean, :hot, order_at(6)).is_as_ordered()
   expect judge(clean, clean, :warm, order_at(6)).unmet == [:hot]
@@ -117,12 +117,23 @@ test figure_at {
 
 test "a plate with none of the order gets its own figure, and is short of it all" {
   var sent = Dish()
-  sent.pour(:beet, spot(0, 0), 1000)
+  sent.pour(:beet, spot(0, 0), 2000)
   var delivered = copy sent
-  delivered.carry(:beet, spot(0, 0), spot(1, 0), 100)
+  delivered.carry(:beet, spot(0, 0), spot(1, 0), 200)
   verdict = judge(sent, delivered, :cold, order_at(7))
   expect (verdict.held, verdict.is_set_by_order) == (90, false)
     and verdict.short == [:carrot, :gravy]
+}
+
+test "a trace is in neither average, even if it was ordered, but it can still stain the cloth" {
+  var sent = Dish()
+  sent.pour(:carrot, spot(0, 0), 15 * 125_000)
+  sent.pour(each(Sauce.gravy, :oil), spot(60, 0), 1249)
+  var delivered = copy sent
+  for sauce in [Sauce.gravy, :oil] { delivered.carry(sauce, spot(60, 0), spot(61, 0), 1249) }
+  verdict = judge(sent, delivered, :cold, order_at(7))
+  expect verdict.outcomes == [Outcome { sauce: :carrot, held: 100 }]
+  expect (verdict.held, verdict.is_set_by_order, verdict.spilled) == (100, false, 1249)
 }
 
 test "an order is judged on the plate that arrives" {
