@@ -1575,3 +1575,98 @@ test "the slip overlooks a trace, and an entry that a trace once earned stays in
   expect tab.count(css(".order .met")) == 0
   expect book_in(tab) == ["2 of 27 stars", "1: 2 of 3 stars, 100% in place"]
 }
+
+// ## Double clicks
+
+type Pointer = mouse | finger
+
+// The swoosh is picked, with carrot, so any press on the plate shows.
+fn open_bare(pointer: Pointer, width: Int, height: Int, browser: Str = "tab") -> BrowserTab {
+  tab = open_blank_tab(browser: browser)
+  if pointer == :finger { tab.add_touch_screen() }
+  tab.resize(width, height)
+  tab.set_frame_rate(15)
+  tab.visit("/")
+  for key in ["f", "1", "w"] { tab.press(key) }
+  tab
+}
+
+fn middle_of(box: BoundingBox) -> (F64, F64) { (box.x + box.width / 2.0, box.y + box.height / 2.0) }
+
+// This presses whatever is at that place in the window.
+fn press_at(tab: BrowserTab, pointer: Pointer, at: (F64, F64)) {
+  top = css(if tab.count(css("dialog")) > 0 { "dialog" } else { "html" })
+  box = tab.bounding_box(top)
+  if pointer == :finger {
+    tab.finger_down(top, at.0 - box.x, at.1 - box.y)
+    tab.finger_up()
+  } else {
+    tab.point_at(top, at.0 - box.x, at.1 - box.y)
+    tab.pointer_down()
+    tab.pointer_up()
+  }
+}
+
+fn double_press(tab: BrowserTab, pointer: Pointer, button: Str) {
+  tab.focus(button)
+  at = middle_of(tab.bounding_box(button))
+  for _ in 0..2 {
+    press_at(tab, pointer, at)
+    wait(140ms)
+  }
+}
+
+test "a double click on 'Plate it again' brings back the entry and nothing more" {
+  set_time_limit(10m)
+  tab = open_bare(:mouse, 1920, 1080)
+  design = Kept { dish: dot_of_beet(), warmth: :cold, table: 3 }
+  store_entry(tab, entry_for(design))
+  tab.reload()
+  tab.click("Guest book")
+  double_press(tab, :mouse, "Plate it again for table 3")
+  expect stored_design(tab) == design
+}
+
+test "a double click or tap on 'Take the order' leaves the plate bare" {
+  set_time_limit(10m)
+  (pointer, width, height) = each((Pointer.mouse, 1920, 1080), (:finger, 390, 760))
+  tab = open_bare(pointer, width, height)
+  for table in reverse 1..=9 {
+    tab.click("Guest book")
+    double_press(tab, pointer, "Take the order at table {table}")
+    expect table_in(tab) == "Table {table}" and stored_design(tab)?.dish.is_bare() == true
+  }
+}
+
+test "a double click on the ledger's 'Close' keeps Redo, and a second later quick taps work" {
+  set_time_limit(10m)
+  tab = open_bare(:mouse, 1920, 1080)
+  dot_beet(tab, 0.0)
+  for button in ["Undo", "Ledger"] { tab.click(button) }
+  close = middle_of(tab.bounding_box("Close"))
+  double_press(tab, :mouse, "Close")
+  expect stored_design(tab)?.dish.is_bare() == true and tab.is_enabled("Redo")
+
+  tab.press("ctrl+shift+z")
+  wait(720ms)
+  for at in [close, place(tab, -20.0, 0.0), place(tab, 20.0, 0.0)] {
+    press_at(tab, :mouse, at)
+    wait(100ms)
+  }
+
+  expect plated_in(tab)[2] == 9
+}
+
+test "a click on the plate that closes the menu of lines uses no utensil" {
+  set_time_limit(10m)
+  pointer = each(Pointer.all)
+  tab = open_bare(pointer, 1280, 800)
+  for at in [middle_of(tab.bounding_box("Line")), place(tab, 0.0, 0.0)] {
+    press_at(tab, pointer, at)
+    wait(1s)
+  }
+
+  expect stored_design(tab)?.dish.is_bare() == true
+  press_at(tab, pointer, place(tab, 0.0, 0.0))
+  expect stored_design(tab)?.dish.is_bare() == false
+}
