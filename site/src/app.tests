@@ -1581,8 +1581,8 @@ test "the slip overlooks a trace, and an entry that a trace once earned stays in
 type Pointer = mouse | finger
 
 // The swoosh is picked, with carrot, so any press on the plate shows.
-fn open_bare(pointer: Pointer, width: Int, height: Int, browser: Str = "tab") -> BrowserTab {
-  tab = open_blank_tab(browser: browser)
+fn open_bare(pointer: Pointer, width: Int, height: Int) -> BrowserTab {
+  tab = open_blank_tab()
   if pointer == :finger { tab.add_touch_screen() }
   tab.resize(width, height)
   tab.set_frame_rate(15)
@@ -1638,6 +1638,8 @@ test "a double click or tap on 'Take the order' leaves the plate bare" {
   }
 }
 
+fn beet_kept(tab: BrowserTab) -> Int { stored_design(tab)?.dish.tally(:beet).plate else 0 }
+
 test "a double click on the ledger's 'Close' keeps Redo, and a second later quick taps work" {
   set_time_limit(10m)
   tab = open_bare(:mouse, 1920, 1080)
@@ -1650,11 +1652,11 @@ test "a double click on the ledger's 'Close' keeps Redo, and a second later quic
   tab.press("ctrl+shift+z")
   wait(720ms)
   for at in [close, place(tab, -20.0, 0.0), place(tab, 20.0, 0.0)] {
+    before = beet_kept(tab)
     press_at(tab, :mouse, at)
     wait(100ms)
+    expect before > 0 and 25_000 < beet_kept(tab) - before < 30_000
   }
-
-  expect plated_in(tab)[2] == 9
 }
 
 test "a click on the plate that closes the menu of lines uses no utensil" {
@@ -1669,4 +1671,51 @@ test "a click on the plate that closes the menu of lines uses no utensil" {
   expect stored_design(tab)?.dish.is_bare() == true
   press_at(tab, pointer, place(tab, 0.0, 0.0))
   expect stored_design(tab)?.dish.is_bare() == false
+}
+
+// All that a press could change. The chef changes things too, but any press would end that.
+fn state_of(tab: BrowserTab) -> (List<Text>, Text?) {
+  parts = `.utensils, .ticket, dialog, [role=menu], [aria-pressed="true"], :focus`
+  (tab.texts(css(if is_chef_plating(tab) { ".hint" } else { parts })), tab.stored(:local, "design"))
+}
+
+test "wherever a press closes a sheet or a menu, it uses no utensil, and a second does nothing" {
+  set_time_limit(20m)
+  (pointer, width, height) = each((Pointer.mouse, 1920, 1080), (:finger, 390, 760))
+  tab = open_bare(pointer, width, height)
+  beneath = [css("#plate"), "Gravy", "Scoop", "Hot", "Send it out", "Specials", "Guest book"]
+  places = beneath.map(target => middle_of(tab.bounding_box(target)))
+  for (opener, closer) in [
+    ("Guest book", "Take the order at table 2"),
+    ("Ledger", "Close"),
+    ("How to play", "Close"),
+    ("Line", "Line"),
+    ("Specials", "Two comets"),
+  ] {
+    for round in 0..=places.size {
+      tab.click(opener)
+      wait(600ms)
+      at = places.get(round) else {
+        tab.focus(closer)
+        middle_of(tab.bounding_box(closer))
+      }
+
+      press_at(tab, pointer, at)
+      wait(400ms)
+      if tab.count(css("dialog, [role=menu]")) > 0 {
+        tab.press("escape")
+      } else {
+        once = state_of(tab)
+
+        // A hand shakes a little.
+        press_at(tab, pointer, (at.0 + 3.0, at.1 - 3.0))
+        wait(70ms)
+        expect (opener, round, state_of(tab)) == (opener, round, once)
+      }
+
+      expect stored_design(tab)?.dish.is_bare() == true
+      if is_chef_plating(tab) { tab.press("f") }
+      wait(600ms)
+    }
+  }
 }
