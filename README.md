@@ -13,6 +13,14 @@ Plate a design in purées and sauces, send it out, and see what's left of it onc
 
 On the window sill, the scales show where all the sauce is, the book opens the guest book, and the question mark lists the keys. To plate by keyboard, Tab to the plate: the arrows move the utensil, and Space holds it down. Tip has no utensil, so a gold ring marks the hand's place.
 
+## Sheets and menus
+
+The *sheets* are the ledger, the guest book and the help. The menus are those of lines and of specials.
+
+- **Closing a sheet or a menu never uses a utensil,** whether that's by one of its buttons or by a press outside it.
+- A double click or tap that closes one does just what a single one does. Its second half is any press within 0.7 seconds and 48 pixels of the first, and reaches nothing that lay beneath. Any other press works as usual.
+- The menu of lines is the browser's own, which doesn't say where a line was picked. So for those 0.7 seconds a tap anywhere counts as a second half, and so does a click until the mouse has moved away. This needs a browser that knows CSS's `:open`.
+
 ## The mirror
 
 **Mirroring never changes the plate's left half, its middle column or the tablecloth, and one undo brings back exactly the design that it replaced.**
@@ -169,7 +177,7 @@ It's all in site/src, and reads best in this order.
 | The game | railway, orders, verdict, service, game, and the chef's script, recipes and chef |
 | What outlasts a reload | kept. The game says when to keep it, and session stores it |
 | The guest book | book has its rules, and guest_book keeps it in step with storage |
-| The page | app, hand, session, status and views/. CSS lays it out, and measure finds where the GPU should draw |
+| The page | app, hand, closing, session, status and views/. CSS lays it out, and measure finds where the GPU should draw |
 | The picture | scene/, starting with scene.stet. Shaders draw everything, with no images |
 
 The page uses Stet's look, icons, dialogs, menus, tooltips, shortcuts, data table and undo. It has no toasts: they float over the corner where the slip's buttons are, and go by time or by a click, where a notice has to stay until a design is kept. A refused mirror uses the same notice, since toasts would pile up with each try. It uses `Storage` and not `storage.slot`, which would read every other tab's save and keep spare copies of damaged text. Nor does the book use `storage.records`, in which the later of two tabs' saves wins even if it's the worse.

@@ -3,6 +3,7 @@ import browser
 import icons { Icon }
 import widgets/shortcuts
 import widgets/tooltips
+import ./closing
 import ./guest_book
 import ./hand
 import ./session
@@ -29,13 +30,19 @@ view Page() {
     if not (key.repeat and input is :give(:mirror)) { session.send(input) }
   }
 
-  <main class.delivered={@is_delivered} on.keydown={press_key(event)}>
+  <main
+    class.delivered={@is_delivered}
+    on.mount={closing.listen()}
+    on.pointerdown={closing.pointer_down(event)}
+    on.pointerup={closing.pointer_up(event)}
+    on.keydown={press_key(event)}
+  >
     <canvas
       role="application"
       tabindex="0"
       aria-label="A plate of sauces on a table in a dining car. Press and drag on the plate to decorate it, or use the arrow keys and hold Space."
       on.mount={session.show_on(element)}
-      on.pointerdown={hand.pointer_down(event)}
+      on.pointerdown={if not closing.is_spent(event) { hand.pointer_down(event) }}
       on.pointermove={hand.pointer_move(event)}
       on.pointerup={hand.pointer_up(event)}
       on.pointercancel={hand.pointer_gone(event)}
