@@ -1719,3 +1719,26 @@ test "wherever a press closes a sheet or a menu, it uses no utensil, and a secon
     }
   }
 }
+
+// ## Touch screens
+
+test "on a small tablet that's held sideways, the utensils and the hint are in view" {
+  set_time_limit(10m)
+  tab = open_bare(:finger, 962, 601)
+  for (width, height) in [(962, 601), (900, 700)] {
+    expect (width, fits(tab, width, height), tab.is_visible(css(".hint"))) == (width, true, true)
+  }
+}
+
+test "on the smallest touch screen, 'Send it out' is whole" {
+  set_time_limit(10m)
+  expect is_in_view(open_bare(:finger, 320, 568), "Send it out")
+}
+
+test "on a touch screen that's held sideways, table 9's bill doesn't scroll sideways" {
+  set_time_limit(10m)
+  tab = open_bare(:finger, 667, 375)
+  reopen_on(tab, 9, worst_dish())
+  send_out(tab)
+  expect not tab.overflows_horizontally(css(".ticket"))
+}
