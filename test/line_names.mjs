@@ -84,12 +84,15 @@ const { targetId } = await send("Target.createTarget", { url: `http://127.0.0.1:
 while (!(await evaluate(`document.querySelector("select") != null`))) {}
 
 let failures = 0;
-for (const [width, height] of windows) {
-  await send("Emulation.setDeviceMetricsOverride", { width, height, deviceScaleFactor: 1, mobile: false });
-  const misfits = await evaluate(`(${namesThatDontFit})()`);
-  if (misfits?.length === 0) continue;
-  console.log(`At ${width} by ${height}, there's no room for: ${misfits}`);
-  failures++;
+for (const pointer of ["mouse", "finger"]) {
+  await send("Emulation.setTouchEmulationEnabled", { enabled: pointer == "finger" });
+  for (const [width, height] of windows) {
+    await send("Emulation.setDeviceMetricsOverride", { width, height, deviceScaleFactor: 1, mobile: false });
+    const misfits = await evaluate(`(${namesThatDontFit})()`);
+    if (misfits?.length === 0) continue;
+    console.log(`At ${width} by ${height}, with a ${pointer}, there's no room for: ${misfits}`);
+    failures++;
+  }
 }
 
 hasPassed = failures == 0;

@@ -338,9 +338,18 @@ test "the ledger accounts for all of each sauce" {
   expect tab.texts(css(".spoons .pea small")) == ["soft, 75.0 ml"]
 }
 
-// These tests only read the page's words, so they do without a GPU.
-fn open_with_special(special: Str) -> BrowserTab {
+type Pointer = mouse | finger
+
+// For a finger, the look has larger controls, so each test of the layout tries both.
+fn blank_tab_for(pointer: Pointer) -> BrowserTab {
   tab = open_blank_tab()
+  if pointer == :finger { tab.add_touch_screen() }
+  tab
+}
+
+// These tests only read the page's words, so they do without a GPU.
+fn open_with_special(special: Str, pointer: Pointer = :mouse) -> BrowserTab {
+  tab = blank_tab_for(pointer)
   tab.resize(960, 640)
   tab.set_frame_rate(15)
   tab.visit("/")
@@ -589,7 +598,7 @@ fn inside_of(box: BoundingBox) -> BoundingBox {
   BoundingBox { x: box.x + 1.0, y: box.y + 1.0, width: box.width - 2.0, height: box.height - 2.0 }
 }
 
-// The slip scrolls if it's too tall, so it counts as one part.
+// The slip scrolls if it's too tall, so it counts as one part. It's never too wide.
 fn fits(tab: BrowserTab, width: Int, height: Int) -> Bool {
   tab.resize(width, height)
   parts = css("#wall > *, .notice, .spoons button, .utensils button, .hint, .stage figure, .ticket")
@@ -600,7 +609,7 @@ fn fits(tab: BrowserTab, width: Int, height: Int) -> Bool {
     if boxes[..i].any(other => other.overlaps(box)) { return false }
   }
 
-  tab.bounding_box(css("#plate")).width >= 100.0
+  tab.bounding_box(css("#plate")).width >= 100.0 and not tab.overflows_horizontally(css(".ticket"))
 }
 
 fn windows_that_dont_fit(tab: BrowserTab) -> List<(Int, Int)> {
@@ -618,7 +627,7 @@ fn windows_that_dont_fit(tab: BrowserTab) -> List<(Int, Int)> {
 
 test "in any window from a small phone's up, nothing is covered or cut off" {
   set_time_limit(10m)
-  tab = open_with_special("Tempting fate")
+  tab = open_with_special("Tempting fate", pointer: each(Pointer.all))
   expect windows_that_dont_fit(tab) == []
   tab.press("o")
   wait(70ms)
@@ -908,7 +917,7 @@ test "while the browser's storage is full, play goes on and the page says so" {
 
 test "in any window, neither notice covers the plate or a control" {
   set_time_limit(10m)
-  tab = open_blank_tab()
+  tab = blank_tab_for(each(Pointer.all))
   tab.set_frame_rate(15)
   tab.store(:local, "design", "")
   tab.visit("/")
@@ -921,8 +930,13 @@ test "in any window, neither notice covers the plate or a control" {
 // ## The nine tables
 
 // Pouring an exact amount by pointer is slow in a test, so these start from a stored plate.
-fn open_at(table: Table, dish: Dish, warmth: Warmth = :cold) -> BrowserTab {
-  tab = open_blank_tab()
+fn open_at(
+  table: Table,
+  dish: Dish,
+  warmth: Warmth = :cold,
+  pointer: Pointer = :mouse,
+) -> BrowserTab {
+  tab = blank_tab_for(pointer)
   tab.resize(960, 640)
   tab.set_frame_rate(15)
   tab.store(:local, "design", Kept { dish, warmth, table }.write())
@@ -946,7 +960,7 @@ fn worst_dish() -> Dish {
 
 test "the slip shows each amount and wish, and the bill names all that was short or unmet" {
   set_time_limit(10m)
-  tab = open_at(9, worst_dish())
+  tab = open_at(9, worst_dish(), pointer: each(Pointer.all))
   expect tab.texts(css("h2")) == ["Table 9: Maestro Bellini would like"]
   expect tab.value("Line") == "alpine"
   expect tab.texts(css(".order li")) == [
@@ -985,11 +999,14 @@ fn is_in_view(tab: BrowserTab, target: Str) -> Bool {
 
 test "'Send it out' is in view at every table, without scrolling" {
   set_time_limit(10m)
-  tab = open_at(1, worst_dish())
+  tab = open_at(1, worst_dish(), pointer: each(Pointer.all))
   for table in 1..=9 {
     choose_in_book(tab, "Take the order at table {table}")
     expect table_in(tab) == "Table {table}"
-    for (width, height) in [(667, 375), (844, 390), (568, 320), (320, 568), (1024, 601)] {
+    for (width, height) in [
+      (667, 375), (844, 390), (568, 320), (320, 568), (340, 568), (320, 601), (962, 601),
+      (1024, 601),
+    ] {
       expect fits(tab, width, height)
       expect (table, width, is_in_view(tab, "Send it out")) == (table, width, true)
     }
@@ -998,7 +1015,7 @@ test "'Send it out' is in view at every table, without scrolling" {
 
 test "on a phone that's held sideways, the rest of table 9's slip is reached by scrolling or Tab" {
   set_time_limit(10m)
-  tab = open_at(9, worst_dish())
+  tab = open_at(9, worst_dish(), pointer: each(Pointer.all))
   (width, height) = each((667, 375), (844, 390), (568, 320))
   tab.resize(width, height)
   expect not is_in_view(tab, "Fresh plate")
@@ -1019,7 +1036,7 @@ test "on a phone, the plate stays where it is as the slip's figures grow" {
   set_time_limit(10m)
   var heap = Dish()
   lay_disc(edit heap, :carrot, 0, 0, 20, 1500)
-  tab = open_at(9, heap)
+  tab = open_at(9, heap, pointer: each(Pointer.all))
   widths = List.filled_by(12, k => 320 + k * 10)
   plate_at = widths.map(width => plate_in_window(tab, width))
   tab.press("f")
@@ -1098,7 +1115,7 @@ test "an entry that another tab overwrites with a worse one at the same moment i
 
 test "an entry that storage had no room for is stored along with the next" {
   set_time_limit(10m)
-  tab = open_at(2, dot_of_beet())
+  tab = open_at(2, dot_of_beet(), pointer: each(Pointer.all))
   tab.set_storage_full(true)
   send_out(tab)
   expect reception_in(tab) == entered and stored_entry(tab, 2) is none
@@ -1248,7 +1265,7 @@ test "by keyboard, an entry is plated again, undone, sent out and taken back for
 
 test "in any window, the book is on the screen and none of it is cut off at the side" {
   set_time_limit(10m)
-  tab = open_blank_tab()
+  tab = blank_tab_for(each(Pointer.all))
   tab.add_gpu()
   tab.set_frame_rate(15)
   for table in [3, 9] { store_entry(tab, entry_of(table, 3, 100)) }
@@ -1578,12 +1595,9 @@ test "the slip overlooks a trace, and an entry that a trace once earned stays in
 
 // ## Double clicks
 
-type Pointer = mouse | finger
-
 // The swoosh is picked, with carrot, so any press on the plate shows.
 fn open_bare(pointer: Pointer, width: Int, height: Int) -> BrowserTab {
-  tab = open_blank_tab()
-  if pointer == :finger { tab.add_touch_screen() }
+  tab = blank_tab_for(pointer)
   tab.resize(width, height)
   tab.set_frame_rate(15)
   tab.visit("/")
