@@ -48,7 +48,7 @@ The *sheets* are the ledger, the guest book and the help. The menus are those of
 - **The passenger overlooks a *trace*, which is under 1,250 units of one sauce, or a hundredth of a milliliter.** A sauce that's sent with only a trace on the plate counts as not plated. It's in neither average, the bill doesn't list it, and a plate with nothing more earns what a bare one does.
 - A trace is still sauce: the ledger, helpings, *Light* and the tablecloth count every unit. An entry that's already in the book keeps its score, even if a trace earned it.
 - The slip shows each helping's amount so far, rounded down to a tenth, and ticks each wish while it's met. The bill names whatever was short or unmet on arrival.
-- Where the slip is too tall for the window, it scrolls, and "Send it out" stays in view.
+- Where the slip is too tall for the window, it scrolls, and "Send it out" stays in view. It never scrolls sideways.
 - "In place" is the lower of two averages: that over all the sauces that were plated, and that over just the ordered ones, if any of those were. The bill says so when the second is a lower whole percentage.
 - Changing the line picks its first table, and a special is for its own line's first table.
 - After three stars for the player's own dish, "Next plate" moves to the next table that lacks three in the book, if any, going round from 9 to 1. "Fresh plate" and its key never change the table.
@@ -161,7 +161,7 @@ The proofs say when sauce may not move, and would still hold if it never flowed 
 
 The proofs take these as given, so they're only tested too: the plate's shape, each sauce's firmness and texture, how firm half-melted butter is, how fast it melts and sets, each line's tilts, and each table's line, helpings and wishes. So are what a utensil does on the plate, what undo brings back other than after a mirror, the chef, the passenger's remarks, and the fact that every table, and each of the first three specials, can earn three stars.
 
-The page's own code isn't proved, and an index or a range there is checked at run time. Its tests read back the order, the bill, the guest book and the ledger, use every utensil, the mirror and both of the book's buttons from the keyboard, and reload after each kind of change, with two tabs, with damaged text and with full storage. They check that nothing is covered or cut off in windows from 568 by 320 up, either way round, where the slip and the book scroll if they're too tall, and test/line_names.mjs checks in Chromium that each line's name fits its menu in those. `stet test --scripts` runs that too. That "Send it out" stays in view is checked at every table in five windows, three of them phones held sideways. None of these checks of the layout uses a touch screen. On one, the controls are larger, and in some windows they're cut off (REVIEWS.md).
+The page's own code isn't proved, and an index or a range there is checked at run time. Its tests read back the order, the bill, the guest book and the ledger, use every utensil, the mirror and both of the book's buttons from the keyboard, and reload after each kind of change, with two tabs, with damaged text and with full storage. They check that nothing is covered or cut off in windows from 568 by 320 up, either way round, where the slip and the book scroll if they're too tall, and test/line_names.mjs checks in Chromium that each line's name fits its menu in those. `stet test --scripts` runs that too. That "Send it out" stays in view is checked at every table in eight windows. Each of these checks of the layout runs with a mouse and with an emulated touch screen, on which the controls are taller.
 
 Nothing about the picture is proved. site/src/app.tests opens the page on a software GPU, and looks for each sauce, the spoons, each utensil, a stain, the scenery, the tunnel, the wine and olives, both plates, and the book's pictures. It hasn't been run on a real GPU or a real phone.
 

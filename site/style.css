@@ -29,7 +29,7 @@ main {
   grid-template:
     "window window window" clamp(5rem, 20vh, 13rem)
     "spoons stage ticket" minmax(0, 1fr)
-    "spoons utensils ticket" 4.5rem
+    "spoons utensils ticket" minmax(4.5rem, auto)
     / clamp(11rem, 18vw, 17rem) minmax(0, 1fr) clamp(15.5rem, 21vw, 19rem);
   pointer-events: none;
   user-select: none;

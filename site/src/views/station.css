@@ -66,3 +66,10 @@ small { color: inherit; font-size: 0.75rem; font-variant-numeric: tabular-nums; 
 @container (365px <= width < 400px) {
   .segmented button { padding-inline: 0.2rem; }
 }
+
+/* For a finger, the look's buttons are larger, so they close up sooner. */
+@media (pointer: coarse) {
+  @container (440px <= width < 580px) {
+    .segmented button { padding-inline: 0.4rem; font-size: 0.8rem; }
+  }
+}

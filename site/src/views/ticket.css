@@ -9,6 +9,7 @@
   padding: 1.1rem;
   overflow-y: auto;
   scrollbar-width: thin;
+  font-size: var(--font-size);
   color: var(--navy);
   background: var(--paper);
   outline: 1px solid var(--brass);
@@ -20,6 +21,9 @@
 h2, p, blockquote, ul { margin: 0; padding: 0; border: 0; }
 h2 { font: italic 1.05rem var(--font-heading); }
 ul { display: grid; gap: 0.3rem; list-style: none; }
+
+/* For a finger, the look has taller controls and larger text. The slip only has room for the first. */
+.ticket :global(:is(select, .warmth button, .send, .choices > button)) { font-size: inherit; }
 
 /* The padding at its other end is the arrow's place. */
 select { padding-inline-start: 0.4rem; }
@@ -34,6 +38,7 @@ select { padding-inline-start: 0.4rem; }
 .warmth { display: flex; }
 .warmth button, .choices > :global(button) { flex: 1; }
 .choices { display: flex; gap: 0.5rem; }
+.choices > :global(button) { padding-inline: 0.4rem; }
 
 .stretch { font: italic 1.25rem var(--font-heading); text-align: center; }
 .lean { text-align: center; font-variant-numeric: tabular-nums; }
@@ -58,11 +63,12 @@ cite::before { content: "— "; }
   .ticket:has(.order) :global(.map), .outcomes { display: none; }
 }
 
-/* A long order scrolls under "Send it out". In a grid, the button couldn't leave its own row. */
+/* A long order scrolls under "Send it out". In a grid, the button can't leave its own rows. */
+.send { position: sticky; bottom: 0; z-index: 1; }
+
 @media (orientation: landscape) {
   .ticket:has(.order) { display: flex; flex-direction: column; scroll-padding-bottom: 3.5rem; }
   .ticket:has(.order) > :global(*) { flex: none; }
-  .send { position: sticky; bottom: 0; z-index: 1; }
 }
 
 @media (max-aspect-ratio: 1) {
@@ -79,13 +85,18 @@ cite::before { content: "— "; }
   }
 
   .ticket :global(button) { padding-inline: 0.4rem; font-size: 0.8rem; }
-  select { font-size: 0.8rem; }
   .ticket:has(.order) :global(.map) { display: none; }
   .ticket:has(.order) h2 { grid-area: 1 / 1; font-size: 0.85rem; }
   .lean + button { grid-column: 1 / -1; }
   .order { grid-area: 2 / 1; gap: 0.15rem; font-size: 0.7rem; line-height: 1.15; }
   .order li { gap: 0.25rem; }
+  .ticket:has(.order) { grid-template-rows: auto auto minmax(var(--control-height), auto); }
+  select { grid-area: 1 / 2; }
+  .warmth { grid-area: 2 / 2; }
+  .send { grid-area: 1 / 1 / 4; align-self: end; bottom: -0.4rem; }
+  .send + .choices { grid-column: 2; }
   .order:has(li:nth-child(5)) { grid-row-end: 5; }
+  .order:has(li:nth-child(5)) ~ .send { grid-column: 2; }
   .score { font-size: 1.5rem; }
   blockquote { font-size: 0.95rem; }
   .ticket:has(.score) :is(.score, blockquote, .reception, .choices) { grid-column: 1 / -1; }
