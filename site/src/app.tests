@@ -1756,3 +1756,17 @@ test "on a touch screen that's held sideways, table 9's bill doesn't scroll side
   send_out(tab)
   expect not tab.overflows_horizontally(css(".ticket"))
 }
+
+// ## Opening a sheet
+
+fn shows_in_sheet(tab: BrowserTab, part: Str) -> Bool {
+  (box, sheet) = (tab.bounding_boxes(css("dialog {part}"))[0], tab.bounding_box(css("dialog")))
+  box.y >= sheet.y and box.y + min(box.height, 40.0) <= sheet.y + sheet.height
+}
+
+test "on a phone, the help opens at its heading and its first paragraph" {
+  set_time_limit(10m)
+  tab = open_bare(:finger, 390, 664)
+  tab.click("How to play")
+  expect shows_in_sheet(tab, "h2") and shows_in_sheet(tab, "p")
+}
