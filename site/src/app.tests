@@ -1770,3 +1770,24 @@ test "on a phone, the help opens at its heading and its first paragraph" {
   tab.click("How to play")
   expect shows_in_sheet(tab, "h2") and shows_in_sheet(tab, "p")
 }
+
+test "each button on the sill opens its sheet at the heading every time, and keys close it" {
+  set_time_limit(10m)
+  tab = open_bare(each(Pointer.all), 1280, 800)
+  for (width, height) in [(390, 664), (320, 568), (568, 320), (844, 390), (1366, 650)] {
+    tab.resize(width, height)
+    for nth in 1..=tab.count(css("#wall button")) {
+      button = css("#wall button:nth-of-type({nth})")
+      for key in ["escape", "enter"] {
+        tab.press_in(button, "enter")
+        is_at_top = shows_in_sheet(tab, "h2") and shows_in_sheet(tab, "p")
+        expect (width, nth, is_at_top) == (width, nth, true)
+
+        tab.scroll_by(css("dialog"), 0.0, 5000.0)
+        if key == "enter" { tab_to(tab, "Close") }
+        tab.press(key)
+        expect tab.count(css("dialog")) == 0 and tab.is_focused(button)
+      }
+    }
+  }
+}
