@@ -104,7 +104,8 @@ dialog {
   background: var(--paper);
 }
 
-dialog h2 { font: italic 600 1.3rem var(--font-heading); }
+/* A sheet scrolls to whatever has the focus, so its heading takes that if no control is beside it. */
+dialog h2 { font: italic 600 1.3rem var(--font-heading); outline: none; }
 dialog dl.shortcuts { display: block; columns: 10rem; column-gap: 1.5rem; }
 dialog dl.shortcuts > * { break-inside: avoid; }
 

@@ -34,7 +34,7 @@ pub table letter_for(tool: Tool) -> Str {
 
 pub view Help(on.close) {
   <dialog.Dialog aria-label="How to play" on.close={on.close()}>
-    <h2>"How to play"</h2>
+    <h2 tabindex="-1" autofocus>"How to play"</h2>
     <p>
       "Plate a design and send it out. You earn a star for filling the order, one for keeping the "
       "sauces in place, and one for a clean tablecloth."

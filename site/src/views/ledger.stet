@@ -29,7 +29,7 @@ pub view Ledger(on.close) {
   live table = data_table.table(Sauce.all.map(entry_for), entry => entry.sauce, @columns)
 
   <dialog.Dialog aria-label="The steward's ledger" on.close={on.close()}>
-    <h2>"The steward's ledger"</h2>
+    <h2 tabindex="-1" autofocus>"The steward's ledger"</h2>
     <p>"Every drop is on the plate, the spoon or the tablecloth."</p>
     <data_table.Table table={@table} label="Where each sauce is" cards={false}/>
     <footer><button on.click={on.close()}>"Close"</button></footer>
