@@ -1791,3 +1791,18 @@ test "each button on the sill opens its sheet at the heading every time, and key
     }
   }
 }
+
+// ## High contrast
+
+test "on the bill and in the book, an earned star is solid and an unearned one is hollow" {
+  set_time_limit(10m)
+  tab = open_at(1, dot_of_beet())
+  send_out(tab)
+  tab.click("Guest book")
+  expect [".score", ".book"].map(part => tab.texts(css("{part} .stars span")).join(""))
+    == ["★★☆", "★★☆"]
+
+  for button in ["Close", "Next plate"] { tab.click(button) }
+  send_out(tab)
+  expect tab.texts(css(".stars span")).join("") == "☆☆☆"
+}
