@@ -49,6 +49,7 @@ The *sheets* are the ledger, the guest book and the help. The menus are those of
 - **The passenger overlooks a *trace*, which is under 1,250 units of one sauce, or a hundredth of a milliliter.** A sauce that's sent with only a trace on the plate counts as not plated. It's in neither average, the bill doesn't list it, and a plate with nothing more earns what a bare one does.
 - A trace is still sauce: the ledger, helpings, *Light* and the tablecloth count every unit. An entry that's already in the book keeps its score, even if a trace earned it.
 - The slip shows each helping's amount so far, rounded down to a tenth, and ticks each wish while it's met. The bill names whatever was short or unmet on arrival.
+- An earned star is solid and an unearned one is hollow, on the bill and in the book. In the browser's forced colors, whatever is earned, met or picked shows by more than its color.
 - Where the slip is too tall for the window, it scrolls, and "Send it out" stays in view. It never scrolls sideways.
 - "In place" is the lower of two averages: that over all the sauces that were plated, and that over just the ordered ones, if any of those were. The bill says so when the second is a lower whole percentage.
 - Changing the line picks its first table, and a special is for its own line's first table.

@@ -1153,7 +1153,7 @@ fn book_in(tab: BrowserTab) -> List<Text> {
   for table in 1..=9 {
     row = ".book tbody tr:nth-child({table})"
     if tab.count(css("{row} .stars")) == 0 { continue }
-    words = tab.texts(css("{row} .best")).join("").replace("★", "")
+    words = tab.texts(css("{row} .best")).join("").replace("★", "").replace("☆", "")
     stars.push("{table}: {tab.name_of(css("{row} .stars"))}, {words.trim()}")
   }
 

@@ -1,2 +1,2 @@
-.stars { line-height: 1; letter-spacing: 0.2em; color: #d9d0b8; }
+.stars { line-height: 1; letter-spacing: 0.2em; color: #9a8f72; }
 .earned { color: #c8921a; }

@@ -27,6 +27,10 @@
 .name { font: italic 600 1rem/1.1 var(--font-heading); }
 small { color: inherit; font-size: 0.75rem; font-variant-numeric: tabular-nums; }
 
+/* Forced colors give every spoon a border, so the one that's picked needs a thicker one. */
+@media (forced-colors: active) {
+  .spoons button[aria-pressed="true"] { border-color: Highlight; box-shadow: inset 0 0 0 4px Highlight; }
+}
 
 .utensils {
   grid-area: utensils;
