@@ -19,8 +19,8 @@ The *sheets* are the ledger, the guest book and the help. The menus are those of
 
 - A sheet opens at its heading every time. Escape closes it, as does its "Close", and the focus goes back to where it was.
 - **Closing a sheet or a menu never uses a utensil,** whether that's by one of its buttons or by a press outside it.
-- A double click or tap that closes one does just what a single one does. Its second half is any press within 0.7 seconds and 48 pixels of the first, and reaches nothing that lay beneath. Any other press works as usual.
-- The menu of lines is the browser's own, which doesn't say where a line was picked. So for those 0.7 seconds a tap anywhere counts as a second half, and so does a click until the mouse has moved away. This needs a browser that knows CSS's `:open`.
+- A double click or tap that closes one does just what a single one does. Its second half is any press within 0.9 seconds and 48 pixels of the first, and reaches nothing that lay beneath. Any other press works as usual.
+- The menu of lines is the browser's own, which doesn't say where a line was picked. So for those 0.9 seconds a tap anywhere counts as a second half, and so does a click until the mouse has moved away. This needs a browser that knows CSS's `:open`.
 
 ## The mirror
 

@@ -1687,6 +1687,33 @@ test "a click on the plate that closes the menu of lines uses no utensil" {
   expect stored_design(tab)?.dish.is_bare() == false
 }
 
+type Ending = picked | picked_and_moved_away | escaped
+
+// A test can't press inside the browser's own menu. To the page, that looks as it does when the
+// menu loses the focus.
+test "just after the menu of lines closes, only a press that could be a second half is ignored" {
+  set_time_limit(10m)
+  ending = each(Ending.all)
+  tab = open_bare(:mouse, 1280, 800)
+  tab.click("Line")
+  wait(1s)
+  if ending == :escaped { tab.press("escape") } else { tab.focus("Hot") }
+  wait(140ms)
+  if ending == :picked_and_moved_away { point_at(tab, 30.0, 0.0) }
+  press_at(tab, :mouse, place(tab, 0.0, 0.0))
+  expect stored_design(tab)?.dish.is_bare() == (ending == :picked)
+}
+
+test "just after a click closes a sheet, a press elsewhere or a key works as usual" {
+  set_time_limit(10m)
+  tab = open_bare(:mouse, 1920, 1080)
+  tab.click("Ledger")
+  double_press(tab, :mouse, "Close")
+  tab.press_in("Hot", "enter")
+  press_at(tab, :mouse, place(tab, -30.0, -30.0))
+  expect stored_design(tab)?.warmth == :hot and stored_design(tab)?.dish.is_bare() == false
+}
+
 // All that a press could change. The chef changes things too, but any press would end that.
 fn state_of(tab: BrowserTab) -> (List<Text>, Text?) {
   parts = `.utensils, .ticket, dialog, [role=menu], [aria-pressed="true"], :focus`

@@ -4,8 +4,8 @@ import browser
 import page
 import vectors { Vec2, vec2 }
 
-// The second half of a double click comes this soon after the first, and this near to it.
-const most_ms_apart = 700.0
+// The second half of even a slow double click comes this soon after the first, and this near to it.
+const most_ms_apart = 900.0
 const most_pixels_apart = 48.0
 
 // The last press that was made with a sheet or a menu open. Its time is the event's own, since a
@@ -70,9 +70,8 @@ fn has_open_select() -> Bool { page.exists("select:is(:open)") }
 task watch_line_menu {
   loop {
     now = await Window.next_frame()
-    was_open = @is_line_menu_open
     @is_line_menu_open = has_open_select()
-    if was_open and not @is_line_menu_open { @closing = Closing { time: now, place: none } }
+    if @is_line_menu_open { @closing = Closing { time: now, place: none } }
   }
 }
 
