@@ -9,7 +9,7 @@ Plate a design in purées and sauces, send it out, and see what's left of it onc
 - **Mirror** the plate, and its right half is done to match the left.
 - **Send it out** to one of nine tables, on three lines. The delivered plate appears beside the one that left the kitchen, and the passenger gives a star each for a filled order, for 75% of the sauce in place, and for a clean tablecloth.
 - **Fill the guest book,** which keeps your best plate for each table. There are 27 stars to earn.
-- **Or watch.** The chef plates and serves six specials until you touch something, and will plate any of them again on request.
+- **Or watch.** The chef plates and serves six specials until you touch the plate or use a control that changes something, and will plate any of them again on request. Opening a sheet or the menu of specials doesn't stop the chef.
 
 On the window sill, the scales show where all the sauce is, the book opens the guest book, and the question mark lists the keys. To plate by keyboard, Tab to the plate: the arrows move the utensil, and Space holds it down. Tip has no utensil, so a gold ring marks the hand's place.
 
@@ -27,7 +27,7 @@ The *sheets* are the ledger, the guest book and the help. The menus are those of
 **Mirroring never changes the plate's left half, its middle column or the tablecloth, and one undo brings back exactly the design that it replaced.**
 
 - The button beside Undo and Redo, or M, gives each cell of the plate that's right of the middle just what the cell as far to the left has: the same amount of each sauce, with its butter as melted. What was there goes back to the spoons, and the new half comes from them.
-- **A mirror never makes sauce.** If the mirrored plate and the cloth would together hold more than a sauce's 75 ml, none of it is done. A notice names the first such sauce, in place of any other notice, until the player next does more than move or lift the hand. The ticket doesn't cover this, and every unit has to stay on the plate, the spoon or the cloth.
+- **A mirror never makes sauce.** If the mirrored plate and the cloth would together hold more than a sauce's 75 ml, none of it is done. A notice names the first such sauce, in place of any other notice, until the player next does more than move the pointer or lift the hand. An arrow key on the plate does clear it. The ticket doesn't cover this, and every unit has to stay on the plate, the spoon or the cloth.
 - A mirror that makes a difference is one undo step, and is kept. One that makes none, or is refused, is no step and keeps nothing. A cell that has no butter isn't melted or unmelted, so that's no difference. Holding M down mirrors once.
 - Either way it ends a stroke and sends the chef away, as picking another utensil does, and that stroke or special is kept as usual. It does nothing to a dish that has left the kitchen. The utensil, the sauce, the warmth, the table and any chef's mark stay.
 
@@ -96,6 +96,22 @@ The browser keeps one design: every unit of each sauce, in its cell or on its sp
 - In a window under 420 pixels wide, the menu of lines leaves out the word in brackets, so that each name is clear of its arrow.
 - The ledger rounds the plate's figure down to a tenth of a milliliter, and the cloth's and the spoon's take up the difference.
 
+## Known limits
+
+REVIEWS.md has the steps for all but the last.
+
+- A plate that the chef began stays the chef's when it's scooped bare, and nothing says so until the bill.
+- While the menu of lines has the focus, M and C change the table, which undo doesn't bring back.
+- If the browser's storage is erased under an open tab, that tab doesn't store its book again, and gives no notice.
+- On an upright phone, the ledger's last two columns need a sideways scroll.
+- On a phone that's held sideways, the bill's buttons are out of sight until the slip is scrolled.
+- A very full plate rides slowly. With nearly all of every sauce, a ride of 28 seconds took 72.
+- A thumb that rests on the tablecloth stops any other finger from plating.
+- The chef works on while the menu of specials is open, and the menu vanishes as the dish is sent out.
+- An arrow key clears the notice of a refused mirror, though moving the pointer doesn't.
+- The spoon pours on after the left button is let go, for as long as the right one is down.
+- In forced colors, the browser's own arrow can cut off the end of a line's name, as in a window of 1000 by 640.
+
 ## What's proved
 
 The proofs are about the game's rules. An *action* is one thing that the player tells the game to do, such as to press a utensil down, to mirror or to undo. **That a click, a touch or a key sets off the right action, and no other, is only tested.** So is what the page shows.
@@ -163,7 +179,9 @@ The proofs say when sauce may not move, and would still hold if it never flowed 
 
 The proofs take these as given, so they're only tested too: the plate's shape, each sauce's firmness and texture, how firm half-melted butter is, how fast it melts and sets, each line's tilts, and each table's line, helpings and wishes. So are what a utensil does on the plate, what undo brings back other than after a mirror, the chef, the passenger's remarks, and the fact that every table, and each of the first three specials, can earn three stars.
 
-The page's own code isn't proved, and an index or a range there is checked at run time. Its tests read back the order, the bill, the guest book and the ledger, use every utensil, the mirror and both of the book's buttons from the keyboard, and reload after each kind of change, with two tabs, with damaged text and with full storage. They check that nothing is covered or cut off in windows from 568 by 320 up, either way round, where the slip and the book scroll if they're too tall, and test/line_names.mjs checks in Chromium that each line's name fits its menu in those. `stet test --scripts` runs that too. That "Send it out" stays in view is checked at every table in eight windows. Each of these checks of the layout runs with a mouse and with an emulated touch screen, on which the controls are taller.
+The page's own code isn't proved, and an index or a range there is checked at run time. Its tests read back the order, the bill, the guest book and the ledger, use every utensil, the mirror and both of the book's buttons from the keyboard, and reload after each kind of change, with two tabs, with damaged text and with full storage. They check that nothing is covered or cut off in windows from 568 by 320 up, either way round, where the slip and the book scroll if they're too tall, and test/line_names.mjs checks in Chromium that each line's name fits its menu in those. That "Send it out" stays in view is checked at every table in eight windows. Each of these checks of the layout runs with a mouse and with an emulated touch screen, on which the controls are taller.
+
+That closing a sheet or a menu uses no utensil is only tested, by mouse and by finger, for each of them and over each kind of control. No test can pick a line inside the browser's own menu, so one closes it by moving the focus instead. Tests also open each sheet in five windows, and test/forced_colors.mjs compares pictures of the stars, the ticks and the picked buttons in forced colors. `stet test --scripts` runs both scripts.
 
 Nothing about the picture is proved. site/src/app.tests opens the page on a software GPU, and looks for each sauce, the spoons, each utensil, a stain, the scenery, the tunnel, the wine and olives, both plates, and the book's pictures. It hasn't been run on a real GPU or a real phone.
 
