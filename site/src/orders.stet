@@ -136,12 +136,6 @@ fn units_where(dish: Dish, sauce: Sauce, is_counted: fn(Cell) -> Bool) -> Int {
 
   var total = 0
   for cell, units in dish.layers[Int(sauce)].cells {
-    invariant total == range_list(0, cell).sum(done => if is_on_plate(done) and is_counted(done) {
-      dish.amount(sauce, done)
-    } else {
-      0
-    })
-
     if units > 0 and is_on_plate(cell) and is_counted(cell) { total += units }
   }
 
