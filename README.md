@@ -98,13 +98,12 @@ The browser keeps one design: every unit of each sauce, in its cell or on its sp
 
 ## Known limits
 
-REVIEWS.md has the steps for all but the last.
-
 - A plate that the chef began stays the chef's when it's scooped bare, and nothing says so until the bill.
 - While the menu of lines has the focus, M and C change the table, which undo doesn't bring back.
 - If the browser's storage is erased under an open tab, that tab doesn't store its book again, and gives no notice.
 - On an upright phone, the ledger's last two columns need a sideways scroll.
 - On a phone that's held sideways, the bill's buttons are out of sight until the slip is scrolled.
+- With touch at 320 by 568, "Send it out" can lie over the order's last line until the slip is scrolled.
 - A very full plate rides slowly. With nearly all of every sauce, a ride of 28 seconds took 72.
 - A thumb that rests on the tablecloth stops any other finger from plating.
 - The chef works on while the menu of specials is open, and the menu vanishes as the dish is sent out.
