@@ -3,23 +3,14 @@ import ./book { entry_for, entry_of }
 import ./brush { Point }
 import ./grid
 import ./heat { Warmth }
-import ./helpers { depth_at, lay_disc, spot }
+import ./helpers { deliver, depth_at, lay_disc, spot, tap_dot }
 import ./orders { Table }
 import ./railway { Line }
 import ./stroke { Tool }
-import ./verdict { Verdict }
 
 fn Game.plate_special(edit self, recipe: Recipe) {
   @handle(:ask_chef(recipe))
   while @chef is not none { @tick() }
-}
-
-fn Game.ride(edit self) -> Verdict {
-  @handle(:give(:send_out))
-  loop {
-    if @service.phase is :delivered(verdict) { return verdict }
-    @tick()
-  }
 }
 
 // The chef admires a plate for two seconds, and a player needn't.
@@ -27,8 +18,7 @@ test "the first three specials earn three stars at their tables" {
   set_time_limit(5m)
   var game = Game()
   game.plate_special(each(Recipe.comets, Recipe.crater, Recipe.sunflower))
-  for _ in 0..each(0, 120) { game.tick() }
-  verdict = game.ride()
+  verdict = deliver(edit game, after_seconds: each(0, 2))
   expect (verdict.is_as_ordered(), verdict.has_held(), verdict.spilled) == (true, true, 0)
 }
 
@@ -61,7 +51,7 @@ test "left alone, the chef sends out all six specials in turn, and then starts a
 test "a special that's asked for waits in the kitchen, and undo brings back what it replaced" {
   set_time_limit(2m)
   var game = Game()
-  game.dab(0.0)
+  tap_dot(edit game, :carrot)
   own_design = game.service.dish
   game.plate_special(:folly)
   expect game.service.phase == :plating and game.service.dish != own_design
@@ -71,8 +61,7 @@ test "a special that's asked for waits in the kitchen, and undo brings back what
 
 test "butter that's brought back from under a hot special doesn't melt" {
   var game = Game()
-  game.handle(:give(:pick_sauce(:butter)))
-  game.dab(0.0)
+  tap_dot(edit game, :butter)
   own_design = game.service.dish
   game.handle(:ask_chef(:folly))
   game.tick()
@@ -87,19 +76,19 @@ test "a dish that the chef began is still the chef's when it's scooped bare, and
   while game.service.stroke is none { game.tick() }
   game.use(:scoop, from: vec2(-9.0, -22.0), to: vec2(9.0, -22.0))
   expect game.service.dish.is_bare()
-  game.dab(0.0)
+  tap_dot(edit game, :carrot)
   expect game.service.is_chefs and Game.opening(game.take_design_to_keep()).service.is_chefs
 }
 
 test "the plate that the page opens on is the chef's" {
   var game = Game.with_chef_at_work()
-  game.dab(0.0)
+  tap_dot(edit game, :carrot)
   expect game.service.is_chefs
 }
 
 test "a dish stays the player's if the chef is sent away before starting" {
   var game = Game()
-  game.dab(0.0)
+  tap_dot(edit game, :carrot)
   for input in [Input.ask_chef(:crater), :take_over] { game.handle(input) }
   expect not game.service.dish.is_bare() and not game.service.is_chefs
 }
@@ -116,19 +105,16 @@ test "the millpond's soft dam gives way on the line that the crater's survives" 
   set_time_limit(5m)
   var game = Game()
   game.plate_special(:millpond)
-  pea = game.ride().outcomes.first_where(outcome => outcome.sauce == :pea) else panic("no pea")
+  verdict = deliver(edit game, after_seconds: 0)
+  pea = verdict.outcomes.first_where(outcome => outcome.sauce == :pea) else panic("no pea")
   expect pea.held < 60
-}
-
-fn Game.dab(edit self, x: F64) {
-  for command in [:pick_tool(:dot), Command.press(vec2(x, 0.0)), :lift] { @handle(:give(command)) }
 }
 
 test "undo takes back a stroke at a time, and redo puts it back" {
   var game = Game()
-  game.dab(0.0)
+  tap_dot(edit game, :carrot)
   one_dot = game.service.dish
-  game.dab(20.0)
+  tap_dot(edit game, :carrot, x: 20.0)
   two_dots = game.service.dish
   expect two_dots != one_dot
   game.handle(:undo)
@@ -139,8 +125,7 @@ test "undo takes back a stroke at a time, and redo puts it back" {
 
 test "a design that's cleared away after a ride can be had back as it was plated" {
   var game = Game()
-  game.handle(:give(:pick_sauce(:oil)))
-  game.dab(0.0)
+  tap_dot(edit game, :oil)
   plated = game.service.dish
   game.handle(:give(:send_out))
   for _ in 0..30 { game.tick() }
@@ -153,19 +138,19 @@ test "a design that's cleared away after a ride can be had back as it was plated
 
 test "undo reaches back thirty strokes, and no further" {
   var game = Game()
-  game.dab(-45.0)
+  tap_dot(edit game, :carrot, x: -45.0)
   first_dot = game.service.dish
-  for k in 1..=30 { game.dab(-45.0 + F64(k) * 3.0) }
+  for k in 1..=30 { tap_dot(edit game, :carrot, x: -45.0 + F64(k) * 3.0) }
   for _ in 0..31 { game.handle(:undo) }
   expect game.service.dish == first_dot and not game.history.can_undo()
 }
 
 test "a stray click on the cloth leaves a design that was undone within redo's reach" {
   var game = Game()
-  game.dab(0.0)
+  tap_dot(edit game, :carrot)
   design = game.service.dish
   game.handle(:undo)
-  game.dab(90.0)
+  tap_dot(edit game, :carrot, x: 90.0)
   game.handle(:redo)
   expect game.service.dish == design
 }
@@ -173,7 +158,7 @@ test "a stray click on the cloth leaves a design that was undone within redo's r
 // A key that's held down repeats some thirty times a second.
 test "however often a bare plate is changed, one undo brings back the last design" {
   var game = Game()
-  game.dab(0.0)
+  tap_dot(edit game, :carrot)
   design = game.service.dish
   for _ in 0..40 { game.handle(:give(:fresh_plate)) }
   game.handle(:undo)
@@ -190,8 +175,7 @@ fn Game.use(edit self, tool: Tool, from: Point, to: Point, ticks: Int = 0) {
 fn soaking_game() -> Game {
   var game = Game()
   game.use(:swoosh, from: vec2(0.0, 0.0), to: vec2(0.0, 0.0))
-  game.handle(:give(:pick_sauce(:gravy)))
-  game.dab(11.0)
+  tap_dot(edit game, :gravy, x: 11.0)
   for _ in 0..30 { game.tick() }
   game.history.clear()
   _ = game.take_design_to_keep()
@@ -270,7 +254,7 @@ fn x_at(place: Place) -> Int { Int(place) * 20 - 20 }
 
 fn Game.take_step(edit self, step: Step) {
   match step {
-    :dot(place) => @dab(F64(x_at(place)))
+    :dot(place) => tap_dot(edit self, :carrot, x: F64(x_at(place)))
     :miss(tool) => @use(tool, from: vec2(90.0, 0.0), to: vec2(90.0, 30.0))
     :warm(warmth) => @handle(:give(:pick_warmth(warmth)))
     :line(line) => @handle(:give(:pick_line(line)))
@@ -287,7 +271,7 @@ fn Game.take_step(edit self, step: Step) {
     }
     :plate_again(table, warmth) => {
       var earlier = Game()
-      earlier.dab(F64(x_at(:east)))
+      tap_dot(edit earlier, :carrot, x: F64(x_at(:east)))
       @handle(:plate_again(entry_for(Kept { dish: earlier.service.dish, warmth, table })))
     }
     :mirror => @handle(:give(:mirror))
@@ -366,7 +350,7 @@ test "undo, redo and what's kept agree with a plain list of designs" (steps: [St
 test "plating an entry again is one step, which undo takes back without leaving its table" {
   sent = soaking_game().service.dish
   var game = Game()
-  game.dab(0.0)
+  tap_dot(edit game, :carrot)
   one_dot = game.service.dish
   game.handle(:plate_again(entry_for(Kept { dish: sent, warmth: :hot, table: 6 })))
   expect game.take_design_to_keep() == Kept { dish: sent, warmth: :hot, table: 6 }
@@ -512,15 +496,10 @@ test "a bare design at any other table opens as it was kept, with no chef" {
 
 // ## The mirror
 
-fn Game.tap(edit self, sauce: Sauce, x: F64, y: F64) {
-  @handle(:give(:pick_sauce(sauce)))
-  @use(:dot, from: vec2(x, y), to: vec2(x, y))
-}
-
 test "a mirror replaces the right half, as one step that's kept" {
   var game = Game()
-  game.tap(:beet, -20.0, -10.0)
-  game.tap(:pea, 25.0, 5.0)
+  tap_dot(edit game, :beet, x: -20.0, y: -10.0)
+  tap_dot(edit game, :pea, x: 25.0, y: 5.0)
   before = game.service.dish
   game.handle(:give(:mirror))
   after = game.service.dish
@@ -537,7 +516,7 @@ test "a mirror replaces the right half, as one step that's kept" {
 
 test "a dot just right of the middle is left with its middle column, and its left edge twice" {
   var game = Game()
-  game.tap(:carrot, 2.0, 0.0)
+  tap_dot(edit game, :carrot, x: 2.0)
   game.handle(:give(:mirror))
   row = List.filled_by(160, k => depth_at(game.service.dish, k - 80, 0))
   expect row[79..=81] == [1023, 2531, 1023] and row.count(units => units > 0) == 3
@@ -556,11 +535,11 @@ test "a mirror that makes no difference, or is refused, keeps nothing and leaves
   if each(false, true) {
     game = Game.opening(Kept { dish: too_much_to_mirror(), warmth: :cold, table: 1 })
   } else {
-    game.dab(0.0)
+    tap_dot(edit game, :carrot)
   }
 
   before = game.service.dish
-  game.dab(30.0)
+  tap_dot(edit game, :carrot, x: 30.0)
   with_dot = game.service.dish
   game.handle(:undo)
   _ = game.take_design_to_keep()
@@ -573,7 +552,7 @@ test "a mirror that makes no difference, or is refused, keeps nothing and leaves
 test "mirrored butter is just as melted as the butter opposite" {
   var game = Game()
   game.handle(:give(:pick_warmth(:warm)))
-  game.tap(:butter, -20.0, 0.0)
+  tap_dot(edit game, :butter, x: -20.0)
   for _ in 0..180 { game.tick() }
   game.handle(:give(:mirror))
   dish = game.service.dish

@@ -4,12 +4,14 @@ import ./brush { Point }
 import ./dish { Dish }
 import ./grid { Cell, cell_at, cell_count, x_of, y_of }
 import ./flow { Tilt }
+import ./game { Game }
 import ./heat { Warmth }
 import ./orders { Table }
 import ./physics { pass_tick, ticks_per_second }
 import ./sauces { Sauce }
 import ./script { arc }
 import ./service { Command, Service }
+import ./stroke { Tool }
 import ./verdict { Verdict }
 
 // Lays a flat disc of sauce.
@@ -46,16 +48,38 @@ pub fn let_stand(edit dish: Dish, seconds: Int, tilt: Tilt = Tilt {}, warmth: Wa
 
 // ## Plating as a player would
 
+// These helpers work on a service by itself, or on a game, which also has undo and the chef.
+pub trait Kitchen {
+  give(edit self, command: Command)
+  pass_tick(edit self)
+  now_serving(self) -> read Service
+}
+
+Service is Kitchen {
+  fn give(edit self, command: Command) { @obey(command) }
+  fn pass_tick(edit self) { @tick() }
+  fn now_serving(self) -> read Service { self }
+}
+
+Game is Kitchen {
+  fn give(edit self, command: Command) { @handle(:give(command)) }
+  fn pass_tick(edit self) { @tick() }
+  fn now_serving(self) -> read Service { @service }
+}
+
 pub fn service_at(table: Table, warmth: Warmth = :cold) -> Service {
   var service = Service()
   for command in [Command.take_order(table), :pick_warmth(warmth)] { service.obey(command) }
   service
 }
 
-fn press_spoon(edit service: Service, sauce: Sauce, at: Point) {
-  for command in [:pick_tool(:spoon), :pick_sauce(sauce), Command.press(at)] {
-    service.obey(command)
-  }
+fn press<K: Kitchen>(edit kitchen: K, tool: Tool, sauce: Sauce, at: Point) {
+  for command in [:pick_tool(tool), :pick_sauce(sauce), Command.press(at)] { kitchen.give(command) }
+}
+
+pub fn tap_dot<K: Kitchen>(edit kitchen: K, sauce: Sauce, x: F64 = 0.0, y: F64 = 0.0) {
+  press(edit kitchen, :dot, sauce, vec2(x, y))
+  kitchen.give(:lift)
 }
 
 pub fn lay_ring(edit service: Service, sauce: Sauce, radius: F64, around: Point = vec2(0.0, 0.0)) {
@@ -63,7 +87,7 @@ pub fn lay_ring(edit service: Service, sauce: Sauce, radius: F64, around: Point 
 }
 
 pub fn lay_wall(edit service: Service, sauce: Sauce, path: [Point]) {
-  press_spoon(edit service, sauce, path[0])
+  press(edit service, :spoon, sauce, path[0])
   for point in path {
     service.obey(:point(point))
     service.tick()
@@ -72,19 +96,25 @@ pub fn lay_wall(edit service: Service, sauce: Sauce, path: [Point]) {
   service.obey(:lift)
 }
 
+pub fn hold_spoon(edit service: Service, sauce: Sauce, ticks: Int, at: Point = vec2(0.0, 0.0)) {
+  press(edit service, :spoon, sauce, at)
+  for _ in 0..ticks { service.tick() }
+  service.obey(:lift)
+}
+
 // Holds the spoon still until it has given this much more.
 pub fn pour(edit service: Service, sauce: Sauce, ml: F64, at: Point = vec2(0.0, 0.0)) {
   left = F64(service.dish.on_spoon(sauce)) - ml * 125_000.0
-  press_spoon(edit service, sauce, at)
+  press(edit service, :spoon, sauce, at)
   while F64(service.dish.on_spoon(sauce)) > left { service.tick() }
   service.obey(:lift)
 }
 
-pub fn deliver(edit service: Service, after_seconds: Int = 2) -> Verdict {
-  for _ in 0..after_seconds * ticks_per_second { service.tick() }
-  service.obey(:send_out)
-  loop {
-    if service.phase is :delivered(verdict) { return verdict }
-    service.tick()
-  }
+// Lets the dish stand, sends it out, and rides with it to the end of its line.
+pub fn deliver<K: Kitchen>(edit kitchen: K, after_seconds: Int = 2) -> Verdict {
+  for _ in 0..after_seconds * ticks_per_second { kitchen.pass_tick() }
+  kitchen.give(:send_out)
+  for _ in 0..=kitchen.now_serving().line().ticks() { kitchen.pass_tick() }
+  :delivered(verdict) = kitchen.now_serving().phase else panic("the dish didn't arrive")
+  verdict
 }

@@ -1,6 +1,6 @@
 import vectors { vec2 }
 import ./book { Book, Entry }
-import ./helpers { deliver, lay_disc, lay_ring, lay_wall, pour, service_at, spot }
+import ./helpers { deliver, lay_disc, lay_ring, lay_wall, pour, service_at, spot, tap_dot }
 import ./script { arc, polar }
 import ./service { Command, Service }
 import ./verdict { Verdict, judge }
@@ -119,12 +119,6 @@ test "only two liquids that share cells with each other are mixed" {
   expect not Wish.apart.is_met(dish, :cold)
 }
 
-fn tap_dot(edit service: Service, sauce: Sauce) {
-  for command in [:pick_tool(:dot), :pick_sauce(sauce), Command.press(vec2(0.0, 0.0)), :lift] {
-    service.obey(command)
-  }
-}
-
 test "at table 3, what the scoop leaves of a stray dot costs no star" {
   set_time_limit(5m)
   stray = each(Sauce.butter, :carrot)
@@ -239,9 +233,7 @@ test "three dots of garnish don't lift a wrecked plate" {
   var garnished = copy service
   for k, sauce in [Sauce.pea, :beet, :butter] {
     at = polar(56.0, 150.0 + F64(k) * 30.0)
-    for command in [:pick_tool(:dot), :pick_sauce(sauce), Command.press(at), :lift] {
-      garnished.obey(command)
-    }
+    tap_dot(edit garnished, sauce, x: at.x, y: at.y)
   }
 
   (plain, verdict) = (deliver(edit service), deliver(edit garnished))

@@ -1,36 +1,21 @@
 import vectors { vec2 }
-import ./helpers { center_of }
-
-fn Service.serve(edit self, sauce: Sauce, x: F64, y: F64, ticks: Int) {
-  for command in [:pick_tool(:spoon), :pick_sauce(sauce), Command.press(vec2(x, y))] {
-    @obey(command)
-  }
-
-  for _ in 0..ticks { @tick() }
-  @obey(:lift)
-}
-
-fn Service.ride(edit self, line: Line) -> Verdict {
-  @obey(:pick_line(line))
-  @obey(:send_out)
-  for _ in 0..=line.ticks() { @tick() }
-  :delivered(verdict) = @phase else panic("the dish didn't arrive")
-  verdict
-}
+import ./helpers { center_of, deliver, hold_spoon }
 
 test "a heap of puree survives the wildest line" {
   set_time_limit(2m)
   var service = Service()
-  service.serve(:carrot, 0.0, 0.0, 10)
-  verdict = service.ride(:alpine)
+  hold_spoon(edit service, :carrot, ticks: 10)
+  service.obey(:pick_line(:alpine))
+  verdict = deliver(edit service, after_seconds: 0)
   expect verdict.held > 90 and verdict.spilled == 0
 }
 
 test "on the same line, a loose pool of gravy runs over the rim" {
   set_time_limit(2m)
   var service = Service()
-  service.serve(:gravy, 15.0, 15.0, 200)
-  verdict = service.ride(:alpine)
+  hold_spoon(edit service, :gravy, ticks: 200, at: vec2(15.0, 15.0))
+  service.obey(:pick_line(:alpine))
+  verdict = deliver(edit service, after_seconds: 0)
   expect verdict.held < 40 and verdict.spilled > 0
 }
 
@@ -38,9 +23,9 @@ test "a warm plate melts butter on the ride, and a cold one doesn't" {
   set_time_limit(2m)
   warmth = each(Warmth.all)
   var service = Service()
-  service.serve(:butter, 0.0, 0.0, 10)
+  hold_spoon(edit service, :butter, ticks: 10)
   service.obey(:pick_warmth(warmth))
-  verdict = service.ride(:meadow)
+  verdict = deliver(edit service, after_seconds: 0)
   expect service.sent.melts.sum() == 0
   if warmth == :cold {
     expect service.dish == service.sent and verdict.held == 100
@@ -51,7 +36,7 @@ test "a warm plate melts butter on the ride, and a cold one doesn't" {
 
 test "a dish that's taken back is as it left the kitchen" {
   var service = Service()
-  service.serve(:oil, 0.0, 0.0, 30)
+  hold_spoon(edit service, :oil, ticks: 30)
   plated = service.dish
   service.obey(:send_out)
   for _ in 0..300 { service.tick() }
@@ -62,7 +47,7 @@ test "a dish that's taken back is as it left the kitchen" {
 
 test "a spoon that's down when the dish leaves stops pouring" {
   var service = Service()
-  service.serve(:gravy, 0.0, 0.0, 1)
+  hold_spoon(edit service, :gravy, ticks: 1)
   service.obey(:press(vec2(0.0, 0.0)))
   service.obey(:send_out)
   left = service.dish.on_spoon(:gravy)
@@ -84,7 +69,7 @@ test "once beet is picked, a spoon that was down pours no more carrot" {
 
 test "tipping the plate runs the oil toward the hand, until it's let go" {
   var service = Service()
-  service.serve(:oil, 0.0, 0.0, 30)
+  hold_spoon(edit service, :oil, ticks: 30)
   service.obey(:pick_tool(:tip))
   service.obey(:press(vec2(-500.0, 0.0)))
   expect service.tilt() == Tilt { x: -330 }
@@ -105,7 +90,7 @@ test "changing the line picks its first table, and picking the same line doesn't
 
 test "taking an order in mid-ride first takes the dish back" {
   var service = Service()
-  service.serve(:oil, 0.0, 0.0, 30)
+  hold_spoon(edit service, :oil, ticks: 30)
   plated = service.dish
   service.obey(:send_out)
   for _ in 0..300 { service.tick() }
