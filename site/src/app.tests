@@ -2,13 +2,14 @@
 import test_tabs {
   BoundingBox, BrowserTab, TestColor, becomes_true, css, open_blank_tab, open_tab, role, wait,
 }
-import ./book { Entry, entry_for, entry_of }
+import ./book { Entry, entry_with_design, entry_with_score }
 import ./dish { Dish }
-import ./game { too_much_to_mirror }
 import ./heat { Warmth }
-import ./helpers { lay_disc, spot }
-import ./kept { Kept, sample, sample_before_tables }
-import ./orders { Table, cream_and_oil }
+import ./helpers {
+  cream_and_oil, lay_disc, sample_before_tables, sample_design, spot, too_much_to_mirror,
+}
+import ./kept { Kept }
+import ./orders { Table }
 import ./sauces { Sauce }
 import ./stroke { Tool }
 import ./views/help
@@ -1078,7 +1079,7 @@ fn dot_of_beet() -> Dish {
 test "a dish is stored as it arrives, if it beats the entry that's there" {
   set_time_limit(10m)
   tab = open_at(2, dot_of_beet(), :warm)
-  store_entry(tab, entry_of(2, 2, 99))
+  store_entry(tab, entry_with_score(2, 2, 99))
   send_out(tab)
   entry = stored_entry(tab, 2) else panic("it wasn't stored")
   expect reception_in(tab) == entered and (entry.stars, entry.held) == (2, 100)
@@ -1097,20 +1098,20 @@ test "a dish is stored as it arrives, if it beats the entry that's there" {
 test "a tab that never heard of another's better entry doesn't replace it" {
   set_time_limit(10m)
   tab = open_at(2, dot_of_beet())
-  store_entry(tab, entry_of(2, 3, 80), is_heard: false)
+  store_entry(tab, entry_with_score(2, 3, 80), is_heard: false)
   send_out(tab)
-  expect reception_in(tab) == outdone and stored_entry(tab, 2) == entry_of(2, 3, 80)
+  expect reception_in(tab) == outdone and stored_entry(tab, 2) == entry_with_score(2, 3, 80)
 }
 
 test "an entry that another tab overwrites with a worse one at the same moment is put back" {
   set_time_limit(10m)
   tab = open_at(2, dot_of_beet())
-  for entry in [entry_of(2, 3, 80), entry_of(2, 2, 99)] {
+  for entry in [entry_with_score(2, 3, 80), entry_with_score(2, 2, 99)] {
     store_entry(tab, entry)
     wait(200ms)
   }
 
-  expect stored_entry(tab, 2) == entry_of(2, 3, 80)
+  expect stored_entry(tab, 2) == entry_with_score(2, 3, 80)
 }
 
 test "an entry that storage had no room for is stored along with the next" {
@@ -1203,8 +1204,8 @@ fn name_in_picture(tab: BrowserTab, table: Table, x: F64) -> Text {
 test "the book shows each entry's own plate, after a better one comes and the GPU is lost" {
   set_time_limit(10m)
   tab = open_with_chef()
-  store_entry(tab, entry_for(Kept { dish: disc_of(:carrot, -22), warmth: :cold, table: 1 }))
-  store_entry(tab, entry_for(Kept { dish: disc_of(:pea, 22), warmth: :cold, table: 2 }))
+  store_entry(tab, entry_with_design(Kept { dish: disc_of(:carrot, -22), warmth: :cold, table: 1 }))
+  store_entry(tab, entry_with_design(Kept { dish: disc_of(:pea, 22), warmth: :cold, table: 2 }))
   tab.set_gpu_drawing(true)
   tab.click("Guest book")
   expect [-22.0, 22.0].map(x => name_in_picture(tab, 1, x)) == ["carrot", "china"]
@@ -1212,7 +1213,7 @@ test "the book shows each entry's own plate, after a better one comes and the GP
 
   store_entry(
     tab,
-    entry_for(Kept { dish: disc_of(:carrot, 22), warmth: :cold, table: 1 }, held: 81),
+    entry_with_design(Kept { dish: disc_of(:carrot, 22), warmth: :cold, table: 1 }, held: 81),
   )
   wait(70ms)
   expect [-22.0, 22.0].map(x => name_in_picture(tab, 1, x)) == ["china", "carrot"]
@@ -1242,7 +1243,7 @@ test "by keyboard, an entry is plated again, undone, sent out and taken back for
   set_time_limit(10m)
   sent = Kept { dish: disc_of(:carrot, 0), warmth: :hot, table: 6 }
   tab = open_at(1, dot_of_beet())
-  store_entry(tab, entry_for(sent, stars: 1))
+  store_entry(tab, entry_with_design(sent, stars: 1))
   choose_by_keyboard(tab, "Plate it again for table 6")
   wait(70ms)
   expect stored_design(tab) == sent and tab.count(css("dialog")) == 0
@@ -1268,7 +1269,7 @@ test "in any window, the book is on the screen and none of it is cut off at the 
   tab = blank_tab_for(each(Pointer.all))
   tab.add_gpu()
   tab.set_frame_rate(15)
-  for table in [3, 9] { store_entry(tab, entry_of(table, 3, 100)) }
+  for table in [3, 9] { store_entry(tab, entry_with_score(table, 3, 100)) }
   tab.store(:local, "book/8", "")
   tab.visit("/")
   tab.set_gpu_drawing(false)
@@ -1417,8 +1418,8 @@ test "two tabs whose dishes arrive together leave the better one in the book" {
 test "a damaged entry costs nothing else, and nor does one that storage has no room for" {
   set_time_limit(10m)
   tab = open_at(3, dot_of_beet())
-  for table in [1, 2] { store_entry(tab, entry_of(table, 3, 80)) }
-  tab.store(:local, "book/2", entry_of(2, 3, 80).write().replace("-12880,1,", "-12880,2,"))
+  for table in [1, 2] { store_entry(tab, entry_with_score(table, 3, 80)) }
+  tab.store(:local, "book/2", entry_with_score(2, 3, 80).write().replace("-12880,1,", "-12880,2,"))
   tab.reload()
   first_book = ["3 of 27 stars", "1: 3 of 3 stars, 80% in place"].map(line => "{line}")
   expect tab.texts(css(".notice")) == [entry_unreadable] and book_in(tab) == first_book
@@ -1434,7 +1435,7 @@ test "a damaged entry costs nothing else, and nor does one that storage has no r
     "3: 2 of 3 stars, 100% in place It won't outlast a reload.",
   ]
   expect tab.has_text(css(".notice"), "guest book entry won't outlast a reload")
-  expect stored_entry(tab, 1) == entry_of(1, 3, 80)
+  expect stored_entry(tab, 1) == entry_with_score(1, 3, 80)
   tab.reload()
   expect book_in(tab) == first_book
 }
@@ -1448,7 +1449,8 @@ test "a design from before there were tables opens as the player's, at table 4, 
   expect tab.texts(css("h2")) == ["Table 4: Captain Reyes would like"]
   expect tab.count(css(".notice")) == 0
   tab.press("o")
-  expect stored_design(tab) == sample() and tab.stored(:local, "design") != sample_before_tables
+  expect stored_design(tab) == sample_design()
+    and tab.stored(:local, "design") != sample_before_tables
 }
 
 // ## The mirror
@@ -1587,7 +1589,7 @@ test "the slip overlooks a trace, and an entry that a trace once earned stays in
   tab = open_at(3, specks(1249, 1249))
   expect tab.texts(css(".order .met")) == ["No purée"]
   design = Kept { dish: specks(12, 0), warmth: :cold, table: 1 }
-  store_entry(tab, entry_for(design, stars: 2, held: 100))
+  store_entry(tab, entry_with_design(design, stars: 2, held: 100))
   reopen_on(tab, 3, specks(1249, 1250))
   expect tab.count(css(".order .met")) == 0
   expect book_in(tab) == ["2 of 27 stars", "1: 2 of 3 stars, 100% in place"]
@@ -1634,7 +1636,7 @@ test "a double click on 'Plate it again' brings back the entry and nothing more"
   set_time_limit(10m)
   tab = open_bare(:mouse, 1920, 1080)
   design = Kept { dish: dot_of_beet(), warmth: :cold, table: 3 }
-  store_entry(tab, entry_for(design))
+  store_entry(tab, entry_with_design(design))
   tab.reload()
   tab.click("Guest book")
   double_press(tab, :mouse, "Plate it again for table 3")

@@ -2,14 +2,17 @@ import vectors
 import ./dish { Dish }
 import ./helpers { deliver, pour, service_at, spot }
 
-// An entry that no ride has earned. Its plate has `mark` units of beet, to tell it by.
-pub fn entry_of(table: Table, stars: Stars, held: Percent, mark: Size = 1) -> Entry {
+// These two make entries that no ride has earned, which only this module can do.
+
+// For a test in which only the score matters. The plate has `mark` units of beet, to tell it by.
+pub fn entry_with_score(table: Table, stars: Stars, held: Percent, mark: Size = 1) -> Entry {
   var dish = Dish()
   dish.pour(:beet, spot(0, 0), mark)
-  entry_for(Kept { dish, warmth: :cold, table }, stars: stars, held: held)
+  entry_with_design(Kept { dish, warmth: :cold, table }, stars: stars, held: held)
 }
 
-pub fn entry_for(design: Kept, stars: Stars = 3, held: Percent = 80) -> Entry {
+// For a test that looks at the design, or plates it again.
+pub fn entry_with_design(design: Kept, stars: Stars = 3, held: Percent = 80) -> Entry {
   Entry { design, stars, held }
 }
 
@@ -35,7 +38,7 @@ test "a dish with no stars is no entry, and nor is one that the chef began" {
 
 fn replaces_two_stars_at_54(stars: Stars, held: Percent) -> Bool {
   var book = Book()
-  (first, second) = (entry_of(2, 2, 54), entry_of(2, stars, held, mark: 2))
+  (first, second) = (entry_with_score(2, 2, 54), entry_with_score(2, stars, held, mark: 2))
   expect book.enter(first)
   is_entered = book.enter(second)
   expect book.at(2) == some(if is_entered { second } else { first })
@@ -53,7 +56,10 @@ test replaces_two_stars_at_54 {
 test "the book adds up each table's best stars" {
   var book = Book()
   expect book.stars() == 0
-  for entry in [entry_of(1, 3, 80), entry_of(9, 1, 20), entry_of(9, 2, 10), entry_of(1, 1, 99)] {
+  for entry in [
+    entry_with_score(1, 3, 80), entry_with_score(9, 1, 20), entry_with_score(9, 2, 10),
+    entry_with_score(1, 1, 99),
+  ] {
     _ = book.enter(entry)
   }
 
@@ -62,8 +68,8 @@ test "the book adds up each table's best stars" {
 
 fn next_after(table: Table, stars: Int, is_chefs: Bool, done: [Table]) -> Table {
   var book = Book()
-  _ = book.enter(entry_of(4, 2, 100))
-  for full in done { _ = book.enter(entry_of(full, 3, 75)) }
+  _ = book.enter(entry_with_score(4, 2, 100))
+  for full in done { _ = book.enter(entry_with_score(full, 3, 75)) }
   book.next_table(table, stars, is_chefs)
 }
 
@@ -83,7 +89,7 @@ test "an entry reads back at its own table, and at no other" (
   stars: Stars,
   held: Percent,
 ) {
-  entry = entry_of(table, stars, held)
+  entry = entry_with_score(table, stars, held)
   expect Entry.read(entry.write(), table) == entry
   expect Entry.read(entry.write(), table % 9 + 1) is none
 }
@@ -99,7 +105,7 @@ const sample_body = `{"stars":2,"held":54,"design":`
 
 test "an entry with any one character changed isn't read" {
   text = seal(sample_body)
-  expect entry_of(2, 2, 54).write() == text
+  expect entry_with_score(2, 2, 54).write() == text
   for at in 0..text.size {
     for other in ["0", "3", " "] {
       damaged = "{text.first_bytes(at)}{other}{text[at + 1..].utf8_lossy()}"
@@ -116,10 +122,10 @@ test "even under a good checksum, only the player's whole dish with a real score
     (`"stars":2`, `"stars":4`),
     (`"held":54`, `"held":101`),
   )
-  expect Entry.read(seal(sample_body), 2) == entry_of(2, 2, 54)
+  expect Entry.read(seal(sample_body), 2) == entry_with_score(2, 2, 54)
   expect Entry.read(seal(sample_body.replace(right, wrong)), 2) is none
 }
 
 test "a kept design isn't an entry" {
-  expect Entry.read(entry_of(2, 2, 54).design.write(), 2) is none
+  expect Entry.read(entry_with_score(2, 2, 54).design.write(), 2) is none
 }

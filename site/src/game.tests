@@ -1,9 +1,9 @@
 import vectors { vec2 }
-import ./book { entry_for, entry_of }
+import ./book { entry_with_design, entry_with_score }
 import ./brush { Point }
 import ./grid
 import ./heat { Warmth }
-import ./helpers { deliver, depth_at, lay_disc, spot, tap_dot }
+import ./helpers { deliver, depth_at, spot, tap_dot, too_much_to_mirror }
 import ./orders { Table }
 import ./railway { Line }
 import ./stroke { Tool }
@@ -272,7 +272,7 @@ fn Game.take_step(edit self, step: Step) {
     :plate_again(table, warmth) => {
       var earlier = Game()
       tap_dot(edit earlier, :carrot, x: F64(x_at(:east)))
-      @handle(:plate_again(entry_for(Kept { dish: earlier.service.dish, warmth, table })))
+      @handle(:plate_again(entry_with_design(Kept { dish: earlier.service.dish, warmth, table })))
     }
     :mirror => @handle(:give(:mirror))
     :undo => @handle(:undo)
@@ -352,7 +352,7 @@ test "plating an entry again is one step, which undo takes back without leaving 
   var game = Game()
   tap_dot(edit game, :carrot)
   one_dot = game.service.dish
-  game.handle(:plate_again(entry_for(Kept { dish: sent, warmth: :hot, table: 6 })))
+  game.handle(:plate_again(entry_with_design(Kept { dish: sent, warmth: :hot, table: 6 })))
   expect game.take_design_to_keep() == Kept { dish: sent, warmth: :hot, table: 6 }
   expect game.service.dish == sent and (game.service.warmth, game.service.line()) == (:hot, :coast)
 
@@ -463,7 +463,7 @@ test "any play keeps every unit of every sauce" (moves: [Move; 8]) {
         }
       }
       :other(input) => game.handle(input)
-      :plate_again(table) => game.handle(:plate_again(entry_of(table, 1, 0, mark: 900_000)))
+      :plate_again(table) => game.handle(:plate_again(entry_with_score(table, 1, 0, mark: 900_000)))
       :wait => for _ in 0..6 { game.tick() }
     }
   }
@@ -520,14 +520,6 @@ test "a dot just right of the middle is left with its middle column, and its lef
   game.handle(:give(:mirror))
   row = List.filled_by(160, k => depth_at(game.service.dish, k - 80, 0))
   expect row[79..=81] == [1023, 2531, 1023] and row.count(units => units > 0) == 3
-}
-
-// Its left half has 40 ml of carrot, which is more than half of all there is.
-pub fn too_much_to_mirror() -> Dish {
-  var dish = Dish()
-  lay_disc(edit dish, :carrot, -22, 0, 21, 3700)
-  lay_disc(edit dish, :beet, 20, 0, 2, 500)
-  dish
 }
 
 test "a mirror that makes no difference, or is refused, keeps nothing and leaves redo alone" {

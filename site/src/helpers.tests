@@ -6,6 +6,7 @@ import ./grid { Cell, cell_at, cell_count, x_of, y_of }
 import ./flow { Tilt }
 import ./game { Game }
 import ./heat { Warmth }
+import ./kept { Kept }
 import ./orders { Table }
 import ./physics { pass_tick, ticks_per_second }
 import ./sauces { Sauce }
@@ -118,3 +119,49 @@ pub fn deliver<K: Kitchen>(edit kitchen: K, after_seconds: Int = 2) -> Verdict {
   :delivered(verdict) = kitchen.now_serving().phase else panic("the dish didn't arrive")
   verdict
 }
+
+// ## Dishes that several files' tests use
+
+// Its left half has 40 ml of carrot, which is more than half of all there is.
+pub fn too_much_to_mirror() -> Dish {
+  var dish = Dish()
+  lay_disc(edit dish, :carrot, -22, 0, 21, 3700)
+  lay_disc(edit dish, :beet, 20, 0, 2, 500)
+  dish
+}
+
+// Table 2's order, as two pools that are each this far from the middle.
+pub fn cream_and_oil(apart_by: F64, has_rings: Bool = false) -> Service {
+  var service = service_at(2)
+  (left, right) = (vec2(-apart_by, 0.0), vec2(apart_by, 0.0))
+  if has_rings {
+    for at in [left, right] { lay_ring(edit service, :beet, 15.0, around: at) }
+  }
+
+  pour(edit service, :cream, 3.1, at: left)
+  pour(edit service, :oil, 2.1, at: right)
+  service
+}
+
+// A speck of every sauce, with some of its butter half melted.
+pub fn sample_design() -> Kept {
+  var dish = Dish()
+  for sauce in Sauce.all { dish.pour(sauce, 100 * Int(sauce), 10 + Int(sauce)) }
+  dish.pour(:butter, 601, 5)
+  dish.set_melt(601, 400)
+  Kept { dish, warmth: :warm, table: 4, is_chefs: false }
+}
+
+// The same design as text, from before there were tables.
+pub const sample_body = `{"line":"coast","warmth":"warm","layers":[`
+  + `{"spoon":9374990,"cells":[10,-25599]},`
+  + `{"spoon":9374989,"cells":[-100,11,-25499]},`
+  + `{"spoon":9374988,"cells":[-200,12,-25399]},`
+  + `{"spoon":9374987,"cells":[-300,13,-25299]},`
+  + `{"spoon":9374986,"cells":[-400,14,-25199]},`
+  + `{"spoon":9374985,"cells":[-500,15,-25099]},`
+  + `{"spoon":9374979,"cells":[-600,16,5,-24998]}`
+  + `],"melts":[-601,400,-24998]}`
+
+// This is just as the page stored it then.
+pub const sample_before_tables = "2994094855 {sample_body}"

@@ -1,3 +1,4 @@
+import ./helpers { sample_before_tables, sample_body, sample_design }
 import ./sauces { Sauce }
 
 test "any design reads back as it was written" (
@@ -31,33 +32,12 @@ test "the fullest design reads back, and takes under a megabyte" {
   expect kept.write().size < 1_000_000 and Kept.read(kept.write()) == kept
 }
 
-pub fn sample() -> Kept {
-  var dish = Dish()
-  for sauce in Sauce.all { dish.pour(sauce, 100 * Int(sauce), 10 + Int(sauce)) }
-  dish.pour(:butter, 601, 5)
-  dish.set_melt(601, 400)
-  Kept { dish, warmth: :warm, table: 4, is_chefs: false }
-}
-
-const sample_body = `{"line":"coast","warmth":"warm","layers":[`
-  + `{"spoon":9374990,"cells":[10,-25599]},`
-  + `{"spoon":9374989,"cells":[-100,11,-25499]},`
-  + `{"spoon":9374988,"cells":[-200,12,-25399]},`
-  + `{"spoon":9374987,"cells":[-300,13,-25299]},`
-  + `{"spoon":9374986,"cells":[-400,14,-25199]},`
-  + `{"spoon":9374985,"cells":[-500,15,-25099]},`
-  + `{"spoon":9374979,"cells":[-600,16,5,-24998]}`
-  + `],"melts":[-601,400,-24998]}`
-
-// This is just as the page stored it then.
-pub const sample_before_tables = "2994094855 {sample_body}"
-
 test "a design from before there were tables still reads, as the player's at its line's first table" {
-  expect Kept.read(sample_before_tables) == sample()
+  expect Kept.read(sample_before_tables) == sample_design()
 }
 
 test "text that's cut short, or that has any one character changed, isn't read" {
-  text = sample().write()
+  text = sample_design().write()
   for at in 0..text.size {
     expect Kept.read(text.first_bytes(at)) is none
     for other in ["0", "7", "-", " ", "é"] {
@@ -68,7 +48,7 @@ test "text that's cut short, or that has any one character changed, isn't read" 
 }
 
 test "a unit that has moved to the next cell is noticed, though the sauce still comes to 75 ml" {
-  text = sample().write()
+  text = sample_design().write()
   expect text.contains("16,5") and Kept.read(text.replace("16,5", "15,6")) is none
 }
 
@@ -89,7 +69,7 @@ test "even under a good checksum, only a whole dish with 75 ml of each sauce is 
     (`"coast"`, `"coast","table":3`),
     (`"coast"`, `"alpine","table":10`),
   )
-  expect Kept.read(seal(sample_body)) == sample()
+  expect Kept.read(seal(sample_body)) == sample_design()
   expect Kept.read(seal(sample_body.replace(right, wrong))) is none
 }
 

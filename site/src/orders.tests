@@ -1,6 +1,8 @@
 import vectors { vec2 }
 import ./book { Book, Entry }
-import ./helpers { deliver, lay_disc, lay_ring, lay_wall, pour, service_at, spot, tap_dot }
+import ./helpers {
+  cream_and_oil, deliver, lay_disc, lay_ring, lay_wall, pour, service_at, spot, tap_dot,
+}
 import ./script { arc, polar }
 import ./service { Command, Service }
 import ./verdict { Verdict, judge }
@@ -145,18 +147,6 @@ test "one tapped dot of any sauce is more than a trace" {
 }
 
 // ## Whole dinners
-
-pub fn cream_and_oil(apart_by: F64, has_rings: Bool = false) -> Service {
-  var service = service_at(2)
-  (left, right) = (vec2(-apart_by, 0.0), vec2(apart_by, 0.0))
-  if has_rings {
-    for at in [left, right] { lay_ring(edit service, :beet, 15.0, around: at) }
-  }
-
-  pour(edit service, :cream, 3.1, at: left)
-  pour(edit service, :oil, 2.1, at: right)
-  service
-}
 
 fn verdict_on(take service: Service) -> Verdict { deliver(edit service) }
 
