@@ -1,67 +1,33 @@
 // These open the real page, on a GPU that's drawn in software, and look at its pixels.
-import test_tabs {
-  BoundingBox, BrowserTab, TestColor, becomes_true, css, open_blank_tab, open_tab, role, wait,
-}
-import ./book { Entry, entry_with_design, entry_with_score }
+import test_tabs { BoundingBox, BrowserTab, TestColor, becomes_true, css, role, wait }
+import ./book { entry_with_design, entry_with_score }
 import ./dish { Dish }
-import ./heat { Warmth }
 import ./helpers {
   cream_and_oil, lay_disc, sample_before_tables, sample_design, spot, too_much_to_mirror,
 }
 import ./kept { Kept }
 import ./orders { Table }
+import ./page_tests/tabs {
+  Pointer, ask_for_special, book_in, both_unstored, choose_in_book, design_unreadable,
+  design_unstored, figures_in, is_chef_plating, ledger_of, open_at, open_page, place, plated_in,
+  point_at, reception_in, reopen_at, send_out, spoon_out, store_entry, stored_design, stored_entry,
+  tab_to, table_in, tap_dot, wait_for_chef, wait_for_frame,
+}
 import ./sauces { Sauce }
 import ./stroke { Tool }
 import ./views/help
 
 with test_tabs
 
-// Drawing is slow in a test, so it's off except while `look` waits for a frame.
-fn open_with_chef() -> BrowserTab {
-  tab = open_blank_tab()
-  tab.add_gpu()
-  tab.resize(960, 640)
-  tab.set_frame_rate(15)
-  tab.visit("/")
-  tab.set_gpu_drawing(false)
-  tab
-}
-
-fn open_page() -> BrowserTab {
-  tab = open_with_chef()
-  tab.click("Fresh plate")
-  tab
-}
-
 fn look(tab: BrowserTab) {
   tab.set_gpu_drawing(true)
-  wait(70ms)
+  wait_for_frame()
   tab.set_gpu_drawing(false)
-}
-
-// The place on the page that's x and y cells from the middle of a plate.
-fn place(tab: BrowserTab, x: F64, y: F64, plate: Str = "#plate") -> (F64, F64) {
-  box = tab.bounding_box(css(plate))
-  (box.x + box.width * (0.5 + x / 120.0), box.y + box.height * (0.5 + y / 120.0))
 }
 
 fn color_on_plate(tab: BrowserTab, x: F64, y: F64, plate: Str = "#plate") -> TestColor {
   (page_x, page_y) = place(tab, x, y, plate)
   tab.color_at(css("canvas"), page_x, page_y)
-}
-
-fn point_at(tab: BrowserTab, x: F64, y: F64) {
-  (page_x, page_y) = place(tab, x, y)
-  tab.point_at(css("canvas"), page_x, page_y)
-}
-
-fn spoon_out(tab: BrowserTab, sauce: Str, x: F64, y: F64, time: Duration = 100ms) {
-  tab.click(sauce)
-  tab.click("Spoon")
-  point_at(tab, x, y)
-  tab.pointer_down()
-  wait(time)
-  tab.pointer_up()
 }
 
 // Gives a color the name of whatever in the scene has it.
@@ -81,7 +47,7 @@ fn name_of(color: TestColor) -> Str {
 
 test "the page opens on the chef at work, who steps aside when the plate is touched" {
   set_time_limit(10m)
-  tab = open_with_chef()
+  tab = open_page(has_gpu: true)
   look(tab)
   expect tab.texts(css(".hint"))
     == ["The chef is plating “Two comets”. Touch the plate to take over."]
@@ -90,20 +56,19 @@ test "the page opens on the chef at work, who steps aside when the plate is touc
 
   point_at(tab, 0.0, 30.0)
   tab.pointer_down()
-  wait(70ms)
+  wait_for_frame()
   expect tab.texts(css(".hint")) == ["Tap for a dot, hold for a larger one, or drag for a row."]
 
   tab.pointer_up()
-  tab.click("Specials")
-  tab.click("Sunflower")
-  wait(70ms)
+  ask_for_special(tab, "Sunflower")
   expect tab.texts(css("h2")) == ["Table 4: Captain Reyes would like"]
   expect tab.attribute("Warm", "aria-pressed") == "true"
 }
 
 test "the plate lies on the cloth, and each sauce shows where it's spooned" {
   set_time_limit(10m)
-  tab = open_page()
+  tab = open_page(has_gpu: true)
+  tab.click("Fresh plate")
   servings = [
     ("Carrot purée", -30.0, -15.0, "carrot"),
     ("Pea purée", -10.0, -15.0, "green"),
@@ -131,7 +96,8 @@ fn color_in_spoon(tab: BrowserTab, sauce: Str, off: F64 = 0.0) -> TestColor {
 
 test "each spoon shows its sauce, and empties as it's used" {
   set_time_limit(10m)
-  tab = open_page()
+  tab = open_page(has_gpu: true)
+  tab.click("Fresh plate")
   look(tab)
   colors = ["Carrot purée", "Pea purée", "Beet gel", "Cream", "Gravy", "Herb oil", "Butter"].map(
     sauce => "{name_of(color_in_spoon(tab, sauce, off: 0.15))}"
@@ -156,7 +122,8 @@ test "each spoon shows its sauce, and empties as it's used" {
 
 test "the utensil follows the pointer, with its sauce in it" {
   set_time_limit(10m)
-  tab = open_page()
+  tab = open_page(has_gpu: true)
+  tab.click("Fresh plate")
   tab.click("Beet gel")
   tab.click("Spoon")
   point_at(tab, 20.0, -10.0)
@@ -181,7 +148,8 @@ fn contrast(a: TestColor, b: TestColor) -> Int {
 
 test "every utensil shows where the hand is before it's pressed, on china and on the dark rim" {
   set_time_limit(20m)
-  tab = open_page()
+  tab = open_page(has_gpu: true)
+  tab.click("Fresh plate")
   places = [(20.0, -10.0), (-40.0, -41.0)]
   look(tab)
   bare = places.map(((x, y)) => colors_around(tab, x, y))
@@ -199,7 +167,8 @@ test "every utensil shows where the hand is before it's pressed, on china and on
 
 test "on a hot plate, butter melts into a golden pool that runs when the plate is tipped" {
   set_time_limit(10m)
-  tab = open_page()
+  tab = open_page(has_gpu: true)
+  tab.click("Fresh plate")
   spoon_out(tab, "Butter", 0.0, 0.0, 500ms)
   point_at(tab, 60.0, 50.0)
   look(tab)
@@ -227,7 +196,8 @@ test "on a hot plate, butter melts into a golden pool that runs when the plate i
 
 test "gravy that's poured over the rim stains the cloth" {
   set_time_limit(10m)
-  tab = open_page()
+  tab = open_page(has_gpu: true)
+  tab.click("Fresh plate")
   spoon_out(tab, "Gravy", -55.0, 0.0, 1s)
   point_at(tab, 60.0, 50.0)
   look(tab)
@@ -243,7 +213,8 @@ fn color_on_wall(tab: BrowserTab, x: F64, y: F64) -> TestColor {
 
 test "the window shows fields on one line and the sea on another, between red curtains" {
   set_time_limit(10m)
-  tab = open_page()
+  tab = open_page(has_gpu: true)
+  tab.click("Fresh plate")
   look(tab)
   (field, curtain) = (color_on_wall(tab, 0.6, 0.68), color_on_wall(tab, 1.8, 0.3))
   expect field.g > field.b + 25
@@ -258,7 +229,7 @@ test "the window shows fields on one line and the sea on another, between red cu
 
 test "a browser with no GPU is told so" {
   set_time_limit(10m)
-  tab = open_tab("/")
+  tab = open_page()
   expect tab.is_visible("This page needs WebGPU.")
 }
 
@@ -275,7 +246,8 @@ fn color_in_setting(tab: BrowserTab, x: F64, y: F64) -> TestColor {
 
 test "a delivered plate appears beside the one that left the kitchen" {
   set_time_limit(20m)
-  tab = open_page()
+  tab = open_page(has_gpu: true)
+  tab.click("Fresh plate")
   spoon_out(tab, "Carrot purée", -25.0, -25.0, 1s)
   spoon_out(tab, "Gravy", 5.0, 10.0, 400ms)
   tab.type("Line", "alpine")
@@ -322,58 +294,35 @@ test "a delivered plate appears beside the one that left the kitchen" {
 
 test "the ledger accounts for all of each sauce" {
   set_time_limit(10m)
-  tab = open_page()
+  tab = open_page(has_gpu: true)
+  tab.click("Fresh plate")
   tab.press("2")
   tab.press("w")
   point_at(tab, 0.0, 0.0)
   tab.pointer_down()
   tab.pointer_up()
   tab.click("Ledger")
-  wait(70ms)
+  wait_for_frame()
   expect tab.texts(css("tbody tr"))[..2]
     == ["Carrot purée 0.0 ml 75.0 ml 0.0 ml 75.0 ml", "Pea purée 7.1 ml 67.9 ml 0.0 ml 75.0 ml"]
 
   tab.click("Close")
   tab.press("ctrl+z")
-  wait(70ms)
+  wait_for_frame()
   expect tab.texts(css(".spoons .pea small")) == ["soft, 75.0 ml"]
-}
-
-type Pointer = mouse | finger
-
-// For a finger, the look has larger controls, so each test of the layout tries both.
-fn blank_tab_for(pointer: Pointer) -> BrowserTab {
-  tab = open_blank_tab()
-  if pointer == :finger { tab.add_touch_screen() }
-  tab
-}
-
-// These tests only read the page's words, so they do without a GPU.
-fn open_with_special(special: Str, pointer: Pointer = :mouse) -> BrowserTab {
-  tab = blank_tab_for(pointer)
-  tab.resize(960, 640)
-  tab.set_frame_rate(15)
-  tab.visit("/")
-  tab.click("Specials")
-  tab.click(special)
-  wait(70ms)
-  tab
-}
-
-fn wait_for_chef(tab: BrowserTab) {
-  expect becomes_true(40s, () => not tab.has_text(css(".hint"), "The chef is plating"))
 }
 
 test "the order is ticked off as it's filled, and a dish that holds earns three stars" {
   set_time_limit(10m)
-  tab = open_with_special("Sunflower")
+  tab = open_page()
+  ask_for_special(tab, "Sunflower")
   expect tab.texts(css(".order li"))
     == ["Pea purée, 0.0 of 12 ml", "Butter, 0.0 of 3 ml", "A warmed plate"]
   expect tab.texts(css(".order .met")) == ["A warmed plate"]
   wait_for_chef(tab)
   expect tab.count(css(".order .met")) == 3
   tab.click("Cold")
-  wait(70ms)
+  wait_for_frame()
   expect tab.texts(css(".order .met")) == ["Pea purée, 13.7 of 12 ml", "Butter, 3.9 of 3 ml"]
 
   tab.click("Warm")
@@ -384,13 +333,14 @@ test "the order is ticked off as it's filled, and a dish that holds earns three 
   expect tab.name_of(css(".stars")) == "3 of 3 stars" and tab.count(css(".stars .earned")) == 3
 
   tab.click("Touch it up")
-  wait(70ms)
+  wait_for_frame()
   expect tab.count(css(".order .met")) == 3
 }
 
 test "the bill and the ledger show a spill, and the next plate has none" {
   set_time_limit(10m)
-  tab = open_with_special("Tempting fate")
+  tab = open_page()
+  ask_for_special(tab, "Tempting fate")
   wait_for_chef(tab)
   tab.press("o")
   wait(26s)
@@ -410,19 +360,15 @@ test "the bill and the ledger show a spill, and the next plate has none" {
   tab.click("Close")
   tab.click("Next plate")
   tab.click("Ledger")
-  wait(70ms)
+  wait_for_frame()
   expect tab.texts(css("tbody tr")).count(row => row.ends_with(" 0.0 ml 75.0 ml 0.0 ml 75.0 ml"))
     == 7
 }
 
-// A row's plate, spoon, cloth and total, in tenths of a milliliter.
-fn figures_in(row: Str) -> List<Int> {
-  row.replace("a drop", "0.0").replace(".", "").words().list().filter_map(word => word.to_int())
-}
-
 test "each row of the ledger adds up, all through a ride that spills" {
   set_time_limit(10m)
-  tab = open_with_special("Tempting fate")
+  tab = open_page()
+  ask_for_special(tab, "Tempting fate")
   wait_for_chef(tab)
   tab.press("o")
   tab.click("Ledger")
@@ -444,16 +390,14 @@ fn hold(tab: BrowserTab, key: Str, time: Duration) {
 }
 
 // The plate is the first thing that Tab reaches.
-fn open_with_keyboard() -> BrowserTab {
-  tab = open_tab("/")
-  tab.set_frame_rate(15)
+fn go_to_fresh_plate(tab: BrowserTab) {
   for key in ["f", "1", "tab"] { tab.press(key) }
-  tab
 }
 
 test "an order can be filled with the keyboard alone" {
   set_time_limit(10m)
-  tab = open_with_keyboard()
+  tab = open_page()
+  go_to_fresh_plate(tab)
   tab.press("s")
   for (sauce, arrow) in [("1", "left"), ("2", "right"), ("3", "down")] {
     tab.press(sauce)
@@ -468,7 +412,8 @@ test "an order can be filled with the keyboard alone" {
 // Only a stroke that makes a difference to the dish leaves nothing to redo.
 test "every utensil works from the keyboard, in every direction" {
   set_time_limit(10m)
-  tab = open_with_keyboard()
+  tab = open_page()
+  go_to_fresh_plate(tab)
   tab.press("s")
   tab.press("5")
   hold(tab, "space", 1s)
@@ -478,7 +423,7 @@ test "every utensil works from the keyboard, in every direction" {
     for (arrow, back) in [("left", "right"), ("right", "left"), ("up", "down"), ("down", "up")] {
       tab.press("f")
       tab.press("ctrl+z")
-      wait(70ms)
+      wait_for_frame()
       expect tab.is_enabled("Redo")
 
       tab.key_down("space")
@@ -493,11 +438,11 @@ test "every utensil works from the keyboard, in every direction" {
 
 test "the arrows take over from the chef, and draw the way that they point" {
   set_time_limit(10m)
-  tab = open_with_chef()
+  tab = open_page(has_gpu: true)
   tab.press("tab")
-  expect tab.has_text(css(".hint"), "The chef is plating") and tab.is_visible(css(".keys"))
+  expect is_chef_plating(tab) and tab.is_visible(css(".keys"))
   hold(tab, "up", 660ms)
-  expect not tab.has_text(css(".hint"), "The chef is plating")
+  expect not is_chef_plating(tab)
 
   for key in ["f", "s", "3"] { tab.press(key) }
   tab.key_down("space")
@@ -513,7 +458,7 @@ test "the arrows take over from the chef, and draw the way that they point" {
 
 test "Tip marks where the hand is, and the plate stays level until it's pressed" {
   set_time_limit(10m)
-  tab = open_with_chef()
+  tab = open_page(has_gpu: true)
   for key in ["f", "t", "tab"] { tab.press(key) }
   hold(tab, "right", 1s)
   look(tab)
@@ -524,13 +469,14 @@ test "Tip marks where the hand is, and the plate stays level until it's pressed"
 
 test "keys that are still down when the focus leaves the plate stop pouring" {
   set_time_limit(10m)
-  tab = open_with_keyboard()
+  tab = open_page()
+  go_to_fresh_plate(tab)
   tab.press("s")
   tab.key_down("space")
   tab.key_down("right")
   wait(300ms)
   tab.press("tab")
-  wait(70ms)
+  wait_for_frame()
   left = tab.texts(css(".spoons .carrot small"))
   wait(1s)
   expect left != ["stiff, 75.0 ml"] and tab.texts(css(".spoons .carrot small")) == left
@@ -538,7 +484,8 @@ test "keys that are still down when the focus leaves the plate stop pouring" {
 
 test "a mouse that's jogged doesn't drag the keyboard's stroke, or end it" {
   set_time_limit(10m)
-  tab = open_with_keyboard()
+  tab = open_page()
+  go_to_fresh_plate(tab)
   tab.press("s")
   hold(tab, "space", 1s)
   undisturbed = tab.texts(css(".spoons .carrot small"))
@@ -554,7 +501,7 @@ test "a mouse that's jogged doesn't drag the keyboard's stroke, or end it" {
 
 test "the help explains the stars, and lists the keys" {
   set_time_limit(10m)
-  tab = open_tab("/")
+  tab = open_page()
   tab.click("How to play")
   expect tab.has_text(css("dialog"), "one for a clean tablecloth")
     and tab.has_text(css("dialog dl"), "Skewer")
@@ -564,7 +511,8 @@ test "the help explains the stars, and lists the keys" {
 
 test "on a phone, the controls fit and a finger plates" {
   set_time_limit(10m)
-  tab = open_page()
+  tab = open_page(has_gpu: true)
+  tab.click("Fresh plate")
   tab.resize(390, 760)
   for target in ["Butter", "Mirror", "Tip", "Send it out", "Specials", css("#plate")] {
     box = tab.bounding_box(target)
@@ -589,7 +537,7 @@ test "on a phone, the controls fit and a finger plates" {
 
 test "on a phone that's held sideways, the slip doesn't cover Tip" {
   set_time_limit(10m)
-  tab = open_tab("/")
+  tab = open_page()
   tab.resize(667, 375)
   expect not tab.bounding_box("Tip").overlaps(tab.bounding_box(css(".ticket")))
 }
@@ -628,10 +576,11 @@ fn windows_that_dont_fit(tab: BrowserTab) -> List<(Int, Int)> {
 
 test "in any window from a small phone's up, nothing is covered or cut off" {
   set_time_limit(10m)
-  tab = open_with_special("Tempting fate", pointer: each(Pointer.all))
+  tab = open_page(pointer: each(Pointer.all))
+  ask_for_special(tab, "Tempting fate")
   expect windows_that_dont_fit(tab) == []
   tab.press("o")
-  wait(70ms)
+  wait_for_frame()
   expect tab.is_visible("Take it back") and windows_that_dont_fit(tab) == []
   wait(26s)
   expect tab.is_visible("Touch it up") and windows_that_dont_fit(tab) == []
@@ -639,7 +588,8 @@ test "in any window from a small phone's up, nothing is covered or cut off" {
 
 test "the dish is still there after the browser takes the GPU away" {
   set_time_limit(10m)
-  tab = open_page()
+  tab = open_page(has_gpu: true)
+  tab.click("Fresh plate")
   spoon_out(tab, "Beet gel", 0.0, 0.0)
   point_at(tab, 60.0, 50.0)
   tab.lose_gpu(missing_for: 1s)
@@ -650,27 +600,10 @@ test "the dish is still there after the browser takes the GPU away" {
 
 // ## Keeping the design
 
-fn open_without_gpu() -> BrowserTab {
-  tab = open_blank_tab()
-  tab.resize(960, 640)
-  tab.set_frame_rate(15)
-  tab.visit("/")
-  tab
-}
-
-fn ledger_of(tab: BrowserTab) -> List<Text> {
-  tab.click("Ledger")
-  wait(70ms)
-  rows = tab.texts(css("tbody tr"))
-  tab.click("Close")
-  rows
-}
-
-fn is_chef_plating(tab: BrowserTab) -> Bool { tab.has_text(css(".hint"), "The chef is plating") }
-
 test "a reload brings back the heap, the warmth and the line, and so does a second" {
   set_time_limit(10m)
-  tab = open_page()
+  tab = open_page(has_gpu: true)
+  tab.click("Fresh plate")
   spoon_out(tab, "Carrot purée", -20.0, 10.0, 1s)
   tab.click("Warm")
   tab.type("Line", "alpine")
@@ -740,7 +673,7 @@ fn make_change(tab: BrowserTab, change: Change) {
 
 test "whatever the player did last, a reload shows the design as they left it" {
   set_time_limit(10m)
-  tab = open_without_gpu()
+  tab = open_page()
   tab.click("Fresh plate")
   var last = design_shown(tab)
   for change in Change.all {
@@ -755,7 +688,8 @@ test "whatever the player did last, a reload shows the design as they left it" {
 
 test "a dish that was riding or delivered comes back as it left the kitchen" {
   set_time_limit(10m)
-  tab = open_with_special("Crater lake")
+  tab = open_page()
+  ask_for_special(tab, "Crater lake")
   wait_for_chef(tab)
   tab.click("Send it out")
   first_sent = tab.stored(:local, "design")
@@ -777,7 +711,7 @@ test "a dish that was riding or delivered comes back as it left the kitchen" {
 
 test "a stain is kept too, and a fresh plate at table 1 opens on the chef" {
   set_time_limit(10m)
-  tab = open_without_gpu()
+  tab = open_page()
   for key in ["f", "1", "w"] { tab.press(key) }
   point_at(tab, 45.0, 0.0)
   tab.pointer_down()
@@ -799,21 +733,11 @@ test "a stain is kept too, and a fresh plate at table 1 opens on the chef" {
   expect tab.has_text(css(".hint"), "The chef is plating “Two comets”")
 }
 
-fn dot_beet(tab: BrowserTab, x: F64) {
-  for key in ["3", "d"] { tab.press(key) }
-  point_at(tab, x, 0.0)
-  tab.pointer_down()
-  tab.pointer_up()
-}
-
-// The ledger's figure for each sauce on the plate, in tenths of a milliliter.
-fn plated_in(tab: BrowserTab) -> List<Int> { ledger_of(tab).map(row => figures_in(row)[0]) }
-
 test "the chef's plates in one tab don't replace the player's from another" {
   set_time_limit(10m)
-  (first, second) = (open_without_gpu(), open_without_gpu())
+  (first, second) = (open_page(), open_page())
   second.click("Fresh plate")
-  dot_beet(second, 0.0)
+  tap_dot(second, "Beet gel", 0.0, 0.0)
   wait(45s)
   expect first.has_text(css(".hint"), "The chef is plating “Crater lake”")
   first.reload()
@@ -822,13 +746,13 @@ test "the chef's plates in one tab don't replace the player's from another" {
 
 test "of two tabs' designs the later is kept, and neither plate changes" {
   set_time_limit(10m)
-  (first, second) = (open_without_gpu(), open_without_gpu())
+  (first, second) = (open_page(), open_page())
   for tab in [first, second] { tab.click("Fresh plate") }
 
   // This tab is hidden before its next frame, and comes back after the other has plated.
-  dot_beet(first, 0.0)
+  tap_dot(first, "Beet gel", 0.0, 0.0)
   first.hide()
-  for x in [-20.0, 20.0] { dot_beet(second, x) }
+  for x in [-20.0, 20.0] { tap_dot(second, "Beet gel", x, 0.0) }
   wait(1s)
   first.show()
   wait(1s)
@@ -843,9 +767,7 @@ test "a plate with all seven spoons on it comes back cell for cell" {
   set_time_limit(10m)
   var emptied = Dish()
   for at, sauce in Sauce.all { lay_disc(edit emptied, sauce, at * 6 - 18, 0, 47, 1400) }
-  tab = open_blank_tab()
-  tab.store(:local, "design", Kept { dish: emptied, warmth: :hot, table: 4 }.write())
-  tab.visit("/")
+  tab = open_at(4, emptied, :hot)
   wait(500ms)
   tab.press("o")
   text = tab.stored(:local, "design") else panic("nothing is stored")
@@ -857,12 +779,9 @@ test "a plate with all seven spoons on it comes back cell for cell" {
   wait(200ms)
   tab.reload()
   tab.press("o")
-  wait(20ms)
+  wait_for_frame()
   expect tab.is_visible("Take it back") and tab.stored(:local, "design") == text
 }
-
-const unreadable = "The last design couldn't be brought back."
-const unstored = "This design won't outlast a reload, since the browser won't store it."
 
 type Damage = cut_off | other_text | one_more_gravy
 
@@ -881,19 +800,19 @@ fn damaged(text: Str, damage: Damage) -> Text {
 
 test "a damaged design isn't used, the page says so, and the next is kept as usual" {
   set_time_limit(10m)
-  tab = open_without_gpu()
+  tab = open_page()
   tab.click("Fresh plate")
-  dot_beet(tab, 0.0)
+  tap_dot(tab, "Beet gel", 0.0, 0.0)
   for damage in Damage.all {
     text = damaged(tab.stored(:local, "design") else panic("nothing is stored"), damage)
     tab.store(:local, "design", text)
     tab.reload()
     wait(1s)
-    expect is_chef_plating(tab) and tab.texts(css(".notice")) == [unreadable]
+    expect is_chef_plating(tab) and tab.texts(css(".notice")) == [design_unreadable]
     expect tab.stored(:local, "design") == text
 
     tab.click("Fresh plate")
-    dot_beet(tab, 0.0)
+    tap_dot(tab, "Beet gel", 0.0, 0.0)
     expect tab.count(css(".notice")) == 0
     tab.reload()
     expect plated_in(tab) == [0, 0, 2, 0, 0, 0, 0] and tab.count(css(".notice")) == 0
@@ -902,15 +821,15 @@ test "a damaged design isn't used, the page says so, and the next is kept as usu
 
 test "while the browser's storage is full, play goes on and the page says so" {
   set_time_limit(10m)
-  tab = open_without_gpu()
+  tab = open_page()
   expect tab.count(css(".notice")) == 0
   tab.set_storage_full(true)
   tab.click("Fresh plate")
-  dot_beet(tab, -20.0)
-  expect plated_in(tab)[2] == 2 and tab.texts(css(".notice")) == [unstored]
+  tap_dot(tab, "Beet gel", -20.0, 0.0)
+  expect plated_in(tab)[2] == 2 and tab.texts(css(".notice")) == [design_unstored]
 
   tab.set_storage_full(false)
-  dot_beet(tab, 20.0)
+  tap_dot(tab, "Beet gel", 20.0, 0.0)
   expect tab.count(css(".notice")) == 0
   tab.reload()
   expect plated_in(tab)[2] == 4
@@ -918,37 +837,14 @@ test "while the browser's storage is full, play goes on and the page says so" {
 
 test "in any window, neither notice covers the plate or a control" {
   set_time_limit(10m)
-  tab = blank_tab_for(each(Pointer.all))
-  tab.set_frame_rate(15)
-  tab.store(:local, "design", "")
-  tab.visit("/")
-  expect tab.is_visible(unreadable) and windows_that_dont_fit(tab) == []
+  tab = open_page(pointer: each(Pointer.all), stored: [("design", "")])
+  expect tab.is_visible(design_unreadable) and windows_that_dont_fit(tab) == []
   tab.set_storage_full(true)
   tab.press("f")
-  expect tab.is_visible(unstored) and windows_that_dont_fit(tab) == []
+  expect tab.is_visible(design_unstored) and windows_that_dont_fit(tab) == []
 }
 
 // ## The nine tables
-
-// Pouring an exact amount by pointer is slow in a test, so these start from a stored plate.
-fn open_at(
-  table: Table,
-  dish: Dish,
-  warmth: Warmth = :cold,
-  pointer: Pointer = :mouse,
-) -> BrowserTab {
-  tab = blank_tab_for(pointer)
-  tab.resize(960, 640)
-  tab.set_frame_rate(15)
-  tab.store(:local, "design", Kept { dish, warmth, table }.write())
-  tab.visit("/")
-  tab
-}
-
-fn send_out(tab: BrowserTab) {
-  tab.click("Send it out")
-  expect becomes_true(30s, () => tab.is_visible("Touch it up"))
-}
 
 // It has a dot of every sauce on the rim, with the three liquids in one cell.
 fn worst_dish() -> Dish {
@@ -986,7 +882,7 @@ test "the slip shows each amount and wish, and the bill names all that was short
   expect windows_that_dont_fit(tab) == []
 
   tab.click("Next plate")
-  wait(70ms)
+  wait_for_frame()
   expect tab.texts(css(".order .met")) == ["Cream, gravy and oil kept apart", "A clean rim"]
 }
 
@@ -1041,7 +937,7 @@ test "on a phone, the plate stays where it is as the slip's figures grow" {
   widths = List.filled_by(12, k => 320 + k * 10)
   plate_at = widths.map(width => plate_in_window(tab, width))
   tab.press("f")
-  wait(70ms)
+  wait_for_frame()
   expect widths.map(width => plate_in_window(tab, width)) == plate_at
 }
 
@@ -1058,16 +954,6 @@ const entry_unreadable = "A guest book entry couldn't be brought back."
 
 const entry_unstored =
   "A guest book entry won't outlast a reload, since the browser won't store it."
-
-fn reception_in(tab: BrowserTab) -> Text { tab.texts(css(".reception")).join("") }
-
-fn stored_entry(tab: BrowserTab, table: Table) -> Entry? {
-  Entry.read(try tab.stored(:local, "book/{table}"), table)
-}
-
-fn store_entry(tab: BrowserTab, entry: Entry, is_heard: Bool = true) {
-  tab.store(:local, "book/{entry.table()}", entry.write(), is_heard: is_heard)
-}
 
 // Nothing here moves, so it earns two stars and 100% at any table.
 fn dot_of_beet() -> Dish {
@@ -1120,14 +1006,13 @@ test "an entry that storage had no room for is stored along with the next" {
   tab.set_storage_full(true)
   send_out(tab)
   expect reception_in(tab) == entered and stored_entry(tab, 2) is none
-  expect tab.texts(css(".notice"))
-    == ["This design and a guest book entry won't outlast a reload. The browser won't store them."]
+  expect tab.texts(css(".notice")) == [both_unstored]
   expect windows_that_dont_fit(tab) == []
 
   tab.set_storage_full(false)
   tab.click("Touch it up")
   tab.type("Line", "coast")
-  wait(70ms)
+  wait_for_frame()
   expect tab.texts(css(".notice")) == [entry_unstored]
   send_out(tab)
   expect tab.count(css(".notice")) == 0
@@ -1136,9 +1021,7 @@ test "an entry that storage had no room for is stored along with the next" {
 
 test "one notice tells of a damaged design and a damaged entry, until the player's next change" {
   set_time_limit(10m)
-  tab = open_blank_tab()
-  for key in ["design", "book/9"] { tab.store(:local, key, "") }
-  tab.visit("/")
+  tab = open_page(stored: [("design", ""), ("book/9", "")])
   expect tab.texts(css(".notice"))
     == ["The last design and a guest book entry couldn't be brought back."]
   tab.press("f")
@@ -1146,28 +1029,6 @@ test "one notice tells of a damaged design and a damaged entry, until the player
   tab.reload()
   expect tab.texts(css(".notice")) == [entry_unreadable]
 }
-
-// The total, and then each table's entry.
-fn book_in(tab: BrowserTab) -> List<Text> {
-  tab.click("Guest book")
-  var stars = tab.texts(css(".book .total"))
-  for table in 1..=9 {
-    row = ".book tbody tr:nth-child({table})"
-    if tab.count(css("{row} .stars")) == 0 { continue }
-    words = tab.texts(css("{row} .best")).join("").replace("★", "").replace("☆", "")
-    stars.push("{table}: {tab.name_of(css("{row} .stars"))}, {words.trim()}")
-  }
-
-  tab.click("Close")
-  stars
-}
-
-fn choose_in_book(tab: BrowserTab, button: Str) {
-  tab.click("Guest book")
-  tab.click(button)
-}
-
-fn stored_design(tab: BrowserTab) -> Kept? { Kept.read(try tab.stored(:local, "design")) }
 
 test "an empty book lists the nine orders, and any of them can be taken" {
   set_time_limit(10m)
@@ -1203,7 +1064,7 @@ fn name_in_picture(tab: BrowserTab, table: Table, x: F64) -> Text {
 
 test "the book shows each entry's own plate, after a better one comes and the GPU is lost" {
   set_time_limit(10m)
-  tab = open_with_chef()
+  tab = open_page(has_gpu: true)
   store_entry(tab, entry_with_design(Kept { dish: disc_of(:carrot, -22), warmth: :cold, table: 1 }))
   store_entry(tab, entry_with_design(Kept { dish: disc_of(:pea, 22), warmth: :cold, table: 2 }))
   tab.set_gpu_drawing(true)
@@ -1215,21 +1076,12 @@ test "the book shows each entry's own plate, after a better one comes and the GP
     tab,
     entry_with_design(Kept { dish: disc_of(:carrot, 22), warmth: :cold, table: 1 }, held: 81),
   )
-  wait(70ms)
+  wait_for_frame()
   expect [-22.0, 22.0].map(x => name_in_picture(tab, 1, x)) == ["china", "carrot"]
 
   tab.lose_gpu(missing_for: 1s)
   wait(2200ms)
   expect [-22.0, 22.0].map(x => name_in_picture(tab, 2, x)) == ["china", "green"]
-}
-
-fn tab_to(tab: BrowserTab, target: Str) {
-  for _ in 0..40 {
-    if tab.is_focused(target) { return }
-    tab.press("tab")
-  }
-
-  panic("Tab never reaches {target}")
 }
 
 fn choose_by_keyboard(tab: BrowserTab, button: Str) {
@@ -1245,7 +1097,7 @@ test "by keyboard, an entry is plated again, undone, sent out and taken back for
   tab = open_at(1, dot_of_beet())
   store_entry(tab, entry_with_design(sent, stars: 1))
   choose_by_keyboard(tab, "Plate it again for table 6")
-  wait(70ms)
+  wait_for_frame()
   expect stored_design(tab) == sent and tab.count(css("dialog")) == 0
   expect tab.value("Line") == "coast" and tab.attribute("Hot", "aria-pressed") == "true"
 
@@ -1266,13 +1118,8 @@ test "by keyboard, an entry is plated again, undone, sent out and taken back for
 
 test "in any window, the book is on the screen and none of it is cut off at the side" {
   set_time_limit(10m)
-  tab = blank_tab_for(each(Pointer.all))
-  tab.add_gpu()
-  tab.set_frame_rate(15)
-  for table in [3, 9] { store_entry(tab, entry_with_score(table, 3, 100)) }
-  tab.store(:local, "book/8", "")
-  tab.visit("/")
-  tab.set_gpu_drawing(false)
+  entries = [3, 9].map(table => ("book/{table}", entry_with_score(table, 3, 100).write()))
+  tab = open_page(pointer: each(Pointer.all), has_gpu: true, stored: entries + [("book/8", "")])
   tab.click("Guest book")
   for long in [568, 620, 667, 740, 800, 844, 881, 1024, 1440] {
     for short in [320, 375, 430, 521, 601, 768] {
@@ -1295,16 +1142,6 @@ test "in any window, the book is on the screen and none of it is cut off at the 
   }
 }
 
-fn reopen_on(tab: BrowserTab, table: Table, dish: Dish) {
-  tab.store(:local, "design", Kept { dish, warmth: :cold, table }.write())
-  tab.reload()
-}
-
-fn table_in(tab: BrowserTab) -> Text {
-  wait(70ms)
-  tab.texts(css("h2")).join("").cut(':').0
-}
-
 test "table 2's entry stays for a worse dish and goes for a better, and the next plate is table 3's" {
   set_time_limit(10m)
   tab = open_at(2, cream_and_oil(20.0).dish)
@@ -1317,13 +1154,13 @@ test "table 2's entry stays for a worse dish and goes for a better, and the next
   tab.click("Next plate")
   expect table_in(tab) == "Table 2"
 
-  reopen_on(tab, 2, cream_and_oil(5.0).dish)
+  reopen_at(tab, 2, cream_and_oil(5.0).dish)
   send_out(tab)
   expect tab.name_of(css(".stars")) == "1 of 3 stars"
   expect tab.texts(css(".checks small")) == ["Unmet: cream, gravy and oil kept apart"]
   expect reception_in(tab) == outdone and book_in(tab) == first_book
 
-  reopen_on(tab, 2, cream_and_oil(20.0, has_rings: true).dish)
+  reopen_at(tab, 2, cream_and_oil(20.0, has_rings: true).dish)
   wait(2s)
   send_out(tab)
   expect reception_in(tab) == entered
@@ -1357,11 +1194,10 @@ fn plate_three_heaps(tab: BrowserTab) {
 test "the chef's plate is never entered, touched up, reloaded or undone, and the player's is" {
   set_time_limit(20m)
   tab = open_at(9, dot_of_beet())
-  tab.click("Specials")
-  tab.click("Two comets")
+  ask_for_special(tab, "Two comets")
   expect table_in(tab) == "Table 1"
   wait_for_chef(tab)
-  dot_beet(tab, 48.0)
+  tap_dot(tab, "Beet gel", 48.0, 0.0)
   for round in 0..3 {
     if round > 0 {
       tab.click(if round == 1 { "Touch it up" } else { "Next plate" })
@@ -1443,9 +1279,7 @@ test "a damaged entry costs nothing else, and nor does one that storage has no r
 // A dish that's sent before the page's first frame is kept again exactly as it opened.
 test "a design from before there were tables opens as the player's, at table 4, with no notice" {
   set_time_limit(10m)
-  tab = open_blank_tab()
-  tab.store(:local, "design", sample_before_tables)
-  tab.visit("/")
+  tab = open_page(stored: [("design", sample_before_tables)])
   expect tab.texts(css("h2")) == ["Table 4: Captain Reyes would like"]
   expect tab.count(css(".notice")) == 0
   tab.press("o")
@@ -1454,13 +1288,6 @@ test "a design from before there were tables opens as the player's, at table 4, 
 }
 
 // ## The mirror
-
-fn tap_dot(tab: BrowserTab, sauce: Str, x: F64, y: F64) {
-  for button in [sauce, "Dot"] { tab.click(button) }
-  point_at(tab, x, y)
-  tab.pointer_down()
-  tab.pointer_up()
-}
 
 // What shows where the dot of beet is tapped, opposite that, and where the dot of pea is.
 fn dots_shown(tab: BrowserTab) -> List<Text> {
@@ -1473,7 +1300,8 @@ fn dots_shown(tab: BrowserTab) -> List<Text> {
 
 test "Mirror draws the right half to match, and that's undone, redone and reloaded" {
   set_time_limit(10m)
-  tab = open_page()
+  tab = open_page(has_gpu: true)
+  tab.click("Fresh plate")
   tap_dot(tab, "Beet gel", -20.0, -10.0)
   tap_dot(tab, "Pea purée", 25.0, 5.0)
   tab.click("Mirror")
@@ -1488,7 +1316,7 @@ test "Mirror draws the right half to match, and that's undone, redone and reload
 
 test "M ends a stroke, and does nothing on the ride or once the bill has come" {
   set_time_limit(10m)
-  tab = open_without_gpu()
+  tab = open_page()
   for key in ["f", "1", "s"] { tab.press(key) }
   point_at(tab, -20.0, 0.0)
   tab.pointer_down()
@@ -1519,7 +1347,7 @@ test "however long M is held over running gravy, one undo brings back the design
   tab = open_at(1, dish)
   tab.key_down("m")
   for _ in 0..5 {
-    wait(70ms)
+    wait_for_frame()
     tab.key_repeat("m")
   }
 
@@ -1552,7 +1380,7 @@ test "a mirror that needs more sauce than there is says so, and works once some 
 
 test "the utensils share a row with Mirror wherever they did with Undo and Redo alone" {
   set_time_limit(10m)
-  tab = open_without_gpu()
+  tab = open_page()
   for (width, height) in [(375, 667), (390, 760), (412, 800), (620, 320), (640, 360), (881, 601)] {
     tab.resize(width, height)
     is_one_row = (tab.bounding_box("Mirror").y - tab.bounding_box("Tip").y).abs() < 4.0
@@ -1578,7 +1406,7 @@ test "a plate of traces earns what a bare one does, though the ledger shows them
   expect ledger_of(tab)[..2]
     == ["Carrot purée a drop 75.0 ml 0.0 ml 75.0 ml", "Pea purée a drop 75.0 ml 0.0 ml 75.0 ml"]
 
-  reopen_on(tab, 1, specks(1250, 1249))
+  reopen_at(tab, 1, specks(1250, 1249))
   send_out(tab)
   expect tab.texts(css(".outcomes li")) == ["Carrot purée 100%"]
   expect book_in(tab) == ["2 of 27 stars", "1: 2 of 3 stars, 100% in place"]
@@ -1590,21 +1418,16 @@ test "the slip overlooks a trace, and an entry that a trace once earned stays in
   expect tab.texts(css(".order .met")) == ["No purée"]
   design = Kept { dish: specks(12, 0), warmth: :cold, table: 1 }
   store_entry(tab, entry_with_design(design, stars: 2, held: 100))
-  reopen_on(tab, 3, specks(1249, 1250))
+  reopen_at(tab, 3, specks(1249, 1250))
   expect tab.count(css(".order .met")) == 0
   expect book_in(tab) == ["2 of 27 stars", "1: 2 of 3 stars, 100% in place"]
 }
 
 // ## Double clicks
 
-// The swoosh is picked, with carrot, so any press on the plate shows.
-fn open_bare(pointer: Pointer, width: Int, height: Int) -> BrowserTab {
-  tab = blank_tab_for(pointer)
-  tab.resize(width, height)
-  tab.set_frame_rate(15)
-  tab.visit("/")
+// This also picks the swoosh, with carrot, so that any press on the plate shows.
+fn clear_plate(tab: BrowserTab) {
   for key in ["f", "1", "w"] { tab.press(key) }
-  tab
 }
 
 fn middle_of(box: BoundingBox) -> (F64, F64) { (box.x + box.width / 2.0, box.y + box.height / 2.0) }
@@ -1634,7 +1457,8 @@ fn double_press(tab: BrowserTab, pointer: Pointer, button: Str) {
 
 test "a double click on 'Plate it again' brings back the entry and nothing more" {
   set_time_limit(10m)
-  tab = open_bare(:mouse, 1920, 1080)
+  tab = open_page(window: (1920, 1080))
+  clear_plate(tab)
   design = Kept { dish: dot_of_beet(), warmth: :cold, table: 3 }
   store_entry(tab, entry_with_design(design))
   tab.reload()
@@ -1646,7 +1470,8 @@ test "a double click on 'Plate it again' brings back the entry and nothing more"
 test "a double click or tap on 'Take the order' leaves the plate bare" {
   set_time_limit(10m)
   (pointer, width, height) = each((Pointer.mouse, 1920, 1080), (:finger, 390, 760))
-  tab = open_bare(pointer, width, height)
+  tab = open_page(pointer: pointer, window: (width, height))
+  clear_plate(tab)
   for table in reverse 1..=9 {
     tab.click("Guest book")
     double_press(tab, pointer, "Take the order at table {table}")
@@ -1658,8 +1483,9 @@ fn beet_kept(tab: BrowserTab) -> Int { stored_design(tab)?.dish.tally(:beet).pla
 
 test "a double click on the ledger's 'Close' keeps Redo, and a second later quick taps work" {
   set_time_limit(10m)
-  tab = open_bare(:mouse, 1920, 1080)
-  dot_beet(tab, 0.0)
+  tab = open_page(window: (1920, 1080))
+  clear_plate(tab)
+  tap_dot(tab, "Beet gel", 0.0, 0.0)
   for button in ["Undo", "Ledger"] { tab.click(button) }
   close = middle_of(tab.bounding_box("Close"))
   double_press(tab, :mouse, "Close")
@@ -1678,7 +1504,8 @@ test "a double click on the ledger's 'Close' keeps Redo, and a second later quic
 test "a click on the plate that closes the menu of lines uses no utensil" {
   set_time_limit(10m)
   pointer = each(Pointer.all)
-  tab = open_bare(pointer, 1280, 800)
+  tab = open_page(pointer: pointer, window: (1280, 800))
+  clear_plate(tab)
   for at in [middle_of(tab.bounding_box("Line")), place(tab, 0.0, 0.0)] {
     press_at(tab, pointer, at)
     wait(1s)
@@ -1696,7 +1523,8 @@ type Ending = picked | picked_and_moved_away | escaped
 test "just after the menu of lines closes, only a press that could be a second half is ignored" {
   set_time_limit(10m)
   ending = each(Ending.all)
-  tab = open_bare(:mouse, 1280, 800)
+  tab = open_page(window: (1280, 800))
+  clear_plate(tab)
   tab.click("Line")
   wait(1s)
   if ending == :escaped { tab.press("escape") } else { tab.focus("Hot") }
@@ -1708,7 +1536,8 @@ test "just after the menu of lines closes, only a press that could be a second h
 
 test "just after a click closes a sheet, a press elsewhere or a key works as usual" {
   set_time_limit(10m)
-  tab = open_bare(:mouse, 1920, 1080)
+  tab = open_page(window: (1920, 1080))
+  clear_plate(tab)
   tab.click("Ledger")
   double_press(tab, :mouse, "Close")
   tab.press_in("Hot", "enter")
@@ -1725,7 +1554,8 @@ fn state_of(tab: BrowserTab) -> (List<Text>, Text?) {
 test "wherever a press closes a sheet or a menu, it uses no utensil, and a second does nothing" {
   set_time_limit(20m)
   (pointer, width, height) = each((Pointer.mouse, 1920, 1080), (:finger, 390, 760))
-  tab = open_bare(pointer, width, height)
+  tab = open_page(pointer: pointer, window: (width, height))
+  clear_plate(tab)
   beneath = [css("#plate"), "Gravy", "Scoop", "Hot", "Send it out", "Specials", "Guest book"]
   places = beneath.map(target => middle_of(tab.bounding_box(target)))
   for (opener, closer) in [
@@ -1752,7 +1582,7 @@ test "wherever a press closes a sheet or a menu, it uses no utensil, and a secon
 
         // A hand shakes a little.
         press_at(tab, pointer, (at.0 + 3.0, at.1 - 3.0))
-        wait(70ms)
+        wait_for_frame()
         expect (opener, round, state_of(tab)) == (opener, round, once)
       }
 
@@ -1767,7 +1597,8 @@ test "wherever a press closes a sheet or a menu, it uses no utensil, and a secon
 
 test "on a small tablet that's held sideways, the utensils and the hint are in view" {
   set_time_limit(10m)
-  tab = open_bare(:finger, 962, 601)
+  tab = open_page(pointer: :finger, window: (962, 601))
+  clear_plate(tab)
   for (width, height) in [(962, 601), (900, 700)] {
     expect (width, fits(tab, width, height), tab.is_visible(css(".hint"))) == (width, true, true)
   }
@@ -1775,13 +1606,16 @@ test "on a small tablet that's held sideways, the utensils and the hint are in v
 
 test "on the smallest touch screen, 'Send it out' is whole" {
   set_time_limit(10m)
-  expect is_in_view(open_bare(:finger, 320, 568), "Send it out")
+  tab = open_page(pointer: :finger, window: (320, 568))
+  clear_plate(tab)
+  expect is_in_view(tab, "Send it out")
 }
 
 test "on a touch screen that's held sideways, table 9's bill doesn't scroll sideways" {
   set_time_limit(10m)
-  tab = open_bare(:finger, 667, 375)
-  reopen_on(tab, 9, worst_dish())
+  tab = open_page(pointer: :finger, window: (667, 375))
+  clear_plate(tab)
+  reopen_at(tab, 9, worst_dish())
   send_out(tab)
   expect not tab.overflows_horizontally(css(".ticket"))
 }
@@ -1795,14 +1629,16 @@ fn shows_in_sheet(tab: BrowserTab, part: Str) -> Bool {
 
 test "on a phone, the help opens at its heading and its first paragraph" {
   set_time_limit(10m)
-  tab = open_bare(:finger, 390, 664)
+  tab = open_page(pointer: :finger, window: (390, 664))
+  clear_plate(tab)
   tab.click("How to play")
   expect shows_in_sheet(tab, "h2") and shows_in_sheet(tab, "p")
 }
 
 test "each button on the sill opens its sheet at the heading every time, and keys close it" {
   set_time_limit(10m)
-  tab = open_bare(each(Pointer.all), 1280, 800)
+  tab = open_page(pointer: each(Pointer.all), window: (1280, 800))
+  clear_plate(tab)
   for (width, height) in [(390, 664), (320, 568), (568, 320), (844, 390), (1366, 650)] {
     tab.resize(width, height)
     for nth in 1..=tab.count(css("#wall button")) {
