@@ -98,6 +98,12 @@ pub fn choose_in_book(tab: BrowserTab, button: Str) {
   tab.click(button)
 }
 
+pub fn hold(tab: BrowserTab, key: Str, time: Duration) {
+  tab.key_down(key)
+  wait(time)
+  tab.key_up(key)
+}
+
 pub fn tab_to(tab: BrowserTab, target: Str) {
   for _ in 0..40 {
     if tab.is_focused(target) { return }
