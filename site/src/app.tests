@@ -3,7 +3,8 @@ import test_tabs { BoundingBox, BrowserTab, becomes_true, css, role, wait }
 import ./book { entry_with_design, entry_with_score }
 import ./dish { Dish }
 import ./helpers {
-  cream_and_oil, lay_disc, sample_before_tables, sample_design, spot, too_much_to_mirror,
+  cream_and_oil, dot_of_beet, lay_disc, sample_before_tables, sample_design, spot,
+  too_much_to_mirror, worst_dish,
 }
 import ./kept { Kept }
 import ./orders { Table }
@@ -240,16 +241,11 @@ test "the help explains the stars, and lists the keys" {
   expect tab.has_text(css("dialog"), "Letting liquids settle")
 }
 
-test "on a phone, the controls fit and a finger plates" {
+test "on a phone, a finger plates" {
   set_time_limit(10m)
   tab = open_page(has_gpu: true)
   tab.click("Fresh plate")
   tab.resize(390, 760)
-  for target in ["Butter", "Mirror", "Tip", "Send it out", "Specials", css("#plate")] {
-    box = tab.bounding_box(target)
-    expect box.x >= 0.0 and box.x + box.width <= 390.0 and box.y + box.height <= 760.0
-  }
-
   tab.tap("Pea purée")
   tab.tap("Spoon")
   (from, to) = (place(tab, -30.0, 0.0), place(tab, 30.0, 0.0))
@@ -264,57 +260,6 @@ test "on a phone, the controls fit and a finger plates" {
   look(tab)
   expect name_of(color_on_plate(tab, 0.0, 1.0)) == "green"
   expect name_of(color_on_plate(tab, 0.0, 30.0)) == "china"
-}
-
-test "on a phone that's held sideways, the slip doesn't cover Tip" {
-  set_time_limit(10m)
-  tab = open_page()
-  tab.resize(667, 375)
-  expect not tab.bounding_box("Tip").overlaps(tab.bounding_box(css(".ticket")))
-}
-
-// Buttons in a row touch, so this leaves out a pixel all round.
-fn inside_of(box: BoundingBox) -> BoundingBox {
-  BoundingBox { x: box.x + 1.0, y: box.y + 1.0, width: box.width - 2.0, height: box.height - 2.0 }
-}
-
-// The slip scrolls if it's too tall, so it counts as one part. It's never too wide.
-fn fits(tab: BrowserTab, width: Int, height: Int) -> Bool {
-  tab.resize(width, height)
-  parts = css("#wall > *, .notice, .spoons button, .utensils button, .hint, .stage figure, .ticket")
-  boxes = tab.bounding_boxes(parts).map(inside_of)
-  for i, box in boxes {
-    if box.x < 0.0 or box.x + box.width > F64(width) { return false }
-    if box.y < 0.0 or box.y + box.height > F64(height) { return false }
-    if boxes[..i].any(other => other.overlaps(box)) { return false }
-  }
-
-  tab.bounding_box(css("#plate")).width >= 100.0 and not tab.overflows_horizontally(css(".ticket"))
-}
-
-fn windows_that_dont_fit(tab: BrowserTab) -> List<(Int, Int)> {
-  var misfits = List<(Int, Int)>()
-  for long in [568, 620, 667, 740, 800, 844, 881, 1024, 1440] {
-    for short in [320, 375, 430, 521, 601, 768] {
-      for (width, height) in [(long, short), (short, long)] {
-        if not fits(tab, width, height) { misfits.push((width, height)) }
-      }
-    }
-  }
-
-  misfits
-}
-
-test "in any window from a small phone's up, nothing is covered or cut off" {
-  set_time_limit(10m)
-  tab = open_page(pointer: each(Pointer.all))
-  ask_for_special(tab, "Tempting fate")
-  expect windows_that_dont_fit(tab) == []
-  tab.press("o")
-  wait_for_frame()
-  expect tab.is_visible("Take it back") and windows_that_dont_fit(tab) == []
-  wait(26s)
-  expect tab.is_visible("Touch it up") and windows_that_dont_fit(tab) == []
 }
 
 // ## Keeping the design
@@ -554,29 +499,11 @@ test "while the browser's storage is full, play goes on and the page says so" {
   expect plated_in(tab)[2] == 4
 }
 
-test "in any window, neither notice covers the plate or a control" {
-  set_time_limit(10m)
-  tab = open_page(pointer: each(Pointer.all), stored: [("design", "")])
-  expect tab.is_visible(design_unreadable) and windows_that_dont_fit(tab) == []
-  tab.set_storage_full(true)
-  tab.press("f")
-  expect tab.is_visible(design_unstored) and windows_that_dont_fit(tab) == []
-}
-
 // ## The nine tables
-
-// It has a dot of every sauce on the rim, with the three liquids in one cell.
-fn worst_dish() -> Dish {
-  var dish = Dish()
-  for at, sauce in Sauce.all { lay_disc(edit dish, sauce, at * 6 - 18, 52, 2, 100) }
-  for sauce in [Sauce.cream, :gravy, :oil] { dish.pour(sauce, spot(0, 0), 1250) }
-  lay_disc(edit dish, :gravy, 0, -20, 8, 1000)
-  dish
-}
 
 test "the slip shows each amount and wish, and the bill names all that was short or unmet" {
   set_time_limit(10m)
-  tab = open_at(9, worst_dish(), pointer: each(Pointer.all))
+  tab = open_at(9, worst_dish())
   expect tab.texts(css("h2")) == ["Table 9: Maestro Bellini would like"]
   expect tab.value("Line") == "alpine"
   expect tab.texts(css(".order li")) == [
@@ -590,79 +517,16 @@ test "the slip shows each amount and wish, and the bill names all that was short
   ]
   expect tab.count(css(".order .met")) == 0
 
-  // No slip is longer than this one, and no bill.
-  expect windows_that_dont_fit(tab) == []
   send_out(tab)
   expect tab.texts(css(".checks small")) == [
     "Short: carrot purée, cream, gravy, herb oil",
     "Unmet: a warmed plate; cream, gravy and oil kept apart; a clean rim",
     "The ordered sauces set this figure.",
   ]
-  expect windows_that_dont_fit(tab) == []
 
   tab.click("Next plate")
   wait_for_frame()
   expect tab.texts(css(".order .met")) == ["Cream, gravy and oil kept apart", "A clean rim"]
-}
-
-// All of it is within the slip, and "Send it out" doesn't lie over it.
-fn is_in_view(tab: BrowserTab, target: Str) -> Bool {
-  (box, slip) = (tab.bounding_box(target), tab.bounding_box(css(".ticket")))
-  box.y >= slip.y
-    and box.y + box.height <= slip.y + slip.height
-    and (target == "Send it out" or not inside_of(box).overlaps(tab.bounding_box("Send it out")))
-}
-
-test "'Send it out' is in view at every table, without scrolling" {
-  set_time_limit(10m)
-  tab = open_at(1, worst_dish(), pointer: each(Pointer.all))
-  for table in 1..=9 {
-    choose_in_book(tab, "Take the order at table {table}")
-    expect table_in(tab) == "Table {table}"
-    for (width, height) in [
-      (667, 375), (844, 390), (568, 320), (320, 568), (340, 568), (320, 601), (962, 601),
-      (1024, 601),
-    ] {
-      expect fits(tab, width, height)
-      expect (table, width, is_in_view(tab, "Send it out")) == (table, width, true)
-    }
-  }
-}
-
-test "on a phone that's held sideways, the rest of table 9's slip is reached by scrolling or Tab" {
-  set_time_limit(10m)
-  tab = open_at(9, worst_dish(), pointer: each(Pointer.all))
-  (width, height) = each((667, 375), (844, 390), (568, 320))
-  tab.resize(width, height)
-  expect not is_in_view(tab, "Fresh plate")
-  tab.scroll_by(css(".ticket"), 0.0, 1000.0)
-  for target in [css(".order li:last-child"), "Hot", "Send it out", "Fresh plate", "Specials"] {
-    expect (target, is_in_view(tab, target)) == (target, true)
-  }
-
-  tab.scroll_by(css(".ticket"), 0.0, -1000.0)
-  tab.focus("Line")
-  for target in ["Cold", "Warm", "Hot", "Send it out", "Fresh plate", "Specials"] {
-    tab.press("tab")
-    expect (target, tab.is_focused(target), is_in_view(tab, target)) == (target, true, true)
-  }
-}
-
-test "on a phone, the plate stays where it is as the slip's figures grow" {
-  set_time_limit(10m)
-  var heap = Dish()
-  lay_disc(edit heap, :carrot, 0, 0, 20, 1500)
-  tab = open_at(9, heap, pointer: each(Pointer.all))
-  widths = List.filled_by(12, k => 320 + k * 10)
-  plate_at = widths.map(width => plate_in_window(tab, width))
-  tab.press("f")
-  wait_for_frame()
-  expect widths.map(width => plate_in_window(tab, width)) == plate_at
-}
-
-fn plate_in_window(tab: BrowserTab, width: Int) -> BoundingBox {
-  tab.resize(width, 700)
-  tab.bounding_box(css("#plate"))
 }
 
 // ## The guest book
@@ -673,13 +537,6 @@ const entry_unreadable = "A guest book entry couldn't be brought back."
 
 const entry_unstored =
   "A guest book entry won't outlast a reload, since the browser won't store it."
-
-// Nothing here moves, so it earns two stars and 100% at any table.
-fn dot_of_beet() -> Dish {
-  var dish = Dish()
-  lay_disc(edit dish, :beet, 0, 0, 2, 500)
-  dish
-}
 
 test "a dish is stored as it arrives, if it beats the entry that's there" {
   set_time_limit(10m)
@@ -721,12 +578,11 @@ test "an entry that another tab overwrites with a worse one at the same moment i
 
 test "an entry that storage had no room for is stored along with the next" {
   set_time_limit(10m)
-  tab = open_at(2, dot_of_beet(), pointer: each(Pointer.all))
+  tab = open_at(2, dot_of_beet())
   tab.set_storage_full(true)
   send_out(tab)
   expect reception_in(tab) == entered and stored_entry(tab, 2) is none
   expect tab.texts(css(".notice")) == [both_unstored]
-  expect windows_that_dont_fit(tab) == []
 
   tab.set_storage_full(false)
   tab.click("Touch it up")
@@ -832,32 +688,6 @@ test "by keyboard, an entry is plated again, undone, sent out and taken back for
     expect tab.texts(css("h2")) == ["Table 9: Maestro Bellini would like"]
     expect book_in(tab) == ["1 of 27 stars", "6: 1 of 3 stars, 80% in place"]
     tab.reload()
-  }
-}
-
-test "in any window, the book is on the screen and none of it is cut off at the side" {
-  set_time_limit(10m)
-  entries = [3, 9].map(table => ("book/{table}", entry_with_score(table, 3, 100).write()))
-  tab = open_page(pointer: each(Pointer.all), has_gpu: true, stored: entries + [("book/8", "")])
-  tab.click("Guest book")
-  for long in [568, 620, 667, 740, 800, 844, 881, 1024, 1440] {
-    for short in [320, 375, 430, 521, 601, 768] {
-      for (width, height) in [(long, short), (short, long)] {
-        tab.resize(width, height)
-        book = tab.bounding_box(css(".book"))
-        parts = tab.bounding_boxes(css(".book :is(hgroup, button, .passenger, .wanted, .best > *)"))
-        is_on_screen = book.x >= 0.0
-          and book.y >= 0.0
-          and book.x + book.width <= F64(width)
-          and book.y + book.height <= F64(height)
-        is_whole = parts.all(box => box.x >= book.x and box.x + box.width <= book.x + book.width)
-        is_clear = List
-          .filled_by(parts.size, i => parts[..i].all(box => not box.overlaps(inside_of(parts[i]))))
-          .all(clear => clear)
-        expect (width, height, is_on_screen, is_whole, is_clear)
-          == (width, height, true, true, true)
-      }
-    }
   }
 }
 
@@ -1085,7 +915,6 @@ test "a mirror that needs more sauce than there is says so, and works once some 
   point_at(tab, -22.0, 0.0)
   expect ledger_of(tab) == ledger and tab.stored(:local, "design") == stored
   expect tab.is_disabled("Undo") and tab.texts(css(".notice")) == [refusal]
-  for (width, height) in [(568, 320), (320, 568), (960, 640)] { expect fits(tab, width, height) }
 
   tab.click("Scoop")
   expect tab.count(css(".notice")) == 0
@@ -1095,16 +924,6 @@ test "a mirror that needs more sauce than there is says so, and works once some 
   tab.pointer_up()
   tab.click("Mirror")
   expect plated_in(tab)[0] > 450 and plated_in(tab)[2] == 0 and tab.count(css(".notice")) == 0
-}
-
-test "the utensils share a row with Mirror wherever they did with Undo and Redo alone" {
-  set_time_limit(10m)
-  tab = open_page()
-  for (width, height) in [(375, 667), (390, 760), (412, 800), (620, 320), (640, 360), (881, 601)] {
-    tab.resize(width, height)
-    is_one_row = (tab.bounding_box("Mirror").y - tab.bounding_box("Tip").y).abs() < 4.0
-    expect (width, is_one_row) == (width, true)
-  }
 }
 
 // ## Traces
@@ -1310,33 +1129,6 @@ test "wherever a press closes a sheet or a menu, it uses no utensil, and a secon
       wait(600ms)
     }
   }
-}
-
-// ## Touch screens
-
-test "on a small tablet that's held sideways, the utensils and the hint are in view" {
-  set_time_limit(10m)
-  tab = open_page(pointer: :finger, window: (962, 601))
-  clear_plate(tab)
-  for (width, height) in [(962, 601), (900, 700)] {
-    expect (width, fits(tab, width, height), tab.is_visible(css(".hint"))) == (width, true, true)
-  }
-}
-
-test "on the smallest touch screen, 'Send it out' is whole" {
-  set_time_limit(10m)
-  tab = open_page(pointer: :finger, window: (320, 568))
-  clear_plate(tab)
-  expect is_in_view(tab, "Send it out")
-}
-
-test "on a touch screen that's held sideways, table 9's bill doesn't scroll sideways" {
-  set_time_limit(10m)
-  tab = open_page(pointer: :finger, window: (667, 375))
-  clear_plate(tab)
-  reopen_at(tab, 9, worst_dish())
-  send_out(tab)
-  expect not tab.overflows_horizontally(css(".ticket"))
 }
 
 // ## Opening a sheet

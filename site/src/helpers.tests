@@ -122,6 +122,22 @@ pub fn deliver<K: Kitchen>(edit kitchen: K, after_seconds: Int = 2) -> Verdict {
 
 // ## Dishes that several files' tests use
 
+// It has a dot of every sauce on the rim, with the three liquids in one cell.
+pub fn worst_dish() -> Dish {
+  var dish = Dish()
+  for at, sauce in Sauce.all { lay_disc(edit dish, sauce, at * 6 - 18, 52, 2, 100) }
+  for sauce in [Sauce.cream, :gravy, :oil] { dish.pour(sauce, spot(0, 0), 1250) }
+  lay_disc(edit dish, :gravy, 0, -20, 8, 1000)
+  dish
+}
+
+// Nothing here moves, so it earns two stars and 100% at any table.
+pub fn dot_of_beet() -> Dish {
+  var dish = Dish()
+  lay_disc(edit dish, :beet, 0, 0, 2, 500)
+  dish
+}
+
 // Its left half has 40 ml of carrot, which is more than half of all there is.
 pub fn too_much_to_mirror() -> Dish {
   var dish = Dish()
