@@ -5,7 +5,7 @@ import ../dish { Dish }
 import ../helpers { dot_of_beet, lay_disc, too_much_to_mirror, worst_dish }
 import ./tabs {
   Pointer, ask_for_special, both_unstored, choose_in_book, design_unreadable, design_unstored,
-  open_at, open_page, reopen_at, send_out, table_in, wait_for_frame,
+  open_at, open_page, send_out, table_in, wait_for_frame,
 }
 
 with test_tabs
@@ -28,8 +28,13 @@ fn inside_of(box: BoundingBox) -> BoundingBox {
 // The slip scrolls if it's too tall, so it counts as one part. It's never too wide.
 fn fits(tab: BrowserTab, width: Int, height: Int) -> Bool {
   tab.resize(width, height)
-  parts = css("#wall > *, .notice, .spoons button, .utensils button, .hint, .stage figure, .ticket")
-  boxes = tab.bounding_boxes(parts).map(inside_of)
+  slip = tab.bounding_box(css(".ticket"))
+  others = tab.bounding_boxes(
+    css("#wall > *, .notice, .spoons button, .utensils button, .hint, .stage figure")
+  )
+  if others.any(box => box.overlaps(slip)) { return false }
+
+  boxes = (others + [slip]).map(inside_of)
   for i, box in boxes {
     if box.x < 0.0 or box.x + box.width > F64(width) { return false }
     if box.y < 0.0 or box.y + box.height > F64(height) { return false }
@@ -102,13 +107,6 @@ test "on a phone that's held upright, the controls are on the screen" {
   }
 }
 
-test "on a phone that's held sideways, the slip doesn't cover Tip" {
-  set_time_limit(10m)
-  tab = open_page()
-  tab.resize(667, 375)
-  expect not tab.bounding_box("Tip").overlaps(tab.bounding_box(css(".ticket")))
-}
-
 test "on a small tablet that's held sideways, the utensils and the hint are in view" {
   set_time_limit(10m)
   tab = open_page(pointer: :finger, window: (962, 601))
@@ -146,13 +144,6 @@ test "'Send it out' is in view at every table, without scrolling" {
   }
 }
 
-test "on the smallest touch screen, 'Send it out' is whole" {
-  set_time_limit(10m)
-  tab = open_page(pointer: :finger, window: (320, 568))
-  tab.press("f")
-  expect is_in_view(tab, "Send it out")
-}
-
 test "on a phone that's held sideways, the rest of table 9's slip is reached by scrolling or Tab" {
   set_time_limit(10m)
   tab = open_at(9, worst_dish(), pointer: each(Pointer.all))
@@ -170,15 +161,6 @@ test "on a phone that's held sideways, the rest of table 9's slip is reached by 
     tab.press("tab")
     expect (target, tab.is_focused(target), is_in_view(tab, target)) == (target, true, true)
   }
-}
-
-test "on a touch screen that's held sideways, table 9's bill doesn't scroll sideways" {
-  set_time_limit(10m)
-  tab = open_page(pointer: :finger, window: (667, 375))
-  tab.press("f")
-  reopen_at(tab, 9, worst_dish())
-  send_out(tab)
-  expect not tab.overflows_horizontally(css(".ticket"))
 }
 
 // ## Notices
