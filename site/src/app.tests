@@ -1,45 +1,23 @@
 // These open the real page, on a GPU that's drawn in software, and look at its pixels.
-import test_tabs { BrowserTab, becomes_true, css, role, wait }
+import test_tabs { BrowserTab, css, role, wait }
 import ./book { entry_with_design, entry_with_score }
 import ./dish { Dish }
 import ./helpers {
-  cream_and_oil, dot_of_beet, lay_disc, sample_before_tables, sample_design, spot,
-  too_much_to_mirror, worst_dish,
+  cream_and_oil, disc_of, dot_of_beet, lay_disc, sample_before_tables, sample_design, spot,
+  worst_dish,
 }
 import ./kept { Kept }
 import ./orders { Table }
 import ./page_tests/colors { color_on_plate, look, name_of }
 import ./page_tests/tabs {
   ask_for_special, book_in, both_unstored, choose_in_book, design_unreadable, design_unstored,
-  figures_in, hold, is_chef_plating, ledger_of, open_at, open_page, place, plated_in, point_at,
-  reception_in, reopen_at, send_out, spoon_out, store_entry, stored_design, stored_entry, tab_to,
-  table_in, tap_dot, wait_for_chef, wait_for_frame,
+  figures_in, is_chef_plating, ledger_of, open_at, open_page, plated_in, point_at, reception_in,
+  reopen_at, send_out, spoon_out, store_entry, stored_design, stored_entry, tab_to, table_in,
+  tap_dot, wait_for_chef, wait_for_frame,
 }
 import ./sauces { Sauce }
-import ./stroke { Tool }
-import ./views/help
 
 with test_tabs
-
-test "the page opens on the chef at work, who steps aside when the plate is touched" {
-  set_time_limit(10m)
-  tab = open_page(has_gpu: true)
-  look(tab)
-  expect tab.texts(css(".hint"))
-    == ["The chef is plating “Two comets”. Touch the plate to take over."]
-  expect name_of(color_on_plate(tab, -20.0, -24.0)) == "carrot"
-  expect name_of(color_on_plate(tab, 20.0, 24.0)) == "green"
-
-  point_at(tab, 0.0, 30.0)
-  tab.pointer_down()
-  wait_for_frame()
-  expect tab.texts(css(".hint")) == ["Tap for a dot, hold for a larger one, or drag for a row."]
-
-  tab.pointer_up()
-  ask_for_special(tab, "Sunflower")
-  expect tab.texts(css("h2")) == ["Table 4: Captain Reyes would like"]
-  expect tab.attribute("Warm", "aria-pressed") == "true"
-}
 
 test "the ledger accounts for all of each sauce" {
   set_time_limit(10m)
@@ -130,126 +108,6 @@ test "each row of the ledger adds up, all through a ride that spills" {
       expect (row, plate + spoon + cloth, total) == (row, 750, 750)
     }
   }
-}
-
-// The plate is the first thing that Tab reaches.
-fn go_to_fresh_plate(tab: BrowserTab) {
-  for key in ["f", "1", "tab"] { tab.press(key) }
-}
-
-test "an order can be filled with the keyboard alone" {
-  set_time_limit(10m)
-  tab = open_page()
-  go_to_fresh_plate(tab)
-  tab.press("s")
-  for (sauce, arrow) in [("1", "left"), ("2", "right"), ("3", "down")] {
-    tab.press(sauce)
-    hold(tab, arrow, 800ms)
-    hold(tab, "space", 2s)
-  }
-
-  expect tab.texts(css(".order .met"))
-    == ["Carrot purée, 11.3 of 8 ml", "Pea purée, 8.0 of 5 ml", "Beet gel, 4.5 of 1 ml"]
-}
-
-// Only a stroke that makes a difference to the dish leaves nothing to redo.
-test "every utensil works from the keyboard, in every direction" {
-  set_time_limit(10m)
-  tab = open_page()
-  go_to_fresh_plate(tab)
-  tab.press("s")
-  tab.press("5")
-  hold(tab, "space", 1s)
-  tab.press("1")
-  for tool in Tool.all {
-    tab.press(help.letter_for(tool))
-    for (arrow, back) in [("left", "right"), ("right", "left"), ("up", "down"), ("down", "up")] {
-      tab.press("f")
-      tab.press("ctrl+z")
-      wait_for_frame()
-      expect tab.is_enabled("Redo")
-
-      tab.key_down("space")
-      hold(tab, arrow, 400ms)
-      tab.key_up("space")
-      hold(tab, back, 400ms)
-      expect (tool, arrow, tab.is_disabled("Redo")) == (tool, arrow, true)
-      tab.press("ctrl+z")
-    }
-  }
-}
-
-test "the arrows take over from the chef, and draw the way that they point" {
-  set_time_limit(10m)
-  tab = open_page(has_gpu: true)
-  tab.press("tab")
-  expect is_chef_plating(tab) and tab.is_visible(css(".keys"))
-  hold(tab, "up", 660ms)
-  expect not is_chef_plating(tab)
-
-  for key in ["f", "s", "3"] { tab.press(key) }
-  tab.key_down("space")
-  hold(tab, "left", 1s)
-  tab.key_up("space")
-  hold(tab, "down", 1s)
-  look(tab)
-  colors = [(-15.0, -20.0), (15.0, -20.0), (-30.0, -5.0)].map(
-    ((x, y)) => "{name_of(color_on_plate(tab, x, y))}"
-  )
-  expect colors == ["beet", "china", "china"]
-}
-
-test "keys that are still down when the focus leaves the plate stop pouring" {
-  set_time_limit(10m)
-  tab = open_page()
-  go_to_fresh_plate(tab)
-  tab.press("s")
-  tab.key_down("space")
-  tab.key_down("right")
-  wait(300ms)
-  tab.press("tab")
-  wait_for_frame()
-  left = tab.texts(css(".spoons .carrot small"))
-  wait(1s)
-  expect left != ["stiff, 75.0 ml"] and tab.texts(css(".spoons .carrot small")) == left
-}
-
-test "a mouse that's jogged doesn't drag the keyboard's stroke, or end it" {
-  set_time_limit(10m)
-  tab = open_page()
-  go_to_fresh_plate(tab)
-  tab.press("s")
-  hold(tab, "space", 1s)
-  undisturbed = tab.texts(css(".spoons .carrot small"))
-  tab.press("f")
-  tab.key_down("space")
-  point_at(tab, 40.0, 0.0)
-  tab.hover("Send it out")
-  wait(1s)
-  tab.key_up("space")
-  expect tab.texts(css(".spoons .carrot small")) == undisturbed
-    and undisturbed != ["stiff, 75.0 ml"]
-}
-
-test "on a phone, a finger plates" {
-  set_time_limit(10m)
-  tab = open_page(has_gpu: true)
-  tab.click("Fresh plate")
-  tab.resize(390, 760)
-  tab.tap("Pea purée")
-  tab.tap("Spoon")
-  (from, to) = (place(tab, -30.0, 0.0), place(tab, 30.0, 0.0))
-  tab.finger_down(css("canvas"), from.0, from.1)
-
-  // A second finger that brushes the plate meanwhile does nothing.
-  stray = place(tab, 0.0, 30.0)
-  tab.finger_down(css("canvas"), stray.0, stray.1, finger: 2)
-  tab.finger_up(finger: 2)
-  tab.finger_move(css("canvas"), to.0, to.1)
-  tab.finger_up()
-  look(tab)
-  expect name_of(color_on_plate(tab, 0.0, 1.0)) == "green"
-  expect name_of(color_on_plate(tab, 0.0, 30.0)) == "china"
 }
 
 // ## Keeping the design
@@ -614,12 +472,6 @@ test "an empty book lists the nine orders, and any of them can be taken" {
   expect tab.value("Line") == "coast"
 }
 
-fn disc_of(sauce: Sauce, x: Int) -> Dish {
-  var dish = Dish()
-  lay_disc(edit dish, sauce, x, 0, 20, 1500)
-  dish
-}
-
 // The picture shows the whole grid, which is 160 cells across.
 fn name_in_picture(tab: BrowserTab, table: Table, x: F64) -> Text {
   picture = "The plate that was sent to table {table}"
@@ -824,96 +676,6 @@ test "a design from before there were tables opens as the player's, at table 4, 
   tab.press("o")
   expect stored_design(tab) == sample_design()
     and tab.stored(:local, "design") != sample_before_tables
-}
-
-// ## The mirror
-
-// What shows where the dot of beet is tapped, opposite that, and where the dot of pea is.
-fn dots_shown(tab: BrowserTab) -> List<Text> {
-  point_at(tab, 60.0, 50.0)
-  look(tab)
-  [(-20.0, -10.0), (20.0, -10.0), (25.0, 5.0)].map(
-    ((x, y)) => "{name_of(color_on_plate(tab, x, y))}"
-  )
-}
-
-test "Mirror draws the right half to match, and that's undone, redone and reloaded" {
-  set_time_limit(10m)
-  tab = open_page(has_gpu: true)
-  tab.click("Fresh plate")
-  tap_dot(tab, "Beet gel", -20.0, -10.0)
-  tap_dot(tab, "Pea purée", 25.0, 5.0)
-  tab.click("Mirror")
-  expect dots_shown(tab) == ["beet", "beet", "china"] and plated_in(tab) == [0, 0, 4, 0, 0, 0, 0]
-  tab.click("Undo")
-  expect dots_shown(tab) == ["beet", "china", "green"]
-  tab.click("Redo")
-  tab.reload()
-  tab.set_gpu_drawing(false)
-  expect dots_shown(tab) == ["beet", "beet", "china"] and plated_in(tab) == [0, 0, 4, 0, 0, 0, 0]
-}
-
-test "M ends a stroke, and does nothing on the ride or once the bill has come" {
-  set_time_limit(10m)
-  tab = open_page()
-  for key in ["f", "1", "s"] { tab.press(key) }
-  point_at(tab, -20.0, 0.0)
-  tab.pointer_down()
-  wait(500ms)
-  tab.press("m")
-  wait(1s)
-  tab.pointer_up()
-  both = stored_design(tab)?.dish else panic("it wasn't kept")
-  tab.press("ctrl+z")
-  heap = stored_design(tab)?.dish else panic("it wasn't kept")
-  expect both.tally(:carrot).plate == 2 * heap.tally(:carrot).plate and not heap.is_bare()
-  tab.press("ctrl+z")
-  expect plated_in(tab).sum() == 0
-
-  for key in ["ctrl+shift+z", "o"] { tab.press(key) }
-  ledger = ledger_of(tab)
-  for shown in ["Take it back", "Touch it up"] {
-    expect becomes_true(30s, () => tab.is_visible(shown))
-    tab.press("m")
-    expect ledger_of(tab) == ledger and tab.is_visible(shown) and stored_design(tab)?.dish == heap
-  }
-}
-
-test "however long M is held over running gravy, one undo brings back the design" {
-  set_time_limit(10m)
-  var dish = disc_of(:gravy, -5)
-  lay_disc(edit dish, :pea, 40, 0, 3, 1000)
-  tab = open_at(1, dish)
-  tab.key_down("m")
-  for _ in 0..5 {
-    wait_for_frame()
-    tab.key_repeat("m")
-  }
-
-  tab.key_up("m")
-  expect plated_in(tab)[1] == 0
-  tab.press("ctrl+z")
-  expect plated_in(tab)[1] == 2 and tab.is_disabled("Undo")
-}
-
-test "a mirror that needs more sauce than there is says so, and works once some is scooped up" {
-  set_time_limit(10m)
-  refusal = "There isn't enough carrot purée left to mirror the plate."
-  tab = open_at(1, too_much_to_mirror())
-  (ledger, stored) = (ledger_of(tab), tab.stored(:local, "design"))
-  tab.click("Mirror")
-  point_at(tab, -22.0, 0.0)
-  expect ledger_of(tab) == ledger and tab.stored(:local, "design") == stored
-  expect tab.is_disabled("Undo") and tab.texts(css(".notice")) == [refusal]
-
-  tab.click("Scoop")
-  expect tab.count(css(".notice")) == 0
-  point_at(tab, -22.0, -20.0)
-  tab.pointer_down()
-  point_at(tab, -22.0, 20.0)
-  tab.pointer_up()
-  tab.click("Mirror")
-  expect plated_in(tab)[0] > 450 and plated_in(tab)[2] == 0 and tab.count(css(".notice")) == 0
 }
 
 // ## Traces

@@ -138,6 +138,12 @@ pub fn dot_of_beet() -> Dish {
   dish
 }
 
+pub fn disc_of(sauce: Sauce, x: Int) -> Dish {
+  var dish = Dish()
+  lay_disc(edit dish, sauce, x, 0, 20, 1500)
+  dish
+}
+
 // Its left half has 40 ml of carrot, which is more than half of all there is.
 pub fn too_much_to_mirror() -> Dish {
   var dish = Dish()
