@@ -3,8 +3,7 @@ import test_tabs { BrowserTab, css, role, wait }
 import ./book { entry_with_design, entry_with_score }
 import ./dish { Dish }
 import ./helpers {
-  cream_and_oil, disc_of, dot_of_beet, lay_disc, sample_before_tables, sample_design, spot,
-  worst_dish,
+  cream_and_oil, disc_of, dot_of_beet, lay_disc, sample_before_tables, sample_design,
 }
 import ./kept { Kept }
 import ./orders { Table }
@@ -18,97 +17,6 @@ import ./page_tests/tabs {
 import ./sauces { Sauce }
 
 with test_tabs
-
-test "the ledger accounts for all of each sauce" {
-  set_time_limit(10m)
-  tab = open_page(has_gpu: true)
-  tab.click("Fresh plate")
-  tab.press("2")
-  tab.press("w")
-  point_at(tab, 0.0, 0.0)
-  tab.pointer_down()
-  tab.pointer_up()
-  tab.click("Ledger")
-  wait_for_frame()
-  expect tab.texts(css("tbody tr"))[..2]
-    == ["Carrot purée 0.0 ml 75.0 ml 0.0 ml 75.0 ml", "Pea purée 7.1 ml 67.9 ml 0.0 ml 75.0 ml"]
-
-  tab.click("Close")
-  tab.press("ctrl+z")
-  wait_for_frame()
-  expect tab.texts(css(".spoons .pea small")) == ["soft, 75.0 ml"]
-}
-
-test "the order is ticked off as it's filled, and a dish that holds earns three stars" {
-  set_time_limit(10m)
-  tab = open_page()
-  ask_for_special(tab, "Sunflower")
-  expect tab.texts(css(".order li"))
-    == ["Pea purée, 0.0 of 12 ml", "Butter, 0.0 of 3 ml", "A warmed plate"]
-  expect tab.texts(css(".order .met")) == ["A warmed plate"]
-  wait_for_chef(tab)
-  expect tab.count(css(".order .met")) == 3
-  tab.click("Cold")
-  wait_for_frame()
-  expect tab.texts(css(".order .met")) == ["Pea purée, 13.7 of 12 ml", "Butter, 3.9 of 3 ml"]
-
-  tab.click("Warm")
-  tab.click("Send it out")
-  wait(26s)
-  expect tab.texts(css(".checks .met"))
-    == ["As ordered", "88% in place The ordered sauces set this figure.", "Nothing spilled"]
-  expect tab.name_of(css(".stars")) == "3 of 3 stars" and tab.count(css(".stars .earned")) == 3
-
-  tab.click("Touch it up")
-  wait_for_frame()
-  expect tab.count(css(".order .met")) == 3
-}
-
-test "the bill and the ledger show a spill, and the next plate has none" {
-  set_time_limit(10m)
-  tab = open_page()
-  ask_for_special(tab, "Tempting fate")
-  wait_for_chef(tab)
-  tab.press("o")
-  wait(26s)
-  expect tab.texts(css(".checks li")) == [
-    "Not as ordered Short: pea purée",
-    "4% in place, under 75% The ordered sauces set this figure.",
-    "Spilled 1.6 ml",
-  ]
-  expect tab.count(css(".checks .met")) == 0 and tab.count(css(".stars .earned")) == 0
-  tab.click("Ledger")
-  expect tab.texts(css("tbody tr"))[3..6] == [
-    "Cream 5.5 ml 69.5 ml a drop 75.0 ml",
-    "Gravy 5.7 ml 68.2 ml 1.1 ml 75.0 ml",
-    "Herb oil 6.8 ml 67.7 ml 0.5 ml 75.0 ml",
-  ]
-
-  tab.click("Close")
-  tab.click("Next plate")
-  tab.click("Ledger")
-  wait_for_frame()
-  expect tab.texts(css("tbody tr")).count(row => row.ends_with(" 0.0 ml 75.0 ml 0.0 ml 75.0 ml"))
-    == 7
-}
-
-test "each row of the ledger adds up, all through a ride that spills" {
-  set_time_limit(10m)
-  tab = open_page()
-  ask_for_special(tab, "Tempting fate")
-  wait_for_chef(tab)
-  tab.press("o")
-  tab.click("Ledger")
-  for _ in 0..26 {
-    wait(1s)
-    rows = tab.texts(css("tbody tr"))
-    expect rows.size == 7
-    for row in rows {
-      [plate, spoon, cloth, total] = figures_in(row) else panic("not four figures: {row}")
-      expect (row, plate + spoon + cloth, total) == (row, 750, 750)
-    }
-  }
-}
 
 // ## Keeping the design
 
@@ -345,36 +253,6 @@ test "while the browser's storage is full, play goes on and the page says so" {
   expect tab.count(css(".notice")) == 0
   tab.reload()
   expect plated_in(tab)[2] == 4
-}
-
-// ## The nine tables
-
-test "the slip shows each amount and wish, and the bill names all that was short or unmet" {
-  set_time_limit(10m)
-  tab = open_at(9, worst_dish())
-  expect tab.texts(css("h2")) == ["Table 9: Maestro Bellini would like"]
-  expect tab.value("Line") == "alpine"
-  expect tab.texts(css(".order li")) == [
-    "Carrot purée, <0.1 of 20 ml",
-    "Cream, <0.1 of 3 ml",
-    "Gravy, 1.5 of 3 ml",
-    "Herb oil, <0.1 of 3 ml",
-    "A warmed plate",
-    "Cream, gravy and oil kept apart",
-    "A clean rim",
-  ]
-  expect tab.count(css(".order .met")) == 0
-
-  send_out(tab)
-  expect tab.texts(css(".checks small")) == [
-    "Short: carrot purée, cream, gravy, herb oil",
-    "Unmet: a warmed plate; cream, gravy and oil kept apart; a clean rim",
-    "The ordered sauces set this figure.",
-  ]
-
-  tab.click("Next plate")
-  wait_for_frame()
-  expect tab.texts(css(".order .met")) == ["Cream, gravy and oil kept apart", "A clean rim"]
 }
 
 // ## The guest book
@@ -676,54 +554,4 @@ test "a design from before there were tables opens as the player's, at table 4, 
   tab.press("o")
   expect stored_design(tab) == sample_design()
     and tab.stored(:local, "design") != sample_before_tables
-}
-
-// ## Traces
-
-fn specks(carrot: Size, pea: Size) -> Dish {
-  var dish = Dish()
-  dish.pour(:carrot, spot(0, 0), carrot)
-  dish.pour(:pea, spot(10, 0), pea)
-  dish
-}
-
-test "a plate of traces earns what a bare one does, though the ledger shows them" {
-  set_time_limit(10m)
-  tab = open_at(1, specks(1249, 1249))
-  send_out(tab)
-  expect tab.name_of(css(".stars")) == "0 of 3 stars" and tab.count(css(".outcomes li")) == 0
-  expect tab.has_text(css("blockquote"), "Very minimal.") and stored_entry(tab, 1) is none
-  expect ledger_of(tab)[..2]
-    == ["Carrot purée a drop 75.0 ml 0.0 ml 75.0 ml", "Pea purée a drop 75.0 ml 0.0 ml 75.0 ml"]
-
-  reopen_at(tab, 1, specks(1250, 1249))
-  send_out(tab)
-  expect tab.texts(css(".outcomes li")) == ["Carrot purée 100%"]
-  expect book_in(tab) == ["2 of 27 stars", "1: 2 of 3 stars, 100% in place"]
-}
-
-test "the slip overlooks a trace, and an entry that a trace once earned stays in the book" {
-  set_time_limit(10m)
-  tab = open_at(3, specks(1249, 1249))
-  expect tab.texts(css(".order .met")) == ["No purée"]
-  design = Kept { dish: specks(12, 0), warmth: :cold, table: 1 }
-  store_entry(tab, entry_with_design(design, stars: 2, held: 100))
-  reopen_at(tab, 3, specks(1249, 1250))
-  expect tab.count(css(".order .met")) == 0
-  expect book_in(tab) == ["2 of 27 stars", "1: 2 of 3 stars, 100% in place"]
-}
-
-// ## High contrast
-
-test "on the bill and in the book, an earned star is solid and an unearned one is hollow" {
-  set_time_limit(10m)
-  tab = open_at(1, dot_of_beet())
-  send_out(tab)
-  tab.click("Guest book")
-  expect [".score", ".book"].map(part => tab.texts(css("{part} .stars span")).join(""))
-    == ["★★☆", "★★☆"]
-
-  for button in ["Close", "Next plate"] { tab.click(button) }
-  send_out(tab)
-  expect tab.texts(css(".stars span")).join("") == "☆☆☆"
 }

@@ -144,6 +144,14 @@ pub fn disc_of(sauce: Sauce, x: Int) -> Dish {
   dish
 }
 
+// This many units of each purée, for the tests of traces.
+pub fn specks(carrot: Size, pea: Size) -> Dish {
+  var dish = Dish()
+  dish.pour(:carrot, spot(0, 0), carrot)
+  dish.pour(:pea, spot(10, 0), pea)
+  dish
+}
+
 // Its left half has 40 ml of carrot, which is more than half of all there is.
 pub fn too_much_to_mirror() -> Dish {
   var dish = Dish()
