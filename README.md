@@ -182,7 +182,7 @@ The page's own code isn't proved, and an index or a range there is checked at ru
 
 That closing a sheet or a menu uses no utensil is only tested, by mouse and by finger, for each of them and over each kind of control. No test can pick a line inside the browser's own menu, so one closes it by moving the focus instead. Tests also open each sheet in five windows, and test/forced_colors.mjs compares pictures of the stars, the ticks and the picked buttons in forced colors. `stet test --scripts` runs both scripts.
 
-Nothing about the picture is proved. site/src/app.tests opens the page on a software GPU, and looks for each sauce, the spoons, each utensil, a stain, the scenery, the tunnel, the wine and olives, both plates, and the book's pictures. It hasn't been run on a real GPU or a real phone.
+Nothing about the picture is proved. site/src/page_tests/picture.tests opens the page on a software GPU, and looks for each sauce, the spoons, each utensil, a stain, the scenery, the tunnel, the wine and olives, both plates, and the book's pictures. It hasn't been run on a real GPU or a real phone.
 
 ## The code
 

@@ -1,19 +1,17 @@
-// These open the real page, on a GPU that's drawn in software, and look at its pixels.
+// The guest book: its pages, its entries, and how they're stored.
 import test_tabs { BrowserTab, css, role, wait }
-import ./book { entry_with_design, entry_with_score }
-import ./helpers { cream_and_oil, disc_of, dot_of_beet }
-import ./kept { Kept }
-import ./orders { Table }
-import ./page_tests/colors { name_of }
-import ./page_tests/tabs {
+import ../book { entry_with_design, entry_with_score }
+import ../helpers { cream_and_oil, disc_of, dot_of_beet }
+import ../kept { Kept }
+import ../orders { Table }
+import ./colors { name_of }
+import ./tabs {
   ask_for_special, book_in, both_unstored, choose_in_book, is_chef_plating, open_at, open_page,
   plated_in, reception_in, reopen_at, send_out, spoon_out, store_entry, stored_design, stored_entry,
   tab_to, table_in, tap_dot, wait_for_chef, wait_for_frame,
 }
 
 with test_tabs
-
-// ## The guest book
 
 const entered = "Entered in the guest book."
 const outdone = "The guest book keeps this table's earlier entry."
@@ -22,72 +20,28 @@ const entry_unreadable = "A guest book entry couldn't be brought back."
 const entry_unstored =
   "A guest book entry won't outlast a reload, since the browser won't store it."
 
-test "a dish is stored as it arrives, if it beats the entry that's there" {
-  set_time_limit(10m)
-  tab = open_at(2, dot_of_beet(), :warm)
-  store_entry(tab, entry_with_score(2, 2, 99))
-  send_out(tab)
-  entry = stored_entry(tab, 2) else panic("it wasn't stored")
-  expect reception_in(tab) == entered and (entry.stars, entry.held) == (2, 100)
-  expect entry.design == Kept { dish: dot_of_beet(), warmth: :warm, table: 2 }
-
-  tab.reload()
-  tab.click("Cold")
-  send_out(tab)
-  expect reception_in(tab) == outdone and stored_entry(tab, 2) == entry
-
-  tab.click("Next plate")
-  send_out(tab)
-  expect reception_in(tab) == "It takes a star to get into the guest book."
+// The picture shows the whole grid, which is 160 cells across.
+fn name_in_picture(tab: BrowserTab, table: Table, x: F64) -> Text {
+  picture = "The plate that was sent to table {table}"
+  width = tab.bounding_box(role(:img, picture)).width
+  name_of(tab.color_at(role(:img, picture), width * (0.5 + x / 160.0), width / 2.0))
 }
 
-test "a tab that never heard of another's better entry doesn't replace it" {
-  set_time_limit(10m)
-  tab = open_at(2, dot_of_beet())
-  store_entry(tab, entry_with_score(2, 3, 80), is_heard: false)
-  send_out(tab)
-  expect reception_in(tab) == outdone and stored_entry(tab, 2) == entry_with_score(2, 3, 80)
-}
-
-test "an entry that another tab overwrites with a worse one at the same moment is put back" {
-  set_time_limit(10m)
-  tab = open_at(2, dot_of_beet())
-  for entry in [entry_with_score(2, 3, 80), entry_with_score(2, 2, 99)] {
-    store_entry(tab, entry)
-    wait(200ms)
+fn choose_by_keyboard(tab: BrowserTab, button: Str) {
+  for target in ["Guest book", button] {
+    tab_to(tab, target)
+    tab.press("enter")
   }
-
-  expect stored_entry(tab, 2) == entry_with_score(2, 3, 80)
 }
 
-test "an entry that storage had no room for is stored along with the next" {
-  set_time_limit(10m)
-  tab = open_at(2, dot_of_beet())
-  tab.set_storage_full(true)
-  send_out(tab)
-  expect reception_in(tab) == entered and stored_entry(tab, 2) is none
-  expect tab.texts(css(".notice")) == [both_unstored]
-
-  tab.set_storage_full(false)
-  tab.click("Touch it up")
-  tab.type("Line", "coast")
-  wait_for_frame()
-  expect tab.texts(css(".notice")) == [entry_unstored]
-  send_out(tab)
-  expect tab.count(css(".notice")) == 0
-  expect stored_entry(tab, 2)?.stars == 2 and stored_entry(tab, 4)?.stars == 2
-}
-
-test "one notice tells of a damaged design and a damaged entry, until the player's next change" {
-  set_time_limit(10m)
-  tab = open_page(stored: [("design", ""), ("book/9", "")])
-  expect tab.texts(css(".notice"))
-    == ["The last design and a guest book entry couldn't be brought back."]
+fn plate_three_heaps(tab: BrowserTab) {
   tab.press("f")
-  expect tab.count(css(".notice")) == 0
-  tab.reload()
-  expect tab.texts(css(".notice")) == [entry_unreadable]
+  for (sauce, x) in [("Carrot purée", -26.0), ("Pea purée", 0.0), ("Beet gel", 26.0)] {
+    spoon_out(tab, sauce, x, 0.0, 1500ms)
+  }
 }
+
+// ## Its pages and buttons
 
 test "an empty book lists the nine orders, and any of them can be taken" {
   set_time_limit(10m)
@@ -106,13 +60,6 @@ test "an empty book lists the nine orders, and any of them can be taken" {
   tab.reload()
   expect tab.texts(css("h2")) == ["Table 5: Madame Lenoir would like"]
   expect tab.value("Line") == "coast"
-}
-
-// The picture shows the whole grid, which is 160 cells across.
-fn name_in_picture(tab: BrowserTab, table: Table, x: F64) -> Text {
-  picture = "The plate that was sent to table {table}"
-  width = tab.bounding_box(role(:img, picture)).width
-  name_of(tab.color_at(role(:img, picture), width * (0.5 + x / 160.0), width / 2.0))
 }
 
 test "the book shows each entry's own plate, after a better one comes and the GPU is lost" {
@@ -135,13 +82,6 @@ test "the book shows each entry's own plate, after a better one comes and the GP
   tab.lose_gpu(missing_for: 1s)
   wait(2200ms)
   expect [-22.0, 22.0].map(x => name_in_picture(tab, 2, x)) == ["china", "green"]
-}
-
-fn choose_by_keyboard(tab: BrowserTab, button: Str) {
-  for target in ["Guest book", button] {
-    tab_to(tab, target)
-    tab.press("enter")
-  }
 }
 
 test "by keyboard, an entry is plated again, undone, sent out and taken back for another table" {
@@ -169,6 +109,27 @@ test "by keyboard, an entry is plated again, undone, sent out and taken back for
   }
 }
 
+// ## Earning an entry
+
+test "a dish is stored as it arrives, if it beats the entry that's there" {
+  set_time_limit(10m)
+  tab = open_at(2, dot_of_beet(), :warm)
+  store_entry(tab, entry_with_score(2, 2, 99))
+  send_out(tab)
+  entry = stored_entry(tab, 2) else panic("it wasn't stored")
+  expect reception_in(tab) == entered and (entry.stars, entry.held) == (2, 100)
+  expect entry.design == Kept { dish: dot_of_beet(), warmth: :warm, table: 2 }
+
+  tab.reload()
+  tab.click("Cold")
+  send_out(tab)
+  expect reception_in(tab) == outdone and stored_entry(tab, 2) == entry
+
+  tab.click("Next plate")
+  send_out(tab)
+  expect reception_in(tab) == "It takes a star to get into the guest book."
+}
+
 test "table 2's entry stays for a worse dish and goes for a better, and the next plate is table 3's" {
   set_time_limit(10m)
   tab = open_at(2, cream_and_oil(20.0).dish)
@@ -194,13 +155,6 @@ test "table 2's entry stays for a worse dish and goes for a better, and the next
   expect book_in(tab) == ["3 of 27 stars", "2: 3 of 3 stars, 84% in place"]
   tab.click("Next plate")
   expect table_in(tab) == "Table 3" and plated_in(tab).sum() == 0
-}
-
-fn plate_three_heaps(tab: BrowserTab) {
-  tab.press("f")
-  for (sauce, x) in [("Carrot purée", -26.0), ("Pea purée", 0.0), ("Beet gel", 26.0)] {
-    spoon_out(tab, sauce, x, 0.0, 1500ms)
-  }
 }
 
 test "the chef's plate is never entered, touched up, reloaded or undone, and the player's is" {
@@ -233,6 +187,8 @@ test "the chef's plate is never entered, touched up, reloaded or undone, and the
   expect table_in(tab) == "Table 1"
 }
 
+// ## Two tabs
+
 test "two tabs fill one book, and neither worsens the other's entry" {
   set_time_limit(20m)
   first = open_at(2, cream_and_oil(20.0, has_rings: true).dish)
@@ -261,6 +217,56 @@ test "two tabs whose dishes arrive together leave the better one in the book" {
   wait(21s)
   expect stored_entry(tabs[0], 2)?.stars == 3
   for tab in tabs { expect book_in(tab)[0] == "3 of 27 stars" }
+}
+
+test "a tab that never heard of another's better entry doesn't replace it" {
+  set_time_limit(10m)
+  tab = open_at(2, dot_of_beet())
+  store_entry(tab, entry_with_score(2, 3, 80), is_heard: false)
+  send_out(tab)
+  expect reception_in(tab) == outdone and stored_entry(tab, 2) == entry_with_score(2, 3, 80)
+}
+
+test "an entry that another tab overwrites with a worse one at the same moment is put back" {
+  set_time_limit(10m)
+  tab = open_at(2, dot_of_beet())
+  for entry in [entry_with_score(2, 3, 80), entry_with_score(2, 2, 99)] {
+    store_entry(tab, entry)
+    wait(200ms)
+  }
+
+  expect stored_entry(tab, 2) == entry_with_score(2, 3, 80)
+}
+
+// ## Damaged text and full storage
+
+test "an entry that storage had no room for is stored along with the next" {
+  set_time_limit(10m)
+  tab = open_at(2, dot_of_beet())
+  tab.set_storage_full(true)
+  send_out(tab)
+  expect reception_in(tab) == entered and stored_entry(tab, 2) is none
+  expect tab.texts(css(".notice")) == [both_unstored]
+
+  tab.set_storage_full(false)
+  tab.click("Touch it up")
+  tab.type("Line", "coast")
+  wait_for_frame()
+  expect tab.texts(css(".notice")) == [entry_unstored]
+  send_out(tab)
+  expect tab.count(css(".notice")) == 0
+  expect stored_entry(tab, 2)?.stars == 2 and stored_entry(tab, 4)?.stars == 2
+}
+
+test "one notice tells of a damaged design and a damaged entry, until the player's next change" {
+  set_time_limit(10m)
+  tab = open_page(stored: [("design", ""), ("book/9", "")])
+  expect tab.texts(css(".notice"))
+    == ["The last design and a guest book entry couldn't be brought back."]
+  tab.press("f")
+  expect tab.count(css(".notice")) == 0
+  tab.reload()
+  expect tab.texts(css(".notice")) == [entry_unreadable]
 }
 
 test "a damaged entry costs nothing else, and nor does one that storage has no room for" {
