@@ -26,6 +26,13 @@ pub fn lay_disc(edit dish: Dish, sauce: Sauce, x: Int, y: Int, radius: Int, dept
   }
 }
 
+// Lays a flat slab of sauce, for an exact amount. x and y are its top left cell's.
+pub fn lay_slab(edit dish: Dish, sauce: Sauce, x: Int, y: Int, size: (Int, Int), depth: Size) {
+  for dy in 0..size.1 {
+    for dx in 0..size.0 { dish.pour(sauce, spot(x + dx, y + dy), depth) }
+  }
+}
+
 pub fn spot(x: Int, y: Int) -> Cell { cell_at(x, y) else panic("off the grid") }
 
 pub fn depth_at(dish: Dish, x: Int, y: Int) -> Int { dish.depths[spot(x, y)] }

@@ -15,6 +15,7 @@ with test_tabs
 
 const entered = "Entered in the guest book."
 const outdone = "The guest book keeps this table's earlier entry."
+const chefs = "The chef began this one, and the chef's plates aren't entered in the guest book."
 const entry_unreadable = "A guest book entry couldn't be brought back."
 
 const entry_unstored =
@@ -174,8 +175,7 @@ test "the chef's plate is never entered, touched up, reloaded or undone, and the
     expect table_in(tab) == "Table 1"
     send_out(tab)
     expect tab.name_of(css(".stars")) == "3 of 3 stars" and book_in(tab) == ["0 of 27 stars"]
-    expect reception_in(tab)
-      == "The chef began this one, and the chef's plates aren't entered in the guest book."
+    expect reception_in(tab) == chefs
   }
 
   plate_three_heaps(tab)
@@ -185,6 +185,21 @@ test "the chef's plate is never entered, touched up, reloaded or undone, and the
   // Only "Next plate" moves on.
   tab.press("f")
   expect table_in(tab) == "Table 1"
+}
+
+test "taking an order on a first visit stops the chef, whose plate it still is after a reload" {
+  set_time_limit(10m)
+  tab = open_page()
+  choose_in_book(tab, "Take the order at table 3")
+  expect table_in(tab) == "Table 3" and not is_chef_plating(tab) and tab.is_disabled("Undo")
+  plated = plated_in(tab)
+  wait(5s)
+  expect plated[0] > 0 and plated[1] > 0 and plated_in(tab) == plated
+
+  tab.reload()
+  send_out(tab)
+  expect tab.name_of(css(".stars")) == "2 of 3 stars" and reception_in(tab) == chefs
+  expect book_in(tab) == ["0 of 27 stars"]
 }
 
 // ## Two tabs

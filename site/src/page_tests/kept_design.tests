@@ -1,7 +1,8 @@
 // The design that outlasts a reload.
+import crc
 import test_tabs { BrowserTab, css, wait }
 import ../dish { Dish }
-import ../helpers { cream_and_oil, lay_disc, sample_before_tables, sample_design }
+import ../helpers { cream_and_oil, lay_disc, lay_slab, sample_before_tables, sample_design, spot }
 import ../kept { Kept }
 import ../sauces { Sauce }
 import ./colors { color_on_plate, look, name_of }
@@ -75,6 +76,41 @@ fn damaged(text: Str, damage: Damage) -> Text {
       parts.join(`"cells":`)
     }
   }
+}
+
+// ## What's stored
+
+test "the stored text is a checksum, and then the design" {
+  set_time_limit(10m)
+  tab = open_page()
+  tab.click("Fresh plate")
+  choose_in_book(tab, "Take the order at table 5")
+  tab.press_in("Hot", "enter")
+  text = tab.stored(:local, "design") else panic("nothing is stored")
+  expect text.starts_with(
+    `457873674 {"line":"coast","table":5,"is_chefs":false,"warmth":"hot","layers":[`
+  )
+  expect crc.crc32(0, text["457873674 ".size..]) == 457_873_674
+}
+
+test "a dot from an empty spoon lands nothing, is no step, and stores nothing" {
+  set_time_limit(10m)
+  var dish = Dish()
+  lay_slab(edit dish, :carrot, -30, -37, (50, 75), 2500)
+  expect dish.tally(:carrot).plate == 75 * 125_000
+  tab = open_at(1, dish)
+  stored = tab.stored(:local, "design")
+
+  // With storage full, even keeping the same design again would show, as a notice.
+  tab.set_storage_full(each(false, true))
+  tap_dot(tab, "Carrot purée", 45.0, 0.0)
+  wait_for_frame()
+  expect tab.is_disabled("Undo") and tab.count(css(".notice")) == 0
+  expect tab.stored(:local, "design") == stored
+
+  tab.set_storage_full(false)
+  tab.click("Send it out")
+  expect stored_design(tab)?.dish.amount(:carrot, spot(45, 0)) == 0
 }
 
 // ## What comes back

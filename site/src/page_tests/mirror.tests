@@ -1,9 +1,12 @@
 // The Mirror button and its key.
 import test_tabs { BrowserTab, becomes_true, css, wait }
-import ../helpers { disc_of, lay_disc, too_much_to_mirror }
+import ../dish { Dish }
+import ../helpers { disc_of, lay_disc, lay_slab, too_much_to_mirror }
+import ../sauces { Sauce }
 import ./colors { color_on_plate, look, name_of }
 import ./tabs {
-  ledger_of, open_at, open_page, plated_in, point_at, stored_design, tap_dot, wait_for_frame,
+  design_unstored, ledger_of, open_at, open_page, plated_in, point_at, stored_design, tap_dot,
+  wait_for_frame,
 }
 
 with test_tabs
@@ -94,4 +97,22 @@ test "a mirror that needs more sauce than there is says so, and works once some 
   tab.pointer_up()
   tab.click("Mirror")
   expect plated_in(tab)[0] > 450 and plated_in(tab)[2] == 0 and tab.count(css(".notice")) == 0
+}
+
+test "a refused mirror names the first sauce that's short, and hides another notice for a while" {
+  set_time_limit(10m)
+  var dish = Dish()
+  for (sauce, y) in [(Sauce.pea, -28), (:butter, 4)] {
+    lay_slab(edit dish, sauce, -45, y, (40, 25), 5000)
+  }
+
+  tab = open_at(1, dish)
+  tab.set_storage_full(true)
+  tab.type("Line", "coast")
+  expect tab.texts(css(".notice")) == [design_unstored]
+  tab.click("Mirror")
+  expect tab.texts(css(".notice")) == ["There isn't enough pea purée left to mirror the plate."]
+  tab.click("Scoop")
+  expect tab.texts(css(".notice")) == [design_unstored]
+  expect plated_in(tab) == [0, 400, 0, 0, 0, 0, 400]
 }

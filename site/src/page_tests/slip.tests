@@ -1,11 +1,12 @@
 // What the slip says: the order, the journey and the bill.
 import test_tabs { css, wait }
 import ../book { entry_with_design }
-import ../helpers { dot_of_beet, specks, worst_dish }
+import ../dish { Dish }
+import ../helpers { dot_of_beet, lay_slab, specks, spot, worst_dish }
 import ../kept { Kept }
 import ./tabs {
-  ask_for_special, book_in, ledger_of, open_at, open_page, reopen_at, send_out, store_entry,
-  stored_entry, wait_for_chef, wait_for_frame,
+  ask_for_special, book_in, ledger_of, open_at, open_page, plated_in, reception_in, reopen_at,
+  send_out, store_entry, stored_entry, table_in, wait_for_chef, wait_for_frame,
 }
 
 with test_tabs
@@ -76,7 +77,50 @@ test "the slip overlooks a trace, and an entry that a trace once earned stays in
   expect book_in(tab) == ["2 of 27 stars", "1: 2 of 3 stars, 100% in place"]
 }
 
+test "the menu of lines says how wild each one is, in a window that's at least 420 wide" {
+  set_time_limit(10m)
+  tab = open_page(window: (420, 760))
+  expect tab.texts(css("option"))
+    == ["Meadow Local (gentle)", "Coast Express (lively)", "Alpine Spiral (wild)"]
+  tab.resize(419, 760)
+  expect tab.texts(css("option")) == ["Meadow Local", "Coast Express", "Alpine Spiral"]
+}
+
+// ## The journey
+
+test "a dish that's taken back in mid-ride is as it was sent, and nothing is stored or earned" {
+  set_time_limit(10m)
+  var pool = Dish()
+  lay_slab(edit pool, :gravy, -12, -12, (25, 25), 3000)
+  tab = open_at(7, pool)
+  tab.click("Send it out")
+  sent = tab.stored(:local, "design")
+  wait(10s)
+  expect tab.texts(css(".stretch")) == ["Spiral Tunnel"] and plated_in(tab)[4] < 150
+
+  if each(false, true) { tab.click("Take it back") } else { tab.press("b") }
+  expect table_in(tab) == "Table 7" and tab.is_visible("Send it out")
+  expect ledger_of(tab)[4] == "Gravy 15.0 ml 60.0 ml 0.0 ml 75.0 ml"
+  expect tab.stored(:local, "design") == sent and book_in(tab) == ["0 of 27 stars"]
+}
+
 // ## The bill
+
+test "the millpond and the engine each earn one star from the Countess" {
+  set_time_limit(10m)
+  (special, short, held) = each(
+    ("The millpond", "carrot purée", "64% in place, under 75%"),
+    ("Full steam", "gravy", "69% in place, under 75% The ordered sauces set this figure."),
+  )
+  tab = open_page()
+  ask_for_special(tab, special)
+  wait_for_chef(tab)
+  send_out(tab)
+  expect tab.name_of(css(".stars")) == "1 of 3 stars"
+  expect tab.texts(css(".checks li")) == ["Not as ordered Short: {short}", held, "Nothing spilled"]
+  expect tab.texts(css("blockquote > *"))
+    == ["“One can see what the chef meant, before the bends.”", "The Countess"]
+}
 
 test "on the bill and in the book, an earned star is solid and an unearned one is hollow" {
   set_time_limit(10m)
@@ -104,4 +148,16 @@ test "a plate of traces earns what a bare one does, though the ledger shows them
   send_out(tab)
   expect tab.texts(css(".outcomes li")) == ["Carrot purée 100%"]
   expect book_in(tab) == ["2 of 27 stars", "1: 2 of 3 stars, 100% in place"]
+}
+
+test "a trace on the plate and a drop on the cloth earn no star" {
+  set_time_limit(10m)
+  var dish = specks(1249, 0)
+  dish.pour(:gravy, spot(61, 0), 400)
+  tab = open_at(1, dish)
+  send_out(tab)
+  expect tab.name_of(css(".stars")) == "0 of 3 stars"
+  expect tab.texts(css("blockquote p")) == ["“Very minimal. Is the next course a plate as well?”"]
+  expect tab.texts(css(".checks li"))[1..] == ["0% in place, under 75%", "Spilled a drop"]
+  expect reception_in(tab) == "It takes a star to get into the guest book."
 }
