@@ -1,6 +1,7 @@
 // The guest book, which has the player's best dish for each table.
 import json { Json }
-import ./kept { Kept, seal, unseal }
+import ./design { Design }
+import ./kept { seal, unseal }
 import ./orders { Table, order_at, table_count }
 import ./service { Service }
 import ./verdict { Percent, judge }
@@ -10,7 +11,11 @@ pub type Stars = Int where 1 <= it <= most_stars
 
 // `design` is as it was sent. Other modules can only get an entry from a dish that has arrived, or
 // from the text of one.
-pub type Entry { pub readonly design: Kept, pub readonly stars: Stars, pub readonly held: Percent }
+pub type Entry {
+  pub readonly design: Design,
+  pub readonly stars: Stars,
+  pub readonly held: Percent,
+}
   claim not @design.is_chefs
 
 pub fn Entry.earned_by(service: Service) -> Entry? {
@@ -18,14 +23,13 @@ pub fn Entry.earned_by(service: Service) -> Entry? {
   claim (result is not none)
     == (service.phase is :delivered(_) and not service.is_chefs and earned.stars() >= 1)
   claim if result is some(entry) {
-    entry.design == Kept { dish: service.sent, warmth: service.warmth, table: service.table }
+    entry.design == Design { dish: service.sent, warmth: service.warmth, table: service.table }
       and (entry.stars, entry.held) == (earned.stars(), earned.held)
   }
 
   :delivered(verdict) = service.phase else return none
   if service.is_chefs { return none }
-  design = Kept { dish: service.sent, warmth: service.warmth, table: service.table }
-  Entry { design, stars: try Stars.of(verdict.stars()), held: verdict.held }
+  Entry { design: service.design(), stars: try Stars.of(verdict.stars()), held: verdict.held }
 }
 
 pub fn Entry.table(self) -> Table { @design.table }

@@ -8,11 +8,11 @@ import ./helpers { deliver, pour, service_at, spot }
 pub fn entry_with_score(table: Table, stars: Stars, held: Percent, mark: Size = 1) -> Entry {
   var dish = Dish()
   dish.pour(:beet, spot(0, 0), mark)
-  entry_with_design(Kept { dish, warmth: :cold, table }, stars: stars, held: held)
+  entry_with_design(Design { dish, warmth: :cold, table }, stars: stars, held: held)
 }
 
 // For a test that looks at the design, or plates it again.
-pub fn entry_with_design(design: Kept, stars: Stars = 3, held: Percent = 80) -> Entry {
+pub fn entry_with_design(design: Design, stars: Stars = 3, held: Percent = 80) -> Entry {
   Entry { design, stars, held }
 }
 
@@ -24,8 +24,11 @@ test "a dish that arrives is an entry as it was sent, with what it earned" {
   expect Entry.earned_by(service) is none
   verdict = deliver(edit service, after_seconds: 0)
   expect service.dish != sent and verdict.stars() == 1
-  expect Entry.earned_by(service)
-    == Entry { design: Kept { dish: sent, warmth: :warm, table: 2 }, stars: 1, held: verdict.held }
+  expect Entry.earned_by(service) == Entry {
+    design: Design { dish: sent, warmth: :warm, table: 2 },
+    stars: 1,
+    held: verdict.held,
+  }
 }
 
 test "a dish with no stars is no entry, and nor is one that the chef began" {
@@ -127,5 +130,5 @@ test "even under a good checksum, only the player's whole dish with a real score
 }
 
 test "a kept design isn't an entry" {
-  expect Entry.read(entry_with_score(2, 2, 54).design.write(), 2) is none
+  expect Entry.read(kept.write(entry_with_score(2, 2, 54).design), 2) is none
 }

@@ -2,10 +2,8 @@
 import extra/undo { History }
 import ./book { Entry }
 import ./chef { Chef }
-import ./dish { Dish }
+import ./design { Design }
 import ./flow { level }
-import ./heat { Warmth }
-import ./kept { Kept }
 import ./mirror { changes_only_right_half, mirrored }
 import ./physics { after_tick, has_settled, is_at_rest }
 import ./recipes { Recipe }
@@ -14,9 +12,6 @@ import ./service { Command, Service }
 
 pub type Input = give(Command) | ask_chef(Recipe) | plate_again(Entry) | take_over | undo | redo
 
-// What undo brings back. Butter would be lost all over again if it came back to a hotter plate.
-pub data Design { dish: Dish, warmth: Warmth, is_chefs: Bool }
-
 // A stroke becomes an undo step when it first makes a difference, and from then on it `has_step`.
 // `to_keep` is the design after the player's latest change, until the page takes it to store.
 pub type Game {
@@ -24,7 +19,7 @@ pub type Game {
   pub readonly chef: Chef?,
   pub readonly history: History<Design>,
   has_step: Bool = false,
-  to_keep: Kept? = none,
+  to_keep: Design? = none,
 }
   claim @history.max_steps == most_undo_steps
 
@@ -45,10 +40,10 @@ pub fn Game.with_chef_at_work() -> Game {
 }
 
 // The game that the page opens on.
-pub fn Game.opening(take kept: Kept?) -> Game {
+pub fn Game.opening(take kept: Design?) -> Game {
   claim if kept is some(design)
       and (design.table != 1 or (any sauce: Sauce { design.dish.on_spoon(sauce) < portion })) {
-    result.as_it_stands() == design and result.service.phase is :plating and result.chef is none
+    result.design() == design and result.service.phase is :plating and result.chef is none
   } else {
     result.chef?.works_on == true
   }
@@ -56,9 +51,10 @@ pub fn Game.opening(take kept: Kept?) -> Game {
   claim result.to_keep is none
 
   match take kept {
-    some(design) if design.table != 1 or not design.dish.is_bare() => Game {
-      ..Game(),
-      service: Service.resume(design),
+    some(design) if design.table != 1 or not design.dish.is_bare() => {
+      var game = Game()
+      game.service.restore(design)
+      game
     }
     else => Game.with_chef_at_work()
   }
@@ -73,29 +69,29 @@ pub fn Game.handle(edit self, input: Input) {
   }
 
   // A command that leaves the design as it was pushes none out of reach of undo or redo.
-  claim if input is (:give(_) | :plate_again(_)) and @design() == (old self).design() {
+  claim if input is (:give(_) | :plate_again(_)) and @design().is_same_plate((old self).design()) {
     identical(@history, old @history)
   }
 
   // Whatever replaces or changes it saves it first, unless that's more of a stroke that's under
   // way.
   claim if input is :ask_chef(_)
-      or (input is :plate_again(_) and @design() != (old self).design())
+      or (input is :plate_again(_) and not @design().is_same_plate((old self).design()))
       or (input is :give(command)
         and command is not :point(_)
-        and @design() != (old self).design()) {
+        and not @design().is_same_plate((old self).design())) {
     identical(@history, after_recording(old @history, (old self).design()))
   }
 
   // A dish from the book comes back to the kitchen exactly, and undo never changes the table.
   claim if input is :plate_again(entry) {
-    @as_it_stands() == entry.design and @service.phase is :plating and @chef is none
+    @design() == entry.design and @service.phase is :plating and @chef is none
   }
 
   claim if input is (:undo | :redo) { @service.table == old @service.table }
 
   claim if input is :undo and old @service.phase is :plating {
-    @design() == after_undoing(old @history, (old self).design())
+    @design().is_same_plate(after_undoing(old @history, (old self).design()))
   }
 
   // A mirror ends a stroke and sends the chef away, and changes only the plate's right half.
@@ -127,7 +123,7 @@ pub fn Game.handle(edit self, input: Input) {
       or @service.table != old @service.table
       or (input is (:give(:take_order(_)) | :plate_again(_)) and old @service.phase is not :plating)
       or ((old self).has_stroke_to_keep() and @service.stroke is none) {
-    @to_keep == @as_it_stands()
+    @to_keep == @design()
   }
 
   claim if (old self).has_special_to_keep() and @chef is none { @to_keep is not none }
@@ -143,7 +139,7 @@ pub fn Game.handle(edit self, input: Input) {
         :give(:pick_line(_)) => @service.table == old @service.table
         :give(:take_order(table)) => old @service.phase is :plating and table == old @service.table
         :plate_again(entry) =>
-          old @service.phase is :plating and entry.design == (old self).as_it_stands()
+          old @service.phase is :plating and entry.design == (old self).design()
         :undo => not old @history.can_undo()
         :redo => not old @history.can_redo()
         else => true
@@ -181,25 +177,19 @@ pub fn Game.handle(edit self, input: Input) {
         @history.redo(edit design)
       }
 
-      @restore(design)
+      @service.restore(Design { ..design, table: @service.table })
       if has_moved or ends_stroke { @keep() }
     }
   }
 }
 
-fn Game.plate_again(edit self, wanted: Kept) {
+fn Game.plate_again(edit self, wanted: Design) {
   is_kept = @is_kept_after(:take_order(wanted.table)) or @has_stroke_to_keep()
   before = @design()
-  @service.obey(:take_order(wanted.table))
-  @restore(Design { dish: wanted.dish, warmth: wanted.warmth, is_chefs: wanted.is_chefs })
-  is_step = @design() != before
+  @service.restore(wanted)
+  is_step = not @design().is_same_plate(before)
   if is_step { @remember(before) }
   if is_step or is_kept { @keep() }
-}
-
-fn Game.restore(edit self, take design: Design) {
-  @service.start_from(design.dish, design.is_chefs)
-  @service.obey(:pick_warmth(design.warmth))
 }
 
 fn Game.obey_player(edit self, command: Command) {
@@ -218,7 +208,7 @@ fn Game.obey_player(edit self, command: Command) {
   is_kept = @is_kept_after(command)
   before = @design()
   @service.obey(command)
-  is_step = @design() != before
+  is_step = not @design().is_same_plate(before)
   if is_step { @remember(before) }
   if is_kept or (is_step and command is :mirror) or (had_stroke and @service.stroke is none) {
     @keep()
@@ -249,28 +239,16 @@ fn Game.has_stroke_to_keep(self) -> Bool {
 
 fn Game.has_special_to_keep(self) -> Bool { @chef?.has_begun_request() == true }
 
-// Undo brings back a design as it was plated, and not what a ride made of it.
-fn Game.design(self) -> Design {
-  Design {
-    dish: if @service.phase is :plating { @service.dish } else { @service.sent },
-    warmth: @service.warmth,
-    is_chefs: @service.is_chefs,
-  }
-}
-
 fn Game.remember(edit self, take before: Design) {
   @history.record(before)
   @has_step = true
 }
 
-fn Game.as_it_stands(self) -> Kept {
-  Design { dish, warmth, is_chefs } = @design()
-  Kept { dish, warmth, table: @service.table, is_chefs }
-}
+fn Game.design(self) -> Design { @service.design() }
 
-fn Game.keep(edit self) { @to_keep = @as_it_stands() }
+fn Game.keep(edit self) { @to_keep = @design() }
 
-pub fn Game.take_design_to_keep(edit self) -> Kept? { @to_keep.take() }
+pub fn Game.take_design_to_keep(edit self) -> Design? { @to_keep.take() }
 
 fn Game.dismiss_chef(edit self) {
   if @has_special_to_keep() { @keep() }

@@ -1,6 +1,7 @@
 import vectors { vec2 }
 import ./book { entry_with_design, entry_with_score }
 import ./brush { Point }
+import ./dish { Dish }
 import ./grid
 import ./heat { Warmth }
 import ./helpers { deliver, depth_at, spot, tap_dot, too_much_to_mirror }
@@ -272,7 +273,7 @@ fn Game.take_step(edit self, step: Step) {
     :plate_again(table, warmth) => {
       var earlier = Game()
       tap_dot(edit earlier, :carrot, x: F64(x_at(:east)))
-      @handle(:plate_again(entry_with_design(Kept { dish: earlier.service.dish, warmth, table })))
+      @handle(:plate_again(entry_with_design(Design { dish: earlier.service.dish, warmth, table })))
     }
     :mirror => @handle(:give(:mirror))
     :undo => @handle(:undo)
@@ -342,7 +343,7 @@ test "undo, redo and what's kept agree with a plain list of designs" (steps: [St
     }
 
     Sketch { warmth, is_chefs, .. } = designs[at]
-    shown = Kept { dish: game.service.dish, warmth, table, is_chefs }
+    shown = Design { dish: game.service.dish, warmth, table, is_chefs }
     expect game.take_design_to_keep() == if is_kept { shown } else { none }
   }
 }
@@ -352,8 +353,8 @@ test "plating an entry again is one step, which undo takes back without leaving 
   var game = Game()
   tap_dot(edit game, :carrot)
   one_dot = game.service.dish
-  game.handle(:plate_again(entry_with_design(Kept { dish: sent, warmth: :hot, table: 6 })))
-  expect game.take_design_to_keep() == Kept { dish: sent, warmth: :hot, table: 6 }
+  game.handle(:plate_again(entry_with_design(Design { dish: sent, warmth: :hot, table: 6 })))
+  expect game.take_design_to_keep() == Design { dish: sent, warmth: :hot, table: 6 }
   expect game.service.dish == sent and (game.service.warmth, game.service.line()) == (:hot, :coast)
 
   game.handle(:undo)
@@ -362,7 +363,7 @@ test "plating an entry again is one step, which undo takes back without leaving 
   for _ in 0..60 { game.tick() }
   game.handle(:give(:take_order(9)))
   expect game.service.dish == sent and game.service.phase == :plating
-  expect game.take_design_to_keep() == Kept { dish: sent, warmth: :hot, table: 9 }
+  expect game.take_design_to_keep() == Design { dish: sent, warmth: :hot, table: 9 }
 }
 
 test "a stroke is kept when it ends, however it ends, and not before" {
@@ -423,7 +424,7 @@ test "a special that's interrupted is kept as far as the chef had got" {
   game.handle(interruption)
   expect so_far != Dish()
   expect game.take_design_to_keep()
-    == Kept { dish: so_far, warmth: :cold, table: 7, is_chefs: true }
+    == Design { dish: so_far, warmth: :cold, table: 7, is_chefs: true }
 }
 
 test "the chef's own plate isn't kept when the player takes over and changes nothing" {
@@ -489,9 +490,15 @@ test "the game opens on a kept design with no time passed, and on the chef if it
 }
 
 test "a bare design at any other table opens as it was kept, with no chef" {
-  kept = Kept { dish: Dish(), warmth: :hot, table: Table(each(2..10)), is_chefs: each(false, true) }
+  kept = Design {
+    dish: Dish(),
+    warmth: :hot,
+    table: Table(each(2..10)),
+    is_chefs: each(false, true),
+  }
+
   opened = Game.opening(kept)
-  expect opened.as_it_stands() == kept and opened.chef is none
+  expect opened.design() == kept and opened.chef is none
 }
 
 // ## The mirror
@@ -525,7 +532,7 @@ test "a dot just right of the middle is left with its middle column, and its lef
 test "a mirror that makes no difference, or is refused, keeps nothing and leaves redo alone" {
   var game = Game()
   if each(false, true) {
-    game = Game.opening(Kept { dish: too_much_to_mirror(), warmth: :cold, table: 1 })
+    game = Game.opening(Design { dish: too_much_to_mirror(), warmth: :cold, table: 1 })
   } else {
     tap_dot(edit game, :carrot)
   }
@@ -604,7 +611,7 @@ test "a mirror sends the chef away, and the dish is still the chef's" {
   game.handle(:give(:mirror))
   expect game.chef is none and game.service.stroke is none and game.service.dish != before
   expect game.take_design_to_keep()
-    == Kept { dish: game.service.dish, warmth: :cold, table: 1, is_chefs: true }
+    == Design { dish: game.service.dish, warmth: :cold, table: 1, is_chefs: true }
   game.handle(:undo)
   expect game.service.dish == before
 }

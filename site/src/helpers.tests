@@ -1,12 +1,12 @@
 // Small designs and measurements that several files' tests share.
 import vectors { vec2 }
 import ./brush { Point }
+import ./design { Design }
 import ./dish { Dish }
-import ./grid { Cell, cell_at, cell_count, x_of, y_of }
 import ./flow { Tilt }
 import ./game { Game }
+import ./grid { Cell, cell_at, cell_count, x_of, y_of }
 import ./heat { Warmth }
-import ./kept { Kept }
 import ./orders { Table }
 import ./physics { pass_tick, ticks_per_second }
 import ./sauces { Sauce }
@@ -181,12 +181,12 @@ pub fn cream_and_oil(apart_by: F64, has_rings: Bool = false) -> Service {
 }
 
 // A speck of every sauce, with some of its butter half melted.
-pub fn sample_design() -> Kept {
+pub fn sample_design() -> Design {
   var dish = Dish()
   for sauce in Sauce.all { dish.pour(sauce, 100 * Int(sauce), 10 + Int(sauce)) }
   dish.pour(:butter, 601, 5)
   dish.set_melt(601, 400)
-  Kept { dish, warmth: :warm, table: 4, is_chefs: false }
+  Design { dish, warmth: :warm, table: 4, is_chefs: false }
 }
 
 // The same design as text, from before there were tables.

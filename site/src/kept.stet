@@ -1,6 +1,7 @@
-// The design that outlasts a reload, and the text that it's kept as.
+// The text that a design is kept as.
 import crc
 import json { Json }
+import ./design { Design }
 import ./dish { Dish, Melt, fully_melted }
 import ./grid { Cell, cell_count }
 import ./heat { Warmth }
@@ -8,8 +9,6 @@ import ./layer { Layer }
 import ./orders { Table, first_table, line_of }
 import ./railway { Line }
 import ./sauces { Units, portion, sauce_count }
-
-pub data Kept { dish: Dish, warmth: Warmth, table: Table, is_chefs: Bool = false }
 
 // The layers are in the order of the table of sauces. Each has its spoon as well as its cells, so
 // that a unit too many or too few shows. A design from before there were tables has only a line,
@@ -26,42 +25,42 @@ pub data Record {
 pub data PackedLayer { spoon: Units, cells: List<Packed> }
 Record is Json { is_saved = true }
 
-pub fn Kept.write(self) -> Text {
-  claim Kept.read(result) == self
+pub fn write(design: Design) -> Text {
+  claim read(result) == design
 
-  seal(json.encode(Record.of(self)))
+  seal(json.encode(Record.of(design)))
 }
 
 // The text may be anything at all.
-pub fn Kept.read(text: Str) -> Kept? {
+pub fn read(text: Str) -> Design? {
   claim never panics
 
   (try json.try_decode<Record>(try unseal(text))).unpack()
 }
 
-spec fn Record.holds(self, kept: Kept) -> Bool {
-  (@line, @warmth, @layers.size) == (line_of(kept.table), kept.warmth, kept.dish.layers.size)
-    and (@table else first_table(@line)) == kept.table
-    and @is_chefs == kept.is_chefs
-    and unpacked(@melts) == kept.dish.melts
-    and (every at, layer in kept.dish.layers {
+spec fn Record.holds(self, design: Design) -> Bool {
+  (@line, @warmth, @layers.size) == (line_of(design.table), design.warmth, design.dish.layers.size)
+    and (@table else first_table(@line)) == design.table
+    and @is_chefs == design.is_chefs
+    and unpacked(@melts) == design.dish.melts
+    and (every at, layer in design.dish.layers {
       @layers[at].spoon == layer.spoon and unpacked(@layers[at].cells) == layer.cells
     })
 }
 
-pub fn Record.of(kept: Kept) -> Record {
-  claim result.holds(kept)
+pub fn Record.of(design: Design) -> Record {
+  claim result.holds(design)
 
-  Kept { dish, warmth, table, is_chefs } = kept
+  Design { dish, warmth, table, is_chefs } = design
   layers = dish.layers.map(layer => PackedLayer { spoon: layer.spoon, cells: pack(layer.cells) })
   melts = pack(dish.melts.map(melt => Units(melt)))
   Record { line: line_of(table), table, is_chefs, warmth, layers, melts }
 }
 
-pub fn Record.unpack(self) -> Kept? {
-  claim if result is some(kept) { @holds(kept) }
-  claim every kept: Kept {
-    if @holds(kept) { result == kept }
+pub fn Record.unpack(self) -> Design? {
+  claim if result is some(design) { @holds(design) }
+  claim every design: Design {
+    if @holds(design) { result == design }
   }
 
   table = @table else first_table(@line)
@@ -80,15 +79,15 @@ pub fn Record.unpack(self) -> Kept? {
   }
 
   melts = try unpack(@melts)
-  prove every kept: Kept, cell: Cell {
-    if @holds(kept) {
-      melts[cell] == kept.dish.melts[cell] and melts[cell] <= fully_melted
+  prove every design: Design, cell: Cell {
+    if @holds(design) {
+      melts[cell] == design.dish.melts[cell] and melts[cell] <= fully_melted
     }
   }
 
   if melts.any(melt => melt > fully_melted) { return none }
   dish = try Dish.of(layers, melts.map(melt => Melt(melt)))
-  Kept { dish, warmth: @warmth, table, is_chefs: @is_chefs }
+  Design { dish, warmth: @warmth, table, is_chefs: @is_chefs }
 }
 
 // The text starts with a checksum, since damage may leave every sauce at 75 ml.

@@ -12,8 +12,8 @@ test "any design reads back as it was written" (
   var dish = Dish()
   for (sauce, cell, units) in pours { dish.pour(sauce, cell, units) }
   for (cell, melt) in melts { dish.set_melt(cell, melt) }
-  kept = Kept { dish, warmth, table, is_chefs }
-  expect Kept.read(kept.write()) == kept
+  design = Design { dish, warmth, table, is_chefs }
+  expect read(write(design)) == design
 }
 
 // A browser has room for about five million characters.
@@ -28,28 +28,28 @@ test "the fullest design reads back, and takes under a megabyte" {
     dish.set_melt(cell, 1000)
   }
 
-  kept = Kept { dish, warmth: :hot, table: 9 }
-  expect kept.write().size < 1_000_000 and Kept.read(kept.write()) == kept
+  design = Design { dish, warmth: :hot, table: 9 }
+  expect write(design).size < 1_000_000 and read(write(design)) == design
 }
 
 test "a design from before there were tables still reads, as the player's at its line's first table" {
-  expect Kept.read(sample_before_tables) == sample_design()
+  expect read(sample_before_tables) == sample_design()
 }
 
 test "text that's cut short, or that has any one character changed, isn't read" {
-  text = sample_design().write()
+  text = write(sample_design())
   for at in 0..text.size {
-    expect Kept.read(text.first_bytes(at)) is none
+    expect read(text.first_bytes(at)) is none
     for other in ["0", "7", "-", " ", "é"] {
       damaged = "{text.first_bytes(at)}{other}{text[at + 1..].utf8_lossy()}"
-      expect damaged == text or Kept.read(damaged) is none
+      expect damaged == text or read(damaged) is none
     }
   }
 }
 
 test "a unit that has moved to the next cell is noticed, though the sauce still comes to 75 ml" {
-  text = sample_design().write()
-  expect text.contains("16,5") and Kept.read(text.replace("16,5", "15,6")) is none
+  text = write(sample_design())
+  expect text.contains("16,5") and read(text.replace("16,5", "15,6")) is none
 }
 
 test "even under a good checksum, only a whole dish with 75 ml of each sauce is read" {
@@ -69,12 +69,12 @@ test "even under a good checksum, only a whole dish with 75 ml of each sauce is 
     (`"coast"`, `"coast","table":3`),
     (`"coast"`, `"alpine","table":10`),
   )
-  expect Kept.read(seal(sample_body)) == sample_design()
-  expect Kept.read(seal(sample_body.replace(right, wrong))) is none
+  expect read(seal(sample_body)) == sample_design()
+  expect read(seal(sample_body.replace(right, wrong))) is none
 }
 
 test "text that would fill the memory with layers is refused" {
   set_time_limit(2m)
   layers = `{"spoon":9375000,"cells":[-25600]},`.repeat(100_000)
-  expect Kept.read(seal(sample_body.replace(`"layers":[`, `"layers":[` + layers))) is none
+  expect read(seal(sample_body.replace(`"layers":[`, `"layers":[` + layers))) is none
 }

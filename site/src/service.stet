@@ -1,10 +1,10 @@
 // One dinner service: a dish is plated, rides to the table and is judged.
 import ./brush { Point, serves_only, takes_nothing_from_cloth }
+import ./design { Design }
 import ./dish { Dish }
 import ./flow { Tilt, level }
 import ./grid { Cell }
 import ./heat { Warmth }
-import ./kept { Kept }
 import ./mirror { mirrored }
 import ./orders { Table, first_table, line_of, order_at }
 import ./physics {
@@ -59,9 +59,17 @@ pub type Service {
 
 pub fn Service.new() -> Service { Service {} }
 
-pub fn Service.resume(take kept: Kept) -> Service {
-  Kept { dish, warmth, table, is_chefs } = take kept
-  Service { dish, warmth, table, is_chefs }
+// A dish that has left the kitchen counts as it was plated, and not as the ride has left it.
+pub fn Service.design(self) -> Design {
+  dish = if @phase is :plating { @dish } else { @sent }
+  Design { dish, warmth: @warmth, table: @table, is_chefs: @is_chefs }
+}
+
+// Puts a design in the kitchen, in place of whatever was there or on its way.
+pub fn Service.restore(edit self, take design: Design) {
+  Design { dish, warmth, table, is_chefs } = take design
+  @start_from(dish, is_chefs)
+  (@warmth, @table) = (warmth, table)
 }
 
 pub fn Service.line(self) -> Line { line_of(@table) }
@@ -138,7 +146,7 @@ fn Service.take_back(edit self) {
   if @phase is not :plating { @start_from(@sent, @is_chefs) }
 }
 
-pub fn Service.start_from(edit self, take dish: Dish, is_chefs: Bool) {
+fn Service.start_from(edit self, take dish: Dish, is_chefs: Bool) {
   (@dish, @is_chefs, @phase, @stroke) = (dish, is_chefs, :plating, none)
 }
 

@@ -2,9 +2,10 @@
 import browser
 import gpu
 import graphics
+import ./design { Design }
 import ./game { Game, Input }
 import ./guest_book
-import ./kept { Kept }
+import ./kept
 import ./measure
 import ./mirror
 import ./physics { ticks_per_second }
@@ -68,18 +69,19 @@ task find_gpu {
 // This is read only as the page opens, so another tab's design never changes this one's plate.
 const storage_key = "design"
 
-fn bring_back() -> Kept? {
+fn bring_back() -> Design? {
   guest_book.bring_back()
   text = Storage.get(:local, storage_key)
-  kept = if text is some(found) { Kept.read(found) } else { none }
-  @opening_notice = unreadable(text is not none and kept is none, not guest_book.damaged.is_empty())
-  kept
+  design = if text is some(found) { kept.read(found) } else { none }
+  @opening_notice =
+    unreadable(text is not none and design is none, not guest_book.damaged.is_empty())
+  design
 }
 
-fn store(kept: Kept) {
+fn store(design: Design) {
   claim before Storage.set(_, key, _) { key == "design" }
 
-  @is_design_unstored = not Storage.set(:local, storage_key, kept.write())
+  @is_design_unstored = not Storage.set(:local, storage_key, kept.write(design))
   @opening_notice = none
 }
 
@@ -133,6 +135,6 @@ task serve {
       }
     }
 
-    if game.take_design_to_keep() is some(kept) { store(kept) }
+    if game.take_design_to_keep() is some(design) { store(design) }
   }
 }

@@ -1,8 +1,8 @@
 // A press that closes a sheet or a menu, and the second half of a double click or tap that does.
 import test_tabs { BoundingBox, BrowserTab, css, role, wait }
 import ../book { entry_with_design }
+import ../design { Design }
 import ../helpers { dot_of_beet }
-import ../kept { Kept }
 import ./tabs {
   Pointer, is_chef_plating, open_page, place, point_at, store_entry, stored_design, table_in,
   tap_dot, wait_for_frame,
@@ -56,7 +56,7 @@ test "a double click on 'Plate it again' brings back the entry and nothing more"
   set_time_limit(10m)
   tab = open_page(window: (1920, 1080))
   clear_plate(tab)
-  design = Kept { dish: dot_of_beet(), warmth: :cold, table: 3 }
+  design = Design { dish: dot_of_beet(), warmth: :cold, table: 3 }
   store_entry(tab, entry_with_design(design))
   tab.reload()
   tab.click("Guest book")

@@ -1,8 +1,8 @@
 // The guest book: its pages, its entries, and how they're stored.
 import test_tabs { BrowserTab, css, role, wait }
 import ../book { entry_with_design, entry_with_score }
+import ../design { Design }
 import ../helpers { cream_and_oil, disc_of, dot_of_beet }
-import ../kept { Kept }
 import ../orders { Table }
 import ./colors { name_of }
 import ./tabs {
@@ -57,7 +57,7 @@ test "an empty book lists the nine orders, and any of them can be taken" {
     == "6. Doctor Banerjee Coast Express Carrot purée 10 ml, Herb oil 12 ml A hot plate · A clean rim No entry yet Take the order"
 
   tab.click("Take the order at table 5")
-  expect stored_design(tab) == Kept { dish: dot_of_beet(), warmth: :cold, table: 5 }
+  expect stored_design(tab) == Design { dish: dot_of_beet(), warmth: :cold, table: 5 }
   tab.reload()
   expect tab.texts(css("h2")) == ["Table 5: Madame Lenoir would like"]
   expect tab.value("Line") == "coast"
@@ -66,8 +66,13 @@ test "an empty book lists the nine orders, and any of them can be taken" {
 test "the book shows each entry's own plate, after a better one comes and the GPU is lost" {
   set_time_limit(10m)
   tab = open_page(has_gpu: true)
-  store_entry(tab, entry_with_design(Kept { dish: disc_of(:carrot, -22), warmth: :cold, table: 1 }))
-  store_entry(tab, entry_with_design(Kept { dish: disc_of(:pea, 22), warmth: :cold, table: 2 }))
+  store_entry(tab, entry_with_design(Design {
+    dish: disc_of(:carrot, -22),
+    warmth: :cold,
+    table: 1,
+  }))
+
+  store_entry(tab, entry_with_design(Design { dish: disc_of(:pea, 22), warmth: :cold, table: 2 }))
   tab.set_gpu_drawing(true)
   tab.click("Guest book")
   expect [-22.0, 22.0].map(x => name_in_picture(tab, 1, x)) == ["carrot", "china"]
@@ -75,7 +80,7 @@ test "the book shows each entry's own plate, after a better one comes and the GP
 
   store_entry(
     tab,
-    entry_with_design(Kept { dish: disc_of(:carrot, 22), warmth: :cold, table: 1 }, held: 81),
+    entry_with_design(Design { dish: disc_of(:carrot, 22), warmth: :cold, table: 1 }, held: 81),
   )
   wait_for_frame()
   expect [-22.0, 22.0].map(x => name_in_picture(tab, 1, x)) == ["china", "carrot"]
@@ -87,7 +92,7 @@ test "the book shows each entry's own plate, after a better one comes and the GP
 
 test "by keyboard, an entry is plated again, undone, sent out and taken back for another table" {
   set_time_limit(10m)
-  sent = Kept { dish: disc_of(:carrot, 0), warmth: :hot, table: 6 }
+  sent = Design { dish: disc_of(:carrot, 0), warmth: :hot, table: 6 }
   tab = open_at(1, dot_of_beet())
   store_entry(tab, entry_with_design(sent, stars: 1))
   choose_by_keyboard(tab, "Plate it again for table 6")
@@ -96,14 +101,14 @@ test "by keyboard, an entry is plated again, undone, sent out and taken back for
   expect tab.value("Line") == "coast" and tab.attribute("Hot", "aria-pressed") == "true"
 
   tab.press("ctrl+z")
-  expect stored_design(tab) == Kept { dish: dot_of_beet(), warmth: :cold, table: 6 }
+  expect stored_design(tab) == Design { dish: dot_of_beet(), warmth: :cold, table: 6 }
   for key in ["ctrl+shift+z", "o"] { tab.press(key) }
   wait(5s)
   expect tab.is_visible("Take it back")
   choose_by_keyboard(tab, "Take the order at table 9")
   wait(30s)
   for _ in 0..2 {
-    expect stored_design(tab) == Kept { ..sent, table: 9 }
+    expect stored_design(tab) == Design { ..sent, table: 9 }
     expect tab.texts(css("h2")) == ["Table 9: Maestro Bellini would like"]
     expect book_in(tab) == ["1 of 27 stars", "6: 1 of 3 stars, 80% in place"]
     tab.reload()
@@ -119,7 +124,7 @@ test "a dish is stored as it arrives, if it beats the entry that's there" {
   send_out(tab)
   entry = stored_entry(tab, 2) else panic("it wasn't stored")
   expect reception_in(tab) == entered and (entry.stars, entry.held) == (2, 100)
-  expect entry.design == Kept { dish: dot_of_beet(), warmth: :warm, table: 2 }
+  expect entry.design == Design { dish: dot_of_beet(), warmth: :warm, table: 2 }
 
   tab.reload()
   tab.click("Cold")

@@ -1,9 +1,10 @@
 // The design that outlasts a reload.
 import crc
 import test_tabs { BrowserTab, css, wait }
+import ../design { Design }
 import ../dish { Dish }
 import ../helpers { cream_and_oil, lay_disc, lay_slab, sample_before_tables, sample_design, spot }
-import ../kept { Kept }
+import ../kept
 import ../sauces { Sauce }
 import ./colors { color_on_plate, look, name_of }
 import ./tabs {
@@ -209,7 +210,7 @@ test "a plate with all seven spoons on it comes back cell for cell" {
   wait(500ms)
   tab.press("o")
   text = tab.stored(:local, "design") else panic("nothing is stored")
-  sent = Kept.read(text)?.dish else panic("it can't be read")
+  sent = kept.read(text)?.dish else panic("it can't be read")
   expect Sauce.all.all(sauce => sent.on_spoon(sauce) == 0) and sent.layers != emptied.layers
   expect Sauce.all.any(sauce => sent.tally(sauce).cloth > 0)
   expect sent.melts.any(melt => 0 < melt < 1000)

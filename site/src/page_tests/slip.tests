@@ -1,9 +1,9 @@
 // What the slip says: the order, the journey and the bill.
 import test_tabs { css, wait }
 import ../book { entry_with_design }
+import ../design { Design }
 import ../dish { Dish }
 import ../helpers { dot_of_beet, lay_slab, specks, spot, worst_dish }
-import ../kept { Kept }
 import ./tabs {
   ask_for_special, book_in, ledger_of, open_at, open_page, plated_in, reception_in, reopen_at,
   send_out, store_entry, stored_entry, table_in, wait_for_chef, wait_for_frame,
@@ -70,7 +70,7 @@ test "the slip overlooks a trace, and an entry that a trace once earned stays in
   set_time_limit(10m)
   tab = open_at(3, specks(1249, 1249))
   expect tab.texts(css(".order .met")) == ["No purée"]
-  design = Kept { dish: specks(12, 0), warmth: :cold, table: 1 }
+  design = Design { dish: specks(12, 0), warmth: :cold, table: 1 }
   store_entry(tab, entry_with_design(design, stars: 2, held: 100))
   reopen_at(tab, 3, specks(1249, 1250))
   expect tab.count(css(".order .met")) == 0

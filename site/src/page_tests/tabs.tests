@@ -1,9 +1,10 @@
 // What the page's tests share: opening a tab, playing in it, and reading back what it says.
 import test_tabs { BrowserTab, becomes_true, css, open_blank_tab, wait }
 import ../book { Entry }
+import ../design { Design }
 import ../dish { Dish }
 import ../heat { Warmth }
-import ../kept { Kept }
+import ../kept
 import ../orders { Table }
 
 // ## Opening the page
@@ -44,11 +45,11 @@ pub fn open_at(
   warmth: Warmth = :cold,
   pointer: Pointer = :mouse,
 ) -> BrowserTab {
-  open_page(pointer: pointer, stored: [("design", Kept { dish, warmth, table }.write())])
+  open_page(pointer: pointer, stored: [("design", kept.write(Design { dish, warmth, table }))])
 }
 
 pub fn reopen_at(tab: BrowserTab, table: Table, dish: Dish) {
-  tab.store(:local, "design", Kept { dish, warmth: :cold, table }.write())
+  tab.store(:local, "design", kept.write(Design { dish, warmth: :cold, table }))
   tab.reload()
 }
 
@@ -165,7 +166,7 @@ pub const design_unstored = "This design won't outlast a reload, since the brows
 pub const both_unstored =
   "This design and a guest book entry won't outlast a reload. The browser won't store them."
 
-pub fn stored_design(tab: BrowserTab) -> Kept? { Kept.read(try tab.stored(:local, "design")) }
+pub fn stored_design(tab: BrowserTab) -> Design? { kept.read(try tab.stored(:local, "design")) }
 
 pub fn stored_entry(tab: BrowserTab, table: Table) -> Entry? {
   Entry.read(try tab.stored(:local, "book/{table}"), table)
