@@ -12,13 +12,13 @@ import ./service { Command, Service }
 
 pub type Input = give(Command) | ask_chef(Recipe) | plate_again(Entry) | take_over | undo | redo
 
-// A stroke becomes an undo step when it first makes a difference, and from then on it `has_step`.
+// A stroke becomes an undo step when it first makes a difference, and then `stroke_has_step`.
 // `to_keep` is the design after the player's latest change, until the page takes it to store.
 pub type Game {
   pub readonly service: Service,
   pub readonly chef: Chef?,
   pub readonly history: History<Design>,
-  has_step: Bool = false,
+  stroke_has_step: Bool = false,
   to_keep: Design? = none,
 }
   claim @history.max_steps == most_undo_steps
@@ -149,110 +149,20 @@ pub fn Game.handle(edit self, input: Input) {
 
   claim never panics
 
-  match input {
-    // A pointer that's only passing over doesn't interrupt the chef.
-    :give(:point(_) | :leave | :lift) if @chef is not none => {}
-    :give(command) => {
-      @dismiss_chef()
-      @obey_player(command)
-    }
-    :ask_chef(recipe) => {
-      if @has_stroke_to_keep() or @has_special_to_keep() { @keep() }
-      @remember(@design())
-      @chef = Chef(recipe)
-    }
-    :plate_again(entry) => {
-      @dismiss_chef()
-      @plate_again(entry.design)
-    }
-    :take_over => @dismiss_chef()
-    :undo | :redo => {
-      @dismiss_chef()
-      if @service.phase is not :plating { return }
-      var design = @design()
-      ends_stroke = @has_stroke_to_keep()
-      has_moved = if input is :undo {
-        @history.undo(edit design)
-      } else {
-        @history.redo(edit design)
-      }
+  // A pointer that's only passing over doesn't interrupt the chef.
+  if @chef is not none and input is :give(:point(_) | :leave | :lift) { return }
 
-      @service.restore(Design { ..design, table: @service.table })
-      if has_moved or ends_stroke { @keep() }
-    }
-  }
-}
-
-fn Game.plate_again(edit self, wanted: Design) {
-  is_kept = @is_kept_after(:take_order(wanted.table)) or @has_stroke_to_keep()
-  before = @design()
-  @service.restore(wanted)
-  is_step = not @design().is_same_plate(before)
-  if is_step { @remember(before) }
-  if is_step or is_kept { @keep() }
-}
-
-fn Game.obey_player(edit self, command: Command) {
-  // The pointer moves on most frames, so this spares a copy of the dish wherever it can.
-  if command is :point(_) and not @is_stroke_idle() {
-    @service.obey(command)
-    return
+  if @is_kept_before(input) { @keep() }
+  (had_stroke, table, was_plating) = (@has_stroke_to_keep(), @service.table, @is_plating())
+  is_step = @carry_out(input)
+  effect = Effect {
+    is_step,
+    ends_stroke: had_stroke and @service.stroke is none,
+    changes_table: @service.table != table,
+    moves_dish: @is_plating() != was_plating,
   }
 
-  had_stroke = @has_stroke_to_keep()
-  if command is :press(_) {
-    if had_stroke { @keep() }
-    @has_step = false
-  }
-
-  is_kept = @is_kept_after(command)
-  before = @design()
-  @service.obey(command)
-  is_step = not @design().is_same_plate(before)
-  if is_step { @remember(before) }
-  if is_kept or (is_step and command is :mirror) or (had_stroke and @service.stroke is none) {
-    @keep()
-  }
-}
-
-fn Game.is_kept_after(self, command: Command) -> Bool {
-  is_plating = @service.phase is :plating
-  match command {
-    :fresh_plate => true
-    :send_out => is_plating
-    :pick_warmth(warmth) => is_plating and warmth != @service.warmth
-    :pick_line(line) => is_plating and line != @service.line()
-    :take_order(table) => not is_plating or table != @service.table
-    else => false
-  }
-}
-
-// The player has a utensil down, which has made no difference so far.
-fn Game.is_stroke_idle(self) -> Bool {
-  @chef is none and @service.stroke is not none and not @has_step
-}
-
-// The player has a utensil down, which has changed the design.
-fn Game.has_stroke_to_keep(self) -> Bool {
-  @chef is none and @service.stroke is not none and @has_step
-}
-
-fn Game.has_special_to_keep(self) -> Bool { @chef?.has_begun_request() == true }
-
-fn Game.remember(edit self, take before: Design) {
-  @history.record(before)
-  @has_step = true
-}
-
-fn Game.design(self) -> Design { @service.design() }
-
-fn Game.keep(edit self) { @to_keep = @design() }
-
-pub fn Game.take_design_to_keep(edit self) -> Design? { @to_keep.take() }
-
-fn Game.dismiss_chef(edit self) {
-  if @has_special_to_keep() { @keep() }
-  if @chef.take() is not none { @service.obey(:leave) }
+  if is_kept_after(input, effect) { @keep() }
 }
 
 pub fn Game.tick(edit self) {
@@ -275,7 +185,11 @@ pub fn Game.tick(edit self) {
   claim never panics except [Service.tick]
 
   if edit @chef is some(chef) { chef.work(edit @service) }
-  if @chef?.is_done() == true { @dismiss_chef() }
+  if @chef?.is_done() == true {
+    @keep()
+    @dismiss_chef()
+  }
+
   if not @is_stroke_idle() {
     @service.tick()
     return
@@ -285,9 +199,119 @@ pub fn Game.tick(edit self) {
   before = @design()
   @service.tick()
   if @service.dish != after_tick(before.dish, level, before.warmth, @service.ticks) {
-    @remember(before)
+    @record_step(before)
   }
 }
+
+fn Game.design(self) -> Design { @service.design() }
+
+fn Game.is_plating(self) -> Bool { @service.phase is :plating }
+
+fn Game.dismiss_chef(edit self) {
+  if @chef.take() is not none { @service.obey(:leave) }
+}
+
+// ## When a design is kept
+
+// `handle` asks these two rules, before an input and after it. The only other time is in `tick`, as
+// the chef finishes a special.
+
+// A special or a stroke that an input cuts short is kept as far as it had got.
+fn Game.is_kept_before(self, input: Input) -> Bool {
+  @has_special_to_keep() or (@has_stroke_to_keep() and input is (:ask_chef(_) | :give(:press(_))))
+}
+
+fn is_kept_after(input: Input, effect: Effect) -> Bool {
+  effect.ends_stroke or match input {
+    :give(:fresh_plate) => true
+    :give(:send_out) => effect.moves_dish
+    :give(:pick_line(_)) => effect.changes_table
+    :give(:pick_warmth(_) | :mirror) | :undo | :redo => effect.is_step
+    :give(:take_order(_)) | :plate_again(_) =>
+      effect.is_step or effect.changes_table or effect.moves_dish
+    else => false
+  }
+}
+
+// What an input did.
+data Effect {
+  is_step: Bool,      // It took an undo step, or went back or forward by one.
+  ends_stroke: Bool,  // It ended a stroke that had changed the design.
+  changes_table: Bool,
+  moves_dish: Bool,  // The dish left the kitchen, or came back to it.
+}
+
+// The player has a utensil down, which has changed the design.
+fn Game.has_stroke_to_keep(self) -> Bool {
+  @chef is none and @service.stroke is not none and @stroke_has_step
+}
+
+fn Game.has_special_to_keep(self) -> Bool { @chef?.has_begun_request() == true }
+
+fn Game.keep(edit self) { @to_keep = @design() }
+
+pub fn Game.take_design_to_keep(edit self) -> Design? { @to_keep.take() }
+
+// ## Undo steps
+
+// Does what an input asks, and returns whether that was a step.
+fn Game.carry_out(edit self, input: Input) -> Bool {
+  if input is not :ask_chef(_) { @dismiss_chef() }
+  match input {
+    :give(command) => @obey_player(command)
+    :plate_again(entry) => {
+      before = @design()
+      @service.restore(entry.design)
+      @record_any_change(before)
+    }
+    :ask_chef(recipe) => {
+      @record_step(@design())
+      @chef = Chef(recipe)
+      true
+    }
+    :take_over => false
+    :undo | :redo => {
+      if not @is_plating() { return false }
+      var design = @design()
+      is_step = if input is :undo { @history.undo(edit design) } else { @history.redo(edit design) }
+      @service.restore(Design { ..design, table: @service.table })
+      is_step
+    }
+  }
+}
+
+fn Game.obey_player(edit self, command: Command) -> Bool {
+  // The pointer moves on most frames, so this spares a copy of the dish wherever it can.
+  if command is :point(_) and not @is_stroke_idle() {
+    @service.obey(command)
+    return false
+  }
+
+  if command is :press(_) { @stroke_has_step = false }
+  before = @design()
+  @service.obey(command)
+  @record_any_change(before)
+}
+
+// The player has a utensil down, which has made no difference so far.
+fn Game.is_stroke_idle(self) -> Bool {
+  @chef is none and @service.stroke is not none and not @stroke_has_step
+}
+
+// Returns whether there was one.
+fn Game.record_any_change(edit self, take before: Design) -> Bool {
+  if @design().is_same_plate(before) { return false }
+  @record_step(before)
+  true
+}
+
+// A stroke that's under way shares the step, even if that's for a change of warmth.
+fn Game.record_step(edit self, take before: Design) {
+  @history.record(before)
+  @stroke_has_step = @service.stroke is not none
+}
+
+// ## For the proofs
 
 // One undo brings back exactly the design that a mirror replaced.
 pub proof fn undo_takes_back_mirror(game: Game) {
