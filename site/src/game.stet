@@ -4,7 +4,7 @@ import ./book { Entry }
 import ./chef { Chef }
 import ./design { Design }
 import ./flow { level }
-import ./mirror { changes_only_right_half, mirrored }
+import ./mirror { after_mirror, changes_only_right_half, refusal_of_mirror }
 import ./physics { after_tick, has_settled, is_at_rest }
 import ./recipes { Recipe }
 import ./sauces { Sauce, portion }
@@ -14,10 +14,12 @@ pub type Input = give(Command) | ask_chef(Recipe) | plate_again(Entry) | take_ov
 
 // A stroke becomes an undo step when it first makes a difference, and then `stroke_has_step`.
 // `to_keep` is the design after the player's latest change, until the page takes it to store.
+// `too_scarce` is why a mirror was refused, until the player does more than move or lift the hand.
 pub type Game {
   pub readonly service: Service,
   pub readonly chef: Chef?,
   pub readonly history: History<Design>,
+  pub readonly too_scarce: Sauce? = none,
   stroke_has_step: Bool = false,
   to_keep: Design? = none,
 }
@@ -105,7 +107,8 @@ pub fn Game.handle(edit self, input: Input) {
 
   claim if input is :give(:mirror) and old @service.phase is :plating {
     @service.phase is :plating
-      and @service.dish == (mirrored(old @service.dish) else old @service.dish)
+      and @service.dish == after_mirror(old @service.dish)
+      and @too_scarce == refusal_of_mirror(old @service.dish)
   }
 
   // The chef's dish stays the chef's, until it's swapped for another.
@@ -150,7 +153,9 @@ pub fn Game.handle(edit self, input: Input) {
   claim never panics
 
   // A pointer that's only passing over doesn't interrupt the chef.
-  if @chef is not none and input is :give(:point(_) | :leave | :lift) { return }
+  is_passing = input is :give(:point(_) | :leave | :lift)
+  if is_passing and @chef is not none { return }
+  if not is_passing { @too_scarce = none }
 
   if @is_kept_before(input) { @keep() }
   (had_stroke, table, was_plating) = (@has_stroke_to_keep(), @service.table, @is_plating())
@@ -289,7 +294,7 @@ fn Game.obey_player(edit self, command: Command) -> Bool {
 
   if command is :press(_) { @stroke_has_step = false }
   before = @design()
-  @service.obey(command)
+  if @service.obey(command) is some(sauce) { @too_scarce = sauce }
   @record_any_change(before)
 }
 

@@ -57,29 +57,34 @@ fn mirrored_melt(dish: Dish, cell: Cell) -> Melt {
   dish.melts[if dish.amount(:butter, source) > 0 { source } else { cell }]
 }
 
-// This is none if there's too little of any sauce.
-pub fn mirrored(dish: Dish) -> Dish? {
-  claim (result is none) == (any layer in dish.layers { needed(layer) > portion })
-  claim if result is some(after) {
+// A mirror is refused if there's too little of any sauce, and then names the first.
+pub type Mirroring = done(Dish) | too_scarce(Sauce)
+
+pub fn mirrored(dish: Dish) -> Mirroring {
+  claim (result is :too_scarce(_)) == (any layer in dish.layers { needed(layer) > portion })
+  claim if result is :too_scarce(sauce) { needed(dish.layers[Int(sauce)]) > portion }
+  claim if result is :done(after) {
     is_symmetrical(after) and changes_only_right_half(dish, after)
   }
 
-  claim if is_symmetrical(dish) { result == dish }
+  claim if is_symmetrical(dish) { result == :done(dish) }
 
   var layers = List<Layer>()
   for at, layer in dish.layers {
     invariant if is_symmetrical(dish) { layers == dish.layers[..at] }
 
-    layers.push(try mirrored_layer(layer))
+    layers.push(mirrored_layer(layer) else return :too_scarce(Sauce.all[at]))
   }
 
-  Dish.of(layers, List.filled_by(cell_count, cell => mirrored_melt(dish, cell)))
+  melts = List.filled_by(cell_count, cell => mirrored_melt(dish, cell))
+  :done(Dish.of(layers, melts) else panic("a mirror made something that isn't a dish"))
 }
 
-// The first sauce that there's too little of to mirror this dish.
-pub fn too_scarce(dish: Dish) -> Sauce? {
-  claim (result is none) == (mirrored(dish) is not none)
-  claim if result is some(sauce) { needed(dish.layers[Int(sauce)]) > portion }
+// The dish that a mirror leaves, whether or not it's refused.
+pub spec fn after_mirror(dish: Dish) -> Dish {
+  if mirrored(dish) is :done(after) { after } else { dish }
+}
 
-  Sauce.all.first_where(sauce => mirrored_layer(dish.layers[Int(sauce)]) is none)
+pub spec fn refusal_of_mirror(dish: Dish) -> Sauce? {
+  if mirrored(dish) is :too_scarce(sauce) { sauce } else { none }
 }

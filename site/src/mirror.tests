@@ -2,7 +2,7 @@ import ./grid { plate_radius }
 import ./helpers { lay_disc, spot }
 
 // The plain way: clear the right half, and then copy the left a cell at a time while it lasts.
-fn mirrored_by_hand(take dish: Dish) -> Dish? {
+fn mirrored_by_hand(take dish: Dish) -> Mirroring {
   var pairs = List<(Cell, Cell)>()
   for y in -plate_radius..=plate_radius {
     for x in 1..=plate_radius {
@@ -14,7 +14,7 @@ fn mirrored_by_hand(take dish: Dish) -> Dish? {
     for (_, right) in pairs { dish.scoop(sauce, right, portion) }
     for (left, right) in pairs {
       units = dish.amount(sauce, left)
-      if units > dish.on_spoon(sauce) { return none }
+      if units > dish.on_spoon(sauce) { return :too_scarce(sauce) }
       dish.pour(sauce, right, units)
     }
   }
@@ -23,7 +23,7 @@ fn mirrored_by_hand(take dish: Dish) -> Dish? {
     if dish.amount(:butter, left) > 0 { dish.set_melt(right, dish.melts[left]) }
   }
 
-  dish
+  :done(dish)
 }
 
 type Coordinate = Int where -70 <= it <= 70
@@ -39,7 +39,6 @@ test "a mirror agrees with copying the left half by hand" (discs: [Disc; 6]) {
 
   for disc in discs { dish.set_melt(spot(disc.x, disc.y), disc.melt) }
   expect mirrored(dish) == mirrored_by_hand(dish)
-  expect (too_scarce(dish) is none) == (mirrored(dish) is not none)
 }
 
 test "the rim's last cell is mirrored, and the cloth beside it is left alone" {
@@ -48,7 +47,7 @@ test "the rim's last cell is mirrored, and the cloth beside it is left alone" {
     dish.pour(:oil, spot(x, 0), Size(units))
   }
 
-  after = mirrored(dish) else panic("it was refused")
+  :done(after) = mirrored(dish) else panic("it was refused")
   expect [-61, -60, 0, 60, 61].map(x => after.amount(:oil, spot(x, 0))) == [1, 2, 3, 2, 5]
   expect after.on_spoon(:oil) == portion - 13
 }
@@ -57,11 +56,11 @@ test "a mirror may use the last unit, and what the right half had, but no more" 
   var dish = Dish()
   dish.pour(:pea, spot(-20, 0), portion / 2)
   dish.pour(:pea, spot(30, 9), portion / 2)
-  expect mirrored(dish)?.on_spoon(:pea) == 0 and too_scarce(dish) is none
+  expect mirrored(dish) is :done(after) and after.on_spoon(:pea) == 0
 
   // One more unit that has to stay is too many, on the left, in the middle or on the cloth.
   dish.carry(:pea, spot(30, 9), spot(each(-1, 0, 61, -61), 0), 1)
-  expect mirrored(dish) is none and too_scarce(dish) == :pea
+  expect mirrored(dish) == :too_scarce(:pea)
 }
 
 test "a cell whose melted butter has gone is no different from a clean one" {
@@ -70,5 +69,5 @@ test "a cell whose melted butter has gone is no different from a clean one" {
   dish.pour(:butter, cell, 500)
   dish.set_melt(cell, 800)
   dish.scoop(:butter, cell, 500)
-  expect mirrored(dish) == dish
+  expect mirrored(dish) == :done(dish)
 }

@@ -5,7 +5,7 @@ import ./dish { Dish }
 import ./flow { Tilt, level }
 import ./grid { Cell }
 import ./heat { Warmth }
-import ./mirror { mirrored }
+import ./mirror { after_mirror, mirrored }
 import ./orders { Table, first_table, line_of, order_at }
 import ./physics {
   after_tick, has_settled, is_at_rest, pass_tick, spares_what_holds, warms_what_holds,
@@ -74,7 +74,8 @@ pub fn Service.restore(edit self, take design: Design) {
 
 pub fn Service.line(self) -> Line { line_of(@table) }
 
-pub fn Service.obey(edit self, command: Command) {
+// If a mirror is refused, this returns the sauce that there's too little of.
+pub fn Service.obey(edit self, command: Command) -> ignorable Sauce? {
   // What's shown as having left the kitchen really did, and nobody can touch it up on the way.
   claim if old @phase is :plating and command is :send_out {
     @phase == :riding(0) and identical(@sent, old @dish) and identical(@dish, old @dish)
@@ -111,7 +112,7 @@ pub fn Service.obey(edit self, command: Command) {
   claim match command {
     :press(_) => old @phase is :plating or identical(@dish, old @dish)
     :point(_) => old @stroke is not none or identical(@dish, old @dish)
-    :mirror if old @phase is :plating => @dish == (mirrored(old @dish) else old @dish)
+    :mirror if old @phase is :plating => @dish == after_mirror(old @dish)
     :take_back | :take_order(_) => @phase is :plating
       and identical(@dish, if old @phase is :plating { old @dish } else { old @sent })
     :fresh_plate => @phase is :plating
@@ -128,8 +129,11 @@ pub fn Service.obey(edit self, command: Command) {
       @table = table
     }
     :fresh_plate => @start_from(Dish(), false)
+    :mirror if @phase is :plating => return @mirror()
     else => if @phase is :plating { @plate(command) }
   }
+
+  none
 }
 
 // A plate that the chef has only cleared is still anyone's.
@@ -165,13 +169,21 @@ fn Service.plate(edit self, command: Command) {
     :press(at) => (@hand, @stroke) = (at, Stroke.begin(edit @dish, @tool, @sauce, at))
     :lift => @stroke = none
     :leave => (@stroke, @hand) = (none, none)
-    :mirror => {
-      @stroke = none
-      if mirrored(@dish) is some(dish) { @dish = dish }
-    }
     :send_out => (@sent, @phase, @stroke, @hand) = (@dish, :riding(0), none, none)
-    :take_order(_) | :take_back | :fresh_plate => {}
+    :take_order(_) | :take_back | :fresh_plate | :mirror => {}
   }
+}
+
+fn Service.mirror(edit self) -> Sauce? {
+  proved require @phase is :plating
+
+  @stroke = none
+  match mirrored(@dish) {
+    :done(dish) => @dish = dish
+    :too_scarce(sauce) => return sauce
+  }
+
+  none
 }
 
 pub fn Service.tilt(self) -> Tilt {

@@ -7,7 +7,6 @@ import ./game { Game, Input }
 import ./guest_book
 import ./kept
 import ./measure
-import ./mirror
 import ./physics { ticks_per_second }
 import ./sauces { Sauce }
 import ./scene/scene { Scene }
@@ -85,16 +84,6 @@ fn store(design: Design) {
   @opening_notice = none
 }
 
-// A mirror that's refused says why, until the player does more than move or lift the hand.
-fn handle(edit game: Game, input: Input) {
-  game.handle(input)
-  @too_scarce = match input {
-    :give(:mirror) if game.service.phase is :plating => mirror.too_scarce(game.service.dish)
-    :give(:point(_) | :lift | :leave) => @too_scarce
-    else => none
-  }
-}
-
 // A hidden tab gets no frames, and a slow device can't catch up, so a frame has at most this many.
 const most_ticks_per_frame = 4.25
 
@@ -115,7 +104,8 @@ task serve {
   var last_frame = await Window.next_frame(), ticks_due = 0.25
   loop {
     frame = await next_frame_or_input()
-    for input in replace(edit @inputs, []) { handle(edit game, input) }
+    for input in replace(edit @inputs, []) { game.handle(input) }
+    @too_scarce = game.too_scarce
     if frame is some(now) {
       ticks_due =
         min(ticks_due + (now - last_frame) / 1000.0 * ticks_per_second, most_ticks_per_frame)
