@@ -6,6 +6,9 @@ import widgets/tooltips
 import ./closing
 import ./guest_book
 import ./hand
+import ./kept_design
+import ./notices
+import ./screen
 import ./session
 import ./views/book_pages { BookPages }
 import ./views/help { Help }
@@ -14,7 +17,7 @@ import ./views/station { Spoons, Utensils }
 import ./views/ticket { Ticket }
 
 // No other code can replace or erase the design that's kept, or an entry in the guest book.
-claim never uses Storage.set except [session.store, guest_book.write]
+claim never uses Storage.set except [kept_design.store, guest_book.write]
 
 type Sheet = ledger | book | help
 
@@ -41,7 +44,7 @@ view Page() {
       role="application"
       tabindex="0"
       aria-label="A plate of sauces on a table in a dining car. Press and drag on the plate to decorate it, or use the arrow keys and hold Space."
-      on.mount={session.show_on(element)}
+      on.mount={screen.show_on(element)}
       on.pointerdown={if not closing.is_spent(event) { hand.pointer_down(event) }}
       on.pointermove={hand.pointer_move(event)}
       on.pointerup={hand.pointer_up(event)}
@@ -78,7 +81,7 @@ view Page() {
         <Icon name={icons.circle_question_mark}/>
       </button>
     </header>
-    if session.notice is some(notice) {
+    if notices.notice is some(notice) {
       <p class="notice alert warning" role="alert">{notice}</p>
     }
     <div class="stage">
@@ -90,7 +93,7 @@ view Page() {
         if @is_delivered { <figcaption>"As it reached the table"</figcaption> }
       </figure>
       if session.status.phase is :plating { <p class="keys">"Arrows move, and Space presses"</p> }
-      if session.has_gpu == false { <p class="alert warning">"This page needs WebGPU."</p> }
+      if screen.has_gpu == false { <p class="alert warning">"This page needs WebGPU."</p> }
     </div>
     if session.status.phase is :plating {
       <Spoons/>

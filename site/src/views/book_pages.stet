@@ -8,6 +8,7 @@ import ../game { Input }
 import ../guest_book
 import ../orders { Table, line_of, order_at, table_count, tables }
 import ../scene/scene
+import ../screen
 import ../session
 import ./stars { Stars }
 
@@ -78,7 +79,7 @@ view Best(table: Table) {
   <div class="best">
     if guest_book.book.at(table) is some(entry) {
       // A picture is drawn only once, so a better entry or a new GPU gets a new canvas.
-      if session.has_gpu == true {
+      if screen.has_gpu == true {
         <canvas
           key={(entry.stars, entry.held)}
           role="img"
