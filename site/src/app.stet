@@ -36,7 +36,7 @@ view Page() {
   <main
     class.delivered={@is_delivered}
     on.mount={closing.listen()}
-    on.pointerdown={closing.pointer_down(event)}
+    on.pointerdown={closing.admit(event)}
     on.pointerup={closing.pointer_up(event)}
     on.keydown={press_key(event)}
   >
@@ -45,7 +45,7 @@ view Page() {
       tabindex="0"
       aria-label="A plate of sauces on a table in a dining car. Press and drag on the plate to decorate it, or use the arrow keys and hold Space."
       on.mount={screen.show_on(element)}
-      on.pointerdown={if not closing.is_spent(event) { hand.pointer_down(event) }}
+      on.pointerdown={if closing.admit(event) { hand.pointer_down(event) }}
       on.pointermove={hand.pointer_move(event)}
       on.pointerup={hand.pointer_up(event)}
       on.pointercancel={hand.pointer_gone(event)}
