@@ -28,8 +28,8 @@ main {
   height: 100dvh;
   grid-template:
     "window window window" clamp(5rem, 20vh, 13rem)
-    "spoons stage ticket" minmax(0, 1fr)
-    "spoons utensils ticket" minmax(4.5rem, auto)
+    "spoons stage slip" minmax(0, 1fr)
+    "spoons utensils slip" minmax(4.5rem, auto)
     / clamp(11rem, 18vw, 17rem) minmax(0, 1fr) clamp(15.5rem, 21vw, 19rem);
   pointer-events: none;
   user-select: none;
@@ -113,7 +113,7 @@ dialog dl.shortcuts > * { break-inside: avoid; }
 @media (max-width: 880px) and (orientation: landscape) {
   main {
     padding-bottom: 0.4rem;
-    grid-template-areas: "window window window" "spoons stage ticket" "utensils utensils ticket";
+    grid-template-areas: "window window window" "spoons stage slip" "utensils utensils slip";
     grid-template-rows: clamp(5rem, 20vh, 13rem) minmax(0, 1fr) auto;
   }
 }
@@ -132,7 +132,7 @@ dialog dl.shortcuts > * { break-inside: avoid; }
       "stage" minmax(var(--least-stage, 7rem), 1fr)
       "spoons" auto
       "utensils" auto
-      "ticket" minmax(0, auto)
+      "slip" minmax(0, auto)
       / minmax(0, 1fr);
   }
 

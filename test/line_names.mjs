@@ -17,7 +17,7 @@ async function namesThatDontFit() {
   const misfits = [];
 
   // A longer order can make the slip scroll in nearly any window, and its scroll bar takes room.
-  menu.closest(".ticket").style.overflowY = "scroll";
+  menu.closest(".slip").style.overflowY = "scroll";
   for (const line of ["Meadow Local", "Coast Express", "Alpine Spiral"]) {
     menu.value = line.split(" ")[0].toLowerCase();
     menu.dispatchEvent(new Event("change", { bubbles: true }));

@@ -13,8 +13,8 @@ import ./session
 import ./views/book_pages { BookPages }
 import ./views/help { Help }
 import ./views/ledger { Ledger }
+import ./views/slip { Slip }
 import ./views/station { Spoons, Utensils }
-import ./views/ticket { Ticket }
 
 // No other code can replace or erase the design that's kept, or an entry in the guest book.
 claim never uses Storage.set except [kept_design.store, guest_book.write]
@@ -100,7 +100,7 @@ view Page() {
       <Utensils/>
     }
     if session.status.phase is :riding(_) { <div id="setting"></div> }
-    <Ticket/>
+    <Slip/>
     <tooltips.Tooltips/>
     if @sheet == :ledger { <Ledger on.close={@sheet = none}/> }
     if @sheet == :book { <BookPages on.close={@sheet = none}/> }

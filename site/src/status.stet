@@ -107,7 +107,7 @@ pub fn ml_text(units: Int) -> Text {
   tenths_text((units + units_per_tenth / 2) / units_per_tenth, units)
 }
 
-// A trace is never shown as nothing.
+// However little sauce there is, it's never shown as nothing.
 fn tenths_text(tenths: Int, units: Int) -> Text {
   if units > 0 and tenths == 0 { "a drop" } else { "{tenths / 10}.{tenths % 10} ml" }
 }

@@ -15,7 +15,7 @@ const server = http.createServer((request, response) => {
 await once(server, "listening");
 
 // Chromium keeps its sandbox, unless the page tests have been told to do without it too.
-const profile = fs.mkdtempSync(path.join(os.tmpdir(), "line-names-"));
+const profile = fs.mkdtempSync(path.join(os.tmpdir(), "dining-car-"));
 const flags = ["--headless", "--remote-debugging-pipe", `--user-data-dir=${profile}`];
 if (process.env.STET_NO_BROWSER_SANDBOX == "1") flags.push("--no-sandbox");
 const chromium = spawn(process.env.CHROME_PATH ?? "chromium", flags, {

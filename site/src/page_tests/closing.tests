@@ -44,7 +44,7 @@ fn beet_kept(tab: BrowserTab) -> Int { stored_design(tab)?.dish.tally(:beet).pla
 
 // All that a press could change. The chef changes things too, but any press would end that.
 fn state_of(tab: BrowserTab) -> (List<Text>, Text?) {
-  parts = `.utensils, .ticket, dialog, [role=menu], [aria-pressed="true"], :focus`
+  parts = `.utensils, .slip, dialog, [role=menu], [aria-pressed="true"], :focus`
   (tab.texts(css(if is_chef_plating(tab) { ".hint" } else { parts })), tab.stored(:local, "design"))
 }
 

@@ -28,7 +28,7 @@ fn inside_of(box: BoundingBox) -> BoundingBox {
 // The slip scrolls if it's too tall, so it counts as one part. It's never too wide.
 fn fits(tab: BrowserTab, width: Int, height: Int) -> Bool {
   tab.resize(width, height)
-  slip = tab.bounding_box(css(".ticket"))
+  slip = tab.bounding_box(css(".slip"))
   others = tab.bounding_boxes(
     css("#wall > *, .notice, .spoons button, .utensils button, .hint, .stage figure")
   )
@@ -41,7 +41,7 @@ fn fits(tab: BrowserTab, width: Int, height: Int) -> Bool {
     if boxes[..i].any(other => other.overlaps(box)) { return false }
   }
 
-  tab.bounding_box(css("#plate")).width >= 100.0 and not tab.overflows_horizontally(css(".ticket"))
+  tab.bounding_box(css("#plate")).width >= 100.0 and not tab.overflows_horizontally(css(".slip"))
 }
 
 fn windows_that_dont_fit(tab: BrowserTab) -> List<(Int, Int)> {
@@ -50,7 +50,7 @@ fn windows_that_dont_fit(tab: BrowserTab) -> List<(Int, Int)> {
 
 // All of it is within the slip, and "Send it out" doesn't lie over it.
 fn is_in_view(tab: BrowserTab, target: Str) -> Bool {
-  (box, slip) = (tab.bounding_box(target), tab.bounding_box(css(".ticket")))
+  (box, slip) = (tab.bounding_box(target), tab.bounding_box(css(".slip")))
   box.y >= slip.y
     and box.y + box.height <= slip.y + slip.height
     and (target == "Send it out" or not inside_of(box).overlaps(tab.bounding_box("Send it out")))
@@ -150,12 +150,12 @@ test "on a phone that's held sideways, the rest of table 9's slip is reached by 
   (width, height) = each((667, 375), (844, 390), (568, 320))
   tab.resize(width, height)
   expect not is_in_view(tab, "Fresh plate")
-  tab.scroll_by(css(".ticket"), 0.0, 1000.0)
+  tab.scroll_by(css(".slip"), 0.0, 1000.0)
   for target in [css(".order li:last-child"), "Hot", "Send it out", "Fresh plate", "Specials"] {
     expect (target, is_in_view(tab, target)) == (target, true)
   }
 
-  tab.scroll_by(css(".ticket"), 0.0, -1000.0)
+  tab.scroll_by(css(".slip"), 0.0, -1000.0)
   tab.focus("Line")
   for target in ["Cold", "Warm", "Hot", "Send it out", "Fresh plate", "Specials"] {
     tab.press("tab")

@@ -6,12 +6,12 @@ import ../sauces { Sauce }
 import ../session
 import ../status { Reading }
 
-data Entry { sauce: Text, plate: Text, spoon: Text, cloth: Text, total: Text }
-Entry is fields.Fields
+data Row { sauce: Text, plate: Text, spoon: Text, cloth: Text, total: Text }
+Row is fields.Fields
 
-fn entry_for(sauce: Sauce) -> Entry {
+fn row_for(sauce: Sauce) -> Row {
   Reading { plate, spoon, cloth, total } = session.status.reading(sauce)
-  Entry { sauce: sauce.label, plate, spoon, cloth, total }
+  Row { sauce: sauce.label, plate, spoon, cloth, total }
 }
 
 fn amount_column(field: Str, label: Str) -> data_table.Column {
@@ -26,7 +26,7 @@ pub view Ledger(on.close) {
     amount_column("cloth", "Tablecloth"),
     amount_column("total", "In all"),
   ]
-  live table = data_table.table(Sauce.all.map(entry_for), entry => entry.sauce, @columns)
+  live table = data_table.table(Sauce.all.map(row_for), row => row.sauce, @columns)
 
   <dialog.Dialog aria-label="The steward's ledger" on.close={on.close()}>
     <h2 tabindex="-1" autofocus>"The steward's ledger"</h2>

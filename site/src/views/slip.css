@@ -1,6 +1,6 @@
-.ticket {
+.slip {
   --map-height: clamp(3.5rem, 15vh, 8rem);
-  grid-area: ticket;
+  grid-area: slip;
   align-self: center;
   display: grid;
   gap: 0.65rem;
@@ -23,7 +23,7 @@ h2 { font: italic 1.05rem var(--font-heading); }
 ul { display: grid; gap: 0.3rem; list-style: none; }
 
 /* For a finger, the look has taller controls and larger text. The slip only has room for the first. */
-.ticket :global(:is(select, .warmth button, .send, .choices > button)) { font-size: inherit; }
+.slip :global(:is(select, .warmth button, .send, .choices > button)) { font-size: inherit; }
 
 /* The padding at its other end is the arrow's place. */
 select { padding-inline-start: 0.4rem; }
@@ -59,20 +59,20 @@ cite::before { content: "— "; }
 }
 
 @media (max-height: 520px) {
-  .ticket { gap: 0.4rem; padding: 0.8rem; }
-  .ticket:has(.order) :global(.map), .outcomes { display: none; }
+  .slip { gap: 0.4rem; padding: 0.8rem; }
+  .slip:has(.order) :global(.map), .outcomes { display: none; }
 }
 
 /* A long order scrolls under "Send it out". In a grid, the button can't leave its own rows. */
 .send { position: sticky; bottom: 0; z-index: 1; }
 
 @media (orientation: landscape) {
-  .ticket:has(.order) { display: flex; flex-direction: column; scroll-padding-bottom: 3.5rem; }
-  .ticket:has(.order) > :global(*) { flex: none; }
+  .slip:has(.order) { display: flex; flex-direction: column; scroll-padding-bottom: 3.5rem; }
+  .slip:has(.order) > :global(*) { flex: none; }
 }
 
 @media (max-aspect-ratio: 1) {
-  .ticket {
+  .slip {
     --map-height: 4.5rem;
     grid-template-columns: 1fr 1fr;
     grid-auto-flow: dense;
@@ -84,13 +84,13 @@ cite::before { content: "— "; }
     font-size: 0.8rem;
   }
 
-  .ticket :global(button) { padding-inline: 0.4rem; font-size: 0.8rem; }
-  .ticket:has(.order) :global(.map) { display: none; }
-  .ticket:has(.order) h2 { grid-area: 1 / 1; font-size: 0.85rem; }
+  .slip :global(button) { padding-inline: 0.4rem; font-size: 0.8rem; }
+  .slip:has(.order) :global(.map) { display: none; }
+  .slip:has(.order) h2 { grid-area: 1 / 1; font-size: 0.85rem; }
   .lean + button { grid-column: 1 / -1; }
   .order { grid-area: 2 / 1; gap: 0.15rem; font-size: 0.7rem; line-height: 1.15; }
   .order li { gap: 0.25rem; }
-  .ticket:has(.order) { grid-template-rows: auto auto minmax(var(--control-height), auto); }
+  .slip:has(.order) { grid-template-rows: auto auto minmax(var(--control-height), auto); }
   select { grid-area: 1 / 2; }
   .warmth { grid-area: 2 / 2; }
   .send { grid-area: 1 / 1 / 4; align-self: end; bottom: -0.4rem; }
@@ -99,5 +99,5 @@ cite::before { content: "— "; }
   .order:has(li:nth-child(5)) ~ .send { grid-column: 2; }
   .score { font-size: 1.5rem; }
   blockquote { font-size: 0.95rem; }
-  .ticket:has(.score) :is(.score, blockquote, .reception, .choices) { grid-column: 1 / -1; }
+  .slip:has(.score) :is(.score, blockquote, .reception, .choices) { grid-column: 1 / -1; }
 }

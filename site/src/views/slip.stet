@@ -13,8 +13,8 @@ import ../verdict { Verdict, passing_percent }
 import ./route_map { RouteMap }
 import ./stars { Stars }
 
-pub view Ticket() {
-  <aside class="ticket">
+pub view Slip() {
+  <aside class="slip">
     match session.status.phase {
       :plating => <OrderSlip/>
       :riding(tick) => <Journey tick={tick}/>
