@@ -125,7 +125,7 @@ dialog dl.shortcuts > * { break-inside: avoid; }
 }
 
 /* On a phone that's held upright, everything goes in one column. */
-@media (max-aspect-ratio: 1) {
+@media (orientation: portrait) {
   main {
     grid-template:
       "window" clamp(4.5rem, 12vh, 10rem)

@@ -13,7 +13,7 @@ import ./session
 import ./views/book_pages { BookPages }
 import ./views/help { Help }
 import ./views/ledger { Ledger }
-import ./views/slip { Slip }
+import ./views/slip/slip { Slip }
 import ./views/station { Spoons, Utensils }
 
 // No other code can replace or erase the design that's kept, or an entry in the guest book.

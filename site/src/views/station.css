@@ -53,7 +53,7 @@ small { color: inherit; font-size: 0.75rem; font-variant-numeric: tabular-nums; 
 }
 
 /* The spoons stand upright in a row, with their names across the ends of their handles. */
-@media (max-aspect-ratio: 1) {
+@media (orientation: portrait) {
   .spoons { grid-template: 5.6rem / repeat(7, minmax(0, 4.5rem)); justify-content: center; padding: 0 0.25rem 0.4rem; }
   .spoons button { align-content: end; justify-content: center; padding: 0 0 0.2rem; white-space: normal; border-radius: 0.8rem; }
   .spoons small { display: none; }
