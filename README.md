@@ -1,37 +1,78 @@
 # Sauce in the Dining Car
 
-Plate a design in purées and sauces, send it out, and see what's left of it once the train has leaned through its bends. It's a page in Stet, drawn by WebGPU.
+This is a small game about plating food on a moving train. You swoosh purées and dot sauces on a plate, send it out, and see what's left of your design once the train has leaned through its bends. Stiff purée can dam a thin gravy, but it soaks the gravy up and slumps, and a warm plate melts butter. Nine passengers each have an order, and each can give you three stars.
 
-    stet run     # serves it at http://127.0.0.1:8080
-    stet test
+It's a web page that's written in Stet and drawn by WebGPU.
 
-- **Plate** with seven sauces, from a stiff carrot purée to a runny herb oil. Spoon, swoosh, dot, skewer and scoop them, or tip the plate to try a design. Purée dams gravy but soaks it up and slumps, and a warm plate melts butter.
-- **Mirror** the plate, and its right half is done to match the left.
-- **Send it out** to one of nine tables, on three lines. The delivered plate appears beside the one that left the kitchen, and the passenger gives a star each for a filled order, for 75% of the sauce in place, and for a clean tablecloth.
-- **Fill the guest book,** which keeps your best plate for each table. There are 27 stars to earn.
-- **Or watch.** The chef plates and serves six specials until you touch the plate or use a control that changes something, and will plate any of them again on request. Opening a sheet or the menu of specials doesn't stop the chef.
+## Running it
 
-On the window sill, the scales show where all the sauce is, the book opens the guest book, and the question mark lists the keys. To plate by keyboard, Tab to the plate: the arrows move the utensil, and Space holds it down. Tip has no utensil, so a gold ring marks the hand's place.
+Run `stet run` in this folder, and open http://127.0.0.1:8080 in a browser that has WebGPU. The page opens on a chef at work, whom you can watch for as long as you like.
 
-## Sheets and menus
+This first plate earns three stars:
 
-The *sheets* are the ledger, the guest book and the help. The menus are those of lines and of specials.
+1. Click the book on the window sill, and then "Take the order" for table 1, Miss Aldous. Her order is on the slip of paper beside the plate.
+2. Click "Fresh plate" on the slip, and then "Spoon" under the plate.
+3. Click "Carrot purée". Press on the plate halfway between its middle and its left edge, and hold still until the slip ticks off the carrot. That takes a second or two.
+4. Do the same with "Pea purée", in the middle of the plate.
+5. Do the same with "Beet gel", halfway between the middle and the right edge.
+6. Click "Send it out". The ride takes twenty seconds, and then the slip shows your stars.
 
-- A sheet opens at its heading every time. Escape closes it, as does its "Close", and the focus goes back to where it was.
-- **Closing a sheet or a menu never uses a utensil,** whether that's by one of its buttons or by a press outside it.
-- A double click or tap that closes one does just what a single one does. Its second half is any press within 0.9 seconds and 48 pixels of the first, and reaches nothing that lay beneath. Any other press works as usual.
-- The menu of lines is the browser's own, which doesn't say where a line was picked. So for those 0.9 seconds a tap anywhere counts as a second half, and so does a click until the mouse has moved away. This needs a browser that knows CSS's `:open`.
+To check the program, run `stet prove`, which takes about a minute, and `stet test --scripts`, which needs Chromium and takes about ten.
 
-## The mirror
+## What's proved, and what's only tested
 
-**Mirroring never changes the plate's left half, its middle column or the tablecloth, and one undo brings back exactly the design that it replaced.**
+**The game's rules are proved,** for every dish, every tilt and every *action*. An action is one thing that the player tells the game to do, such as to press a utensil down, to mirror or to undo. The proofs show that sauce is never made or lost, that it flows only when it's pushed hard enough, and that a stable design stays put. They also cover how a dish is scored, what a mirror changes, when a design is kept, and that an entry in the guest book never gets worse while the page is open. No action and no tick makes the rules panic, wherever the pointer goes, short of the count of ticks overflowing.
 
-- The button beside Undo and Redo, or M, gives each cell of the plate that's right of the middle just what the cell as far to the left has: the same amount of each sauce, with its butter as melted. What was there goes back to the spoons, and the new half comes from them.
-- **A mirror never makes sauce.** If the mirrored plate and the cloth would together hold more than a sauce's 75 ml, none of it is done. A notice names the first such sauce, in place of any other notice, until the player next does more than move the pointer or lift the hand. An arrow key on the plate does clear it. The ticket doesn't cover this, and every unit has to stay on the plate, the spoon or the cloth.
-- A mirror that makes a difference is one undo step, and is kept. One that makes none, or is refused, is no step and keeps nothing. A cell that has no butter isn't melted or unmelted, so that's no difference. Holding M down mirrors once.
-- Either way it ends a stroke and sends the chef away, as picking another utensil does, and that stroke or special is kept as usual. It does nothing to a dish that has left the kitchen. The utensil, the sauce, the warmth, the table and any chef's mark stay.
+**That sauce moves at all is only tested.** The proofs say when it may not move, and would still hold if it never flowed or soaked. They also take the game's figures as given, so these are only tested too: the plate's shape, each sauce's firmness and texture, how firm half-melted butter is, how fast it melts and sets, each line's tilts, and each table's line, helpings and wishes.
 
-## The nine tables
+**The page is only tested.** That covers what it shows, where its parts lie, that a click, a touch or a key sets off the right action and no other, and that the design and the book outlast a reload. An index or a range in its code is checked at run time. Its tests play it by mouse, by keyboard and on an emulated touch screen, with two tabs, with damaged text and with full storage. Nothing about the picture is proved, and its tests look at pixels that a software GPU draws. It hasn't been run on a real GPU or a real phone.
+
+Each subject below says which of its rules are proved, and in which files of site/src.
+
+## The rules
+
+### Sauce
+
+There are seven sauces, from a stiff carrot purée to a runny herb oil. Each has its own spoon, which starts with 75 ml. Sauce is counted in whole units, 125,000 to the milliliter, on a grid of 160 by 160 cells, on the CPU. A tick is a sixtieth of a second. It has four steps of flow, and every sixth tick also has a step of soaking and one of warming.
+
+These are proved (layer, dish, flow, soak, heat, physics, service and game). The first three are the brief's own.
+
+- **Every unit of each sauce is on the plate, the spoon or the tablecloth,** whatever the utensils, the chef or the train do. Each unit is counted in the right one of the three.
+- **A cell flows only when its depth and slope overcome the stiffness of its mixture.** It gives way when depth × slope is more than the square of its firmness, plus 300,000 on the cloth, which grips. The slope is the steepest way down its surface. In a step of flow, a cell that holds loses none of any sauce, and a cell only gains from a higher neighbor that gives way.
+- **A stable design stays exactly as it is,** on a level plate that neither the player nor the chef is touching. A design is stable if it's at rest or has settled. It's *at rest* if no cell gives way, no liquid is next to purée, and no butter is melting or setting. It has *settled* if a step of flow, of soaking or of warming changes nothing.
+- Sauce that holds isn't disturbed by sauce that runs elsewhere. If nothing within eight cells of a cell gives way, it keeps exactly its sauce for that tick, apart from liquid that soaks in or out. Even beside running sauce, a cell that holds all through a tick loses only liquid, and only if there's purée beside it.
+- A mixture's firmness is the average of its sauces', in which a liquid counts five times. So it's no thinner than its thinnest sauce, and no firmer than its firmest.
+- Soaking moves only liquids, and only into the purée beside them.
+- Each step of warming melts more of the butter on a warm or hot plate, until it has all melted. On a cold plate or the cloth it sets more, until it has all set.
+- Flowing, soaking and melting never change what's on a spoon.
+- When part of a mixture is moved, each sauce goes in proportion, to within a unit. That flow always moves sauce in that way is only tested.
+
+These are only tested:
+
+- Each sauce starts to flow at its own depth. A puddle stops spreading once its moves round down to nothing, which is just before its cells hold. So it settles, at the size that theory gives, but is never at rest.
+- Purée draws in any liquid beside it, even on a level plate, so a dam holds at first and later fails. Where the two touch, a unit or two may go on soaking in and running out for good.
+- A spill follows the same rules as any sauce. So purée at the rim draws some of its liquid back up, and a spill that's heaped higher than the rim can run back. A stain always remains.
+
+### The utensils
+
+You can spoon, swoosh, dot, skewer and scoop the sauces, or tip the plate to try a design. A *stroke* is one use of a utensil. These are proved (stroke and service):
+
+- No utensil serves sauce onto the cloth or takes any off it. Only a swoosh or a skewer can push sauce over the rim.
+- A stroke serves no sauce but the one that's picked. It ends when the utensil is let go, or when another sauce or utensil is picked.
+- A fresh plate refills the spoons and changes the cloth.
+
+What each utensil does on the plate is only tested, and so is the keyboard. Tab to the plate, and then the arrows move the utensil and Space holds it down. Tip has no utensil, so a gold ring marks the hand's place.
+
+### The ride
+
+A dish is sent out to one of nine tables, on three lines. The delivered plate appears beside the one that left the kitchen. These are proved (service, game and orders):
+
+- Sauce follows the same rules on the ride as in the kitchen, at the warmth that was picked and the line's tilt, with no utensil. A ride that's left alone goes through every tick of its line.
+- The plate that's kept for comparison is the dish as it was sent out. No action changes a dish on its ride, other than by ending the ride. Taking it back or taking an order gives the dish that was sent.
+- Taking an order picks its table and so its line, and leaves a plate in the kitchen alone. Changing the line picks that line's first table.
+- Plating, mirroring, warming, sending out, taking back, a fresh plate, undo and redo never change the table.
+
+### The orders and the stars
 
 |Table|Line|Passenger|Order (ml)|Wishes|
 |-|-|-|-|-|
@@ -45,56 +86,123 @@ The *sheets* are the ledger, the guest book and the help. The menus are those of
 |8|Alpine|Professor Lindqvist|butter 10, gravy 6|no purée|
 |9|Alpine|Maestro Bellini|carrot 20, cream 3, gravy 3, oil 3|warmed, apart, clean rim|
 
-- The order's star takes every helping and every wish. *Warmed* is warm or hot. *Apart*: no two of cream, gravy and oil each have more than a trace in the cells that those two share. *Light*: at most 20 ml in all. *Clean rim*: no sauce has more than a trace over 44 cells from the middle. *No purée*: at most a trace of carrot, and of pea. Wishes look only at the plate, as helpings do, since the cloth has a star of its own.
-- **The passenger overlooks a *trace*, which is under 1,250 units of one sauce, or a hundredth of a milliliter.** A sauce that's sent with only a trace on the plate counts as not plated. It's in neither average, the bill doesn't list it, and a plate with nothing more earns what a bare one does.
-- A trace is still sauce: the ledger, helpings, *Light* and the tablecloth count every unit. An entry that's already in the book keeps its score, even if a trace earned it.
-- The slip shows each helping's amount so far, rounded down to a tenth, and ticks each wish while it's met. The bill names whatever was short or unmet on arrival.
-- An earned star is solid and an unearned one is hollow, on the bill and in the book. In the browser's forced colors, whatever is earned, met or picked shows by more than its color.
-- Where the slip is too tall for the window, it scrolls, and "Send it out" stays in view. It never scrolls sideways.
-- "In place" is the lower of two averages: that over all the sauces that were plated, and that over just the ordered ones, if any of those were. The bill says so when the second is a lower whole percentage.
-- Changing the line picks its first table, and a special is for its own line's first table.
-- After three stars for the player's own dish, "Next plate" moves to the next table that lacks three in the book, if any, going round from 9 to 1. "Fresh plate" and its key never change the table.
+These are proved (verdict, orders and service):
 
-## The guest book
+- The passenger compares the dish that was sent with the one that arrived. There's a star each for a filled order, for 75% of the sauce in place, and for a clean tablecloth. The order and the cloth are judged as they arrive, and the verdict lists exactly what was short or unmet.
+- The order's star takes every helping and every wish. Both look only at the plate, since the cloth has a star of its own.
+  - *Warmed* is warm or hot.
+  - *Apart* goes pair by pair: no two of cream, gravy and oil each have more than a trace in the cells that those two share.
+  - *Light* is at most 20 ml in all.
+  - *Clean rim* means that no sauce has more than a trace over 44 cells from the middle.
+  - *No purée* is at most a trace of carrot, and of pea.
+- **A *trace* is under 1,250 units of one sauce, or a hundredth of a milliliter. It's never scored, and never breaks "No purée", "Clean rim" or "Apart".** A sauce that's sent with only a trace on the plate counts as not plated, so it's in neither average below, and the verdict doesn't list it. But a trace is still sauce, and helpings, *Light*, the tablecloth and the ledger count every unit.
+- A plate that's sent bare, or with only traces, earns no star for being in place or for a clean cloth.
+- A sauce's share *in place* is how much of it is still in the cells where it was plated. That's 100% exactly when none of the plate's cells has less of it than it was sent with.
+- The dish's figure is the lower of two averages of those shares: that over all the sauces that were plated, and that over just the ordered ones, if any of those were. Each share is rounded up to a billionth, an average is taken before any rounding to a percent, and exactly 75% earns the star. Each sauce's own figure is rounded down, so the total may be a point above the average of the figures under it.
 
-**A table's entry never gets worse, and is always the player's own dish, with what it really earned at that table.**
+The passenger's remarks are only tested, and so is the fact that every table can earn three stars.
 
-- A dish is entered when it arrives with at least one star and beats any entry there: more stars, or as many and a higher whole percentage. The bill says whether it was.
-- A dish that the chef began is never entered, however it's touched up, and even if it's scooped bare. That stays with the dish through undo, redo and reloads, until a fresh plate. The chef has begun once a utensil is down, so a plate that the chef only cleared is the player's.
+### Undo
+
+It's proved that an action which changes the sauce, the warmth or the chef's mark first saves them as one undo step, and that asking for a special always does (game). Any other plating or serving action leaves undo and redo alone. So a stroke, a mirror, a fresh plate, a change of warmth and "Plate it again" are each a step if they make a difference. If a stroke makes its first difference only as it's dragged or held, its step is only tested.
+
+Undo reaches back thirty steps, and brings back the sauce, the warmth and the chef's mark. It never changes the guest book. What undo and redo bring back is only tested, other than just after a mirror.
+
+### The mirror
+
+The button beside Undo and Redo, or M, does the plate's right half to match its left. These are proved (mirror and game):
+
+- **Only the plate's right half changes.** Each cell there gets just what the cell as far to the left has: the same amount of each sauce, with its butter as melted. What was there goes back to the spoons, and the new half comes from them. The left half, the middle column and the cloth keep every unit and their melt.
+- **A mirror never makes sauce.** It's refused exactly when the mirrored plate and the cloth would together hold more than 75 ml of some sauce, and then names such a sauce.
+- It changes nothing if it's refused, if the plate is already symmetrical, or if the dish has left the kitchen. A cell that has no butter isn't melted or unmelted, so that's no difference.
+- **If it changed the design, an undo that comes next brings back exactly the one that it replaced.** That this still works after time has passed is only tested.
+- Whether or not it changes anything, it ends a stroke and sends the chef away, as picking another utensil does. The utensil, the sauce and the warmth stay.
+
+It's only tested that holding M down mirrors once.
+
+### The chef
+
+The chef plates and serves six specials until you touch the plate or use a control that changes something. Opening a sheet or the menu of specials doesn't stop the chef, who will plate any special again on request. A special is for its own line's first table, and each of the first three can earn three stars. All of that is only tested.
+
+It's proved that once the chef has done anything, the dish is marked as the chef's, unless it's bare with no utensil down (chef, service and game). So a plate that the chef only cleared is the player's. However the dish is touched up, and even if it's scooped bare, no action takes the mark off but a fresh plate, "Plate it again", undo or redo.
+
+### The guest book
+
+The book keeps your best dish for each table, so there are 27 stars to earn. These are proved (book, guest_book and game):
+
+- **An entry is the player's own dish, with what it really earned at that table.** A dish can be entered exactly when it has arrived with a star and isn't marked as the chef's. The entry has the dish as it was sent, the warmth and the table, and the verdict's stars and percentage. A stored entry's score is trusted if its checksum is right, even if a trace earned it.
+- **While the page is open, a table's entry never gets worse.** An entry goes in exactly when it beats the one that's there, if any, and changes no other table's. To beat it takes more stars, or as many and a higher whole percentage.
+- "Plate it again" leaves just the entry's dish, warmth and table in the kitchen, even if another dish had left it.
+- After three stars for the player's own dish, the table for "Next plate" is the next that lacks three in the book, if any, going round from 9 to 1. Otherwise it's the same table.
+- An entry that's turned into text reads back exactly. Any other text, however damaged, is read without a panic. It gives either no entry or one for that table, with exactly 75 ml of each sauce and no chef's mark.
+- The page replaces what's stored for a table only when it has an entry that beats the one that it has just read there, or can't read one.
+
+These are only tested:
+
+- Each dish is offered to the book as it arrives, and **the book outlasts a reload.** Each tab takes in the others' entries as they're made, and neither loses nor worsens them.
+- "Take the order" and "Plate it again" both close the book.
 - The pictures are drawn by the GPU, so a browser that has none shows an entry's stars and percentage alone.
-- "Take the order" picks a table and its line, and leaves the plate alone. "Plate it again" also brings back the entry's dish and warmth, as one undo step if that makes a difference. Both first take back a dish that has left the kitchen, and close the book. Undo changes neither the table nor the book.
-- The book outlasts a reload. Each tab takes in the others' entries as they're made, and neither loses nor worsens them.
-- A damaged entry is left out, with a notice, and costs no other entry, nor the design. The notice goes at the player's next change. The table's row says so, and the damaged text stays, until the table has a new entry.
-- If the browser won't store an entry, the page says so, and the entry lasts until a reload. What was stored before stays. The page tries again when the player next earns a star, and the notice stays until that works.
+- A damaged entry is left out, with a notice, and costs no other entry, nor the design. The table's row says so, and the damaged text stays, until the table has a new entry.
+- If the browser won't store an entry, a notice says so, and the entry lasts until a reload. What was stored before stays. The page tries again when the player next earns a star.
 
-## Keeping the design
+### Keeping the design
 
-The browser keeps one design: every unit of each sauce, in its cell or on its spoon, how far the butter has melted, the plate's warmth, the table, and whether the chef began it. It comes back exactly as it was kept, or not at all, and nothing but the player's own doing replaces it.
+The browser keeps one *design*: every unit of each sauce, in its cell or on its spoon, how far the butter has melted, the plate's warmth, the table, and the chef's mark. It comes back exactly as it was kept, or not at all, and nothing but the player's own doing replaces it. A dish that's riding or delivered counts as it left the kitchen. The utensil and the sauce that were picked aren't kept.
 
-- It's kept as it stands when the player ends a stroke that changed it, undoes, redoes, changes it by a mirror, takes a fresh plate, changes the warmth or the line, or sends it out, and when either of the book's buttons changes something. A special that the player asked for is kept once the chef finishes it or is interrupted. A reload in the middle of a stroke or a special brings back what was kept before.
-- Time alone keeps nothing, and nor do the plates that the chef makes unasked. Nor does an undo or a redo with no step to take, or picking the warmth or the line that's already picked. With two tabs open, the later change is the one that's kept, and neither tab's plate changes because of the other.
-- The page opens on the kept design, in the kitchen, with the chef standing aside and nothing to undo or redo. No time has passed for the sauce. A dish that was riding or delivered comes back as it left the kitchen. The utensil and the sauce that were picked aren't kept.
-- A design that was stored before there were tables opens as the player's, at its line's first table.
-- If nothing is kept, or the kept design is at table 1 and has no sauce on the plate or the cloth, the page opens on the chef, at table 1. A bare design at any other table opens as it was kept.
-- If what's kept can't be read, fails its checksum, or has a sauce that doesn't come to exactly 75 ml, none of it is used. The page opens on the chef, and says that the last design couldn't be brought back.
-- If the browser won't store a design, play goes on, and the page says that it won't outlast a reload. What was kept before stays.
-- Either notice lies over the scenery, clear of the plate and the controls, and goes once a design is kept. Where the guest book has the same trouble, one notice tells of both.
+These are proved (kept, layer, game, app, kept_design and guest_book):
 
-## Choices where the brief is silent
+- The game asks for the design to be kept, as it then stands, at each of these:
+  - a fresh plate, sending it out, or the player's change of warmth or table
+  - an undo, a redo, a mirror or a "Plate it again" that changes it
+  - taking a dish back by either of the book's buttons
+  - the end of a stroke that changed it. Which strokes count is only tested.
+- It also asks when a special that the player asked for is finished or interrupted, though just what's kept then is only tested.
+- It never asks because time has passed, or for the plates that the chef makes unasked. Nor does it when, between strokes and specials, the player only looks or picks up a utensil, undoes or redoes with no step to take, picks the warmth or the line that's already picked, or mirrors to no effect.
+- Any design that's turned into text reads back exactly. Any other text is read without a panic, and gives either no design or one with exactly 75 ml of each sauce.
+- A game that opens on a kept design has just that design, in the kitchen and with no chef. But if nothing is kept, or the design is at table 1 and has no sauce on the plate or the cloth, it opens on the chef. Opening keeps nothing.
+- Nothing writes to the browser's storage but the code that keeps the design and the code that keeps the book, and the book's never writes over the design.
 
-- Each sauce has its own spoon, which starts with 75 ml. A fresh plate refills the spoons and changes the cloth.
-- No utensil serves sauce onto the cloth or takes any off it, but a swoosh or a skewer can push sauce over the rim. A spill may wick or run back over the rim, since it follows the same rules as any sauce: purée at the rim draws some of its liquid back up, and a spill that's heaped higher than the rim can run back. A stain always remains.
-- A cell gives way when depth × slope is more than the square of its firmness, plus 300,000 on the cloth, which grips. The slope is the steepest way down its surface. A mixture's firmness is the average of its sauces', in which a liquid counts five times.
-- Butter melts on a warm or hot plate, in the kitchen and on the ride. It sets again on a cold plate or the cloth.
-- Soaking isn't flowing: purée draws in the liquid beside it even on a level plate. So a design is *at rest* only if no cell gives way, no liquid is next to purée, and no butter is melting or setting.
-- A puddle stops spreading once its moves round down to nothing, which is just before its cells hold. So it's never at rest, but it has *settled*: a step of flow, of soaking or of warming changes nothing. Where liquid touches purée, a unit or two may go on soaking in and running out for good.
-- "In place" is the share of a sauce that's still in the cells where it was plated, averaged as above. An average is taken before any rounding to a percent, and exactly 75% earns the star. Each sauce's own figure is rounded down, so the bill's total may be a point above the average of the figures under it.
-- The order and the cloth are judged as they arrive. A bare plate earns no star for a clean cloth.
-- Undo reaches back thirty steps, and brings back the sauce and the plate's warmth, but not the table. A special is a step, and so is a stroke, a mirror, a fresh plate or a change of warmth, if it makes a difference.
-- Picking another sauce or utensil in the middle of a stroke ends the stroke.
+These are only tested:
+
+- **The design outlasts a reload:** the page stores what the game asks it to, and opens on that. No time has passed for the sauce, and there's nothing to undo or redo. A reload in the middle of a stroke or a special brings back what was kept before.
+- A page that opens on the chef is at table 1.
+- With two tabs open, the later change is the one that's kept, and neither tab's plate changes because of the other.
+- A stored design that has a line but no table opens as the player's, at that line's first table.
+- If what's kept can't be read, fails its checksum, or has a sauce that doesn't come to exactly 75 ml, none of it is used. The page opens on the chef, and a notice says that the last design couldn't be brought back.
+- If the browser won't store a design, play goes on, and a notice says that it won't outlast a reload. What was kept before stays.
+
+### The slip, the ledger and the notices
+
+The slip shows the order, then the journey, and then the bill. The ledger shows where all the sauce is.
+
+It's proved that a sauce's three figures in the ledger add up to 75 ml, and that each is less than a tenth from the truth (status). The plate's is rounded down to a tenth, and the cloth's and the spoon's take up the difference. So the plate's figure reaches a whole number of milliliters only when the sauce does.
+
+These are only tested:
+
+- The slip shows each helping's amount so far, rounded down to a tenth, and ticks each wish while it's met.
+- The bill shows the verdict, and says whether the dish was entered in the book. It also says when the ordered sauces' average is a lower whole percentage, and so sets the figure.
+- An earned star is solid and an unearned one is hollow, on the bill and in the book. In the browser's forced colors, whatever is earned, met or picked shows by more than its color.
+- One notice shows at a time. It lies over the scenery, clear of the plate and the controls. Where the design and the guest book have the same trouble, one notice tells of both.
+- A refused mirror's notice names the first sauce that there's too little of. It takes the place of any other, until the player next does more than move the pointer or lift the hand.
+- The notice of a damaged design or entry goes at the player's next change. That of a design or an entry that wasn't stored stays until storing works.
+
+### Sheets and menus
+
+The *sheets* open from the window sill: the scales are the ledger, the book is the guest book, and the question mark is the help, which lists the keys. The menus are those of lines and of specials. These rules are only tested:
+
+- A sheet opens at its heading every time. Escape closes it, as does its "Close", and the focus goes back to where it was.
+- **Closing a sheet or a menu never uses a utensil,** whether that's by one of its buttons or by a press outside it.
+- A double click or tap that closes one does just what a single one does. Its second half is any press within 0.9 seconds and 48 pixels of the first, and reaches nothing that lay beneath. Any other press works as usual.
+- The menu of lines is the browser's own, which doesn't say where a line was picked. So for those 0.9 seconds a tap anywhere counts as a second half, and so does a click until the mouse has moved away. This needs a browser that knows CSS's `:open`. No test can pick a line inside that menu, so one closes it by moving the focus instead.
 - While the menu of lines has the focus, a letter picks a line, as in any such menu. So there M is the Meadow Local, and not the mirror.
+
+### The layout
+
+These are only tested, with a mouse and with an emulated touch screen, on which the controls are taller:
+
+- Nothing is covered or cut off in windows from 568 by 320 up, either way round. The slip and the book scroll if they're too tall.
+- The slip never scrolls sideways, and "Send it out" stays in view. The latter is checked at every table in eight windows.
 - In a window under 420 pixels wide, the menu of lines leaves out the word in brackets, so that each name is clear of its arrow.
-- The ledger rounds the plate's figure down to a tenth of a milliliter, and the cloth's and the spoon's take up the difference.
 
 ## Known limits
 
@@ -111,79 +219,6 @@ The browser keeps one design: every unit of each sauce, in its cell or on its sp
 - The spoon pours on after the left button is let go, for as long as the right one is down.
 - In forced colors, the browser's own arrow can cut off the end of a line's name, as in a window of 1000 by 640.
 
-## What's proved
-
-The proofs are about the game's rules. An *action* is one thing that the player tells the game to do, such as to press a utensil down, to mirror or to undo. **That a click, a touch or a key sets off the right action, and no other, is only tested.** So is what the page shows.
-
-Sauce is counted in whole units on a grid of 160 by 160 cells, on the CPU. A tick is a sixtieth of a second. It has four steps of flow, and every sixth tick also has a step of soaking and one of warming. For every dish and every tilt:
-
-- **Every unit of each sauce is on the plate, the spoon or the tablecloth,** whatever the utensils, the chef or the train do. Each unit is counted in the right one of the three (layer.stet).
-- **A cell flows only when its depth and slope overcome its stiffness,** by the rule and the figures above. In a step of flow, a cell that holds loses none of any sauce, and a cell only gains from a higher neighbor that gives way (flow.stet).
-- **Sauce that holds isn't disturbed by sauce that runs elsewhere.** If nothing within eight cells of a cell gives way, it keeps exactly its sauce for that tick, apart from liquid that soaks in or out. Even beside running sauce, a cell that holds all through a tick loses only liquid, and only if there's purée beside it (physics.stet).
-- **A design that's at rest or has settled stays exactly as it is,** on a level plate that neither the player nor the chef is touching (physics.stet, service.stet, game.stet).
-
-And of the sauces:
-
-- A mixture's firmness is the average that's given above, so it's no thinner than its thinnest sauce, and no firmer than its firmest. When part of a mixture is moved, each sauce goes in proportion, to within a unit (dish.stet). That flow always moves sauce in that way is only tested.
-- Soaking moves only liquids, and only into the purée beside them (soak.stet).
-- Each step of warming melts more of the butter on a warm or hot plate, until it has all melted. On a cold plate or the cloth it sets more, until it has all set (heat.stet).
-- Flowing, soaking and melting never change what's on a spoon (physics.stet).
-- No utensil takes sauce off the cloth, and only a swoosh or a skewer can put any there (stroke.stet).
-- A stroke serves no sauce but the one that's picked, and ends when the utensil is let go (stroke.stet, service.stet).
-
-And of the game:
-
-- Sauce follows the same rules on the ride as in the kitchen, at the warmth that was picked and the line's tilt, with no utensil. A ride that's left alone goes through every tick of its line (service.stet).
-- The plate that's kept for comparison is the dish as it was sent out. No action changes a dish on its ride, other than by ending the ride. Taking it back or taking an order gives the dish that was sent, and a fresh plate gives full spoons and a clean cloth (service.stet, game.stet).
-- An action that changes the design saves it first, as an undo step, and asking for a special always does. Any other plating or serving action leaves undo and redo alone (game.stet). If a stroke makes its first difference only as it's dragged or held, its undo step is only tested.
-- A sauce's three figures in the ledger add up to 75 ml, and each is less than a tenth from the truth. The plate's figure reaches a whole number of milliliters only when the sauce does (status.stet).
-- The verdict compares the dish that was sent with the one that arrived, for the table that was picked. Its stars, its wishes and its percentage go by the rules above, with each sauce's share rounded up to a billionth before an average is taken. It lists exactly what was short or unmet (service.stet, verdict.stet, orders.stet).
-- **A sauce that has only a trace on the plate is never scored, and never breaks "No purée", "Clean rim" or "Apart".** A plate that's sent with nothing more earns no star for being in place or for a clean cloth (verdict.stet, orders.stet).
-- A sauce that was plated scores 100% exactly when none of the plate's cells has less of it than it was sent with (verdict.stet).
-- Taking an order picks its table, and changing the line picks that line's first. Plating, mirroring, warming, sending out, taking back, a fresh plate, undo and redo never change the table (service.stet, game.stet, orders.stet). "Plate it again" and "Next plate" can, as below. So can a special, and which table it picks is only tested.
-- No action and no tick makes the game's rules panic, wherever the pointer goes, short of the count of ticks overflowing (game.stet).
-
-And of the mirror:
-
-- **Only the plate's right half changes.** The left half, the middle column and the cloth keep every unit and their melt. Unless the mirror is refused, each cell on the right ends up with just what its opposite has (mirror.stet, game.stet).
-- It's refused exactly when the mirrored plate and the cloth would hold more than 75 ml of some sauce. It changes nothing if it's refused, if the plate is already symmetrical, or if the dish has left the kitchen (mirror.stet, game.stet).
-- **If it changed the design, an undo that comes next brings back exactly the one that it replaced** (game.stet). That this still works after time has passed is only tested.
-- It ends a stroke and sends the chef away, and leaves the utensil, the sauce, the warmth and the table as they were (game.stet).
-
-And of the guest book:
-
-- **While the page is open, a table's entry never gets worse.** An entry goes in exactly when it beats the one that's there, if any, and changes no other table's (book.stet).
-- **An entry is the player's own dish, with what it really earned.** A dish can be entered exactly when it has arrived with a star and isn't marked as the chef's. The entry has the dish as it was sent, the warmth and the table, and the verdict's stars and percentage (book.stet). A stored entry's score is trusted if its checksum is right.
-- Once the chef has done anything, the dish is marked as the chef's, unless it's bare with no utensil down. No action takes the mark off but a fresh plate, "Plate it again", undo or redo (chef.stet, service.stet, game.stet). That undo and redo bring back each design's own mark is only tested.
-- "Plate it again" leaves just the entry's dish, warmth and table in the kitchen. If that replaces a different design, it's one undo step (game.stet).
-- An entry that's turned into text reads back exactly. Any other text, however damaged, is read without a panic. It gives either no entry or one for that table, with exactly 75 ml of each sauce and no chef's mark (book.stet, layer.stet).
-- The page replaces what's stored for a table only when it has an entry that beats the one that it has just read there, or can't read one (guest_book.stet). **That the book outlasts a reload is only tested:** that each dish is offered as it arrives, that the entry is what gets stored, that it's read back, and that two tabs end up with the better one.
-- The table for "Next plate" is the one that the rule above gives (book.stet).
-
-And of keeping the design:
-
-- Any design that's turned into text reads back exactly, to the unit, with its melt, warmth, table and any chef's mark. Any other text is read without a panic, and gives either no design or one with exactly 75 ml of each sauce (kept.stet, layer.stet). That the checksum catches other damage is only tested.
-- A game that opens on a kept design has just that dish, warmth, table and mark, in the kitchen and with no chef. With no design, or a bare one at table 1, it opens on the chef. Opening keeps nothing (game.stet).
-- The game asks for the design to be kept, as it then stands, at each of these (game.stet):
-  - a fresh plate, sending it out, or the player's change of warmth or table
-  - an undo, a redo, a mirror or a "Plate it again" that changes it
-  - taking a dish back by either of the book's buttons
-  - the end of a stroke that counts as a change. Which strokes count is only tested.
-- It also asks when a special that the player asked for is finished or interrupted, though just what's kept then is only tested. It never asks because time has passed, or because the player only looks or picks up a utensil between strokes and specials (game.stet).
-- Nothing writes to the browser's storage but the code that keeps the design and the code that keeps the book, and the book's never writes over the design (app.stet, session.stet, guest_book.stet). **That the design outlasts a reload is only tested:** that the page stores what the game asks it to, and opens on that.
-
-## What's only tested
-
-The proofs say when sauce may not move, and would still hold if it never flowed or soaked. That it does is tested: each sauce starts to flow at its own depth, a puddle settles at the size that theory gives, each liquid soaks into each purée, a dam holds and later fails, butter pools, gravy spills, and purée draws some of a spill back over the rim, but never all.
-
-The proofs take these as given, so they're only tested too: the plate's shape, each sauce's firmness and texture, how firm half-melted butter is, how fast it melts and sets, each line's tilts, and each table's line, helpings and wishes. So are what a utensil does on the plate, what undo brings back other than after a mirror, the chef, the passenger's remarks, and the fact that every table, and each of the first three specials, can earn three stars.
-
-The page's own code isn't proved, and an index or a range there is checked at run time. Its tests read back the order, the bill, the guest book and the ledger, use every utensil, the mirror and both of the book's buttons from the keyboard, and reload after each kind of change, with two tabs, with damaged text and with full storage. They check that nothing is covered or cut off in windows from 568 by 320 up, either way round, where the slip and the book scroll if they're too tall, and test/line_names.mjs checks in Chromium that each line's name fits its menu in those. That "Send it out" stays in view is checked at every table in eight windows. Each of these checks of the layout runs with a mouse and with an emulated touch screen, on which the controls are taller.
-
-That closing a sheet or a menu uses no utensil is only tested, by mouse and by finger, for each of them and over each kind of control. No test can pick a line inside the browser's own menu, so one closes it by moving the focus instead. Tests also open each sheet in five windows, and test/forced_colors.mjs compares pictures of the stars, the ticks and the picked buttons in forced colors. `stet test --scripts` runs both scripts.
-
-Nothing about the picture is proved. site/src/page_tests/picture.tests opens the page on a software GPU, and looks for each sauce, the spoons, each utensil, a stain, the scenery, the tunnel, the wine and olives, both plates, and the book's pictures. It hasn't been run on a real GPU or a real phone.
-
 ## The code
 
 It's all in site/src, and reads best in this order.
@@ -193,10 +228,12 @@ It's all in site/src, and reads best in this order.
 | The sauce | sauces, grid, layer, dish |
 | What it does by itself | flow, soak, heat, physics |
 | What a hand does to it | brush, stroke, mirror |
-| The game | railway, orders, verdict, service, game, and the chef's script, recipes and chef |
-| What outlasts a reload | kept. The game says when to keep it, and session stores it |
+| The game | railway, orders, verdict, design, service, game, and the chef's script, recipes and chef |
+| What outlasts a reload | game says when to keep a design, kept turns it into text, and kept_design stores that |
 | The guest book | book has its rules, and guest_book keeps it in step with storage |
-| The page | app, hand, closing, session, status and views/. CSS lays it out, and measure finds where the GPU should draw |
-| The picture | scene/, starting with scene.stet. Shaders draw everything, with no images |
+| The page | app, session, which runs the frames, hand, closing, notices, status and views/. CSS lays it out |
+| The picture | screen finds the GPU, and measure where it should draw. scene/ draws, starting with scene.stet, all by shaders and with no images |
+
+A rule's tests are beside its file, and share helpers.tests. The page's are in page_tests/, with a file for each subject. The two scripts in test/ ask Chromium what a page test can't: whether each line's name fits its menu, and how things look in forced colors.
 
 The page uses Stet's look, icons, dialogs, menus, tooltips, shortcuts, data table and undo. It has no toasts: they float over the corner where the slip's buttons are, and go by time or by a click, where a notice has to stay until a design is kept. A refused mirror uses the same notice, since toasts would pile up with each try. It uses `Storage` and not `storage.slot`, which would read every other tab's save and keep spare copies of damaged text. Nor does the book use `storage.records`, in which the later of two tabs' saves wins even if it's the worse.
