@@ -35,7 +35,7 @@ Each subject below says which of its rules are proved, and in which files of sit
 
 There are seven sauces, from a stiff carrot purée to a runny herb oil. Each has its own spoon, which starts with 75 ml. Sauce is counted in whole units, 125,000 to the milliliter, on a grid of 160 by 160 cells, on the CPU. A tick is a sixtieth of a second. It has four steps of flow, and every sixth tick also has a step of soaking and one of warming.
 
-These are proved (layer, dish, flow, soak, heat, physics, service and game). The first three are the brief's own.
+These are proved (layer, dish, flow, soak, heat, physics, service and game). The first three are the rules that the brief, SPEC.md, gives.
 
 - **Every unit of each sauce is on the plate, the spoon or the tablecloth,** whatever the utensils, the chef or the train do. Each unit is counted in the right one of the three.
 - **A cell flows only when its depth and slope overcome the stiffness of its mixture.** It gives way when depth × slope is more than the square of its firmness, plus 300,000 on the cloth, which grips. The slope is the steepest way down its surface. In a step of flow, a cell that holds loses none of any sauce, and a cell only gains from a higher neighbor that gives way.
@@ -57,11 +57,15 @@ These are only tested:
 
 You can spoon, swoosh, dot, skewer and scoop the sauces, or tip the plate to try a design. A *stroke* is one use of a utensil. These are proved (stroke and service):
 
-- No utensil serves sauce onto the cloth or takes any off it. Only a swoosh or a skewer can push sauce over the rim.
-- A stroke serves no sauce but the one that's picked. It ends when the utensil is let go, or when another sauce or utensil is picked.
+- No utensil takes sauce off the cloth, and only a swoosh or a skewer can put any there.
+- A stroke serves no sauce but the one that's picked, and ends when the utensil is let go.
 - A fresh plate refills the spoons and changes the cloth.
 
-What each utensil does on the plate is only tested, and so is the keyboard. Tab to the plate, and then the arrows move the utensil and Space holds it down. Tip has no utensil, so a gold ring marks the hand's place.
+These are only tested, as is what each utensil does on the plate:
+
+- No utensil serves sauce onto the cloth, so a swoosh or a skewer can only push it over the rim.
+- Picking another sauce or utensil in the middle of a stroke ends the stroke.
+- To plate by keyboard, Tab to the plate. The arrows move the utensil and Space holds it down. Tip has no utensil, so a gold ring marks the hand's place.
 
 ### The ride
 
@@ -88,7 +92,7 @@ A dish is sent out to one of nine tables, on three lines. The delivered plate ap
 
 These are proved (verdict, orders and service):
 
-- The passenger compares the dish that was sent with the one that arrived. There's a star each for a filled order, for 75% of the sauce in place, and for a clean tablecloth. The order and the cloth are judged as they arrive, and the verdict lists exactly what was short or unmet.
+- The passenger compares the dish that was sent with the one that arrived, at the table that was picked. There's a star each for a filled order, for 75% of the sauce in place, and for a clean tablecloth. The order and the cloth are judged as they arrive, and the verdict lists exactly what was short or unmet.
 - The order's star takes every helping and every wish. Both look only at the plate, since the cloth has a star of its own.
   - *Warmed* is warm or hot.
   - *Apart* goes pair by pair: no two of cream, gravy and oil each have more than a trace in the cells that those two share.
@@ -104,7 +108,7 @@ The passenger's remarks are only tested, and so is the fact that every table can
 
 ### Undo
 
-It's proved that an action which changes the sauce, the warmth or the chef's mark first saves them as one undo step, and that asking for a special always does (game). Any other plating or serving action leaves undo and redo alone. So a stroke, a mirror, a fresh plate, a change of warmth and "Plate it again" are each a step if they make a difference. If a stroke makes its first difference only as it's dragged or held, its step is only tested.
+It's proved that a plating action which changes the sauce, the warmth or the chef's mark first saves them as one undo step, and that asking for a special always does (game). Any other plating or serving action leaves undo and redo alone. So a stroke, a mirror, a fresh plate, a change of warmth and "Plate it again" are each a step if they make a difference. If a stroke makes its first difference only as it's dragged or held, its step is only tested.
 
 Undo reaches back thirty steps, and brings back the sauce, the warmth and the chef's mark. It never changes the guest book. What undo and redo bring back is only tested, other than just after a mirror.
 
@@ -124,7 +128,7 @@ It's only tested that holding M down mirrors once.
 
 The chef plates and serves six specials until you touch the plate or use a control that changes something. Opening a sheet or the menu of specials doesn't stop the chef, who will plate any special again on request. A special is for its own line's first table, and each of the first three can earn three stars. All of that is only tested.
 
-It's proved that once the chef has done anything, the dish is marked as the chef's, unless it's bare with no utensil down (chef, service and game). So a plate that the chef only cleared is the player's. However the dish is touched up, and even if it's scooped bare, no action takes the mark off but a fresh plate, "Plate it again", undo or redo.
+It's proved that once the chef has done anything, the dish is marked as the chef's, unless it's bare with no utensil down (chef, service and game). However the dish is touched up, and even if it's scooped bare, no action takes the mark off but a fresh plate, "Plate it again", undo or redo. It's only tested that a plate which the chef has only cleared is the player's.
 
 ### The guest book
 
@@ -175,10 +179,11 @@ These are only tested:
 
 The slip shows the order, then the journey, and then the bill. The ledger shows where all the sauce is.
 
-It's proved that a sauce's three figures in the ledger add up to 75 ml, and that each is less than a tenth from the truth (status). The plate's is rounded down to a tenth, and the cloth's and the spoon's take up the difference. So the plate's figure reaches a whole number of milliliters only when the sauce does.
+It's proved that a sauce's three figures in the ledger add up to 75 ml, and that each is less than a tenth from the truth (status). The plate's figure reaches a whole number of milliliters only when the sauce does.
 
 These are only tested:
 
+- The ledger rounds the plate's figure down to a tenth of a milliliter, and the cloth's and the spoon's take up the difference.
 - The slip shows each helping's amount so far, rounded down to a tenth, and ticks each wish while it's met.
 - The bill shows the verdict, and says whether the dish was entered in the book. It also says when the ordered sauces' average is a lower whole percentage, and so sets the figure.
 - An earned star is solid and an unearned one is hollow, on the bill and in the book. In the browser's forced colors, whatever is earned, met or picked shows by more than its color.
