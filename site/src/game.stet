@@ -238,13 +238,10 @@ fn is_kept_after(input: Input, effect: Effect) -> Bool {
   }
 }
 
-// What an input did.
-data Effect {
-  is_step: Bool,      // It took an undo step, or went back or forward by one.
-  ends_stroke: Bool,  // It ended a stroke that had changed the design.
-  changes_table: Bool,
-  moves_dish: Bool,  // The dish left the kitchen, or came back to it.
-}
+// What an input did. It `is_step` if it took an undo step, or went back or forward by one. It
+// `ends_stroke` only if that stroke had changed the design, and it `moves_dish` if the dish left
+// the kitchen or came back.
+data Effect { is_step: Bool, ends_stroke: Bool, changes_table: Bool, moves_dish: Bool }
 
 // The player has a utensil down, which has changed the design.
 fn Game.has_stroke_to_keep(self) -> Bool {

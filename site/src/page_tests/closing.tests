@@ -1,5 +1,5 @@
 // A press that closes a sheet or a menu, and the second half of a double click or tap that does.
-import test_tabs { BoundingBox, BrowserTab, css, role, wait }
+import test_tabs { BoundingBox, BrowserTab, css, wait }
 import ../book { entry_with_design }
 import ../design { Design }
 import ../helpers { dot_of_beet }

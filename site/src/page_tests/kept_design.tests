@@ -1,7 +1,6 @@
 // The design that outlasts a reload.
 import crc
 import test_tabs { BrowserTab, css, wait }
-import ../design { Design }
 import ../dish { Dish }
 import ../helpers { cream_and_oil, lay_disc, lay_slab, sample_before_tables, sample_design, spot }
 import ../kept
